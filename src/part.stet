@@ -1,0 +1,167 @@
+// Reads a part as it's printed: its bars, their numbers and its landmarks.
+import ./fraction { Count, Fraction, max_number }
+import ./mistake { Mistake }
+import ./words { Word, Words }
+
+pub data Part {
+  name: Text,
+  bars: List<Bar>,
+  final_landmarks: List<Text>,  // those after the last bar
+}
+
+// A printed bar, or one half of a bar that a repeat sign divides.
+pub data Bar {
+  label: Label,
+  meter: Fraction,
+  length: Fraction,
+  is_pickup: Bool = false,  // It holds the last beats of a bar, and not the first.
+  rest: Rest? = none,
+  landmarks: List<Text> = [],  // those at its start
+}
+
+// If an edition uses a number more than once, `letter` tells the bars apart, as in 16a and 16b.
+pub data Label { number: Int, letter: Text = "" }
+
+// A bar's place in a rest of `size` bars.
+pub data Rest { nth: Count, size: Count }
+
+pub fn Label.text(self) -> Text { "{@number}{@letter}" }
+
+type Reader {
+  words: Words,
+  part: Part,
+  meter: Fraction? = none,
+  next_number: Int = 1,
+  landmarks: List<Text> = [],  // They wait here for the bar that they stand over.
+}
+
+// `default_name` is for a part that doesn't name itself.
+pub fn parse(text: Str, default_name: Str) -> Part {
+  var reader = Reader {
+    words: Words(text),
+    part: Part { name: default_name, bars: [], final_landmarks: [] },
+  }
+
+  while reader.words.next() is some(word) { reader.read(word) }
+
+  var part = reader.part
+  if part.bars.is_empty() { fail Mistake { line: 1, message: "the part has no bars" } }
+  part.final_landmarks = reader.landmarks
+  add_letters(edit part.bars)
+  part
+}
+
+fn Reader.read(edit self, word: Word) {
+  if word.is_quoted {
+    if word.text.is_empty() { fail word.mistake("a landmark needs a name") }
+    @landmarks.push(word.text)
+    return
+  }
+
+  match word.text[..] {
+    "name" => @part.name = @read_name(word)
+    "time" => @meter = @read_fraction(word)
+    "number" => @next_number = @read_number(word)
+    "bar" => @read_bar(word)
+    "pickup" => @read_pickup(word)
+    "bars" => for _ in 0..@read_count(word) { @add(word, @full_bar(word)) }
+    "rest" => {
+      size = @read_count(word)
+      for nth in 1..=size {
+        @add(word, Bar { ..@full_bar(word), rest: Rest { nth, size } })
+      }
+    }
+    else => fail word.mistake("unknown word '{word.text}' (a landmark goes in double quotes)")
+  }
+}
+
+fn Reader.read_name(edit self, word: Word) -> Text {
+  if @words.next() is some(name) and name.is_quoted and not name.text.is_empty() {
+    return name.text
+  }
+
+  fail word.mistake("'name' needs a name in double quotes")
+}
+
+fn Reader.read_count(edit self, word: Word) -> Count {
+  if @words.next() is some(next) and fraction.parse_count(next.text) is some(count) { return count }
+  fail word.mistake("'{word.text}' needs a number from 1 to {max_number.with_commas()}")
+}
+
+fn Reader.read_number(edit self, word: Word) -> Int {
+  if @words.next_if(text => text == "0") is not none { 0 } else { @read_count(word) }
+}
+
+fn Reader.read_fraction(edit self, word: Word) -> Fraction {
+  if @words.next() is some(next) and fraction.parse(next.text) is some(value) { return value }
+  fail word.mistake("'{word.text}' needs a fraction such as 3/4")
+}
+
+fn Reader.read_bar(edit self, word: Word) {
+  var bar = @full_bar(word)
+  if @words.next_if(text => text[0].is_digit()) is some(length) {
+    bar.length = fraction.parse(length.text)
+      else fail word.mistake("'bar' takes a length such as 2/4 (for several bars, write 'bars')")
+  }
+
+  // A short bar that opens the piece, or fills up the bar before it, is a pickup with a number.
+  bar.is_pickup = match @part.bars.last() {
+    none => bar.length.is_less_than(bar.meter)
+    some(last) => not last.is_pickup and bar.meter.is_sum_of(last.length, bar.length)
+  }
+
+  @add(word, bar)
+}
+
+fn Reader.read_pickup(edit self, word: Word) {
+  var bar = Bar { ..@full_bar(word), length: @read_fraction(word), is_pickup: true }
+  if not bar.length.is_less_than(bar.meter) { fail word.mistake("a pickup is shorter than a bar") }
+
+  // One that isn't counted belongs to the number before, which at the opening is 0.
+  if @words.next_if(text => text == "counted") is none {
+    if @next_number == 0 { fail word.mistake("a pickup to bar 0 has to be counted") }
+    bar.label.number -= 1
+  }
+
+  @add(word, bar)
+}
+
+fn Reader.full_bar(self, word: Word) -> Bar {
+  meter = @meter else fail word.mistake("give a time signature first, as in 'time 4/4'")
+  Bar { label: Label { number: @next_number }, meter, length: meter }
+}
+
+fn Reader.add(edit self, word: Word, take bar: Bar) {
+  if @part.bars.size >= max_number {
+    fail word.mistake("the part has more than {max_number.with_commas()} bars")
+  }
+
+  @next_number = bar.label.number + 1
+  @part.bars.push(Bar { ..bar, landmarks: replace(edit @landmarks, []) })
+}
+
+// Whether these are the two halves of one printed bar.
+fn is_divided(before: Bar, bar: Bar) -> Bool {
+  bar.is_pickup
+    and not before.is_pickup
+    and before.length.is_less_than(before.meter)
+    and bar.label.number == before.label.number
+}
+
+fn add_letters(edit bars: List<Bar>) {
+  var uses = Map<Int, Int>(), nth_use = List<Int>()
+  for index, bar in bars {
+    edit count = uses.get_or_insert(bar.label.number, 0)
+    if index == 0 or not is_divided(bars[index - 1], bar) { count += 1 }
+    nth_use.push(count)
+  }
+
+  for index, edit bar in bars {
+    if uses.get(bar.label.number) != 1 { bar.label.letter = letters(nth_use[index]) }
+  }
+}
+
+// Counts a, b, … z, aa, ab and so on.
+fn letters(nth: Int) -> Text {
+  if nth == 0 { "" } else { "{letters((nth - 1) / 26)}{Char(u8(97 + (nth - 1) % 26))}" }
+}

@@ -1,0 +1,56 @@
+fn labels(text: Str) -> Text { parse(text, "").bars.map(bar => bar.label.text()).join(" ") }
+
+fn refusal(text: Str) -> Text {
+  _ = parse(text, "") catch e { return "{e.line}: {e.message}" }
+  "accepted"
+}
+
+test "an opening pickup is bar 0 unless it's counted" {
+  expect labels("time 3/4 pickup 1/4 bars 2") == "0 1 2"
+  expect labels("time 3/4 pickup 1/4 counted bars 2") == "1 2 3"
+  expect labels("time 3/4 number 0 bars 2") == "0 1"
+}
+
+test "the halves of a divided bar share a number unless the second is counted" {
+  expect labels("time 3/4 bar bar 2/4 pickup 1/4 bar") == "1 2 2 3"
+  expect labels("time 3/4 bar bar 2/4 pickup 1/4 counted bar") == "1 2 3 4"
+}
+
+test "a short bar is a pickup if it opens the piece or fills up a bar" {
+  bars = parse("time 3/4 bar 1/4 bar 2/4 bar 1/4 bar 1/4", "").bars
+  expect bars.map(bar => bar.is_pickup) == [true, false, true, false]
+}
+
+test "a long rest is unfolded into its bars" {
+  bars = parse("time 4/4 bar rest 2 bar", "").bars
+  expect bars.map(bar => bar.rest?.nth else 0) == [0, 1, 2, 0]
+  expect bars[3].label.number == 4
+}
+
+test "a number that's used twice gets letters" {
+  expect labels("time 2/4 bars 2 number 2 bars 2") == "1 2a 2b 3"
+  expect labels("time 2/4 bar bar 1/4 number 1 pickup 1/4 bar") == "1a 2 0 1b"
+  expect [letters(26), letters(27), letters(53)] == ["z", "aa", "ba"]
+}
+
+test "reads names, landmarks and comments" {
+  part = parse("name \"Viola\" # bars 9\r\n\"Allegro #1\" time 2/2 bar#x\n\"End\"", "file")
+  expect part.name == "Viola" and part.bars.size == 1
+  expect part.bars[0].landmarks == ["Allegro #1"] and part.final_landmarks == ["End"]
+  expect parse("time 2/2 bar", "file").name == "file"
+}
+
+test "a mistake is reported with its line" {
+  expect refusal("") == "1: the part has no bars"
+  expect refusal("\nbars 2") == "2: give a time signature first, as in 'time 4/4'"
+  expect refusal("time 4") == "1: 'time' needs a fraction such as 3/4"
+  expect refusal("time 4/4\n\nrest 0") == "3: 'rest' needs a number from 1 to 1,000,000"
+  expect refusal("time 4/4 bar 8")
+    == "1: 'bar' takes a length such as 2/4 (for several bars, write 'bars')"
+  expect refusal("time 4/4 pickup 2/2") == "1: a pickup is shorter than a bar"
+  expect refusal("time 4/4 number 0 pickup 1/4") == "1: a pickup to bar 0 has to be counted"
+  expect refusal("Allegro") == "1: unknown word 'Allegro' (a landmark goes in double quotes)"
+  expect refusal("\"Allegro") == "1: a quotation mark isn't closed"
+  expect refusal("\" \"") == "1: a landmark needs a name"
+  expect refusal("name Viola") == "1: 'name' needs a name in double quotes"
+}
