@@ -1,4 +1,4 @@
-// Reads a part as it's printed: its bars, their numbers and its landmarks.
+// Reads a part as it's printed: its bars, their numbers, its landmarks and its repeat signs.
 import ./fraction { Count, Fraction, max_number }
 import ./mistake { Mistake }
 import ./words { Word, Words }
@@ -6,6 +6,7 @@ import ./words { Word, Words }
 pub data Part {
   name: Text,
   bars: List<Bar>,
+  signs: List<Sign>,
   final_landmarks: List<Text>,  // those after the last bar
 }
 
@@ -25,7 +26,18 @@ pub data Label { number: Int, letter: Text = "" }
 // A bar's place in a rest of `size` bars.
 pub data Rest { nth: Count, size: Count }
 
+// It stands at the barline before the bar whose index is `at`.
+pub data Sign { kind: SignKind, at: Size, line: Int }
+
+pub type SignKind =
+  | open_repeat
+  | close_repeat(times: Count?)
+  | open_ending(passes: List<Count>)
+  | close_ending
+
 pub fn Label.text(self) -> Text { "{@number}{@letter}" }
+
+pub fn Sign.mistake(self, message: Str) -> Mistake { Mistake { line: @line, message } }
 
 type Reader {
   words: Words,
@@ -39,7 +51,7 @@ type Reader {
 pub fn parse(text: Str, default_name: Str) -> Part {
   var reader = Reader {
     words: Words(text),
-    part: Part { name: default_name, bars: [], final_landmarks: [] },
+    part: Part { name: default_name, bars: [], signs: [], final_landmarks: [] },
   }
 
   while reader.words.next() is some(word) { reader.read(word) }
@@ -71,8 +83,32 @@ fn Reader.read(edit self, word: Word) {
         @add(word, Bar { ..@full_bar(word), rest: Rest { nth, size } })
       }
     }
+    "|:" => @add_sign(word, :open_repeat)
+    ":|" => @add_sign(word, :close_repeat(@read_times()))
+    ":|:" => {
+      @add_sign(word, :close_repeat(@read_times()))
+      @add_sign(word, :open_repeat)
+    }
+    "]" => @add_sign(word, :close_ending)
+    text if text.starts_with("[") => @add_sign(word, :open_ending(read_passes(word)))
     else => fail word.mistake("unknown word '{word.text}' (a landmark goes in double quotes)")
   }
+}
+
+fn Reader.add_sign(edit self, word: Word, take kind: SignKind) {
+  @part.signs.push(Sign { kind, at: @part.bars.size, line: word.line })
+}
+
+fn Reader.read_times(edit self) -> Count? {
+  word = try @words.next_if(text => text.starts_with("x"))
+  if fraction.parse_count(word.text.trim_prefix("x")) is some(times) and times >= 2 { return times }
+  fail word.mistake("a repeat is played at least twice, as in ':| x3'")
+}
+
+fn read_passes(word: Word) -> List<Count> {
+  word.text.trim_prefix("[").split(',').map(pass => {
+    fraction.parse_count(pass) else fail word.mistake("an ending begins like '[1' or '[1,2'")
+  })
 }
 
 fn Reader.read_name(edit self, word: Word) -> Text {

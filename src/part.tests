@@ -52,5 +52,7 @@ test "a mistake is reported with its line" {
   expect refusal("Allegro") == "1: unknown word 'Allegro' (a landmark goes in double quotes)"
   expect refusal("\"Allegro") == "1: a quotation mark isn't closed"
   expect refusal("\" \"") == "1: a landmark needs a name"
+  expect refusal(":| x1") == "1: a repeat is played at least twice, as in ':| x3'"
+  expect refusal("[first") == "1: an ending begins like '[1' or '[1,2'"
   expect refusal("name Viola") == "1: 'name' needs a name in double quotes"
 }
