@@ -34,6 +34,7 @@ pub type SignKind =
   | close_repeat(times: Count?)
   | open_ending(passes: List<Count>)
   | close_ending
+  | go_back(start: Size, end: Size)  // a da capo or a dal segno, with the bars that it plays again
 
 pub fn Label.text(self) -> Text { "{@number}{@letter}" }
 
@@ -44,6 +45,8 @@ type Reader {
   part: Part,
   meter: Fraction? = none,
   next_number: Int = 1,
+  segno: Size? = none,
+  fine: Size? = none,
   landmarks: List<Text> = [],  // They wait here for the bar that they stand over.
 }
 
@@ -89,6 +92,10 @@ fn Reader.read(edit self, word: Word) {
       @add_sign(word, :close_repeat(@read_times()))
       @add_sign(word, :open_repeat)
     }
+    "segno" => @segno = @part.bars.size
+    "fine" | "to-coda" => @fine = @part.bars.size
+    "da-capo" => @go_back(word, 0)
+    "dal-segno" => @go_back(word, @segno else fail word.mistake("there's no 'segno' to go back to"))
     "]" => @add_sign(word, :close_ending)
     text if text.starts_with("[") => @add_sign(word, :open_ending(read_passes(word)))
     else => fail word.mistake("unknown word '{word.text}' (a landmark goes in double quotes)")
@@ -97,6 +104,13 @@ fn Reader.read(edit self, word: Word) {
 
 fn Reader.add_sign(edit self, word: Word, take kind: SignKind) {
   @part.signs.push(Sign { kind, at: @part.bars.size, line: word.line })
+}
+
+// A 'fine' is like a 'to-coda': the player leaves there, for whatever follows this sign.
+fn Reader.go_back(edit self, word: Word, start: Size) {
+  end = @fine else @part.bars.size
+  if end <= start { fail word.mistake("'{word.text}' has no bars to play again") }
+  @add_sign(word, :go_back(start, end))
 }
 
 fn Reader.read_times(edit self) -> Count? {

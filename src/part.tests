@@ -54,5 +54,7 @@ test "a mistake is reported with its line" {
   expect refusal("\" \"") == "1: a landmark needs a name"
   expect refusal(":| x1") == "1: a repeat is played at least twice, as in ':| x3'"
   expect refusal("[first") == "1: an ending begins like '[1' or '[1,2'"
+  expect refusal("dal-segno") == "1: there's no 'segno' to go back to"
+  expect refusal("time 4/4 fine bar da-capo") == "1: 'da-capo' has no bars to play again"
   expect refusal("name Viola") == "1: 'name' needs a name in double quotes"
 }

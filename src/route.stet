@@ -20,8 +20,10 @@ data Ending { passes: List<Count>, bars: Bars }
 type Player {
   signs: Deque<Sign>,
   route: Route = Route {},
-  next_bar: Size = 0,    // the first one that's still to be played
-  opened: Sign? = none,  // the '|:' that's waiting for its ':|'
+  last_time: Map<Size, Int> = Map(),  // for each bar that has been played
+  early_endings: Set<Size> = Set(),   // the bars that the last pass of their repeat leaves out
+  next_bar: Size = 0,                 // the first one that's still to be played
+  opened: Sign? = none,               // the '|:' that's waiting for its ':|'
 }
 
 pub fn unfold(part: Part) -> Route {
@@ -49,7 +51,28 @@ fn Player.follow(edit self, sign: Sign) {
     :open_ending(passes) =>
       @play_repeat(sign, ending_of_each_pass(sign, @read_endings(sign, passes)))
     :close_ending => fail sign.mistake("this ']' has no ending to close")
+    :go_back(start, end) => @play_again(sign, Bars { start, end })
   }
+}
+
+// As is the custom, repeats aren't taken again, so only their last endings are played.
+fn Player.play_again(edit self, sign: Sign, bars: Bars) {
+  if @opened is not none {
+    fail sign.mistake("a da capo or dal segno can't be inside a repeat")
+  }
+
+  if @early_endings.has(bars.start) or @early_endings.has(bars.end - 1) {
+    fail sign.mistake("its 'segno', 'fine' or 'to-coda' is in an ending that isn't played again")
+  }
+
+  @play_up_to(sign.at)
+  for bar in bars.start..bars.end {
+    if @early_endings.has(bar) { continue }
+    time = @last_time.get(bar) else panic("every bar before the sign has been played")
+    @play(Bars { start: bar, end: bar + 1 }, time + 1)
+  }
+
+  if @route.visits.size > max_number { fail too_long(sign.line) }
 }
 
 fn Player.play_up_to(edit self, end: Size) {
@@ -58,7 +81,10 @@ fn Player.play_up_to(edit self, end: Size) {
 }
 
 fn Player.play(edit self, bars: Bars, time: Int) {
-  for bar in bars.start..bars.end { @route.visits.push(Visit { bar, time }) }
+  for bar in bars.start..bars.end {
+    @route.visits.push(Visit { bar, time })
+    @last_time[bar] = time
+  }
 }
 
 // The body ends at `sign`. With no '|:', it starts where the last repeat ended, or at the top.
@@ -72,8 +98,11 @@ fn Player.play_repeat(edit self, sign: Sign, endings: [Bars]) {
     @play(body, index + 1)
     @play(ending, index + 1)
     if @route.visits.size > max_number { fail too_long(sign.line) }
-    @next_bar = ending.end
   }
+
+  last_ending = endings[endings.size - 1]
+  for bar in body.end..last_ending.start { @early_endings.add(bar) }
+  @next_bar = last_ending.end
 
   @route.repeats.push(Repeat {
     pass_starts,

@@ -23,6 +23,22 @@ test "takes each ending on its own time through" {
   expect played("|: bar [1 bar :| bar") == "1 2 1' 3"
 }
 
+test "a da capo leaves out repeats and first endings, and counts as another time through" {
+  expect played("|: bar [1 bar :| [2 bar ] fine |: bar :| da-capo") == "1 2 1' 3' 4 4' 1'' 3''"
+  expect played("bars 2 da-capo") == "1 2 1' 2'"
+  expect played("bar fine bar da-capo bar da-capo") == "1 2 1' 3 1''"
+}
+
+test "a dal segno goes on to the coda" {
+  expect played("bar segno bar to-coda bar dal-segno bar") == "1 2 3 2' 4"
+}
+
+test "refuses a da capo that a player couldn't follow" {
+  expect played("|: bar da-capo :|") == "a da capo or dal segno can't be inside a repeat"
+  expect played("bar [1 bar fine :| [2 bar ] da-capo")
+    == "its 'segno', 'fine' or 'to-coda' is in an ending that isn't played again"
+}
+
 test "records where each pass starts" {
   route = unfold(part.parse("time 4/4 bar |: bars 3 [1 bars 2 :| [2 bar ]", ""))
   expect route.repeats == [Repeat { pass_starts: [1, 6], body_size: 3, end: 10 }]
