@@ -1,0 +1,15 @@
+import ./part
+import ./route
+import ./timeline { Span, Timeline }
+
+// Tests count 24 ticks to the quarter note.
+pub const quarter = 24
+
+pub fn timeline_of(text: Str, name: Str = "A") -> Timeline {
+  typed = part.parse(text, name)
+  Timeline(typed, route.unfold(typed), 4 * quarter)
+}
+
+pub fn quarters(start: Int, end: Int) -> Span {
+  Span { start: start * quarter, end: end * quarter }
+}
