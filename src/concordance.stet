@@ -1,0 +1,120 @@
+// The result of aligning two parts, and how a place is carried from the first to the second.
+import ./timeline { Span, Tick }
+
+pub type Kind =
+  | paired   // the same music in both parts
+  | padding  // beats with which only one part fills up its opening or closing bar
+  | missing  // music that only one part has
+  | unsure   // a stretch with a cut in it, which the typed parts don't locate
+
+// What an alignment decides about the next ticks of each part.
+pub data Step { kind: Kind, first: Tick, second: Tick }
+
+pub data Passage { kind: Kind, first: Span, second: Span }
+
+pub type Concordance { pub readonly passages: List<Passage>, first_end: Tick, second_end: Tick }
+  // Paired passages last equally long.
+  claim every passage in @passages {
+    if passage.kind is :paired { passage.first.size() == passage.second.size() }
+  }
+  // The passages follow on from each other in both parts, with no gap and no overlap.
+  claim every i in 0..@passages.size {
+    @passages[i].first.start == (if i == 0 { 0 } else { @passages[i - 1].first.end })
+      and @passages[i].second.start == (if i == 0 { 0 } else { @passages[i - 1].second.end })
+  }
+  claim @first_end == (@passages.last()?.first.end else 0)
+  claim @second_end == (@passages.last()?.second.end else 0)
+  claim every j in 0..@passages.size {
+    @passages[j].first.end <= @first_end
+      and every i in 0..j { @passages[i].first.end <= @passages[j].first.start }
+  }
+
+pub fn Concordance.new() -> Concordance {
+  Concordance { passages: [], first_end: 0, second_end: 0 }
+}
+
+pub fn Concordance.ends(self) -> (Tick, Tick) { (@first_end, @second_end) }
+
+pub fn Concordance.add(edit self, step: Step) {
+  require step.kind is not :paired or step.first == step.second
+  claim @ends() == ((old self).ends().0 + step.first, (old self).ends().1 + step.second)
+
+  if step.first == 0 and step.second == 0 { return }
+  var first_start = @first_end, second_start = @second_end
+  if @passages.last() is some(last) and last.is_continued_by(step) {
+    first_start = last.first.start
+    second_start = last.second.start
+    _ = @passages.pop()
+  }
+
+  @first_end += step.first
+  @second_end += step.second
+  @passages.push(Passage {
+    kind: step.kind,
+    first: Span { start: first_start, end: @first_end },
+    second: Span { start: second_start, end: @second_end },
+  })
+}
+
+fn Passage.is_continued_by(self, step: Step) -> Bool {
+  is_same_part_missing = (@first.size() == 0) == (step.first == 0)
+  @kind == step.kind and (@kind is :paired or (@kind is :missing and is_same_part_missing))
+}
+
+// Some of a span of the first part, with the passage that it's in and its place in the second part.
+pub data Piece { source: Span, passage: Passage, target: Span? }
+
+pub fn Concordance.carry(self, span: Span) -> List<Piece> {
+  // Nothing of the span is lost, and nothing is added.
+  claim if span.end <= @ends().0 { result.sum(piece => piece.source.size()) == span.size() }
+  claim every piece in result {
+    span.start <= piece.source.start < piece.source.end <= span.end
+  }
+
+  // Just the pieces of paired passages get a place. It's as long, and as far into the passage.
+  claim every piece in result { @passages.has(piece.passage) and is_carried_exactly(piece) }
+
+  // Whatever touches a passage that the second part lacks, or may lack, is never given a place.
+  claim every piece in result {
+    every passage in @passages {
+      if passage.kind is not :paired and overlap(passage.first, piece.source) {
+        piece.target is none
+      }
+    }
+  }
+
+  var pieces = List<Piece>()
+  for index, passage in @passages {
+    invariant pieces.sum(piece => piece.source.size())
+      == (if index == 0 { 0 } else { @passages[index - 1].first.end }).clamp(span.start, span.end)
+        - span.start
+
+    start = max(span.start, passage.first.start)
+    end = min(span.end, passage.first.end)
+    if start >= end { continue }
+    source = Span { start, end }
+    target = if passage.kind is :paired { passage.in_second(source) } else { none }
+    pieces.push(Piece { source, passage, target })
+  }
+
+  pieces
+}
+
+// Returns the counterpart of a span within this paired passage.
+pub fn Passage.in_second(self, span: Span) -> Span {
+  shift = @second.start - @first.start
+  Span { start: span.start + shift, end: span.end + shift }
+}
+
+spec fn overlap(a: Span, b: Span) -> Bool { max(a.start, b.start) < min(a.end, b.end) }
+
+spec fn is_carried_exactly(piece: Piece) -> Bool {
+  Passage { kind, first, second } = piece.passage
+  first.start <= piece.source.start and piece.source.end <= first.end and match piece.target {
+    none => kind is not :paired
+    some(target) => kind is :paired
+      and target.start - second.start == piece.source.start - first.start
+      and second.end - target.end == first.end - piece.source.end
+      and target.end - target.start == piece.source.end - piece.source.start
+  }
+}
