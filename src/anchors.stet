@@ -1,0 +1,120 @@
+// Matches the signposts of two parts, such as their landmarks, to find moments that correspond.
+//
+// A reading is a list of matches that's in order in both parts. The best readings match the most
+// signposts, and among those need the fewest cuts. A landmark may come round several times, so
+// there can be several best readings. Only what they all agree on is trusted.
+import ./timeline { Span, Tick }
+
+// Two signposts can match if they have the same key.
+pub data Signpost { key: Text, at: Int }
+
+// A span of each part. They begin at the same moment of the music, and end at the same moment.
+pub data Stretch { first: Span, second: Span }
+
+pub data Anchor { first: Tick, second: Tick }
+
+pub data Score { matches: Int, cuts: Int }
+
+pub data Agreement { anchors: List<Anchor>, score: Score }
+
+// A possible match, with the score of the best reading that ends with it.
+data Match { first: Int, second: Int, score: Score }
+
+pub fn Stretch.start(self) -> Anchor { Anchor { first: @first.start, second: @second.start } }
+pub fn Stretch.end(self) -> Anchor { Anchor { first: @first.end, second: @second.end } }
+
+// How many more ticks the first part has played by this moment. Only a cut changes it.
+pub fn Anchor.lead(self) -> Int { @first - @second }
+
+pub fn Score.beats(self, other: Score) -> Bool { (@matches, other.cuts) > (other.matches, @cuts) }
+
+fn better(a: Score, b: Score) -> Score {
+  if b.beats(a) { b } else { a }
+}
+
+// The signposts are those within the stretch, in playing order.
+pub fn agree(first: [Signpost], second: [Signpost], stretch: Stretch) -> Agreement {
+  shared_first = with_keys_of(first, second)
+  shared_second = with_keys_of(second, first)
+  most = min(shared_first.size, shared_second.size)
+
+  // Editions are mostly alike, so first try just the readings that leave few signposts out.
+  var slack = 0
+  loop {
+    agreement = agree_within(shared_first, shared_second, stretch, slack)
+    if most - agreement.score.matches <= slack { return agreement }
+    slack = 2 * slack + 1
+  }
+}
+
+fn with_keys_of(signposts: [Signpost], others: [Signpost]) -> List<Signpost> {
+  keys = Set.of(others.map(other => other.key))
+  signposts.filter(signpost => keys.has(signpost.key))
+}
+
+fn agree_within(first: [Signpost], second: [Signpost], stretch: Stretch, slack: Int) -> Agreement {
+  forward = sweep(first, second, stretch.start().lead(), slack)
+  backward = sweep(mirrored(first), mirrored(second), -stretch.end().lead(), slack)
+
+  // The backward sweep meets the same matches, in the opposite order.
+  totals = List.filled_by(forward.size, index => {
+    before = forward[index].score
+    after = backward[backward.size - 1 - index].score
+    Score { matches: before.matches + after.matches - 1, cuts: before.cuts + after.cuts }
+  })
+
+  var best = Score {
+    matches: 0,
+    cuts: if stretch.first.size() == stretch.second.size() { 0 } else { 1 },
+  }
+
+  for total in totals { best = better(best, total) }
+
+  // Every best reading has an nth match, so they agree on it if there's only one candidate.
+  var candidates = List.filled(best.matches, Set<Anchor>())
+  for index, found in forward {
+    if totals[index] != best { continue }
+    _ = candidates[found.score.matches - 1].add(Anchor { first: found.first, second: found.second })
+  }
+
+  anchors = candidates.filter(nth => nth.size == 1).flat_map(nth => nth.keys())
+  Agreement { anchors, score: best }
+}
+
+fn mirrored(signposts: [Signpost]) -> List<Signpost> {
+  signposts.reversed().map(signpost => Signpost { ..signpost, at: -signpost.at })
+}
+
+// Scores each match of the readings that leave out at most `slack` of the shorter list.
+fn sweep(first: [Signpost], second: [Signpost], start_lead: Int, slack: Int) -> List<Match> {
+  nothing = Score { matches: 0, cuts: 0 }
+  most = min(first.size, second.size)
+  var found = List<Match>()
+
+  // The best readings among the earlier signposts of `first`: for each lead that they end with, and
+  // for each number of the signposts of `second` that they draw on.
+  var best_by_lead = Map.of_pairs([(start_lead, nothing)])
+  var best_before = List.filled(second.size + 1, nothing)
+  for i, ours in first {
+    from = max(0, i - (first.size - most) - slack)
+    to = min(second.size, i + (second.size - most) + slack + 1)
+    var earlier = nothing, with_ours = nothing
+    for j in from..to {
+      earlier = better(earlier, best_before[j])
+      best_before[j] = better(earlier, with_ours)
+      if second[j].key != ours.key { continue }
+
+      lead = ours.at - second[j].at
+      var score = Score { ..earlier, cuts: earlier.cuts + 1 }
+      if best_by_lead.get(lead) is some(uncut) { score = better(score, uncut) }
+      score.matches += 1
+      best_by_lead[lead] = score
+      with_ours = better(with_ours, score)
+      found.push(Match { first: ours.at, second: second[j].at, score })
+    }
+
+    best_before[to] = better(best_before[to], better(earlier, with_ours))
+  }
+
+  found
+}
