@@ -3,6 +3,7 @@
 // A reading is a list of matches that's in order in both parts. The best readings match the most
 // signposts, and among those need the fewest cuts. A landmark may come round several times, so
 // there can be several best readings. Only what they all agree on is trusted.
+import ./concordance { Kind, Step }
 import ./timeline { Span, Tick }
 
 // Two signposts can match if they have the same key.
@@ -22,6 +23,24 @@ data Match { first: Int, second: Int, score: Score }
 
 pub fn Stretch.start(self) -> Anchor { Anchor { first: @first.start, second: @second.start } }
 pub fn Stretch.end(self) -> Anchor { Anchor { first: @first.end, second: @second.end } }
+
+pub fn Stretch.as_step(self, kind: Kind) -> Step {
+  Step { kind, first: @first.size(), second: @second.size() }
+}
+
+pub fn between(start: Anchor, end: Anchor) -> Stretch {
+  Stretch {
+    first: Span { start: start.first, end: end.first },
+    second: Span { start: start.second, end: end.second },
+  }
+}
+
+// The anchors have to be within the stretch, and in order.
+pub fn Stretch.split_at(self, anchors: [Anchor]) -> List<Stretch> {
+  var ends = [@start()] + anchors + [@end()]
+  ends.dedup()
+  List.filled_by(ends.size - 1, index => between(ends[index], ends[index + 1]))
+}
 
 // How many more ticks the first part has played by this moment. Only a cut changes it.
 pub fn Anchor.lead(self) -> Int { @first - @second }

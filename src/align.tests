@@ -1,0 +1,67 @@
+import ./helpers { timeline_of }
+import ./places
+
+fn side_text(part: Timeline, span: Span) -> Text {
+  if span.size() == 0 { "-" } else { places.span_text(part, span) }
+}
+
+// Gives each passage, with = for paired, ! for missing, ? for unsure and ~ for padding.
+fn aligned(first_text: Str, second_text: Str) -> Text {
+  (first, second) = (timeline_of("time 4/4 {first_text}"), timeline_of("time 4/4 {second_text}"))
+  align(first, second).passages
+    .map(passage => {
+      sign = match passage.kind {
+        :paired => "="
+        :missing => "!"
+        :unsure => "?"
+        :padding => "~"
+      }
+
+      "{side_text(first, passage.first)} {sign} {side_text(second, passage.second)}"
+    })
+    .join(" | ")
+}
+
+test "a written-out repeat isn't a cut" {
+  expect aligned(`"Allegro" |: bars 7 [1 bar :| [2 bar ] rest 4`, `"Allegro" rest 3 bars 17`)
+    == "1 (1st time) to 13 = 1-20"
+}
+
+test "a pickup that's counted isn't a cut" {
+  expect aligned("pickup 1/4 bars 8", "pickup 1/4 counted bars 8")
+    == "0 beat 4 to 8 = 1 beat 4 to 9"
+}
+
+test "a passage that's barred differently isn't a cut" {
+  expect aligned(
+    `time 3/4 bar "A" time 2/4 bars 8 "B" time 4/4 bar`,
+    `time 3/4 bar "A" time 4/4 bars 4 "B" bar`,
+  ) == "1-10 = 1-6"
+}
+
+test "landmarks confine a cut, and nothing near it is guessed" {
+  expect aligned(`bars 8 "A" bars 12 "B" bars 8`, `bars 8 "A" bars 8 "B" bars 8`)
+    == "1-8 = 1-8 | 9-20 ? 9-16 | 21-28 = 17-24"
+}
+
+test "two landmarks at one barline pin a cut down" {
+  expect aligned(`bars 8 "A" "B" bars 8`, `bars 8 "A" bars 4 "B" bars 8`)
+    == "1-8 = 1-8 | - ! 9-12 | 9-16 = 13-20"
+}
+
+test "landmarks match whatever their capitals, spacing and full stops" {
+  expect aligned(`bars 2 "Più  Rit." "più rit" bar`, `"PIÙ rit" bar`) == "1-2 ! - | 3 = 1"
+}
+
+test "cuts that cancel each other out are still found" {
+  expect aligned(`bars 8 "A" bars 4`, `bars 4 "A" bars 8`) == "1-8 ? 1-4 | 9-12 ? 5-12"
+  expect aligned(`bar "A" bar "B" bar`, `bar "B" bar "A" bar`) == "1-3 ? 1-3"
+}
+
+test "a change of meter serves as a landmark" {
+  expect aligned("bars 8 time 3/4 bars 8", "bars 6 time 3/4 bars 8") == "1-8 ? 1-6 | 9-16 = 7-14"
+}
+
+test "a rest doesn't locate a cut, since the other instrument may be playing" {
+  expect aligned("bars 4 rest 4 bars 4", "bars 8") == "1-12 ? 1-8"
+}

@@ -1,0 +1,56 @@
+// What's printed alike in every part of a piece, and so can be matched between two of them. Rests
+// aren't, since each instrument has its own.
+import unicode
+import ./anchors { Signpost }
+import ./timeline { Span, Tick, Timeline }
+
+// In order of how far they're trusted.
+pub type Clue = landmark | meter_change
+
+pub type Signposts { landmarks: List<Signpost>, meter_changes: List<Signpost> }
+
+pub fn Signposts.new(part: Timeline) -> Signposts {
+  Signposts { landmarks: landmarks(part), meter_changes: meter_changes(part) }
+}
+
+// Includes those at either end of the span.
+pub fn Signposts.within(self, clue: Clue, span: Span) -> [Signpost] {
+  all = match clue {
+    :landmark => @landmarks[..]
+    :meter_change => @meter_changes[..]
+  }
+
+  all[
+    all.partition_point(post => post.at < span.start)..all.partition_point(
+      post => post.at <= span.end
+    )
+  ]
+}
+
+fn landmarks(part: Timeline) -> List<Signpost> {
+  part.bars.flat_map(bar => named(bar.landmarks, bar.span.start))
+    + named(part.final_landmarks, part.span().end)
+}
+
+fn named(names: [Text], at: Tick) -> List<Signpost> {
+  Set.of(names.map(name => landmark_key(name))).keys().map(key => Signpost { key, at })
+}
+
+// Editions differ in capitals, spacing and full stops, as in "Rit." and "rit".
+fn landmark_key(name: Str) -> Text {
+  unicode.name_key(unicode.words(name.replace(".", " ")).join(" "))
+}
+
+// The key has the old meter too, so that an edition that bars a passage differently matches
+// nothing.
+fn meter_changes(part: Timeline) -> List<Signpost> {
+  var changes = List<Signpost>()
+  for index in 1..part.bars.size {
+    (before, bar) = (part.bars[index - 1].full_size, part.bars[index].full_size)
+    if before != bar {
+      changes.push(Signpost { key: "{before} {bar}", at: part.bars[index].span.start })
+    }
+  }
+
+  changes
+}
