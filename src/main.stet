@@ -2,18 +2,27 @@
 import cli
 import io
 import system
+import ./editions { Editions }
+import ./equivalents
 import ./fraction { Count, Uncountable }
 import ./mistake { Mistake }
 import ./part { Part }
-import ./report
+import ./playing_order
 import ./route { Route }
 import ./timeline { Timeline }
 
 // Finds the same place in two editions of a piece of music.
 type Command =
+  // print a table of equivalent places, and any cuts
+  | compare(first: cli.File, second: cli.File, CompareOptions)
   | unfold(part: cli.File)  // print one part in playing order, to check how it was typed
 
+data CompareOptions {
+  every_bar: Bool,  // give each bar a row of its own
+}
+
 Command is cli.Cli
+CompareOptions is cli.Cli
 
 // Input that can't be used, with the message for the user.
 data Refusal { message: Text }
@@ -34,14 +43,27 @@ fn load_part(file: cli.File) -> Loaded {
   }
 }
 
+fn load_editions(first_file: cli.File, second_file: cli.File) -> Editions {
+  var first = load_part(first_file), second = load_part(second_file)
+  if first.part.name == second.part.name {
+    first.part.name = first_file.text()
+    second.part.name = second_file.text()
+  }
+
+  whole = fraction.common_grid(timeline.divisors(first.part) + timeline.divisors(second.part))
+  Editions(Timeline(first.part, first.route, whole), Timeline(second.part, second.route, whole))
+}
+
 fn unfold(file: cli.File) -> Text {
   loaded = load_part(file)
   whole = fraction.common_grid(timeline.divisors(loaded.part))
-  report.playing_order(Timeline(loaded.part, loaded.route, whole))
+  playing_order.text(Timeline(loaded.part, loaded.route, whole))
 }
 
 fn run(command: Command) -> Text {
   match command {
+    :compare(first, second, options) =>
+      equivalents.text(load_editions(first, second), options.every_bar)
     :unfold(file) => unfold(file)
   }
 }

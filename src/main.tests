@@ -54,3 +54,17 @@ test "a reader that goes away ends the tool with 141" with scenarios {
     expect process.wait_for_exit(1m) == 141
   })
 }
+
+test "compare calls two parts with one name by their files" with scenarios {
+  with_tool(() => {
+    write_file("other", violin)
+    lines = run_command("compare violin other --every-bar").stdout
+      .lines()
+      .map(line => line.words().list().join(" "))
+    expect lines[..3] == [
+      "violin other Beats Remarks",
+      "0 beat 3 0 beat 3 1 Allegretto",
+      "1 (1st time) 1 (1st time) 3",
+    ]
+  })
+}

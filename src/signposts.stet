@@ -37,7 +37,7 @@ fn named(names: [Text], at: Tick) -> List<Signpost> {
 }
 
 // Editions differ in capitals, spacing and full stops, as in "Rit." and "rit".
-fn landmark_key(name: Str) -> Text {
+pub fn landmark_key(name: Str) -> Text {
   unicode.name_key(unicode.words(name.replace(".", " ")).join(" "))
 }
 

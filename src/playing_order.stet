@@ -1,9 +1,9 @@
-// Lays out what the commands print.
+// Lays out one part in playing order.
 import unicode
 import ./places
 import ./timeline { Timeline }
 
-pub fn playing_order(part: Timeline) -> Text {
+pub fn text(part: Timeline) -> Text {
   var rows: List<List<Text>> = [[part.name, "Meter", "Beats", "Remarks"]]
   for span in part.span().split_at(part.seams(part.span(), places.is_row_break)) {
     meter = part.bar_at(span.start).meter

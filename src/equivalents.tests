@@ -1,0 +1,46 @@
+import ./helpers { timeline_of }
+
+fn table_of(first: Str, second: Str, has_every_bar: Bool = false) -> Text {
+  text(Editions(timeline_of(first, "A"), timeline_of(second, "B")), has_every_bar)
+}
+
+fn cuts_of(first: Str, second: Str) -> Text {
+  table_of("time 4/4 {first}", "time 4/4 {second}").cut_text("\n\n").1 else panic("no blank line")
+}
+
+test "rows end at repeats, landmarks and rests" {
+  expect table_of(`time 3/4 |: bars 4 :| "Trio" bars 4`, `time 3/4 bars 6 rest 4 bars 2`) == """
+    A               B      Beats  Remarks
+    1-4 (1st time)  1-4       12
+    1-2 (2nd time)  5-6        6  repeat written out in B
+    3-4 (2nd time)  7-8        6  repeat written out in B; B: bars 1-2 of the 4-bar rest
+    5-6             9-10       6  Trio; B: bars 3-4 of the 4-bar rest
+    7-8             11-12      6
+
+    No cuts found.
+
+    """
+}
+
+test "every bar can have a row, even where the barlines differ" {
+  expect table_of("time 6/8 bar", "time 3/8 bars 2", has_every_bar: true) == """
+    A            B  Beats  Remarks
+    1 beats 1-3  1  1+1/2  barred differently
+    1 beats 4-6  2  1+1/2  barred differently
+
+    No cuts found.
+
+    """
+}
+
+test "says how long each cut is, and where" {
+  expect cuts_of(`bar "A" "B" bar`, `bar "A" bars 2 "B" bar`)
+    == "Cut: A lacks 8 beats (2 bars) at B 2-3.\n  A goes on at 2.\n"
+  expect cuts_of(`bar "End" bar 1/4`, `bar "End"`)
+    == "Cut: B lacks 1 beat at A 2 beat 1.\n  B has ended by then.\n"
+  expect cuts_of("bars 9", "bars 8")
+    == "Cut: B lacks 4 beats (1 bar) somewhere in A 1-9.\n"
+      + "  To narrow it down, give both parts a landmark in there.\n"
+  expect cuts_of(`bar "X" bar "Y" bar`, `bar "Y" bar "X" bar`)
+    == "Cut: A 1-3 is as long as B 1-3.\n  But their landmarks or meters don't line up.\n"
+}
