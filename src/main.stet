@@ -2,10 +2,12 @@
 import cli
 import io
 import system
+import ./conversion
 import ./editions { Editions }
 import ./equivalents
-import ./fraction { Count, Uncountable }
+import ./fraction { Positive, Uncountable }
 import ./mistake { Mistake }
+import ./notes
 import ./part { Part }
 import ./playing_order
 import ./route { Route }
@@ -15,7 +17,10 @@ import ./timeline { Timeline }
 type Command =
   // print a table of equivalent places, and any cuts
   | compare(first: cli.File, second: cli.File, CompareOptions)
-  | unfold(part: cli.File)  // print one part in playing order, to check how it was typed
+  // convert rehearsal notes (- for standard input) from one part's places to another's
+  | notes(from: cli.File, to: cli.File, notes: cli.FileOrDash)
+  // print one part in playing order, to check how it was typed
+  | unfold(part: cli.File)
 
 data CompareOptions {
   every_bar: Bool,  // give each bar a row of its own
@@ -23,6 +28,8 @@ data CompareOptions {
 
 Command is cli.Cli
 CompareOptions is cli.Cli
+
+data Output { text: Text, exit_code: u8 = 0 }
 
 // Input that can't be used, with the message for the user.
 data Refusal { message: Text }
@@ -43,15 +50,37 @@ fn load_part(file: cli.File) -> Loaded {
   }
 }
 
-fn load_editions(first_file: cli.File, second_file: cli.File) -> Editions {
+// `beat_divisions` is how many parts every beat has to be divisible into.
+fn load_editions(
+  first_file: cli.File,
+  second_file: cli.File,
+  beat_divisions: Positive = 1,
+) -> Editions {
   var first = load_part(first_file), second = load_part(second_file)
   if first.part.name == second.part.name {
     first.part.name = first_file.text()
     second.part.name = second_file.text()
   }
 
-  whole = fraction.common_grid(timeline.divisors(first.part) + timeline.divisors(second.part))
+  grid = fraction.common_grid(timeline.divisors(first.part) + timeline.divisors(second.part))
+  whole = grid.checked_mul(beat_divisions) else fail Uncountable {}
   Editions(Timeline(first.part, first.route, whole), Timeline(second.part, second.route, whole))
+}
+
+fn convert_notes(from: cli.File, to: cli.File, file: cli.FileOrDash) -> Output {
+  bytes = io.reader_or_stdin(file.path()).read_all() catch e {
+    fail Refusal { message: e.unquoted() }
+  }
+
+  text = bytes.utf8() else fail Refusal { message: "{file.text()}: it isn't UTF-8" }
+  converted = {
+    list = notes.parse(text)
+    conversion.convert(load_editions(from, to, fraction.common_grid(notes.divisors(list))), list)
+  } catch Mistake(mistake) {
+    fail refusal(file.text(), mistake)
+  }
+
+  Output { text: converted.text, exit_code: if converted.is_flagged { 1 } else { 0 } }
 }
 
 fn unfold(file: cli.File) -> Text {
@@ -60,11 +89,13 @@ fn unfold(file: cli.File) -> Text {
   playing_order.text(Timeline(loaded.part, loaded.route, whole))
 }
 
-fn run(command: Command) -> Text {
+fn run(command: Command) -> Output {
   match command {
-    :compare(first, second, options) =>
-      equivalents.text(load_editions(first, second), options.every_bar)
-    :unfold(file) => unfold(file)
+    :compare(first, second, options) => Output {
+      text: equivalents.text(load_editions(first, second), options.every_bar),
+    }
+    :notes(from, to, file) => convert_notes(from, to, file)
+    :unfold(file) => Output { text: unfold(file) }
   }
 }
 
@@ -78,9 +109,9 @@ fn main() -> u8 {
     }
   }
 
-  io.with_stdout(add => add(output)) catch e {
+  io.with_stdout(add => add(output.text)) catch e {
     return io.report(3, "concordance: the output is incomplete: {e}")
   }
 
-  0
+  output.exit_code
 }

@@ -68,3 +68,16 @@ test "compare calls two parts with one name by their files" with scenarios {
     ]
   })
 }
+
+test "notes exits with 1 if it flags one, and refuses a list with a wrong place" with scenarios {
+  with_tool(() => {
+    write_file("short", "time 3/4 \"Tempo I\" bars 16")
+    write_file("list", "31: fine\n99: no such bar\n")
+    converted = run_command("notes violin short -", input: "31 beat 1+1/7: a")
+    expect converted.exit_code == 0 and converted.stdout.contains("  7 beat 1+1/7  a\n")
+    expect run_command("notes violin short -", input: "22: a").exit_code == 1
+    expect run_command("notes violin short list") == refused("list:2: Violin has no bar 99")
+    expect run_command("notes violin short -", input: [255]) == refused("-: it isn't UTF-8")
+    expect run_command("notes violin short x") == refused("x: no such file or folder")
+  })
+}

@@ -43,6 +43,11 @@ pub fn span_text(part: Timeline, span: Span) -> Text {
   range + time_text(first)
 }
 
+pub fn point_text(part: Timeline, tick: Tick) -> Text {
+  bar = part.bar_at(tick)
+  "{bar.label.text()} beat {beat_text(bar, bar.position(tick))}{time_text(bar)}"
+}
+
 fn beat_text(bar: PlayedBar, position: Int) -> Text { mixed_text(position + bar.beat, bar.beat) }
 
 // Names the last beat before the position `to`.

@@ -1,0 +1,56 @@
+import ./helpers { timeline_of }
+
+fn converted(first: Str, second: Str, list: Str) -> Conversion {
+  convert(Editions(timeline_of(first, "A"), timeline_of(second, "B")), notes.parse(list))
+}
+
+const folded = "time 3/4 |: bars 4 :| bars 4"
+const written_out = "time 3/4 bars 6 rest 4 bars 2"
+
+test "a note on a repeat goes to each place where it's written out" {
+  expect converted(folded, written_out, "2: a\n4 beat 2+1/3 (2nd time): b").text == """
+    A                        B                                      Note
+    2 (1st time)             2                                      a
+    2 (2nd time)             6                                      a
+    4 beat 2+1/3 (2nd time)  8 beat 2+1/3, bar 2 of the 4-bar rest  b
+
+    2 notes, 0 flagged.
+
+    """
+}
+
+test "a note on a written-out repeat gets its time through" {
+  expect converted(written_out, folded, "4-9: a").text == """
+    A    B               Note
+    4    4 (1st time)    a
+    5-8  1-4 (2nd time)  a
+    9    5               a
+
+    1 note, 0 flagged.
+
+    """
+}
+
+test "what's cut, or may be, is flagged and gets no place" {
+  full = `time 4/4 bars 2 "X" bars 2 "Y" bars 2 "Z" bars 3`
+  cut = `time 4/4 bars 2 "X" "Y" bars 2 "Z" bars 2`
+  expect converted(full, cut, "2-5: a\n6: b\n8: c") == Conversion {
+    is_flagged: true,
+    text: """
+      A    B                              Note
+      2    2                              a
+      3-4  FLAGGED: not in B              a
+      5    3                              a
+      6    4                              b
+      8    FLAGGED: can't be placed in B  c
+
+      3 notes, 2 flagged.
+
+      """,
+  }
+}
+
+test "a note across music that only the other part has leaves that music out" {
+  expect converted(`time 4/4 bar "X" "Y" bar`, `time 4/4 bar "X" bar "Y" bar`, "1-2: a").text
+    == "A  B  Note\n1  1  a\n2  3  a\n\n1 note, 0 flagged.\n"
+}
