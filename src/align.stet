@@ -2,10 +2,9 @@
 // again until it has no more to go by. Then its two lengths say whether it has a cut.
 import ./anchors { Anchor, Stretch }
 import ./concordance { Concordance, Step }
-import ./signposts { Clue, Signposts }
+import ./cuts { Window }
+import ./signposts { Clue, Side, Signposts }
 import ./timeline { Span, Timeline }
-
-pub data Side { part: read Timeline, signposts: Signposts }
 
 // Both parts have to be measured in the same ticks.
 pub fn align(first: Timeline, second: Timeline) -> Concordance {
@@ -35,7 +34,7 @@ fn divide(first: Side, second: Side, stretch: Stretch, edit steps: List<Step>) {
     return
   }
 
-  var cuts = 0
+  var fewest_cuts = 0
   for clue in Clue.all {
     agreement = anchors.agree(
       first.signposts.within(clue, stretch.first),
@@ -48,9 +47,36 @@ fn divide(first: Side, second: Side, stretch: Stretch, edit steps: List<Step>) {
       return
     }
 
-    cuts = max(cuts, agreement.score.cuts)
+    fewest_cuts = max(fewest_cuts, agreement.score.cuts)
   }
 
   // Equal lengths aren't enough, since signposts may show that cuts cancel each other out.
-  steps.push(stretch.as_step(if cuts == 0 { :paired } else { :unsure }))
+  match fewest_cuts {
+    0 => steps.push(stretch.as_step(:paired))
+    1 => steps.append(around_cut(stretch, locate_cut(first, second, stretch)))
+    else => steps.push(stretch.as_step(:unsure))
+  }
+}
+
+fn locate_cut(first: Side, second: Side, stretch: Stretch) -> Window {
+  if stretch.first.size() > stretch.second.size() {
+    cuts.locate(first, stretch.first, second, stretch.second)
+  } else {
+    cuts.locate(second, stretch.second, first, stretch.first)
+  }
+}
+
+// Pairs what's certainly before the cut, and what's certainly after it.
+fn around_cut(stretch: Stretch, window: Window) -> List<Step> {
+  before = window.earliest
+  after = min(stretch.first.size(), stretch.second.size()) - window.latest
+  [
+    Step { kind: :paired, first: before, second: before },
+    Step {
+      kind: if window.earliest == window.latest { :missing } else { :unsure },
+      first: stretch.first.size() - before - after,
+      second: stretch.second.size() - before - after,
+    },
+    Step { kind: :paired, first: after, second: after },
+  ]
 }

@@ -65,3 +65,29 @@ test "a change of meter serves as a landmark" {
 test "a rest doesn't locate a cut, since the other instrument may be playing" {
   expect aligned("bars 4 rest 4 bars 4", "bars 8") == "1-12 ? 1-8"
 }
+
+test "a cut is located by a meter that only one part has" {
+  expect aligned("bars 8 time 3/4 bars 4 time 4/4 bars 8", "bars 16")
+    == "1-8 = 1-8 | 9-12 ! - | 13-20 = 9-16"
+  expect aligned("bars 4", "bars 2 bar 5/4 bar") == "1-3 = 1 to 3 beat 4 | - ! 3 beat 5 | 4 = 4"
+}
+
+test "a cut that takes more than that meter is only narrowed down" {
+  expect aligned("bars 8 time 3/4 bars 4 time 4/4 bars 8", "bars 14")
+    == "1-6 = 1-6 | 7-14 ? 7-8 | 15-20 = 9-14"
+}
+
+test "a divided bar isn't mistaken for the cut" {
+  expect aligned("bars 4 bar 3/4 bar 1/4 bars 4", "bars 8") == "1-10 ? 1-8"
+}
+
+test "a cut is located by a named section of just its length" {
+  expect aligned(`bars 8 "Episode" bars 4 "Coda" bars 8`, `bars 8 "Coda" bars 8`)
+    == "1-8 = 1-8 | 9-12 ! - | 13-20 = 9-16"
+  expect aligned(`bars 8`, `bars 8 "Coda" bars 3`) == "1-8 = 1-8 | - ! 9-11"
+}
+
+test "a named section of another length, or one of two, locates nothing" {
+  expect aligned(`bars 8 "Episode" bars 5`, `bars 9`) == "1-13 ? 1-9"
+  expect aligned(`bars 8 "Solo" bars 4 "Episode" bars 4`, `bars 12`) == "1-16 ? 1-12"
+}

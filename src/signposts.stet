@@ -7,11 +7,25 @@ import ./timeline { Span, Tick, Timeline }
 // In order of how far they're trusted.
 pub type Clue = landmark | meter_change
 
-pub type Signposts { landmarks: List<Signpost>, meter_changes: List<Signpost> }
+pub type Signposts {
+  landmarks: List<Signpost>,
+  landmark_keys: Set<Text>,
+  meter_changes: List<Signpost>,
+}
+
+// One of the two parts that are being aligned.
+pub data Side { part: read Timeline, signposts: Signposts }
 
 pub fn Signposts.new(part: Timeline) -> Signposts {
-  Signposts { landmarks: landmarks(part), meter_changes: meter_changes(part) }
+  found = landmarks(part)
+  Signposts {
+    landmark_keys: Set.of(found.map(landmark => landmark.key)),
+    landmarks: found,
+    meter_changes: meter_changes(part),
+  }
 }
+
+pub fn Signposts.has_landmark(self, key: Str) -> Bool { @landmark_keys.has(key) }
 
 // Includes those at either end of the span.
 pub fn Signposts.within(self, clue: Clue, span: Span) -> [Signpost] {
