@@ -1,6 +1,6 @@
 // Aligns two parts. Matching signposts divide them into stretches, and each stretch is divided
 // again until it has no more to go by. Then its two lengths say whether it has a cut.
-import ./anchors { Anchor, Stretch }
+import ./anchors { Agreement, Stretch }
 import ./concordance { Concordance, Step }
 import ./cuts { Window }
 import ./signposts { Clue, Side, Signposts }
@@ -36,18 +36,19 @@ fn divide(first: Side, second: Side, stretch: Stretch, edit steps: List<Step>) {
 
   var fewest_cuts = 0
   for clue in Clue.all {
-    agreement = anchors.agree(
-      first.signposts.within(clue, stretch.first),
-      second.signposts.within(clue, stretch.second),
-      stretch,
-    )
+    agreement = agree(first, second, stretch, clue)
     pieces = stretch.split_at(agreement.anchors)
-    if pieces.size > 1 {
+
+    // Either edition may write out a repeat that the other signs, so two repeats that are out of
+    // step needn't be the same one. They may share out what the shorter part lacks, but no more.
+    is_trusted =
+      clue is not :repeat_sign or pieces.sum(piece => piece.difference()) == stretch.difference()
+    if pieces.size > 1 and is_trusted {
       for piece in pieces { divide(first, second, piece, edit steps) }
       return
     }
 
-    fewest_cuts = max(fewest_cuts, agreement.score.cuts)
+    if clue is not :repeat_sign { fewest_cuts = max(fewest_cuts, agreement.score.cuts) }
   }
 
   // Equal lengths aren't enough, since signposts may show that cuts cancel each other out.
@@ -56,6 +57,14 @@ fn divide(first: Side, second: Side, stretch: Stretch, edit steps: List<Step>) {
     1 => steps.append(around_cut(stretch, locate_cut(first, second, stretch)))
     else => steps.push(stretch.as_step(:unsure))
   }
+}
+
+fn agree(first: Side, second: Side, stretch: Stretch, clue: Clue) -> Agreement {
+  anchors.agree(
+    first.signposts.within(clue, stretch.first),
+    second.signposts.within(clue, stretch.second),
+    stretch,
+  )
 }
 
 fn locate_cut(first: Side, second: Side, stretch: Stretch) -> Window {

@@ -91,3 +91,37 @@ test "a named section of another length, or one of two, locates nothing" {
   expect aligned(`bars 8 "Episode" bars 5`, `bars 9`) == "1-13 ? 1-9"
   expect aligned(`bars 8 "Solo" bars 4 "Episode" bars 4`, `bars 12`) == "1-16 ? 1-12"
 }
+
+test "repeat signs confine a cut" {
+  expect aligned("|: bars 8 :| bars 12 |: bars 8 :|", "|: bars 8 :| bars 8 |: bars 8 :|")
+    == "1 (1st time) to 8 (2nd time) = 1 (1st time) to 8 (2nd time) | 9-20 ? 9-16"
+      + " | 21 (1st time) to 28 (2nd time) = 17 (1st time) to 24 (2nd time)"
+}
+
+test "a cut inside a repeat is a cut each time through" {
+  expect aligned("|: bars 8 :| bar", "|: bars 6 :| bar")
+    == "1-8 (1st time) ? 1-6 (1st time) | 1-8 (2nd time) ? 1-6 (2nd time) | 9 = 7"
+}
+
+test "each edition may write out a different repeat" {
+  expect aligned("|: bars 4 :| bars 8", "bars 8 |: bars 4 :|")
+    == "1 (1st time) to 12 = 1 to 12 (2nd time)"
+  expect aligned("|: bars 4 :| bars 9", "bars 8 |: bars 4 :|")
+    == "1 (1st time) to 13 ? 1 to 12 (2nd time)"
+}
+
+test "a repeat that isn't taken is missing its first ending and its second time through" {
+  expect aligned(`|: bars 3 "X" bars 4 [1 bar :| [2 bar ] "Y" bar`, `bars 3 "X" bars 5 "Y" bar`)
+    == "1-7 (1st time) = 1-7 | 8 (1st time) to 7 (2nd time) ! - | 9 (2nd time) to 10 = 8-9"
+  expect aligned("|: bars 2 :| x3 bar", "|: bars 2 :| bar")
+    == "1 (1st time) to 2 (2nd time) = 1 (1st time) to 2 (2nd time) | 1-2 (3rd time) ! - | 3 = 3"
+}
+
+test "a landmark before a repeat sign is only passed once" {
+  expect aligned(`bar "X" |: bars 4 :| "Y" bar`, `bar "X" bars 4 "Y" bar`)
+    == "1 to 5 (1st time) = 1-5 | 2-5 (2nd time) ! - | 6 = 6"
+}
+
+test "a cut as long as a repeat isn't taken for it, if it could be elsewhere" {
+  expect aligned("|: bars 4 :| bars 8", "bars 12") == "1 (1st time) to 12 ? 1-12"
+}

@@ -24,6 +24,8 @@ data Match { first: Int, second: Int, score: Score }
 pub fn Stretch.start(self) -> Anchor { Anchor { first: @first.start, second: @second.start } }
 pub fn Stretch.end(self) -> Anchor { Anchor { first: @first.end, second: @second.end } }
 
+pub fn Stretch.difference(self) -> Int { (@first.size() - @second.size()).abs() }
+
 pub fn Stretch.as_step(self, kind: Kind) -> Step {
   Step { kind, first: @first.size(), second: @second.size() }
 }

@@ -10,7 +10,8 @@ pub fn locate(longer: Side, long: Span, shorter: Side, short: Span) -> Window {
 
   window = by_barring(longer.part, long, shorter.part, short)
     else return Window { earliest: 0, latest: short.size() }
-  fits = unshared_sections(longer, long, shorter, long.size() - short.size())
+  size = long.size() - short.size()
+  fits = (untaken_repeats(longer.part, long, size) + unshared_sections(longer, long, shorter, size))
     .map(start => start - long.start)
     .filter(start => window.earliest <= start <= window.latest)
   if fits is [start] { Window { earliest: start, latest: start } } else { window }
@@ -43,6 +44,17 @@ fn by_barring(longer: Timeline, long: Span, shorter: Timeline, short: Span) -> W
 fn is_same_beat(part: Timeline, tick: Tick, other: Timeline, other_tick: Tick) -> Bool {
   (bar, other_bar) = (part.bar_at(tick), other.bar_at(other_tick))
   bar.full_size == other_bar.full_size and bar.position(tick) == other_bar.position(other_tick)
+}
+
+// If the stretch is all within a repeat, any cut of whole passes leaves the same music, so the
+// later passes are the missing ones. In a wider stretch, the shorter part might instead have
+// written the repeat out and cut something else.
+fn untaken_repeats(longer: Timeline, long: Span, size: Tick) -> List<Int> {
+  longer.repeats_in(long)
+    .filter(repeat => repeat.span.contains(long))
+    .flat_map(repeat => repeat.shortcuts())
+    .filter(shortcut => shortcut.size() == size and long.contains(shortcut))
+    .map(shortcut => Int(shortcut.start))
 }
 
 // Finds the sections that are just the missing size, and have a name that the shorter part never

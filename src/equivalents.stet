@@ -116,7 +116,20 @@ fn cut_lines(editions: Editions, passage: Passage) -> List<Text> {
     return ["{lacks} at {place}.", "  {seam_text(shorter, short)}"]
   }
 
-  ["{lacks} somewhere in {place}.", "  To narrow it down, give both parts a landmark in there."]
+  ["{lacks} somewhere in {place}."] + advice(longer, long, shorter, long.size() - short.size())
+}
+
+fn advice(longer: Timeline, long: Span, shorter: Timeline, size: Int) -> List<Text> {
+  for repeat in longer.repeats_in(long) {
+    if repeat.shortcuts().any(shortcut => shortcut.size() == size and long.contains(shortcut)) {
+      return [
+        "  That's as long as the repeat of {span_text(longer, repeat.bodies[0])}.",
+        "  If {shorter.name} doesn't take it, give both parts a landmark just before it and just after.",
+      ]
+    }
+  }
+
+  ["  To narrow it down, give both parts a landmark in there."]
 }
 
 // Gives a length in beats, and in bars too if the span has just one length of bar.

@@ -44,3 +44,12 @@ test "says how long each cut is, and where" {
   expect cuts_of(`bar "X" bar "Y" bar`, `bar "Y" bar "X" bar`)
     == "Cut: A 1-3 is as long as B 1-3.\n  But their landmarks or meters don't line up.\n"
 }
+
+test "points out a repeat that's as long as the cut" {
+  expect cuts_of("|: bars 4 :| bars 8", "bars 12") == """
+    Cut: B lacks 16 beats (4 bars) somewhere in A 1 (1st time) to 12.
+      That's as long as the repeat of 1-4 (1st time).
+      If B doesn't take it, give both parts a landmark just before it and just after.
+
+    """
+}

@@ -18,6 +18,7 @@ pub data Bar {
   is_pickup: Bool = false,  // It holds the last beats of a bar, and not the first.
   rest: Rest? = none,
   landmarks: List<Text> = [],  // those at its start
+  outer_landmarks: Size = 0,   // how many of them come before its '|:', and so aren't repeated
 }
 
 // If an edition uses a number more than once, `letter` tells the bars apart, as in 16a and 16b.
@@ -48,6 +49,7 @@ type Reader {
   segno: Size? = none,
   fine: Size? = none,
   landmarks: List<Text> = [],  // They wait here for the bar that they stand over.
+  outer_landmarks: Size = 0,
 }
 
 // `default_name` is for a part that doesn't name itself.
@@ -103,6 +105,7 @@ fn Reader.read(edit self, word: Word) {
 }
 
 fn Reader.add_sign(edit self, word: Word, take kind: SignKind) {
+  if kind is :open_repeat { @outer_landmarks = @landmarks.size }
   @part.signs.push(Sign { kind, at: @part.bars.size, line: word.line })
 }
 
@@ -187,7 +190,11 @@ fn Reader.add(edit self, word: Word, take bar: Bar) {
   }
 
   @next_number = bar.label.number + 1
-  @part.bars.push(Bar { ..bar, landmarks: replace(edit @landmarks, []) })
+  @part.bars.push(Bar {
+    ..bar,
+    landmarks: replace(edit @landmarks, []),
+    outer_landmarks: replace(edit @outer_landmarks, 0),
+  })
 }
 
 // Whether these are the two halves of one printed bar.

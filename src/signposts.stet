@@ -5,12 +5,13 @@ import ./anchors { Signpost }
 import ./timeline { Span, Tick, Timeline }
 
 // In order of how far they're trusted.
-pub type Clue = landmark | meter_change
+pub type Clue = landmark | meter_change | repeat_sign
 
 pub type Signposts {
   landmarks: List<Signpost>,
   landmark_keys: Set<Text>,
   meter_changes: List<Signpost>,
+  repeat_signs: List<Signpost>,
 }
 
 // One of the two parts that are being aligned.
@@ -22,6 +23,7 @@ pub fn Signposts.new(part: Timeline) -> Signposts {
     landmark_keys: Set.of(found.map(landmark => landmark.key)),
     landmarks: found,
     meter_changes: meter_changes(part),
+    repeat_signs: repeat_signs(part),
   }
 }
 
@@ -32,6 +34,7 @@ pub fn Signposts.within(self, clue: Clue, span: Span) -> [Signpost] {
   all = match clue {
     :landmark => @landmarks[..]
     :meter_change => @meter_changes[..]
+    :repeat_sign => @repeat_signs[..]
   }
 
   all[
@@ -67,4 +70,17 @@ fn meter_changes(part: Timeline) -> List<Signpost> {
   }
 
   changes
+}
+
+fn repeat_signs(part: Timeline) -> List<Signpost> {
+  var signs = List<Signpost>()
+  for repeat in part.repeats {
+    for index, body in repeat.bodies {
+      signs.push(Signpost { key: "pass {index}", at: body.start })
+    }
+
+    signs.push(Signpost { key: "end", at: repeat.span.end })
+  }
+
+  signs
 }

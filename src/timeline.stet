@@ -1,7 +1,7 @@
 // A part as it sounds: its bars in playing order, measured in ticks from its first note.
 import ./fraction { Count, Fraction, Positive, Uncountable }
 import ./part { Label, Part, Rest }
-import ./route { Repeat, Route }
+import ./route { Route }
 
 const max_tick = 1 << 56
 
@@ -11,6 +11,8 @@ pub type Tick = Int where 0 <= it <= max_tick
 pub data Span { start: Tick, end: Tick } where start <= end
 
 pub fn Span.size(self) -> Tick { @end - @start }
+
+pub fn Span.contains(self, other: Span) -> Bool { @start <= other.start and other.end <= @end }
 
 pub data PlayedBar {
   printed: Size,  // its index among the printed bars
@@ -28,6 +30,15 @@ pub data PlayedBar {
 
 // Returns the ticks between this bar's downbeat and `tick`.
 pub fn PlayedBar.position(self, tick: Tick) -> Int { @offset + (tick - @span.start) }
+
+// Each pass plays the body, and then its ending if it has one.
+pub data Repeat { span: Span, bodies: List<Span> }
+
+// Returns what's left out by going straight on after an earlier pass, as if it were the last.
+pub fn Repeat.shortcuts(self) -> List<Span> {
+  last = @bodies.size - 1
+  @bodies[..last].map(body => Span { start: body.end, end: @bodies[last].end })
+}
 
 pub type Timeline {
   pub readonly name: Text,
@@ -57,7 +68,8 @@ pub fn Timeline.new(part: Part, route: Route, whole: Positive) -> Timeline {
   }
 
   var bars = List<PlayedBar>(), heard = Set<Size>(), start: Tick = 0
-  for visit in route.visits {
+  returns = Set.of(route.repeats.flat_map(repeat => copy repeat.pass_starts[1..]))
+  for index, visit in route.visits {
     bar = part.bars[visit.bar]
     size = bar.length.of(whole)
     full_size = bar.meter.of(whole)
@@ -73,22 +85,37 @@ pub fn Timeline.new(part: Part, route: Route, whole: Positive) -> Timeline {
       full_size,
       offset: if bar.is_pickup { full_size - size } else { 0 },
       rest: bar.rest,
-      landmarks: bar.landmarks,
+      landmarks: bar.landmarks[if returns.has(index) { bar.outer_landmarks } else { 0 }..],
     })
 
     start += size
   }
 
+  repeats = route.repeats.map(repeat => Repeat {
+    span: span_of(bars[repeat.pass_starts[0]..repeat.end]),
+    bodies: repeat.pass_starts.map(first => span_of(bars[first..first + repeat.body_size])),
+  })
+
   Timeline {
     name: part.name,
     bars,
     final_landmarks: part.final_landmarks,
-    repeats: route.repeats,
+    repeats,
     quarter: Fraction { top: 1, bottom: 4 }.of(whole),
   }
 }
 
-pub fn Timeline.span(self) -> Span { Span { start: 0, end: @bars[@bars.size - 1].span.end } }
+fn span_of(bars: [PlayedBar]) -> Span {
+  Span { start: bars[0].span.start, end: bars[bars.size - 1].span.end }
+}
+
+pub fn Timeline.span(self) -> Span { span_of(@bars) }
+
+// Returns the repeats that overlap the span.
+pub fn Timeline.repeats_in(self, span: Span) -> [Repeat] {
+  first = @repeats.partition_point(repeat => repeat.span.end <= span.start)
+  @repeats[first..@repeats.partition_point(repeat => repeat.span.start < span.end)]
+}
 
 // Returns the index of the bar that's sounding at `tick`.
 pub fn Timeline.index_at(self, tick: Tick) -> Size {
