@@ -3,7 +3,8 @@
 import ./anchors { Agreement, Stretch }
 import ./concordance { Concordance, Step }
 import ./cuts { Window }
-import ./signposts { Clue, Side, Signposts }
+import ./edges { Edges }
+import ./signposts { Clue, Side }
 import ./timeline { Span, Timeline }
 
 // Both parts have to be measured in the same ticks.
@@ -11,21 +12,27 @@ pub fn align(first: Timeline, second: Timeline) -> Concordance {
   // Every tick of both parts is accounted for.
   claim result.ends() == (first.span().end, second.span().end)
 
+  reading = best_edges(first, second)
+  inner = reading.inner
   var steps = List<Step>()
-  divide(
-    Side { part: first, signposts: Signposts(first) },
-    Side { part: second, signposts: Signposts(second) },
-    Stretch { first: first.span(), second: second.span() },
-    edit steps,
-  )
+  divide(Side(first, inner.first), Side(second, inner.second), inner, edit steps)
 
   var concordance = Concordance()
-  for step in steps { concordance.add(step) }
+  for step in reading.around(steps) { concordance.add(step) }
   if concordance.ends() != (first.span().end, second.span().end) {
     panic("the alignment doesn't cover both parts")
   }
 
   concordance
+}
+
+// Chooses the reading of the outer bars that suits the landmarks, with the fewest cuts.
+fn best_edges(first: Timeline, second: Timeline) -> Edges {
+  edges.readings(first, second).min_by(reading => {
+    inner = reading.inner
+    score = agree(Side(first, inner.first), Side(second, inner.second), inner, :landmark).score
+    (-score.matches, score.cuts)
+  }) else panic("there's always the plain reading")
 }
 
 fn divide(first: Side, second: Side, stretch: Stretch, edit steps: List<Step>) {

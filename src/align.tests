@@ -125,3 +125,35 @@ test "a landmark before a repeat sign is only passed once" {
 test "a cut as long as a repeat isn't taken for it, if it could be elsewhere" {
   expect aligned("|: bars 4 :| bars 8", "bars 12") == "1 (1st time) to 12 ? 1-12"
 }
+
+test "an opening bar that's filled up with rests isn't a cut" {
+  upbeat = each(`"Allegro" pickup 1/4`, `pickup 1/4 "Allegro"`)
+  expect aligned("{upbeat} bars 8", `"Allegro" bars 9`)
+    == "- ~ 1 beats 1-3 | 0 beat 4 to 8 = 1 beat 4 to 9"
+}
+
+test "filled-up opening and closing bars aren't taken for one extra bar" {
+  expect aligned("bars 9", "pickup 1/4 bars 7 bar 3/4")
+    == "1 beats 1-3 ~ - | 1 beat 4 to 9 beat 3 = 0 beat 4 to 8 beat 3 | 9 beat 4 ~ -"
+}
+
+test "a part may leave out the upbeat" {
+  expect aligned("pickup 1/4 bars 8", "bars 8") == "0 beat 4 ! - | 1-8 = 1-8"
+  expect aligned("bars 8", "pickup 1/4 bars 7 bar 3/4")
+    == "- ! 0 beat 4 | 1 to 8 beat 3 = 1 to 8 beat 3 | 8 beat 4 ~ -"
+}
+
+test "a tempo may be typed on either side of the pickup" {
+  expect aligned(`"Allegro" pickup 1/4 bars 8`, `pickup 1/4 "Allegro" bars 8`)
+    == "0 beat 4 to 8 = 0 beat 4 to 8"
+}
+
+test "an introduction that's cut takes its pickup with it" {
+  expect aligned(`pickup 1/4 bars 4 "Allegro" bars 8`, `"Allegro" bars 8`)
+    == "0 beat 4 to 4 ! - | 5-12 = 1-8"
+}
+
+test "an upbeat isn't paired if the cut may begin with it" {
+  expect aligned(`pickup 1/4 bars 8 "X" bar`, `bars 5 "X" bar`)
+    == "- ~ 1 beats 1-3 | 0 beat 4 to 8 ? 1 beat 4 to 5 | 9 = 6"
+}

@@ -37,7 +37,9 @@ fn by_barring(longer: Timeline, long: Span, shorter: Timeline, short: Span) -> W
   }
 
   if before + after < short.size() { return none }
-  Window { earliest: short.size() - after, latest: before }
+
+  // The stretch may end partway through its last bar, and then `before` has gone past it.
+  Window { earliest: short.size() - after, latest: min(before, short.size()) }
 }
 
 // This goes by meter and beat, so that a bar which a repeat sign divides is like a whole one.

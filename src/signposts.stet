@@ -17,14 +17,23 @@ pub type Signposts {
 // One of the two parts that are being aligned.
 pub data Side { part: read Timeline, signposts: Signposts }
 
-pub fn Signposts.new(part: Timeline) -> Signposts {
-  found = landmarks(part)
-  Signposts {
+// A signpost outside `inner` counts as at its edge, so that it doesn't matter whether a tempo is
+// typed before an opening pickup or after it.
+pub fn Side.new(part: Timeline, inner: Span) -> Side {
+  found = moved_into(inner, landmarks(part))
+  signposts = Signposts {
     landmark_keys: Set.of(found.map(landmark => landmark.key)),
     landmarks: found,
-    meter_changes: meter_changes(part),
-    repeat_signs: repeat_signs(part),
+    meter_changes: moved_into(inner, meter_changes(part)),
+    repeat_signs: moved_into(inner, repeat_signs(part)),
   }
+
+  Side { part, signposts }
+}
+
+// Also drops a signpost that's given twice at one moment.
+fn moved_into(span: Span, signposts: [Signpost]) -> List<Signpost> {
+  Set.of(signposts.map(post => Signpost { ..post, at: post.at.clamp(span.start, span.end) })).keys()
 }
 
 pub fn Signposts.has_landmark(self, key: Str) -> Bool { @landmark_keys.has(key) }
@@ -50,7 +59,7 @@ fn landmarks(part: Timeline) -> List<Signpost> {
 }
 
 fn named(names: [Text], at: Tick) -> List<Signpost> {
-  Set.of(names.map(name => landmark_key(name))).keys().map(key => Signpost { key, at })
+  names.map(name => Signpost { key: landmark_key(name), at })
 }
 
 // Editions differ in capitals, spacing and full stops, as in "Rit." and "rit".

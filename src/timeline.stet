@@ -31,6 +31,8 @@ pub data PlayedBar {
 // Returns the ticks between this bar's downbeat and `tick`.
 pub fn PlayedBar.position(self, tick: Tick) -> Int { @offset + (tick - @span.start) }
 
+pub fn PlayedBar.end_position(self) -> Int { @position(@span.end) }
+
 // Each pass plays the body, and then its ending if it has one.
 pub data Repeat { span: Span, bodies: List<Span> }
 
