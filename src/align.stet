@@ -1,8 +1,8 @@
 // Aligns two parts. Matching signposts divide them into stretches, and each stretch is divided
 // again until it has no more to go by. Then its two lengths say whether it has a cut.
-import ./anchors { Agreement, Stretch }
-import ./concordance { Concordance, Step }
-import ./cuts { Window }
+import ./anchors { Agreement, Anchor, Stretch }
+import ./concordance { Concordance, Kind, Step }
+import ./cuts
 import ./edges { Edges }
 import ./signposts { Clue, Side }
 import ./timeline { Span, Timeline }
@@ -28,42 +28,56 @@ pub fn align(first: Timeline, second: Timeline) -> Concordance {
 
 // Chooses the reading of the outer bars that suits the landmarks, with the fewest cuts.
 fn best_edges(first: Timeline, second: Timeline) -> Edges {
-  edges.readings(first, second).min_by(reading => {
+  readings = edges.readings(first, second)
+  readings.min_by(reading => {
     inner = reading.inner
-    score = agree(Side(first, inner.first), Side(second, inner.second), inner, :landmark).score
-    (-score.matches, score.cuts)
+    agreement = agree(Side(first, inner.first), Side(second, inner.second), inner, :landmark)
+    is_in_step = reading.is_in_step(readings[0], inner.split_at(agreement.anchors))
+    (not is_in_step, -agreement.score.matches, agreement.score.cuts)
   }) else panic("there's always the plain reading")
 }
 
 fn divide(first: Side, second: Side, stretch: Stretch, edit steps: List<Step>) {
-  if stretch.first.size() == 0 or stretch.second.size() == 0 {
-    steps.push(stretch.as_step(:missing))
-    return
+  match examine(first, second, stretch) {
+    :whole(kind) => steps.push(stretch.as_step(kind))
+    :pieces(pieces) => for piece in pieces { divide(first, second, piece, edit steps) }
   }
+}
 
-  var fewest_cuts = 0
-  for clue in Clue.all {
-    agreement = agree(first, second, stretch, clue)
-    pieces = stretch.split_at(agreement.anchors)
+type Finding = whole(Kind) | pieces(List<Stretch>)
 
-    // Either edition may write out a repeat that the other signs, so two repeats that are out of
-    // step needn't be the same one. They may share out what the shorter part lacks, but no more.
-    is_trusted =
-      clue is not :repeat_sign or pieces.sum(piece => piece.difference()) == stretch.difference()
-    if pieces.size > 1 and is_trusted {
-      for piece in pieces { divide(first, second, piece, edit steps) }
-      return
-    }
-
-    if clue is not :repeat_sign { fewest_cuts = max(fewest_cuts, agreement.score.cuts) }
-  }
+fn examine(first: Side, second: Side, stretch: Stretch) -> Finding {
+  if stretch.is_one_sided() { return :whole(:missing) }
 
   // Equal lengths aren't enough, since signposts may show that cuts cancel each other out.
-  match fewest_cuts {
-    0 => steps.push(stretch.as_step(:paired))
-    1 => steps.append(around_cut(stretch, locate_cut(first, second, stretch)))
-    else => steps.push(stretch.as_step(:unsure))
+  var has_cut = false
+  for clue in [Clue.landmark, Clue.meter_change] {
+    agreement = agree(first, second, stretch, clue)
+    pieces = stretch.split_at(agreement.anchors)
+    if pieces.size > 1 { return :pieces(pieces) }
+    if agreement.score.cuts > 0 { has_cut = true }
   }
+
+  if stretch.difference() == 0 {
+    return :whole(if has_cut { :unsure } else { :paired })
+  }
+
+  if split_at_repeats(first, second, stretch) is some(pieces) { return :pieces(pieces) }
+
+  by_cuts = stretch.split_at(locate_cuts(first, second, stretch))
+  if by_cuts.size > 1 { :pieces(by_cuts) } else { :whole(:unsure) }
+}
+
+// Repeats have no names, and either edition may write one out. So they're only taken to be the same
+// ones if both parts have equally many, and matching them needs no cut in the longer part.
+fn split_at_repeats(first: Side, second: Side, stretch: Stretch) -> List<Stretch>? {
+  if first.part.repeats_in(stretch.first).size != second.part.repeats_in(stretch.second).size {
+    return none
+  }
+
+  pieces = stretch.split_at(agree(first, second, stretch, :repeat_sign).anchors)
+  is_one_way = pieces.sum(piece => piece.difference()) == stretch.difference()
+  if pieces.size > 1 and is_one_way { pieces } else { none }
 }
 
 fn agree(first: Side, second: Side, stretch: Stretch, clue: Clue) -> Agreement {
@@ -74,25 +88,8 @@ fn agree(first: Side, second: Side, stretch: Stretch, clue: Clue) -> Agreement {
   )
 }
 
-fn locate_cut(first: Side, second: Side, stretch: Stretch) -> Window {
-  if stretch.first.size() > stretch.second.size() {
-    cuts.locate(first, stretch.first, second, stretch.second)
-  } else {
-    cuts.locate(second, stretch.second, first, stretch.first)
-  }
-}
-
-// Pairs what's certainly before the cut, and what's certainly after it.
-fn around_cut(stretch: Stretch, window: Window) -> List<Step> {
-  before = window.earliest
-  after = min(stretch.first.size(), stretch.second.size()) - window.latest
-  [
-    Step { kind: :paired, first: before, second: before },
-    Step {
-      kind: if window.earliest == window.latest { :missing } else { :unsure },
-      first: stretch.first.size() - before - after,
-      second: stretch.second.size() - before - after,
-    },
-    Step { kind: :paired, first: after, second: after },
-  ]
+fn locate_cuts(first: Side, second: Side, stretch: Stretch) -> List<Anchor> {
+  if stretch.first.size() > stretch.second.size() { return cuts.locate(first, second, stretch) }
+  cuts.locate(second, first, Stretch { first: stretch.second, second: stretch.first })
+    .map(anchor => Anchor { first: anchor.second, second: anchor.first })
 }

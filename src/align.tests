@@ -72,9 +72,15 @@ test "a cut is located by a meter that only one part has" {
   expect aligned("bars 4", "bars 2 bar 5/4 bar") == "1-3 = 1 to 3 beat 4 | - ! 3 beat 5 | 4 = 4"
 }
 
-test "a cut that takes more than that meter is only narrowed down" {
-  expect aligned("bars 8 time 3/4 bars 4 time 4/4 bars 8", "bars 14")
-    == "1-6 = 1-6 | 7-14 ? 7-8 | 15-20 = 9-14"
+test "what's missing besides that meter needn't be next to it" {
+  expect aligned("bars 8 time 3/4 bars 4 time 4/4 bars 8", "bars 14") == "1-20 ? 1-14"
+  expect aligned("time 3/4 bars 2 [1 bar :| [2 bar ] time 2/4 bar", "time 3/4 bars 4")
+    == "1 (1st time) to 5 ? 1-4"
+}
+
+test "barring locates several cuts in one stretch" {
+  expect aligned("bar time 3/4 bar time 4/4 bar time 2/4 bar", "bars 2")
+    == "1 = 1 | 2 ! - | 3 = 2 | 4 ! -"
 }
 
 test "a divided bar isn't mistaken for the cut" {
@@ -101,6 +107,11 @@ test "repeat signs confine a cut" {
 test "a cut inside a repeat is a cut each time through" {
   expect aligned("|: bars 8 :| bar", "|: bars 6 :| bar")
     == "1-8 (1st time) ? 1-6 (1st time) | 1-8 (2nd time) ? 1-6 (2nd time) | 9 = 7"
+}
+
+test "repeats aren't matched if one part has more of them" {
+  expect aligned("|: bar :| |: bar :| |: bars 2 :|", "|: bar :| |: bar :|")
+    == "1 (1st time) to 4 (2nd time) ? 1 (1st time) to 2 (2nd time)"
 }
 
 test "each edition may write out a different repeat" {
@@ -137,10 +148,16 @@ test "filled-up opening and closing bars aren't taken for one extra bar" {
     == "1 beats 1-3 ~ - | 1 beat 4 to 9 beat 3 = 0 beat 4 to 8 beat 3 | 9 beat 4 ~ -"
 }
 
-test "a part may leave out the upbeat" {
-  expect aligned("pickup 1/4 bars 8", "bars 8") == "0 beat 4 ! - | 1-8 = 1-8"
-  expect aligned("bars 8", "pickup 1/4 bars 7 bar 3/4")
+test "a part may leave out the upbeat, if a landmark says so" {
+  expect aligned(`pickup 1/4 "X" bars 8`, `"X" bars 8`) == "0 beat 4 ! - | 1-8 = 1-8"
+  expect aligned(`"X" bars 8`, `pickup 1/4 "X" bars 7 bar 3/4`)
     == "- ! 0 beat 4 | 1 to 8 beat 3 = 1 to 8 beat 3 | 8 beat 4 ~ -"
+}
+
+test "otherwise that might be a filled-up bar and a cut" {
+  expect aligned("pickup 1/4 bars 8", "bars 8") == "0 beat 4 to 8 ? 1-8"
+  expect aligned(`pickup 1/4 bar "X" bar`, `bar "X" bar`) == "0 beat 4 to 1 ? 1 | 2 = 2"
+  expect aligned("bars 8", "pickup 1/4 bars 7 bar 3/4") == "1-8 ? 0 beat 4 to 8 beat 3"
 }
 
 test "a tempo may be typed on either side of the pickup" {
@@ -154,6 +171,10 @@ test "an introduction that's cut takes its pickup with it" {
 }
 
 test "an upbeat isn't paired if the cut may begin with it" {
-  expect aligned(`pickup 1/4 bars 8 "X" bar`, `bars 5 "X" bar`)
-    == "- ~ 1 beats 1-3 | 0 beat 4 to 8 ? 1 beat 4 to 5 | 9 = 6"
+  expect aligned(`pickup 1/4 bars 8 "X" bar`, `bars 5 "X" bar`) == "0 beat 4 to 8 ? 1-5 | 9 = 6"
+}
+
+test "a filled-up bar doesn't make up for a cut of the same length" {
+  expect aligned("pickup 1/4 bar time 3/4 bar", "bars 2")
+    == "- ~ 1 beats 1-3 | 0 beat 4 to 1 = 1 beat 4 to 2 | 2 ! -"
 }

@@ -26,6 +26,8 @@ pub fn Stretch.end(self) -> Anchor { Anchor { first: @first.end, second: @second
 
 pub fn Stretch.difference(self) -> Int { (@first.size() - @second.size()).abs() }
 
+pub fn Stretch.is_one_sided(self) -> Bool { @first.size() == 0 or @second.size() == 0 }
+
 pub fn Stretch.as_step(self, kind: Kind) -> Step {
   Step { kind, first: @first.size(), second: @second.size() }
 }

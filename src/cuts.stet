@@ -1,51 +1,109 @@
-// Narrows down a single cut, in a stretch that has no more matching signposts to go by.
+// Locates cuts in a stretch that has no more matching signposts to go by. In this module, a
+// stretch's first part is the longer one.
+import ./anchors { Anchor, Stretch }
 import ./signposts { Side }
 import ./timeline { Span, Tick, Timeline }
 
-// How far into the stretch the cut may begin. It's located exactly if the two are equal.
-pub data Window { earliest: Tick, latest: Tick } where earliest <= latest
+// Returns the moments that are known to correspond, in order.
+pub fn locate(longer: Side, shorter: Side, stretch: Stretch) -> List<Anchor> {
+  require stretch.first.size() > stretch.second.size()
 
-pub fn locate(longer: Side, long: Span, shorter: Side, short: Span) -> Window {
-  require long.size() > short.size()
-
-  window = by_barring(longer.part, long, shorter.part, short)
-    else return Window { earliest: 0, latest: short.size() }
-  size = long.size() - short.size()
-  fits = (untaken_repeats(longer.part, long, size) + unshared_sections(longer, long, shorter, size))
-    .map(start => start - long.start)
-    .filter(start => window.earliest <= start <= window.latest)
-  if fits is [start] { Window { earliest: start, latest: start } } else { window }
-}
-
-// The parts are barred alike before the cut and after it. Returns none if no one cut would do that.
-fn by_barring(longer: Timeline, long: Span, shorter: Timeline, short: Span) -> Window? {
-  var before = 0
-  while before < short.size() {
-    (ours, theirs) = (long.start + before, short.start + before)
-    if not is_same_beat(longer, ours, shorter, theirs) { break }
-    before += min(longer.bar_at(ours).span.end - ours, shorter.bar_at(theirs).span.end - theirs)
-  }
-
-  var after = 0
-  while after < short.size() {
-    (ours, theirs) = (long.end - after, short.end - after)
-    if not is_same_beat(longer, ours - 1, shorter, theirs - 1) { break }
-    after += min(
-      ours - longer.bar_at(ours - 1).span.start,
-      theirs - shorter.bar_at(theirs - 1).span.start,
+  size = stretch.difference()
+  starts = untaken_repeats(longer.part, stretch.first, size)
+    + unshared_sections(longer, stretch.first, shorter, size)
+  fits = starts
+    .map(start => {
+      seam = start - stretch.start().lead()
+      [Anchor { first: start, second: seam }, Anchor { first: start + size, second: seam }]
+    })
+    .filter(
+      cut => stretch.split_at(cut)
+        .all(piece => earliest_fit(longer.part, shorter.part, piece) is not none)
     )
-  }
-
-  if before + after < short.size() { return none }
-
-  // The stretch may end partway through its last bar, and then `before` has gone past it.
-  Window { earliest: short.size() - after, latest: min(before, short.size()) }
+  if fits is [cut] { copy cut } else { by_barring(longer.part, shorter.part, stretch) }
 }
 
-// This goes by meter and beat, so that a bar which a repeat sign divides is like a whole one.
-fn is_same_beat(part: Timeline, tick: Tick, other: Timeline, other_tick: Tick) -> Bool {
-  (bar, other_bar) = (part.bar_at(tick), other.bar_at(other_tick))
-  bar.full_size == other_bar.full_size and bar.position(tick) == other_bar.position(other_tick)
+// Some of the shorter part, and how many ticks later it's placed in the longer.
+data Run { span: Span, lead: Int }
+
+// However many cuts there are, a beat of the shorter part lies between its earliest and its latest
+// possible place in the longer. So it's known wherever those two are the same.
+fn by_barring(longer: Timeline, shorter: Timeline, stretch: Stretch) -> List<Anchor> {
+  earliest = earliest_fit(longer, shorter, stretch) else return []
+  latest = latest_fit(longer, shorter, stretch) else return []
+  var known = List<Anchor>(), i = 0, j = 0
+  while i < earliest.size and j < latest.size {
+    (early, late) = (earliest[i], latest[j])
+    (start, end) = (max(early.span.start, late.span.start), min(early.span.end, late.span.end))
+    if early.lead == late.lead {
+      if known.last() == Anchor { first: start + early.lead, second: start } {
+        _ = known.pop()
+      } else {
+        known.push(Anchor { first: start + early.lead, second: start })
+      }
+
+      known.push(Anchor { first: end + early.lead, second: end })
+    }
+
+    if early.span.end == end { i += 1 }
+    if late.span.end == end { j += 1 }
+  }
+
+  known
+}
+
+// Places each beat of the shorter part on the first free beat that has its meter and its position
+// in the bar, so a bar that a repeat sign divides is like a whole one. Returns none if they run
+// out.
+fn earliest_fit(longer: Timeline, shorter: Timeline, stretch: Stretch) -> List<Run>? {
+  var runs = List<Run>(), ours = stretch.first.start, theirs = stretch.second.start
+  while theirs < stretch.second.end {
+    if ours == stretch.first.end { return none }
+    (our_bar, their_bar) = (longer.bar_at(ours), shorter.bar_at(theirs))
+    room = min(our_bar.span.end, stretch.first.end) - ours
+    skipped = their_bar.position(theirs) - our_bar.position(ours)
+    if our_bar.full_size != their_bar.full_size or not (0 <= skipped < room) {
+      ours += room
+      continue
+    }
+
+    size = min(room - skipped, min(their_bar.span.end, stretch.second.end) - theirs)
+    runs.push(Run {
+      span: Span { start: theirs, end: theirs + size },
+      lead: ours + skipped - theirs,
+    })
+
+    ours += skipped + size
+    theirs += size
+  }
+
+  runs
+}
+
+// The same, working back from the end.
+fn latest_fit(longer: Timeline, shorter: Timeline, stretch: Stretch) -> List<Run>? {
+  var runs = List<Run>(), ours = stretch.first.end, theirs = stretch.second.end
+  while theirs > stretch.second.start {
+    if ours == stretch.first.start { return none }
+    (our_bar, their_bar) = (longer.bar_at(ours - 1), shorter.bar_at(theirs - 1))
+    room = ours - max(our_bar.span.start, stretch.first.start)
+    skipped = our_bar.position(ours) - their_bar.position(theirs)
+    if our_bar.full_size != their_bar.full_size or not (0 <= skipped < room) {
+      ours -= room
+      continue
+    }
+
+    size = min(room - skipped, theirs - max(their_bar.span.start, stretch.second.start))
+    runs.push(Run {
+      span: Span { start: theirs - size, end: theirs },
+      lead: ours - skipped - theirs,
+    })
+
+    ours -= skipped + size
+    theirs -= size
+  }
+
+  runs.reversed()
 }
 
 // If the stretch is all within a repeat, any cut of whole passes leaves the same music, so the

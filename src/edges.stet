@@ -2,6 +2,7 @@
 // cut. One prints an upbeat alone, say, where the other fills up its bar with rests.
 import ./anchors { Anchor, Stretch, between }
 import ./concordance { Step }
+import ./signposts { landmark_key }
 import ./timeline { Tick, Timeline }
 
 // Each part plays `opening`, an upbeat that both have, the `inner` stretch, and then `closing`.
@@ -9,7 +10,7 @@ pub data Edges { opening: Step, upbeat: Tick, inner: Stretch, closing: Step }
 
 const nothing = Step { kind: :padding, first: 0, second: 0 }
 
-// Lists the likeliest first. The list always has the reading in which nothing differs.
+// Lists the likeliest first. There's always at least one.
 pub fn readings(first: Timeline, second: Timeline) -> List<Edges> {
   var found = List<Edges>()
   for closing in closings(first, second) {
@@ -29,6 +30,16 @@ pub fn readings(first: Timeline, second: Timeline) -> List<Edges> {
   found
 }
 
+// Outer bars that differ may only be left as they stand if one part alone has that end of the
+// music. Otherwise they could be paired with their barlines out of step. `pieces` are the inner
+// stretch divided at its landmarks, and `likeliest` is the first of the readings.
+pub fn Edges.is_in_step(self, likeliest: Edges, pieces: [Stretch]) -> Bool {
+  is_start_left = @opening == nothing and likeliest.opening != nothing
+  is_end_left = @closing == nothing and likeliest.closing != nothing
+  (not is_start_left or pieces.first()?.is_one_sided() != false)
+    and (not is_end_left or pieces.last()?.is_one_sided() != false)
+}
+
 fn openings(first: Timeline, second: Timeline) -> List<(Step, Tick)> {
   (ours, theirs) = (first.bars[0], second.bars[0])
   are_alike = ours.full_size == theirs.full_size and ours.end_position() == theirs.end_position()
@@ -39,16 +50,23 @@ fn openings(first: Timeline, second: Timeline) -> List<(Step, Tick)> {
   padding = Step { kind: :padding, first: our_size - upbeat, second: their_size - upbeat }
   var found: List<(Step, Tick)> = [(padding, upbeat), (nothing, 0)]
 
-  // A part that doesn't play in the upbeat may leave it out altogether.
-  if theirs.offset == 0 {
+  // A part may leave out the upbeat altogether. But that looks just like a filled-up bar and a cut
+  // of one bar, so it takes a landmark to say so.
+  if starts_after_upbeat(second, first) {
     found.push((Step { kind: :missing, first: our_size, second: 0 }, 0))
   }
 
-  if ours.offset == 0 {
+  if starts_after_upbeat(first, second) {
     found.push((Step { kind: :missing, first: 0, second: their_size }, 0))
   }
 
   found
+}
+
+fn starts_after_upbeat(part: Timeline, other: Timeline) -> Bool {
+  downbeat = other.bars.get(1) else return false
+  names = part.bars[0].landmarks.map(landmark_key)
+  part.bars[0].offset == 0 and downbeat.landmarks.any(name => names.has(landmark_key(name)))
 }
 
 fn closings(first: Timeline, second: Timeline) -> List<Step> {
@@ -66,17 +84,35 @@ fn closings(first: Timeline, second: Timeline) -> List<Step> {
   if are_alike and padding != nothing { [padding, nothing] } else { [nothing] }
 }
 
-// Puts the edges around the steps that align the inner stretch.
+// Puts the edges around the steps that align the inner stretch. An edge is only certain if the
+// music next to it is, since a cut may take in the edge too.
 pub fn Edges.around(self, take inner: List<Step>) -> List<Step> {
   var steps = inner.filter(step => step.first > 0 or step.second > 0)
-
-  // A cut that may begin straight after the upbeat may as well begin with it.
-  if edit steps.first() is some(step) and step.kind is :unsure {
-    step.first += @upbeat
-    step.second += @upbeat
+  start = [@opening, Step { kind: :paired, first: @upbeat, second: @upbeat }]
+  if edit steps.first() is some(first) and casts_doubt(first, @opening) {
+    first = as_unsure(start + [first])
   } else {
-    steps.insert(0, Step { kind: :paired, first: @upbeat, second: @upbeat })
+    steps = start + steps
   }
 
-  [@opening] + steps + [@closing]
+  if edit steps.last() is some(last) and casts_doubt(last, @closing) {
+    last = as_unsure([last, @closing])
+  } else {
+    steps.push(@closing)
+  }
+
+  steps
+}
+
+fn casts_doubt(neighbor: Step, edge: Step) -> Bool {
+  neighbor.kind is :unsure
+    or (neighbor.kind is :missing and edge.kind is :padding and edge != nothing)
+}
+
+fn as_unsure(steps: [Step]) -> Step {
+  Step {
+    kind: :unsure,
+    first: steps.sum(step => step.first),
+    second: steps.sum(step => step.second),
+  }
 }

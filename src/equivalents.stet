@@ -107,7 +107,7 @@ fn cut_lines(editions: Editions, passage: Passage) -> List<Text> {
   if long.size() == short.size() {
     return [
       "Cut: {place} is as long as {shorter.name} {span_text(shorter, short)}.",
-      "  But their landmarks or meters don't line up.",
+      "  But their landmarks or barlines don't line up.",
     ]
   }
 

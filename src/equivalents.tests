@@ -42,7 +42,7 @@ test "says how long each cut is, and where" {
     == "Cut: B lacks 4 beats (1 bar) somewhere in A 1-9.\n"
       + "  To narrow it down, give both parts a landmark in there.\n"
   expect cuts_of(`bar "X" bar "Y" bar`, `bar "Y" bar "X" bar`)
-    == "Cut: A 1-3 is as long as B 1-3.\n  But their landmarks or meters don't line up.\n"
+    == "Cut: A 1-3 is as long as B 1-3.\n  But their landmarks or barlines don't line up.\n"
 }
 
 test "points out a repeat that's as long as the cut" {
