@@ -73,7 +73,9 @@ fn unpaired_row(editions: Editions, passage: Passage) -> List<Text> {
     lengths.map(size => length_text(first, size)).join(" vs "),
     match passage.kind {
       :padding => "only {sides.longer.name} fills up this bar"
-      :missing => "CUT: not in {sides.shorter.name}"
+      :missing => (
+        places.landmarks_at(sides.longer, sides.long.start) + ["CUT: not in {sides.shorter.name}"]
+      ).join("; ")
       :unsure => "CUT somewhere in here"
       :paired => panic("a paired passage has rows of its own")
     },

@@ -1,0 +1,29 @@
+#!/bin/sh
+# Runs parts of about a million bars, the most that's allowed, through each command.
+set -eu
+
+# Each section plays 100 bars. The cello writes the repeats out, and lacks one section.
+awk 'BEGIN { for (i = 1; i <= 10000; i++)
+  printf "\"T%d\" time 3/4 |: bars 20 :| time 2/4 rest 60\n", i }' > violin
+awk 'BEGIN { for (i = 1; i <= 10000; i++) if (i != 5000)
+  printf "\"T%d\" time 3/4 bars 40 time 2/4 bars 60\n", i }' > cello
+awk 'BEGIN { for (i = 1; i <= 200; i++) printf "%d: note\n", i * 4000 }' > notes
+
+"$PROGRAM" unfold violin > out
+grep -q '^In all  *2400000$' out
+
+"$PROGRAM" compare violin cello > out
+[ "$(grep -c '^Cut: ' out)" = 1 ]
+grep -qF 'Cut: cello lacks 240 beats at violin 399921 (1st time) to 400000.' out
+
+code=0
+"$PROGRAM" notes violin cello notes > out || code=$?
+[ "$code" = 1 ]
+grep -q '^800000  *999900  *note$' out
+grep -q '^200 notes, 1 flagged' out
+
+# A meter that changes at every bar, with no landmarks, gives the most signposts that could match.
+echo '|: time 2/4 bar time 3/4 bar :| x100000' > restless
+echo '|: time 2/4 bar time 3/4 bar :| x99998' > shorter
+"$PROGRAM" compare restless shorter > out
+grep -qF 'Cut: shorter lacks 10 beats' out
