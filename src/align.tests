@@ -178,3 +178,8 @@ test "a filled-up bar doesn't make up for a cut of the same length" {
   expect aligned("pickup 1/4 bar time 3/4 bar", "bars 2")
     == "- ~ 1 beats 1-3 | 0 beat 4 to 1 = 1 beat 4 to 2 | 2 ! -"
 }
+
+test "a landmark isn't matched twice, whichever part comes first" {
+  (short, long) = (`bar "X" "Y"`, `bars 2 "Y" "X" bar "Y"`)
+  expect aligned(short, long) == "1 ? 1-2 | - ! 3" and aligned(long, short) == "1-2 ? 1 | 3 ! -"
+}

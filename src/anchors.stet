@@ -108,6 +108,17 @@ fn mirrored(signposts: [Signpost]) -> List<Signpost> {
   signposts.reversed().map(signpost => Signpost { ..signpost, at: -signpost.at })
 }
 
+// The score of a reading that draws on the first `drawn` of the second part's signposts.
+data Ending { drawn: Int, score: Score }
+
+// Keeps the endings rising in both fields, so that the last one that fits is the best. A new one
+// only goes before the end if the parts list the landmarks of one barline in different orders.
+fn add_ending(edit endings: List<Ending>, ending: Ending) {
+  at = endings.partition_point(other => other.drawn < ending.drawn)
+  while at < endings.size and not endings[at].score.beats(ending.score) { _ = endings.remove(at) }
+  if at == endings.size or endings[at].drawn > ending.drawn { endings.insert(at, ending) }
+}
+
 // Scores each match of the readings that leave out at most `slack` of the shorter list.
 fn sweep(first: [Signpost], second: [Signpost], start_lead: Int, slack: Int) -> List<Match> {
   nothing = Score { matches: 0, cuts: 0 }
@@ -116,7 +127,8 @@ fn sweep(first: [Signpost], second: [Signpost], start_lead: Int, slack: Int) -> 
 
   // The best readings among the earlier signposts of `first`: for each lead that they end with, and
   // for each number of the signposts of `second` that they draw on.
-  var best_by_lead = Map.of_pairs([(start_lead, nothing)])
+  var best_by_lead =
+    Map.of_pairs([(start_lead, List.filled(1, Ending { drawn: 0, score: nothing }))])
   var best_before = List.filled(second.size + 1, nothing)
   for i, ours in first {
     from = max(0, i - (first.size - most) - slack)
@@ -129,9 +141,13 @@ fn sweep(first: [Signpost], second: [Signpost], start_lead: Int, slack: Int) -> 
 
       lead = ours.at - second[j].at
       var score = Score { ..earlier, cuts: earlier.cuts + 1 }
-      if best_by_lead.get(lead) is some(uncut) { score = better(score, uncut) }
+      edit uncut = best_by_lead.get_or_insert(lead, [])
+      if uncut.last_where(ending => ending.drawn <= j) is some(ending) {
+        score = better(score, ending.score)
+      }
+
       score.matches += 1
-      best_by_lead[lead] = score
+      add_ending(edit uncut, Ending { drawn: j + 1, score })
       with_ours = better(with_ours, score)
       found.push(Match { first: ours.at, second: second[j].at, score })
     }

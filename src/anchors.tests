@@ -38,8 +38,8 @@ test "a match that could be either of two isn't trusted" {
 test "the order of the landmarks at one barline doesn't matter" {
   (a, b) = (Signpost { key: "a", at: 2 }, Signpost { key: "b", at: 2 })
   whole = Span { start: 0, end: 4 }
-  expect agree([a, b], [b, a], Stretch { first: whole, second: whole }).score
-    == Score { matches: 2, cuts: 0 }
+  agreement = agree([a, b], [b, a], Stretch { first: whole, second: whole })
+  expect agreement.anchors == [Anchor { first: 2, second: 2 }] and agreement.score.cuts == 0
 }
 
 // Lists every reading from these ticks on.

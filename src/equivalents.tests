@@ -1,4 +1,4 @@
-import ./helpers { timeline_of }
+import ./helpers { quarter, timeline_of }
 
 fn table_of(first: Str, second: Str, has_every_bar: Bool = false) -> Text {
   text(Editions(timeline_of(first, "A"), timeline_of(second, "B")), has_every_bar)
@@ -52,4 +52,74 @@ test "points out a repeat that's as long as the cut" {
       If B doesn't take it, give both parts a landmark just before it and just after.
 
     """
+}
+
+table Phrase  | text: Str {
+  bar         | "bar"
+  bars        | "bars 3"
+  rest        | "rest 2"
+  short       | "bar 1/4"
+  long        | "bar 5/4"
+  pickup      | "pickup 1/4"
+  triplet     | "pickup 1/12 counted"
+  three_four  | "time 3/4 bar"
+  two_four    | "time 2/4 bar"
+  six_eight   | "time 6/8 bar"
+  renumber    | "number 2"
+  x           | "\"X\""
+  y           | "\"Y\""
+  go_back     | "bar :|"
+  three_times | "|: \"X\" bar :| x3"
+  endings     | "bar [1 bar 2/4 :| [2 bar ]"
+  fine        | "bar fine"
+  da_capo     | "bar da-capo"
+}
+
+// Any row of these phrases is a part that can be played.
+fn odd_part(phrases: [Phrase], name: Str) -> Timeline {
+  typed = if phrases.any(phrase => phrase is not :x | :y | :renumber) { "" } else { "bar" }
+  timeline_of("time 3/4 {phrases.map(phrase => phrase.text).join(" ")} {typed}", name)
+}
+
+// Adds up one part's lengths in the printed table, in twelfths of a beat.
+fn twelfths_in(table_text: Str, side: Int) -> Int {
+  var total = 0
+  for line in table_text.cut_text("\n\n").0.lines()[1..] {
+    cells = line.split_text("  ").map(cell => cell.trim()).filter(cell => not cell.is_empty())
+    if cells[side] == "-" { continue }
+    lengths = cells[2].split_text(" vs ").list()
+    for term in lengths[min(side, lengths.size - 1)].split('+') {
+      (top, bottom) = term.cut('/')
+      total += 12 * (top.to_int() else panic("{line}"))
+        / ((bottom else "1").to_int() else panic("{line}"))
+    }
+  }
+
+  total
+}
+
+test "the table has every beat of any two parts" (
+  a: List<Phrase>,
+  b: List<Phrase>,
+  has_every_bar: Bool,
+) {
+  editions = Editions(odd_part(a, "A"), odd_part(b, "B"))
+  printed = text(editions, has_every_bar)
+  expect twelfths_in(printed, 0) * quarter == 12 * editions.first.span().size()
+  expect twelfths_in(printed, 1) * quarter == 12 * editions.second.span().size()
+}
+
+test "any part agrees with itself" (phrases: List<Phrase>) {
+  concordance = Editions(odd_part(phrases, "A"), odd_part(phrases, "B")).concordance
+  expect concordance.passages.map(passage => passage.kind) == [:paired]
+}
+
+test "two players get the same answer, whichever part comes first" (
+  a: List<Phrase>,
+  b: List<Phrase>,
+) {
+  there = Editions(odd_part(a, "A"), odd_part(b, "B")).concordance.passages
+  back = Editions(odd_part(b, "B"), odd_part(a, "A")).concordance.passages
+  expect there
+    == back.map(passage => Passage { ..passage, first: passage.second, second: passage.first })
 }

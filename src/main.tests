@@ -81,3 +81,22 @@ test "notes exits with 1 if it flags one, and refuses a list with a wrong place"
     expect run_command("notes violin short x") == refused("x: no such file or folder")
   })
 }
+
+test "a damaged part or note is refused or understood, and never crashes" (
+  position: u16,
+  new_byte: u8?,
+  is_part_damaged: Bool,
+) with scenarios {
+  list = "3-4 (2nd time): a\n8b beat 2+1/2: b\n"
+  var damaged = copy (if is_part_damaged { violin } else { list }).bytes
+  index = Int(position) % damaged.size
+  if new_byte is some(byte) { damaged[index] = byte } else { damaged.truncate(index) }
+  with_tool(() => {
+    write_file("list", list)
+    write_file("damaged", damaged)
+    result = run_command(
+      if is_part_damaged { "notes damaged violin list" } else { "notes violin violin damaged" }
+    )
+    expect result.exit_code <= 2 and result.stdout.is_empty() == (result.exit_code == 2)
+  })
+}
