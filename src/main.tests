@@ -100,3 +100,22 @@ test "a damaged part or note is refused or understood, and never crashes" (
     expect result.exit_code <= 2 and result.stdout.is_empty() == (result.exit_code == 2)
   })
 }
+
+const readme: Str = embed "../README.md"
+const cello: Str = embed "../examples/cello.part"
+const rehearsal: Str = embed "../examples/rehearsal.notes"
+
+test "the examples print what README.md shows" with scenarios {
+  with_tool(() => {
+    write_file("cello", cello)
+    write_file("rehearsal", rehearsal)
+    for (command, exit_code) in [("compare violin cello", 0), ("notes violin cello rehearsal", 1)] {
+      result = run_command(command)
+      indented =
+        result.stdout.lines().map(line => if line.is_empty() { "\n" } else { "    {line}\n" })
+      expect result.exit_code == exit_code
+        and indented.size > 5
+        and readme.contains(indented.join(""))
+    }
+  })
+}

@@ -22,6 +22,14 @@ printf 'time 3/4 |: bars 8 :|\n' > violin
 expect_exit 0 "$PROGRAM" unfold violin
 expect_text out '1-8 (2nd time)'
 
+printf 'time 3/4 bars 16 "Coda" bars 2\n' > cello
+expect_exit 0 "$PROGRAM" compare violin cello
+expect_text out 'violin lacks 6 beats (2 bars) at cello 17-18'
+
+printf '10: echo\n17: slower\n' | expect_exit 1 "$PROGRAM" notes cello violin -
+expect_text out '2 (2nd time)'
+expect_text out 'FLAGGED: not in violin'
+
 expect_exit 2 "$PROGRAM" unfold missing
 expect_text err 'no such file or folder'
 
