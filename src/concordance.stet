@@ -65,11 +65,13 @@ fn Passage.is_continued_by(self, step: Step) -> Bool {
 pub data Piece { source: Span, passage: Passage, target: Span? }
 
 pub fn Concordance.carry(self, span: Span) -> List<Piece> {
-  // Nothing of the span is lost, and nothing is added.
+  // Nothing of the span is lost, and nothing is added or given twice.
   claim if span.end <= @ends().0 { result.sum(piece => piece.source.size()) == span.size() }
   claim every piece in result {
     span.start <= piece.source.start < piece.source.end <= span.end
   }
+
+  claim every i in 1..result.size { result[i - 1].source.end <= result[i].source.start }
 
   // Just the pieces of paired passages get a place. It's as long, and as far into the passage.
   claim every piece in result { @passages.has(piece.passage) and is_carried_exactly(piece) }
