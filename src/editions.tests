@@ -153,3 +153,44 @@ test "with a cut, no note is put on the wrong bar" (piece: Piece, place: u8, siz
   expect not flagged_bars(full, shortened).is_empty()
   _ = flagged_bars(shortened, full)
 }
+
+// Leaves whole sections out of the second edition. Notes on those have to be flagged, and every
+// other note has to find its bar, in both directions.
+fn expect_just_these_cut(piece: Piece, first: Int, end: Int) {
+  cut = Cut {
+    start: piece.sections[..first].sum(section => Int(section.bars)),
+    end: piece.sections[..end].sum(section => Int(section.bars)),
+  }
+
+  (full, shortened) = (print(piece, 0), print(piece, 1, cut))
+  left_out = full.places.keys().filter(name => not shortened.places.has(name))
+  expect not left_out.is_empty() and flagged_bars(full, shortened) == left_out
+  expect flagged_bars(shortened, full).is_empty()
+}
+
+test "a named section with repeat signs is flagged if it's left out, and nothing else is" (
+  drawn: Piece,
+  place: u8,
+) {
+  if drawn.sections.size == 1 { return }
+  id = 1 + Int(place) % (drawn.sections.size - 1)
+  var sections: List<Section> = drawn.sections
+  sections[id].is_named = true
+  sections[id].styles[0].is_written_out = false
+  if sections[id].form is :once { sections[id].form = :repeated }
+
+  // It takes another landmark, or the end of the piece, to show where the section ends.
+  if edit sections.get(id + 1) is some(next) { next.is_named = true }
+  expect_just_these_cut(Piece { ..drawn, sections }, id, id + 1)
+}
+
+test "a named section that both editions have is never cut, whichever writes out its repeat" (
+  drawn: Piece,
+  place: u8,
+  count: Few,
+) {
+  if drawn.sections.size <= count { return }
+  first = Int(place) % (drawn.sections.size - count + 1)
+  sections = drawn.sections.map(section => Section { ..section, is_named: true })
+  expect_just_these_cut(Piece { ..drawn, sections }, first, first + count)
+}
