@@ -69,15 +69,31 @@ fn examine(first: Side, second: Side, stretch: Stretch) -> Finding {
 }
 
 // Repeats have no names, and either edition may write one out. So they're only taken to be the same
-// ones if both parts have equally many, and matching them needs no cut in the longer part.
+// ones if both parts have equally many, none of them may be in a section that the other part lacks,
+// and matching them needs no cut in the longer part.
 fn split_at_repeats(first: Side, second: Side, stretch: Stretch) -> List<Stretch>? {
   if first.part.repeats_in(stretch.first).size != second.part.repeats_in(stretch.second).size {
+    return none
+  }
+
+  if repeats_after_own_landmark(first, stretch.first, second, stretch.second)
+      or repeats_after_own_landmark(second, stretch.second, first, stretch.first) {
     return none
   }
 
   pieces = stretch.split_at(agree(first, second, stretch, :repeat_sign).anchors)
   is_one_way = pieces.sum(piece => piece.difference()) == stretch.difference()
   if pieces.size > 1 and is_one_way { pieces } else { none }
+}
+
+// Whether a repeat in our span begins at or after a landmark that the other part lacks in its span.
+// A landmark at the very start doesn't count, since the parts are matched there.
+fn repeats_after_own_landmark(side: Side, ours: Span, other: Side, theirs: Span) -> Bool {
+  last_repeat = side.part.repeats_in(ours).last() else return false
+  their_keys = Set.of(other.signposts.within(:landmark, theirs).map(landmark => landmark.key))
+  side.signposts.within(:landmark, ours).any(landmark => {
+    ours.start < landmark.at <= last_repeat.span.start and not their_keys.has(landmark.key)
+  })
 }
 
 fn agree(first: Side, second: Side, stretch: Stretch, clue: Clue) -> Agreement {

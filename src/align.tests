@@ -114,6 +114,34 @@ test "repeats aren't matched if one part has more of them" {
     == "1 (1st time) to 4 (2nd time) ? 1 (1st time) to 2 (2nd time)"
 }
 
+test "repeats aren't matched if one begins at or after a landmark that only its part has" {
+  trio =
+    each(`bars 2 "Trio" |: bars 4 :|`, `bar "Trio" bar |: bars 4 :|`, `bars 2 |: "Trio" bars 4 :|`)
+  (long, short) = ("{trio} bars 4", "bars 2 |: bars 4 :| bar")
+  expect aligned(long, short) == "1 to 10 ? 1 to 7" and aligned(short, long) == "1 to 7 ? 1 to 10"
+}
+
+test "that goes for the shorter part's landmarks too, and for every repeat in the stretch" {
+  (long, short) = ("|: bar :| |: bar :| bars 4", `|: bar :| "Trio" |: bar :| bar`)
+  expect aligned(long, short) == "1 (1st time) to 6 ? 1 (1st time) to 3"
+  expect aligned(short, long) == "1 (1st time) to 3 ? 1 (1st time) to 6"
+}
+
+test "a landmark is one part's own if the other only has it in another stretch" {
+  expect aligned(`"Trio" bar "A" bars 4 "Trio" |: bars 2 :|`, `"Trio" bar "A" |: bars 2 :|`)
+    == "1 = 1 | 2 to 7 (2nd time) ? 2 (1st time) to 3 (2nd time)"
+}
+
+test "repeats are still matched if that landmark is partway through the last of them" {
+  expect aligned(`bar |: bar "dolce" bar :| bars 4`, "bar |: bars 2 :| bars 3")
+    == "1 to 3 (2nd time) = 1 to 3 (2nd time) | 4-7 ? 4-6"
+}
+
+test "repeats are still matched if both parts have the landmark in the stretch" {
+  expect aligned(`bars 2 "X" bars 2 "X" |: bars 2 :|`, `bars 2 "x." |: bars 2 :|`)
+    == "1-4 ? 1-2 | 5 (1st time) to 6 (2nd time) = 3 (1st time) to 4 (2nd time)"
+}
+
 test "each edition may write out a different repeat" {
   expect aligned("|: bars 4 :| bars 8", "bars 8 |: bars 4 :|")
     == "1 (1st time) to 12 = 1 to 12 (2nd time)"
