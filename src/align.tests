@@ -142,6 +142,13 @@ test "repeats are still matched if both parts have the landmark in the stretch" 
     == "1-4 ? 1-2 | 5 (1st time) to 6 (2nd time) = 3 (1st time) to 4 (2nd time)"
 }
 
+test "that landmark still counts when the barring has paired everything before it" {
+  long = `time 2/4 bars 4 "Trio" time 3/4 |: bars 8 :| time 4/4 bars 14`
+  short = "time 2/4 bars 4 time 4/4 |: bars 6 :|"
+  expect aligned(long, short) == "1-4 = 1-4 | 5 (1st time) to 26 ? 5 (1st time) to 10 (2nd time)"
+  expect aligned(short, long) == "1-4 = 1-4 | 5 (1st time) to 10 (2nd time) ? 5 (1st time) to 26"
+}
+
 test "each edition may write out a different repeat" {
   expect aligned("|: bars 4 :| bars 8", "bars 8 |: bars 4 :|")
     == "1 (1st time) to 12 = 1 to 12 (2nd time)"
