@@ -55,7 +55,7 @@ fn Print.add_section(edit self, id: Int, section: Section, style: Style, bars: [
 }
 
 // The bars from `start` up to `end` of the whole piece, not counting endings or repetitions.
-data Cut { start: Int = 0, end: Int = 0 }
+data Cut { start: Int = 0, end: Int = 0, restates_tempo: Bool = true }
 
 fn kept_bars(piece: Piece, id: Int, cut: Cut) -> List<Int> {
   first = piece.sections[..id].sum(section => Int(section.bars))
@@ -64,7 +64,7 @@ fn kept_bars(piece: Piece, id: Int, cut: Cut) -> List<Int> {
     .filter(bar => not (cut.start <= bar < cut.end))
 }
 
-// A tempo whose first bars are cut is printed where the music resumes.
+// A tempo whose first bars are cut is printed where the music resumes, if the cut restates it.
 fn print(piece: Piece, edition: Int, cut: Cut = Cut {}) -> Print {
   var printed = Print {}
   if piece.openings is some(openings) {
@@ -81,7 +81,11 @@ fn print(piece: Piece, edition: Int, cut: Cut = Cut {}) -> Print {
   for id, section in piece.sections {
     if section.is_named { tempo = " \"Tempo {id}\"" }
     kept = kept_bars(piece, id, cut)
-    if kept.is_empty() { continue }
+    if kept.is_empty() {
+      if not cut.restates_tempo { tempo = "" }
+      continue
+    }
+
     printed.text.add(replace(edit tempo, ""))
     printed.add_section(id, section, section.styles[edition], kept)
   }
@@ -193,4 +197,35 @@ test "a named section that both editions have is never cut, whichever writes out
   first = Int(place) % (drawn.sections.size - count + 1)
   sections = drawn.sections.map(section => Section { ..section, is_named: true })
   expect_just_these_cut(Piece { ..drawn, sections }, first, first + count)
+}
+
+test "a missing named section is flagged in any meter, even if the cut runs on past it" {
+  (before, own, after) = (each(2..=4), each(2..=4), each(2..=4))
+
+  // If both parts change meter where it begins, they're matched there. README.md has this limit.
+  if own == after and own != before { return }
+
+  signed = Style { is_written_out: false, rests: false }
+  written_out = Style { ..signed, is_written_out: true }
+  plain = Section { bars: 4, beats: u8(before), form: :once, is_named: false, styles: [signed; 2] }
+  missing = Section {
+    ..plain,
+    beats: u8(own),
+    form: each(Form.repeated, :with_endings),
+    is_named: true,
+  }
+
+  next = Section {
+    ..plain,
+    beats: u8(after),
+    form: each(Form.all),
+    styles: [each(signed, written_out), each(signed, written_out)],
+  }
+
+  piece = Piece { sections: [plain, missing, next], openings: none }
+  cut = Cut { start: 4, end: each(8, 9), restates_tempo: false }
+  (full, shortened) = (print(piece, 0), print(piece, 1, cut))
+  flagged = flagged_bars(full, shortened)
+  expect full.places.keys().all(name => shortened.places.has(name) or flagged.has(name))
+  _ = flagged_bars(shortened, full)
 }
