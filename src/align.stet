@@ -5,7 +5,7 @@ import ./concordance { Concordance, Kind, Step }
 import ./cuts
 import ./edges { Edges }
 import ./signposts { Clue, Side }
-import ./timeline { Span, Timeline }
+import ./timeline { Span, Tick, Timeline }
 
 // Both parts have to be measured in the same ticks.
 pub fn align(first: Timeline, second: Timeline) -> Concordance {
@@ -15,7 +15,7 @@ pub fn align(first: Timeline, second: Timeline) -> Concordance {
   reading = best_edges(first, second)
   inner = reading.inner
   var steps = List<Step>()
-  divide(Side(first, inner.first), Side(second, inner.second), inner, edit steps)
+  divide(Side(first, inner.first), Side(second, inner.second), inner, inner.start(), edit steps)
 
   var concordance = Concordance()
   for step in reading.around(steps) { concordance.add(step) }
@@ -37,16 +37,20 @@ fn best_edges(first: Timeline, second: Timeline) -> Edges {
   }) else panic("there's always the plain reading")
 }
 
-fn divide(first: Side, second: Side, stretch: Stretch, edit steps: List<Step>) {
-  match examine(first, second, stretch) {
+// `matched` is the last place, up to the stretch's start, where signposts or the opening matched.
+fn divide(first: Side, second: Side, stretch: Stretch, matched: Anchor, edit steps: List<Step>) {
+  match examine(first, second, stretch, matched) {
     :whole(kind) => steps.push(stretch.as_step(kind))
-    :pieces(pieces) => for piece in pieces { divide(first, second, piece, edit steps) }
+    :at_signposts(pieces) => for index, piece in pieces {
+      divide(first, second, piece, if index == 0 { matched } else { piece.start() }, edit steps)
+    }
+    :at_cuts(pieces) => for piece in pieces { divide(first, second, piece, matched, edit steps) }
   }
 }
 
-type Finding = whole(Kind) | pieces(List<Stretch>)
+type Finding = whole(Kind) | at_signposts(List<Stretch>) | at_cuts(List<Stretch>)
 
-fn examine(first: Side, second: Side, stretch: Stretch) -> Finding {
+fn examine(first: Side, second: Side, stretch: Stretch, matched: Anchor) -> Finding {
   if stretch.is_one_sided() { return :whole(:missing) }
 
   // Equal lengths aren't enough, since signposts may show that cuts cancel each other out.
@@ -54,7 +58,7 @@ fn examine(first: Side, second: Side, stretch: Stretch) -> Finding {
   for clue in [Clue.landmark, Clue.meter_change] {
     agreement = agree(first, second, stretch, clue)
     pieces = stretch.split_at(agreement.anchors)
-    if pieces.size > 1 { return :pieces(pieces) }
+    if pieces.size > 1 { return :at_signposts(pieces) }
     if agreement.score.cuts > 0 { has_cut = true }
   }
 
@@ -62,22 +66,29 @@ fn examine(first: Side, second: Side, stretch: Stretch) -> Finding {
     return :whole(if has_cut { :unsure } else { :paired })
   }
 
-  if split_at_repeats(first, second, stretch) is some(pieces) { return :pieces(pieces) }
+  if split_at_repeats(first, second, stretch, matched) is some(pieces) {
+    return :at_signposts(pieces)
+  }
 
   by_cuts = stretch.split_at(locate_cuts(first, second, stretch))
-  if by_cuts.size > 1 { :pieces(by_cuts) } else { :whole(:unsure) }
+  if by_cuts.size > 1 { :at_cuts(by_cuts) } else { :whole(:unsure) }
 }
 
 // Repeats have no names, and either edition may write one out. So they're only taken to be the same
 // ones if both parts have equally many, none of them may be in a section that the other part lacks,
 // and matching them needs no cut in the longer part.
-fn split_at_repeats(first: Side, second: Side, stretch: Stretch) -> List<Stretch>? {
+fn split_at_repeats(
+  first: Side,
+  second: Side,
+  stretch: Stretch,
+  matched: Anchor,
+) -> List<Stretch>? {
   if first.part.repeats_in(stretch.first).size != second.part.repeats_in(stretch.second).size {
     return none
   }
 
-  if repeats_after_own_landmark(first, stretch.first, second, stretch.second)
-      or repeats_after_own_landmark(second, stretch.second, first, stretch.first) {
+  if repeats_after_own_landmark(first, stretch.first, second, stretch.second, matched.first)
+      or repeats_after_own_landmark(second, stretch.second, first, stretch.first, matched.second) {
     return none
   }
 
@@ -87,12 +98,18 @@ fn split_at_repeats(first: Side, second: Side, stretch: Stretch) -> List<Stretch
 }
 
 // Whether a repeat in our span begins at or after a landmark that the other part lacks in its span.
-// A landmark at the very start doesn't count, since the parts are matched there.
-fn repeats_after_own_landmark(side: Side, ours: Span, other: Side, theirs: Span) -> Bool {
+// One at `matched` doesn't count, since the parts are known to be together there.
+fn repeats_after_own_landmark(
+  side: Side,
+  ours: Span,
+  other: Side,
+  theirs: Span,
+  matched: Tick,
+) -> Bool {
   last_repeat = side.part.repeats_in(ours).last() else return false
   their_keys = Set.of(other.signposts.within(:landmark, theirs).map(landmark => landmark.key))
   side.signposts.within(:landmark, ours).any(landmark => {
-    ours.start < landmark.at <= last_repeat.span.start and not their_keys.has(landmark.key)
+    matched < landmark.at <= last_repeat.span.start and not their_keys.has(landmark.key)
   })
 }
 
