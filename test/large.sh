@@ -22,6 +22,13 @@ code=0
 grep -q '^800000  *999900  *note$' out
 grep -q '^200 notes, 1 flagged' out
 
+# The violin writes out each repeat, and follows it with a Trio that the cello lacks.
+awk 'BEGIN { for (i = 1; i <= 31250; i++)
+  printf "\"T%d\" time 4/4 bars 16 \"Trio %d\" |: bars 8 :|\n", i, i }' > violin
+awk 'BEGIN { for (i = 1; i <= 31250; i++) printf "\"T%d\" time 4/4 |: bars 8 :|\n", i }' > cello
+"$PROGRAM" compare violin cello > out
+[ "$(grep -c 'Trio [0-9]*; CUT: not in cello$' out)" = 31250 ]
+
 # A meter that changes at every bar, with no landmarks, gives the most signposts that could match.
 echo '|: time 2/4 bar time 3/4 bar :| x100000' > restless
 echo '|: time 2/4 bar time 3/4 bar :| x99998' > shorter
