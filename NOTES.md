@@ -1,18 +1,14 @@
 # Notes
 
 ## Open questions about the spec
-- **What if the typed parts don't show where a cut is?** Forty bars of 4/4 against thirty-six could
-  lack any four. We say how much is missing and between which places, and flag every note in that
-  stretch, since a guess could relocate a note.
-- **Can "never relocated" be absolute?** Not from bar lengths alone. Two editions that each cut four
-  different bars between the same landmarks are typed just like two that agree. README.md lists what's
-  assumed in such cases, and rule 2 holds as far as that does.
-- **What is a beat?** A length is given in quarter notes, so that it means the same in both parts. A
-  beat within a bar is counted in the time signature's lower number, so 6/8 has beats 1 to 6.
-- **Do rests help to align?** No. The two parts are usually for different instruments, which rest in
-  different places.
-- **Is there a largest part?** The spec gives none. A number or a played length of more than 1,000,000
-  bars is refused, so that a mistyped count doesn't fill the memory.
+- **Should more landmarks stop repeats from matching?** In three cases the limit in README.md doesn't
+  apply, so the repeats match, and a note on a Trio that's really missing is still given a place. Each
+  is typed just like a cut elsewhere with a marking that one player left out, so we keep to the limit.
+  - The landmark is at the stretch's start, which is the opening or a change of meter in both parts:
+    `"Trio" |: bars 8 :| bars 16` against `|: bars 8 :|`.
+  - It comes after the repeats: `bars 4 |: bars 2 :| "Trio" bars 4` against `|: bars 2 :| bars 4`.
+  - The other part uses its name in the stretch too: `bars 16 "Trio" |: bars 8 :| "Trio" bars 4`
+    against `|: bars 8 :| "Trio" bars 4`.
 
 ## Rules that must always hold
 1. Two passages that are paired last exactly the same number of beats. Nothing is rounded.
@@ -21,8 +17,20 @@
 4. A place inside a repeat says which time through it is, and a note stays on its own time through.
 5. Editions that differ only in numbering, rests or written-out repeats are never said to have a cut.
 6. No note is lost: each is converted or flagged, or else the list is refused with the line at fault.
+7. A note on a named section that the other edition lacks is flagged, and never placed in some other
+   repeat.
+8. Writing out a repeat never makes its music count as cut, where landmarks show that both editions
+   have it.
+
+Rules 2, 7 and 8 hold as far as the assumptions in README.md do, since different histories can be
+typed alike.
 
 ## Other rules that a user would notice
+- A beat within a bar is counted in the time signature's lower number, so 6/8 has beats 1 to 6.
+- Rests don't help to align, since different instruments rest in different places.
+- A number, or a played length in bars, of more than 1,000,000 is refused.
+- If the barring narrows a stretch so that it starts at one part's own landmark, that landmark still
+  stops the repeats there from matching.
 - A second ending is on the 2nd time through, and a da capo is one more time through.
 - A repeat inside another is refused.
 - A landmark typed before `|:` is passed once, and one typed after it each time through.

@@ -81,9 +81,15 @@ two at one barline, as in `"Episode" "Coda"`, pin it exactly.
 
 The program never sees the notes of the music, so between two matches it assumes that:
 - equal lengths are the same music, unless landmarks or changes of meter are out of step;
-- if both parts have equally many repeats, they're the same repeats;
+- if both parts have equally many repeats, they're the same repeats, within the limit below;
 - a part that has a repeat's length just once plays it once, if there's nothing else in the stretch;
 - a section is the cut if it's just the missing length, and only one part has its landmark.
+
+A repeat may belong to a section that the other edition leaves out. So if either part has a landmark
+after a stretch's start that the other lacks in that stretch, and one of its repeats there begins at
+or after that landmark, repeat signs match nothing in the stretch. The cut is then located in the
+other ways, or else the stretch is flagged. A landmark at the stretch's very start, or after its last
+repeat has begun, doesn't stop the repeats from matching.
 
 ## What's proved, and what's tested
 **Proved,** for every input:

@@ -123,7 +123,8 @@ test "with no cut, every bar of either edition is found in the other" (piece: Pi
 }
 
 // Whether the two parts may be typed just as they would be for a likelier story, so that no program
-// could tell. README.md lists both of these under what's assumed.
+// could tell. README.md lists both of these under what's assumed. Where a missing section's
+// landmark does tell, the later tests take over.
 fn has_a_likelier_story(piece: Piece, cut: Cut) -> Bool {
   var only_full_signs = false, only_cut_signs = false
   for id, section in piece.sections {
