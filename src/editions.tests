@@ -93,28 +93,38 @@ fn print(piece: Piece, edition: Int, cut: Cut = Cut {}) -> Print {
   printed
 }
 
-// Converts a note on each bar of `from`. Returns the bars that were flagged, after checking that
-// every other one went to its own place in `to`.
-fn flagged_bars(from: Print, to: Print) -> List<Text> {
+// The bars whose notes were flagged, and those whose notes went to some other bar's place.
+data Outcome { flagged: List<Text> = [], misplaced: List<Text> = [] }
+
+// Converts a note on each bar of `from`, and checks that none is lost.
+fn outcome_of(from: Print, to: Print) -> Outcome {
   list = from.places.map((name, place) => "{place}: {name}").join("\n")
   editions = Editions(timeline_of(from.text, "A"), timeline_of(to.text, "B"))
   lines = conversion.convert(editions, notes.parse(list)).text.lines().map(line => Text(line))
-  var flagged = List<Text>(), seen = Set<Text>()
+  var outcome = Outcome {}, seen = Set<Text>()
   for line in lines[1..lines.size - 2] {
     cells = line.split_text("  ").map(cell => cell.trim()).filter(cell => not cell.is_empty())
     (target, name) = (cells[1].cut(',').0, cells[2])
     _ = seen.add(name)
     if target.starts_with("FLAGGED") {
-      flagged.push(name)
-    } else {
-      if target != (to.places.get(name) else "cut") {
-        panic("{name} went to {target}: {from.text} / {to.text}")
-      }
+      outcome.flagged.push(name)
+    } else if target != (to.places.get(name) else "cut") {
+      outcome.misplaced.push(name)
     }
   }
 
   expect seen == Set.of(from.places.keys())
-  flagged
+  outcome
+}
+
+// Returns the bars that were flagged, after checking that every other one went to its own place.
+fn flagged_bars(from: Print, to: Print) -> List<Text> {
+  outcome = outcome_of(from, to)
+  if not outcome.misplaced.is_empty() {
+    panic("{outcome.misplaced} went astray: {from.text} / {to.text}")
+  }
+
+  outcome.flagged
 }
 
 test "with no cut, every bar of either edition is found in the other" (piece: Piece) {
@@ -122,41 +132,137 @@ test "with no cut, every bar of either edition is found in the other" (piece: Pi
   expect flagged_bars(first, second).is_empty() and flagged_bars(second, first).is_empty()
 }
 
-// Whether the two parts may be typed just as they would be for a likelier story, so that no program
-// could tell. README.md lists both of these under what's assumed. Where a missing section's
-// landmark does tell, the later tests take over.
-fn has_a_likelier_story(piece: Piece, cut: Cut) -> Bool {
-  var only_full_signs = false, only_cut_signs = false
+// A section, with what the first edition and the shortened second one make of it.
+data Shortened { id: Int, section: Section, kept: Int, signs: (Bool, Bool), has_own_landmark: Bool }
+
+// Divides the piece at the landmarks that both editions print.
+fn stretches(piece: Piece, cut: Cut) -> List<List<Shortened>> {
+  shortened = print(piece, 1, cut)
+  var found = List<List<Shortened>>()
   for id, section in piece.sections {
-    if section.form is :once { continue }
+    is_shared = shortened.text.contains("\"Tempo {id}\"")
+    if id == 0 or is_shared { found.push([]) }
+    has_own_landmark = section.is_named and not is_shared
     kept = kept_bars(piece, id, cut).size
-    (full_signs, cut_signs) =
-      (not section.styles[0].is_written_out, not section.styles[1].is_written_out and kept > 0)
-
-    // Half of a repeat, written out, looks like all of it played once.
-    ending = if section.form is :with_endings { 1 } else { 0 }
-    if full_signs and not cut_signs and kept > 0 and 2 * (kept + ending) == section.bars + ending {
-      return true
-    }
-
-    // If each part has signs for a repeat and the other doesn't, those look like the same repeat.
-    if full_signs and not cut_signs { only_full_signs = true }
-    if cut_signs and not full_signs { only_cut_signs = true }
+    signs = (section.has_signs(0), section.has_signs(1) and kept > 0)
+    found[found.size - 1].push(Shortened { id, section, kept, signs, has_own_landmark })
   }
 
-  only_full_signs and only_cut_signs
+  found
 }
 
-test "with a cut, no note is put on the wrong bar" (piece: Piece, place: u8, size: Few) {
+fn Section.has_signs(self, edition: Int) -> Bool {
+  @form is not :once and not @styles[edition].is_written_out
+}
+
+// The beats that it plays, if so many of its bars are kept.
+fn Section.length(self, kept: Int) -> Int {
+  bars = match @form {
+    :once => kept
+    :repeated => 2 * kept
+    :with_endings => 2 * kept + 2
+  }
+
+  if kept == 0 { 0 } else { bars * @beats }
+}
+
+// Whether a stretch with a cut is typed just as it would be for a likelier story, so that no
+// program could tell. The parts may be matched at any of its changes of meter too.
+fn has_a_likelier_story(stretch: [Shortened]) -> Bool {
+  var matches: List<Int> = [0]
+  for at in 1..stretch.size {
+    if stretch[at].section.beats != stretch[at - 1].section.beats { matches.push(at) }
+  }
+
+  matches.push(stretch.size)
+  matches.any(start => matches.any(end => {
+    run = stretch[start..max(start, end)]
+    run.any(it => it.kept < it.section.bars)
+      and (has_other_repeats(run) or seems_untaken(run) or seems_to_lack_a_section(run))
+  }))
+}
+
+// README.md: "if both parts have equally many repeats, they're the same repeats", unless one begins
+// at or after a landmark that only its part has.
+fn has_other_repeats(run: [Shortened]) -> Bool {
+  own_landmark = run[1..].find_where(it => it.has_own_landmark)
+  if own_landmark is some(at) and run[at + 1..].any(it => it.signs.0) { return false }
+  run.count(it => it.signs.0) == run.count(it => it.signs.1)
+    and run.any(it => it.signs.0 != it.signs.1)
+}
+
+// README.md: "a part that has a repeat's length just once plays it once, if there's nothing else in
+// the stretch". Half of a repeat, written out, looks like that.
+fn seems_untaken(run: [Shortened]) -> Bool {
+  [Shortened { section, kept, signs: (true, false), .. }] = run else return false
+  2 * section.length(kept) == section.length(section.bars)
+}
+
+// README.md: "a section is the cut if it's just the missing length, and only one part has its
+// landmark". A cut of other bars may happen to be that long.
+fn seems_to_lack_a_section(run: [Shortened]) -> Bool {
+  missing = run.sum(it => it.section.length(it.section.bars) - it.section.length(it.kept))
+  for start, first in run {
+    if not first.has_own_landmark { continue }
+    for end in start + 1..=run.size {
+      if run.get(end)?.has_own_landmark == false { continue }
+      is_as_long = run[start..end].sum(it => it.section.length(it.section.bars)) == missing
+      if is_as_long and run[start..end].any(it => it.kept > 0) { return true }
+    }
+  }
+
+  false
+}
+
+// A stretch with no cut has to be converted exactly. In one with a cut, a note may be flagged, but
+// it can only go astray where README.md's assumptions say so.
+fn expect_no_note_astray(piece: Piece, cut: Cut) {
+  (full, shortened) = (print(piece, 0), print(piece, 1, cut))
+  (there, back) = (outcome_of(full, shortened), outcome_of(shortened, full))
+  expect not there.flagged.is_empty()
+  for stretch in stretches(piece, cut) {
+    var wrong = there.misplaced + back.misplaced
+    if stretch.all(it => it.kept == it.section.bars) {
+      wrong += there.flagged + back.flagged
+    } else if has_a_likelier_story(stretch) {
+      continue
+    }
+
+    wrong.retain(name => stretch.any(it => name.starts_with("{it.id}.")))
+    if not wrong.is_empty() { panic("{wrong} went astray: {full.text} / {shortened.text}") }
+  }
+}
+
+test "with a cut, no note is put on the wrong bar" (
+  piece: Piece,
+  place: u8,
+  size: Few,
+  restates_tempo: Bool,
+) {
   total = piece.sections.sum(section => Int(section.bars))
   if total <= size { return }
   start = Int(place) % (total - size + 1)
-  cut = Cut { start, end: start + size }
-  if has_a_likelier_story(piece, cut) { return }
+  expect_no_note_astray(piece, Cut { start, end: start + size, restates_tempo })
+}
 
-  (full, shortened) = (print(piece, 0), print(piece, 1, cut))
-  expect not flagged_bars(full, shortened).is_empty()
-  _ = flagged_bars(shortened, full)
+test "each part may have signs for a different repeat, if a landmark lies between them" {
+  signed = Style { is_written_out: false, rests: false }
+  written_out = Style { ..signed, is_written_out: true }
+  (ours, theirs) = each((signed, written_out), (written_out, signed))
+  first = Section {
+    bars: 4,
+    beats: 4,
+    form: each(Form.repeated, :with_endings),
+    is_named: false,
+    styles: [ours, theirs],
+  }
+
+  second = Section { ..first, bars: each(3, 4), is_named: true, styles: [theirs, ours] }
+  start = each(0..6)
+  piece = Piece { sections: [first, second], openings: none }
+  cut = Cut { start, end: start + 1 }
+  expect not stretches(piece, cut).any(stretch => has_a_likelier_story(stretch))
+  expect_no_note_astray(piece, cut)
 }
 
 // Leaves whole sections out of the second edition. Notes on those have to be flagged, and every
