@@ -4,13 +4,23 @@ import ./conversion
 import ./helpers { timeline_of }
 import ./notes
 
-type Form = once | repeated | with_endings
+// Each character of `endings` is a time through, with the printed ending that it takes, or '-'.
+table Form      | endings: Str {
+  once          | "-"
+  repeated      | "--"
+  thrice        | "---"
+  with_endings  | "ab"
+  first_only    | "a-"
+  shared_ending | "aab"
+  alternating   | "abac"
+}
+
 type Opening = unnumbered | counted | filled_up
 type Few = u8 where 1 <= it <= 6
 type Beats = u8 where 2 <= it <= 4
 
 // How one edition prints a section.
-data Style { is_written_out: Bool, rests: Bool }
+data Style { is_written_out: Bool, rests: Bool, endings_share_a_number: Bool = false }
 
 data Section { bars: Few, beats: Beats, form: Form, is_named: Bool, styles: [Style; 2] }
 type Sections = List<Section> where 1 <= it.size <= 6
@@ -25,17 +35,21 @@ fn Print.type_bars(edit self, count: Int, style: Style) -> Int {
   @next_number - count
 }
 
-fn Print.record(edit self, name: Str, bars: [Int], first_number: Int, time: Str) {
-  for index, bar in bars { @places["{name}.{bar}"] = "{first_number + index}{time}" }
+fn Print.record(edit self, name: Str, bars: [Int], first_number: Int, suffix: Str) {
+  for index, bar in bars { @places["{name}.{bar}"] = "{first_number + index}{suffix}" }
 }
+
+fn time_text(time: Int) -> Text { " ({["1st", "2nd", "3rd", "4th"][time - 1]} time)" }
 
 fn Print.add_section(edit self, id: Int, section: Section, style: Style, bars: [Int]) {
   @text.add(" time {section.beats}/4")
-  has_endings = section.form is :with_endings
+  endings = section.form.endings.bytes
   if section.form is :once or style.is_written_out {
-    for pass in 1..=(if section.form is :once { 1 } else { 2 }) {
-      @record("{id}.{pass}", bars, @type_bars(bars.size, style), "")
-      if has_endings { @record("{id}.ending", [pass], @type_bars(1, style), "") }
+    for index, ending in endings {
+      @record("{id}.{index + 1}", bars, @type_bars(bars.size, style), "")
+      if ending != '-' {
+        @record("{id}.ending", [index + 1], @type_bars(1, style), "")
+      }
     }
 
     return
@@ -43,14 +57,34 @@ fn Print.add_section(edit self, id: Int, section: Section, style: Style, bars: [
 
   @text.add(" |:")
   first_number = @type_bars(bars.size, style)
-  for (pass, time) in [(1, " (1st time)"), (2, " (2nd time)")] {
-    @record("{id}.{pass}", bars, first_number, time)
-    if has_endings {
-      @text.add(" [{pass}")
-      @record("{id}.ending", [pass], @type_bars(1, style), time)
+  for pass in 1..=endings.size { @record("{id}.{pass}", bars, first_number, time_text(pass)) }
+  if endings[0] == '-' {
+    @text.add(if endings.size == 2 { " :|" } else { " :| x{endings.size}" })
+  } else {
+    @add_endings(id, endings, style)
+  }
+}
+
+fn Print.add_endings(edit self, id: Int, endings: [u8], style: Style) {
+  printed = Set.of(endings.filter(ending => ending != '-')).keys()
+  is_lettered = style.endings_share_a_number and printed.size > 1
+  first_number = @next_number
+  for ending in printed {
+    passes =
+      List.filled_by(endings.size, index => index + 1).filter(pass => endings[pass - 1] == ending)
+    @text.add(" [{passes.map(pass => "{pass}").join(",")}")
+    if is_lettered {
+      @text.add(" number {first_number}")
+      @next_number = first_number
     }
 
-    if pass == 1 { @text.add(" :|") } else if has_endings { @text.add(" ]") }
+    number = @type_bars(1, style)
+    letter = if is_lettered { "{Char(ending)}" } else { "" }
+    for pass in passes {
+      @record("{id}.ending", [pass], number, letter + time_text(pass))
+    }
+
+    @text.add(if passes.has(endings.size) { " ]" } else { " :|" })
   }
 }
 
@@ -157,12 +191,7 @@ fn Section.has_signs(self, edition: Int) -> Bool {
 
 // The beats that it plays, if so many of its bars are kept.
 fn Section.length(self, kept: Int) -> Int {
-  bars = match @form {
-    :once => kept
-    :repeated => 2 * kept
-    :with_endings => 2 * kept + 2
-  }
-
+  bars = @form.endings.bytes.sum(ending => kept + if ending == '-' { 0 } else { 1 })
   if kept == 0 { 0 } else { bars * @beats }
 }
 
@@ -192,10 +221,18 @@ fn has_other_repeats(run: [Shortened]) -> Bool {
 }
 
 // README.md: "a part that has a repeat's length just once plays it once, if there's nothing else in
-// the stretch". Half of a repeat, written out, looks like that.
+// the stretch". Fewer bars, written out each time through, may be as long as fewer times through.
 fn seems_untaken(run: [Shortened]) -> Bool {
   [Shortened { section, kept, signs: (true, false), .. }] = run else return false
-  2 * section.length(kept) == section.length(section.bars)
+  endings = section.form.endings.bytes
+  missing = section.length(section.bars) - section.length(kept)
+  var skipped = 0
+  for ending in reverse endings[..endings.size - 1] {
+    skipped += Int(section.bars) + if ending == '-' { 0 } else { 1 }
+    if kept > 0 and missing == skipped * section.beats { return true }
+  }
+
+  false
 }
 
 // README.md: "a section is the cut if it's just the missing length, and only one part has its
