@@ -34,7 +34,8 @@ typed alike.
 - A second ending is on the 2nd time through, and a da capo is one more time through.
 - A repeat inside another is refused.
 - A landmark typed before `|:` is passed once, and one typed after it each time through.
-- A short `bar` that opens the piece, or fills up the short bar before it, is a counted pickup.
+- A short `bar` that opens the piece, or fills up the short bar that's played before it, is a counted
+  pickup. So a second ending follows the bar before the first ending, and a coda the bar at `to-coda`.
 - Beats with which only one edition fills up its opening or closing bar aren't a cut, but a note on
   them is flagged. If a repeat or a da capo plays those beats again, that counts as a cut.
 - A part that leaves out the upbeat altogether is only recognized if both have a landmark at the

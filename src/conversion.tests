@@ -54,3 +54,15 @@ test "a note across music that only the other part has leaves that music out" {
   expect converted(`time 4/4 bar "X" "Y" bar`, `time 4/4 bar "X" bar "Y" bar`, "1-2: a").text
     == "A  B  Note\n1  1  a\n2  3  a\n\n1 note, 0 flagged.\n"
 }
+
+test "a second ending of half a bar begins on its downbeat" {
+  gavotte = "time 4/4 |: pickup 2/4 bar [1 bar 2/4 :| [2 bar 2/4 ] pickup 2/4 bar"
+  expect converted("time 4/4 pickup 2/4 bars 5", gavotte, "4 beat 1: a\n4 beat 3: b").text == """
+    A         B                    Note
+    4 beat 1  3 beat 1 (2nd time)  a
+    4 beat 3  3 beat 3             b
+
+    2 notes, 0 flagged.
+
+    """
+}

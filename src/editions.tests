@@ -18,11 +18,39 @@ table Form      | endings: Str {
 type Opening = unnumbered | counted | filled_up
 type Few = u8 where 1 <= it <= 6
 type Beats = u8 where 2 <= it <= 4
+type Upbeat = u8 where it <= 3
 
 // How one edition prints a section.
-data Style { is_written_out: Bool, rests: Bool, endings_share_a_number: Bool = false }
+data Style {
+  is_written_out: Bool,
+  rests: Bool,
+  endings_share_a_number: Bool = false,
+  second_half: SecondHalf = :unnumbered,
+}
 
-data Section { bars: Few, beats: Beats, form: Form, is_named: Bool, styles: [Style; 2] }
+// How the rest of a bar is typed, after the sign that divides it.
+type SecondHalf = unnumbered | counted | short_bar
+
+data Section {
+  bars: Few,
+  beats: Beats,
+  form: Form,
+  is_named: Bool,
+  styles: [Style; 2],
+  upbeat: Upbeat = 0,
+}
+
+// If a repeat begins with an upbeat, its signs divide bars. Returns that upbeat's beats, or 0.
+fn Section.upbeat_beats(self) -> Int {
+  if @form is :once { 0 } else { @upbeat % @beats }
+}
+
+// Whether this time through has one more bar after the section's `bars`. That's an ending, or else
+// the bar that holds the next upbeat.
+fn Section.has_last_bar(self, pass: Int) -> Bool {
+  @form.endings[pass - 1] != '-' or (@upbeat_beats() > 0 and @form.endings[0] == '-')
+}
+
 type Sections = List<Section> where 1 <= it.size <= 6
 data Piece { sections: Sections, openings: [Opening; 2]? }
 
@@ -41,34 +69,123 @@ fn Print.record(edit self, name: Str, bars: [Int], first_number: Int, suffix: St
 
 fn time_text(time: Int) -> Text { " ({["1st", "2nd", "3rd", "4th"][time - 1]} time)" }
 
+// Types a whole bar, or its first half if a sign is to divide it. Returns its number.
+fn Print.type_last_bar(edit self, section: Section, style: Style) -> Int {
+  if section.upbeat_beats() == 0 or style.is_written_out { return @type_bars(1, style) }
+  @text.add(" bar {section.beats - section.upbeat_beats()}/4")
+  @next_number += 1
+  @next_number - 1
+}
+
+// Types the second half of the bar that's called `first_half`, if it's divided. Returns the place
+// where its upbeat begins.
+fn Print.type_upbeat(edit self, section: Section, style: Style, first_half: Str) -> Text {
+  size = section.upbeat_beats()
+  beat = "beat {section.beats - size + 1}"
+  if style.is_written_out { return "{first_half} {beat}" }
+  @text.add(match style.second_half {
+    :unnumbered => " pickup {size}/4"
+    :counted => " pickup {size}/4 counted"
+    :short_bar => " bar {size}/4"
+  })
+
+  if style.second_half is :unnumbered { return "{first_half} {beat}" }
+  @next_number += 1
+  "{@next_number - 1} {beat}"
+}
+
+// Each half of a divided bar gets its note on its first beat.
+fn Section.downbeat(self, label: Str) -> Text {
+  if @upbeat_beats() == 0 { label } else { "{label} beat 1" }
+}
+
 fn Print.add_section(edit self, id: Int, section: Section, style: Style, bars: [Int]) {
   @text.add(" time {section.beats}/4")
-  endings = section.form.endings.bytes
-  if section.form is :once or style.is_written_out {
-    for index, ending in endings {
-      @record("{id}.{index + 1}", bars, @type_bars(bars.size, style), "")
-      if ending != '-' {
-        @record("{id}.ending", [index + 1], @type_bars(1, style), "")
-      }
-    }
 
-    return
+  // A short bar would be a pickup if it opened the piece, so a whole one comes before it.
+  var lead_in = ""
+  if section.upbeat_beats() > 0 {
+    @record("{id}.lead", [0], @type_bars(1, style), "")
+    lead_in = "{@type_last_bar(section, style)}"
+    @places["{id}.lead.1"] = section.downbeat(lead_in)
   }
 
-  @text.add(" |:")
-  first_number = @type_bars(bars.size, style)
-  for pass in 1..=endings.size { @record("{id}.{pass}", bars, first_number, time_text(pass)) }
-  if endings[0] == '-' {
-    @text.add(if endings.size == 2 { " :|" } else { " :| x{endings.size}" })
+  if section.form is :once or style.is_written_out {
+    @add_written_out(id, section, style, bars, lead_in)
   } else {
-    @add_endings(id, endings, style)
+    @add_with_signs(id, section, style, bars, lead_in)
   }
 }
 
-fn Print.add_endings(edit self, id: Int, endings: [u8], style: Style) {
+fn Print.add_written_out(
+  edit self,
+  id: Int,
+  section: Section,
+  style: Style,
+  bars: [Int],
+  lead_in: Str,
+) {
+  has_upbeat = section.upbeat_beats() > 0
+  if has_upbeat {
+    @places["{id}.upbeat.1"] = @type_upbeat(section, style, lead_in)
+  }
+
+  for pass in 1..=section.form.endings.size {
+    @record("{id}.{pass}", bars, @type_bars(bars.size, style), "")
+    if not section.has_last_bar(pass) { continue }
+    label = "{@type_last_bar(section, style)}"
+    @places["{id}.last.{pass}"] = section.downbeat(label)
+    if has_upbeat {
+      @places["{id}.upbeat.{pass + 1}"] = @type_upbeat(section, style, label)
+    }
+  }
+}
+
+fn Print.add_with_signs(
+  edit self,
+  id: Int,
+  section: Section,
+  style: Style,
+  bars: [Int],
+  lead_in: Str,
+) {
+  passes = section.form.endings.size
+  has_upbeat = section.upbeat_beats() > 0
+  @text.add(" |:")
+  if has_upbeat {
+    place = @type_upbeat(section, style, lead_in)
+    for pass in 1..=passes { @places["{id}.upbeat.{pass}"] = place + time_text(pass) }
+  }
+
+  first_number = @type_bars(bars.size, style)
+  for pass in 1..=passes { @record("{id}.{pass}", bars, first_number, time_text(pass)) }
+
+  var last_label = ""
+  if section.form.endings[0] != '-' {
+    last_label = @add_endings(id, section, style)
+  } else {
+    if has_upbeat {
+      last_label = "{@type_last_bar(section, style)}"
+      for pass in 1..=passes {
+        @places["{id}.last.{pass}"] = section.downbeat(last_label) + time_text(pass)
+      }
+    }
+
+    @text.add(if passes == 2 { " :|" } else { " :| x{passes}" })
+  }
+
+  if has_upbeat and section.has_last_bar(passes) {
+    @places["{id}.upbeat.{passes + 1}"] = @type_upbeat(section, style, last_label)
+  }
+}
+
+// Returns what the last of them is called.
+fn Print.add_endings(edit self, id: Int, section: Section, style: Style) -> Text {
+  endings = section.form.endings.bytes
   printed = Set.of(endings.filter(ending => ending != '-')).keys()
   is_lettered = style.endings_share_a_number and printed.size > 1
   first_number = @next_number
+  var label = ""
   for ending in printed {
     passes =
       List.filled_by(endings.size, index => index + 1).filter(pass => endings[pass - 1] == ending)
@@ -78,14 +195,15 @@ fn Print.add_endings(edit self, id: Int, endings: [u8], style: Style) {
       @next_number = first_number
     }
 
-    number = @type_bars(1, style)
-    letter = if is_lettered { "{Char(ending)}" } else { "" }
+    label = "{@type_last_bar(section, style)}" + if is_lettered { "{Char(ending)}" } else { "" }
     for pass in passes {
-      @record("{id}.ending", [pass], number, letter + time_text(pass))
+      @places["{id}.last.{pass}"] = section.downbeat(label) + time_text(pass)
     }
 
     @text.add(if passes.has(endings.size) { " ]" } else { " :|" })
   }
+
+  label
 }
 
 // The bars from `start` up to `end` of the whole piece, not counting endings or repetitions.
@@ -191,7 +309,11 @@ fn Section.has_signs(self, edition: Int) -> Bool {
 
 // The beats that it plays, if so many of its bars are kept.
 fn Section.length(self, kept: Int) -> Int {
-  bars = @form.endings.bytes.sum(ending => kept + if ending == '-' { 0 } else { 1 })
+  var bars = if @upbeat_beats() > 0 { 2 } else { 0 }
+  for pass in 1..=@form.endings.size {
+    bars += kept + if @has_last_bar(pass) { 1 } else { 0 }
+  }
+
   if kept == 0 { 0 } else { bars * @beats }
 }
 
@@ -224,11 +346,10 @@ fn has_other_repeats(run: [Shortened]) -> Bool {
 // the stretch". Fewer bars, written out each time through, may be as long as fewer times through.
 fn seems_untaken(run: [Shortened]) -> Bool {
   [Shortened { section, kept, signs: (true, false), .. }] = run else return false
-  endings = section.form.endings.bytes
   missing = section.length(section.bars) - section.length(kept)
   var skipped = 0
-  for ending in reverse endings[..endings.size - 1] {
-    skipped += Int(section.bars) + if ending == '-' { 0 } else { 1 }
+  for pass in reverse 1..section.form.endings.size {
+    skipped += Int(section.bars) + if section.has_last_bar(pass) { 1 } else { 0 }
     if kept > 0 and missing == skipped * section.beats { return true }
   }
 

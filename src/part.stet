@@ -48,7 +48,9 @@ type Reader {
   next_number: Int = 1,
   segno: Size? = none,
   fine: Size? = none,
-  landmarks: List<Text> = [],  // They wait here for the bar that they stand over.
+  leads_in: Size? = none,         // the bar that's played just before the next one
+  leads_to_ending: Size? = none,  // the bar that's played just before the ending that's open
+  landmarks: List<Text> = [],     // They wait here for the bar that they stand over.
   outer_landmarks: Size = 0,
 }
 
@@ -105,7 +107,14 @@ fn Reader.read(edit self, word: Word) {
 }
 
 fn Reader.add_sign(edit self, word: Word, take kind: SignKind) {
-  if kind is :open_repeat { @outer_landmarks = @landmarks.size }
+  match kind {
+    :open_repeat => @outer_landmarks = @landmarks.size
+    :open_ending(_) => @leads_to_ending = @leads_in
+    :close_repeat(_) => @leads_in = @leads_to_ending.take() else @leads_in
+    :close_ending => @leads_to_ending = none
+    :go_back(_, end) => @leads_in = end - 1
+  }
+
   @part.signs.push(Sign { kind, at: @part.bars.size, line: word.line })
 }
 
@@ -157,10 +166,14 @@ fn Reader.read_bar(edit self, word: Word) {
       else fail word.mistake("'bar' takes a length such as 2/4 (for several bars, write 'bars')")
   }
 
-  // A short bar that opens the piece, or fills up the bar before it, is a pickup with a number.
-  bar.is_pickup = match @part.bars.last() {
+  // A short bar that opens the piece, or fills up the bar that's played before it, is a pickup with
+  // a number. That needn't be the bar that's printed before it, as in a second ending.
+  bar.is_pickup = match @leads_in {
     none => bar.length.is_less_than(bar.meter)
-    some(last) => not last.is_pickup and bar.meter.is_sum_of(last.length, bar.length)
+    some(index) => {
+      before = @part.bars[index]
+      not before.is_pickup and bar.meter.is_sum_of(before.length, bar.length)
+    }
   }
 
   @add(word, bar)
@@ -190,6 +203,7 @@ fn Reader.add(edit self, word: Word, take bar: Bar) {
   }
 
   @next_number = bar.label.number + 1
+  @leads_in = @part.bars.size
   @part.bars.push(Bar {
     ..bar,
     landmarks: replace(edit @landmarks, []),

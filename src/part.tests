@@ -21,6 +21,22 @@ test "a short bar is a pickup if it opens the piece or fills up a bar" {
   expect bars.map(bar => bar.is_pickup) == [true, false, true, false]
 }
 
+fn pickups(text: Str) -> List<Int> {
+  parse("time 4/4 {text}", "").bars.filter(bar => bar.is_pickup).map(bar => bar.label.number)
+}
+
+test "a short bar fills up the bar that's played before it, and not another ending" {
+  expect pickups("bar [1 bar 2/4 :| [2 bar 2/4 ] bar 2/4") == [4]
+  expect pickups("bar bar 2/4 [1 bar 2/4 :| [2 bar 2/4 ] bar") == [3, 4]
+  expect pickups("bar [1 bar 2/4 :| bar 2/4 :| bar 2/4") == [4]
+  expect pickups("bar bar 3/4 :| bar 1/4") == [3]
+}
+
+test "a coda's short bar fills up the bar that the player leaves from" {
+  expect pickups("bar to-coda bar 2/4 da-capo bar 2/4") == []
+  expect pickups("bar bar 3/4 to-coda bar 1/4 bar da-capo bar 1/4") == [3, 5]
+}
+
 test "a long rest is unfolded into its bars" {
   bars = parse("time 4/4 bar rest 2 bar", "").bars
   expect bars.map(bar => bar.rest?.nth else 0) == [0, 1, 2, 0]
