@@ -9,6 +9,11 @@
   - It comes after the repeats: `bars 4 |: bars 2 :| "Trio" bars 4` against `|: bars 2 :| bars 4`.
   - The other part uses its name in the stretch too: `bars 16 "Trio" |: bars 8 :| "Trio" bars 4`
     against `|: bars 8 :| "Trio" bars 4`.
+- **Should a landmark that one part passes more often be trusted?** It's matched where it needs the
+  fewest cuts, which a cut of just the wrong length can make the wrong place. `bar "X" bar da-capo` may
+  be `bars 3 "X" bars 5` with two bars cut, if that one writes its da capo out with no "X". But its
+  "X" is taken for the second. The same goes for a change of meter. Distrusting them would flag
+  notes that are converted rightly today, so we keep this, and README.md says so.
 
 ## Rules that must always hold
 1. Two passages that are paired last exactly the same number of beats. Nothing is rounded.
@@ -31,7 +36,10 @@ typed alike.
 - A number, or a played length in bars, of more than 1,000,000 is refused.
 - If the barring narrows a stretch so that it starts at one part's own landmark, that landmark still
   stops the repeats there from matching.
+- A change of meter at a stretch's edge isn't matched with one further in, if both parts are in the
+  same meter just inside that edge, and differ just outside it.
 - A second ending is on the 2nd time through, and a da capo is one more time through.
+- If a repeat has only a first ending, a `fine` or da capo just after its `:|` leaves that ending out.
 - A repeat inside another is refused.
 - A landmark typed before `|:` is passed once, and one typed after it each time through.
 - A short `bar` that opens the piece, or fills up the short bar that's played before it, is a counted

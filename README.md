@@ -79,6 +79,10 @@ can't: forty bars against thirty-six could lack any four. Then the table says ho
 between which places, and every note in that stretch is flagged. More landmarks narrow it down, and
 two at one barline, as in `"Episode" "Coda"`, pin it exactly.
 
+A landmark or a change of meter that one part passes more often than the other is matched where that
+needs the fewest cuts. So where an edition writes out a repeat or a da capo, type its landmarks
+there again.
+
 The program never sees the notes of the music, so between two matches it assumes that:
 - equal lengths are the same music, unless landmarks or changes of meter are out of step;
 - if both parts have equally many repeats, they're the same repeats, within the limit below;

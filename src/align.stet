@@ -1,6 +1,6 @@
 // Aligns two parts. Matching signposts divide them into stretches, and each stretch is divided
 // again until it has no more to go by. Then its two lengths say whether it has a cut.
-import ./anchors { Agreement, Anchor, Stretch }
+import ./anchors { Agreement, Anchor, Signpost, Stretch }
 import ./concordance { Concordance, Kind, Step }
 import ./cuts
 import ./edges { Edges }
@@ -114,11 +114,43 @@ fn repeats_after_own_landmark(
 }
 
 fn agree(first: Side, second: Side, stretch: Stretch, clue: Clue) -> Agreement {
-  anchors.agree(
-    first.signposts.within(clue, stretch.first),
-    second.signposts.within(clue, stretch.second),
-    stretch,
+  var ours = first.signposts.within(clue, stretch.first)
+  var theirs = second.signposts.within(clue, stretch.second)
+  if clue is :meter_change {
+    (our_start, our_end) = meters_at_edges(first.part, stretch.first)
+    (their_start, their_end) = meters_at_edges(second.part, stretch.second)
+    drops = (our_start.differs_only_outside(their_start), our_end.differs_only_outside(their_end))
+    ours = without_edges(ours, stretch.first, drops)
+    theirs = without_edges(theirs, stretch.second, drops)
+  }
+
+  anchors.agree(ours, theirs, stretch)
+}
+
+// The ticks in a full bar, on either side of a stretch's edge.
+data Meters { inside: Int, outside: Int? }
+
+// The span can't be empty.
+fn meters_at_edges(part: Timeline, span: Span) -> (Meters, Meters) {
+  before: Int? = if span.start > 0 { part.bar_at(span.start - 1).full_size } else { none }
+  after: Int? = if span.end < part.span().end { part.bar_at(span.end).full_size } else { none }
+  (
+    Meters { inside: part.bar_at(span.start).full_size, outside: before },
+    Meters { inside: part.bar_at(span.end - 1).full_size, outside: after },
   )
+}
+
+// If so, a change of meter at this edge comes from a difference in the next stretch, such as a cut.
+// It mustn't be matched with one further in.
+fn Meters.differs_only_outside(self, other: Meters) -> Bool {
+  @inside == other.inside and @outside != other.outside
+}
+
+fn without_edges(signposts: [Signpost], span: Span, drops: (Bool, Bool)) -> [Signpost] {
+  var kept = signposts
+  if drops.0 and kept.first()?.at == span.start { kept = kept[1..] }
+  if drops.1 and kept.last()?.at == span.end { kept = kept[..kept.size - 1] }
+  kept
 }
 
 fn locate_cuts(first: Side, second: Side, stretch: Stretch) -> List<Anchor> {

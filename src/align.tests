@@ -62,6 +62,23 @@ test "a change of meter serves as a landmark" {
   expect aligned("bars 8 time 3/4 bars 8", "bars 6 time 3/4 bars 8") == "1-8 ? 1-6 | 9-16 = 7-14"
 }
 
+test "a change of meter that a cut leaves at a landmark isn't matched with another" {
+  with_episode = `"Waltz" time 3/4 bars 4 "Episode" time 2/4 bars 2 time 3/4 bars 4 "Coda" bar`
+  with_intro = `time 2/4 bars 2 "Waltz" time 3/4 bars 4 "Coda" bar`
+  expect aligned(with_episode, with_intro) == "- ! 1-2 | 1-4 = 3-6 | 5-10 ! - | 11 = 7"
+  expect aligned(with_intro, with_episode) == "1-2 ! - | 3-6 = 1-4 | - ! 5-10 | 7 = 11"
+
+  expect aligned(`bar time 2/4 bar time 4/4 bar "End"`, `bar "End" time 2/4 bar`)
+    == "1-3 ? 1 | - ! 2"
+}
+
+test "a cut that a dal segno passes again is a cut both times" {
+  full = `time 2/4 bars 2 segno "A" bars 2 "B" time 3/4 bars 3 "C" bars 3 dal-segno`
+  expect aligned(full, `time 2/4 bars 2 segno "C" time 3/4 bars 3 dal-segno`)
+    == "1-2 = 1-2 | 3-7 (1st time) ! - | 8-10 (1st time) = 3-5 (1st time) | 3-7 (2nd time) ! -"
+      + " | 8-10 (2nd time) = 3-5 (2nd time)"
+}
+
 test "a rest doesn't locate a cut, since the other instrument may be playing" {
   expect aligned("bars 4 rest 4 bars 4", "bars 8") == "1-12 ? 1-8"
 }

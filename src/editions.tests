@@ -52,10 +52,44 @@ fn Section.has_last_bar(self, pass: Int) -> Bool {
 }
 
 type Sections = List<Section> where 1 <= it.size <= 6
-data Piece { sections: Sections, openings: [Opening; 2]? }
+data Piece { sections: Sections, openings: [Opening; 2]?, jump: Jump? = none }
 
-// `places` has each bar of the music, by a name that's the same in both editions.
-data Print { text: Text = "", next_number: Int = 1, places: Map<Text, Text> = Map() }
+// A da capo or a dal segno. `Piece.route` fits its numbers to the sections.
+data Jump { segno: u8, fine: u8, sign: u8, styles: [JumpStyle; 2] }
+type JumpStyle = signed | written_out | written_out_without_landmarks
+
+// The player goes back before the section `sign`, and plays again from `segno` up to `fine`.
+data Route { segno: Int, fine: Int, sign: Int }
+
+fn Piece.route(self) -> Route {
+  count = @sections.size
+  jump = @jump else return Route { segno: count, fine: count, sign: count }
+  segno = Int(jump.segno) % count
+  fine = segno + 1 + Int(jump.fine) % (count - segno)
+  Route { segno, fine, sign: fine + Int(jump.sign) % (count - fine + 1) }
+}
+
+fn Piece.jump_style(self, edition: Int) -> JumpStyle {
+  if @jump is some(jump) { jump.styles[edition] } else { :written_out }
+}
+
+// A da capo leaves repeats out, so an edition that has its sign can't write them out.
+fn Piece.style(self, id: Int, edition: Int) -> Style {
+  route = @route()
+  needs_signs = @jump_style(edition) is :signed and route.segno <= id < route.fine
+  style = @sections[id].styles[edition]
+  Style { ..style, is_written_out: style.is_written_out and not needs_signs }
+}
+
+// `places` has each bar of the music, by a name that's the same in both editions. It begins
+// with its section's id, such as "2", or "2 again" after the jump. `tempos` says whose landmark the
+// player passes at each id.
+data Print {
+  text: Text = "",
+  next_number: Int = 1,
+  places: Map<Text, Text> = Map(),
+  tempos: Map<Text, Int> = Map(),
+}
 
 fn Print.type_bars(edit self, count: Int, style: Style) -> Int {
   @text.add(if style.rests { " rest {count}" } else { " bars {count}" })
@@ -67,7 +101,7 @@ fn Print.record(edit self, name: Str, bars: [Int], first_number: Int, suffix: St
   for index, bar in bars { @places["{name}.{bar}"] = "{first_number + index}{suffix}" }
 }
 
-fn time_text(time: Int) -> Text { " ({["1st", "2nd", "3rd", "4th"][time - 1]} time)" }
+fn time_text(time: Int) -> Text { " ({["1st", "2nd", "3rd", "4th", "5th"][time - 1]} time)" }
 
 // Types a whole bar, or its first half if a sign is to divide it. Returns its number.
 fn Print.type_last_bar(edit self, section: Section, style: Style) -> Int {
@@ -99,7 +133,15 @@ fn Section.downbeat(self, label: Str) -> Text {
   if @upbeat_beats() == 0 { label } else { "{label} beat 1" }
 }
 
-fn Print.add_section(edit self, id: Int, section: Section, style: Style, bars: [Int]) {
+// A section that's written out begins with its time through `first_pass`.
+fn Print.add_section(
+  edit self,
+  id: Str,
+  section: Section,
+  style: Style,
+  bars: [Int],
+  first_pass: Int = 1,
+) {
   @text.add(" time {section.beats}/4")
 
   // A short bar would be a pickup if it opened the piece, so a whole one comes before it.
@@ -111,7 +153,7 @@ fn Print.add_section(edit self, id: Int, section: Section, style: Style, bars: [
   }
 
   if section.form is :once or style.is_written_out {
-    @add_written_out(id, section, style, bars, lead_in)
+    @add_written_out(id, section, style, bars, lead_in, first_pass)
   } else {
     @add_with_signs(id, section, style, bars, lead_in)
   }
@@ -119,18 +161,19 @@ fn Print.add_section(edit self, id: Int, section: Section, style: Style, bars: [
 
 fn Print.add_written_out(
   edit self,
-  id: Int,
+  id: Str,
   section: Section,
   style: Style,
   bars: [Int],
   lead_in: Str,
+  first_pass: Int,
 ) {
   has_upbeat = section.upbeat_beats() > 0
   if has_upbeat {
-    @places["{id}.upbeat.1"] = @type_upbeat(section, style, lead_in)
+    @places["{id}.upbeat.{first_pass}"] = @type_upbeat(section, style, lead_in)
   }
 
-  for pass in 1..=section.form.endings.size {
+  for pass in first_pass..=section.form.endings.size {
     @record("{id}.{pass}", bars, @type_bars(bars.size, style), "")
     if not section.has_last_bar(pass) { continue }
     label = "{@type_last_bar(section, style)}"
@@ -143,7 +186,7 @@ fn Print.add_written_out(
 
 fn Print.add_with_signs(
   edit self,
-  id: Int,
+  id: Str,
   section: Section,
   style: Style,
   bars: [Int],
@@ -180,7 +223,7 @@ fn Print.add_with_signs(
 }
 
 // Returns what the last of them is called.
-fn Print.add_endings(edit self, id: Int, section: Section, style: Style) -> Text {
+fn Print.add_endings(edit self, id: Str, section: Section, style: Style) -> Text {
   endings = section.form.endings.bytes
   printed = Set.of(endings.filter(ending => ending != '-')).keys()
   is_lettered = style.endings_share_a_number and printed.size > 1
@@ -206,6 +249,21 @@ fn Print.add_endings(edit self, id: Int, section: Section, style: Style) -> Text
   label
 }
 
+// A jump plays a section's last time through once more, and types nothing.
+fn Print.record_again(edit self, id: Int, section: Section, bars: [Int]) {
+  last = section.form.endings.size
+  names: List<Text> = ["lead.0", "lead.1", "upbeat.{last}", "last.{last}", "upbeat.{last + 1}"]
+  for name in bars.map(bar => "{last}.{bar}") + names {
+    place = @places.get("{id}.{name}") else continue
+    if place.strip_suffix(time_text(last)) is some(bar) {
+      @places["{id} again.{name}"] = bar + time_text(last + 1)
+    } else {
+      @places["{id}.{name}"] = place + time_text(1)
+      @places["{id} again.{name}"] = place + time_text(2)
+    }
+  }
+}
+
 // The bars from `start` up to `end` of the whole piece, not counting endings or repetitions.
 data Cut { start: Int = 0, end: Int = 0, restates_tempo: Bool = true }
 
@@ -229,20 +287,61 @@ fn print(piece: Piece, edition: Int, cut: Cut = Cut {}) -> Print {
     if openings[edition] is not :unnumbered { printed.next_number = 2 }
   }
 
-  var tempo = ""
+  route = piece.route()
+  is_signed = piece.jump_style(edition) is :signed
+  var tempo: Int? = none
   for id, section in piece.sections {
-    if section.is_named { tempo = " \"Tempo {id}\"" }
+    if is_signed and id == route.segno and not piece.goes_to_top() { printed.text.add(" segno") }
+    if section.is_named { tempo = id }
     kept = kept_bars(piece, id, cut)
-    if kept.is_empty() {
-      if not cut.restates_tempo { tempo = "" }
-      continue
+    if not kept.is_empty() {
+      if tempo.take() is some(named) {
+        printed.text.add(" \"Tempo {named}\"")
+        printed.tempos["{id}"] = named
+      }
+
+      printed.add_section("{id}", section, piece.style(id, edition), kept)
     }
 
-    printed.text.add(replace(edit tempo, ""))
-    printed.add_section(id, section, section.styles[edition], kept)
+    if not cut.restates_tempo { tempo = none }
+    if is_signed and id + 1 == route.fine and route.fine < route.sign {
+      printed.text.add(if route.sign == piece.sections.size { " fine" } else { " to-coda" })
+    }
+
+    if id + 1 == route.sign and piece.jump is not none {
+      printed.add_jump(piece, edition, cut)
+      tempo = none  // Other music has been played since, so it would mark a different place.
+    }
   }
 
   printed
+}
+
+fn Piece.goes_to_top(self) -> Bool { @route().segno == 0 and @openings is none }
+
+fn Print.add_jump(edit self, piece: Piece, edition: Int, cut: Cut) {
+  jump_style = piece.jump_style(edition)
+  var has_bars = false
+  for id in piece.route().segno..piece.route().fine {
+    (section, kept) = (piece.sections[id], kept_bars(piece, id, cut))
+    if kept.is_empty() { continue }
+    has_bars = true
+    if @tempos.get("{id}") is some(named) and jump_style is not :written_out_without_landmarks {
+      @tempos["{id} again"] = named
+      if jump_style is :written_out { @text.add(" \"Tempo {named}\"") }
+    }
+
+    if jump_style is :signed {
+      @record_again(id, section, kept)
+    } else {
+      style = Style { ..section.styles[edition], is_written_out: true }
+      @add_section("{id} again", section, style, kept, first_pass: section.form.endings.size)
+    }
+  }
+
+  if has_bars and jump_style is :signed {
+    @text.add(if piece.goes_to_top() { " da-capo" } else { " dal-segno" })
+  }
 }
 
 // The bars whose notes were flagged, and those whose notes went to some other bar's place.
@@ -284,33 +383,61 @@ test "with no cut, every bar of either edition is found in the other" (piece: Pi
   expect flagged_bars(first, second).is_empty() and flagged_bars(second, first).is_empty()
 }
 
-// A section, with what the first edition and the shortened second one make of it.
-data Shortened { id: Int, section: Section, kept: Int, signs: (Bool, Bool), has_own_landmark: Bool }
+// One playing of a section. Each pair is for the full edition, and then the shortened one.
+data Played {
+  id: Text,
+  section: Section,
+  lengths: (Int, Int),  // in beats
+  signs: (Bool, Bool),  // whether it has repeat signs that are followed
+  landmark: Landmark?,  // if the full edition passes one here
+}
 
-// Divides the piece at the landmarks that both editions print.
-fn stretches(piece: Piece, cut: Cut) -> List<List<Shortened>> {
-  shortened = print(piece, 1, cut)
-  var found = List<List<Shortened>>()
-  for id, section in piece.sections {
-    is_shared = shortened.text.contains("\"Tempo {id}\"")
-    if id == 0 or is_shared { found.push([]) }
-    has_own_landmark = section.is_named and not is_shared
-    kept = kept_bars(piece, id, cut).size
-    signs = (section.has_signs(0), section.has_signs(1) and kept > 0)
-    found[found.size - 1].push(Shortened { id, section, kept, signs, has_own_landmark })
+// Whether the shortened edition never passes it, passes it as often, or else more or less often.
+type Landmark = own | shared | uneven
+
+fn Played.missing(self) -> Int { @lengths.0 - @lengths.1 }
+
+fn landmark_at(id: Str, full: Print, shortened: Print) -> Landmark? {
+  named = try full.tempos.get(id)
+  times = shortened.tempos.values().count(other => other == named)
+  if times == 0 { return :own }
+  if times == full.tempos.values().count(other => other == named) { :shared } else { :uneven }
+}
+
+// Puts the sections in playing order, and divides them at the shared landmarks.
+fn stretches(piece: Piece, cut: Cut) -> List<List<Played>> {
+  (full, shortened) = (print(piece, 0), print(piece, 1, cut))
+  Route { segno, fine, sign } = piece.route()
+  legs = [(0, sign, false), (segno, fine, true), (sign, piece.sections.size, false)]
+  var found: List<List<Played>> = [[]]
+  for (start, end, is_again) in legs {
+    for index in start..end {
+      id = if is_again { "{index} again" } else { "{index}" }
+      (section, kept) = (piece.sections[index], kept_bars(piece, index, cut).size)
+      is_repeat = section.form is not :once and not is_again
+      landmark = landmark_at(id, full, shortened)
+      if landmark == :shared { found.push([]) }
+      found[found.size - 1].push(Played {
+        id,
+        section,
+        lengths: (section.length(section.bars, is_again), section.length(kept, is_again)),
+        signs: (
+          is_repeat and not piece.style(index, 0).is_written_out,
+          is_repeat and not piece.style(index, 1).is_written_out and kept > 0,
+        ),
+        landmark,
+      })
+    }
   }
 
   found
 }
 
-fn Section.has_signs(self, edition: Int) -> Bool {
-  @form is not :once and not @styles[edition].is_written_out
-}
-
 // The beats that it plays, if so many of its bars are kept.
-fn Section.length(self, kept: Int) -> Int {
+fn Section.length(self, kept: Int, is_again: Bool) -> Int {
+  last = @form.endings.size
   var bars = if @upbeat_beats() > 0 { 2 } else { 0 }
-  for pass in 1..=@form.endings.size {
+  for pass in (if is_again { last } else { 1 })..=last {
     bars += kept + if @has_last_bar(pass) { 1 } else { 0 }
   }
 
@@ -318,25 +445,34 @@ fn Section.length(self, kept: Int) -> Int {
 }
 
 // Whether a stretch with a cut is typed just as it would be for a likelier story, so that no
-// program could tell. The parts may be matched at any of its changes of meter too.
-fn has_a_likelier_story(stretch: [Shortened]) -> Bool {
+// program could tell. A missing section is still looked for after the repeats have been matched.
+fn has_a_likelier_story(stretch: [Played]) -> Bool {
+  runs(stretch, may_match).any(run => has_other_repeats(run) or seems_untaken(run))
+    or runs(stretch, (before, next) => {
+      may_match(before, next) or before.signs == (true, true) or next.signs == (true, true)
+    }).any(run => seems_to_lack_a_section(run))
+}
+
+fn may_match(before: Played, next: Played) -> Bool {
+  before.section.beats != next.section.beats or next.landmark == :uneven
+}
+
+// Lists the runs of sections that have a cut, and whose ends the parts may be matched at.
+fn runs(stretch: [Played], is_match: fn(Played, Played) -> Bool) -> List<List<Played>> {
   var matches: List<Int> = [0]
   for at in 1..stretch.size {
-    if stretch[at].section.beats != stretch[at - 1].section.beats { matches.push(at) }
+    if is_match(stretch[at - 1], stretch[at]) { matches.push(at) }
   }
 
-  matches.push(stretch.size)
-  matches.any(start => matches.any(end => {
-    run = stretch[start..max(start, end)]
-    run.any(it => it.kept < it.section.bars)
-      and (has_other_repeats(run) or seems_untaken(run) or seems_to_lack_a_section(run))
-  }))
+  matches
+    .flat_map(start => (matches + [stretch.size]).map(end => copy stretch[start..max(start, end)]))
+    .filter(run => run.any(it => it.missing() > 0))
 }
 
 // README.md: "if both parts have equally many repeats, they're the same repeats", unless one begins
 // at or after a landmark that only its part has.
-fn has_other_repeats(run: [Shortened]) -> Bool {
-  own_landmark = run[1..].find_where(it => it.has_own_landmark)
+fn has_other_repeats(run: [Played]) -> Bool {
+  own_landmark = run[1..].find_where(it => it.landmark == :own)
   if own_landmark is some(at) and run[at + 1..].any(it => it.signs.0) { return false }
   run.count(it => it.signs.0) == run.count(it => it.signs.1)
     and run.any(it => it.signs.0 != it.signs.1)
@@ -344,13 +480,12 @@ fn has_other_repeats(run: [Shortened]) -> Bool {
 
 // README.md: "a part that has a repeat's length just once plays it once, if there's nothing else in
 // the stretch". Fewer bars, written out each time through, may be as long as fewer times through.
-fn seems_untaken(run: [Shortened]) -> Bool {
-  [Shortened { section, kept, signs: (true, false), .. }] = run else return false
-  missing = section.length(section.bars) - section.length(kept)
+fn seems_untaken(run: [Played]) -> Bool {
+  [Played { section, lengths: (full, kept), signs: (true, false), .. }] = run else return false
   var skipped = 0
   for pass in reverse 1..section.form.endings.size {
     skipped += Int(section.bars) + if section.has_last_bar(pass) { 1 } else { 0 }
-    if kept > 0 and missing == skipped * section.beats { return true }
+    if kept > 0 and full - kept == skipped * section.beats { return true }
   }
 
   false
@@ -358,18 +493,59 @@ fn seems_untaken(run: [Shortened]) -> Bool {
 
 // README.md: "a section is the cut if it's just the missing length, and only one part has its
 // landmark". A cut of other bars may happen to be that long.
-fn seems_to_lack_a_section(run: [Shortened]) -> Bool {
-  missing = run.sum(it => it.section.length(it.section.bars) - it.section.length(it.kept))
+fn seems_to_lack_a_section(run: [Played]) -> Bool {
+  missing = run.sum(it => it.missing())
   for start, first in run {
-    if not first.has_own_landmark { continue }
+    if first.landmark != :own { continue }
     for end in start + 1..=run.size {
-      if run.get(end)?.has_own_landmark == false { continue }
-      is_as_long = run[start..end].sum(it => it.section.length(it.section.bars)) == missing
-      if is_as_long and run[start..end].any(it => it.kept > 0) { return true }
+      if end < run.size and run[end].landmark is none { continue }
+      is_as_long = run[start..end].sum(it => it.lengths.0) == missing
+      if is_as_long and run[start..end].any(it => it.lengths.1 > 0) { return true }
     }
   }
 
   false
+}
+
+// A landmark or a change of meter, and the index of the playing that it begins.
+data Signpost { key: Text, index: Int }
+
+fn signposts(piece: Piece, played: [Played], printed: Print) -> List<Signpost> {
+  var meter: Beats? = if piece.openings is none { none } else { piece.sections[0].beats }
+  var found = List<Signpost>()
+  for index, Played { id, section, .. } in played {
+    if not printed.places.any((name, _) => name.starts_with("{id}.")) { continue }
+    if printed.tempos.get(id) is some(named) { found.push(Signpost { key: "{named}", index }) }
+    if meter is some(before) and before != section.beats {
+      found.push(Signpost { key: "{before} to {section.beats}", index })
+    }
+
+    meter = section.beats
+  }
+
+  found
+}
+
+// README.md: a signpost that one part passes more often "is matched where that needs the fewest
+// cuts". A jump makes two cuts of one, so the lengths may happen to suit a wrong match better.
+fn has_a_likelier_match(piece: Piece, played: [Played], full: Print, shortened: Print) -> Bool {
+  if piece.jump is none { return false }
+  (ours, theirs) = (signposts(piece, played, full), signposts(piece, played, shortened))
+  leads = List.filled_by(played.size + 1, end => played[..end].sum(it => it.missing()))
+  var wrong_leads = Map<(Int, Int), Int>()
+  for our in ours {
+    namesakes = theirs.filter(their => their.key == our.key)
+    if namesakes.size == ours.count(other => other.key == our.key) { continue }
+    for their in namesakes {
+      lead =
+        played[..our.index].sum(it => it.lengths.0) - played[..their.index].sum(it => it.lengths.1)
+      if lead != leads[our.index] { wrong_leads[(our.index, their.index)] = lead }
+    }
+  }
+
+  // Two matches with the same lead need no cut between them.
+  all = leads + wrong_leads.values()
+  wrong_leads.any((_, lead) => all.count(other => other == lead) > 1)
 }
 
 // A stretch with no cut has to be converted exactly. In one with a cut, a note may be flagged, but
@@ -378,9 +554,11 @@ fn expect_no_note_astray(piece: Piece, cut: Cut) {
   (full, shortened) = (print(piece, 0), print(piece, 1, cut))
   (there, back) = (outcome_of(full, shortened), outcome_of(shortened, full))
   expect not there.flagged.is_empty()
-  for stretch in stretches(piece, cut) {
+  all = stretches(piece, cut)
+  if has_a_likelier_match(piece, all.flat_map(stretch => stretch), full, shortened) { return }
+  for stretch in all {
     var wrong = there.misplaced + back.misplaced
-    if stretch.all(it => it.kept == it.section.bars) {
+    if stretch.all(it => it.missing() == 0) {
       wrong += there.flagged + back.flagged
     } else if has_a_likelier_story(stretch) {
       continue
@@ -423,9 +601,23 @@ test "each part may have signs for a different repeat, if a landmark lies betwee
   expect_no_note_astray(piece, cut)
 }
 
+// A cut that's played again can only be located if its landmarks are passed again, and if there's
+// one where the player lands, and where they go on afterward.
+fn Piece.with_landmarks_after_jump(self) -> Piece {
+  var jump = @jump else return self, sections: List<Section> = @sections
+  for edit style in jump.styles {
+    if style is :written_out_without_landmarks { style = :written_out }
+  }
+
+  sections[@route().segno].is_named = true
+  if edit sections.get(@route().sign) is some(coda) { coda.is_named = true }
+  Piece { ..self, sections, jump }
+}
+
 // Leaves whole sections out of the second edition. Notes on those have to be flagged, and every
 // other note has to find its bar, in both directions.
-fn expect_just_these_cut(piece: Piece, first: Int, end: Int) {
+fn expect_just_these_cut(drawn: Piece, first: Int, end: Int) {
+  piece = drawn.with_landmarks_after_jump()
   cut = Cut {
     start: piece.sections[..first].sum(section => Int(section.bars)),
     end: piece.sections[..end].sum(section => Int(section.bars)),

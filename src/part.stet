@@ -52,6 +52,10 @@ type Reader {
   leads_to_ending: Size? = none,  // the bar that's played just before the ending that's open
   landmarks: List<Text> = [],     // They wait here for the bar that they stand over.
   outer_landmarks: Size = 0,
+
+  // If a repeat's last time through has no ending, the barline after its ':|' is reached from the
+  // end of its body. This leaves out one that has a 'fine' before the ':|', inside the ending.
+  body_ends: Map<Size, Size> = Map(),
 }
 
 // `default_name` is for a part that doesn't name itself.
@@ -107,20 +111,28 @@ fn Reader.read(edit self, word: Word) {
 }
 
 fn Reader.add_sign(edit self, word: Word, take kind: SignKind) {
+  at = @part.bars.size
   match kind {
     :open_repeat => @outer_landmarks = @landmarks.size
-    :open_ending(_) => @leads_to_ending = @leads_in
-    :close_repeat(_) => @leads_in = @leads_to_ending.take() else @leads_in
+    :open_ending(_) => {
+      @leads_to_ending = @leads_in
+      _ = @body_ends.swap_remove(at)
+    }
+    :close_repeat(_) => if @leads_to_ending.take() is some(last_of_body) {
+      @leads_in = last_of_body
+      if @fine != at { @body_ends[at] = last_of_body + 1 }
+    }
     :close_ending => @leads_to_ending = none
     :go_back(_, end) => @leads_in = end - 1
   }
 
-  @part.signs.push(Sign { kind, at: @part.bars.size, line: word.line })
+  @part.signs.push(Sign { kind, at, line: word.line })
 }
 
 // A 'fine' is like a 'to-coda': the player leaves there, for whatever follows this sign.
 fn Reader.go_back(edit self, word: Word, start: Size) {
-  end = @fine else @part.bars.size
+  barline = @fine else @part.bars.size
+  end = @body_ends.get(barline) else barline
   if end <= start { fail word.mistake("'{word.text}' has no bars to play again") }
   @add_sign(word, :go_back(start, end))
 }

@@ -29,13 +29,18 @@ test "a da capo leaves out repeats and first endings, and counts as another time
   expect played("bar fine bar da-capo bar da-capo") == "1 2 1' 3 1''"
 }
 
+test "a da capo may end just after a repeat that has only a first ending" {
+  expect played("|: bar [1 bar :| da-capo") == "1 2 1' 1''"
+  expect played("|: bar [1 bar :| fine bar da-capo") == "1 2 1' 3 1''"
+}
+
 test "a dal segno goes on to the coda" {
   expect played("bar segno bar to-coda bar dal-segno bar") == "1 2 3 2' 4"
 }
 
 test "refuses a da capo that a player couldn't follow" {
   expect played("|: bar da-capo :|") == "a da capo or dal segno can't be inside a repeat"
-  expect played("bar [1 bar fine :| [2 bar ] da-capo")
+  expect played("bar [1 bar {each("fine :| [2 bar ]", ":| fine [2 bar ]", "fine :| bar")} da-capo")
     == "its 'segno', 'fine' or 'to-coda' is in an ending that isn't played again"
 }
 
