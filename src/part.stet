@@ -3,11 +3,20 @@ import ./fraction { Count, Fraction, max_number }
 import ./mistake { Mistake }
 import ./words { Word, Words }
 
-pub data Part {
-  name: Text,
-  bars: List<Bar>,
-  signs: List<Sign>,
-  final_landmarks: List<Text>,  // those after the last bar
+pub type Part {
+  pub name: Text,
+  pub readonly bars: List<Bar>,
+  pub readonly signs: List<Sign>,
+  pub readonly final_landmarks: List<Text>,  // those after the last bar
+}
+  claim @bars.size > 0
+  claim are_in_order(@signs, 0, @bars.size)
+
+// Whether the signs are in printed order, and at the barlines from `first` to `last`.
+pub spec fn are_in_order(signs: [Sign], first: Int, last: Int) -> Bool {
+  every j in 0..signs.size {
+    first <= signs[j].at <= last and every i in 0..j { signs[i].at <= signs[j].at }
+  }
 }
 
 // A printed bar, or one half of a bar that a repeat sign divides.
@@ -33,9 +42,12 @@ pub data Sign { kind: SignKind, at: Size, line: Int }
 pub type SignKind =
   | open_repeat
   | close_repeat(times: Count?)
-  | open_ending(passes: List<Count>)
+  | open_ending(passes: Passes)
   | close_ending
   | go_back(start: Size, end: Size)  // a da capo or a dal segno, with the bars that it plays again
+
+// The times through that an ending is for.
+pub type Passes = List<Count> where it.size > 0
 
 pub fn Label.text(self) -> Text { "{@number}{@letter}" }
 
@@ -43,7 +55,9 @@ pub fn Sign.mistake(self, message: Str) -> Mistake { Mistake { line: @line, mess
 
 type Reader {
   words: Words,
-  part: Part,
+  name: Text,
+  bars: List<Bar> = [],
+  signs: List<Sign> = [],
   meter: Fraction? = none,
   next_number: Int = 1,
   segno: Size? = none,
@@ -57,21 +71,17 @@ type Reader {
   // end of its body. This leaves out one that has a 'fine' before the ':|', inside the ending.
   body_ends: Map<Size, Size> = Map(),
 }
+  claim are_in_order(@signs, 0, @bars.size)
 
 // `default_name` is for a part that doesn't name itself.
 pub fn parse(text: Str, default_name: Str) -> Part {
-  var reader = Reader {
-    words: Words(text),
-    part: Part { name: default_name, bars: [], signs: [], final_landmarks: [] },
-  }
-
+  var reader = Reader { words: Words(text), name: default_name }
   while reader.words.next() is some(word) { reader.read(word) }
 
-  var part = reader.part
-  if part.bars.is_empty() { fail Mistake { line: 1, message: "the part has no bars" } }
-  part.final_landmarks = reader.landmarks
-  add_letters(edit part.bars)
-  part
+  if reader.bars.is_empty() { fail Mistake { line: 1, message: "the part has no bars" } }
+  add_letters(edit reader.bars)
+  Reader { name, bars, signs, landmarks, .. } = take reader
+  Part { name, bars, signs, final_landmarks: landmarks }
 }
 
 fn Reader.read(edit self, word: Word) {
@@ -82,7 +92,7 @@ fn Reader.read(edit self, word: Word) {
   }
 
   match word.text[..] {
-    "name" => @part.name = @read_name(word)
+    "name" => @name = @read_name(word)
     "time" => @meter = @read_fraction(word)
     "number" => @next_number = @read_number(word)
     "bar" => @read_bar(word)
@@ -100,8 +110,8 @@ fn Reader.read(edit self, word: Word) {
       @add_sign(word, :close_repeat(@read_times()))
       @add_sign(word, :open_repeat)
     }
-    "segno" => @segno = @part.bars.size
-    "fine" | "to-coda" => @fine = @part.bars.size
+    "segno" => @segno = @bars.size
+    "fine" | "to-coda" => @fine = @bars.size
     "da-capo" => @go_back(word, 0)
     "dal-segno" => @go_back(word, @segno else fail word.mistake("there's no 'segno' to go back to"))
     "]" => @add_sign(word, :close_ending)
@@ -111,7 +121,7 @@ fn Reader.read(edit self, word: Word) {
 }
 
 fn Reader.add_sign(edit self, word: Word, take kind: SignKind) {
-  at = @part.bars.size
+  at = @bars.size
   match kind {
     :open_repeat => @outer_landmarks = @landmarks.size
     :open_ending(_) => {
@@ -126,12 +136,12 @@ fn Reader.add_sign(edit self, word: Word, take kind: SignKind) {
     :go_back(_, end) => @leads_in = end - 1
   }
 
-  @part.signs.push(Sign { kind, at, line: word.line })
+  @signs.push(Sign { kind, at, line: word.line })
 }
 
 // A 'fine' is like a 'to-coda': the player leaves there, for whatever follows this sign.
 fn Reader.go_back(edit self, word: Word, start: Size) {
-  barline = @fine else @part.bars.size
+  barline = @fine else @bars.size
   end = @body_ends.get(barline) else barline
   if end <= start { fail word.mistake("'{word.text}' has no bars to play again") }
   @add_sign(word, :go_back(start, end))
@@ -143,7 +153,7 @@ fn Reader.read_times(edit self) -> Count? {
   fail word.mistake("a repeat is played at least twice, as in ':| x3'")
 }
 
-fn read_passes(word: Word) -> List<Count> {
+fn read_passes(word: Word) -> Passes {
   word.text.trim_prefix("[").split(',').map(pass => {
     fraction.parse_count(pass) else fail word.mistake("an ending begins like '[1' or '[1,2'")
   })
@@ -183,7 +193,7 @@ fn Reader.read_bar(edit self, word: Word) {
   bar.is_pickup = match @leads_in {
     none => bar.length.is_less_than(bar.meter)
     some(index) => {
-      before = @part.bars[index]
+      before = @bars[index]
       not before.is_pickup and bar.meter.is_sum_of(before.length, bar.length)
     }
   }
@@ -210,13 +220,13 @@ fn Reader.full_bar(self, word: Word) -> Bar {
 }
 
 fn Reader.add(edit self, word: Word, take bar: Bar) {
-  if @part.bars.size >= max_number {
+  if @bars.size >= max_number {
     fail word.mistake("the part has more than {max_number.with_commas()} bars")
   }
 
   @next_number = bar.label.number + 1
-  @leads_in = @part.bars.size
-  @part.bars.push(Bar {
+  @leads_in = @bars.size
+  @bars.push(Bar {
     ..bar,
     landmarks: replace(edit @landmarks, []),
     outer_landmarks: replace(edit @outer_landmarks, 0),
