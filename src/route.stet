@@ -28,6 +28,11 @@ data Bars { start: Size, end: Size }
 
 spec fn Bars.has(self, bar: Int) -> Bool { @start <= bar < @end }
 
+// Each of the bars in turn, with this time through.
+spec fn Bars.on(self, time: Int) -> [(Int, Int)] {
+  range_list(@start, @end).map(bar => (bar, time))
+}
+
 data Ending { passes: Passes, bars: Bars }
 
 // What has been played so far.
@@ -42,6 +47,10 @@ type Played {
 // It's 0 for a bar that hasn't been played.
 spec fn Played.time_of(self, bar: Size) -> Int { @last_time.get(bar) else 0 }
 
+spec fn Played.order(self) -> [(Int, Int)] { @visits.map(visit => (visit.bar, visit.time)) }
+
+spec fn Played.bars(self) -> [Int] { @visits.map(visit => visit.bar) }
+
 fn Played.play(edit self, bars: Bars, time: Int) {
   proved require every bar: Size {
     if bars.has(bar) { @time_of(bar) < time }
@@ -51,7 +60,12 @@ fn Played.play(edit self, bars: Bars, time: Int) {
     @time_of(bar) == if bars.has(bar) { time } else { (old self).time_of(bar) }
   }
 
+  claim @order() == (old self).order() + bars.on(time)
+  claim @bars() == (old self).bars() + range_list(bars.start, bars.end)
+
   for bar in bars.start..bars.end {
+    invariant @bars() == (old self).bars() + range_list(bars.start, bar)
+    invariant @order() == (old self).order() + range_list(bars.start, bar).map(done => (done, time))
     invariant every other: Size {
       @time_of(other) == if bars.start <= other < bar { time } else { (old self).time_of(other) }
     }
@@ -138,6 +152,15 @@ fn Player.play_again(edit self, sign: Sign, bars: Bars) {
   proved require @is_caught_up() and @next_bar <= sign.at
   claim if succeeds { @is_caught_up() and @next_bar == sign.at }
 
+  // It plays on up to the sign, and then those bars in order, except for the early endings.
+  claim if succeeds {
+    @played.bars()
+      == (old self).played.bars()
+        + range_list(old @next_bar, sign.at)
+        + range_list(bars.start, bars.end)
+          .filter(bar => not @early_endings.any(early => early == bar))
+  }
+
   if @opened is not none {
     fail sign.mistake("a da capo or dal segno can't be inside a repeat")
   }
@@ -149,6 +172,10 @@ fn Player.play_again(edit self, sign: Sign, bars: Bars) {
   @play_up_to(sign.at)
   for bar in bars.start..bars.end {
     invariant @is_caught_up()
+    invariant @played.bars()
+      == (old self).played.bars()
+        + range_list(old @next_bar, sign.at)
+        + range_list(bars.start, bar).filter(done => not @early_endings.any(early => early == done))
 
     if @early_endings.has(bar) { continue }
     time = @played.last_time.get(bar) else panic("every bar before the sign has been played")
@@ -161,6 +188,7 @@ fn Player.play_again(edit self, sign: Sign, bars: Bars) {
 fn Player.play_up_to(edit self, end: Size) {
   proved require @is_caught_up() and @next_bar <= end
   claim @is_caught_up() and @next_bar == end
+  claim @played.bars() == (old self).played.bars() + range_list(old @next_bar, end)
 
   @played.play(Bars { start: @next_bar, end }, 1)
   @next_bar = end
@@ -177,11 +205,22 @@ spec fn fill_bars_from(endings: [Bars], start: Int) -> Bool {
     }
 }
 
+// The body and then the first ending on the 1st time through, and so on.
+spec fn each_pass(body: Bars, endings: [Bars]) -> [(Int, Int)] {
+  last = endings.last() else return []
+  each_pass(body, endings[..endings.size - 1]) + body.on(endings.size) + last.on(endings.size)
+}
+
 // The body ends at `sign`. With no '|:', it starts where the last repeat ended, or at the top.
 fn Player.play_repeat(edit self, sign: Sign, endings: [Bars]) {
   proved require @is_caught_up() and @next_bar <= sign.at and fill_bars_from(endings, sign.at)
   claim if succeeds {
     @is_caught_up() and @next_bar == endings[endings.size - 1].end
+  }
+
+  claim if succeeds {
+    @played.order()
+      == (old self).played.order() + each_pass(Bars { start: old @next_bar, end: sign.at }, endings)
   }
 
   body = Bars { start: @next_bar, end: sign.at }
@@ -199,6 +238,8 @@ fn Player.play_repeat(edit self, sign: Sign, endings: [Bars]) {
           == ((index > 0 and body.has(bar)) or any pass in 0..index { endings[pass].has(bar) })
       }
     }
+
+    invariant @played.order() == (old self).played.order() + each_pass(body, endings[..index])
 
     pass_starts.push(@played.visits.size)
     @played.play(body, index + 1)
@@ -269,6 +310,13 @@ fn read_endings(
 }
 
 fn ending_of_each_pass(sign: Sign, endings: [Ending]) -> List<Bars> {
+  // An ending is taken on each time through that it names.
+  claim if succeeds {
+    every ending in endings {
+      every pass in ending.passes { result.get(pass - 1) == ending.bars }
+    }
+  }
+
   // Each ending is played, and the last one that's printed is played last.
   claim if succeeds {
     every ending in endings { result.has(ending.bars) }
