@@ -79,7 +79,7 @@ pub fn Concordance.carry(self, span: Span) -> List<Piece> {
   // Whatever touches a passage that the second part lacks, or may lack, is never given a place.
   claim every piece in result {
     every passage in @passages {
-      if passage.kind is not :paired and overlap(passage.first, piece.source) {
+      if passage.kind is not :paired and passage.first.overlaps(piece.source) {
         piece.target is none
       }
     }
@@ -107,8 +107,6 @@ pub fn Passage.in_second(self, span: Span) -> Span {
   shift = @second.start - @first.start
   Span { start: span.start + shift, end: span.end + shift }
 }
-
-spec fn overlap(a: Span, b: Span) -> Bool { max(a.start, b.start) < min(a.end, b.end) }
 
 spec fn is_carried_exactly(piece: Piece) -> Bool {
   Passage { kind, first, second } = piece.passage

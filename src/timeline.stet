@@ -1,7 +1,7 @@
 // A part as it sounds: its bars in playing order, measured in ticks from its first note.
 import ./fraction { Count, Fraction, Positive, Uncountable }
 import ./part { Label, Part, Rest }
-import ./route { Route }
+import ./route { Route, Visit }
 
 const max_tick = 1 << 56
 
@@ -13,6 +13,19 @@ pub data Span { start: Tick, end: Tick } where start <= end
 pub fn Span.size(self) -> Tick { @end - @start }
 
 pub fn Span.contains(self, other: Span) -> Bool { @start <= other.start and other.end <= @end }
+
+pub spec fn Span.has(self, tick: Int) -> Bool { @start <= tick < @end }
+
+pub spec fn Span.overlaps(self, other: Span) -> Bool {
+  max(@start, other.start) < min(@end, other.end)
+}
+
+// Whether the spans run from `start` to `end` in order, with no gap and no overlap.
+pub spec fn run_through(spans: [Span], start: Int, end: Int) -> Bool {
+  (spans.last()?.end else start) == end and every i in 0..spans.size {
+    spans[i].start == (if i == 0 { start } else { spans[i - 1].end })
+  }
+}
 
 pub data PlayedBar {
   printed: Size,  // its index among the printed bars
@@ -44,10 +57,44 @@ pub fn Repeat.shortcuts(self) -> List<Span> {
 
 pub type Timeline {
   pub readonly name: Text,
-  pub readonly bars: List<PlayedBar>,  // never empty
+  pub readonly bars: List<PlayedBar>,
   pub readonly final_landmarks: List<Text>,
   pub readonly repeats: List<Repeat>,
   pub readonly quarter: Positive,  // the ticks in a quarter note
+}
+  // The bars follow each other from the first tick, and none is empty.
+  claim @bars.size > 0
+  claim every i in 0..@bars.size {
+    @bars[i].span.start == (if i == 0 { 0 } else { @bars[i - 1].span.end })
+  }
+  claim every j in 0..@bars.size {
+    @bars[j].span.start < @bars[j].span.end
+      and every i in 0..j { @bars[i].span.end <= @bars[j].span.start }
+  }
+  // A bar that's played more than once always says which time through it is, and never the same.
+  claim every j in 0..@bars.size {
+    every i in 0..j {
+      if @bars[i].printed == @bars[j].printed {
+        @bars[i].time is some(earlier) and @bars[j].time is some(later) and earlier < later
+      }
+    }
+  }
+
+// Whether the player goes straight through the span, on one time through.
+pub spec fn Timeline.is_one_time_through(self, span: Span) -> Bool {
+  every i in 1..@bars.size {
+    if span.start < @bars[i].span.start < span.end {
+      @bars[i].printed == @bars[i - 1].printed + 1 and @bars[i].time == @bars[i - 1].time
+    }
+  }
+}
+
+spec fn PlayedBar.plays(self, visit: Visit, part: Part, whole: Int) -> Bool {
+  bar = part.bars.get(visit.bar) else return false
+  @printed == visit.bar
+    and @label == bar.label
+    and (@time else 1) == visit.time
+    and (@span.end - @span.start) * bar.length.bottom == whole * bar.length.top
 }
 
 // Returns the numbers that have to divide the ticks in a whole note, for the part to be measured.
@@ -60,18 +107,22 @@ pub fn divisors(part: Part) -> List<Count> {
 
 // `whole` is the ticks in a whole note, which each of the part's `divisors` has to divide.
 pub fn Timeline.new(part: Part, route: Route, whole: Positive) -> Timeline {
-  var needs_time = List.filled(part.bars.size, false)
-  for visit in route.visits {
-    if visit.time > 1 { needs_time[visit.bar] = true }
+  // Each visit becomes a bar with its own number and time through, and exactly its typed length.
+  claim if succeeds {
+    result.bars.size == route.visits.size
+      and every i in 0..result.bars.size { result.bars[i].plays(route.visits[i], part, whole) }
   }
 
-  for repeat in route.repeats {
-    for visit in route.visits[repeat.pass_starts[0]..repeat.end] { needs_time[visit.bar] = true }
-  }
-
+  needs_time = bars_with_times(part, route)
   var bars = List<PlayedBar>(), heard = Set<Size>(), start: Tick = 0
   returns = Set.of(route.repeats.flat_map(repeat => copy repeat.pass_starts[1..]))
   for index, visit in route.visits {
+    invariant bars.size == index and start == (bars.last()?.span.end else 0)
+    invariant every i in 0..index {
+      bars[i].plays(route.visits[i], part, whole)
+        and (bars[i].time is not none) == needs_time[route.visits[i].bar]
+    }
+
     bar = part.bars[visit.bar]
     size = bar.length.of(whole)
     full_size = bar.meter.of(whole)
@@ -107,11 +158,34 @@ pub fn Timeline.new(part: Part, route: Route, whole: Positive) -> Timeline {
   }
 }
 
+// Says which printed bars need a time through: those that are played again, and those in an ending.
+fn bars_with_times(part: Part, route: Route) -> List<Bool> {
+  claim result.size == part.bars.size
+  claim every visit in route.visits {
+    if visit.time > 1 { result.get(visit.bar) == true }
+  }
+
+  var needs_time = List.filled(part.bars.size, false)
+  for visit in route.visits {
+    if visit.time > 1 { needs_time[visit.bar] = true }
+  }
+
+  for repeat in route.repeats {
+    for visit in route.visits[repeat.pass_starts[0]..repeat.end] { needs_time[visit.bar] = true }
+  }
+
+  needs_time
+}
+
 fn span_of(bars: [PlayedBar]) -> Span {
   Span { start: bars[0].span.start, end: bars[bars.size - 1].span.end }
 }
 
-pub fn Timeline.span(self) -> Span { span_of(@bars) }
+pub fn Timeline.span(self) -> Span {
+  claim result.start == 0 and result.end == @bars[@bars.size - 1].span.end
+
+  span_of(@bars)
+}
 
 // Returns the repeats that overlap the span.
 pub fn Timeline.repeats_in(self, span: Span) -> [Repeat] {
@@ -121,6 +195,9 @@ pub fn Timeline.repeats_in(self, span: Span) -> [Repeat] {
 
 // Returns the index of the bar that's sounding at `tick`.
 pub fn Timeline.index_at(self, tick: Tick) -> Size {
+  claim if tick < @span().end { result < @bars.size and @bars[result].span.has(tick) }
+  claim if tick >= @span().end { result == @bars.size }
+
   @bars.partition_point(bar => bar.span.end <= tick)
 }
 
@@ -128,8 +205,22 @@ pub fn Timeline.bar_at(self, tick: Tick) -> read PlayedBar { @bars[@index_at(tic
 
 // Returns the barlines inside `span` that `is_seam` accepts, given the bars on either side.
 pub fn Timeline.seams(self, span: Span, is_seam: fn(PlayedBar, PlayedBar) -> Bool) -> List<Tick> {
+  claim every tick in result { span.start < tick < span.end }
+  claim every i in 1..@bars.size {
+    if span.start < @bars[i].span.start < span.end and is_seam(@bars[i - 1], @bars[i]) {
+      result.has(@bars[i].span.start)
+    }
+  }
+
   var seams = List<Tick>(), index = @index_at(span.start) + 1
   while index < @bars.size and @bars[index].span.start < span.end {
+    invariant index >= 1 and every i in index..@bars.size { span.start < @bars[i].span.start }
+    invariant every i in 1..min(index, @bars.size) {
+      if span.start < @bars[i].span.start and is_seam(@bars[i - 1], @bars[i]) {
+        seams.has(@bars[i].span.start)
+      }
+    }
+
     if is_seam(@bars[index - 1], @bars[index]) { seams.push(@bars[index].span.start) }
     index += 1
   }
@@ -139,8 +230,23 @@ pub fn Timeline.seams(self, span: Span, is_seam: fn(PlayedBar, PlayedBar) -> Boo
 
 // Splits the span at each of the ticks, which are inside it, in any order.
 pub fn Span.split_at(self, ticks: [Tick]) -> List<Span> {
+  proved require every tick in ticks { @start <= tick <= @end }
+  claim run_through(result, @start, @end)
+  claim every piece in result { @start <= piece.start < piece.end <= @end }
+  claim every piece in result {
+    every tick in ticks { not (piece.start < tick < piece.end) }
+  }
+
+  ends = ticks.sorted() + [@end]
   var pieces = List<Span>(), start = @start
-  for end in ticks.sorted() + [@end] {
+  for index, end in ends {
+    invariant start == (if index == 0 { @start } else { ends[index - 1] })
+    invariant run_through(pieces, @start, start)
+    invariant every piece in pieces { @start <= piece.start < piece.end <= start }
+    invariant every piece in pieces {
+      every tick in ends { not (piece.start < tick < piece.end) }
+    }
+
     if end > start { pieces.push(Span { start, end }) }
     start = end
   }
