@@ -12,6 +12,25 @@ pub data Step { kind: Kind, first: Tick, second: Tick }
 
 pub data Passage { kind: Kind, first: Span, second: Span }
 
+// Whether the passages run from `start` to `end` in both parts, with no gap and no overlap.
+pub spec fn follow_on(passages: [Passage], start: (Int, Int), end: (Int, Int)) -> Bool {
+  (passages.last()?.first.end else start.0) == end.0
+    and (passages.last()?.second.end else start.1) == end.1
+    and every i in 0..passages.size {
+      passages[i].first.start == (if i == 0 { start.0 } else { passages[i - 1].first.end })
+        and passages[i].second.start == (if i == 0 { start.1 } else { passages[i - 1].second.end })
+    }
+}
+
+// Whether both are paired, and this lies equally far into the other in both parts, at both ends.
+pub spec fn Passage.is_paired_within(self, whole: Passage) -> Bool {
+  @kind is :paired
+    and whole.kind is :paired
+    and whole.first.start <= @first.start < @first.end <= whole.first.end
+    and @second.start - whole.second.start == @first.start - whole.first.start
+    and @second.end - @second.start == @first.end - @first.start
+}
+
 pub type Concordance { pub readonly passages: List<Passage>, first_end: Tick, second_end: Tick }
   // Paired passages last equally long.
   claim every passage in @passages {
@@ -33,7 +52,11 @@ pub fn Concordance.new() -> Concordance {
   Concordance { passages: [], first_end: 0, second_end: 0 }
 }
 
-pub fn Concordance.ends(self) -> (Tick, Tick) { (@first_end, @second_end) }
+pub fn Concordance.ends(self) -> (Tick, Tick) {
+  claim follow_on(@passages, (0, 0), (result.0, result.1))
+
+  (@first_end, @second_end)
+}
 
 pub fn Concordance.add(edit self, step: Step) {
   require step.kind is not :paired or step.first == step.second
@@ -104,6 +127,8 @@ pub fn Concordance.carry(self, span: Span) -> List<Piece> {
 
 // Returns the counterpart of a span within this paired passage.
 pub fn Passage.in_second(self, span: Span) -> Span {
+  claim result.start - @second.start == span.start - @first.start and result.size() == span.size()
+
   shift = @second.start - @first.start
   Span { start: span.start + shift, end: span.end + shift }
 }

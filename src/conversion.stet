@@ -23,18 +23,20 @@ pub fn convert(editions: Editions, notes: [Note]) -> Conversion {
 
 // Starts a new row wherever either part jumps, so that each row has one time through.
 fn rows_of(editions: Editions, note: Note, piece: Piece) -> List<List<Text>> {
+  require piece.target is none or piece.target?.size() == piece.source.size()
+
   Editions { first, second, .. } = editions
-  if piece.target is none {
-    return piece.source.split_at(first.seams(piece.source, is_jump)).map(span => {
+  target = piece.target
+    else return piece.source.split_at(first.seams(piece.source, is_jump)).map(span => {
       [place_text(first, note, span), "FLAGGED: {reason(piece.passage)} {second.name}", note.text]
     })
-  }
 
-  editions.split(piece.passage, piece.source, is_jump).map(span => {
-    target = piece.passage.in_second(span)
-    rest = if places.rest_text(second, target) is some(text) { ", {text}" } else { "" }
-    [place_text(first, note, span), place_text(second, note, target) + rest, note.text]
-  })
+  editions
+    .split(Passage { kind: :paired, first: piece.source, second: target }, (_, _) => false)
+    .map(row => {
+      rest = if places.rest_text(second, row.second) is some(text) { ", {text}" } else { "" }
+      [place_text(first, note, row.first), place_text(second, note, row.second) + rest, note.text]
+    })
 }
 
 fn reason(passage: Passage) -> Str {

@@ -1,25 +1,45 @@
 // Two parts that have been aligned.
 import ./align
-import ./concordance { Concordance, Passage }
+import ./concordance { Concordance, Passage, follow_on }
+import ./places { is_jump }
 import ./timeline { PlayedBar, Span, Timeline }
 
-pub data Editions { first: Timeline, second: Timeline, concordance: Concordance }
+pub type Editions {
+  pub readonly first: Timeline,
+  pub readonly second: Timeline,
+  pub readonly concordance: Concordance,
+}
+  claim @concordance.ends() == (@first.span().end, @second.span().end)
 
 pub fn Editions.new(take first: Timeline, take second: Timeline) -> Editions {
   concordance = align.align(first, second)
   Editions { first, second, concordance }
 }
 
-// Splits a span within a paired passage at the seams of both parts.
+// Whether neither player jumps, or changes their time through, within the passage.
+pub spec fn Editions.is_one_time_through(self, passage: Passage) -> Bool {
+  @first.is_one_time_through(passage.first) and @second.is_one_time_through(passage.second)
+}
+
+// Splits a paired passage wherever either part jumps, and at the barlines that `is_seam` accepts.
 pub fn Editions.split(
   self,
   passage: Passage,
-  span: Span,
   is_seam: fn(PlayedBar, PlayedBar) -> Bool,
-) -> List<Span> {
-  shift = passage.second.start - passage.first.start
-  span.split_at(
-    @first.seams(span, is_seam)
-      + @second.seams(passage.in_second(span), is_seam).map(tick => tick - shift)
+) -> List<Passage> {
+  proved require passage.kind is :paired and passage.first.size() == passage.second.size()
+  claim follow_on(
+    result,
+    (passage.first.start, passage.second.start),
+    (passage.first.end, passage.second.end),
   )
+
+  claim every row in result { row.is_paired_within(passage) and @is_one_time_through(row) }
+
+  ours = @first.seams(passage.first, (before, bar) => is_jump(before, bar) or is_seam(before, bar))
+  theirs =
+    @second.seams(passage.second, (before, bar) => is_jump(before, bar) or is_seam(before, bar))
+  shift = passage.second.start - passage.first.start
+  passage.first.split_at(ours + theirs.map(tick => tick - shift))
+    .map(span => Passage { kind: :paired, first: span, second: passage.in_second(span) })
 }

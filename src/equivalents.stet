@@ -1,35 +1,55 @@
 // Lays out the table of equivalent places, and the list of cuts below it.
 import printf
 import unicode
-import ./concordance { Passage }
+import ./concordance { Passage, follow_on }
 import ./editions { Editions }
 import ./places { length_text, span_text }
 import ./signposts { landmark_key }
 import ./timeline { PlayedBar, Span, Timeline }
 
+// Returns what each row of the table is about.
+fn rows_of(editions: Editions, has_every_bar: Bool) -> List<Passage> {
+  // Every tick that either player plays is in one row, in playing order.
+  claim follow_on(result, (0, 0), (editions.first.span().end, editions.second.span().end))
+
+  // A row only pairs what the alignment has paired, and stays on one time through.
+  claim every row in result { is_faithful(editions, row) }
+
+  var rows = List<Passage>()
+  for index, passage in editions.concordance.passages {
+    invariant follow_on(rows, (0, 0), ends_before(editions.concordance.passages, index))
+    invariant every row in rows { is_faithful(editions, row) }
+
+    if passage.kind is :paired {
+      rows.append(
+        editions.split(passage, (before, bar) => has_every_bar or places.is_row_break(before, bar))
+      )
+    } else {
+      rows.push(passage)
+    }
+  }
+
+  rows
+}
+
+spec fn is_faithful(editions: Editions, row: Passage) -> Bool {
+  if row.kind is not :paired { return editions.concordance.passages.has(row) }
+  editions.is_one_time_through(row)
+    and any passage in editions.concordance.passages { row.is_paired_within(passage) }
+}
+
+spec fn ends_before(passages: [Passage], index: Int) -> (Int, Int) {
+  last = passages.get(index - 1) else return (0, 0)
+  (last.first.end, last.second.end)
+}
+
 pub fn text(editions: Editions, has_every_bar: Bool) -> Text {
   Editions { first, second, concordance } = editions
   var rows: List<List<Text>> = [[first.name, second.name, "Beats", "Remarks"]]
-  for passage in concordance.passages {
-    if passage.kind is not :paired {
-      rows.push(unpaired_row(editions, passage))
-      continue
-    }
-
-    spans = editions.split(
-      passage,
-      passage.first,
-      (before, bar) => has_every_bar or places.is_row_break(before, bar),
+  for row in rows_of(editions, has_every_bar) {
+    rows.push(
+      if row.kind is :paired { paired_row(editions, row) } else { unpaired_row(editions, row) }
     )
-    for span in spans {
-      counterpart = passage.in_second(span)
-      rows.push([
-        span_text(first, span),
-        span_text(second, counterpart),
-        length_text(first, span.size()),
-        remarks(first, span, second, counterpart).join("; "),
-      ])
-    }
   }
 
   cuts = concordance.passages.filter(passage => passage.kind is :missing | :unsure)
@@ -42,6 +62,16 @@ pub fn text(editions: Editions, has_every_bar: Bool) -> Text {
   unicode.format_table(rows, [:left, :left, :right])
     + "\n"
     + summary.map(line => printf.replace_control_chars(line) + "\n").join("")
+}
+
+fn paired_row(editions: Editions, row: Passage) -> List<Text> {
+  Editions { first, second, .. } = editions
+  [
+    span_text(first, row.first),
+    span_text(second, row.second),
+    length_text(first, row.first.size()),
+    remarks(first, row.first, second, row.second).join("; "),
+  ]
 }
 
 fn remarks(first: Timeline, ours: Span, second: Timeline, theirs: Span) -> List<Text> {
