@@ -16,8 +16,16 @@ pub data Beat { number: Count, part: Fraction? }
 
 // Each line is like "12-15 (2nd time): softer".
 pub fn parse(text: Str) -> List<Note> {
+  // Each line that isn't blank or a comment becomes a note, or else the list is refused.
+  claim if succeeds {
+    result.map(note => note.line - 1) == note_lines(text.lines())
+  }
+
   var notes = List<Note>()
-  for index, whole_line in text.lines() {
+  lines = text.lines()
+  for index, whole_line in lines {
+    invariant notes.map(note => note.line - 1) == note_lines(lines[..index])
+
     line = index + 1
     content = unicode.trim(whole_line)
     if content.is_empty() or content.starts_with("#") { continue }
@@ -32,6 +40,13 @@ pub fn parse(text: Str) -> List<Note> {
   }
 
   notes
+}
+
+// The indexes of the lines that aren't blank or comments.
+spec fn note_lines(lines: [Str]) -> [Int] {
+  last = lines.last() else return []
+  is_note = unicode.trim(last).size > 0 and unicode.trim(last)[0] != '#'
+  note_lines(lines[..lines.size - 1]) + if is_note { [lines.size - 1] } else { [] }
 }
 
 fn parse_place(text: Str) -> Place? {
@@ -78,26 +93,82 @@ pub fn divisors(notes: [Note]) -> List<Count> {
   notes.filter_map(note => note.place.beat?.part?.bottom)
 }
 
+// Whether the span has nothing from a time through other than the one that the note names.
+pub spec fn Note.keeps_its_time(self, part: Timeline, span: Span) -> Bool {
+  every bar in part.bars {
+    if bar.span.overlaps(span) and bar.time is some(played) and @place.time is some(named) {
+      played == named
+    }
+  }
+}
+
+// Whether the note is about this playing of a bar, if its place is in these printed bars.
+spec fn Note.is_about(self, bar: PlayedBar, printed: (Size, Size)) -> Bool {
+  printed.0 <= bar.printed <= printed.1
+    and (@place.time is none or bar.time is none or bar.time == @place.time)
+}
+
+// Whether the spans have just those ticks of the bar that the note means.
+spec fn Note.is_found_in(self, spans: [Span], bar: PlayedBar) -> Bool {
+  every tick in bar.span.start..bar.span.end {
+    is_meant = if @place.beat is some(beat) { beat.falls_on(bar, tick) } else { true }
+    is_meant == any span in spans { span.has(tick) }
+  }
+}
+
 // Returns each playing of the note's place, in order. A beat is the one tick on which it falls.
 pub fn Note.spans(self, part: Timeline) -> List<Span> {
   claim if succeeds { result.size > 0 }
+  claim if succeeds {
+    every span in result {
+      span.start < span.end <= part.span().end and @keeps_its_time(part, span)
+    }
+  }
 
-  (start, _) = @printed_bars(part, @place.first)
-  (last_start, last) = @printed_bars(part, @place.last)
-  if last_start < start { fail @mistake("the range ends before it starts") }
+  claim if succeeds {
+    every i in 1..result.size { result[i - 1].end < result[i].start }
+  }
 
-  var bars = part.bars.filter(bar => start <= bar.printed <= last)
+  // They touch no other bars, and have the whole bar, or the beat, each time that it's played.
+  claim if succeeds and @printed_range(part) returns printed {
+    every bar in part.bars {
+      if not @is_about(bar, printed) {
+        every span in result { not span.overlaps(bar.span) }
+      } else {
+        @is_found_in(result, bar)
+      }
+    }
+  }
+
+  printed = @printed_range(part)
+  (start, last) = printed
   if @place.time is some(time) {
-    if not bars.any(bar => (bar.time else 1) == time) {
+    if not part.bars.any(bar => start <= bar.printed <= last and (bar.time else 1) == time) {
       fail @mistake("{part.name} doesn't play that a {ordinal(time)} time")
     }
-
-    // A range may run on into bars that are only played once.
-    bars.retain(bar => bar.time is none or bar.time == time)
   }
 
   var spans = List<Span>()
-  for bar in bars {
+  for index, bar in part.bars {
+    invariant every span in spans {
+      index > 0 and span.start < span.end <= part.bars[index - 1].span.end
+    }
+
+    invariant every i in 1..spans.size { spans[i - 1].end < spans[i].start }
+    invariant every other in part.bars {
+      if not @is_about(other, printed) {
+        every span in spans { not span.overlaps(other.span) }
+      }
+    }
+
+    invariant every i in 0..index {
+      if @is_about(part.bars[i], printed) { @is_found_in(spans, part.bars[i]) }
+    }
+
+    if not (start <= bar.printed <= last) { continue }
+
+    // A range may run on into bars that are only played once.
+    if @place.time is some(time) and (bar.time else time) != time { continue }
     span = if @place.beat is some(beat) { beat.within(bar) else continue } else { bar.span }
     if edit spans.last() is some(before) and before.end == span.start {
       before.end = span.end
@@ -113,13 +184,39 @@ pub fn Note.spans(self, part: Timeline) -> List<Span> {
   spans
 }
 
+// Whether the printed bar at this index has the label's number, and its letter if it gives one.
+spec fn is_called(part: Timeline, printed: Int, label: Label) -> Bool {
+  any bar in part.bars {
+    bar.printed == printed
+      and bar.label.number == label.number
+      and (label.letter.size == 0 or bar.label.letter == label.letter)
+  }
+}
+
+// Returns the printed indexes of the first and the last bar of the note's place.
+fn Note.printed_range(self, part: Timeline) -> (Size, Size) {
+  claim if succeeds {
+    is_called(part, result.0, @place.first) and is_called(part, result.1, @place.last)
+  }
+
+  (start, _) = @printed_bars(part, @place.first)
+  (last_start, last) = @printed_bars(part, @place.last)
+  if last_start < start { fail @mistake("the range ends before it starts") }
+  (start, last)
+}
+
 // Returns the first and last printed index of the bar, which differ if a repeat sign divides it.
 fn Note.printed_bars(self, part: Timeline, label: Label) -> (Size, Size) {
+  claim if succeeds {
+    is_called(part, result.0, label) and is_called(part, result.1, label)
+  }
+
   var bars = part.bars.filter(bar => {
     bar.label.number == label.number
       and (label.letter.is_empty() or bar.label.letter == label.letter)
   })
 
+  prove every bar in bars { is_called(part, bar.printed, label) }
   if bars.is_empty() { fail @mistake("{part.name} has no bar {label.text()}") }
 
   // The time through may be enough to tell two endings apart.
@@ -131,11 +228,29 @@ fn Note.printed_bars(self, part: Timeline, label: Label) -> (Size, Size) {
     }
   }
 
+  prove every bar in bars { is_called(part, bar.printed, label) }
   indexes = bars.map(bar => bar.printed).sorted()
+  prove every index in indexes { is_called(part, index, label) }
   (indexes[0], indexes[indexes.size - 1])
 }
 
+// Whether this beat, counted from the downbeat, falls exactly on that tick of the bar.
+spec fn Beat.falls_on(self, bar: PlayedBar, tick: Int) -> Bool {
+  into_beat = bar.offset + tick - bar.span.start - (@number - 1) * bar.beat
+  bar.span.has(tick) and match @part {
+    none => into_beat == 0
+    some(part) => into_beat * part.bottom == bar.beat * part.top
+  }
+}
+
 fn Beat.within(self, bar: PlayedBar) -> Span? {
+  claim if succeeds {
+    match result {
+      some(span) => span.size() == 1 and @falls_on(bar, span.start)
+      none => every tick in bar.span.start..bar.span.end { not @falls_on(bar, tick) }
+    }
+  }
+
   into_beat = if @part is some(part) { part.of(bar.beat) } else { 0 }
   position = i128(@number - 1) * bar.beat + into_beat - bar.offset
   if not (0 <= position < bar.span.size()) { return none }
