@@ -90,6 +90,7 @@ pub data Piece { source: Span, passage: Passage, target: Span? }
 pub fn Concordance.carry(self, span: Span) -> List<Piece> {
   // Nothing of the span is lost, and nothing is added or given twice.
   claim if span.end <= @ends().0 { result.sum(piece => piece.source.size()) == span.size() }
+  claim every tick in span.start..min(span.end, @ends().0) { has_tick(result, tick) }
   claim every piece in result {
     span.start <= piece.source.start < piece.source.end <= span.end
   }
@@ -114,6 +115,10 @@ pub fn Concordance.carry(self, span: Span) -> List<Piece> {
       == (if index == 0 { 0 } else { @passages[index - 1].first.end }).clamp(span.start, span.end)
         - span.start
 
+    invariant every tick in span.start..span.end {
+      if index > 0 and tick < @passages[index - 1].first.end { has_tick(pieces, tick) }
+    }
+
     start = max(span.start, passage.first.start)
     end = min(span.end, passage.first.end)
     if start >= end { continue }
@@ -133,7 +138,11 @@ pub fn Passage.in_second(self, span: Span) -> Span {
   Span { start: span.start + shift, end: span.end + shift }
 }
 
-spec fn is_carried_exactly(piece: Piece) -> Bool {
+pub spec fn has_tick(pieces: [Piece], tick: Int) -> Bool {
+  any piece in pieces { piece.source.has(tick) }
+}
+
+pub spec fn is_carried_exactly(piece: Piece) -> Bool {
   Passage { kind, first, second } = piece.passage
   first.start <= piece.source.start and piece.source.end <= first.end and match piece.target {
     none => kind is not :paired

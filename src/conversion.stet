@@ -1,6 +1,6 @@
 // Converts rehearsal notes from the first edition's places to the second's.
 import unicode
-import ./concordance { Passage, Piece }
+import ./concordance { Passage, Piece, has_tick, is_carried_exactly }
 import ./editions { Editions }
 import ./notes { Note }
 import ./places { is_jump }
@@ -9,34 +9,197 @@ import ./timeline { Span, Timeline }
 pub data Conversion { text: Text, is_flagged: Bool }
 
 pub fn convert(editions: Editions, notes: [Note]) -> Conversion {
-  var rows: List<List<Text>> = [[editions.first.name, editions.second.name, "Note"]]
-  var flagged = 0
-  for note in notes {
-    pieces = note.spans(editions.first).flat_map(span => editions.concordance.carry(span))
-    if pieces.any(piece => piece.target is none) { flagged += 1 }
-    for piece in pieces { rows.append(rows_of(editions, note, piece)) }
+  claim if succeeds and table_of(editions, notes) returns listed {
+    result.is_flagged == (listed.flagged > 0)
   }
 
+  Table { lines, flagged } = table_of(editions, notes)
+  heading: List<Text> = [editions.first.name, editions.second.name, "Note"]
   summary = "{notes.size.with_noun("note")}, {flagged} flagged."
-  Conversion { text: "{unicode.format_table(rows, [])}\n{summary}\n", is_flagged: flagged > 0 }
+  Conversion {
+    text: "{unicode.format_table([heading] + lines, [])}\n{summary}\n",
+    is_flagged: flagged > 0,
+  }
+}
+
+// The cells of each line, and how many of the notes are flagged.
+data Table { lines: List<List<Text>>, flagged: Int }
+
+fn table_of(editions: Editions, notes: [Note]) -> Table {
+  // No note is lost: each of its rows has a line, and there are no other lines.
+  claim if succeeds {
+    every note in notes { is_listed(editions, note, result.lines) }
+  }
+
+  claim if succeeds {
+    every line in result.lines {
+      any note in notes { is_line_of(editions, note, line) }
+    }
+  }
+
+  claim if succeeds {
+    result.flagged == notes.count(note => is_flagged(editions, note))
+  }
+
+  var lines = List<List<Text>>(), flagged = 0
+  for index, note in notes {
+    invariant every done in notes[..index] { is_listed(editions, done, lines) }
+    invariant every line in lines {
+      any done in notes { is_line_of(editions, done, line) }
+    }
+
+    invariant flagged == notes[..index].count(done => is_flagged(editions, done))
+
+    rows = rows_of(editions, note)
+    if rows.any(row => row.target is none) { flagged += 1 }
+    lines.append(rows.map(row => line_of(editions, note, row)))
+  }
+
+  Table { lines, flagged }
+}
+
+spec fn is_listed(editions: Editions, note: Note, lines: [List<Text>]) -> Bool {
+  rows_of(editions, note) returns rows
+    and every row in rows { lines.has(line_of(editions, note, row)) }
+}
+
+spec fn is_line_of(editions: Editions, note: Note, line: List<Text>) -> Bool {
+  rows_of(editions, note) returns rows and any row in rows { line == line_of(editions, note, row) }
+}
+
+spec fn is_flagged(editions: Editions, note: Note) -> Bool {
+  rows_of(editions, note) returns rows and any row in rows { row.target is none }
+}
+
+// Carries a note to the second part, with a piece for each row that's printed.
+fn rows_of(editions: Editions, note: Note) -> List<Piece> {
+  // The rows have all of the note's music, once, in playing order, and nothing else.
+  claim if succeeds { result.size > 0 and are_in_order(result) }
+  claim if succeeds and note.spans(editions.first) returns spans {
+    (every span in spans {
+      every tick in span.start..span.end { has_tick(result, tick) }
+    })
+      and every row in result {
+        any span in spans { span.contains(row.source) }
+      }
+  }
+
+  claim if succeeds {
+    every row in result {
+      is_faithful(editions, row) and note.keeps_its_time(editions.first, row.source)
+    }
+  }
+
+  // A row that touches music which the second part lacks, or may lack, is never given a place.
+  claim if succeeds {
+    every row in result {
+      every passage in editions.concordance.passages {
+        if passage.kind is not :paired and passage.first.overlaps(row.source) { row.target is none }
+      }
+    }
+  }
+
+  spans = note.spans(editions.first)
+  var rows = List<Piece>()
+  for index, span in spans {
+    invariant are_in_order(rows)
+    invariant if index == 0 {
+      rows.size == 0
+    } else {
+      rows.size > 0 and rows[rows.size - 1].source.end <= spans[index - 1].end
+    }
+
+    invariant every done in spans[..index] {
+      every tick in done.start..done.end { has_tick(rows, tick) }
+    }
+
+    invariant every row in rows {
+      is_faithful(editions, row) and any done in spans { done.contains(row.source) }
+    }
+
+    carried = carry(editions, span)
+    prove has_tick(carried, span.start)
+    rows.append(carried)
+  }
+
+  rows
+}
+
+fn carry(editions: Editions, span: Span) -> List<Piece> {
+  proved require span.end <= editions.first.span().end
+  claim divide(editions, result, span)
+
+  pieces = editions.concordance.carry(span)
+  var rows = List<Piece>()
+  for index, piece in pieces {
+    invariant are_in_order(rows)
+    invariant every row in rows { index > 0 and row.source.end <= pieces[index - 1].source.end }
+    invariant every row in rows { is_faithful(editions, row) and span.contains(row.source) }
+    invariant every done in pieces[..index] {
+      every tick in done.source.start..done.source.end { has_tick(rows, tick) }
+    }
+
+    rows.append(split(editions, piece))
+  }
+
+  rows
 }
 
 // Starts a new row wherever either part jumps, so that each row has one time through.
-fn rows_of(editions: Editions, note: Note, piece: Piece) -> List<List<Text>> {
-  require piece.target is none or piece.target?.size() == piece.source.size()
+fn split(editions: Editions, piece: Piece) -> List<Piece> {
+  proved require editions.concordance.passages.has(piece.passage) and is_carried_exactly(piece)
+  claim divide(editions, result, piece.source)
+
+  Piece { source, passage, target } = piece
+  match target {
+    none => source.split_at(editions.first.seams(source, is_jump))
+      .map(span => Piece { source: span, passage, target: none })
+    some(place) => editions
+      .split(Passage { kind: :paired, first: source, second: place }, (_, _) => false)
+      .map(row => Piece { source: row.first, passage, target: row.second })
+  }
+}
+
+// Whether the rows have all of the span in order, and nothing else, and are each faithful.
+spec fn divide(editions: Editions, rows: [Piece], span: Span) -> Bool {
+  are_in_order(rows)
+    and (every tick in span.start..span.end { has_tick(rows, tick) })
+    and every row in rows { span.contains(row.source) and is_faithful(editions, row) }
+}
+
+spec fn are_in_order(rows: [Piece]) -> Bool {
+  every i in 1..rows.size { rows[i - 1].source.end <= rows[i].source.start }
+}
+
+// Whether the row has just the place that the alignment gives it, if any, and is on one time
+// through in both parts.
+spec fn is_faithful(editions: Editions, row: Piece) -> Bool {
+  row.source.start < row.source.end
+    and editions.concordance.passages.has(row.passage)
+    and is_carried_exactly(row)
+    and editions.first.is_one_time_through(row.source)
+    and if row.target is some(target) { editions.second.is_one_time_through(target) } else { true }
+}
+
+fn line_of(editions: Editions, note: Note, row: Piece) -> List<Text> {
+  // The line has the note's text, and names the row's own places, or else says that it's flagged.
+  claim result.size == 3 and result[2] == note.text
+  claim result[0] == place_text(editions.first, note, row.source)
+  claim match row.target {
+    none => result[1].starts_with("FLAGGED")
+    some(target) => result[1].starts_with(place_text(editions.second, note, target))
+  }
 
   Editions { first, second, .. } = editions
-  target = piece.target
-    else return piece.source.split_at(first.seams(piece.source, is_jump)).map(span => {
-      [place_text(first, note, span), "FLAGGED: {reason(piece.passage)} {second.name}", note.text]
-    })
+  outcome = match row.target {
+    none => "FLAGGED: {reason(row.passage)} {second.name}"
+    some(target) => {
+      rest = if places.rest_text(second, target) is some(text) { ", {text}" } else { "" }
+      place_text(second, note, target) + rest
+    }
+  }
 
-  editions
-    .split(Passage { kind: :paired, first: piece.source, second: target }, (_, _) => false)
-    .map(row => {
-      rest = if places.rest_text(second, row.second) is some(text) { ", {text}" } else { "" }
-      [place_text(first, note, row.first), place_text(second, note, row.second) + rest, note.text]
-    })
+  [place_text(first, note, row.source), outcome, note.text]
 }
 
 fn reason(passage: Passage) -> Str {

@@ -34,6 +34,10 @@ pub fn Editions.split(
     (passage.first.end, passage.second.end),
   )
 
+  claim every tick in passage.first.start..passage.first.end {
+    any row in result { row.first.has(tick) }
+  }
+
   claim every row in result { row.is_paired_within(passage) and @is_one_time_through(row) }
 
   ours = @first.seams(passage.first, (before, bar) => is_jump(before, bar) or is_seam(before, bar))

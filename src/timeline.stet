@@ -232,6 +232,10 @@ pub fn Timeline.seams(self, span: Span, is_seam: fn(PlayedBar, PlayedBar) -> Boo
 pub fn Span.split_at(self, ticks: [Tick]) -> List<Span> {
   proved require every tick in ticks { @start <= tick <= @end }
   claim run_through(result, @start, @end)
+  claim every tick in @start..@end {
+    any piece in result { piece.has(tick) }
+  }
+
   claim every piece in result { @start <= piece.start < piece.end <= @end }
   claim every piece in result {
     every tick in ticks { not (piece.start < tick < piece.end) }
@@ -242,6 +246,10 @@ pub fn Span.split_at(self, ticks: [Tick]) -> List<Span> {
   for index, end in ends {
     invariant start == (if index == 0 { @start } else { ends[index - 1] })
     invariant run_through(pieces, @start, start)
+    invariant every tick in @start..start {
+      any piece in pieces { piece.has(tick) }
+    }
+
     invariant every piece in pieces { @start <= piece.start < piece.end <= start }
     invariant every piece in pieces {
       every tick in ends { not (piece.start < tick < piece.end) }
