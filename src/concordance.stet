@@ -62,6 +62,18 @@ pub fn Concordance.add(edit self, step: Step) {
   require step.kind is not :paired or step.first == step.second
   claim @ends() == ((old self).ends().0 + step.first, (old self).ends().1 + step.second)
 
+  // Joining passages never changes what was decided about any music, or where it's paired.
+  claim every before in old @passages {
+    any passage in @passages { passage.takes_in(before) }
+  }
+
+  claim if step.first > 0 or step.second > 0 {
+    @passages.last() is some(last)
+      and last.kind == step.kind
+      and last.first.start <= (old self).ends().0
+      and last.second.start <= (old self).ends().1
+  }
+
   if step.first == 0 and step.second == 0 { return }
   var first_start = @first_end, second_start = @second_end
   if @passages.last() is some(last) and last.is_continued_by(step) {
@@ -77,6 +89,13 @@ pub fn Concordance.add(edit self, step: Step) {
     first: Span { start: first_start, end: @first_end },
     second: Span { start: second_start, end: @second_end },
   })
+}
+
+spec fn Passage.takes_in(self, other: Passage) -> Bool {
+  @kind == other.kind
+    and (@first.start, @second.start) == (other.first.start, other.second.start)
+    and @first.end >= other.first.end
+    and @second.end >= other.second.end
 }
 
 fn Passage.is_continued_by(self, step: Step) -> Bool {

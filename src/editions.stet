@@ -9,9 +9,13 @@ pub type Editions {
   pub readonly second: Timeline,
   pub readonly concordance: Concordance,
 }
+  // A tick is the same length in both parts, so equal ticks are equal beats.
+  claim @first.quarter == @second.quarter
   claim @concordance.ends() == (@first.span().end, @second.span().end)
 
 pub fn Editions.new(take first: Timeline, take second: Timeline) -> Editions {
+  proved require first.quarter == second.quarter
+
   concordance = align.align(first, second)
   Editions { first, second, concordance }
 }

@@ -31,6 +31,7 @@ pub fn Fraction.is_sum_of(self, a: Fraction, b: Fraction) -> Bool {
 // Returns this fraction of a length in ticks. It fails sooner than round.
 pub fn Fraction.of(self, ticks: Positive) -> Positive {
   claim if succeeds { result * @bottom == ticks * @top }
+  claim if ticks % @bottom == 0 and ticks * @top <= Int.max_value() { succeeds }
 
   if ticks % @bottom != 0 { fail Uncountable {} }
   (ticks / @bottom).checked_mul(@top) else fail Uncountable {}

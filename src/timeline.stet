@@ -95,6 +95,9 @@ spec fn PlayedBar.plays(self, visit: Visit, part: Part, whole: Int) -> Bool {
     and @label == bar.label
     and (@time else 1) == visit.time
     and (@span.end - @span.start) * bar.length.bottom == whole * bar.length.top
+    and @full_size * bar.meter.bottom == whole * bar.meter.top
+    and @beat * bar.meter.bottom == whole
+    and if bar.is_pickup { @offset + (@span.end - @span.start) == @full_size } else { @offset == 0 }
 }
 
 // Returns the numbers that have to divide the ticks in a whole note, for the part to be measured.
@@ -112,6 +115,8 @@ pub fn Timeline.new(part: Part, route: Route, whole: Positive) -> Timeline {
     result.bars.size == route.visits.size
       and every i in 0..result.bars.size { result.bars[i].plays(route.visits[i], part, whole) }
   }
+
+  claim if succeeds { 4 * result.quarter == whole }
 
   needs_time = bars_with_times(part, route)
   var bars = List<PlayedBar>(), heard = Set<Size>(), start: Tick = 0
