@@ -28,6 +28,8 @@ pub fn align(first: Timeline, second: Timeline) -> Concordance {
 
 // Chooses the reading of the outer bars that suits the landmarks, with the fewest cuts.
 fn best_edges(first: Timeline, second: Timeline) -> Edges {
+  claim result.are_unpaired()
+
   readings = edges.readings(first, second)
   readings.min_by(reading => {
     inner = reading.inner
@@ -39,6 +41,9 @@ fn best_edges(first: Timeline, second: Timeline) -> Edges {
 
 // `matched` is the last place, up to the stretch's start, where signposts or the opening matched.
 fn divide(first: Side, second: Side, stretch: Stretch, matched: Anchor, edit steps: List<Step>) {
+  proved require every step in steps { step.is_even() }
+  claim every step in steps { step.is_even() }
+
   match examine(first, second, stretch, matched) {
     :whole(kind) => steps.push(stretch.as_step(kind))
     :at_signposts(pieces) => for index, piece in pieces {
@@ -51,6 +56,8 @@ fn divide(first: Side, second: Side, stretch: Stretch, matched: Anchor, edit ste
 type Finding = whole(Kind) | at_signposts(List<Stretch>) | at_cuts(List<Stretch>)
 
 fn examine(first: Side, second: Side, stretch: Stretch, matched: Anchor) -> Finding {
+  claim if result is :whole(kind) { stretch.as_step(kind).is_even() }
+
   if stretch.is_one_sided() { return :whole(:missing) }
 
   // Equal lengths aren't enough, since signposts may show that cuts cancel each other out.

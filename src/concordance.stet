@@ -10,6 +10,8 @@ pub type Kind =
 // What an alignment decides about the next ticks of each part.
 pub data Step { kind: Kind, first: Tick, second: Tick }
 
+pub spec fn Step.is_even(self) -> Bool { @kind is not :paired or @first == @second }
+
 pub data Passage { kind: Kind, first: Span, second: Span }
 
 // Whether the passages run from `start` to `end` in both parts, with no gap and no overlap.
@@ -60,6 +62,7 @@ pub fn Concordance.ends(self) -> (Tick, Tick) {
 
 pub fn Concordance.add(edit self, step: Step) {
   require step.kind is not :paired or step.first == step.second
+  proved require step.is_even()
   claim @ends() == ((old self).ends().0 + step.first, (old self).ends().1 + step.second)
 
   // Joining passages never changes what was decided about any music, or where it's paired.

@@ -8,10 +8,16 @@ import ./timeline { Tick, Timeline }
 // Each part plays `opening`, an upbeat that both have, the `inner` stretch, and then `closing`.
 pub data Edges { opening: Step, upbeat: Tick, inner: Stretch, closing: Step }
 
+pub spec fn Edges.are_unpaired(self) -> Bool {
+  @opening.kind is not :paired and @closing.kind is not :paired
+}
+
 const nothing = Step { kind: :padding, first: 0, second: 0 }
 
 // Lists the likeliest first. There's always at least one.
 pub fn readings(first: Timeline, second: Timeline) -> List<Edges> {
+  claim every reading in result { reading.are_unpaired() }
+
   var found = List<Edges>()
   for closing in closings(first, second) {
     end = Anchor {
@@ -87,6 +93,9 @@ fn closings(first: Timeline, second: Timeline) -> List<Step> {
 // Puts the edges around the steps that align the inner stretch. An edge is only certain if the
 // music next to it is, since a cut may take in the edge too.
 pub fn Edges.around(self, take inner: List<Step>) -> List<Step> {
+  proved require @are_unpaired() and every step in inner { step.is_even() }
+  claim every step in result { step.is_even() }
+
   var steps = inner.filter(step => step.first > 0 or step.second > 0)
   start = [@opening, Step { kind: :paired, first: @upbeat, second: @upbeat }]
   if edit steps.first() is some(first) and casts_doubt(first, @opening) {
