@@ -1,4 +1,5 @@
 import ./helpers { quarter, timeline_of }
+import ./reading
 
 fn table_of(first: Str, second: Str, has_every_bar: Bool = false) -> Text {
   text(Editions(timeline_of(first, "A"), timeline_of(second, "B")), has_every_bar)
@@ -107,6 +108,45 @@ test "the table has every beat of any two parts" (
   printed = text(editions, has_every_bar)
   expect twelfths_in(printed, 0) * quarter == 12 * editions.first.span().size()
   expect twelfths_in(printed, 1) * quarter == 12 * editions.second.span().size()
+}
+
+// Reads one part's column as its player would. Each row has to begin where the last one ended, and
+// last as long as it says.
+fn expect_whole_part(table_text: Str, side: Int, part: Timeline) {
+  var reached = 0
+  for line in table_text.cut_text("\n\n").0.lines()[1..] {
+    cells = line.split_text("  ").map(cell => cell.trim()).filter(cell => not cell.is_empty())
+    if cells[side] == "-" { continue }
+    lengths = cells[2].split_text(" vs ").list()
+    end = reached + reading.amount(lengths[min(side, lengths.size - 1)], quarter)
+    expect reading.find(part, cells[side]) == ([reached], [end])
+    reached = end
+  }
+
+  expect reached == part.span().end
+}
+
+test "the printed places lead each player through their part, with no doubt about any" (
+  a: List<Phrase>,
+  b: List<Phrase>,
+  has_every_bar: Bool,
+) {
+  editions = Editions(odd_part(a, "A"), odd_part(b, "B"))
+  printed = text(editions, has_every_bar)
+  expect_whole_part(printed, 0, editions.first)
+  expect_whole_part(printed, 1, editions.second)
+}
+
+test "any span or moment of a part is printed so that it's found again" (
+  phrases: List<Phrase>,
+  from: u16,
+  size: u16,
+) {
+  part = odd_part(phrases, "A")
+  start = Int(from) % part.span().end
+  end = start + 1 + Int(size) % (part.span().end - start)
+  expect reading.find(part, span_text(part, Span { start, end })) == ([start], [end])
+  expect reading.find(part, places.point_text(part, start)).0 == [start]
 }
 
 test "any part agrees with itself" (phrases: List<Phrase>) {
