@@ -66,3 +66,28 @@ test "a second ending of half a bar begins on its downbeat" {
 
     """
 }
+
+test "a minuet's divided bars keep their times through, with its da capo written out or not" {
+  signed = `time 3/4 |: pickup 1/4 bars 3 bar 2/4 :|: pickup 1/4 bars 3 bar 2/4 :| fine`
+    + ` "Trio" |: pickup 1/4 bars 3 bar 2/4 :| da-capo`
+  in_full = `time 3/4 pickup 1/4 bars 15 bar 2/4 "Trio" pickup 1/4 bars 15 bar 2/4`
+  expect converted(signed, in_full, "4 beat 3: a\n4 (3rd time): b\n0 (2nd time): c").text == """
+    A                    B          Note
+    4 beat 3 (1st time)  8 beat 3   a
+    4 beat 3 (2nd time)  12 beat 3  a
+    4 beat 3 (3rd time)  28 beat 3  a
+    4 (3rd time)         28         b
+    0 beat 3 (2nd time)  4 beat 3   c
+
+    3 notes, 0 flagged.
+
+    """
+  expect converted(in_full, signed, "24: a").text == """
+    A             B                        Note
+    24 beats 1-2  12 beats 1-2 (2nd time)  a
+    24 beat 3     0 beat 3 (3rd time)      a
+
+    1 note, 0 flagged.
+
+    """
+}

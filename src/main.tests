@@ -42,6 +42,10 @@ test "input that can't be used is refused, with where and why" with scenarios {
         == refused("the bars are too long or too finely divided to count exactly")
     }
 
+    write_file("odd", "time 4/4 bar 1/999983 bar 1/999979")
+    expect run_command("notes odd odd -", input: "1 beat 1+1/999961: a\n1 beat 1+1/999959: b")
+      == refused("the bars are too long or too finely divided to count exactly")
+
     expect run_command("").exit_code == 2
     expect run_command("--help").stdout.contains("usage")
   })

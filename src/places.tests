@@ -27,6 +27,7 @@ test "says how far into a long rest a place is" {
   part = timeline_of("time 1/4 bar rest 12 bars 2")
   expect rest_text(part, quarters(0, 3)) is none
   expect rest_text(part, quarters(1, 13)) == "12-bar rest"
+  expect rest_text(part, quarters(1, 14)) is none
   expect rest_text(part, quarters(5, 6)) == "bar 5 of the 12-bar rest"
   expect rest_text(part, quarters(1, 4)) == "bars 1-3 of the 12-bar rest"
   expect rest_text(part, quarters(5, 15)) == "from bar 5 of the 12-bar rest"

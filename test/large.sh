@@ -34,3 +34,16 @@ echo '|: time 2/4 bar time 3/4 bar :| x100000' > restless
 echo '|: time 2/4 bar time 3/4 bar :| x99998' > shorter
 "$PROGRAM" compare restless shorter > out
 grep -qF 'Cut: shorter lacks 10 beats' out
+
+# One bar more than the limit is refused, however it comes about.
+expect_too_long() {
+  echo "time 1/4 $1" > long
+  code=0
+  "$PROGRAM" unfold long > out 2> err || code=$?
+  [ "$code" = 2 ]
+  grep -qF "long:1: the part $2 more than 1,000,000 bars" err
+}
+
+expect_too_long 'bars 1000000 bar' has
+expect_too_long '|: bars 500000 :| bar' plays
+expect_too_long 'bar segno bars 500000 dal-segno' plays

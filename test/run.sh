@@ -33,5 +33,11 @@ expect_text out 'FLAGGED: not in violin'
 expect_exit 2 "$PROGRAM" unfold missing
 expect_text err 'no such file or folder'
 
+# Output that's lost is never reported as a success.
+if [ -w /dev/full ]; then
+  expect_exit 3 sh -c '"$PROGRAM" unfold violin > /dev/full'
+  expect_text err 'the output is incomplete'
+fi
+
 expect_exit 0 "$PROGRAM" --help
 expect_text out usage
