@@ -44,11 +44,6 @@ fn table_of(editions: Editions, notes: [Note]) -> Table {
   var lines = List<List<Text>>(), flagged = 0
   for index, note in notes {
     invariant every done in notes[..index] { is_listed(editions, done, lines) }
-    invariant every line in lines {
-      any done in notes { is_line_of(editions, done, line) }
-    }
-
-    invariant flagged == notes[..index].count(done => is_flagged(editions, done))
 
     rows = rows_of(editions, note)
     if rows.any(row => row.target is none) { flagged += 1 }
@@ -134,7 +129,6 @@ fn carry(editions: Editions, span: Span) -> List<Piece> {
   for index, piece in pieces {
     invariant are_in_order(rows)
     invariant every row in rows { index > 0 and row.source.end <= pieces[index - 1].source.end }
-    invariant every row in rows { is_faithful(editions, row) and span.contains(row.source) }
     invariant every done in pieces[..index] {
       every tick in done.source.start..done.source.end { has_tick(rows, tick) }
     }

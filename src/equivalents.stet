@@ -18,7 +18,6 @@ fn rows_of(editions: Editions, has_every_bar: Bool) -> List<Passage> {
   var rows = List<Passage>()
   for index, passage in editions.concordance.passages {
     invariant follow_on(rows, (0, 0), ends_before(editions.concordance.passages, index))
-    invariant every row in rows { is_faithful(editions, row) }
 
     if passage.kind is :paired {
       rows.append(

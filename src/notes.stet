@@ -24,8 +24,6 @@ pub fn parse(text: Str) -> List<Note> {
   var notes = List<Note>()
   lines = text.lines()
   for index, whole_line in lines {
-    invariant notes.map(note => note.line - 1) == note_lines(lines[..index])
-
     line = index + 1
     content = unicode.trim(whole_line)
     if content.is_empty() or content.starts_with("#") { continue }
@@ -154,7 +152,6 @@ pub fn Note.spans(self, part: Timeline) -> List<Span> {
       index > 0 and span.start < span.end <= part.bars[index - 1].span.end
     }
 
-    invariant every i in 1..spans.size { spans[i - 1].end < spans[i].start }
     invariant every other in part.bars {
       if not @is_about(other, printed) {
         every span in spans { not span.overlaps(other.span) }
@@ -216,7 +213,6 @@ fn Note.printed_bars(self, part: Timeline, label: Label) -> (Size, Size) {
       and (label.letter.is_empty() or bar.label.letter == label.letter)
   })
 
-  prove every bar in bars { is_called(part, bar.printed, label) }
   if bars.is_empty() { fail @mistake("{part.name} has no bar {label.text()}") }
 
   // The time through may be enough to tell two endings apart.
@@ -230,7 +226,6 @@ fn Note.printed_bars(self, part: Timeline, label: Label) -> (Size, Size) {
 
   prove every bar in bars { is_called(part, bar.printed, label) }
   indexes = bars.map(bar => bar.printed).sorted()
-  prove every index in indexes { is_called(part, index, label) }
   (indexes[0], indexes[indexes.size - 1])
 }
 

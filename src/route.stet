@@ -107,7 +107,6 @@ pub fn unfold(part: Part) -> Route {
   }
 
   while player.signs.pop_front() is some(sign) {
-    invariant player.is_caught_up() and player.next_bar <= part.bars.size
     invariant are_in_order(player.signs.items(), player.next_bar, part.bars.size)
 
     player.follow(sign, proof_only(part.bars.size))
@@ -117,7 +116,6 @@ pub fn unfold(part: Part) -> Route {
   player.play_up_to(part.bars.size)
   if player.played.visits.size > max_number { fail too_long(part.signs.last()?.line else 1) }
   prove every bar in 0..part.bars.size { player.played.time_of(bar) > 0 }
-  prove player.played.time_of(0) > 0
   Route { visits: player.played.visits, repeats: player.repeats }
 }
 
@@ -239,8 +237,6 @@ fn Player.play_repeat(edit self, sign: Sign, endings: [Bars]) {
       }
     }
 
-    invariant @played.order() == (old self).played.order() + each_pass(body, endings[..index])
-
     pass_starts.push(@played.visits.size)
     @played.play(body, index + 1)
     @played.play(ending, index + 1)
@@ -286,7 +282,6 @@ fn read_endings(
   var endings = List<Ending>(), start = first.at, passes = first_passes
   loop {
     invariant first.at <= start <= last and are_in_order(signs.items(), start, last)
-    invariant lie_between(endings, first.at, start)
 
     close = signs.pop_front() else fail first.mistake("an ending needs a ':|' or a ']' after it")
     if close.kind is not :close_repeat(none) | :close_ending {

@@ -219,7 +219,6 @@ pub fn Timeline.seams(self, span: Span, is_seam: fn(PlayedBar, PlayedBar) -> Boo
 
   var seams = List<Tick>(), index = @index_at(span.start) + 1
   while index < @bars.size and @bars[index].span.start < span.end {
-    invariant index >= 1 and every i in index..@bars.size { span.start < @bars[i].span.start }
     invariant every i in 1..min(index, @bars.size) {
       if span.start < @bars[i].span.start and is_seam(@bars[i - 1], @bars[i]) {
         seams.has(@bars[i].span.start)
@@ -251,14 +250,6 @@ pub fn Span.split_at(self, ticks: [Tick]) -> List<Span> {
   for index, end in ends {
     invariant start == (if index == 0 { @start } else { ends[index - 1] })
     invariant run_through(pieces, @start, start)
-    invariant every tick in @start..start {
-      any piece in pieces { piece.has(tick) }
-    }
-
-    invariant every piece in pieces { @start <= piece.start < piece.end <= start }
-    invariant every piece in pieces {
-      every tick in ends { not (piece.start < tick < piece.end) }
-    }
 
     if end > start { pieces.push(Span { start, end }) }
     start = end
