@@ -96,15 +96,35 @@ other ways, or else the stretch is flagged. A landmark at the stretch's very sta
 repeat has begun, doesn't stop the repeats from matching.
 
 ## What's proved, and what's tested
-**Proved,** for every input:
-- A typed length is turned into whole units of time exactly, or else refused.
-- Paired passages last equally long, and the passages follow each other with no gap or overlap in
-  either part.
-- Carrying a span of time to the other part loses none of it. What lies in a paired passage gets a
-  place that's as long and as far into the passage. What lies in any other passage gets no place.
+**Proved,** for every input that isn't refused:
+- **Lengths.** Each played bar lasts exactly its typed length, in units of time that both parts share.
+  Passages that are paired last equally long.
+- **Unfolding.** Every printed bar is played. A repeat plays its body and then that time's ending, each
+  time through. A da capo or a dal segno plays its bars in order, without those set aside as earlier
+  endings. A bar that's played more than once has a different time through each time, which rises.
+- **The table.** Its rows hold every beat of both parts once, in playing order. A row that pairs two
+  places pairs just what the alignment did, and stays on one time through in both parts.
+- **A note's music.** Each line that isn't blank or a comment becomes a note. Its first and last bars
+  have the numbers that it names. It covers those and the bars between, or just its beat, each time
+  that they're played, and never a time through other than the one that it names.
+- **Converting.** Every note gets at least one line, and its lines hold all of its music once. Music
+  that the alignment paired gets the place that's as long and as far into the passage. Any other music
+  gets `FLAGGED` and no place. Each line stays on one time through in both parts, and the count of
+  flagged notes is right.
 
-**Checked on every run:** the passages reach the end of both parts.
+**Checked on every run:** the alignment reaches the end of both parts. The proofs about the table and
+about converting rely on that.
 
-**Only tested:** reading parts and notes, unfolding, deciding which passages to pair, finding the span
-that a note is about, and printing places. The main test prints two editions of a made-up piece, with
-or without a cut, and checks where a note on every bar goes.
+**Only tested,** which is where those proofs stop:
+- Reading the words of a part or a note, and refusing just the input that's wrong, with its line.
+- Which bars a repeat sign, an ending or a jump takes in, how many times a repeat is played, and which
+  of several bars with one number a note's time through picks.
+- Deciding which passages to pair. So it's only tested that missing music is never paired, and that
+  editions which differ only in how they're printed have no cut.
+- Putting a place or a length into words, laying out the columns, the remarks, the list of cuts and the
+  exit code. Tests read printed places back, and expect each to name just the right music.
+
+The main test prints two editions of a made-up piece, and checks where a note on every bar goes. It
+draws repeats of up to four times through, shared endings, divided bars, a da capo or a dal segno, and
+at most one cut. A note may only go astray where the assumptions under "How cuts are found" explain it.
+Parts with several separate cuts are only checked by examples, and for giving a complete table.
