@@ -123,41 +123,34 @@ fn repeats_after_own_landmark(
 fn agree(first: Side, second: Side, stretch: Stretch, clue: Clue) -> Agreement {
   var ours = first.signposts.within(clue, stretch.first)
   var theirs = second.signposts.within(clue, stretch.second)
+
+  // If both parts are in one meter just inside an edge, a change there that they don't share comes
+  // from a difference beyond it, such as a cut. It mustn't be matched with one further in.
   if clue is :meter_change {
-    (our_start, our_end) = meters_at_edges(first.part, stretch.first)
-    (their_start, their_end) = meters_at_edges(second.part, stretch.second)
-    drops = (our_start.differs_only_outside(their_start), our_end.differs_only_outside(their_end))
-    ours = without_edges(ours, stretch.first, drops)
-    theirs = without_edges(theirs, stretch.second, drops)
+    (start, end) = (stretch.start(), stretch.end())
+    (our_first, their_first) =
+      (key_at(ours.first(), start.first), key_at(theirs.first(), start.second))
+    if our_first != their_first and share_a_meter(first, start.first, second, start.second) {
+      if our_first is not none { ours = ours[1..] }
+      if their_first is not none { theirs = theirs[1..] }
+    }
+
+    (our_last, their_last) = (key_at(ours.last(), end.first), key_at(theirs.last(), end.second))
+    if our_last != their_last and share_a_meter(first, end.first - 1, second, end.second - 1) {
+      if our_last is not none { ours = ours[..ours.size - 1] }
+      if their_last is not none { theirs = theirs[..theirs.size - 1] }
+    }
   }
 
   anchors.agree(ours, theirs, stretch)
 }
 
-// The ticks in a full bar, on either side of a stretch's edge.
-data Meters { inside: Int, outside: Int? }
-
-// The span can't be empty.
-fn meters_at_edges(part: Timeline, span: Span) -> (Meters, Meters) {
-  before: Int? = if span.start > 0 { part.bar_at(span.start - 1).full_size } else { none }
-  after: Int? = if span.end < part.span().end { part.bar_at(span.end).full_size } else { none }
-  (
-    Meters { inside: part.bar_at(span.start).full_size, outside: before },
-    Meters { inside: part.bar_at(span.end - 1).full_size, outside: after },
-  )
+fn key_at(signpost: read Signpost?, tick: Tick) -> Str? {
+  if signpost is some(found) and found.at == tick { found.key[..] } else { none }
 }
 
-// If so, a change of meter at this edge comes from a difference in the next stretch, such as a cut.
-// It mustn't be matched with one further in.
-fn Meters.differs_only_outside(self, other: Meters) -> Bool {
-  @inside == other.inside and @outside != other.outside
-}
-
-fn without_edges(signposts: [Signpost], span: Span, drops: (Bool, Bool)) -> [Signpost] {
-  var kept = signposts
-  if drops.0 and kept.first()?.at == span.start { kept = kept[1..] }
-  if drops.1 and kept.last()?.at == span.end { kept = kept[..kept.size - 1] }
-  kept
+fn share_a_meter(first: Side, ours: Tick, second: Side, theirs: Tick) -> Bool {
+  first.part.bar_at(ours).full_size == second.part.bar_at(theirs).full_size
 }
 
 fn locate_cuts(first: Side, second: Side, stretch: Stretch) -> List<Anchor> {
