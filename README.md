@@ -99,9 +99,9 @@ repeat has begun, doesn't stop the repeats from matching.
 **Proved,** for every input that isn't refused:
 - **Lengths.** Each played bar lasts exactly its typed length, in units of time that both parts share.
   Passages that are paired last equally long.
-- **Unfolding.** Every printed bar is played. A repeat plays its body and then that time's ending, each
-  time through. A da capo or a dal segno plays its bars in order, without those set aside as earlier
-  endings. A bar that's played more than once has a different time through each time, which rises.
+- **Unfolding.** Every printed bar is played, and a bar that's played again is on a later time through.
+  A `:|` plays its bars twice, or as often as it says. Given its endings, a repeat plays its body and
+  then that time's ending. Given its bars and the endings to leave out, a jump plays the rest in order.
 - **The table.** Its rows hold every beat of both parts once, in playing order. A row that pairs two
   places pairs just what the alignment did, and stays on one time through in both parts.
 - **A note's music.** Each line that isn't blank or a comment becomes a note. Its first and last bars
@@ -117,8 +117,8 @@ about converting rely on that.
 
 **Only tested,** which is where those proofs stop:
 - Reading the words of a part or a note, and refusing just the input that's wrong, with its line.
-- Which bars a repeat sign, an ending or a jump takes in, how many times a repeat is played, and which
-  of several bars with one number a note's time through picks.
+- Finding where a repeat begins, its endings, and the bars that a da capo or a dal segno plays again.
+- Choosing among several bars that have a note's number, such as the halves of a divided bar.
 - Deciding which passages to pair. So it's only tested that missing music is never paired, and that
   editions which differ only in how they're printed have no cut.
 - Putting a place or a length into words, laying out the columns, the remarks, the list of cuts and the

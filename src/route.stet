@@ -126,6 +126,14 @@ fn Player.follow(edit self, sign: Sign, last: ProofOnly<Int>) {
   claim if succeeds { @is_caught_up() and @next_bar <= last }
   claim if succeeds { are_in_order(@signs.items(), @next_bar, last) }
 
+  // A ':|' plays the bars that are waiting twice, or as often as it says.
+  claim if succeeds and sign.kind is :close_repeat(times) {
+    no_endings = List.filled(times else 2, Bars { start: sign.at, end: sign.at })
+    @played.order()
+      == (old self).played.order()
+        + each_pass(Bars { start: old @next_bar, end: sign.at }, no_endings)
+  }
+
   match sign.kind {
     :open_repeat => {
       if @opened is not none { fail sign.mistake("a repeat can't begin inside another") }
