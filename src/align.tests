@@ -235,3 +235,10 @@ test "a landmark isn't matched twice, whichever part comes first" {
   (short, long) = (`bar "X" "Y"`, `bars 2 "Y" "X" bar "Y"`)
   expect aligned(short, long) == "1 ? 1-2 | - ! 3" and aligned(long, short) == "1-2 ? 1 | 3 ! -"
 }
+
+test "a tempo and a key at one barline may be typed in either order" {
+  expect aligned(
+    `"Allegro" "D major" bars 8 "Adagio" "D minor" bars 4 "Allegro" "D minor" bars 8`,
+    `"D major" "Allegro" bars 8 "D minor" "Adagio" bars 4 "D minor" "Allegro" bars 8`,
+  ) == "1-20 = 1-20"
+}
