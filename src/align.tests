@@ -1,3 +1,4 @@
+import random
 import ./helpers { timeline_of }
 import ./places
 
@@ -241,4 +242,28 @@ test "a tempo and a key at one barline may be typed in either order" {
     `"Allegro" "D major" bars 8 "Adagio" "D minor" bars 4 "Allegro" "D minor" bars 8`,
     `"D major" "Allegro" bars 8 "D minor" "Adagio" bars 4 "D minor" "Allegro" bars 8`,
   ) == "1-20 = 1-20"
+}
+
+type Marking = tempo | key | dolce | solo
+
+// A bar with landmarks. The second part may leave one of them out.
+data Marked { markings: List<Marking>, is_repeated: Bool, is_one_left_out: Bool }
+
+fn Marked.text(self, markings: [Marking]) -> Text {
+  bar = markings.map(marking => "\"{marking.name}\" ").join("") + "bar"
+  if @is_repeated { "|: {bar} :|" } else { bar }
+}
+
+test "the order of a barline's landmarks never makes a cut" (bars: List<Marked>, seed: u8) {
+  var rng = random.new(seed), ours = "bar", theirs = "bar"
+  for bar in bars {
+    var markings = Set.of(bar.markings).keys()
+    ours.add(" {bar.text(markings)}")
+    rng.shuffle(edit markings)
+    if bar.is_one_left_out { _ = markings.pop() }
+    theirs.add(" {bar.text(markings)}")
+  }
+
+  concordance = align(timeline_of("time 4/4 {ours}"), timeline_of("time 4/4 {theirs}"))
+  expect concordance.passages.map(passage => passage.kind) == [:paired]
 }
