@@ -77,7 +77,8 @@ The parts are matched at their landmarks, and then at their changes of meter. Wh
 two matches differs in length, there's a cut, which repeat signs and barring may locate. Often they
 can't: forty bars against thirty-six could lack any four. Then the table says how much is missing and
 between which places, and every note in that stretch is flagged. More landmarks narrow it down, and
-two at one barline, as in `"Episode" "Coda"`, pin it exactly.
+two at one barline, as in `"Episode" "Coda"`, pin it exactly. Type those in the order in which the
+other part has them. Landmarks that share a barline in both parts may be in any order.
 
 A landmark or a change of meter that one part passes more often than the other is matched where that
 needs the fewest cuts. So where an edition writes out a repeat or a da capo, type its landmarks

@@ -15,7 +15,8 @@ pub fn align(first: Timeline, second: Timeline) -> Concordance {
   reading = best_edges(first, second)
   inner = reading.inner
   var steps = List<Step>()
-  divide(Side(first, inner.first), Side(second, inner.second), inner, inner.start(), edit steps)
+  (ours, theirs) = signposts.sides(first, second, inner)
+  divide(ours, theirs, inner, inner.start(), edit steps)
 
   var concordance = Concordance()
   for step in reading.around(steps) { concordance.add(step) }
@@ -33,7 +34,8 @@ fn best_edges(first: Timeline, second: Timeline) -> Edges {
   readings = edges.readings(first, second)
   readings.min_by(reading => {
     inner = reading.inner
-    agreement = agree(Side(first, inner.first), Side(second, inner.second), inner, :landmark)
+    (ours, theirs) = signposts.sides(first, second, inner)
+    agreement = agree(ours, theirs, inner, :landmark)
     is_in_step = reading.is_in_step(readings[0], inner.split_at(agreement.anchors))
     (not is_in_step, -agreement.score.matches, agreement.score.cuts)
   }) else panic("there's always the plain reading")

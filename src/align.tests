@@ -267,3 +267,9 @@ test "the order of a barline's landmarks never makes a cut" (bars: List<Marked>,
   concordance = align(timeline_of("time 4/4 {ours}"), timeline_of("time 4/4 {theirs}"))
   expect concordance.passages.map(passage => passage.kind) == [:paired]
 }
+
+test "two landmarks still pin a cut down if each shares its barline with another" {
+  full = `bar "Episode" "Meno" bars 2 "Coda" "Allegro" bar`
+  cut = each(`"Episode" "Meno" "Coda" "Allegro"`, `"Meno" "Episode" "Allegro" "Coda"`)
+  expect aligned(full, "bar {cut} bar") == "1 = 1 | 2-3 ! - | 4 = 2"
+}

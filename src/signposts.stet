@@ -1,7 +1,7 @@
 // What's printed alike in every part of a piece, and so can be matched between two of them. Rests
 // aren't, since each instrument has its own.
 import unicode
-import ./anchors { Signpost }
+import ./anchors { Signpost, Stretch }
 import ./timeline { Span, Tick, Timeline }
 
 // In order of how far they're trusted.
@@ -19,8 +19,16 @@ pub data Side { part: read Timeline, signposts: Signposts }
 
 // A signpost outside `inner` counts as at its edge, so that it doesn't matter whether a tempo is
 // typed before an opening pickup or after it.
-pub fn Side.new(part: Timeline, inner: Span) -> Side {
-  found = moved_into(inner, landmarks(part))
+pub fn sides(first: Timeline, second: Timeline, inner: Stretch) -> (Side, Side) {
+  var ours = moved_into(inner.first, landmarks(first))
+  var theirs = moved_into(inner.second, landmarks(second))
+  pairs = pairs_at_a_barline(ours).intersection(pairs_at_a_barline(theirs))
+  put_in_order(edit ours, pairs)
+  put_in_order(edit theirs, pairs)
+  (Side(first, inner.first, ours), Side(second, inner.second, theirs))
+}
+
+fn Side.new(part: Timeline, inner: Span, take found: List<Signpost>) -> Side {
   signposts = Signposts {
     landmark_keys: Set.of(found.map(landmark => landmark.key)),
     landmarks: found,
@@ -34,6 +42,38 @@ pub fn Side.new(part: Timeline, inner: Span) -> Side {
 // Also drops a signpost that's given twice at one moment.
 fn moved_into(span: Span, signposts: [Signpost]) -> List<Signpost> {
   Set.of(signposts.map(post => Signpost { ..post, at: post.at.clamp(span.start, span.end) })).keys()
+}
+
+// Returns each two keys that share a barline, the lesser first.
+fn pairs_at_a_barline(found: [Signpost]) -> Set<(Text, Text)> {
+  var pairs = Set<(Text, Text)>()
+  for barline in found.chunks_by(post => post.at) {
+    for lesser in barline {
+      for greater in barline {
+        if lesser.key < greater.key { pairs.add((lesser.key, greater.key)) }
+      }
+    }
+  }
+
+  pairs
+}
+
+// Signposts only match in order, so two that both parts have at one barline need the same order in
+// both. Others stay as they were typed, since their order says where a cut lies between them.
+fn put_in_order(edit found: [Signpost], pairs: Set<(Text, Text)>) {
+  var is_settled = false
+  while not is_settled {
+    is_settled = true
+    for early in 0..found.size {
+      for late in early + 1..found.size {
+        if found[late].at != found[early].at { break }
+        if pairs.has((found[late].key, found[early].key)) {
+          found.swap(early, late)
+          is_settled = false
+        }
+      }
+    }
+  }
 }
 
 pub fn Signposts.has_landmark(self, key: Str) -> Bool { @landmark_keys.has(key) }
