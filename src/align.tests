@@ -273,3 +273,8 @@ test "two landmarks still pin a cut down if each shares its barline with another
   cut = each(`"Episode" "Meno" "Coda" "Allegro"`, `"Meno" "Episode" "Allegro" "Coda"`)
   expect aligned(full, "bar {cut} bar") == "1 = 1 | 2-3 ! - | 4 = 2"
 }
+
+test "the upbeat to an introduction that's cut isn't taken for the Allegro's" {
+  expect aligned(`pickup 1/4 bars 4 "Allegro" bars 8`, `pickup 1/4 "Allegro" bars 8`)
+    == "0 beat 4 to 4 ? 0 beat 4 | 5-12 = 1-8"
+}
