@@ -1,5 +1,6 @@
 import random
-import ./helpers { timeline_of }
+import ./concordance { Passage }
+import ./helpers { quarter, timeline_of }
 import ./places
 
 fn side_text(part: Timeline, span: Span) -> Text {
@@ -277,4 +278,29 @@ test "two landmarks still pin a cut down if each shares its barline with another
 test "the upbeat to an introduction that's cut isn't taken for the Allegro's" {
   expect aligned(`pickup 1/4 bars 4 "Allegro" bars 8`, `pickup 1/4 "Allegro" bars 8`)
     == "0 beat 4 to 4 ? 0 beat 4 | 5-12 = 1-8"
+}
+
+// Each of these opens with an upbeat and ends on a third beat.
+table Movement    | text: Str {
+  named_at_upbeat | `"Allegro" pickup 1/4 bars 5 bar 3/4`
+  named_after_it  | `pickup 1/4 "Allegro" bars 5 bar 3/4`
+  repeated        | `|: pickup 1/4 bars 5 bar 3/4 :|`
+  repeated_after  | `pickup 1/4 |: bars 5 :| bar 3/4`
+  changes_meter   | `pickup 1/4 time 3/4 bars 5 time 4/4 bar 3/4`
+}
+
+test "if one part has only the middle of the other, just that music is paired, or said to be cut" {
+  movement = each(Movement.all)
+  (upbeat, beats) = each(("", 0), ("pickup 1/4", 1), ("pickup 2/4", 2))
+  introduction = "{each("", `"Adagio"`)} {upbeat} bars 2 bar 3/4"
+  coda = each("", `"Coda" pickup 1/4 bars 3`, `"Coda" pickup 1/4 bars 3 bar 2/4`)
+  full = timeline_of("time 4/4 {introduction} {movement.text} {coda}")
+  middle = timeline_of("time 4/4 {movement.text}")
+  start = (beats + 11) * quarter
+  for Passage { kind, first, second } in align(full, middle).passages {
+    if kind is :paired { expect first.start == start + second.start }
+    if kind is :missing {
+      expect second.size() == 0 and (first.end <= start or first.start >= start + middle.span().end)
+    }
+  }
 }
