@@ -48,6 +48,8 @@ typed alike.
   them is flagged. If a repeat or a da capo plays those beats again, that counts as a cut.
 - A part that leaves out the upbeat altogether is only recognized if both have a landmark at the
   first downbeat. Otherwise the first stretch is flagged.
+- If a cut comes straight after the opening upbeat, that upbeat is flagged along with it, unless both
+  parts have the same landmark at the first downbeat.
 - A note that's partly on cut music is split: the rest of it is converted.
 - A note on a number that several bars share is refused, unless its letter or time through picks one.
 - A range with a time through keeps its bars that are only played once.

@@ -304,3 +304,8 @@ test "if one part has only the middle of the other, just that music is paired, o
     }
   }
 }
+
+test "a landmark at the first downbeat shows that a cut begins after the upbeat" {
+  expect aligned(`pickup 1/4 "A" bars 4 "B" bars 8`, `pickup 1/4 "A" "B" bars 8`)
+    == "0 beat 4 = 0 beat 4 | 1-4 ! - | 5-12 = 1-8"
+}

@@ -3,10 +3,16 @@
 import ./anchors { Anchor, Stretch, between }
 import ./concordance { Step }
 import ./signposts { landmark_key }
-import ./timeline { Tick, Timeline }
+import ./timeline { PlayedBar, Tick, Timeline }
 
 // Each part plays `opening`, an upbeat that both have, the `inner` stretch, and then `closing`.
-pub data Edges { opening: Step, upbeat: Tick, inner: Stretch, closing: Step }
+pub data Edges {
+  opening: Step,
+  upbeat: Tick,
+  is_downbeat_marked: Bool,  // Both parts have the same landmark just after the upbeat.
+  inner: Stretch,
+  closing: Step,
+}
 
 pub spec fn Edges.are_unpaired(self) -> Bool {
   @opening.kind is not :paired and @closing.kind is not :paired
@@ -18,6 +24,7 @@ const nothing = Step { kind: :padding, first: 0, second: 0 }
 pub fn readings(first: Timeline, second: Timeline) -> List<Edges> {
   claim every reading in result { reading.are_unpaired() }
 
+  is_downbeat_marked = share_a_landmark(first.bars.get(1), second.bars.get(1))
   var found = List<Edges>()
   for closing in closings(first, second) {
     end = Anchor {
@@ -28,7 +35,13 @@ pub fn readings(first: Timeline, second: Timeline) -> List<Edges> {
     for (opening, upbeat) in openings(first, second) {
       start = Anchor { first: opening.first + upbeat, second: opening.second + upbeat }
       if start.first <= end.first and start.second <= end.second {
-        found.push(Edges { opening, upbeat, inner: between(start, end), closing })
+        found.push(Edges {
+          opening,
+          upbeat,
+          is_downbeat_marked,
+          inner: between(start, end),
+          closing,
+        })
       }
     }
   }
@@ -70,9 +83,14 @@ fn openings(first: Timeline, second: Timeline) -> List<(Step, Tick)> {
 }
 
 fn starts_after_upbeat(part: Timeline, other: Timeline) -> Bool {
-  downbeat = other.bars.get(1) else return false
-  names = part.bars[0].landmarks.map(landmark_key)
-  part.bars[0].offset == 0 and downbeat.landmarks.any(name => names.has(landmark_key(name)))
+  part.bars[0].offset == 0 and share_a_landmark(part.bars.first(), other.bars.get(1))
+}
+
+fn share_a_landmark(ours: read PlayedBar?, theirs: read PlayedBar?) -> Bool {
+  our_bar = ours else return false
+  their_bar = theirs else return false
+  keys = our_bar.landmarks.map(landmark_key)
+  their_bar.landmarks.any(name => keys.has(landmark_key(name)))
 }
 
 fn closings(first: Timeline, second: Timeline) -> List<Step> {
@@ -98,24 +116,24 @@ pub fn Edges.around(self, take inner: List<Step>) -> List<Step> {
 
   var steps = inner.filter(step => step.first > 0 or step.second > 0)
   start = [@opening, Step { kind: :paired, first: @upbeat, second: @upbeat }]
-  if edit steps.first() is some(first) and casts_doubt(first, @opening) {
-    first = as_unsure(start + [first])
-  } else {
+  at_start = count_in_doubt(steps, @upbeat > 0 and not @is_downbeat_marked)
+  if at_start == 0 {
     steps = start + steps
-  }
-
-  if edit steps.last() is some(last) and casts_doubt(last, @closing) {
-    last = as_unsure([last, @closing])
   } else {
-    steps.push(@closing)
+    steps = [as_unsure(start + steps[..at_start])] + steps[at_start..]
   }
 
-  steps
+  at_end = count_in_doubt(steps.reversed(), @closing != nothing)
+  last = steps.split_off(steps.size - at_end) + [@closing]
+  steps + if at_end == 0 { last } else { [as_unsure(last)] }
 }
 
-fn casts_doubt(neighbor: Step, edge: Step) -> Bool {
-  neighbor.kind is :unsure
-    or (neighbor.kind is :missing and edge.kind is :padding and edge != nothing)
+// Counts the steps that can't be told apart from an edge, going in from it. `is_a_guess` says
+// that the edge takes the parts' outer bars to be the same bar, with nothing to show that they are.
+fn count_in_doubt(steps: [Step], is_a_guess: Bool) -> Size {
+  if steps.first()?.kind == :unsure { return 1 }
+  if not is_a_guess { return 0 }
+  steps.find_where(step => step.kind is not :missing) else steps.size
 }
 
 fn as_unsure(steps: [Step]) -> Step {
