@@ -163,3 +163,8 @@ test "two players get the same answer, whichever part comes first" (
   expect there
     == back.map(passage => Passage { ..passage, first: passage.second, second: passage.first })
 }
+
+test "a missing coda is located, though the other part stops short of its last barline" {
+  expect cuts_of(`bars 7 bar 3/4 "Coda" pickup 1/4 bars 4`, `bars 7 bar 3/4 "Coda"`)
+    == "Cut: B lacks 17 beats at A 8 beat 4 to 12.\n  B has ended by then.\n"
+}
