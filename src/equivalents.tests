@@ -168,3 +168,17 @@ test "a missing coda is located, though the other part stops short of its last b
   expect cuts_of(`bars 7 bar 3/4 "Coda" pickup 1/4 bars 4`, `bars 7 bar 3/4 "Coda"`)
     == "Cut: B lacks 17 beats at A 8 beat 4 to 12.\n  B has ended by then.\n"
 }
+
+test "a cut is only left unlocated where both parts have music" (a: List<Phrase>, b: List<Phrase>) {
+  (our_end, their_end) = each(("bar", "bar"), ("bar", "bar 1/4"), ("bar 1/4", "bar 2/4"))
+  typed = a.map(phrase => phrase.text).join(" ")
+  coda = b.map(phrase => phrase.text).join(" ")
+  editions = Editions(
+    timeline_of("time 3/4 bar {typed} time 3/4 {their_end} \"Coda\" {coda} time 3/4 {our_end}"),
+    timeline_of("time 3/4 bar {typed} time 3/4 {their_end} \"Coda\""),
+  )
+
+  for Passage { kind, first, second } in editions.concordance.passages {
+    expect (first.size() > 0 and second.size() > 0) == (kind is :paired | :unsure)
+  }
+}
