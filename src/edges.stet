@@ -120,12 +120,12 @@ pub fn Edges.around(self, take inner: List<Step>) -> List<Step> {
   if at_start == 0 {
     steps = start + steps
   } else {
-    steps = [as_unsure(start + steps[..at_start])] + steps[at_start..]
+    steps = [as_one_cut(start + steps[..at_start])] + steps[at_start..]
   }
 
   at_end = count_in_doubt(steps.reversed(), @closing != nothing)
   last = steps.split_off(steps.size - at_end) + [@closing]
-  steps + if at_end == 0 { last } else { [as_unsure(last)] }
+  steps + if at_end == 0 { last } else { [as_one_cut(last)] }
 }
 
 // Counts the steps that can't be told apart from an edge, going in from it. `is_a_guess` says
@@ -136,10 +136,8 @@ fn count_in_doubt(steps: [Step], is_a_guess: Bool) -> Size {
   steps.find_where(step => step.kind is not :missing) else steps.size
 }
 
-fn as_unsure(steps: [Step]) -> Step {
-  Step {
-    kind: :unsure,
-    first: steps.sum(step => step.first),
-    second: steps.sum(step => step.second),
-  }
+// If only one part has any of this music, there's no doubt about what's missing.
+fn as_one_cut(steps: [Step]) -> Step {
+  (first, second) = (steps.sum(step => step.first), steps.sum(step => step.second))
+  Step { kind: if first == 0 or second == 0 { :missing } else { :unsure }, first, second }
 }
