@@ -309,3 +309,10 @@ test "a landmark at the first downbeat shows that a cut begins after the upbeat"
   expect aligned(`pickup 1/4 "A" bars 4 "B" bars 8`, `pickup 1/4 "A" "B" bars 8`)
     == "0 beat 4 = 0 beat 4 | 1-4 ! - | 5-12 = 1-8"
 }
+
+test "a landmark that's typed before a jump is passed before it" {
+  expect aligned(`bars 8 fine bars 8 "Reprise" da-capo`, `bars 16 "Reprise" bars 8`)
+    == "1 (1st time) to 8 (2nd time) = 1-24"
+  expect aligned(`|: bars 7 [1 bar "Again" :| [2 bar ]`, `bars 8 "Again" bars 8`)
+    == "1 (1st time) to 9 (2nd time) = 1-16"
+}
