@@ -42,6 +42,8 @@ typed alike.
 - If a repeat has only a first ending, a `fine` or da capo just after its `:|` leaves that ending out.
 - A repeat inside another is refused.
 - A landmark typed before `|:` is passed once, and one typed after it each time through.
+- A landmark typed before a da capo, a dal segno or an ending's `:|` is passed just before the jump.
+  One typed before any other `:|` goes with the next bar, so it's passed after the last time through.
 - A short `bar` that opens the piece, or fills up the short bar that's played before it, is a counted
   pickup. So a second ending follows the bar before the first ending, and a coda the bar at `to-coda`.
 - Beats with which only one edition fills up its opening or closing bar aren't a cut, but a note on

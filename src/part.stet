@@ -37,7 +37,12 @@ pub data Label { number: Int, letter: Text = "" }
 pub data Rest { nth: Count, size: Count }
 
 // It stands at the barline before the bar whose index is `at`.
-pub data Sign { kind: SignKind, at: Size, line: Int }
+pub data Sign {
+  kind: SignKind,
+  at: Size,
+  line: Int,
+  landmarks: List<Text>,  // those that the player passes just before it sends them back
+}
 
 pub type SignKind =
   | open_repeat
@@ -122,6 +127,12 @@ fn Reader.read(edit self, word: Word) {
 
 fn Reader.add_sign(edit self, word: Word, take kind: SignKind) {
   at = @bars.size
+
+  // The player never goes straight on through these, so a landmark can't wait for the next bar.
+  always_goes_back =
+    kind is :go_back(_, _) or (kind is :close_repeat(_) and @leads_to_ending is not none)
+  landmarks = if always_goes_back { replace(edit @landmarks, []) } else { [] }
+
   match kind {
     :open_repeat => @outer_landmarks = @landmarks.size
     :open_ending(_) => {
@@ -136,7 +147,7 @@ fn Reader.add_sign(edit self, word: Word, take kind: SignKind) {
     :go_back(_, end) => @leads_in = end - 1
   }
 
-  @signs.push(Sign { kind, at, line: word.line })
+  @signs.push(Sign { kind, at, line: word.line, landmarks })
 }
 
 // A 'fine' is like a 'to-coda': the player leaves there, for whatever follows this sign.

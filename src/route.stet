@@ -3,7 +3,13 @@ import ./fraction { Count, max_number }
 import ./mistake { Mistake }
 import ./part { Part, Passes, Sign, are_in_order }
 
-pub type Route { pub readonly visits: List<Visit>, pub readonly repeats: List<Repeat> }
+pub type Route {
+  pub readonly visits: List<Visit>,
+  pub readonly repeats: List<Repeat>,
+
+  // The landmarks of the signs that send the player back, by the index of the visit that follows.
+  pub readonly landings: Map<Size, List<Text>>,
+}
   claim @visits.size > 0
   claim counts_each_time(@visits)
 
@@ -33,7 +39,7 @@ spec fn Bars.on(self, time: Int) -> [(Int, Int)] {
   range_list(@start, @end).map(bar => (bar, time))
 }
 
-data Ending { passes: Passes, bars: Bars }
+data Ending { passes: Passes, bars: Bars, landmarks: List<Text> = [] }
 
 // What has been played so far.
 type Played {
@@ -79,6 +85,7 @@ type Player {
   signs: Deque<Sign>,
   played: Played = Played {},
   repeats: List<Repeat> = [],
+  landings: Map<Size, List<Text>> = Map(),
   early_endings: Set<Size> = Set(),  // the bars that the last pass of their repeat leaves out
   next_bar: Size = 0,                // the first one that's still to be played
   opened: Sign? = none,              // the '|:' that's waiting for its ':|'
@@ -116,7 +123,7 @@ pub fn unfold(part: Part) -> Route {
   player.play_up_to(part.bars.size)
   if player.played.visits.size > max_number { fail too_long(part.signs.last()?.line else 1) }
   prove every bar in 0..part.bars.size { player.played.time_of(bar) > 0 }
-  Route { visits: player.played.visits, repeats: player.repeats }
+  Route { visits: player.played.visits, repeats: player.repeats, landings: player.landings }
 }
 
 // `last` is the barline at which the part ends.
@@ -147,6 +154,7 @@ fn Player.follow(edit self, sign: Sign, last: ProofOnly<Int>) {
     :open_ending(passes) => {
       endings = read_endings(edit @signs, sign, passes, last)
       @play_repeat(sign, ending_of_each_pass(sign, endings))
+      add_landings(edit @landings, @repeats[@repeats.size - 1], endings)
     }
     :close_ending => fail sign.mistake("this ']' has no ending to close")
     :go_back(start, end) => @play_again(sign, Bars { start, end })
@@ -176,6 +184,7 @@ fn Player.play_again(edit self, sign: Sign, bars: Bars) {
   }
 
   @play_up_to(sign.at)
+  @landings[@played.visits.size] = sign.landmarks
   for bar in bars.start..bars.end {
     invariant @is_caught_up()
     invariant @played.bars()
@@ -260,6 +269,13 @@ fn Player.play_repeat(edit self, sign: Sign, endings: [Bars]) {
   @opened = none
 }
 
+// Each ending but the last leads to the start of the next pass.
+fn add_landings(edit landings: Map<Size, List<Text>>, repeat: Repeat, endings: [Ending]) {
+  for ending in endings[..endings.size - 1] {
+    for pass in ending.passes { landings[repeat.pass_starts[pass]] = ending.landmarks }
+  }
+}
+
 // Whether the endings hold just the bars from `start` up to `end`.
 spec fn lie_between(endings: [Ending], start: Int, end: Int) -> Bool {
   (every ending in endings { start <= ending.bars.start <= ending.bars.end <= end })
@@ -297,7 +313,7 @@ fn read_endings(
     }
 
     if close.at == start { fail close.mistake("an ending needs at least one bar") }
-    endings.push(Ending { passes, bars: Bars { start, end: close.at } })
+    endings.push(Ending { passes, bars: Bars { start, end: close.at }, landmarks: close.landmarks })
     if close.kind is :close_ending { return endings }
 
     start = close.at

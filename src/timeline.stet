@@ -132,6 +132,7 @@ pub fn Timeline.new(part: Part, route: Route, whole: Positive) -> Timeline {
     size = bar.length.of(whole)
     full_size = bar.meter.of(whole)
     if max(size, full_size) > max_tick - start { fail Uncountable {} }
+    passed = bar.landmarks[if returns.has(index) { bar.outer_landmarks } else { 0 }..]
     bars.push(PlayedBar {
       printed: visit.bar,
       label: bar.label,
@@ -143,7 +144,7 @@ pub fn Timeline.new(part: Part, route: Route, whole: Positive) -> Timeline {
       full_size,
       offset: if bar.is_pickup { full_size - size } else { 0 },
       rest: bar.rest,
-      landmarks: bar.landmarks[if returns.has(index) { bar.outer_landmarks } else { 0 }..],
+      landmarks: if route.landings.get(index) is some(before) { before + passed } else { passed },
     })
 
     start += size
