@@ -91,3 +91,9 @@ test "a minuet's divided bars keep their times through, with its da capo written
 
     """
 }
+
+test "an upbeat in a new meter isn't confused with a beat of the short bar before it" {
+  minuet = `time 3/4 bars 7 bar 2/4 "Trio" time 2/4 pickup 1/4`
+  expect converted("{minuet} counted bars 8", "{minuet} bars 8", "8 beat 2: a\n9 beat 2: b").text
+    == "A         B          Note\n8 beat 2  8a beat 2  a\n9 beat 2  8b beat 2  b\n\n2 notes, 0 flagged.\n"
+}
