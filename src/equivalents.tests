@@ -149,6 +149,19 @@ test "any span or moment of a part is printed so that it's found again" (
   expect reading.find(part, places.point_text(part, start)).0 == [start]
 }
 
+test "a short bar and any pickup after it never give one name to two moments" {
+  bar = each("1/4", "2/4", "5/8")
+  (meter, pickup) = (each("2/4", "3/4", "4/4", "6/8", "2/2"), each("1/8", "1/4", "3/8"))
+  part = timeline_of("time {each("3/4", "6/8")} bar bar {bar} time {meter} pickup {pickup} bar")
+  eighth = quarter / 2
+  for start in 0..part.span().end by eighth {
+    expect reading.find(part, places.point_text(part, start)).0 == [start]
+    for end in start + eighth..=part.span().end by eighth {
+      expect reading.find(part, span_text(part, Span { start, end })) == ([start], [end])
+    }
+  }
+}
+
 test "any part agrees with itself" (phrases: List<Phrase>) {
   concordance = Editions(odd_part(phrases, "A"), odd_part(phrases, "B")).concordance
   expect concordance.passages.map(passage => passage.kind) == [:paired]
