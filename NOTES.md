@@ -46,6 +46,8 @@ typed alike.
   One typed before any other `:|` goes with the next bar, so it's passed after the last time through.
 - A short `bar` that opens the piece, or fills up the short bar that's played before it, is a counted
   pickup. So a second ending follows the bar before the first ending, and a coda the bar at `to-coda`.
+- A short bar and an uncounted pickup after it are lettered, as 8a and 8b, if they'd have a beat in
+  common or their time signatures' lower numbers differ.
 - Beats with which only one edition fills up its opening or closing bar aren't a cut, but a note on
   them is flagged. If a repeat or a da capo plays those beats again, that counts as a cut.
 - A part that leaves out the upbeat altogether is only recognized if both have a landmark at the

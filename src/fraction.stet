@@ -28,6 +28,10 @@ pub fn Fraction.is_sum_of(self, a: Fraction, b: Fraction) -> Bool {
   @top * a.bottom * b.bottom == (a.top * b.bottom + b.top * a.bottom) * @bottom
 }
 
+pub fn Fraction.has_room_for(self, a: Fraction, b: Fraction) -> Bool {
+  @top * a.bottom * b.bottom >= (a.top * b.bottom + b.top * a.bottom) * @bottom
+}
+
 // Returns this fraction of a length in ticks. It fails sooner than round.
 pub fn Fraction.of(self, ticks: Positive) -> Positive {
   claim if succeeds { result * @bottom == ticks * @top }

@@ -244,12 +244,15 @@ fn Reader.add(edit self, word: Word, take bar: Bar) {
   })
 }
 
-// Whether these are the two halves of one printed bar.
+// Whether these are the two halves of one printed bar. They go by one name, so they have to count
+// the same kind of beat, and have none in common.
 fn is_divided(before: Bar, bar: Bar) -> Bool {
   bar.is_pickup
     and not before.is_pickup
     and before.length.is_less_than(before.meter)
     and bar.label.number == before.label.number
+    and bar.meter.bottom == before.meter.bottom
+    and bar.meter.has_room_for(before.length, bar.length)
 }
 
 fn add_letters(edit bars: List<Bar>) {
