@@ -316,3 +316,8 @@ test "a landmark that's typed before a jump is passed before it" {
   expect aligned(`|: bars 7 [1 bar "Again" :| [2 bar ]`, `bars 8 "Again" bars 8`)
     == "1 (1st time) to 9 (2nd time) = 1-16"
 }
+
+test "a short closing bar in a new meter isn't the rest of the whole bar before it" {
+  expect aligned("time 2/4 bars 4 time 4/4 bar 2/4", "time 2/4 bars 4 time 4/4 bar")
+    == "1 to 5 beat 2 = 1 to 5 beat 2 | - ~ 5 beats 3-4"
+}
