@@ -32,6 +32,11 @@ test "a short bar fills up the bar that's played before it, and not another endi
   expect pickups("bar bar 3/4 :| bar 1/4") == [3]
 }
 
+test "no bar fills up a whole one, whatever their meters" {
+  (before, meter, length) = (each(1..=12), each(1..=12), each(1..=12))
+  expect pickups("time {before}/8 bar time {meter}/8 bar {length}/8") == []
+}
+
 test "a coda's short bar fills up the bar that the player leaves from" {
   expect pickups("bar to-coda bar 2/4 da-capo bar 2/4") == []
   expect pickups("bar bar 3/4 to-coda bar 1/4 bar da-capo bar 1/4") == [3, 5]
