@@ -56,6 +56,9 @@ pub type Passes = List<Count> where it.size > 0
 
 pub fn Label.text(self) -> Text { "{@number}{@letter}" }
 
+// Whether it begins on its downbeat, and leaves beats for a pickup to fill.
+fn Bar.stops_short(self) -> Bool { not @is_pickup and @length.is_less_than(@meter) }
+
 pub fn Sign.mistake(self, message: Str) -> Mistake { Mistake { line: @line, message } }
 
 type Reader {
@@ -205,7 +208,7 @@ fn Reader.read_bar(edit self, word: Word) {
     none => bar.length.is_less_than(bar.meter)
     some(index) => {
       before = @bars[index]
-      not before.is_pickup and bar.meter.is_sum_of(before.length, bar.length)
+      before.stops_short() and bar.meter.is_sum_of(before.length, bar.length)
     }
   }
 
@@ -248,8 +251,7 @@ fn Reader.add(edit self, word: Word, take bar: Bar) {
 // the same kind of beat, and have none in common.
 fn is_divided(before: Bar, bar: Bar) -> Bool {
   bar.is_pickup
-    and not before.is_pickup
-    and before.length.is_less_than(before.meter)
+    and before.stops_short()
     and bar.label.number == before.label.number
     and bar.meter.bottom == before.meter.bottom
     and bar.meter.has_room_for(before.length, bar.length)
