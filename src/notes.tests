@@ -52,6 +52,12 @@ test "each half of a divided bar has its own times through" {
   expect found("2 beat 3 (2nd time): x", divided) == "14"
 }
 
+test "an ending that's picked by its time through has both halves of its bar" {
+  divided = "time 3/4 bar [1 bar 2/4 :| [2 number 2 bar 2/4 ] pickup 1/4 bar"
+  expect found(each("2b (2nd time): x", "2 (2nd time): x"), divided) == "8..11"
+  expect found("2 beat 3 (2nd time): x", divided) == "10"
+}
+
 test "a place that isn't in the part is refused" {
   expect found("7: x") == "A has no bar 7"
   expect found("5a: x") == "A has no bar 5a"
