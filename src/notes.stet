@@ -208,6 +208,15 @@ fn Note.printed_bars(self, part: Timeline, label: Label) -> (Size, Size) {
     is_called(part, result.0, label) and is_called(part, result.1, label)
   }
 
+  // However the bar was picked, all that goes by its name is in the range.
+  claim if succeeds {
+    any picked in part.bars {
+      picked.printed == result.0 and every bar in part.bars {
+        if bar.label == picked.label { result.0 <= bar.printed <= result.1 }
+      }
+    }
+  }
+
   var bars = part.bars.filter(bar => {
     bar.label.number == label.number
       and (label.letter.is_empty() or bar.label.letter == label.letter)
