@@ -217,25 +217,40 @@ fn Note.printed_bars(self, part: Timeline, label: Label) -> (Size, Size) {
     }
   }
 
-  var bars = part.bars.filter(bar => {
+  named = part.bars.filter(bar => {
     bar.label.number == label.number
       and (label.letter.is_empty() or bar.label.letter == label.letter)
   })
 
-  if bars.is_empty() { fail @mistake("{part.name} has no bar {label.text()}") }
+  if named.is_empty() { fail @mistake("{part.name} has no bar {label.text()}") }
 
-  // The time through may be enough to tell two endings apart.
-  names = Set.of(bars.map(bar => bar.label.text())).keys()
-  if names.size > 1 {
-    bars.retain(bar => bar.time is not none and bar.time == @place.time)
-    if bars.is_empty() or bars.any(bar => bar.label != bars[0].label) {
-      fail @mistake("say which bar {label.text()} of {part.name}: {names.join(" or ")}")
-    }
+  full_label = @pick_label(part, label, named)
+  bars = named.filter(bar => bar.label == full_label)
+  prove every bar in bars { is_called(part, bar.printed, label) }
+  prove every bar in part.bars {
+    if bar.label == full_label { bars.has(bar) }
   }
 
-  prove every bar in bars { is_called(part, bar.printed, label) }
   indexes = bars.map(bar => bar.printed).sorted()
+  prove every bar in bars { indexes[0] <= bar.printed <= indexes[indexes.size - 1] }
+  prove any bar in bars { bar.printed == indexes[0] }
   (indexes[0], indexes[indexes.size - 1])
+}
+
+// Chooses among the bars that `label` may mean. The time through may be enough to tell two endings
+// apart.
+fn Note.pick_label(self, part: Timeline, label: Label, named: [PlayedBar]) -> Label {
+  require not named.is_empty()
+  claim if succeeds { named.any(bar => bar.label == result) }
+
+  names = Set.of(named.map(bar => bar.label.text())).keys()
+  if names.size == 1 { return named[0].label }
+  on_time = named.filter(bar => bar.time is not none and bar.time == @place.time)
+  if on_time.is_empty() or on_time.any(bar => bar.label != on_time[0].label) {
+    fail @mistake("say which bar {label.text()} of {part.name}: {names.join(" or ")}")
+  }
+
+  on_time[0].label
 }
 
 // Whether this beat, counted from the downbeat, falls exactly on that tick of the bar.
