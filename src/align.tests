@@ -321,3 +321,7 @@ test "a short closing bar in a new meter isn't the rest of the whole bar before 
   expect aligned("time 2/4 bars 4 time 4/4 bar 2/4", "time 2/4 bars 4 time 4/4 bar")
     == "1 to 5 beat 2 = 1 to 5 beat 2 | - ~ 5 beats 3-4"
 }
+
+test "a landmark with full stops matches one without them" {
+  expect aligned(`bars 8 "G.P." bars 4`, `bars 4 "GP" bars 8`) == "1-8 ? 1-4 | 9-12 ? 5-12"
+}
