@@ -102,9 +102,9 @@ fn named(names: [Text], at: Tick) -> List<Signpost> {
   names.map(name => Signpost { key: landmark_key(name), at })
 }
 
-// Editions differ in capitals, spacing and full stops, as in "Rit." and "rit".
+// Editions differ in capitals, spacing and full stops, as in "G. P." and "gp".
 pub fn landmark_key(name: Str) -> Text {
-  unicode.name_key(unicode.words(name.replace(".", " ")).join(" "))
+  unicode.name_key(unicode.words(name.replace(".", " ")).join(""))
 }
 
 // The key has the old meter too, so that an edition that bars a passage differently matches
