@@ -243,3 +243,11 @@ test "one part's own landmark at the start, or after the repeats, leaves them ma
     expect run_command("compare violin cello") == CommandResult { stdout: expected }
   })
 }
+
+test "a list of notes whose lines end in a carriage return loses none of them" with scenarios {
+  with_tool(() => {
+    expect run_command("notes violin violin -", input: "9: a\r10: b\r") == CommandResult {
+      stdout: "violin  violin  Note\n9       9       a\n10      10      b\n\n2 notes, 0 flagged.\n",
+    }
+  })
+}
