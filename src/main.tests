@@ -251,3 +251,14 @@ test "a list of notes whose lines end in a carriage return loses none of them" w
     }
   })
 }
+
+test "parts and notes mean the same, with any line break that an editor shows" with scenarios {
+  line_break = each("\r\n", "\r", "\u{2028}", "\u{2029}")
+  list = each(rehearsal, "# a mistake\n9: a\n\n99: b\n")
+  with_tool(() => {
+    write_file("cello", cello)
+    expected = run_command("notes violin cello -", input: list)
+    write_file("cello", "# Typed on Tuesday\n{cello}".replace("\n", line_break))
+    expect run_command("notes violin cello -", input: list.replace("\n", line_break)) == expected
+  })
+}
