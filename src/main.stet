@@ -40,10 +40,15 @@ fn refusal(file_name: Str, mistake: Mistake) -> Refusal {
   Refusal { message: "{file_name}:{mistake.line}: {mistake.message}" }
 }
 
+// An editor shows each of these as a line break, so a comment or a note has to end there.
+fn with_line_feeds(text: Str) -> Text {
+  text.replace("\r\n", "\n").replace("\r", "\n").replace("\u{2028}", "\n").replace("\u{2029}", "\n")
+}
+
 fn load_part(file: cli.File) -> Loaded {
   text = io.read_text(file.path()) catch e { fail Refusal { message: e.unquoted() } }
   {
-    typed = part.parse(text, file.text())
+    typed = part.parse(with_line_feeds(text), file.text())
     Loaded { part: typed, route: route.unfold(typed) }
   } catch mistake {
     fail refusal(file.text(), mistake)
@@ -74,7 +79,7 @@ fn convert_notes(from: cli.File, to: cli.File, file: cli.FileOrDash) -> Output {
 
   text = bytes.utf8() else fail Refusal { message: "{file.text()}: it isn't UTF-8" }
   converted = {
-    list = notes.parse(text)
+    list = notes.parse(with_line_feeds(text))
     conversion.convert(load_editions(from, to, fraction.common_grid(notes.divisors(list))), list)
   } catch Mistake(mistake) {
     fail refusal(file.text(), mistake)
