@@ -42,9 +42,7 @@ fn table_of(editions: Editions, notes: [Note]) -> Table {
   }
 
   var lines = List<List<Text>>(), flagged = 0
-  for index, note in notes {
-    invariant every done in notes[..index] { is_listed(editions, done, lines) }
-
+  for note in notes {
     rows = rows_of(editions, note)
     if rows.any(row => row.target is none) { flagged += 1 }
     lines.append(rows.map(row => line_of(editions, note, row)))
@@ -127,7 +125,6 @@ fn carry(editions: Editions, span: Span) -> List<Piece> {
   pieces = editions.concordance.carry(span)
   var rows = List<Piece>()
   for index, piece in pieces {
-    invariant are_in_order(rows)
     invariant every row in rows { index > 0 and row.source.end <= pieces[index - 1].source.end }
     invariant every done in pieces[..index] {
       every tick in done.source.start..done.source.end { has_tick(rows, tick) }

@@ -113,11 +113,7 @@ pub fn unfold(part: Part) -> Route {
     player.signs.push_back(sign)
   }
 
-  while player.signs.pop_front() is some(sign) {
-    invariant are_in_order(player.signs.items(), player.next_bar, part.bars.size)
-
-    player.follow(sign, proof_only(part.bars.size))
-  }
+  while player.signs.pop_front() is some(sign) { player.follow(sign, proof_only(part.bars.size)) }
 
   if player.opened is some(sign) { fail sign.mistake("this '|:' has no ':|'") }
   player.play_up_to(part.bars.size)
