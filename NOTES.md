@@ -1,12 +1,13 @@
 # Notes
 
 ## Open questions about the spec
-- **Should more landmarks stop repeats from matching?** In three cases the limit in README.md doesn't
+- **Should more landmarks stop repeats from matching?** In four cases the limit in README.md doesn't
   apply, so the repeats match, and a note on a Trio that's really missing is still given a place. Each
   is typed just like a cut elsewhere with a marking that one player left out, so we keep to the limit.
   - The landmark is at the stretch's start, which is the opening or a change of meter in both parts:
     `"Trio" |: bars 8 :| bars 16` against `|: bars 8 :|`.
   - It comes after the repeats: `bars 4 |: bars 2 :| "Trio" bars 4` against `|: bars 2 :| bars 4`.
+  - It comes just after the repeat's upbeat: `|: pickup 1/4 "Trio" bars 7 bar 2/4 :|`.
   - The other part uses its name in the stretch too: `bars 16 "Trio" |: bars 8 :| "Trio" bars 4`
     against `|: bars 8 :| "Trio" bars 4`.
 - **Should a landmark that one part passes more often be trusted?** It's matched where it needs the
@@ -14,6 +15,21 @@
   be `bars 3 "X" bars 5` with two bars cut, if that one writes its da capo out with no "X". But its
   "X" is taken for the second. The same goes for a change of meter. Distrusting them would flag
   notes that are converted rightly today, so we keep this, and README.md says so.
+- **Should two sections with different names be paired?** `bars 8 "Trio I" bars 8` against
+  `bars 8 "Trio II" bars 8` has no cut, since the lengths are equal. Flagging them would also flag
+  editions that word one tempo differently.
+- **Should a note with a time through keep music that's only played once?** In
+  `|: pickup 1/4 bars 7 bar 2/4 :| pickup 1/4`, `8 beat 3 (1st time)` is the upbeat after the repeat,
+  though a player may mean the upbeat back into it, which is `0 (2nd time)`. We could refuse it.
+- **What if a part has both `to-coda` and `fine`?** A jump goes as far as the one that was typed last
+  before it, and the other is ignored without a word. We could refuse that, or add `da-capo al-coda`.
+- **Should landmarks that are typed a little differently make a cut?** These two do, against rule 5,
+  and each is typed just like a real cut.
+  - A tempo is before the opening pickup in one part and after it in the other, and a repeat or a da
+    capo passes it again. Then that upbeat is flagged.
+  - One name marks two repeats in a row, and each part writes out a different one:
+    `"A" |: bars 4 :| "A" bars 4 "A" bars 4` against `"A" bars 4 "A" bars 4 "A" |: bars 4 :|`. Notes
+    then go to the wrong section. Typing `|: "A"` avoids it.
 
 ## Rules that must always hold
 1. Two passages that are paired last exactly the same number of beats. Nothing is rounded.
@@ -27,7 +43,7 @@
 8. Writing out a repeat never makes its music count as cut, where landmarks show that both editions
    have it.
 
-Rules 2, 7 and 8 hold as far as the assumptions in README.md do, since different histories can be
+Rules 2, 5, 7 and 8 hold as far as the assumptions in README.md do, since different histories can be
 typed alike.
 
 ## Other rules that a user would notice
@@ -56,5 +72,5 @@ typed alike.
   parts have the same landmark at the first downbeat.
 - A note that's partly on cut music is split: the rest of it is converted.
 - A note on a number that several bars share is refused, unless its letter or time through picks one.
-- A range with a time through keeps its bars that are only played once.
+- A line ends at a line feed, a carriage return, or Unicode's line or paragraph separator.
 - Two parts with the same name are called by their files' names.

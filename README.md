@@ -58,7 +58,7 @@ Type one movement as it's printed. Line breaks don't matter, and `#` starts a co
 | `pickup 1/4 counted` | an upbeat that has its own number |
 | `number 17` | the next bar's printed number. Bars with the same number become 17a, 17b and so on |
 | `"Adagio"` | a landmark at this barline. Capitals, spacing and full stops don't matter |
-| `\|:` `:\|` `:\|:` `:\| x3` | repeat signs. Without `\|:`, it goes back to the last repeat's end, or the top |
+| `\|:` `:\|` `:\|:` `:\| x3` | repeat signs. Without `\|:`, it goes back to the end of the last repeat or da capo, or the top |
 | `[1` … `:\|` `[2` … `]` | endings. `[1,2` serves two times through |
 | `da-capo`, `dal-segno` | play again from the top or from `segno`, without repeats, as far as `fine` or `to-coda`, and then go on from here |
 
@@ -107,7 +107,8 @@ repeat has begun, doesn't stop the repeats from matching.
   places pairs just what the alignment did, and stays on one time through in both parts.
 - **A note's music.** Each line that isn't blank or a comment becomes a note. Its first and last bars
   have the numbers that it names. It covers those and the bars between, or just its beat, each time
-  that they're played, and never a time through other than the one that it names.
+  that they're played, and a divided bar is found whole. If it names a time through, it covers no
+  other, but it keeps any bar or half of a bar that's only played once.
 - **Converting.** Every note gets at least one line, and its lines hold all of its music once. Music
   that the alignment paired gets the place that's as long and as far into the passage. Any other music
   gets `FLAGGED` and no place. Each line stays on one time through in both parts, and the count of
@@ -118,8 +119,10 @@ about converting rely on that.
 
 **Only tested,** which is where those proofs stop:
 - Reading the words of a part or a note, and refusing just the input that's wrong, with its line.
-- Finding where a repeat begins, its endings, and the bars that a da capo or a dal segno plays again.
-- Choosing among several bars that have a note's number, such as the halves of a divided bar.
+- Obeying each sign in turn, and finding where a repeat begins, its endings, and the bars that a da
+  capo or a dal segno plays again.
+- Which short bars are pickups, which bars get a letter, and when the player passes each landmark.
+- Choosing among several bars that have a note's number, such as 8a and 8b.
 - Deciding which passages to pair. So it's only tested that missing music is never paired, and that
   editions which differ only in how they're printed have no cut.
 - Putting a place or a length into words, laying out the columns, the remarks, the list of cuts and the
