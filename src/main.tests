@@ -262,3 +262,27 @@ test "parts and notes mean the same, with any line break that an editor shows" w
     expect run_command("notes violin cello -", input: list.replace("\n", line_break)) == expected
   })
 }
+
+// Runs a command on two parts that begin in 3/4.
+fn run_on(command: Str, first: Str, second: Str, list: Str = "") -> CommandResult {
+  write_file("violin", "time 3/4 {first}")
+  write_file("cello", "time 3/4 {second}")
+  run_command(command, input: list)
+}
+
+test "a note is flagged if the parts are equally long, but change meter out of step"
+    with scenarios {
+  first = "time 2/4 bars 3 time 3/4 bars 2 time 2/4 bars 3 time 3/4 bars 2"
+  second = "time 2/4 bars 6 time 3/4 bars 4"
+  expected = """
+    violin  cello                              Note
+    4       FLAGGED: can't be placed in cello  lighter
+
+    1 note, 1 flagged.
+
+    """
+  with_tool(() => {
+    expect run_on("notes violin cello -", first, second, "4: lighter\n")
+      == CommandResult { exit_code: 1, stdout: expected }
+  })
+}
