@@ -286,3 +286,11 @@ test "a note is flagged if the parts are equally long, but change meter out of s
       == CommandResult { exit_code: 1, stdout: expected }
   })
 }
+
+test "a da capo after both a 'to-coda' and a 'fine' is refused" with scenarios {
+  with_tool(() => {
+    write_file("violin", "time 3/4 bars 4 to-coda\nbars 4 fine\nbars 8 da-capo\nbars 4\n")
+    expect run_command("unfold violin")
+      == refused("violin:3: 'da-capo' has more than one 'fine' or 'to-coda' to stop at")
+  })
+}
