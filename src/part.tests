@@ -79,3 +79,37 @@ test "a mistake is reported with its line" {
   expect refusal("time 4/4 fine bar da-capo") == "1: 'da-capo' has no bars to play again"
   expect refusal("name Viola") == "1: 'name' needs a name in double quotes"
 }
+
+table Direction | word: Str {
+  segno         | "segno"
+  fine          | "fine"
+  to_coda       | "to-coda"
+  da_capo       | "da-capo"
+  dal_segno     | "dal-segno"
+}
+
+// Returns where the signs are that a jump could obey: the last one that's wanted, and any others
+// with no jump between them and it.
+fn choices(before: [Direction], wanted: [Direction]) -> List<Int> {
+  var found = List<Int>()
+  for at, sign in reverse before {
+    if sign is :da_capo | :dal_segno and not found.is_empty() { break }
+    if wanted.has(sign) { found.push(at) }
+  }
+
+  found
+}
+
+fn can_be_followed(sign: Direction, before: [Direction]) -> Bool {
+  if sign is not :da_capo | :dal_segno { return true }
+  starts: List<Int> = if sign is :da_capo { [-1] } else { choices(before, [:segno]) }
+  ends = choices(before, [:fine, :to_coda])
+  starts.size == 1 and ends.size <= 1 and ends.all(end => end > starts[0])
+}
+
+test "a jump is refused, with its line, unless it has just one place to start and to stop" {
+  signs = List.filled_by(5, _ => each(Direction.all))
+  text = "time 4/4 " + signs.map(sign => "bar {sign.word}").join("\n")
+  fault = List.filled_by(5, at => can_be_followed(signs[at], signs[..at])).find(false)
+  expect refusal(text).cut(':').0 == if fault is some(at) { "{at + 1}" } else { "accepted" }
+}
