@@ -21,8 +21,8 @@
 - **Should a note with a time through keep music that's only played once?** In
   `|: pickup 1/4 bars 7 bar 2/4 :| pickup 1/4`, `8 beat 3 (1st time)` is the upbeat after the repeat,
   though a player may mean the upbeat back into it, which is `0 (2nd time)`. We could refuse it.
-- **What if a part has both `to-coda` and `fine`?** A jump goes as far as the one that was typed last
-  before it, and the other is ignored without a word. We could refuse that, or add `da-capo al-coda`.
+- **Should `segno … segno … da-capo … dal-segno` be refused?** Neither `segno` was typed since the
+  previous jump, but the `dal-segno` could obey either. We refuse it, to keep rule 9.
 - **Should landmarks that are typed a little differently make a cut?** These two do, against rule 5,
   and each is typed just like a real cut.
   - A tempo is before the opening pickup in one part and after it in the other, and a repeat or a da
@@ -42,6 +42,7 @@
    repeat.
 8. Writing out a repeat never makes its music count as cut, where landmarks show that both editions
    have it.
+9. No jump silently passes over one of two signs that it could obey.
 
 Rules 2, 5, 7 and 8 hold as far as the assumptions in README.md do, since different histories can be
 typed alike.

@@ -62,6 +62,10 @@ Type one movement as it's printed. Line breaks don't matter, and `#` starts a co
 | `[1` … `:\|` `[2` … `]` | endings. `[1,2` serves two times through |
 | `da-capo`, `dal-segno` | play again from the top or from `segno`, without repeats, as far as `fine` or `to-coda`, and then go on from here |
 
+A jump is refused if more than one `fine` or `to-coda` in all was typed since the previous jump or the
+top, and a `dal-segno` likewise for more than one `segno`. If there's none since the previous jump, the
+last one before that still holds, unless it was itself one of several.
+
 Give a landmark the same name in both parts, and type only what's in the music, such as a tempo or a
 key change, or a place that you've agreed on. Leave out rehearsal letters if the editions differ in them.
 

@@ -76,10 +76,18 @@ table Phrase  | text: Str {
   da_capo     | "bar da-capo"
 }
 
+// A jump can't have two of 'fine', so only the last one before it is typed.
+fn texts_of(phrases: [Phrase]) -> List<Str> {
+  List.filled_by(phrases.size, at => {
+    next_sign = phrases[at + 1..].first_where(phrase => phrase is :fine | :da_capo)
+    if phrases[at] is :fine and next_sign is some(:fine) { "bar" } else { phrases[at].text }
+  })
+}
+
 // Any row of these phrases is a part that can be played.
 fn odd_part(phrases: [Phrase], name: Str) -> Timeline {
   typed = if phrases.any(phrase => phrase is not :x | :y | :renumber) { "" } else { "bar" }
-  timeline_of("time 3/4 {phrases.map(phrase => phrase.text).join(" ")} {typed}", name)
+  timeline_of("time 3/4 {texts_of(phrases).join(" ")} {typed}", name)
 }
 
 // Adds up one part's lengths in the printed table, in twelfths of a beat.
@@ -184,8 +192,8 @@ test "a missing coda is located, though the other part stops short of its last b
 
 test "a cut is only left unlocated where both parts have music" (a: List<Phrase>, b: List<Phrase>) {
   (our_end, their_end) = each(("bar", "bar"), ("bar", "bar 1/4"), ("bar 1/4", "bar 2/4"))
-  typed = a.map(phrase => phrase.text).join(" ")
-  coda = b.map(phrase => phrase.text).join(" ")
+  texts = texts_of(a + b)
+  (typed, coda) = (texts[..a.size].join(" "), texts[a.size..].join(" "))
   editions = Editions(
     timeline_of("time 3/4 bar {typed} time 3/4 {their_end} \"Coda\" {coda} time 3/4 {our_end}"),
     timeline_of("time 3/4 bar {typed} time 3/4 {their_end} \"Coda\""),

@@ -61,6 +61,9 @@ fn Bar.stops_short(self) -> Bool { not @is_pickup and @length.is_less_than(@mete
 
 pub fn Sign.mistake(self, message: Str) -> Mistake { Mistake { line: @line, message } }
 
+// A 'segno', 'fine' or 'to-coda'. It has a rival if it follows another with no jump between them.
+data Target { at: Size, jumps_before: Int, has_rival: Bool }
+
 type Reader {
   words: Words,
   name: Text,
@@ -68,8 +71,9 @@ type Reader {
   signs: List<Sign> = [],
   meter: Fraction? = none,
   next_number: Int = 1,
-  segno: Size? = none,
-  fine: Size? = none,
+  segno: Target? = none,
+  fine: Target? = none,
+  jumps: Int = 0,
   leads_in: Size? = none,         // the bar that's played just before the next one
   leads_to_ending: Size? = none,  // the bar that's played just before the ending that's open
   landmarks: List<Text> = [],     // They wait here for the bar that they stand over.
@@ -118,10 +122,17 @@ fn Reader.read(edit self, word: Word) {
       @add_sign(word, :close_repeat(@read_times()))
       @add_sign(word, :open_repeat)
     }
-    "segno" => @segno = @bars.size
-    "fine" | "to-coda" => @fine = @bars.size
+    "segno" => @segno = @target_after(@segno)
+    "fine" | "to-coda" => @fine = @target_after(@fine)
     "da-capo" => @go_back(word, 0)
-    "dal-segno" => @go_back(word, @segno else fail word.mistake("there's no 'segno' to go back to"))
+    "dal-segno" => {
+      segno = @segno else fail word.mistake("there's no 'segno' to go back to")
+      if segno.has_rival {
+        fail word.mistake("there's more than one 'segno' to go back to")
+      }
+
+      @go_back(word, segno.at)
+    }
     "]" => @add_sign(word, :close_ending)
     text if text.starts_with("[") => @add_sign(word, :open_ending(read_passes(word)))
     else => fail word.mistake("unknown word '{word.text}' (a landmark goes in double quotes)")
@@ -144,7 +155,7 @@ fn Reader.add_sign(edit self, word: Word, take kind: SignKind) {
     }
     :close_repeat(_) => if @leads_to_ending.take() is some(last_of_body) {
       @leads_in = last_of_body
-      if @fine != at { @body_ends[at] = last_of_body + 1 }
+      if @fine?.at != at { @body_ends[at] = last_of_body + 1 }
     }
     :close_ending => @leads_to_ending = none
     :go_back(_, end) => @leads_in = end - 1
@@ -153,12 +164,21 @@ fn Reader.add_sign(edit self, word: Word, take kind: SignKind) {
   @signs.push(Sign { kind, at, line: word.line, landmarks })
 }
 
+fn Reader.target_after(self, earlier: Target?) -> Target {
+  Target { at: @bars.size, jumps_before: @jumps, has_rival: earlier?.jumps_before == @jumps }
+}
+
 // A 'fine' is like a 'to-coda': the player leaves there, for whatever follows this sign.
 fn Reader.go_back(edit self, word: Word, start: Size) {
-  barline = @fine else @bars.size
+  if @fine?.has_rival == true {
+    fail word.mistake("'{word.text}' has more than one 'fine' or 'to-coda' to stop at")
+  }
+
+  barline = @fine?.at else @bars.size
   end = @body_ends.get(barline) else barline
   if end <= start { fail word.mistake("'{word.text}' has no bars to play again") }
   @add_sign(word, :go_back(start, end))
+  @jumps += 1
 }
 
 fn Reader.read_times(edit self) -> Count? {
