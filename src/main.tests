@@ -294,3 +294,76 @@ test "a da capo after both a 'to-coda' and a 'fine' is refused" with scenarios {
       == refused("violin:3: 'da-capo' has more than one 'fine' or 'to-coda' to stop at")
   })
 }
+
+test "a name on the other side of a pickup moves no note" with scenarios {
+  minuet = "|: pickup 1/4 bars 7 bar 2/4 :|"
+  first = "{minuet} {each(`|: "Trio"`, `"Trio" |:`)} pickup 1/4 bars 7 bar 2/4 :|"
+  divided = minuet + ` |: pickup 1/4 "Trio" bars 7 bar 2/4 :|`
+  undivided = `pickup 1/4 bars 16 "Trio" bars 15 bar 2/4`
+  list = "8 beat 3: breathe\n10: dolce\n"
+  to_divided = """
+    violin               cello                Note
+    8 beat 3 (1st time)  8 beat 3 (1st time)  breathe
+    8 beat 3 (2nd time)  8 beat 3 (2nd time)  breathe
+    10 (1st time)        10 (1st time)        dolce
+    10 (2nd time)        10 (2nd time)        dolce
+
+    2 notes, 0 flagged.
+
+    """
+  to_undivided = """
+    violin               cello      Note
+    8 beat 3 (1st time)  16 beat 3  breathe
+    8 beat 3 (2nd time)  24 beat 3  breathe
+    10 (1st time)        18         dolce
+    10 (2nd time)        26         dolce
+
+    2 notes, 0 flagged.
+
+    """
+  with_tool(() => {
+    for (second, stdout) in [(divided[..], to_divided), (undivided, to_undivided)] {
+      expect run_on("notes violin cello -", first, second, list) == CommandResult { stdout }
+    }
+  })
+}
+
+test "a da capo may pass a tempo on either side of the opening pickup" with scenarios {
+  rest = "bars 8 fine bars 7 bar 2/4 da-capo"
+  (first, second) = (`"Allegro" pickup 1/4 ` + rest, `pickup 1/4 "Allegro" ` + rest)
+  expected = """
+    violin               cello                Beats  Remarks
+    0 beat 3 (1st time)  0 beat 3 (1st time)      1  Allegro
+    1-8 (1st time)       1-8 (1st time)          24  Allegro
+    9-15                 9-15                    21
+    16 beats 1-2         16 beats 1-2             2
+    0 beat 3 (2nd time)  0 beat 3 (2nd time)      1  Allegro
+    1-8 (2nd time)       1-8 (2nd time)          24  Allegro
+
+    No cuts found.
+
+    """
+  with_tool(() => {
+    expect run_on("compare violin cello", first, second) == CommandResult { stdout: expected }
+  })
+}
+
+test "a missing Trio that's named after its pickup is flagged, pickup and all" with scenarios {
+  first = `pickup 1/4 bars 15 bar 2/4 |: pickup 1/4 "Trio" bars 7 bar 2/4 :|`
+  second = "|: pickup 1/4 bars 7 bar 2/4 :|"
+  list = "3: lighter\n16 beat 3 (1st time): breathe\n18: dolce\n"
+  expected = """
+    violin                cello                  Note
+    3                     3 (1st time)           lighter
+    16 beat 3 (1st time)  FLAGGED: not in cello  breathe
+    18 (1st time)         FLAGGED: not in cello  dolce
+    18 (2nd time)         FLAGGED: not in cello  dolce
+
+    3 notes, 2 flagged.
+
+    """
+  with_tool(() => {
+    expect run_on("notes violin cello -", first, second, list)
+      == CommandResult { exit_code: 1, stdout: expected }
+  })
+}
