@@ -1,13 +1,12 @@
 # Notes
 
 ## Open questions about the spec
-- **Should more landmarks stop repeats from matching?** In four cases the limit in README.md doesn't
+- **Should more landmarks stop repeats from matching?** In three cases the limit in README.md doesn't
   apply, so the repeats match, and a note on a Trio that's really missing is still given a place. Each
   is typed just like a cut elsewhere with a marking that one player left out, so we keep to the limit.
   - The landmark is at the stretch's start, which is the opening or a change of meter in both parts:
     `"Trio" |: bars 8 :| bars 16` against `|: bars 8 :|`.
   - It comes after the repeats: `bars 4 |: bars 2 :| "Trio" bars 4` against `|: bars 2 :| bars 4`.
-  - It comes just after the repeat's upbeat: `|: pickup 1/4 "Trio" bars 7 bar 2/4 :|`.
   - The other part uses its name in the stretch too: `bars 16 "Trio" |: bars 8 :| "Trio" bars 4`
     against `|: bars 8 :| "Trio" bars 4`.
 - **Should a landmark that one part passes more often be trusted?** It's matched where it needs the
@@ -23,13 +22,14 @@
   though a player may mean the upbeat back into it, which is `0 (2nd time)`. We could refuse it.
 - **Should `segno … segno … da-capo … dal-segno` be refused?** Neither `segno` was typed since the
   previous jump, but the `dal-segno` could obey either. We refuse it, to keep rule 9.
-- **Should landmarks that are typed a little differently make a cut?** These two do, against rule 5,
-  and each is typed just like a real cut.
-  - A tempo is before the opening pickup in one part and after it in the other, and a repeat or a da
-    capo passes it again. Then that upbeat is flagged.
+- **Should landmarks that are typed a little differently make a cut?** This does, against rule 5,
+  and it is typed just like a real cut.
   - One name marks two repeats in a row, and each part writes out a different one:
     `"A" |: bars 4 :| "A" bars 4 "A" bars 4` against `"A" bars 4 "A" bars 4 "A" |: bars 4 :|`. Notes
     then go to the wrong section. Typing `|: "A"` avoids it.
+- **Whose is the last beat before a missing section?** In 3/4, take `bars 7 bar 2/4 "Trio" pickup 1/4
+  bars 8 "Coda" bar` against `bars 8 "Coda" bar`. The Trio has 25 beats, but only 24 are missing. To
+  keep rule 11 we flag all 25, and also the other part's 8 beat 3. We could pair that with the pickup.
 
 ## Rules that must always hold
 1. Two passages that are paired last exactly the same number of beats. Nothing is rounded.
@@ -43,6 +43,8 @@
 8. Writing out a repeat never makes its music count as cut, where landmarks show that both editions
    have it.
 9. No jump silently passes over one of two signs that it could obey.
+10. Editions of the same music have no cut, whichever side of a pickup each player typed a name.
+11. A note on a missing named section is flagged, whichever side of its pickup the name was typed.
 
 Rules 2, 5, 7 and 8 hold as far as the assumptions in README.md do, since different histories can be
 typed alike.
@@ -55,6 +57,14 @@ typed alike.
   stops the repeats there from matching.
 - A change of meter at a stretch's edge isn't matched with one further in, if both parts are in the
   same meter just inside that edge, and differ just outside it.
+- A change of meter on either side of a named pickup goes with the name. Beside any other pickup, it
+  has to be on the same side in both parts.
+- In a stretch with a cut, repeats aren't matched if their signs are on opposite sides of a named pickup.
+- A name before a pickup that a `:|` or a jump follows counts as often as if it were typed after it.
+- After a cut, a named pickup that only one part types is paired with the end of the other's bar. But
+  it stays with the music before it if their meters differ, or if it ends a section or a repeat that's
+  just the missing length.
+- A section is also "just the missing length" if it's that long between its downbeat and the next one's.
 - A second ending is on the 2nd time through, and a da capo is one more time through.
 - If a repeat has only a first ending, a `fine` or da capo just after its `:|` leaves that ending out.
 - A repeat inside another is refused.

@@ -84,6 +84,11 @@ between which places, and every note in that stretch is flagged. More landmarks 
 two at one barline, as in `"Episode" "Coda"`, pin it exactly. Type those in the order in which the
 other part has them. Landmarks that share a barline in both parts may be in any order.
 
+A landmark just before a pickup and one on the downbeat after it mark the same place, each time
+through, even if the other part doesn't divide that bar. A named section includes its pickup, on
+whichever side the name is. Remarks show each landmark where it was typed. The opening upbeat has
+rules of its own, which are in NOTES.md.
+
 A landmark or a change of meter that one part passes more often than the other is matched where that
 needs the fewest cuts. So where an edition writes out a repeat or a da capo, type its landmarks
 there again.

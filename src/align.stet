@@ -1,11 +1,12 @@
 // Aligns two parts. Matching signposts divide them into stretches, and each stretch is divided
 // again until it has no more to go by. Then its two lengths say whether it has a cut.
-import ./anchors { Agreement, Anchor, Signpost, Stretch }
+import ./anchors { Agreement, Anchor, Score, Signpost, Stretch }
 import ./concordance { Concordance, Kind, Step }
 import ./cuts
 import ./edges { Edges }
-import ./signposts { Clue, Side }
-import ./timeline { Span, Tick, Timeline }
+import ./pickups
+import ./signposts { Clue, Side, share_a_meter }
+import ./timeline { Repeat, Tick, Timeline }
 
 // Both parts have to be measured in the same ticks.
 pub fn align(first: Timeline, second: Timeline) -> Concordance {
@@ -36,8 +37,12 @@ fn best_edges(first: Timeline, second: Timeline) -> Edges {
     inner = reading.inner
     (ours, theirs) = signposts.sides(first, second, inner)
     agreement = agree(ours, theirs, inner, :landmark)
-    is_in_step = reading.is_in_step(readings[0], inner.split_at(agreement.anchors))
-    (not is_in_step, -agreement.score.matches, agreement.score.cuts)
+    pieces = pickups.split(ours, theirs, inner, agreement.pairs)
+
+    // If one part opens with a named pickup that the other has further in, they're the same one.
+    parts_a_pickup = agreement.pairs.first()?.has_unequal_upbeats() == true
+    Score { matches, cuts: cut_count } = agreement.score
+    (not reading.is_in_step(readings[0], pieces), -matches, cut_count, parts_a_pickup)
   }) else panic("there's always the plain reading")
 }
 
@@ -66,7 +71,7 @@ fn examine(first: Side, second: Side, stretch: Stretch, matched: Anchor) -> Find
   var has_cut = false
   for clue in [Clue.landmark, Clue.meter_change] {
     agreement = agree(first, second, stretch, clue)
-    pieces = stretch.split_at(agreement.anchors)
+    pieces = pickups.split(first, second, stretch, agreement.pairs)
     if pieces.size > 1 { return :at_signposts(pieces) }
     if agreement.score.cuts > 0 { has_cut = true }
   }
@@ -79,7 +84,7 @@ fn examine(first: Side, second: Side, stretch: Stretch, matched: Anchor) -> Find
     return :at_signposts(pieces)
   }
 
-  by_cuts = stretch.split_at(locate_cuts(first, second, stretch))
+  by_cuts = stretch.split_at(cuts.locate(first, second, stretch))
   if by_cuts.size > 1 { :at_cuts(by_cuts) } else { :whole(:unsure) }
 }
 
@@ -92,39 +97,62 @@ fn split_at_repeats(
   stretch: Stretch,
   matched: Anchor,
 ) -> List<Stretch>? {
-  if first.part.repeats_in(stretch.first).size != second.part.repeats_in(stretch.second).size {
+  // A part that doesn't divide the bar may have the stretch's pickup at the end of an earlier
+  // repeat.
+  body = signposts.from_downbeat(first, second, stretch)
+  our_repeats = first.part.repeats_in(body.first)
+  their_repeats = second.part.repeats_in(body.second)
+  if our_repeats.size != their_repeats.size { return none }
+
+  (ours, theirs) = signposts.in_stretch(first, second, stretch, :landmark)
+  if repeats_after_own_landmark(our_repeats, ours, theirs, matched.first)
+      or repeats_after_own_landmark(their_repeats, theirs, ours, matched.second) {
     return none
   }
 
-  if repeats_after_own_landmark(first, stretch.first, second, stretch.second, matched.first)
-      or repeats_after_own_landmark(second, stretch.second, first, stretch.first, matched.second) {
-    return none
+  // Signs on opposite sides of a named pickup would put the parts out of step.
+  signs = agree(first, second, stretch, :repeat_sign).pairs.map(pair => pair.downbeats())
+  (our_pickups, their_pickups) = (pickup_ends(ours), pickup_ends(theirs))
+  for sign in signs {
+    if (our_pickups.has(sign.first) or their_pickups.has(sign.second))
+        and is_downbeat(first.part, sign.first) != is_downbeat(second.part, sign.second) {
+      return none
+    }
   }
 
-  pieces = stretch.split_at(agree(first, second, stretch, :repeat_sign).anchors)
+  pieces = stretch.split_at(signs)
   is_one_way = pieces.sum(piece => piece.difference()) == stretch.difference()
   if pieces.size > 1 and is_one_way { pieces } else { none }
 }
 
-// Whether a repeat in our span begins at or after a landmark that the other part lacks in its span.
-// One at `matched` doesn't count, since the parts are known to be together there.
+fn pickup_ends(landmarks: [Signpost]) -> Set<Int> {
+  named = landmarks.filter(landmark => landmark.upbeat > 0)
+  Set.of(named.map(landmark => landmark.start()) + named.map(landmark => landmark.at))
+}
+
+fn is_downbeat(part: Timeline, tick: Tick) -> Bool {
+  bar = part.bar_at(min(tick, part.span().end - 1))
+  bar.position(tick) % bar.full_size == 0
+}
+
+// Whether one of our repeats begins at or after a landmark of ours that isn't among theirs. One at
+// `matched` doesn't count, since the parts are known to be together there.
 fn repeats_after_own_landmark(
-  side: Side,
-  ours: Span,
-  other: Side,
-  theirs: Span,
+  repeats: [Repeat],
+  ours: [Signpost],
+  theirs: [Signpost],
   matched: Tick,
 ) -> Bool {
-  last_repeat = side.part.repeats_in(ours).last() else return false
-  their_keys = Set.of(other.signposts.within(:landmark, theirs).map(landmark => landmark.key))
-  side.signposts.within(:landmark, ours).any(landmark => {
-    matched < landmark.at <= last_repeat.span.start and not their_keys.has(landmark.key)
+  last_repeat = repeats.last() else return false
+  their_keys = Set.of(theirs.map(landmark => landmark.key))
+  ours.any(landmark => {
+    matched < landmark.start() <= last_repeat.span.start and not their_keys.has(landmark.key)
   })
 }
 
 fn agree(first: Side, second: Side, stretch: Stretch, clue: Clue) -> Agreement {
-  var ours = first.signposts.within(clue, stretch.first)
-  var theirs = second.signposts.within(clue, stretch.second)
+  found = signposts.in_stretch(first, second, stretch, clue)
+  var ours = found.0[..], theirs = found.1[..]
 
   // If both parts are in one meter just inside an edge, a change there that they don't share comes
   // from a difference beyond it, such as a cut. It mustn't be matched with one further in.
@@ -148,15 +176,5 @@ fn agree(first: Side, second: Side, stretch: Stretch, clue: Clue) -> Agreement {
 }
 
 fn key_at(signpost: read Signpost?, tick: Tick) -> Str? {
-  if signpost is some(found) and found.at == tick { found.key[..] } else { none }
-}
-
-fn share_a_meter(first: Side, ours: Tick, second: Side, theirs: Tick) -> Bool {
-  first.part.bar_at(ours).full_size == second.part.bar_at(theirs).full_size
-}
-
-fn locate_cuts(first: Side, second: Side, stretch: Stretch) -> List<Anchor> {
-  if stretch.first.size() > stretch.second.size() { return cuts.locate(first, second, stretch) }
-  cuts.locate(second, first, Stretch { first: stretch.second, second: stretch.first })
-    .map(anchor => Anchor { first: anchor.second, second: anchor.first })
+  if signpost is some(found) and found.start() <= tick <= found.at { found.key[..] } else { none }
 }

@@ -2,6 +2,7 @@ import random
 import ./concordance { Passage }
 import ./helpers { quarter, timeline_of }
 import ./places
+import ./timeline { Span }
 
 fn side_text(part: Timeline, span: Span) -> Text {
   if span.size() == 0 { "-" } else { places.span_text(part, span) }
@@ -324,4 +325,79 @@ test "a short closing bar in a new meter isn't the rest of the whole bar before 
 
 test "a landmark with full stops matches one without them" {
   expect aligned(`bars 8 "G.P." bars 4`, `bars 4 "GP" bars 8`) == "1-8 ? 1-4 | 9-12 ? 5-12"
+}
+
+test "a named section takes its pickup with it, though only one part divides that bar" {
+  trio = each(`"Trio" pickup 1/4`, `pickup 1/4 "Trio"`)
+  expect aligned("bars 7 bar 3/4 {trio} bars 8", `bars 6 "Trio" bars 8`)
+    == "1 to 8 beat 3 ? 1 to 6 beat 3 | 8 beat 4 to 16 = 6 beat 4 to 14"
+  expect aligned("bars 7 bar 3/4 {trio} bars 8", `bars 8 "Trio" bars 6`)
+    == "1 to 8 beat 3 = 1 to 8 beat 3 | 8 beat 4 to 16 ? 8 beat 4 to 14"
+}
+
+test "a named pickup that one part really lacks is still a cut" {
+  trio = each(`"Trio" pickup 1/4`, `pickup 1/4 "Trio"`)
+  expect aligned("bar bar 3/4 {trio} bars 2", `bar bar 3/4 "Trio" bars 2`)
+    == "1 to 2 beat 3 = 1 to 2 beat 3 | 2 beat 4 ! - | 3-4 = 3-4"
+  expect aligned("bars 2 {trio} bars 2", `bars 2 "Trio" bars 2`)
+    == "1-2a = 1-2 | 2b beat 4 ! - | 3-4 = 3-4"
+}
+
+test "a named pickup may be a short bar, or the start of a bar, in the other part" {
+  trio = each(`"Trio" pickup 2/4`, `pickup 2/4 "Trio"`)
+  expect aligned("bar {trio} bars 2", "bar {each(`"Trio" bar 2/4`, `bar 2/4 "Trio"`)} bars 2")
+    == "1a to 3 = 1-4"
+  expect aligned("bar bar 2/4 {trio} bar", `time 2/4 bars 3 "Trio" bars 3`) == "1-3 = 1-6"
+}
+
+test "a change of meter beside a named pickup goes with the name" {
+  trio =
+    each(`time 5/4 "Trio" pickup 1/4`, `time 5/4 pickup 1/4 "Trio"`, `"Trio" pickup 1/4 time 5/4`)
+  expect aligned("bar bar 3/4 {trio} bars 4", `bars 2 "Trio" time 5/4 bars 4`) == "1-6 = 1-6"
+}
+
+test "a missing section's pickup is missing too, though the other part fills up that bar" {
+  trio = each(`"Trio" pickup 1/4`, `pickup 1/4 "Trio"`)
+  expect aligned("bars 7 bar 3/4 {trio} bars 8 \"Coda\" bar", `bars 8 "Coda" bar`)
+    == "1 to 8 beat 3 = 1 to 8 beat 3 | 8 beat 4 to 16 ! - | - ! 8 beat 4 | 17 = 9"
+}
+
+test "a missing section may take in a pickup that only its part gives the next one" {
+  coda = each(`"Coda" pickup 1/4`, `pickup 1/4 "Coda"`)
+  expect aligned("bars 8 \"Trio\" bars 7 bar 3/4 {coda} bar", `bars 8 "Coda" bar`)
+    == "1-8 = 1-8 | 9-16 ! - | 17 = 9"
+}
+
+test "a part may open with a named pickup that follows an introduction in the other" {
+  allegro = each(`"Allegro" pickup 1/4`, `pickup 1/4 "Allegro"`)
+  expect aligned("bars 3 bar 3/4 {allegro} bars 8", `"Allegro" pickup 1/4 bars 8`)
+    == "1 to 4 beat 3 ! - | 4 beat 4 to 12 = 0 beat 4 to 8"
+}
+
+test "repeats still locate a cut after a named pickup" {
+  start = "bar bar 3/4 {each(`"X" pickup 1/4`, `pickup 1/4 "X"`)}"
+  expect aligned("{start} |: bars 4 :|", "{start} bars 4")
+    == "1 to 6 (1st time) = 1-6 | 3-6 (2nd time) ! -"
+  expect aligned("{start} |: bars 4 :| bars 4", `|: bar :| "X" "dolce" |: bars 4 :| bars 3`)
+    == "1 to 6 (2nd time) = 1 (1st time) to 5 (2nd time) | 7-10 ? 6-8"
+}
+
+test "repeat signs on opposite sides of a named pickup aren't matched" {
+  expect aligned(
+    `bar bar 3/4 "X" |: pickup 1/4 bar bar 3/4 :| pickup 1/4 bar`,
+    `bars 2 "X" |: bars 2 :| bars 2`,
+  ) == "1 to 2 beat 3 = 1 to 2 beat 3 | 2 beat 4 (1st time) to 5 ? 2 beat 4 to 6"
+}
+
+test "a missing section is located if only the next one's pickup is typed" {
+  coda = "bar 3/4 {each(`"Coda" pickup 1/4`, `pickup 1/4 "Coda"`)} bar"
+  expect aligned("bars 8 \"Trio\" bars 7 {coda}", "bars 7 {coda}")
+    == "1 to 8 beat 3 = 1 to 8 beat 3 | 8 beat 4 to 16 beat 3 ! - | 16 beat 4 to 17 = 8 beat 4 to 9"
+}
+
+test "a pickup that's longer in one part doesn't put the next one out of step" {
+  expect aligned(
+    `bar bar 2/4 "A" pickup 2/4 bar bar 3/4 "B" pickup 1/4 bar`,
+    `bar bar 2/4 "A" pickup 1/4 bars 2 "B" bar`,
+  ) == "1 to 2 beat 2 = 1 to 2 beat 2 | 2 beat 3 ! - | 2 beat 4 to 5 = 2 beat 4 to 5"
 }

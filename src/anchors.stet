@@ -7,7 +7,25 @@ import ./concordance { Kind, Step }
 import ./timeline { Span, Tick }
 
 // Two signposts can match if they have the same key.
-pub data Signpost { key: Text, at: Int }
+pub data Signpost {
+  key: Text,
+  at: Int,            // If it marks a pickup, this is the downbeat after that.
+  upbeat: Int = 0,    // the ticks in that pickup
+  bar_size: Int = 0,  // the ticks in the bar that's played at `at`
+}
+
+pub fn Signpost.start(self) -> Int { @at - @upbeat }
+
+fn Signpost.at_start(self) -> Signpost { Signpost { ..self, at: @start(), upbeat: 0 } }
+
+// A signpost of each part, which mark the same place.
+pub data Pair { first: Signpost, second: Signpost }
+
+pub fn Pair.downbeats(self) -> Anchor { Anchor { first: @first.at, second: @second.at } }
+
+pub fn Pair.shared_upbeat(self) -> Int { min(@first.upbeat, @second.upbeat) }
+
+pub fn Pair.has_unequal_upbeats(self) -> Bool { @first.upbeat != @second.upbeat }
 
 // A span of each part. They begin at the same moment of the music, and end at the same moment.
 pub data Stretch { first: Span, second: Span }
@@ -16,10 +34,10 @@ pub data Anchor { first: Tick, second: Tick }
 
 pub data Score { matches: Int, cuts: Int }
 
-pub data Agreement { anchors: List<Anchor>, score: Score }
+pub data Agreement { pairs: List<Pair>, score: Score }
 
-// A possible match, with the score of the best reading that ends with it.
-data Match { first: Int, second: Int, score: Score }
+// A possible match, with its signposts' indexes and the score of the best reading that it ends.
+data Match { first: u32, second: u32, lead: Int, score: Score }
 
 pub fn Stretch.start(self) -> Anchor { Anchor { first: @first.start, second: @second.start } }
 pub fn Stretch.end(self) -> Anchor { Anchor { first: @first.end, second: @second.end } }
@@ -94,18 +112,33 @@ fn agree_within(first: [Signpost], second: [Signpost], stretch: Stretch, slack: 
   for total in totals { best = better(best, total) }
 
   // Every best reading has an nth match, so they agree on it if there's only one candidate.
-  var candidates = List.filled(best.matches, Set<Anchor>())
+  var candidates = List.filled(best.matches, List<Match>())
   for index, found in forward {
-    if totals[index] != best { continue }
-    _ = candidates[found.score.matches - 1].add(Anchor { first: found.first, second: found.second })
+    if totals[index] == best { candidates[found.score.matches - 1].push(found) }
   }
 
-  anchors = candidates.filter(nth => nth.size == 1).flat_map(nth => nth.keys())
-  Agreement { anchors, score: best }
+  Agreement { pairs: candidates.flat_map(nth => if_at_one_place(nth, first, second)), score: best }
+}
+
+fn if_at_one_place(matches: [Match], first: [Signpost], second: [Signpost]) -> List<Pair> {
+  place = (first[matches[0].first].at, second[matches[0].second].at)
+  if matches.any(found => (first[found.first].at, second[found.second].at) != place) { return [] }
+  pairs = matches.map(found => Pair { first: first[found.first], second: second[found.second] })
+  if matches.all(found => found.lead == place.0 - place.1) { return pairs }
+  pairs.map(pair => Pair { first: pair.first.at_start(), second: pair.second.at_start() })
 }
 
 fn mirrored(signposts: [Signpost]) -> List<Signpost> {
-  signposts.reversed().map(signpost => Signpost { ..signpost, at: -signpost.at })
+  signposts.reversed().map(post => Signpost { ..post, at: -post.at, upbeat: -post.upbeat })
+}
+
+// Returns the leads at which two signposts can match, the lesser first, or the only one twice.
+// They match at their downbeats. But if the bars there differ, one part's pickup may be the start
+// of a bar in the other, so they can also match where they start.
+fn leads(ours: Signpost, theirs: Signpost) -> [Int; 2] {
+  lead = ours.at - theirs.at
+  other = if ours.bar_size == theirs.bar_size { lead } else { ours.start() - theirs.start() }
+  [min(lead, other), max(lead, other)]
 }
 
 // The score of a reading that draws on the first `drawn` of the second part's signposts.
@@ -133,26 +166,32 @@ fn sweep(first: [Signpost], second: [Signpost], start_lead: Int, slack: Int) -> 
   for i, ours in first {
     from = max(0, i - (first.size - most) - slack)
     to = min(second.size, i + (second.size - most) + slack + 1)
+    found_before = found.size
     var earlier = nothing, with_ours = nothing
     for j in from..to {
       earlier = better(earlier, best_before[j])
       best_before[j] = better(earlier, with_ours)
       if second[j].key != ours.key { continue }
 
-      lead = ours.at - second[j].at
-      var score = Score { ..earlier, cuts: earlier.cuts + 1 }
-      edit uncut = best_by_lead.get_or_insert(lead, [])
-      if uncut.last_where(ending => ending.drawn <= j) is some(ending) {
-        score = better(score, ending.score)
-      }
+      possible = leads(ours, second[j])
+      for lead in possible {
+        var score = Score { ..earlier, cuts: earlier.cuts + 1 }
+        if best_by_lead.get(lead) is some(uncut)
+            and uncut.last_where(ending => ending.drawn <= j) is some(ending) {
+          score = better(score, ending.score)
+        }
 
-      score.matches += 1
-      add_ending(edit uncut, Ending { drawn: j + 1, score })
-      with_ours = better(with_ours, score)
-      found.push(Match { first: ours.at, second: second[j].at, score })
+        score.matches += 1
+        with_ours = better(with_ours, score)
+        found.push(Match { first: u32(i), second: u32(j), lead, score })
+        if lead == possible[1] { break }
+      }
     }
 
     best_before[to] = better(best_before[to], better(earlier, with_ours))
+    for Match { second: j, lead, score, .. } in found[found_before..] {
+      add_ending(edit best_by_lead.get_or_insert(lead, []), Ending { drawn: j + 1, score })
+    }
   }
 
   found

@@ -17,8 +17,8 @@ fn agree_on(first: Str, second: Str) -> Agreement {
   agree(signposts(first), signposts(second), stretch)
 }
 
-fn anchors_of(first: Str, second: Str) -> List<(Tick, Tick)> {
-  agree_on(first, second).anchors.map(anchor => (anchor.first, anchor.second))
+fn anchors_of(first: Str, second: Str) -> List<(Int, Int)> {
+  agree_on(first, second).pairs.map(pair => (pair.first.at, pair.second.at))
 }
 
 test "matches what both parts have" {
@@ -31,15 +31,16 @@ test "a landmark that comes round twice is matched where it needs no cut" {
 
 test "a match that could be either of two isn't trusted" {
   expect anchors_of("a...a...b", "a...b") == [(8, 4)]
-  expect agree_on(".a.b.", ".b.a.")
-    == Agreement { anchors: [], score: Score { matches: 1, cuts: 2 } }
+  expect agree_on(".a.b.", ".b.a.") == Agreement { pairs: [], score: Score { matches: 1, cuts: 2 } }
 }
 
 test "the order of the landmarks at one barline doesn't matter" {
   (a, b) = (Signpost { key: "a", at: 2 }, Signpost { key: "b", at: 2 })
   whole = Span { start: 0, end: 4 }
   agreement = agree([a, b], [b, a], Stretch { first: whole, second: whole })
-  expect agreement.anchors == [Anchor { first: 2, second: 2 }] and agreement.score.cuts == 0
+  expect Set.of(agreement.pairs.map(pair => pair.downbeats())).keys()
+      == [Anchor { first: 2, second: 2 }]
+    and agreement.score.cuts == 0
 }
 
 // Lists every reading from these ticks on.
@@ -76,6 +77,6 @@ test "trusts just what all the best readings have, found by trying them all" (
 
   agreement = agree_on(first, second)
   expect (agreement.score.matches, -agreement.score.cuts) == top
-  expect agreement.anchors.map(anchor => (Int(anchor.first), Int(anchor.second)))
+  expect agreement.pairs.map(pair => (pair.first.at, pair.second.at))
     == best[0].filter(pair => best.all(reading => reading.has(pair)))
 }

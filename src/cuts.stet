@@ -1,25 +1,45 @@
-// Locates cuts in a stretch that has no more matching signposts to go by. In this module, a
-// stretch's first part is the longer one.
-import ./anchors { Anchor, Stretch }
+// Locates cuts in a stretch that has no more matching signposts to go by. In this module's private
+// functions, a stretch's first part is the longer one.
+import ./anchors { Anchor, Stretch, between }
 import ./signposts { Side }
 import ./timeline { Span, Tick, Timeline }
 
 // Returns the moments that are known to correspond, in order.
-pub fn locate(longer: Side, shorter: Side, stretch: Stretch) -> List<Anchor> {
+pub fn locate(first: Side, second: Side, stretch: Stretch) -> List<Anchor> {
+  if stretch.first.size() > stretch.second.size() { return locate_in(first, second, stretch) }
+  locate_in(second, first, swapped(stretch))
+    .map(anchor => Anchor { first: anchor.second, second: anchor.first })
+}
+
+// Whether the stretch ends with a section or a repeat that may be just what the shorter part lacks.
+pub fn may_end(first: Side, second: Side, stretch: Stretch) -> Bool {
+  if stretch.first.size() < stretch.second.size() {
+    return may_end(second, first, swapped(stretch))
+  }
+
+  likely_cuts(first, second, stretch)
+    .has(Span { start: stretch.first.end - stretch.difference(), end: stretch.first.end })
+}
+
+fn swapped(stretch: Stretch) -> Stretch { Stretch { first: stretch.second, second: stretch.first } }
+
+fn likely_cuts(longer: Side, shorter: Side, stretch: Stretch) -> List<Span> {
+  long = signposts.from_downbeat(longer, shorter, stretch).first
+  untaken_repeats(longer.part, long, stretch.difference())
+    + unshared_sections(longer, shorter, stretch)
+}
+
+fn locate_in(longer: Side, shorter: Side, stretch: Stretch) -> List<Anchor> {
   require stretch.first.size() > stretch.second.size()
 
-  size = stretch.difference()
-  starts = untaken_repeats(longer.part, stretch.first, size)
-    + unshared_sections(longer, stretch.first, shorter, size)
-  fits = starts
-    .map(start => {
-      seam = start - stretch.start().lead()
-      [Anchor { first: start, second: seam }, Anchor { first: start + size, second: seam }]
-    })
-    .filter(
-      cut => stretch.split_at(cut)
-        .all(piece => earliest_fit(longer.part, shorter.part, piece) is not none)
-    )
+  fits = likely_cuts(longer, shorter, stretch).filter_map(cut => {
+    start = Anchor { first: cut.start, second: cut.start - stretch.start().lead() }
+    end = Anchor { first: cut.end, second: cut.end - stretch.end().lead() }
+    rest = [between(stretch.start(), start), between(end, stretch.end())]
+    if rest.any(piece => earliest_fit(longer.part, shorter.part, piece) is none) { return none }
+    some([start, Anchor { ..start, first: cut.end }, end])
+  })
+
   if fits is [cut] { copy cut } else { by_barring(longer.part, shorter.part, stretch) }
 }
 
@@ -109,24 +129,36 @@ fn latest_fit(longer: Timeline, shorter: Timeline, stretch: Stretch) -> List<Run
 // If the stretch is all within a repeat, any cut of whole passes leaves the same music, so the
 // later passes are the missing ones. In a wider stretch, the shorter part might instead have
 // written the repeat out and cut something else.
-fn untaken_repeats(longer: Timeline, long: Span, size: Tick) -> List<Int> {
+fn untaken_repeats(longer: Timeline, long: Span, size: Tick) -> List<Span> {
   longer.repeats_in(long)
     .filter(repeat => repeat.span.contains(long))
     .flat_map(repeat => repeat.shortcuts())
     .filter(shortcut => shortcut.size() == size and long.contains(shortcut))
-    .map(shortcut => Int(shortcut.start))
 }
 
 // Finds the sections that are just the missing size, and have a name that the shorter part never
-// mentions. A section runs from its landmark to a later one, or to the end of the stretch.
-fn unshared_sections(longer: Side, long: Span, shorter: Side, size: Tick) -> List<Int> {
-  landmarks = longer.signposts.within(:landmark, long)
-  ends = Set.of(landmarks.map(landmark => landmark.at) + [long.end])
-  var starts = landmarks
-    .filter(
-      landmark => not shorter.signposts.has_landmark(landmark.key) and ends.has(landmark.at + size)
-    )
-    .map(landmark => landmark.at)
-  starts.dedup()
-  starts
+// mentions. A section runs from its landmark to a later one, or to the end of the stretch. Each
+// landmark takes its pickup with it.
+fn unshared_sections(longer: Side, shorter: Side, stretch: Stretch) -> List<Span> {
+  (long, size) = (stretch.first, stretch.difference())
+  (landmarks, _) = signposts.in_stretch(longer, shorter, stretch, :landmark)
+  ends = Set.of(landmarks.map(landmark => landmark.start()) + [long.end])
+  next_downbeat = long.end + signposts.upbeat_at(longer, shorter, stretch.end())
+  var sections = List<Span>()
+  for landmark in landmarks {
+    if shorter.signposts.has_landmark(landmark.key) { continue }
+
+    // If a pickup is typed at only one of its ends, it's measured between its downbeats.
+    start = landmark.start()
+    if ends.has(start + size) {
+      sections.push(Span { start, end: start + size })
+    } else if ends.has(landmark.at + size) {
+      sections.push(Span { start, end: landmark.at + size })
+    } else if landmark.at + size == next_downbeat {
+      sections.push(Span { start: min(start, long.end - size), end: long.end })
+    }
+  }
+
+  sections.dedup()
+  sections
 }

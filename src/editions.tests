@@ -50,6 +50,7 @@ data Played {
   lengths: (Int, Int),  // in beats
   signs: (Bool, Bool),  // whether it has repeat signs that are followed
   landmark: Landmark?,  // if the full edition passes one here
+  last_note: Text,      // on the last of it that's kept, or else on the last of it
 }
 
 // Whether the shortened edition never passes it, passes it as often, or else more or less often.
@@ -86,7 +87,36 @@ fn stretches(piece: Piece, cut: Cut) -> List<List<Played>> {
           is_repeat and not piece.style(index, 1).is_written_out and kept > 0,
         ),
         landmark,
+        last_note: "{id}.{section.last_note(kept_bars(piece, index, if kept > 0 { cut } else { Cut {} }))}",
       })
+    }
+  }
+
+  found
+}
+
+fn Section.last_note(self, bars: [Int]) -> Text {
+  last = @form.endings.size
+  if not @has_last_bar(last) { return "{last}.{bars[bars.size - 1]}" }
+  if @upbeat_beats() > 0 { "upbeat.{last + 1}" } else { "last.{last}" }
+}
+
+fn Played.ends_with_a_pickup(self) -> Bool { @last_note.contains("upbeat") }
+
+// README.md: "A named section includes its pickup", which the printer counts as the end of the one
+// before. Where whole sections are cut beside such a pickup, returns the notes on the last beats
+// before the cut and in it. dances.tests says where those go.
+fn beside_a_named_pickup(played: [Played], shortened: Print) -> List<Text> {
+  var found = List<Text>()
+  for start in 0..played.size {
+    end = start + (played[start..].find_where(it => it.lengths.1 > 0) else (played.size - start))
+    before = played[..start].last_items(1)
+    if end == start or before.any(it => it.lengths.1 == 0) { continue }
+    is_next_named = played.get(end) is some(next) and shortened.tempos.has(next.id)
+    is_named = is_next_named or played[start].landmark is not none
+    if (is_named and before.any(it => it.ends_with_a_pickup()))
+        or (is_next_named and played[end - 1].ends_with_a_pickup()) {
+      found += before.map(it => it.last_note) + [played[end - 1].last_note]
     }
   }
 
@@ -215,16 +245,23 @@ fn expect_no_note_astray(piece: Piece, cut: Cut) {
   (there, back) = (outcome_of(full, shortened), outcome_of(shortened, full))
   expect not there.flagged.is_empty()
   all = stretches(piece, cut)
-  if has_a_likelier_match(piece, all.flat_map(stretch => stretch), full, shortened) { return }
-  for stretch in all {
+  played = all.flat_map(stretch => stretch)
+  if has_a_likelier_match(piece, played, full, shortened) { return }
+  at_seams = beside_a_named_pickup(played, shortened)
+  for index, stretch in all {
     var wrong = there.misplaced + back.misplaced
     if stretch.all(it => it.missing() == 0) {
-      wrong += there.flagged + back.flagged
+      // The pickup to a stretch with a cut may be flagged along with it.
+      is_next_cut = all.get(index + 1)?.any(it => it.missing() > 0) == true
+      pickups = stretch.last_items(1).filter(it => is_next_cut and it.ends_with_a_pickup())
+      wrong += (there.flagged + back.flagged).filter(
+        name => pickups.all(it => it.last_note != name)
+      )
     } else if has_a_likelier_story(stretch) {
       continue
     }
 
-    wrong.retain(name => stretch.any(it => name.starts_with("{it.id}.")))
+    wrong.retain(name => not at_seams.has(name) and stretch.any(it => name.starts_with("{it.id}.")))
     if not wrong.is_empty() { panic("{wrong} went astray: {full.text} / {shortened.text}") }
   }
 }
@@ -284,9 +321,13 @@ fn expect_just_these_cut(drawn: Piece, first: Int, end: Int) {
   }
 
   (full, shortened) = (print(piece, 0), print(piece, 1, cut))
-  left_out = full.places.keys().filter(name => not shortened.places.has(name))
-  expect not left_out.is_empty() and flagged_bars(full, shortened) == left_out
-  expect flagged_bars(shortened, full).is_empty()
+  at_seams = Set.of(beside_a_named_pickup(stretches(piece, cut).flat_map(it => it), shortened))
+  left_out = Set.of(full.places.keys().filter(name => not shortened.places.has(name)))
+  expect left_out.size > 0
+  (there, back) = (outcome_of(full, shortened), outcome_of(shortened, full))
+  is_exact = Set.of(there.flagged).union(at_seams) == left_out.union(at_seams)
+    and at_seams.has_all(Set.of(there.misplaced + back.misplaced + back.flagged))
+  if not is_exact { panic("{there} and {back}: {full.text} / {shortened.text}") }
 }
 
 test "a named section with repeat signs is flagged if it's left out, and nothing else is" (

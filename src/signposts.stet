@@ -1,7 +1,7 @@
 // What's printed alike in every part of a piece, and so can be matched between two of them. Rests
 // aren't, since each instrument has its own.
 import unicode
-import ./anchors { Signpost, Stretch }
+import ./anchors { Anchor, Signpost, Stretch }
 import ./timeline { Span, Tick, Timeline }
 
 // In order of how far they're trusted.
@@ -20,8 +20,8 @@ pub data Side { part: read Timeline, signposts: Signposts }
 // A signpost outside `inner` counts as at its edge, so that it doesn't matter whether a tempo is
 // typed before an opening pickup or after it.
 pub fn sides(first: Timeline, second: Timeline, inner: Stretch) -> (Side, Side) {
-  var ours = moved_into(inner.first, landmarks(first))
-  var theirs = moved_into(inner.second, landmarks(second))
+  var ours = moved_into(first, inner.first, landmarks(first))
+  var theirs = moved_into(second, inner.second, landmarks(second))
   pairs = pairs_at_a_barline(ours).intersection(pairs_at_a_barline(theirs))
   put_in_order(edit ours, pairs)
   put_in_order(edit theirs, pairs)
@@ -32,16 +32,28 @@ fn Side.new(part: Timeline, inner: Span, take found: List<Signpost>) -> Side {
   signposts = Signposts {
     landmark_keys: Set.of(found.map(landmark => landmark.key)),
     landmarks: found,
-    meter_changes: moved_into(inner, meter_changes(part)),
-    repeat_signs: moved_into(inner, repeat_signs(part)),
+    meter_changes: moved_into(part, inner, meter_changes(part)),
+    repeat_signs: moved_into(part, inner, repeat_signs(part)),
   }
 
   Side { part, signposts }
 }
 
 // Also drops a signpost that's given twice at one moment.
-fn moved_into(span: Span, signposts: [Signpost]) -> List<Signpost> {
-  Set.of(signposts.map(post => Signpost { ..post, at: post.at.clamp(span.start, span.end) })).keys()
+fn moved_into(part: Timeline, span: Span, signposts: [Signpost]) -> List<Signpost> {
+  var moved = List<Signpost>(), seen = Set<(Text, Int)>()
+  for post in signposts {
+    inside = clamped(post, span)
+    bar_size = part.bars.get(part.index_at(inside.at))?.span.size() else 0
+    if seen.add((inside.key, inside.at)) { moved.push(Signpost { ..inside, bar_size }) }
+  }
+
+  moved
+}
+
+fn clamped(post: Signpost, span: Span) -> Signpost {
+  at = post.at.clamp(span.start, span.end)
+  Signpost { ..post, at, upbeat: at - post.start().clamp(span.start, span.end) }
 }
 
 // Returns each two keys that share a barline, the lesser first.
@@ -78,8 +90,68 @@ fn put_in_order(edit found: [Signpost], pairs: Set<(Text, Text)>) {
 
 pub fn Signposts.has_landmark(self, key: Str) -> Bool { @landmark_keys.has(key) }
 
+pub fn share_a_meter(first: Side, ours: Tick, second: Side, theirs: Tick) -> Bool {
+  first.part.bar_at(ours).full_size == second.part.bar_at(theirs).full_size
+}
+
+// If either part is in a pickup with a landmark at this moment, returns the ticks to its downbeat.
+pub fn upbeat_at(first: Side, second: Side, moment: Anchor) -> Tick {
+  max(first.signposts.upbeat_at(moment.first), second.signposts.upbeat_at(moment.second))
+}
+
+fn Signposts.upbeat_at(self, tick: Tick) -> Tick {
+  next = @landmarks.get(@landmarks.partition_point(post => post.at <= tick)) else return 0
+  if next.start() <= tick { next.at - tick } else { 0 }
+}
+
+// Leaves out a named pickup that the stretch begins with.
+pub fn from_downbeat(first: Side, second: Side, stretch: Stretch) -> Stretch {
+  upbeat = upbeat_at(first, second, stretch.start())
+  Stretch { first: skipping(upbeat, stretch.first), second: skipping(upbeat, stretch.second) }
+}
+
+fn skipping(ticks: Tick, span: Span) -> Span {
+  Span { ..span, start: min(span.start + ticks, span.end) }
+}
+
+// Returns each part's signposts in the stretch. If a named pickup begins at one of its edges, those
+// on the next downbeat are at that edge too, even in a part that doesn't divide the bar.
+pub fn in_stretch(
+  first: Side,
+  second: Side,
+  stretch: Stretch,
+  clue: Clue,
+) -> (List<Signpost>, List<Signpost>) {
+  opening = upbeat_at(first, second, stretch.start())
+  closing = upbeat_at(first, second, stretch.end())
+  (
+    first.signposts.between_pickups(clue, stretch.first, opening, closing),
+    second.signposts.between_pickups(clue, stretch.second, opening, closing),
+  )
+}
+
+fn Signposts.between_pickups(
+  self,
+  clue: Clue,
+  span: Span,
+  opening: Tick,
+  closing: Tick,
+) -> List<Signpost> {
+  downbeat = span.start + opening
+
+  // A repeat sign says just where the player turns back, so it doesn't move with a name.
+  if clue is :repeat_sign {
+    return @within(clue, span).filter(sign => sign.key != repeat_end or sign.at >= downbeat)
+  }
+
+  @within(clue, Span { ..span, end: span.end + closing }).map(post => {
+    upbeat = if post.at == downbeat { opening } else { post.upbeat }
+    clamped(Signpost { ..post, upbeat }, span)
+  })
+}
+
 // Includes those at either end of the span.
-pub fn Signposts.within(self, clue: Clue, span: Span) -> [Signpost] {
+fn Signposts.within(self, clue: Clue, span: Span) -> [Signpost] {
   all = match clue {
     :landmark => @landmarks[..]
     :meter_change => @meter_changes[..]
@@ -94,12 +166,49 @@ pub fn Signposts.within(self, clue: Clue, span: Span) -> [Signpost] {
 }
 
 fn landmarks(part: Timeline) -> List<Signpost> {
-  part.bars.flat_map(bar => named(bar.landmarks, bar.span.start))
-    + named(part.final_landmarks, part.span().end)
+  strays = pickups_that_lead_elsewhere(part)
+  var found = List<Signpost>()
+  for index, bar in part.bars {
+    if bar.offset > 0 and strays.has(index) { continue }
+    for name in bar.landmarks { found.push(with_pickup(part, index, landmark_key(name))) }
+  }
+
+  found + part.final_landmarks.map(name => with_pickup(part, part.bars.size, landmark_key(name)))
 }
 
-fn named(names: [Text], at: Tick) -> List<Signpost> {
-  names.map(name => Signpost { key: landmark_key(name), at })
+// A name before a pickup marks the downbeat that it would mark if it were typed after it. Returns
+// the indexes of the named pickups from which the player goes to some other bar.
+fn pickups_that_lead_elsewhere(part: Timeline) -> Set<Int> {
+  var turns = Set<Tick>()
+  for repeat in part.repeats {
+    for pass in 1..repeat.bodies.size {
+      turn = repeat.bodies[pass].start
+      if repeat.bodies[pass - 1].end == turn { turns.add(turn) }
+    }
+  }
+
+  var found = Set<Int>(), leads_to = Map<Size, Size?>()
+  for index, bar in part.bars {
+    if index == 0 or bar.offset == 0 or bar.landmarks.is_empty() { continue }
+    next = part.bars.get(index + 1)?.printed
+    if turns.has(bar.span.end) or leads_to.get_or_insert(bar.printed, next) != next {
+      found.add(index)
+    }
+  }
+
+  found
+}
+
+// Makes a signpost for the barline before the bar `index`, and any pickup that begins or ends
+// there. That leaves out the opening upbeat, which edges.stet deals with.
+fn with_pickup(part: Timeline, index: Int, take key: Text) -> Signpost {
+  for beside in [index, index - 1] {
+    if beside > 0 and part.bars.get(beside) is some(bar) and bar.offset > 0 {
+      return Signpost { key, at: bar.span.end, upbeat: bar.span.size() }
+    }
+  }
+
+  Signpost { key, at: part.bars.get(index)?.span.start else part.span().end }
 }
 
 // Editions differ in capitals, spacing and full stops, as in "G. P." and "gp".
@@ -113,13 +222,23 @@ fn meter_changes(part: Timeline) -> List<Signpost> {
   var changes = List<Signpost>()
   for index in 1..part.bars.size {
     (before, bar) = (part.bars[index - 1].full_size, part.bars[index].full_size)
-    if before != bar {
-      changes.push(Signpost { key: "{before} {bar}", at: part.bars[index].span.start })
-    }
+    if before == bar { continue }
+
+    // A change beside a named pickup belongs to that section, just as its name does.
+    plain = Signpost { key: "{before} {bar}", at: part.bars[index].span.start }
+    wide = with_pickup(part, index, plain.key)
+    is_named = wide.upbeat > 0 and [wide.start(), wide.at].any(tick => has_a_name_at(part, tick))
+    changes.push(if is_named { wide } else { plain })
   }
 
   changes
 }
+
+fn has_a_name_at(part: Timeline, barline: Tick) -> Bool {
+  part.bars.get(part.index_at(barline))?.landmarks.is_empty() == false
+}
+
+const repeat_end = "end"
 
 fn repeat_signs(part: Timeline) -> List<Signpost> {
   var signs = List<Signpost>()
@@ -128,7 +247,7 @@ fn repeat_signs(part: Timeline) -> List<Signpost> {
       signs.push(Signpost { key: "pass {index}", at: body.start })
     }
 
-    signs.push(Signpost { key: "end", at: repeat.span.end })
+    signs.push(Signpost { key: repeat_end, at: repeat.span.end })
   }
 
   signs
