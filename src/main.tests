@@ -367,3 +367,19 @@ test "a missing Trio that's named after its pickup is flagged, pickup and all" w
       == CommandResult { exit_code: 1, stdout: expected }
   })
 }
+
+test "a landmark isn't taken for a later pass of one in a repeat" with scenarios {
+  (first, second) = (`|: bars 4 "dolce" bars 4 :|`, `bars 12 "dolce" bars 20`)
+  expected = """
+    violin        cello                              Note
+    6 (1st time)  FLAGGED: can't be placed in cello  softer
+    6 (2nd time)  FLAGGED: can't be placed in cello  softer
+
+    1 note, 1 flagged.
+
+    """
+  with_tool(() => {
+    expect run_on("notes violin cello -", first, second, "6: softer\n")
+      == CommandResult { exit_code: 1, stdout: expected }
+  })
+}
