@@ -401,3 +401,19 @@ test "a pickup that's longer in one part doesn't put the next one out of step" {
     `bar bar 2/4 "A" pickup 1/4 bars 2 "B" bar`,
   ) == "1 to 2 beat 2 = 1 to 2 beat 2 | 2 beat 3 ! - | 2 beat 4 to 5 = 2 beat 4 to 5"
 }
+
+test "whatever is cut around a repeat or a jump, a marking isn't taken for a later pass" {
+  // Each marked bar is a whole note long. The edition that writes it out marks just the first.
+  marked = each(`"dolce" bar`, "time 2/4 bars 2 time 4/4")
+  (open, close, times) = each(("|:", ":|", 2), ("|:", ":| x3", 3), ("segno", "dal-segno", 2))
+  (cut_before, cut_after) = (each(1..=7), each(0..=7))
+  signed = timeline_of("time 4/4 {open} bar {marked} bar {close}")
+  full = timeline_of("time 4/4 bars {cut_before + 1} {marked} bars {3 * times - 2 + cut_after}")
+  for passage in align(full, signed).passages.filter(it => it.kind is :paired) {
+    expect passage.first.start - passage.second.start == 4 * quarter * cut_before
+  }
+
+  for passage in align(signed, full).passages.filter(it => it.kind is :paired) {
+    expect passage.second.start - passage.first.start == 4 * quarter * cut_before
+  }
+}
