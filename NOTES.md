@@ -9,11 +9,6 @@
   - It comes after the repeats: `bars 4 |: bars 2 :| "Trio" bars 4` against `|: bars 2 :| bars 4`.
   - The other part uses its name in the stretch too: `bars 16 "Trio" |: bars 8 :| "Trio" bars 4`
     against `|: bars 8 :| "Trio" bars 4`.
-- **Should a landmark that one part passes more often be trusted?** It's matched where it needs the
-  fewest cuts, which a cut of just the wrong length can make the wrong place. `bar "X" bar da-capo` may
-  be `bars 3 "X" bars 5` with two bars cut, if that one writes its da capo out with no "X". But its
-  "X" is taken for the second. The same goes for a change of meter. Distrusting them would flag
-  notes that are converted rightly today, so we keep this, and README.md says so.
 - **Should two sections with different names be paired?** `bars 8 "Trio I" bars 8` against
   `bars 8 "Trio II" bars 8` has no cut, since the lengths are equal. Flagging them would also flag
   editions that word one tempo differently.

@@ -89,9 +89,11 @@ through, even if the other part doesn't divide that bar. A named section include
 whichever side the name is. Remarks show each landmark where it was typed. The opening upbeat has
 rules of its own, which are in NOTES.md.
 
-A landmark or a change of meter that one part passes more often than the other is matched where that
-needs the fewest cuts. So where an edition writes out a repeat or a da capo, type its landmarks
-there again.
+In a stretch with a cut, where a repeat or a jump passes one typed landmark or change of meter several
+times, a later pass is matched only if the first in that stretch is too. A match that this forbids is
+dropped, and not moved. Otherwise, one that a part passes more often than the other is matched where
+that needs the fewest cuts, which a cut of just the wrong length can make the wrong place. So where an
+edition writes out a repeat or a da capo, type its landmarks there again.
 
 The program never sees the notes of the music, so between two matches it assumes that:
 - equal lengths are the same music, unless landmarks or changes of meter are out of step;

@@ -4,6 +4,7 @@ import ./anchors { Agreement, Anchor, Score, Signpost, Stretch }
 import ./concordance { Concordance, Kind, Step }
 import ./cuts
 import ./edges { Edges }
+import ./passes
 import ./pickups
 import ./signposts { Clue, Side, share_a_meter }
 import ./timeline { Repeat, Tick, Timeline }
@@ -70,7 +71,7 @@ fn examine(first: Side, second: Side, stretch: Stretch, matched: Anchor) -> Find
   // Equal lengths aren't enough, since signposts may show that cuts cancel each other out.
   var has_cut = false
   for clue in [Clue.landmark, Clue.meter_change] {
-    agreement = agree(first, second, stretch, clue)
+    agreement = agree(first, second, stretch, clue, has_cut)
     pieces = pickups.split(first, second, stretch, agreement.pairs)
     if pieces.size > 1 { return :at_signposts(pieces) }
     if agreement.score.cuts > 0 { has_cut = true }
@@ -150,7 +151,14 @@ fn repeats_after_own_landmark(
   })
 }
 
-fn agree(first: Side, second: Side, stretch: Stretch, clue: Clue) -> Agreement {
+// `has_cut` says that another clue has shown a cut in the stretch.
+fn agree(
+  first: Side,
+  second: Side,
+  stretch: Stretch,
+  clue: Clue,
+  has_cut: Bool = false,
+) -> Agreement {
   found = signposts.in_stretch(first, second, stretch, clue)
   var ours = found.0[..], theirs = found.1[..]
 
@@ -172,7 +180,9 @@ fn agree(first: Side, second: Side, stretch: Stretch, clue: Clue) -> Agreement {
     }
   }
 
-  anchors.agree(ours, theirs, stretch)
+  agreement = anchors.agree(ours, theirs, stretch)
+  if clue is :repeat_sign or (agreement.score.cuts == 0 and not has_cut) { return agreement }
+  Agreement { ..agreement, pairs: passes.after_first_passes(agreement.pairs, ours, theirs) }
 }
 
 fn key_at(signpost: read Signpost?, tick: Tick) -> Str? {

@@ -417,3 +417,16 @@ test "whatever is cut around a repeat or a jump, a marking isn't taken for a lat
     expect passage.second.start - passage.first.start == 4 * quarter * cut_before
   }
 }
+
+test "a later pass is matched if the first is too, or is in another stretch" {
+  expect aligned(`|: bar "X" bar :|`, `bars 2 "X" bars 3 "X" bar`)
+    == "1 (1st time) ? 1-2 | 2 (1st time) to 1 (2nd time) ? 3-5 | 2 (2nd time) = 6"
+  expect aligned(`bar "X" bar fine "Y" bar da-capo`, `bars 2 "Y" bars 3 "X" bar`)
+    == "1-2 (1st time) = 1-2 | 3 to 1 (2nd time) ? 3-5 | 2 (2nd time) = 6"
+}
+
+test "the second of two landmarks that are each typed may be matched alone" {
+  expect aligned(`bar "X" bars 2 "X" bar`, `bars 3 "X" bars 5`) == "1-3 = 1-3 | 4 ? 4-8"
+  expect aligned(`bar fine bar "X" da-capo bar "X" da-capo`, `bars 4 "X" bars 5`)
+    == "1 (1st time) to 3 = 1-4 | 1 (3rd time) ? 5-9"
+}

@@ -12,6 +12,7 @@ pub data Signpost {
   at: Int,            // If it marks a pickup, this is the downbeat after that.
   upbeat: Int = 0,    // the ticks in that pickup
   bar_size: Int = 0,  // the ticks in the bar that's played at `at`
+  origin: Int = 0,    // It's the same for each pass of one typed landmark or change of meter.
 }
 
 pub fn Signpost.start(self) -> Int { @at - @upbeat }

@@ -167,13 +167,24 @@ fn Signposts.within(self, clue: Clue, span: Span) -> [Signpost] {
 
 fn landmarks(part: Timeline) -> List<Signpost> {
   strays = pickups_that_lead_elsewhere(part)
-  var found = List<Signpost>()
+  var found = List<Signpost>(), origins = Map<(Size, Bool, Text), Int>()
   for index, bar in part.bars {
-    if bar.offset > 0 and strays.has(index) { continue }
-    for name in bar.landmarks { found.push(with_pickup(part, index, landmark_key(name))) }
+    for nth, name in bar.landmarks {
+      is_landing = nth < bar.landings
+      if strays.has(index) and not is_landing { continue }
+      key = landmark_key(name)
+      typed_at = if is_landing { part.bars[index - 1].printed } else { bar.printed }
+      origin: Int = origins.get_or_insert((typed_at, is_landing, key), found.size)
+      found.push(Signpost { ..with_pickup(part, index, key), origin })
+    }
   }
 
-  found + part.final_landmarks.map(name => with_pickup(part, part.bars.size, landmark_key(name)))
+  for name in part.final_landmarks {
+    post = with_pickup(part, part.bars.size, landmark_key(name))
+    found.push(Signpost { ..post, origin: found.size })
+  }
+
+  found
 }
 
 // A name before a pickup marks the downbeat that it would mark if it were typed after it. Returns
@@ -228,7 +239,8 @@ fn meter_changes(part: Timeline) -> List<Signpost> {
     plain = Signpost { key: "{before} {bar}", at: part.bars[index].span.start }
     wide = with_pickup(part, index, plain.key)
     is_named = wide.upbeat > 0 and [wide.start(), wide.at].any(tick => has_a_name_at(part, tick))
-    changes.push(if is_named { wide } else { plain })
+    change = if is_named { wide } else { plain }
+    changes.push(Signpost { ..change, origin: part.bars[index].printed })
   }
 
   changes

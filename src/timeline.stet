@@ -39,6 +39,7 @@ pub data PlayedBar {
   offset: Int,          // the ticks between the downbeat and the start of a pickup
   rest: Rest?,
   landmarks: List<Text>,
+  landings: Size,  // how many of those were typed before the jump that leads here
 }
 
 // Returns the ticks between this bar's downbeat and `tick`.
@@ -133,6 +134,7 @@ pub fn Timeline.new(part: Part, route: Route, whole: Positive) -> Timeline {
     full_size = bar.meter.of(whole)
     if max(size, full_size) > max_tick - start { fail Uncountable {} }
     passed = bar.landmarks[if returns.has(index) { bar.outer_landmarks } else { 0 }..]
+    landings: List<Text> = route.landings.get(index) else []
     bars.push(PlayedBar {
       printed: visit.bar,
       label: bar.label,
@@ -144,7 +146,8 @@ pub fn Timeline.new(part: Part, route: Route, whole: Positive) -> Timeline {
       full_size,
       offset: if bar.is_pickup { full_size - size } else { 0 },
       rest: bar.rest,
-      landmarks: if route.landings.get(index) is some(before) { before + passed } else { passed },
+      landings: landings.size,
+      landmarks: landings + passed,
     })
 
     start += size
