@@ -383,3 +383,21 @@ test "a landmark isn't taken for a later pass of one in a repeat" with scenarios
       == CommandResult { exit_code: 1, stdout: expected }
   })
 }
+
+test "a landmark that's retyped in a written-out repeat moves no note" with scenarios {
+  first = `"A" |: bars 4 :| "A" bars 4 "A" bars 4`
+  second = `"A" bars 4 "A" bars 4 "A" |: bars 4 :|`
+  expected = """
+    violin        cello          Note
+    2 (1st time)  2              lighter
+    2 (2nd time)  6              lighter
+    6             10 (1st time)  dolce
+
+    2 notes, 0 flagged.
+
+    """
+  with_tool(() => {
+    expect run_on("notes violin cello -", first, second, "2: lighter\n6: dolce\n")
+      == CommandResult { stdout: expected }
+  })
+}
