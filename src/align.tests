@@ -430,3 +430,10 @@ test "the second of two landmarks that are each typed may be matched alone" {
   expect aligned(`bar fine bar "X" da-capo bar "X" da-capo`, `bars 4 "X" bars 5`)
     == "1 (1st time) to 3 = 1-4 | 1 (3rd time) ? 5-9"
 }
+
+test "repeats with one name have no cut, whichever of them each part writes out and retypes" {
+  texts = List.filled_by(6, _ => each(`"A" |: bar :|`, `"A" bars 2`, `"A" bar "A" bar`))
+  (ours, theirs) = (texts[..3].join(" "), texts[3..].join(" "))
+  concordance = align(timeline_of("time 4/4 {ours}"), timeline_of("time 4/4 {theirs}"))
+  expect concordance.passages.map(passage => passage.kind) == [:paired]
+}

@@ -33,8 +33,13 @@ fn Suite.layout(self, id: Int, next_id: Int?, edition: Int) -> Layout {
   if @dances[id].times == 1 or is_blocked { :written_out } else { wanted }
 }
 
-// Types the dances whose ids are given.
+// Types the dances whose ids are given, each with a name of its own.
 fn Suite.text(self, edition: Int, ids: [Int]) -> Text {
+  @named_text(edition, ids, (id, pass) => if pass == 0 { "\"Dance {id}\"" } else { "" })
+}
+
+// `name_of` gives what's typed for a dance on each time through that's written out.
+fn Suite.named_text(self, edition: Int, ids: [Int], name_of: fn(Int, Int) -> Text) -> Text {
   (first_half, second_half) = ("bar {3 - @upbeat}/4", "pickup {@upbeat}/4")
   var words: List<Text> = ["time 3/4"], waiting_sign = ""
   if @has_introduction { words.push("bar {first_half}") }
@@ -42,7 +47,7 @@ fn Suite.text(self, edition: Int, ids: [Int]) -> Text {
     Dance { bars, times, styles } = @dances[id]
     (style, layout) = (styles[edition], @layout(id, ids.get(nth + 1), edition))
     for pass in 0..(if layout is :written_out { times } else { 1 }) {
-      name = if pass == 0 { "\"Dance {id}\"" } else { "" }
+      name = name_of(id, pass)
       if style.name_place is :before_sign { words.push(name) }
       if layout is :signs_divide_bars { words.push("|:") }
       if style.name_place is :before_pickup { words.push(name) }
@@ -133,4 +138,22 @@ test "if its pickup and the next one are typed, just that dance is missing" (
 
   (full, shortened) = suite.texts_without(id)
   expect_passages(full, shortened, expected.filter(passage => passage.first.size() > 0))
+}
+
+// There are only two names. Each edition may retype one on any time through that it writes out.
+data Naming { is_trio: Bool, is_retyped: [[Bool; 2]; 2] }
+
+test "the same dances have no cut, though they share names that may be retyped" (
+  suite: Suite,
+  namings: [Naming; 6],
+) {
+  texts = List.filled_by(2, edition => {
+    suite.named_text(edition, suite.ids(), (id, pass) => {
+      if pass > 0 and not namings[id].is_retyped[edition][pass - 1] { return "" }
+      if namings[id].is_trio { `"Trio"` } else { `"Minuet"` }
+    })
+  })
+
+  whole = quarters(0, suite.start_of(suite.dances.size))
+  expect_passages(texts[0], texts[1], [Passage { kind: :paired, first: whole, second: whole }])
 }
