@@ -17,11 +17,9 @@
   though a player may mean the upbeat back into it, which is `0 (2nd time)`. We could refuse it.
 - **Should `segno … segno … da-capo … dal-segno` be refused?** Neither `segno` was typed since the
   previous jump, but the `dal-segno` could obey either. We refuse it, to keep rule 9.
-- **Should landmarks that are typed a little differently make a cut?** This does, against rule 5,
-  and it is typed just like a real cut.
-  - One name marks two repeats in a row, and each part writes out a different one:
-    `"A" |: bars 4 :| "A" bars 4 "A" bars 4` against `"A" bars 4 "A" bars 4 "A" |: bars 4 :|`. Notes
-    then go to the wrong section. Typing `|: "A"` avoids it.
+- **Does rule 5 cover a landmark inside a repeat that isn't retyped?** `|: "A" bars 4 :| "A" bars 8`
+  against `"A" bars 8 |: "A" bars 4 :|` has cuts. We take these parts to differ in their landmarks too,
+  so they keep README.md's limit on uneven landmarks.
 - **Whose is the last beat before a missing section?** In 3/4, take `bars 7 bar 2/4 "Trio" pickup 1/4
   bars 8 "Coda" bar` against `bars 8 "Coda" bar`. The Trio has 25 beats, but only 24 are missing. To
   keep rule 11 we flag all 25, and also the other part's 8 beat 3. We could pair that with the pickup.
@@ -41,8 +39,8 @@
 10. Editions of the same music have no cut, whichever side of a pickup each player typed a name.
 11. A note on a missing named section is flagged, whichever side of its pickup the name was typed.
 
-Rules 2, 5, 7 and 8 hold as far as the assumptions in README.md do, since different histories can be
-typed alike.
+Rules 2, 7, 8 and 11 hold as far as the assumptions and limits in README.md do, since different
+histories can be typed alike.
 
 ## Other rules that a user would notice
 - A beat within a bar is counted in the time signature's lower number, so 6/8 has beats 1 to 6.

@@ -93,7 +93,8 @@ In a stretch with a cut, where a repeat or a jump passes one typed landmark or c
 times, a later pass is matched only if the first in that stretch is too. A match that this forbids is
 dropped, and not moved. Otherwise, one that a part passes more often than the other is matched where
 that needs the fewest cuts, which a cut of just the wrong length can make the wrong place. So where an
-edition writes out a repeat or a da capo, type its landmarks there again.
+edition writes out a repeat or a da capo, type its landmarks there again. It may also retype, each
+time through, a landmark that the other part has just before `|:`. That makes no cut.
 
 The program never sees the notes of the music, so between two matches it assumes that:
 - equal lengths are the same music, unless landmarks or changes of meter are out of step;
@@ -106,6 +107,14 @@ after a stretch's start that the other lacks in that stretch, and one of its rep
 or after that landmark, repeat signs match nothing in the stretch. The cut is then located in the
 other ways, or else the stretch is flagged. A landmark at the stretch's very start, or after its last
 repeat has begun, doesn't stop the repeats from matching.
+
+These limits follow, since each is typed just like another history:
+- A note on a missing Trio is still placed if its name is at the stretch's start, as in
+  `"Trio" |: bars 8 :| bars 16` against `|: bars 8 :|`, or comes after the repeats, or is one that the
+  other part uses in that stretch too.
+- Equally long sections with different names, such as "Trio I" and "Trio II", are paired.
+- A note with a time through keeps music that's played once. In `|: pickup 1/4 bars 7 bar 2/4 :|
+  pickup 1/4`, `8 beat 3 (1st time)` is the upbeat after the repeat.
 
 ## What's proved, and what's tested
 **Proved,** for every input that isn't refused:
@@ -143,3 +152,4 @@ The main test prints two editions of a made-up piece, and checks where a note on
 draws repeats of up to four times through, shared endings, divided bars, a da capo or a dal segno, and
 at most one cut. A note may only go astray where the assumptions under "How cuts are found" explain it.
 Parts with several separate cuts are only checked by examples, and for giving a complete table.
+Another test draws dances with names on either side of their pickups, shared, retyped or left out.

@@ -180,7 +180,12 @@ fn agree(
     }
   }
 
-  agreement = anchors.agree(ours, theirs, stretch)
+  agreement = if clue is :landmark {
+    passes.agree_on_landmarks(first, ours, second, theirs, stretch)
+  } else {
+    anchors.agree(ours, theirs, stretch)
+  }
+
   if clue is :repeat_sign or (agreement.score.cuts == 0 and not has_cut) { return agreement }
   Agreement { ..agreement, pairs: passes.after_first_passes(agreement.pairs, ours, theirs) }
 }

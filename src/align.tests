@@ -1,6 +1,6 @@
 import random
 import ./concordance { Passage }
-import ./helpers { quarter, timeline_of }
+import ./helpers { quarter, quarters, timeline_of }
 import ./places
 import ./timeline { Span }
 
@@ -433,7 +433,31 @@ test "the second of two landmarks that are each typed may be matched alone" {
 
 test "repeats with one name have no cut, whichever of them each part writes out and retypes" {
   texts = List.filled_by(6, _ => each(`"A" |: bar :|`, `"A" bars 2`, `"A" bar "A" bar`))
+
+  // If both write one out and only one retypes its name, they differ in their landmarks.
+  for at in 0..3 {
+    if texts[at] != texts[at + 3] and not "{texts[at]}{texts[at + 3]}".contains("|:") { return }
+  }
+
   (ours, theirs) = (texts[..3].join(" "), texts[3..].join(" "))
   concordance = align(timeline_of("time 4/4 {ours}"), timeline_of("time 4/4 {theirs}"))
   expect concordance.passages.map(passage => passage.kind) == [:paired]
+}
+
+test "retyped landmarks move nothing, whatever is cut before and after them" {
+  (signed, written) = (`"A" |: bars 4 :|`, `"A" bars 4 "A" bars 4`)
+  (before, after) = (each(1..=3), each(1..=7))
+  ours = timeline_of("time 4/4 bars {before} {signed} {written} \"Coda\" bars {after}")
+  theirs = timeline_of("time 4/4 bars 2 {written} {signed} \"Coda\" bars 2")
+  expect align(ours, theirs).passages.any(passage => {
+    passage.kind is :paired
+      and passage.second.contains(quarters(8, 72))
+      and passage.first.start - passage.second.start == 4 * quarter * (before - 2)
+  })
+}
+
+test "a landmark that might be retyped never adds a cut, or hides a repeat that isn't taken" {
+  expect aligned(`bars 4 "A" |: bars 4 :|`, `"A" bars 4 "A" bars 8`) == "1 to 8 (2nd time) = 1-12"
+  expect aligned(`"A" |: bars 4 :| "A" bars 4`, `"A" bars 4 "A" bars 4`)
+    == "1-4 (1st time) = 1-4 | 1-4 (2nd time) ! - | 5-8 = 5-8"
 }

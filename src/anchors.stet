@@ -9,10 +9,11 @@ import ./timeline { Span, Tick }
 // Two signposts can match if they have the same key.
 pub data Signpost {
   key: Text,
-  at: Int,            // If it marks a pickup, this is the downbeat after that.
-  upbeat: Int = 0,    // the ticks in that pickup
-  bar_size: Int = 0,  // the ticks in the bar that's played at `at`
-  origin: Int = 0,    // It's the same for each pass of one typed landmark or change of meter.
+  at: Int,                // If it marks a pickup, this is the downbeat after that.
+  upbeat: Int = 0,        // the ticks in that pickup
+  bar_size: Int = 0,      // the ticks in the bar that's played at `at`
+  origin: Int = 0,        // It's the same for each pass of one typed landmark or change of meter.
+  is_echo: Bool = false,  // The player comes back to its place here, without passing it.
 }
 
 pub fn Signpost.start(self) -> Int { @at - @upbeat }
@@ -46,6 +47,8 @@ pub fn Stretch.end(self) -> Anchor { Anchor { first: @first.end, second: @second
 pub fn Stretch.difference(self) -> Int { (@first.size() - @second.size()).abs() }
 
 pub fn Stretch.is_one_sided(self) -> Bool { @first.size() == 0 or @second.size() == 0 }
+
+pub fn Stretch.swapped(self) -> Stretch { Stretch { first: @second, second: @first } }
 
 pub fn Stretch.as_step(self, kind: Kind) -> Step {
   Step { kind, first: @first.size(), second: @second.size() }

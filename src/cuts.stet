@@ -7,21 +7,19 @@ import ./timeline { Span, Tick, Timeline }
 // Returns the moments that are known to correspond, in order.
 pub fn locate(first: Side, second: Side, stretch: Stretch) -> List<Anchor> {
   if stretch.first.size() > stretch.second.size() { return locate_in(first, second, stretch) }
-  locate_in(second, first, swapped(stretch))
+  locate_in(second, first, stretch.swapped())
     .map(anchor => Anchor { first: anchor.second, second: anchor.first })
 }
 
 // Whether the stretch ends with a section or a repeat that may be just what the shorter part lacks.
 pub fn may_end(first: Side, second: Side, stretch: Stretch) -> Bool {
   if stretch.first.size() < stretch.second.size() {
-    return may_end(second, first, swapped(stretch))
+    return may_end(second, first, stretch.swapped())
   }
 
   likely_cuts(first, second, stretch)
     .has(Span { start: stretch.first.end - stretch.difference(), end: stretch.first.end })
 }
-
-fn swapped(stretch: Stretch) -> Stretch { Stretch { first: stretch.second, second: stretch.first } }
 
 fn likely_cuts(longer: Side, shorter: Side, stretch: Stretch) -> List<Span> {
   long = signposts.from_downbeat(longer, shorter, stretch).first

@@ -149,7 +149,10 @@ test "the same dances have no cut, though they share names that may be retyped" 
 ) {
   texts = List.filled_by(2, edition => {
     suite.named_text(edition, suite.ids(), (id, pass) => {
-      if pass > 0 and not namings[id].is_retyped[edition][pass - 1] { return "" }
+      // If both write it out, retyping it differently would be a difference in their landmarks.
+      is_signed = suite.layout(id, suite.ids().get(id + 1), 1 - edition) is not :written_out
+      typist = if is_signed { edition } else { 0 }
+      if pass > 0 and not namings[id].is_retyped[typist][pass - 1] { return "" }
       if namings[id].is_trio { `"Trio"` } else { `"Minuet"` }
     })
   })

@@ -1,5 +1,7 @@
 // The rules for a signpost that's typed once, but that a repeat or a jump comes to several times.
-import ./anchors { Pair, Signpost }
+import ./anchors { Agreement, Pair, Signpost, Stretch }
+import ./signposts { Echo, Side }
+import ./timeline { Span }
 
 // A cut as long as one time through makes a later pass look like the right match. So this drops
 // each pair that has one, unless the first pass among the signposts is in a pair that's kept.
@@ -24,4 +26,60 @@ fn first_passes(signposts: [Signpost]) -> Map<Int, Int> {
 
 fn is_later(post: Signpost, unmatched: Map<Int, Int>) -> Bool {
   unmatched.get(post.origin) is some(first) and first < post.at
+}
+
+// Matches the stretch's landmarks, which are `ours` and `theirs`. A part that writes out a repeat
+// may retype one that the other passes only once, and that mustn't be taken for the next section's.
+pub fn agree_on_landmarks(
+  first: Side,
+  ours: [Signpost],
+  second: Side,
+  theirs: [Signpost],
+  stretch: Stretch,
+) -> Agreement {
+  plain = anchors.agree(ours, theirs, stretch)
+  if plain.score.cuts == 0 { return plain }
+
+  // Its pairs may be wrong, so first go by the stretch's edges alone.
+  var best = plain
+  for hints in [plain.pairs[..0], plain.pairs[..]] {
+    our_leads = Map.of(hints, pair => (pair.first.at, pair.downbeats().lead()))
+    their_leads = Map.of(hints, pair => (pair.second.at, -pair.downbeats().lead()))
+    our_echoes = retyped(first, second, stretch, our_leads)
+    their_echoes = retyped(second, first, stretch.swapped(), their_leads)
+    if our_echoes.is_empty() and their_echoes.is_empty() { continue }
+    again = anchors.agree(merged(our_echoes, ours), merged(their_echoes, theirs), stretch)
+    if corrects(again, best) { best = again }
+  }
+
+  best
+}
+
+// Returns the echoes of a landmark that the other part has both there and where it's typed. It
+// looks at the leads of the stretch's edges, of the last one that it found, and of the landmark's
+// own match, which `leads` has by its tick.
+fn retyped(side: Side, other: Side, stretch: Stretch, leads: Map<Int, Int>) -> List<Signpost> {
+  end = stretch.first.end + signposts.upbeat_at(side, other, stretch.end())
+  var found = List<Signpost>(), last = stretch.start().lead()
+  for Echo { post, typed_at } in side.signposts.echoes_in(Span { ..stretch.first, end }) {
+    likely = [stretch.start().lead(), stretch.end().lead(), last, leads.get(typed_at) else last]
+    last = likely.first_where(lead => {
+      [typed_at, post.at].all(at => other.signposts.has_landmark_at(post.key, at - lead))
+    }) else continue
+
+    found.push(signposts.clamped(post, stretch.first))
+  }
+
+  found
+}
+
+fn merged(echoes: [Signpost], landmarks: [Signpost]) -> List<Signpost> {
+  (echoes + landmarks).sorted_by(post => post.at)
+}
+
+// Echoes are only there to put other matches right. They never add a cut, or narrow one down alone.
+fn corrects(again: Agreement, before: Agreement) -> Bool {
+  if not again.score.beats(before.score) or again.score.cuts > before.score.cuts { return false }
+  kept = Set.of(again.pairs)
+  again.score.cuts < before.score.cuts or before.pairs.any(pair => not kept.has(pair))
 }

@@ -7,9 +7,14 @@ import ./timeline { Span, Tick, Timeline }
 // In order of how far they're trusted.
 pub type Clue = landmark | meter_change | repeat_sign
 
+// A return to a landmark's place that doesn't pass it, as when it's typed just before a '|:'.
+// `typed_at` is where it's first passed.
+pub data Echo { post: Signpost, typed_at: Int }
+
 pub type Signposts {
   landmarks: List<Signpost>,
   landmark_keys: Set<Text>,
+  echoes: List<Echo>,
   meter_changes: List<Signpost>,
   repeat_signs: List<Signpost>,
 }
@@ -31,6 +36,7 @@ pub fn sides(first: Timeline, second: Timeline, inner: Stretch) -> (Side, Side) 
 fn Side.new(part: Timeline, inner: Span, take found: List<Signpost>) -> Side {
   signposts = Signposts {
     landmark_keys: Set.of(found.map(landmark => landmark.key)),
+    echoes: echoes(part, found),
     landmarks: found,
     meter_changes: moved_into(part, inner, meter_changes(part)),
     repeat_signs: moved_into(part, inner, repeat_signs(part)),
@@ -51,7 +57,7 @@ fn moved_into(part: Timeline, span: Span, signposts: [Signpost]) -> List<Signpos
   moved
 }
 
-fn clamped(post: Signpost, span: Span) -> Signpost {
+pub fn clamped(post: Signpost, span: Span) -> Signpost {
   at = post.at.clamp(span.start, span.end)
   Signpost { ..post, at, upbeat: at - post.start().clamp(span.start, span.end) }
 }
@@ -89,6 +95,18 @@ fn put_in_order(edit found: [Signpost], pairs: Set<(Text, Text)>) {
 }
 
 pub fn Signposts.has_landmark(self, key: Str) -> Bool { @landmark_keys.has(key) }
+
+pub fn Signposts.has_landmark_at(self, key: Str, at: Int) -> Bool { is_among(@landmarks, key, at) }
+
+fn is_among(signposts: [Signpost], key: Str, at: Int) -> Bool {
+  later = signposts[signposts.partition_point(post => post.at < at)..]
+  later[..later.partition_point(post => post.at == at)].any(post => post.key == key)
+}
+
+pub fn Signposts.echoes_in(self, span: Span) -> List<Echo> {
+  later = @echoes[@echoes.partition_point(echo => echo.post.at < span.start)..]
+  copy later[..later.partition_point(echo => echo.post.at <= span.end)]
+}
 
 pub fn share_a_meter(first: Side, ours: Tick, second: Side, theirs: Tick) -> Bool {
   first.part.bar_at(ours).full_size == second.part.bar_at(theirs).full_size
@@ -185,6 +203,40 @@ fn landmarks(part: Timeline) -> List<Signpost> {
   }
 
   found
+}
+
+fn echoes(part: Timeline, passed: [Signpost]) -> List<Echo> {
+  var by_bar = Map<Size, List<Signpost>>(), origins = Set<Int>()
+  for post in passed {
+    if not origins.add(post.origin) { continue }
+    for bar in bars_marked(part, post) { by_bar.get_or_insert(bar, []).push(post) }
+  }
+
+  var found = List<Echo>(), seen = Set<(Text, Int)>()
+  for index, bar in part.bars {
+    if not bar.is_heard_before and bar.offset == 0 { continue }
+    marks = by_bar.get(bar.printed) else continue
+    for typed in marks {
+      Signpost { at, upbeat, .. } = with_pickup(part, index, typed.key)
+      if index == 0 or is_among(passed, typed.key, at) or not seen.add((typed.key, at)) { continue }
+      found.push(Echo { post: Signpost { ..typed, at, upbeat, is_echo: true }, typed_at: typed.at })
+    }
+  }
+
+  found
+}
+
+// Returns the printed pickup and downbeat that a landmark stands beside, given its first pass. If
+// it's typed before a jump, that leaves out the bar where the player lands.
+fn bars_marked(part: Timeline, post: Signpost) -> List<Size> {
+  index = if post.at == 0 and part.bars[0].offset > 0 { 1 } else { part.index_at(post.at) }
+  var marked = List<Size>()
+  if part.bars.get(index) is some(bar) and not bar.is_heard_before { marked.push(bar.printed) }
+  if part.bars.get(index - 1) is some(pickup) and pickup.offset > 0 {
+    if not pickup.is_heard_before or not marked.is_empty() { marked.push(pickup.printed) }
+  }
+
+  marked
 }
 
 // A name before a pickup marks the downbeat that it would mark if it were typed after it. Returns
