@@ -461,3 +461,17 @@ test "a landmark that might be retyped never adds a cut, or hides a repeat that 
   expect aligned(`"A" |: bars 4 :| "A" bars 4`, `"A" bars 4 "A" bars 4`)
     == "1-4 (1st time) = 1-4 | 1-4 (2nd time) ! - | 5-8 = 5-8"
 }
+
+test "a landmark after the other part's own repeat isn't taken for a retyped one" {
+  (our_end, their_end) = each(("da-capo", "da-capo"), (`"A" bars 4`, `"A" bars 3`))
+  (ours, theirs) = (`"A" |: bars 4 :| x4 ` + our_end, `"A" |: bars 3 :| x4 ` + their_end)
+  concordance = align(timeline_of("time 4/4 {ours}"), timeline_of("time 4/4 {theirs}"))
+  expect concordance.passages.map(passage => passage.kind) == List.filled(5, Kind.unsure)
+}
+
+test "a missing section ends at the next one's pickup, though that name could be either pass" {
+  expect aligned(
+    `bar bar 3/4 "Trio" pickup 1/4 bars 2 "Coda" bars 3 bar 3/4`,
+    `bar bar 3/4 |: pickup 1/4 "Coda" bar bar 3/4 :|`,
+  ).contains("| 2 beat 4 to 4 beat 3 ! - | 4 beat 4 to 8 beat 3 = 2 beat 4 (1st time)")
+}

@@ -151,7 +151,10 @@ fn unshared_sections(longer: Side, shorter: Side, stretch: Stretch) -> List<Span
     if ends.has(start + size) {
       sections.push(Span { start, end: start + size })
     } else if ends.has(landmark.at + size) {
-      sections.push(Span { start, end: landmark.at + size })
+      // The shorter part may type the next section's pickup, though its name wasn't matched.
+      seam = Anchor { first: start + size, second: start - stretch.start().lead() }
+      is_typed = signposts.upbeat_at(longer, shorter, seam) == landmark.upbeat
+      sections.push(Span { start, end: size + if is_typed { start } else { landmark.at } })
     } else if landmark.at + size == next_downbeat {
       sections.push(Span { start: min(start, long.end - size), end: long.end })
     }

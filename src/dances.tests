@@ -143,16 +143,24 @@ test "if its pickup and the next one are typed, just that dance is missing" (
 // There are only two names. Each edition may retype one on any time through that it writes out.
 data Naming { is_trio: Bool, is_retyped: [[Bool; 2]; 2] }
 
+// README.md: a name inside the other's repeat has to be retyped. And if both write the repeat out,
+// retyping it differently would be a difference in their landmarks.
+fn Suite.retypes(self, edition: Int, id: Int, pass: Int, naming: Naming) -> Bool {
+  place = @dances[id].styles[1 - edition].name_place
+  match @layout(id, @ids().get(id + 1), 1 - edition) {
+    :written_out => naming.is_retyped[0][pass - 1]
+    :signs_divide_bars => place is not :before_sign or naming.is_retyped[edition][pass - 1]
+    :signs_at_barlines => place is :after_sign or naming.is_retyped[edition][pass - 1]
+  }
+}
+
 test "the same dances have no cut, though they share names that may be retyped" (
   suite: Suite,
   namings: [Naming; 6],
 ) {
   texts = List.filled_by(2, edition => {
     suite.named_text(edition, suite.ids(), (id, pass) => {
-      // If both write it out, retyping it differently would be a difference in their landmarks.
-      is_signed = suite.layout(id, suite.ids().get(id + 1), 1 - edition) is not :written_out
-      typist = if is_signed { edition } else { 0 }
-      if pass > 0 and not namings[id].is_retyped[typist][pass - 1] { return "" }
+      if pass > 0 and not suite.retypes(edition, id, pass, namings[id]) { return "" }
       if namings[id].is_trio { `"Trio"` } else { `"Minuet"` }
     })
   })

@@ -1,7 +1,7 @@
 // The rules for a signpost that's typed once, but that a repeat or a jump comes to several times.
-import ./anchors { Agreement, Pair, Signpost, Stretch }
+import ./anchors { Agreement, Pair, Score, Signpost, Stretch }
 import ./signposts { Echo, Side }
-import ./timeline { Span }
+import ./timeline { Span, Tick, Timeline }
 
 // A cut as long as one time through makes a later pass look like the right match. So this drops
 // each pair that has one, unless the first pass among the signposts is in a pair that's kept.
@@ -52,7 +52,8 @@ pub fn agree_on_landmarks(
     if corrects(again, best) { best = again }
   }
 
-  best
+  // Echoes mustn't make one reading of the outer bars seem to match more landmarks than another.
+  Agreement { ..best, score: Score { ..best.score, matches: plain.score.matches } }
 }
 
 // Returns the echoes of a landmark that the other part has both there and where it's typed. It
@@ -65,12 +66,22 @@ fn retyped(side: Side, other: Side, stretch: Stretch, leads: Map<Int, Int>) -> L
     likely = [stretch.start().lead(), stretch.end().lead(), last, leads.get(typed_at) else last]
     last = likely.first_where(lead => {
       [typed_at, post.at].all(at => other.signposts.has_landmark_at(post.key, at - lead))
+        and may_repeat(other.part, typed_at - lead, post.at - lead)
     }) else continue
 
     found.push(signposts.clamped(post, stretch.first))
   }
 
   found
+}
+
+// Whether the two ticks may be on different times through one repeat. They aren't if a jump leads
+// to `again`, or if a repeat of the part's own ends between them.
+fn may_repeat(part: Timeline, typed: Tick, again: Tick) -> Bool {
+  bar = part.bars.get(part.index_at(again)) else return false
+  span = Span { start: min(typed, again), end: max(typed, again) }
+  repeat = part.repeats_in(span).first() else return not bar.is_heard_before
+  repeat.span.end > span.end
 }
 
 fn merged(echoes: [Signpost], landmarks: [Signpost]) -> List<Signpost> {
