@@ -475,3 +475,10 @@ test "a missing section ends at the next one's pickup, though that name could be
     `bar bar 3/4 |: pickup 1/4 "Coda" bar bar 3/4 :|`,
   ).contains("| 2 beat 4 to 4 beat 3 ! - | 4 beat 4 to 8 beat 3 = 2 beat 4 (1st time)")
 }
+
+test "a repeat may have one name before it, and the same on the pickup that ends it" {
+  expect aligned(
+    `"A" pickup 1/4 |: bar 3/4 pickup 1/4 :| |: "A" bar :| x3`,
+    `|: "A" pickup 1/4 bar 3/4 :| "A" pickup 1/4 |: bar 3/4 "A" pickup 1/4 :| x3`,
+  ) == "0 beat 4 to 2 (3rd time) = 0 beat 4 (1st time) to 2 (3rd time)"
+}

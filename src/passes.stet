@@ -61,7 +61,7 @@ pub fn agree_on_landmarks(
 // own match, which `leads` has by its tick.
 fn retyped(side: Side, other: Side, stretch: Stretch, leads: Map<Int, Int>) -> List<Signpost> {
   end = stretch.first.end + signposts.upbeat_at(side, other, stretch.end())
-  var found = List<Signpost>(), last = stretch.start().lead()
+  var found = List<Signpost>(), seen = Set<(Text, Int)>(), last = stretch.start().lead()
   for Echo { post, typed_at } in side.signposts.echoes_in(Span { ..stretch.first, end }) {
     likely = [stretch.start().lead(), stretch.end().lead(), last, leads.get(typed_at) else last]
     last = likely.first_where(lead => {
@@ -69,7 +69,7 @@ fn retyped(side: Side, other: Side, stretch: Stretch, leads: Map<Int, Int>) -> L
         and may_repeat(other.part, typed_at - lead, post.at - lead)
     }) else continue
 
-    found.push(signposts.clamped(post, stretch.first))
+    if seen.add((post.key, post.at)) { found.push(signposts.clamped(post, stretch.first)) }
   }
 
   found

@@ -212,13 +212,13 @@ fn echoes(part: Timeline, passed: [Signpost]) -> List<Echo> {
     for bar in bars_marked(part, post) { by_bar.get_or_insert(bar, []).push(post) }
   }
 
-  var found = List<Echo>(), seen = Set<(Text, Int)>()
+  var found = List<Echo>()
   for index, bar in part.bars {
     if not bar.is_heard_before and bar.offset == 0 { continue }
     marks = by_bar.get(bar.printed) else continue
     for typed in marks {
       Signpost { at, upbeat, .. } = with_pickup(part, index, typed.key)
-      if index == 0 or is_among(passed, typed.key, at) or not seen.add((typed.key, at)) { continue }
+      if index == 0 or is_among(passed, typed.key, at) { continue }
       found.push(Echo { post: Signpost { ..typed, at, upbeat, is_echo: true }, typed_at: typed.at })
     }
   }
