@@ -34,6 +34,7 @@ fn best_edges(first: Timeline, second: Timeline) -> Edges {
   claim result.are_unpaired()
 
   readings = edges.readings(first, second)
+  if readings.size == 1 { return readings[0] }
   readings.min_by(reading => {
     inner = reading.inner
     (ours, theirs) = signposts.sides(first, second, inner)

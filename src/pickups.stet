@@ -18,6 +18,7 @@ pub fn split(first: Side, second: Side, stretch: Stretch, pairs: [Pair]) -> List
   // The stretch is one section, but its downbeats still correspond. They set its pickup apart if
   // the parts differ in that pickup's length or meter, or if one has nothing after it.
   for pair in pairs {
+    if pair.first.upbeat == 0 and pair.second.upbeat == 0 { continue }
     downbeats = pair.downbeats()
     is_apart = between(downbeats, stretch.end()).is_one_sided()
       or not signposts.share_a_meter(first, stretch.first.start, second, stretch.second.start)

@@ -46,18 +46,21 @@ fn Side.new(part: Timeline, inner: Span, take found: List<Signpost>) -> Side {
 }
 
 // Also drops a signpost that's given twice at one moment.
-fn moved_into(part: Timeline, span: Span, signposts: [Signpost]) -> List<Signpost> {
-  var moved = List<Signpost>(), seen = Set<(Text, Int)>()
-  for post in signposts {
-    inside = clamped(post, span)
-    bar_size = part.bars.get(part.index_at(inside.at))?.span.size() else 0
-    if seen.add((inside.key, inside.at)) { moved.push(Signpost { ..inside, bar_size }) }
+fn moved_into(part: Timeline, span: Span, take signposts: List<Signpost>) -> List<Signpost> {
+  var moved = List<Signpost>(), index = 0, first_here = 0
+  for post in take signposts {
+    var inside = clamped(post, span)
+    if moved.last()?.at != inside.at { first_here = moved.size }
+    if moved[first_here..].any(other => other.key == inside.key) { continue }
+    while index < part.bars.size and part.bars[index].span.end <= inside.at { index += 1 }
+    inside.bar_size = part.bars.get(index)?.span.size() else 0
+    moved.push(inside)
   }
 
   moved
 }
 
-pub fn clamped(post: Signpost, span: Span) -> Signpost {
+pub fn clamped(take post: Signpost, span: Span) -> Signpost {
   at = post.at.clamp(span.start, span.end)
   Signpost { ..post, at, upbeat: at - post.start().clamp(span.start, span.end) }
 }
