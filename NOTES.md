@@ -1,20 +1,6 @@
 # Notes
 
 ## Open questions about the spec
-- **Should more landmarks stop repeats from matching?** In three cases the limit in README.md doesn't
-  apply, so the repeats match, and a note on a Trio that's really missing is still given a place. Each
-  is typed just like a cut elsewhere with a marking that one player left out, so we keep to the limit.
-  - The landmark is at the stretch's start, which is the opening or a change of meter in both parts:
-    `"Trio" |: bars 8 :| bars 16` against `|: bars 8 :|`.
-  - It comes after the repeats: `bars 4 |: bars 2 :| "Trio" bars 4` against `|: bars 2 :| bars 4`.
-  - The other part uses its name in the stretch too: `bars 16 "Trio" |: bars 8 :| "Trio" bars 4`
-    against `|: bars 8 :| "Trio" bars 4`.
-- **Should two sections with different names be paired?** `bars 8 "Trio I" bars 8` against
-  `bars 8 "Trio II" bars 8` has no cut, since the lengths are equal. Flagging them would also flag
-  editions that word one tempo differently.
-- **Should a note with a time through keep music that's only played once?** In
-  `|: pickup 1/4 bars 7 bar 2/4 :| pickup 1/4`, `8 beat 3 (1st time)` is the upbeat after the repeat,
-  though a player may mean the upbeat back into it, which is `0 (2nd time)`. We could refuse it.
 - **Should `segno … segno … da-capo … dal-segno` be refused?** Neither `segno` was typed since the
   previous jump, but the `dal-segno` could obey either. We refuse it, to keep rule 9.
 - **Does rule 5 cover a landmark inside a repeat that isn't retyped?** `|: "A" bars 4 :| "A" bars 8`
@@ -62,6 +48,8 @@ histories can be typed alike.
 - If a repeat has only a first ending, a `fine` or da capo just after its `:|` leaves that ending out.
 - A repeat inside another is refused.
 - A landmark typed before `|:` is passed once, and one typed after it each time through.
+- A landmark is only taken to be retyped where that saves a cut, or corrects another match without
+  adding a cut.
 - A landmark typed before a da capo, a dal segno or an ending's `:|` is passed just before the jump.
   One typed before any other `:|` goes with the next bar, so it's passed after the last time through.
 - A short `bar` that opens the piece, or fills up the short bar that's played before it, is a counted
