@@ -1,14 +1,11 @@
 # Notes
 
 ## Open questions about the spec
-- **Should `segno … segno … da-capo … dal-segno` be refused?** Neither `segno` was typed since the
-  previous jump, but the `dal-segno` could obey either. We refuse it, to keep rule 9.
-- **Does rule 5 cover a landmark inside a repeat that isn't retyped?** `|: "A" bars 4 :| "A" bars 8`
-  against `"A" bars 8 |: "A" bars 4 :|` has cuts. We take these parts to differ in their landmarks too,
-  so they keep README.md's limit on uneven landmarks.
-- **Whose is the last beat before a missing section?** In 3/4, take `bars 7 bar 2/4 "Trio" pickup 1/4
-  bars 8 "Coda" bar` against `bars 8 "Coda" bar`. The Trio has 25 beats, but only 24 are missing. To
-  keep rule 11 we flag all 25, and also the other part's 8 beat 3. We could pair that with the pickup.
+- **Is `none` on a filled-up bar a cut?** The table shows those beats with a `-`, so such a line agrees
+  with it. If the parts have no cut, we keep rule 13 and change nothing. Otherwise it's shown as a cut.
+- **Should a name just after agreed music stop repeats from matching?** Agreed music begins a stretch,
+  as a shared landmark does, so README.md's limit on a missing Trio "at the stretch's start" applies.
+  A true line just before such a Trio can thus place a note that was flagged. `none` on the Trio cures it.
 
 ## Rules that must always hold
 1. Two passages that are paired last exactly the same number of beats. Nothing is rounded.
@@ -24,9 +21,14 @@
 9. No jump silently passes over one of two signs that it could obey.
 10. Editions of the same music have no cut, whichever side of a pickup each player typed a name.
 11. A note on a missing named section is flagged, whichever side of its pickup the name was typed.
+12. Music that the players agreed on is paired exactly as they said, and music that they said is lacking
+    is never given a place, or else the file is refused.
+13. If two parts have no cut, agreed lines that agree with their table change no answer.
+14. The order of an accepted file's lines and columns changes no answer.
 
 Rules 2, 7, 8 and 11 hold as far as the assumptions and limits in README.md do, since different
-histories can be typed alike.
+histories can be typed alike. The players' word outranks landmarks and those assumptions, so rules 2, 5,
+7, 8, 10 and 11 hold where the agreed lines are true.
 
 ## Other rules that a user would notice
 - A beat within a bar is counted in the time signature's lower number, so 6/8 has beats 1 to 6.
@@ -44,6 +46,9 @@ histories can be typed alike.
   it stays with the music before it if their meters differ, or if it ends a section or a repeat that's
   just the missing length.
 - A section is also "just the missing length" if it's that long between its downbeat and the next one's.
+- If a missing section has a pickup and the other part fills up that bar, both are flagged.
+- A landmark inside a repeat that isn't retyped where that's written out is a difference in landmarks.
+  Rule 5 doesn't cover it, so it may make a cut.
 - A second ending is on the 2nd time through, and a da capo is one more time through.
 - If a repeat has only a first ending, a `fine` or da capo just after its `:|` leaves that ending out.
 - A repeat inside another is refused.
@@ -66,3 +71,12 @@ histories can be typed alike.
 - A note on a number that several bars share is refused, unless its letter or time through picks one.
 - A line ends at a line feed, a carriage return, or Unicode's line or paragraph separator.
 - Two parts with the same name are called by their files' names.
+- An agreed file is refused at its earliest line that has any fault. A skipped line is only checked for
+  its number of entries.
+- An agreed place has one time through at most, though it may give it at both ends. Its first and last
+  beats have to be in the part, but the last may be cut short by the end of its bar.
+- A landmark on the barline at either end of agreed music belongs to the stretch beside it too.
+- Lacking music at the very edge of a stretch with an unlocated cut isn't inside it, and gets its own row.
+- Lacking passages that overlap are one passage. Where they only touch, each keeps its opening landmark.
+- A name on either side of a lacking passage's pickup is at its start.
+- A repeat that `none` leaves with just one time through doesn't count as a repeat.
