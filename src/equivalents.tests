@@ -1,4 +1,5 @@
 import ./helpers { quarter, timeline_of }
+import ./oddities { Phrase, odd_part, texts_of }
 import ./reading
 
 fn table_of(first: Str, second: Str, has_every_bar: Bool = false) -> Text {
@@ -53,41 +54,6 @@ test "points out a repeat that's as long as the cut" {
       If B doesn't take it, give both parts a landmark just before it and just after.
 
     """
-}
-
-table Phrase  | text: Str {
-  bar         | "bar"
-  bars        | "bars 3"
-  rest        | "rest 2"
-  short       | "bar 1/4"
-  long        | "bar 5/4"
-  pickup      | "pickup 1/4"
-  triplet     | "pickup 1/12 counted"
-  three_four  | "time 3/4 bar"
-  two_four    | "time 2/4 bar"
-  six_eight   | "time 6/8 bar"
-  renumber    | "number 2"
-  x           | "\"X\""
-  y           | "\"Y\""
-  go_back     | "bar :|"
-  three_times | "|: \"X\" bar :| x3"
-  endings     | "bar [1 bar 2/4 :| [2 bar ]"
-  fine        | "bar fine"
-  da_capo     | "bar da-capo"
-}
-
-// A jump can't have two of 'fine', so only the last one before it is typed.
-fn texts_of(phrases: [Phrase]) -> List<Str> {
-  List.filled_by(phrases.size, at => {
-    next_sign = phrases[at + 1..].first_where(phrase => phrase is :fine | :da_capo)
-    if phrases[at] is :fine and next_sign is some(:fine) { "bar" } else { phrases[at].text }
-  })
-}
-
-// Any row of these phrases is a part that can be played.
-fn odd_part(phrases: [Phrase], name: Str) -> Timeline {
-  typed = if phrases.any(phrase => phrase is not :x | :y | :renumber) { "" } else { "bar" }
-  timeline_of("time 3/4 {texts_of(phrases).join(" ")} {typed}", name)
 }
 
 // Adds up one part's lengths in the printed table, in twelfths of a beat.

@@ -48,15 +48,10 @@ spec fn note_lines(lines: [Str]) -> [Int] {
 }
 
 fn parse_place(text: Str) -> Place? {
-  var spaced = text.lower_ascii().replace("–", "-").replace("-", " - ")
-  for mark in ["(", ")", ","] { spaced = spaced.replace(mark, " ") }
-  var words = unicode.words(spaced), time: Count? = none
+  spaced = spaced_out(text)
+  var words = unicode.words(spaced)
   if words is ["bar" | "bars", ..] { _ = words.remove(0) }
-  if words.last() == "time" and words.size >= 2 {
-    time = try parse_ordinal(words[words.size - 2])
-    words.truncate(words.size - 2)
-  }
-
+  time = take_time(edit words)
   first = try parse_label(try words.first())
   match words {
     [_] => Place { first, last: first, time }
@@ -66,9 +61,24 @@ fn parse_place(text: Str) -> Place? {
   }
 }
 
+// Puts a place in lower case, with only spaces between its words, and with each dash as a word.
+pub fn spaced_out(text: Str) -> Text {
+  var spaced = text.lower_ascii().replace("–", "-").replace("-", " - ")
+  for mark in ["(", ")", ","] { spaced = spaced.replace(mark, " ") }
+  spaced
+}
+
+// Removes a time through from the end of the words, if they end with one.
+pub fn take_time(edit words: List<Str>) -> Count? {
+  if words.last() != "time" or words.size < 2 { return none }
+  time = try parse_ordinal(words[words.size - 2])
+  words.truncate(words.size - 2)
+  time
+}
+
 const digits = ascii_set("0123456789")
 
-fn parse_label(word: Str) -> Label? {
+pub fn parse_label(word: Str) -> Label? {
   end = word.skip(0, digits)
   if not word[end..].bytes.all(byte => byte.is_letter()) { return none }
   Label { number: try word[..end].parse_digits(10), letter: word[end..] }
@@ -79,7 +89,7 @@ fn parse_ordinal(word: Str) -> Count? {
   if word == ordinal(count) { count } else { none }
 }
 
-fn parse_beat(word: Str) -> Beat? {
+pub fn parse_beat(word: Str) -> Beat? {
   (whole, rest) = word.cut('+')
   number = try fraction.parse_count(whole)
   part = try fraction.parse(rest else return Beat { number, part: none })
@@ -203,7 +213,7 @@ fn Note.printed_range(self, part: Timeline) -> (Size, Size) {
 }
 
 // Returns the first and last printed index of the bar, which differ if a repeat sign divides it.
-fn Note.printed_bars(self, part: Timeline, label: Label) -> (Size, Size) {
+pub fn Note.printed_bars(self, part: Timeline, label: Label) -> (Size, Size) {
   claim if succeeds {
     is_called(part, result.0, label) and is_called(part, result.1, label)
   }
