@@ -1,5 +1,6 @@
 // What the players have agreed about two parts, and whether it can all be true.
 import ./anchors { Stretch }
+import ./concordance { Concordance }
 import ./timeline { Span }
 
 // Some lines of an agreed file, in ticks. Each of `same` is equally long in both parts.
@@ -14,6 +15,19 @@ pub table Contradiction | text: Str {
 pub type Agreed { pub readonly same: List<Stretch> }  // They're in playing order in both parts.
 
 pub fn Agreed.new(said: Statements) -> Agreed { Agreed { same: in_order(said.same) } }
+
+pub fn Agreed.nothing() -> Agreed { Agreed { same: [] } }
+
+pub fn Agreed.is_kept_by(self, concordance: Concordance) -> Bool {
+  passages = concordance.passages
+  @same.all(stretch => {
+    index = passages.partition_point(passage => passage.first.end <= stretch.first.start)
+    passages.get(index) is some(passage)
+      and passage.kind is :paired
+      and passage.first.contains(stretch.first)
+      and passage.in_second(stretch.first) == stretch.second
+  })
+}
 
 // Pairs two places beat for beat. Each is its spans in playing order, and they last equally long.
 pub fn beat_for_beat(ours: [Span], theirs: [Span]) -> List<Stretch> {

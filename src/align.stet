@@ -1,6 +1,8 @@
-// Aligns two parts. Matching signposts divide them into stretches, and each stretch is divided
-// again until it has no more to go by. Then its two lengths say whether it has a cut.
-import ./anchors { Agreement, Anchor, Score, Signpost, Stretch }
+// Aligns two parts. Agreed music and matching signposts divide them into stretches, and each
+// stretch is divided again until it has no more to go by. Then its two lengths say whether it has a
+// cut.
+import ./agreed { Agreed }
+import ./anchors { Agreement, Anchor, Signpost, Stretch, between }
 import ./concordance { Concordance, Kind, Step }
 import ./cuts
 import ./edges { Edges }
@@ -10,18 +12,27 @@ import ./signposts { Clue, Side, share_a_meter }
 import ./timeline { Repeat, Tick, Timeline }
 
 // Both parts have to be measured in the same ticks.
-pub fn align(first: Timeline, second: Timeline) -> Concordance {
+pub fn align(first: Timeline, second: Timeline, agreed: Agreed = Agreed.nothing()) -> Concordance {
   // Every tick of both parts is accounted for.
   claim result.ends() == (first.span().end, second.span().end)
 
-  reading = best_edges(first, second)
-  inner = reading.inner
-  var steps = List<Step>()
-  (ours, theirs) = signposts.sides(first, second, inner)
-  divide(ours, theirs, inner, inner.start(), edit steps)
+  // Agreed music divides the stretches, and less evidence could make a cut where there's none.
+  if agreed != Agreed.nothing() {
+    unaided = concordance_of(first, second, steps_around(first, second, []))
+    if not unaided.has_cut() and agreed.is_kept_by(unaided) { return unaided }
+  }
+
+  concordance = concordance_of(first, second, steps_around(first, second, agreed.same))
+  if not agreed.is_kept_by(concordance) { panic("the alignment doesn't keep what was agreed") }
+  concordance
+}
+
+fn concordance_of(first: Timeline, second: Timeline, steps: [Step]) -> Concordance {
+  proved require every step in steps { step.is_even() }
+  claim result.ends() == (first.span().end, second.span().end)
 
   var concordance = Concordance()
-  for step in reading.around(steps) { concordance.add(step) }
+  for step in steps { concordance.add(step) }
   if concordance.ends() != (first.span().end, second.span().end) {
     panic("the alignment doesn't cover both parts")
   }
@@ -29,26 +40,50 @@ pub fn align(first: Timeline, second: Timeline) -> Concordance {
   concordance
 }
 
+// Pairs the `same` music, which is in playing order, and aligns each stretch around it.
+fn steps_around(first: Timeline, second: Timeline, same: [Stretch]) -> List<Step> {
+  claim every step in result { step.is_even() }
+
+  reading = best_edges(first, second, same)
+  (ours, theirs) = signposts.sides(first, second, reading.inner)
+  var steps = List<Step>(), start = reading.start()
+  for stretch in same {
+    divide(ours, theirs, between(start, stretch.start()), start, edit steps)
+    steps.push(Step { kind: :paired, first: stretch.first.size(), second: stretch.first.size() })
+    start = stretch.end()
+  }
+
+  divide(ours, theirs, between(start, reading.inner.end()), start, edit steps)
+  reading.around(steps)
+}
+
 // Chooses the reading of the outer bars that suits the landmarks, with the fewest cuts.
-fn best_edges(first: Timeline, second: Timeline) -> Edges {
+fn best_edges(first: Timeline, second: Timeline, same: [Stretch]) -> Edges {
   claim result.are_unpaired()
 
-  readings = edges.readings(first, second)
+  readings = edges.readings(first, second, same)
   if readings.size == 1 { return readings[0] }
   readings.min_by(reading => {
-    inner = reading.inner
-    (ours, theirs) = signposts.sides(first, second, inner)
-    agreement = agree(ours, theirs, inner, :landmark)
-    pieces = pickups.split(ours, theirs, inner, agreement.pairs)
+    (ours, theirs) = signposts.sides(first, second, reading.inner)
+    var pieces = List<Stretch>(), matches = 0, cut_count = 0, parts_a_pickup = false
+    for index, stretch in reading.outer_stretches(same) {
+      Agreement { pairs, score } = agree(ours, theirs, stretch, :landmark)
+      pieces.append(pickups.split(ours, theirs, stretch, pairs))
+      matches += score.matches
+      cut_count += score.cuts
 
-    // If one part opens with a named pickup that the other has further in, they're the same one.
-    parts_a_pickup = agreement.pairs.first()?.has_unequal_upbeats() == true
-    Score { matches, cuts: cut_count } = agreement.score
+      // If one part opens with a named pickup that the other has further in, they're the same one.
+      if index == 0 {
+        parts_a_pickup = pairs.first()?.has_unequal_upbeats() == true
+      }
+    }
+
     (not reading.is_in_step(readings[0], pieces), -matches, cut_count, parts_a_pickup)
   }) else panic("there's always the plain reading")
 }
 
-// `matched` is the last place, up to the stretch's start, where signposts or the opening matched.
+// `matched` is the last place, up to the stretch's start, where the parts are known to be together
+// from their opening, their signposts or the players' word.
 fn divide(first: Side, second: Side, stretch: Stretch, matched: Anchor, edit steps: List<Step>) {
   proved require every step in steps { step.is_even() }
   claim every step in steps { step.is_even() }

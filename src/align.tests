@@ -1,5 +1,7 @@
 import random
+import ./agreed { Statements }
 import ./concordance { Passage }
+import ./excerpts
 import ./helpers { quarter, quarters, timeline_of }
 import ./places
 import ./timeline { Span }
@@ -8,10 +10,19 @@ fn side_text(part: Timeline, span: Span) -> Text {
   if span.size() == 0 { "-" } else { places.span_text(part, span) }
 }
 
+fn spans_of(part: Timeline, place: Str) -> List<Span> {
+  (excerpts.parse(place) else panic("{place} is malformed")).spans(part, 1)
+}
+
+fn said(first: Timeline, second: Timeline, line: Str) -> Statements {
+  (ours, some(theirs)) = line.cut('=') else panic("{line} has one entry")
+  Statements { same: agreed.beat_for_beat(spans_of(first, ours), spans_of(second, theirs)) }
+}
+
 // Gives each passage, with = for paired, ! for missing, ? for unsure and ~ for padding.
-fn aligned(first_text: Str, second_text: Str) -> Text {
+fn aligned(first_text: Str, second_text: Str, lines: [Str] = []) -> Text {
   (first, second) = (timeline_of("time 4/4 {first_text}"), timeline_of("time 4/4 {second_text}"))
-  align(first, second).passages
+  align(first, second, agreed.combine(lines.map(line => said(first, second, line)))).passages
     .map(passage => {
       sign = match passage.kind {
         :paired => "="
@@ -481,4 +492,50 @@ test "a repeat may have one name before it, and the same on the pickup that ends
     `"A" pickup 1/4 |: bar 3/4 pickup 1/4 :| |: "A" bar :| x3`,
     `|: "A" pickup 1/4 bar 3/4 :| "A" pickup 1/4 |: bar 3/4 "A" pickup 1/4 :| x3`,
   ) == "0 beat 4 to 2 (3rd time) = 0 beat 4 (1st time) to 2 (3rd time)"
+}
+
+test "agreed music confines a cut, and locates it from either side" {
+  expect aligned("bars 20", "bars 16", ["8 = 8"]) == "1-8 = 1-8 | 9-20 ? 9-16"
+  expect aligned("bars 20", "bars 16", ["13 = 9", "8 = 8"]) == "1-8 = 1-8 | 9-12 ! - | 13-20 = 9-16"
+}
+
+test "a place in a repeat is paired on each time through" {
+  expect aligned("|: bars 4 :|", "|: bars 3 :|", ["1-2 = 1-2", "4 = 3"])
+    == "1-2 (1st time) = 1-2 (1st time) | 3 (1st time) ! - | 4 (1st time) to 2 (2nd time)"
+      + " = 3 (1st time) to 2 (2nd time) | 3 (2nd time) ! - | 4 (2nd time) = 3 (2nd time)"
+}
+
+test "agreed music outranks landmarks, which aren't matched across it" {
+  (early, late) = (`bars 8 "X" bars 8`, `bars 12 "X" bars 4`)
+  expect aligned(early, late, [each("10 = 10", "1-16 = 1-16")]) == "1-16 = 1-16"
+  expect aligned(early, late, ["2 = 2"]) == "1-2 = 1-2 | 3-8 ? 3-12 | 9-16 ? 13-16"
+  expect aligned("bars 8", "bars 8", ["1-4 = 5-8"]) == "- ! 1-4 | 1-4 = 5-8 | 5-8 ! -"
+}
+
+test "a landmark where agreed music begins also counts in the stretch before" {
+  expect aligned(`bars 8 "X" bars 4`, `bars 8 "X" bars 8`, ["9 = 13"])
+    == "1-8 = 1-8 | - ! 9-12 | 9-12 = 13-16"
+}
+
+test "filled-up outer bars still aren't cuts beside agreed music" {
+  (short, filled) = (`"Allegro" pickup 1/4 bars 11 bar 3/4`, `"Allegro" bars 9`)
+  start = each("4 = 5", "0-4 = 1 beat 4 to 5", "0 beat 4+1/2 to 4 = 1 beat 4+1/2 to 5")
+  end = each("9 = 6", "9-12 = 6 to 9 beat 3")
+  expect aligned(short, filled, [start, end])
+    == "- ~ 1 beats 1-3 | 0 beat 4 to 4 = 1 beat 4 to 5 | 5-8 ! - | 9 to 12 beat 3 = 6 to 9 beat 3"
+      + " | - ~ 9 beat 4"
+}
+
+test "an agreed upbeat is paired, though a cut comes straight after it" {
+  (full, short) = ("pickup 1/4 bars 8", "pickup 1/4 bars 4")
+  expect aligned(full, short, ["5 = 1"]) == "0 beat 4 to 4 ? 0 beat 4 | 5-8 = 1-4"
+  expect aligned(full, short, ["0 = 0", "5 = 1"]) == "0 beat 4 = 0 beat 4 | 1-4 ! - | 5-8 = 1-4"
+}
+
+test "agreed music outranks the reading of the outer bars" {
+  expect aligned("pickup 1/4 bars 8", "bars 8", ["1 = 1"]) == "0 beat 4 ! - | 1-8 = 1-8"
+  expect aligned("pickup 1/4 bars 2", "bars 7", ["0 = 5 beat 4"])
+    == "- ! 1 to 5 beat 3 | 0 beat 4 to 2 = 5 beat 4 to 7"
+  expect aligned("bar bar 3/4", "bars 2", ["2 = 2 beats 2-4"])
+    == "1 = 1 | - ! 2 beat 1 | 2 beats 1-3 = 2 beats 2-4"
 }

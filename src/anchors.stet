@@ -71,6 +71,11 @@ pub fn Stretch.split_at(self, anchors: [Anchor]) -> List<Stretch> {
 // How many more ticks the first part has played by this moment. Only a cut changes it.
 pub fn Anchor.lead(self) -> Int { @first - @second }
 
+// Whether neither part is past the other moment yet.
+pub fn Anchor.is_by(self, other: Anchor) -> Bool {
+  @first <= other.first and @second <= other.second
+}
+
 pub fn Score.beats(self, other: Score) -> Bool { (@matches, other.cuts) > (other.matches, @cuts) }
 
 fn better(a: Score, b: Score) -> Score {

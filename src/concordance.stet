@@ -14,6 +14,8 @@ pub spec fn Step.is_even(self) -> Bool { @kind is not :paired or @first == @seco
 
 pub data Passage { kind: Kind, first: Span, second: Span }
 
+pub fn Passage.is_cut(self) -> Bool { @kind is :missing | :unsure }
+
 // Whether the passages run from `start` to `end` in both parts, with no gap and no overlap.
 pub spec fn follow_on(passages: [Passage], start: (Int, Int), end: (Int, Int)) -> Bool {
   (passages.last()?.first.end else start.0) == end.0
@@ -59,6 +61,8 @@ pub fn Concordance.ends(self) -> (Tick, Tick) {
 
   (@first_end, @second_end)
 }
+
+pub fn Concordance.has_cut(self) -> Bool { @passages.any(passage => passage.is_cut()) }
 
 pub fn Concordance.add(edit self, step: Step) {
   require step.kind is not :paired or step.first == step.second

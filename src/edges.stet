@@ -8,7 +8,7 @@ import ./timeline { PlayedBar, Tick, Timeline }
 // Each part plays `opening`, an upbeat that both have, the `inner` stretch, and then `closing`.
 pub data Edges {
   opening: Step,
-  upbeat: Tick,
+  upbeat: Tick,              // If agreed music begins in the upbeat, this is just what's before it.
   is_downbeat_marked: Bool,  // Both parts have the same landmark just after the upbeat.
   inner: Stretch,
   closing: Step,
@@ -20,8 +20,22 @@ pub spec fn Edges.are_unpaired(self) -> Bool {
 
 const nothing = Step { kind: :padding, first: 0, second: 0 }
 
-// Lists the likeliest first. There's always at least one.
-pub fn readings(first: Timeline, second: Timeline) -> List<Edges> {
+// Returns where the music after `upbeat` begins.
+pub fn Edges.start(self) -> Anchor { after(@opening, @upbeat) }
+
+fn after(opening: Step, upbeat: Tick) -> Anchor {
+  Anchor { first: opening.first + upbeat, second: opening.second + upbeat }
+}
+
+// Returns the stretches that the edges bear on: the one before the `same` music, and the one after.
+pub fn Edges.outer_stretches(self, same: [Stretch]) -> List<Stretch> {
+  if same.is_empty() { return [@inner] }
+  [between(@start(), same[0].start()), between(same[same.size - 1].end(), @inner.end())]
+}
+
+// Lists those that leave room for the `same` music, the likeliest first. There's always at least
+// one.
+pub fn readings(first: Timeline, second: Timeline, same: [Stretch]) -> List<Edges> {
   claim every reading in result { reading.are_unpaired() }
 
   is_downbeat_marked = share_a_landmark(first.bars.get(1), second.bars.get(1))
@@ -32,17 +46,21 @@ pub fn readings(first: Timeline, second: Timeline) -> List<Edges> {
       second: second.span().end - closing.second,
     }
 
+    if same.last() is some(last) and not last.end().is_by(end) { continue }
     for (opening, upbeat) in openings(first, second) {
-      start = Anchor { first: opening.first + upbeat, second: opening.second + upbeat }
-      if start.first <= end.first and start.second <= end.second {
-        found.push(Edges {
-          opening,
-          upbeat,
-          is_downbeat_marked,
-          inner: between(start, end),
-          closing,
-        })
+      start = after(opening, upbeat)
+      if not start.is_by(end) { continue }
+      edges = Edges { opening, upbeat, is_downbeat_marked, inner: between(start, end), closing }
+      agreed_start = same.first()?.start() else end
+
+      // Agreed music that begins in the upbeat, and in step with it, settles the opening.
+      before = agreed_start.first - opening.first
+      if not same.is_empty() and 0 <= before < upbeat and agreed_start.lead() == start.lead() {
+        found.push(Edges { ..edges, upbeat: before })
+        break
       }
+
+      if start.is_by(agreed_start) { found.push(edges) }
     }
   }
 

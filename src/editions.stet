@@ -1,4 +1,5 @@
 // Two parts that have been aligned.
+import ./agreed { Agreed }
 import ./align
 import ./concordance { Concordance, Passage, follow_on }
 import ./places { is_jump }
@@ -13,10 +14,14 @@ pub type Editions {
   claim @first.quarter == @second.quarter
   claim @concordance.ends() == (@first.span().end, @second.span().end)
 
-pub fn Editions.new(take first: Timeline, take second: Timeline) -> Editions {
+pub fn Editions.new(
+  take first: Timeline,
+  take second: Timeline,
+  agreed: Agreed = Agreed.nothing(),
+) -> Editions {
   proved require first.quarter == second.quarter
 
-  concordance = align.align(first, second)
+  concordance = align.align(first, second, agreed)
   Editions { first, second, concordance }
 }
 

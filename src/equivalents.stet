@@ -51,7 +51,7 @@ pub fn text(editions: Editions, has_every_bar: Bool) -> Text {
     )
   }
 
-  cuts = concordance.passages.filter(passage => passage.kind is :missing | :unsure)
+  cuts = concordance.passages.filter(passage => passage.is_cut())
   summary: List<Text> = if cuts.is_empty() {
     ["No cuts found."]
   } else {
