@@ -165,7 +165,7 @@ fn advice(longer: Timeline, long: Span, shorter: Timeline, size: Int) -> List<Te
 
 // Gives a length in beats, and in bars too if the span has just one length of bar.
 fn amount_text(part: Timeline, span: Span, ticks: Int) -> Text {
-  beats = length_text(part, ticks) + if ticks == part.quarter { " beat" } else { " beats" }
+  beats = places.beats_in_words(part, ticks)
   bar_size = part.bar_at(span.start).full_size
   is_steady = part.seams(span, (before, bar) => before.full_size != bar.full_size).is_empty()
   if is_steady and ticks % bar_size == 0 {

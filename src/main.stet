@@ -2,10 +2,11 @@
 import cli
 import io
 import system
+import ./agreed_file { AgreedFile }
 import ./conversion
 import ./editions { Editions }
 import ./equivalents
-import ./fraction { Positive, Uncountable }
+import ./fraction { Count, Uncountable }
 import ./mistake { Mistake }
 import ./notes
 import ./part { Part }
@@ -18,16 +19,22 @@ type Command =
   // print a table of equivalent places, and any cuts
   | compare(first: cli.File, second: cli.File, CompareOptions)
   // convert rehearsal notes (- for standard input) from one part's places to another's
-  | notes(from: cli.File, to: cli.File, notes: cli.FileOrDash)
+  | notes(from: cli.File, to: cli.File, notes: cli.FileOrDash, NotesOptions)
   // print one part in playing order, to check how it was typed
   | unfold(part: cli.File)
 
 data CompareOptions {
-  every_bar: Bool,  // give each bar a row of its own
+  every_bar: Bool,    // give each bar a row of its own
+  agreed: cli.File?,  // a file of places that the players have agreed on
+}
+
+data NotesOptions {
+  agreed: cli.File?,  // a file of places that the players have agreed on
 }
 
 Command is cli.Cli
 CompareOptions is cli.Cli
+NotesOptions is cli.Cli
 
 data Output { text: Text, exit_code: u8 = 0 }
 
@@ -45,21 +52,26 @@ fn with_line_feeds(text: Str) -> Text {
   text.replace("\r\n", "\n").replace("\r", "\n").replace("\u{2028}", "\n").replace("\u{2029}", "\n")
 }
 
+fn read_typed(file: cli.File) -> Text {
+  with_line_feeds(io.read_text(file.path()) catch e { fail Refusal { message: e.unquoted() } })
+}
+
 fn load_part(file: cli.File) -> Loaded {
-  text = io.read_text(file.path()) catch e { fail Refusal { message: e.unquoted() } }
+  text = read_typed(file)
   {
-    typed = part.parse(with_line_feeds(text), file.text())
+    typed = part.parse(text, file.text())
     Loaded { part: typed, route: route.unfold(typed) }
   } catch mistake {
     fail refusal(file.text(), mistake)
   }
 }
 
-// `beat_divisions` is how many parts every beat has to be divisible into.
+// Every beat has to be divisible by each of `beat_divisors`.
 fn load_editions(
   first_file: cli.File,
   second_file: cli.File,
-  beat_divisions: Positive = 1,
+  agreed: cli.File?,
+  beat_divisors: [Count] = [],
 ) -> Editions {
   var first = load_part(first_file), second = load_part(second_file)
   if first.part.name == second.part.name {
@@ -67,12 +79,35 @@ fn load_editions(
     second.part.name = second_file.text()
   }
 
-  grid = fraction.common_grid(timeline.divisors(first.part) + timeline.divisors(second.part))
-  whole = grid.checked_mul(beat_divisions) else fail Uncountable {}
-  Editions(Timeline(first.part, first.route, whole), Timeline(second.part, second.route, whole))
+  {
+    lines = if agreed is some(file) {
+      agreed_file.parse(read_typed(file), first.part.name, second.part.name)
+    } else {
+      AgreedFile.empty()
+    }
+
+    editions_of(first, second, lines, beat_divisors)
+  } catch Mistake(mistake) {
+    fail refusal(agreed?.text() else panic("no lines have no mistakes"), mistake)
+  }
 }
 
-fn convert_notes(from: cli.File, to: cli.File, file: cli.FileOrDash) -> Output {
+fn editions_of(
+  first: Loaded,
+  second: Loaded,
+  lines: AgreedFile,
+  beat_divisors: [Count],
+) -> Editions {
+  grid = fraction.common_grid(timeline.divisors(first.part) + timeline.divisors(second.part))
+  beat_divisions = fraction.common_grid(beat_divisors + lines.divisors())
+  whole = grid.checked_mul(beat_divisions) else fail Uncountable {}
+  ours = Timeline(first.part, first.route, whole)
+  theirs = Timeline(second.part, second.route, whole)
+  agreed = lines.measure(ours, theirs)
+  Editions(ours, theirs, agreed)
+}
+
+fn convert_notes(from: cli.File, to: cli.File, file: cli.FileOrDash, agreed: cli.File?) -> Output {
   bytes = io.reader_or_stdin(file.path()).read_all() catch e {
     fail Refusal { message: e.unquoted() }
   }
@@ -80,7 +115,7 @@ fn convert_notes(from: cli.File, to: cli.File, file: cli.FileOrDash) -> Output {
   text = bytes.utf8() else fail Refusal { message: "{file.text()}: it isn't UTF-8" }
   converted = {
     list = notes.parse(with_line_feeds(text))
-    conversion.convert(load_editions(from, to, fraction.common_grid(notes.divisors(list))), list)
+    conversion.convert(load_editions(from, to, agreed, notes.divisors(list)), list)
   } catch Mistake(mistake) {
     fail refusal(file.text(), mistake)
   }
@@ -97,9 +132,9 @@ fn unfold(file: cli.File) -> Text {
 fn run(command: Command) -> Output {
   match command {
     :compare(first, second, options) => Output {
-      text: equivalents.text(load_editions(first, second), options.every_bar),
+      text: equivalents.text(load_editions(first, second, options.agreed), options.every_bar),
     }
-    :notes(from, to, file) => convert_notes(from, to, file)
+    :notes(from, to, file, options) => convert_notes(from, to, file, options.agreed)
     :unfold(file) => Output { text: unfold(file) }
   }
 }

@@ -401,3 +401,90 @@ test "a landmark that's retyped in a written-out repeat moves no note" with scen
       == CommandResult { stdout: expected }
   })
 }
+
+fn run_agreed(command: Str, parts: (Str, Str), agreed: Str, input: Str = "") -> CommandResult {
+  write_file("violin", parts.0)
+  write_file("cello", parts.1)
+  write_file("agreed", agreed)
+  run_command("{command} --agreed agreed", input: input)
+}
+
+test "agreeing on the bars either side of a cut locates it" with scenarios {
+  parts = (
+    `name "Violin" "Allegro" time 4/4 bars 100`,
+    `name "Cello" "Allegro" time 4/4 bars 58 rest 6 bars 32`,
+  )
+  agreed = """
+    # From Tuesday.
+    "Violin" = "Cello"
+
+    65 = 61  # after the cut
+    60 = 60
+    57-60 = 57-60
+    """
+  expected = """
+    Violin  Cello  Beats  Remarks
+    1-58    1-58     232  Allegro
+    59-60   59-60      8  Cello: bars 1-2 of the 6-bar rest
+    61-64   -         16  CUT: not in Cello
+    65-68   61-64     16  Cello: bars 3-6 of the 6-bar rest
+    69-100  65-96    128
+
+    Cut: Cello lacks 16 beats (4 bars) at Violin 61-64.
+      Cello goes on at 61.
+
+    """
+  with_tool(() => {
+    expect run_agreed("compare violin cello", parts, agreed) == CommandResult { stdout: expected }
+  })
+}
+
+test "agreed music outranks a landmark that's out of step" with scenarios {
+  parts = (`time 4/4 bars 8 "dolce" bars 8`, `time 4/4 bars 12 "dolce" bars 4`)
+  agreed = """
+    "violin" = "cello"
+    10 beats 1-2 = 10 beats 1-2
+    """
+  expected = """
+    violin  cello  Beats  Remarks
+    1-8     1-8       32
+    9-12    9-12      16  dolce
+    13-16   13-16     16  dolce
+
+    No cuts found.
+
+    """
+  with_tool(() => {
+    expect run_agreed("compare violin cello", parts, agreed) == CommandResult { stdout: expected }
+  })
+}
+
+test "an agreed file is refused at the first line that contradicts another" with scenarios {
+  with_tool(() => {
+    repeated = ("time 4/4 |: bars 8 :| bars 20", "time 4/4 bars 32")
+    agreed = "\"violin\" = \"cello\"\n5 (1st time) = 5\n6 = 14\n"
+    expect run_agreed("notes violin cello -", repeated, agreed, "5: lighter\n")
+      == refused("agreed:3: the places differ in length: 8 beats in violin, and 4 beats in cello")
+
+    parts = (
+      `name "Violin" "Allegro" time 4/4 bars 100`,
+      `name "Cello" "Allegro" time 4/4 bars 58 rest 6 bars 32`,
+    )
+    crossed = "\"Violin\" = \"Cello\"\n70 = 66\n10 = 10\n68 = 68\n90 = 86\n"
+    expect run_agreed("compare violin cello", parts, crossed)
+      == refused("agreed:4: this contradicts line 2: they cross in playing order")
+    expect run_command("compare violin cello --agreed x") == refused("x: no such file or folder")
+  })
+}
+
+test "an agreed file calls parts what the heading does, and may divide beats finely"
+    with scenarios {
+  parts = (`name "A" time 4/4 bars 3`, `name "A" time 4/4 bars 2`)
+  with_tool(() => {
+    expect run_agreed("compare violin cello", parts, `"A" = "B"`)
+      == refused(`agreed:1: the first line doesn't name "violin"`)
+    agreed = "\"cello\" = \"violin\"\r1 beat 2+1/7 = 2 beat 2+1/7"
+    converted = run_agreed("notes violin cello -", parts, agreed, "2 beat 2+1/5: a")
+    expect converted.exit_code == 0 and converted.stdout.contains("  1 beat 2+1/5  a\n")
+  })
+}

@@ -97,3 +97,7 @@ pub fn landmarks_at(part: Timeline, tick: Tick) -> List<Text> {
 
 // Gives a length in quarter notes.
 pub fn length_text(part: Timeline, ticks: Tick) -> Text { mixed_text(ticks, part.quarter) }
+
+pub fn beats_in_words(part: Timeline, ticks: Tick) -> Text {
+  length_text(part, ticks) + if ticks == part.quarter { " beat" } else { " beats" }
+}

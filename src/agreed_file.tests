@@ -1,0 +1,60 @@
+import ./helpers { quarter, timeline_of }
+import ./timeline { Span }
+
+fn bars_of(span: Span) -> Text { "{span.start / quarter + 1}-{span.end / quarter}" }
+
+// Gives what's agreed about two parts of 20 one-beat bars, or else the line and why it's refused.
+fn found(text: Str, first: Str = "A", second: Str = "B") -> Text {
+  parts = (timeline_of("time 1/4 bars 20", first), timeline_of("time 1/4 bars 20", second))
+  said = parse(text, first, second).measure(parts.0, parts.1) catch e {
+    return match e {
+      Mistake(mistake) => "{mistake.line}: {mistake.message}"
+      else => "uncountable"
+    }
+  }
+
+  said.same.map(it => "{bars_of(it.first)} = {bars_of(it.second)}").join(", ")
+}
+
+fn found_below(lines: Str) -> Text { found("\"A\" = \"B\"\n{lines}") }
+
+test "reads just its own two parts' entries, whichever is given first" {
+  text = """
+    # Tuesday
+
+    "B" = "Viola #1 = 2" = "A"  # the whole trio
+    1-2 = nonsense = 3-4  # a comment = no entry
+    ? = 5 = nonsense
+    99 = 5 = ?
+    """
+  expect found(text) == "3-4 = 1-2" and found(text, "B", "A") == "1-2 = 3-4"
+  expect found(`"A"="B"`) == ""
+}
+
+test "the first line has to name different parts, and both of ours" {
+  malformed = `1: the first line names two or more parts, as in "Violin" = "Cello"`
+  expect found(each("", "# nothing\n", "1 = 1", "A = B", `"A"`, `"A" "B"`, `"A" = "B`)) == malformed
+  expect found(each(`"A" = "B" =`, `"A" = "B" "C"`, `"A" = "B" = ""`, `"A" == "B"`)) == malformed
+  expect found("\n\"A\" = \"b\"") == `2: the first line doesn't name "B"`
+  expect found(`"A" = "B" = "C" = "C"`) == `1: "C" is named twice`
+}
+
+test "a line that can't be used is refused" {
+  expect found_below("? = 1 = 1") == "2: expected 2 entries, but found 3"
+  expect found_below("1") == "2: expected 2 entries, but found 1"
+  expect found_below("1 =").starts_with("2: '' isn't a place")
+  expect found_below("1 = 21") == "2: B has no bar 21"
+  expect found_below("1 = 1-2") == "2: the places differ in length: 1 beat in A, and 2 beats in B"
+}
+
+test "a contradiction names the earlier line" {
+  expect found_below("1 = 1\n\n? = 3\n5-6 = 5-6\n6 = 7\n2 = 9")
+    == "6: this contradicts line 5: they give some music two counterparts"
+}
+
+test "the earliest line is refused, whatever is wrong with it" {
+  faults = ["5 = 1", "x = 1", "1", "21 = 1", "1 = 1-2"]
+  (early, late) = (faults[each(0..5)], faults[each(0..5)])
+  expect found_below("2 = 2\n{early}\n{late}") == found_below("2 = 2\n{early}")
+  expect found_below("2 = 2\n{early}").starts_with("3: ")
+}
