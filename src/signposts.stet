@@ -217,7 +217,7 @@ fn echoes(part: Timeline, passed: [Signpost]) -> List<Echo> {
 
   var found = List<Echo>()
   for index, bar in part.bars {
-    if not bar.is_heard_before and bar.offset == 0 { continue }
+    if not bar.is_heard_before and not bar.is_pickup { continue }
     marks = by_bar.get(bar.printed) else continue
     for typed in marks {
       Signpost { at, upbeat, .. } = with_pickup(part, index, typed.key)
@@ -232,10 +232,10 @@ fn echoes(part: Timeline, passed: [Signpost]) -> List<Echo> {
 // Returns the printed pickup and downbeat that a landmark stands beside, given its first pass. If
 // it's typed before a jump, that leaves out the bar where the player lands.
 fn bars_marked(part: Timeline, post: Signpost) -> List<Size> {
-  index = if post.at == 0 and part.bars[0].offset > 0 { 1 } else { part.index_at(post.at) }
+  index = if post.at == 0 and part.bars[0].is_pickup { 1 } else { part.index_at(post.at) }
   var marked = List<Size>()
   if part.bars.get(index) is some(bar) and not bar.is_heard_before { marked.push(bar.printed) }
-  if part.bars.get(index - 1) is some(pickup) and pickup.offset > 0 {
+  if part.bars.get(index - 1) is some(pickup) and pickup.is_pickup {
     if not pickup.is_heard_before or not marked.is_empty() { marked.push(pickup.printed) }
   }
 
@@ -255,7 +255,7 @@ fn pickups_that_lead_elsewhere(part: Timeline) -> Set<Int> {
 
   var found = Set<Int>(), leads_to = Map<Size, Size?>()
   for index, bar in part.bars {
-    if index == 0 or bar.offset == 0 or bar.landmarks.is_empty() { continue }
+    if index == 0 or not bar.is_pickup or bar.landmarks.is_empty() { continue }
     next = part.bars.get(index + 1)?.printed
     if turns.has(bar.span.end) or leads_to.get_or_insert(bar.printed, next) != next {
       found.add(index)
@@ -269,7 +269,7 @@ fn pickups_that_lead_elsewhere(part: Timeline) -> Set<Int> {
 // there. That leaves out the opening upbeat, which edges.stet deals with.
 fn with_pickup(part: Timeline, index: Int, take key: Text) -> Signpost {
   for beside in [index, index - 1] {
-    if beside > 0 and part.bars.get(beside) is some(bar) and bar.offset > 0 {
+    if beside > 0 and part.bars.get(beside) is some(bar) and bar.is_pickup {
       return Signpost { key, at: bar.span.end, upbeat: bar.span.size() }
     }
   }

@@ -1,5 +1,6 @@
 // A part as it sounds: its bars in playing order, measured in ticks from its first note.
 import ./fraction { Count, Fraction, Positive, Uncountable }
+import ./gaps { Gaps }
 import ./part { Label, Part, Rest }
 import ./route { Route, Visit }
 
@@ -37,6 +38,7 @@ pub data PlayedBar {
   beat: Positive,       // the ticks in one of the meter's beats
   full_size: Positive,  // the ticks in one of the meter's bars
   offset: Int,          // the ticks between the downbeat and the start of a pickup
+  is_pickup: Bool,      // What a gap leaves of any other bar may have an offset too.
   rest: Rest?,
   landmarks: List<Text>,
   landings: Size,  // how many of those were typed before the jump that leads here
@@ -145,6 +147,7 @@ pub fn Timeline.new(part: Part, route: Route, whole: Positive) -> Timeline {
       beat: Fraction { top: 1, bottom: bar.meter.bottom }.of(whole),
       full_size,
       offset: if bar.is_pickup { full_size - size } else { 0 },
+      is_pickup: bar.is_pickup,
       rest: bar.rest,
       landings: landings.size,
       landmarks: landings + passed,
@@ -165,6 +168,39 @@ pub fn Timeline.new(part: Part, route: Route, whole: Positive) -> Timeline {
     repeats,
     quarter: Fraction { top: 1, bottom: 4 }.of(whole),
   }
+}
+
+// Returns the part as though the gaps weren't played, or none if that leaves nothing. It's only for
+// aligning: a gap may leave two pieces of one bar, so `time` just counts the pieces.
+pub fn Timeline.without(self, gaps: Gaps) -> Timeline? {
+  var bars = List<PlayedBar>(), heard = Set<Size>(), waiting = List<Text>(), start: Tick = 0
+  for bar in @bars {
+    if not gaps.surround(bar.span.start, bar.span.start) { waiting.extend(bar.landmarks) }
+    pieces = gaps.rest_of(bar.span)
+    if pieces.is_empty() { continue }
+    is_heard_before = not heard.add(bar.printed)
+    for piece in pieces {
+      bars.push(PlayedBar {
+        ..bar,
+        time: bars.size + 1,
+        is_heard_before,
+        span: Span { start, end: start + piece.size() },
+        offset: bar.position(piece.start),
+        landmarks: replace(edit waiting, []),
+        landings: 0,
+      })
+
+      start += piece.size()
+    }
+  }
+
+  if bars.is_empty() { return none }
+  repeats = @repeats.filter_map(repeat => {
+    bodies = repeat.bodies.map(body => gaps.closed(body)).filter(body => body.size() > 0)
+    if bodies.size < 2 { none } else { Repeat { span: gaps.closed(repeat.span), bodies } }
+  })
+
+  Timeline { ..self, bars, final_landmarks: waiting + @final_landmarks, repeats }
 }
 
 // Says which printed bars need a time through: those that are played again, and those in an ending.

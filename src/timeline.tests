@@ -1,4 +1,4 @@
-import ./helpers { timeline_of }
+import ./helpers { quarter, quarters, timeline_of }
 
 // Any row of these can be played. Each * is a bar.
 table Phrase   | text: Str {
@@ -33,4 +33,30 @@ test "a landmark that's typed after a bar is passed as the player leaves that ba
   }
 
   expect passed.size == pieces.size - 1
+}
+
+fn without(text: Str, gaps: [(Int, Int)]) -> Timeline {
+  spans = gaps.map(((start, end)) => quarters(start, end))
+  timeline_of(text).without(Gaps(spans)) else panic("nothing is left")
+}
+
+test "what a gap leaves of a bar keeps its place in that bar" {
+  rest = without("time 4/4 bars 3", [(1, 2), (3, 10)])
+  expect rest.bars.map(bar => (bar.span, bar.offset / quarter, bar.is_pickup))
+    == [(quarters(0, 1), 0, false), (quarters(1, 2), 2, false), (quarters(2, 4), 2, false)]
+  expect timeline_of("time 4/4 bar").without(Gaps([quarters(0, 4)])) is none
+}
+
+test "a gap keeps just the landmarks at its start" {
+  rest = without(`time 1/4 bar "A" bar "B" bar "C" bar "D" bar "E"`, [(1, 3), (4, 5)])
+  expect rest.bars.map(bar => bar.landmarks.join(" ")) == ["", "A C"]
+  expect rest.final_landmarks == ["D", "E"]
+}
+
+test "a repeat keeps the times through that are left, if there are still several" {
+  expect without("time 1/4 |: bars 2 :| x3", [(0, 3)]).repeats
+    == [Repeat { span: quarters(0, 3), bodies: [quarters(0, 1), quarters(1, 3)] }]
+
+  once = without("time 1/4 |: bars 2 :|", [(0, 2)])
+  expect once.repeats.is_empty() and once.bars.all(bar => not bar.is_heard_before)
 }
