@@ -1,32 +1,65 @@
 // What the players have agreed about two parts, and whether it can all be true.
 import ./anchors { Stretch }
-import ./concordance { Concordance }
+import ./concordance { Concordance, Passage }
+import ./gaps { Gaps }
 import ./timeline { Span }
 
 // Some lines of an agreed file, in ticks. Each of `same` is equally long in both parts.
-pub data Statements { same: List<Stretch> = [] }
+pub data Statements {
+  same: List<Stretch> = [],
+  only_first: List<Span> = [],
+  only_second: List<Span> = [],
+}
 
 pub table Contradiction | text: Str {
   crossing              | "they cross in playing order"
   second_counterpart    | "they give some music two counterparts"
+  paired_and_lacking    | "they have some music both paired and lacking"
 }
 
 // Statements that can all be true. It's the same in whatever order they were made.
-pub type Agreed { pub readonly same: List<Stretch> }  // They're in playing order in both parts.
+pub type Agreed {
+  pub readonly same: List<Stretch>,  // in playing order in both parts
+  pub readonly only_first: Gaps,
+  pub readonly only_second: Gaps,
+}
 
-pub fn Agreed.new(said: Statements) -> Agreed { Agreed { same: in_order(said.same) } }
+pub fn Agreed.new(said: Statements) -> Agreed {
+  (same, only_first, only_second) =
+    (in_order(said.same), Gaps(said.only_first), Gaps(said.only_second))
+  for stretch in same {
+    if only_first.across(stretch.first).size > 0 or only_second.across(stretch.second).size > 0 {
+      fail Contradiction.paired_and_lacking
+    }
+  }
 
-pub fn Agreed.nothing() -> Agreed { Agreed { same: [] } }
+  Agreed { same, only_first, only_second }
+}
+
+pub fn Agreed.nothing() -> Agreed {
+  Agreed { same: [], only_first: Gaps([]), only_second: Gaps([]) }
+}
 
 pub fn Agreed.is_kept_by(self, concordance: Concordance) -> Bool {
   passages = concordance.passages
-  @same.all(stretch => {
-    index = passages.partition_point(passage => passage.first.end <= stretch.first.start)
-    passages.get(index) is some(passage)
-      and passage.kind is :paired
-      and passage.first.contains(stretch.first)
-      and passage.in_second(stretch.first) == stretch.second
-  })
+  @same.all(stretch => is_paired(passages, stretch))
+    and @only_first.spans.all(gap => is_unpaired(passages, gap, passage => passage.first))
+    and @only_second.spans.all(gap => is_unpaired(passages, gap, passage => passage.second))
+}
+
+fn is_paired(passages: [Passage], stretch: Stretch) -> Bool {
+  index = passages.partition_point(passage => passage.first.end <= stretch.first.start)
+  passage = passages.get(index) else return false
+  passage.kind is :paired
+    and passage.first.contains(stretch.first)
+    and passage.in_second(stretch.first) == stretch.second
+}
+
+// `side` gives a passage's span in the part that has the gap.
+fn is_unpaired(passages: [Passage], gap: Span, side: fn(Passage) -> Span) -> Bool {
+  index = passages.partition_point(passage => side(passage).end <= gap.start)
+  passage = passages.get(index) else return false
+  passage.kind is not :paired and side(passage).contains(gap)
 }
 
 // Pairs two places beat for beat. Each is its spans in playing order, and they last equally long.
@@ -106,5 +139,9 @@ fn contradiction_in(lines: [Statements]) -> Contradiction? {
 }
 
 fn together(lines: [Statements]) -> Statements {
-  Statements { same: lines.flat_map(line => line.same) }
+  Statements {
+    same: lines.flat_map(line => line.same),
+    only_first: lines.flat_map(line => line.only_first),
+    only_second: lines.flat_map(line => line.only_second),
+  }
 }

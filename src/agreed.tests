@@ -35,14 +35,19 @@ type Start = u8 where it < 24
 type Few = u8 where 1 <= it <= 4
 
 // A line about so many ticks. One that's played again is about those 12 later too.
-data Drawn { start: Start, shift: Few, size: Few, is_played_again: Bool }
+data Drawn { start: Start, shift: Few, size: Few, is_played_again: Bool, entries: Entries }
+type Entries = both | only_first | only_second
 type Lines = List<Drawn> where it.size <= 7
 
 fn Drawn.statements(self) -> Statements {
-  starts = [Int(@start), Int(@start) + 12][..if @is_played_again { 2 } else { 1 }].map(
+  stretches = [Int(@start), Int(@start) + 12][..if @is_played_again { 2 } else { 1 }].map(
     start => same(start, start + @shift, @size)
   )
-  Statements { same: starts }
+  match @entries {
+    :both => Statements { same: stretches }
+    :only_first => Statements { only_first: stretches.map(it => it.first) }
+    :only_second => Statements { only_second: stretches.map(it => it.second) }
+  }
 }
 
 // Lists each tick of the first part that's paired, with its counterpart.
@@ -55,7 +60,15 @@ fn ticks_of(stretches: [Stretch]) -> List<(Int, Int)> {
 // The ticket's rule, a tick at a time.
 fn contradict(a: Statements, b: Statements) -> Bool {
   ticks_of(a.same).any(x => ticks_of(b.same).any(y => (x.0 - y.0).sign() != (x.1 - y.1).sign()))
+    or pairs_what_is_lacking(a, b)
+    or pairs_what_is_lacking(b, a)
 }
+
+fn pairs_what_is_lacking(a: Statements, b: Statements) -> Bool {
+  ticks_of(a.same).any(((ours, theirs)) => has(b.only_first, ours) or has(b.only_second, theirs))
+}
+
+fn has(spans: [Span], tick: Int) -> Bool { spans.any(it => it.start <= tick < it.end) }
 
 test "refuses the first line that contradicts an earlier one, or else keeps just what's said" (
   drawn: Lines,
@@ -75,6 +88,11 @@ test "refuses the first line that contradicts an earlier one, or else keeps just
   agreed = combine(lines)
   expect ticks_of(agreed.same)
     == Set.of(lines.flat_map(line => ticks_of(line.same))).keys().sorted()
+
+  for tick in 0..48 {
+    expect has(agreed.only_first.spans, tick) == lines.any(line => has(line.only_first, tick))
+    expect has(agreed.only_second.spans, tick) == lines.any(line => has(line.only_second, tick))
+  }
 
   var rng = random.new(seed)
   rng.shuffle(edit lines)

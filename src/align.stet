@@ -6,9 +6,10 @@ import ./anchors { Agreement, Anchor, Signpost, Stretch, between }
 import ./concordance { Concordance, Kind, Step }
 import ./cuts
 import ./edges { Edges }
+import ./gaps
 import ./passes
 import ./pickups
-import ./signposts { Clue, Side, share_a_meter }
+import ./signposts { Clue, Landmarked, Side, landmarked, share_a_meter }
 import ./timeline { Repeat, Tick, Timeline }
 
 // Both parts have to be measured in the same ticks.
@@ -16,15 +17,43 @@ pub fn align(first: Timeline, second: Timeline, agreed: Agreed = Agreed.nothing(
   // Every tick of both parts is accounted for.
   claim result.ends() == (first.span().end, second.span().end)
 
-  // Agreed music divides the stretches, and less evidence could make a cut where there's none.
-  if agreed != Agreed.nothing() {
-    unaided = concordance_of(first, second, steps_around(first, second, []))
-    if not unaided.has_cut() and agreed.is_kept_by(unaided) { return unaided }
+  // If this finds no cut, it stands. A shorter stretch has less to go by, and might seem to have
+  // one.
+  unaided = concordance_of(first, second, steps_around(landmarked(first), landmarked(second), []))
+  if agreed.is_kept_by(unaided) and (agreed == Agreed.nothing() or not unaided.has_cut()) {
+    return unaided
   }
 
-  concordance = concordance_of(first, second, steps_around(first, second, agreed.same))
+  rest = steps_without_gaps(first, second, agreed)
+  concordance =
+    concordance_of(first, second, gaps.put_back(rest, agreed.only_first, agreed.only_second))
   if not agreed.is_kept_by(concordance) { panic("the alignment doesn't keep what was agreed") }
   concordance
+}
+
+// Aligns the parts as though neither played the music that the other is said to lack.
+fn steps_without_gaps(first: Timeline, second: Timeline, agreed: Agreed) -> List<Step> {
+  claim every step in result { step.is_even() }
+
+  Agreed { same, only_first, only_second } = agreed
+  if first.without(only_first) is some(ours) and second.without(only_second) is some(theirs) {
+    return steps_around(
+      signposts.landmarked_without(first, only_first, ours),
+      signposts.landmarked_without(second, only_second, theirs),
+      same.map(it => Stretch {
+        first: only_first.closed(it.first),
+        second: only_second.closed(it.second),
+      }),
+    )
+  }
+
+  // One part has nothing left.
+  left = Stretch {
+    first: only_first.closed(first.span()),
+    second: only_second.closed(second.span()),
+  }
+
+  [left.as_step(:missing)]
 }
 
 fn concordance_of(first: Timeline, second: Timeline, steps: [Step]) -> Concordance {
@@ -41,7 +70,7 @@ fn concordance_of(first: Timeline, second: Timeline, steps: [Step]) -> Concordan
 }
 
 // Pairs the `same` music, which is in playing order, and aligns each stretch around it.
-fn steps_around(first: Timeline, second: Timeline, same: [Stretch]) -> List<Step> {
+fn steps_around(first: Landmarked, second: Landmarked, same: [Stretch]) -> List<Step> {
   claim every step in result { step.is_even() }
 
   reading = best_edges(first, second, same)
@@ -58,10 +87,10 @@ fn steps_around(first: Timeline, second: Timeline, same: [Stretch]) -> List<Step
 }
 
 // Chooses the reading of the outer bars that suits the landmarks, with the fewest cuts.
-fn best_edges(first: Timeline, second: Timeline, same: [Stretch]) -> Edges {
+fn best_edges(first: Landmarked, second: Landmarked, same: [Stretch]) -> Edges {
   claim result.are_unpaired()
 
-  readings = edges.readings(first, second, same)
+  readings = edges.readings(first.part, second.part, same)
   if readings.size == 1 { return readings[0] }
   readings.min_by(reading => {
     (ours, theirs) = signposts.sides(first, second, reading.inner)

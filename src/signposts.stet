@@ -2,6 +2,7 @@
 // aren't, since each instrument has its own.
 import unicode
 import ./anchors { Anchor, Signpost, Stretch }
+import ./gaps { Gaps }
 import ./timeline { Span, Tick, Timeline }
 
 // In order of how far they're trusted.
@@ -22,15 +23,35 @@ pub type Signposts {
 // One of the two parts that are being aligned.
 pub data Side { part: read Timeline, signposts: Signposts }
 
+// A part, with its landmarks in playing order.
+pub data Landmarked { part: read Timeline, landmarks: List<Signpost> }
+
+pub fn landmarked(part: Timeline) -> Landmarked { Landmarked { part, landmarks: landmarks(part) } }
+
+// `rest` is the `whole` part without its gaps. A landmark at either edge of a gap still counts, and
+// so does one on the other side of a pickup there. They're found in the whole part, since it takes
+// its jumps to say when each is passed.
+pub fn landmarked_without(whole: Timeline, gaps: Gaps, rest: Timeline) -> Landmarked {
+  opening = whole.bars[0]
+  kept = landmarks(whole).filter_map(post => {
+    start = if opening.is_pickup and post.at == opening.span.end { 0 } else { post.start() }
+    if gaps.surround(start, post.at) { return none }
+    index = rest.index_at(gaps.closed_tick(post.start()))
+    Signpost { ..with_pickup(rest, index, post.key), origin: post.origin }
+  })
+
+  Landmarked { part: rest, landmarks: kept }
+}
+
 // A signpost outside `inner` counts as at its edge, so that it doesn't matter whether a tempo is
 // typed before an opening pickup or after it.
-pub fn sides(first: Timeline, second: Timeline, inner: Stretch) -> (Side, Side) {
-  var ours = moved_into(first, inner.first, landmarks(first))
-  var theirs = moved_into(second, inner.second, landmarks(second))
+pub fn sides(first: Landmarked, second: Landmarked, inner: Stretch) -> (Side, Side) {
+  var ours = moved_into(first.part, inner.first, first.landmarks)
+  var theirs = moved_into(second.part, inner.second, second.landmarks)
   pairs = pairs_at_a_barline(ours).intersection(pairs_at_a_barline(theirs))
   put_in_order(edit ours, pairs)
   put_in_order(edit theirs, pairs)
-  (Side(first, inner.first, ours), Side(second, inner.second, theirs))
+  (Side(first.part, inner.first, ours), Side(second.part, inner.second, theirs))
 }
 
 fn Side.new(part: Timeline, inner: Span, take found: List<Signpost>) -> Side {
