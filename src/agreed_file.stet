@@ -5,14 +5,15 @@ import ./excerpts { Excerpt }
 import ./fraction { Count }
 import ./mistake { Mistake }
 import ./places
-import ./timeline { Timeline }
+import ./timeline { Span, Timeline }
 import ./words { Words }
 
 // It has the lines as far as the first that can't be read. The `mistake` in that one has to wait,
 // since an earlier line may turn out to be at fault too.
 pub type AgreedFile { lines: List<Line>, mistake: Mistake? }
 
-data Line { number: Int, first: Excerpt, second: Excerpt }
+// A part that lacks the other's music has no excerpt.
+data Line { number: Int, first: Excerpt?, second: Excerpt? }
 
 pub fn AgreedFile.empty() -> AgreedFile { AgreedFile { lines: [], mistake: none } }
 
@@ -71,7 +72,7 @@ fn bad_heading(line: Int) -> Mistake {
   Mistake { line, message: `the first line names two or more parts, as in "Violin" = "Cello"` }
 }
 
-// Returns none for a line that says nothing about the two parts.
+// Returns none for a line that's unsure about either part.
 fn parse_line(content: Str, number: Int, columns: Columns) -> Line? {
   entries = content.split('=').map(entry => unicode.trim(entry))
   if entries.size != columns.count {
@@ -86,16 +87,19 @@ fn parse_line(content: Str, number: Int, columns: Columns) -> Line? {
   Line { number, first: parse_entry(ours, number), second: parse_entry(theirs, number) }
 }
 
-fn parse_entry(entry: Str, line: Int) -> Excerpt {
-  excerpts.parse(entry) else fail Mistake {
+fn parse_entry(entry: Str, line: Int) -> Excerpt? {
+  if entry == "none" { return none }
+  excerpt = excerpts.parse(entry) else fail Mistake {
     line,
     message: "'{entry}' isn't a place like '8b', '1-30 (2nd time)', '8 beats 1-2' or '8 beat 3 to 16'",
   }
+
+  excerpt
 }
 
 // Returns the numbers that have to divide the ticks in a beat, for its places to be measured.
 pub fn AgreedFile.divisors(self) -> List<Count> {
-  @lines.flat_map(line => line.first.divisors() + line.second.divisors())
+  @lines.flat_map(line => (line.first?.divisors() else []) + (line.second?.divisors() else []))
 }
 
 // Finds its places in the two parts, or else fails at the first line that's at fault.
@@ -121,7 +125,12 @@ fn AgreedFile.clash_mistake(self, clash: Clash) -> Mistake {
 }
 
 fn Line.measure(self, first: Timeline, second: Timeline) -> Statements {
-  (ours, theirs) = (@first.spans(first, @number), @second.spans(second, @number))
+  ours: List<Span> = @first?.spans(first, @number) else []
+  theirs: List<Span> = @second?.spans(second, @number) else []
+  if @first is none or @second is none {
+    return Statements { only_first: ours, only_second: theirs }
+  }
+
   (our_size, their_size) = (ours.sum(span => span.size()), theirs.sum(span => span.size()))
   if our_size != their_size {
     lengths = "{places.beats_in_words(first, our_size)} in {first.name}, and "

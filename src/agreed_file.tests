@@ -13,7 +13,10 @@ fn found(text: Str, first: Str = "A", second: Str = "B") -> Text {
     }
   }
 
-  said.same.map(it => "{bars_of(it.first)} = {bars_of(it.second)}").join(", ")
+  same = said.same.map(it => "{bars_of(it.first)} = {bars_of(it.second)}")
+  only_first = said.only_first.spans.map(it => "{bars_of(it)} = none")
+  only_second = said.only_second.spans.map(it => "none = {bars_of(it)}")
+  (same + only_first + only_second).join(", ")
 }
 
 fn found_below(lines: Str) -> Text { found("\"A\" = \"B\"\n{lines}") }
@@ -29,6 +32,13 @@ test "reads just its own two parts' entries, whichever is given first" {
     """
   expect found(text) == "3-4 = 1-2" and found(text, "B", "A") == "1-2 = 3-4"
   expect found(`"A"="B"`) == ""
+}
+
+test "'none' is the part that lacks the other's music, unless the line is skipped" {
+  expect found_below("none = 3-4\nnone = none\n? = none\n7 = none") == "7-7 = none, none = 3-4"
+  expect found_below("none = 21") == "2: B has no bar 21"
+  expect found_below("1-4 = 2-5\n5 = none\nnone = 5")
+    == "4: this contradicts line 2: they have some music both paired and lacking"
 }
 
 test "the first line has to name different parts, and both of ours" {
