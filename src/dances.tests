@@ -1,6 +1,8 @@
 // Aligns two editions of a made-up suite of dances in 3/4, which each begin with a pickup and have
 // a name. Each player types the name where they like.
+import ./agreed { Agreed, Statements }
 import ./align { align }
+import ./anchors { Stretch }
 import ./concordance { Passage }
 import ./helpers { quarters, timeline_of }
 
@@ -154,17 +156,57 @@ fn Suite.retypes(self, edition: Int, id: Int, pass: Int, naming: Naming) -> Bool
   }
 }
 
+fn Suite.retyped_texts(self, namings: [Naming]) -> List<Text> {
+  List.filled_by(2, edition => {
+    @named_text(edition, @ids(), (id, pass) => {
+      if pass > 0 and not @retypes(edition, id, pass, namings[id]) { return "" }
+      if namings[id].is_trio { `"Trio"` } else { `"Minuet"` }
+    })
+  })
+}
+
 test "the same dances have no cut, though they share names that may be retyped" (
   suite: Suite,
   namings: [Naming; 6],
 ) {
-  texts = List.filled_by(2, edition => {
-    suite.named_text(edition, suite.ids(), (id, pass) => {
-      if pass > 0 and not suite.retypes(edition, id, pass, namings[id]) { return "" }
-      if namings[id].is_trio { `"Trio"` } else { `"Minuet"` }
-    })
-  })
-
+  texts = suite.retyped_texts(namings)
   whole = quarters(0, suite.start_of(suite.dances.size))
   expect_passages(texts[0], texts[1], [Passage { kind: :paired, first: whole, second: whole }])
+}
+
+test "true lines make no cut in the dances, where only one part has a coda" (
+  suite: Suite,
+  namings: [Naming; 6],
+  lines: List<(u8, Few)>,
+) {
+  texts = suite.retyped_texts(namings)
+  end = suite.start_of(suite.dances.size)
+  same = lines.map(((place, size)) => {
+    start = Int(place) % end
+    span = quarters(start, min(start + size, end))
+    Stretch { first: span, second: span }
+  })
+
+  (full, short) = ("{texts[0]} \"Coda\" bars 2", "{texts[1]} \"Coda\"")
+  found = align(timeline_of(full), timeline_of(short), Agreed(Statements { same })).passages
+  if found[0] != (Passage { kind: :paired, first: quarters(0, end), second: quarters(0, end) }) {
+    panic("{found} for {full} / {short}, given {same}")
+  }
+}
+
+test "a dance that's said to be lacking is just what's missing, however it's typed" (
+  drawn: Suite,
+  place: u8,
+) {
+  id = Int(place) % drawn.dances.size
+  suite = drawn.with_music_before(id)
+  dance = quarters(suite.start_of(id), suite.start_of(id + 1))
+  (full, shortened) = suite.texts_without(id)
+  said = Agreed(Statements { only_first: [dance] })
+  found = align(timeline_of(full), timeline_of(shortened), said).passages
+  seam = quarters(suite.start_of(id), suite.start_of(id))
+  if found.filter(it => it.kind is not :paired)
+      != [Passage { kind: :missing, first: dance, second: seam }] {
+    panic("{found} for {full} / {shortened}")
+  }
 }
