@@ -25,6 +25,13 @@ pub type Agreed {
 }
 
 pub fn Agreed.new(said: Statements) -> Agreed {
+  // Nothing that was said is lost or moved when the statements are joined.
+  claim if succeeds {
+    (every stretch in said.same { is_within(stretch, result.same) })
+      and (every span in said.only_first { result.only_first.cover(span) })
+      and every span in said.only_second { result.only_second.cover(span) }
+  }
+
   (same, only_first, only_second) =
     (in_order(said.same), Gaps(said.only_first), Gaps(said.only_second))
   for stretch in same {
@@ -40,7 +47,38 @@ pub fn Agreed.nothing() -> Agreed {
   Agreed { same: [], only_first: Gaps([]), only_second: Gaps([]) }
 }
 
+// Whether the stretch is some of one of the others, and as far into it in both parts.
+spec fn is_within(stretch: Stretch, others: [Stretch]) -> Bool {
+  any other in others {
+    other.first.contains(stretch.first)
+      and stretch.first.start - other.first.start == stretch.second.start - other.second.start
+  }
+}
+
+// Whether agreed music is paired just as was said, and no lacking music is paired with anything.
+pub spec fn Agreed.holds_in(self, concordance: Concordance) -> Bool {
+  (every stretch in @same {
+    any passage in concordance.passages { pairs(passage, stretch) }
+  })
+    and every passage in concordance.passages {
+      if passage.kind is :paired {
+        (every gap in @only_first.spans { not passage.first.overlaps(gap) })
+          and every gap in @only_second.spans { not passage.second.overlaps(gap) }
+      }
+    }
+}
+
+spec fn pairs(passage: Passage, stretch: Stretch) -> Bool {
+  passage.kind is :paired
+    and passage.first.start <= stretch.first.start
+    and stretch.first.end <= passage.first.end
+    and stretch.first.start - passage.first.start == stretch.second.start - passage.second.start
+    and stretch.first.end - passage.first.start == stretch.second.end - passage.second.start
+}
+
 pub fn Agreed.is_kept_by(self, concordance: Concordance) -> Bool {
+  claim if result { @holds_in(concordance) }
+
   passages = concordance.passages
   @same.all(stretch => is_paired(passages, stretch))
     and @only_first.spans.all(gap => is_unpaired(passages, gap, passage => passage.first))
@@ -89,8 +127,19 @@ pub fn beat_for_beat(ours: [Span], theirs: [Span]) -> List<Stretch> {
 
 // Sorts the stretches, and joins those that overlap or run on from each other.
 fn in_order(stretches: [Stretch]) -> List<Stretch> {
+  claim if succeeds {
+    every stretch in stretches { is_within(stretch, result) }
+  }
+
   var joined = List<Stretch>()
-  for next in stretches.sorted_by(stretch => stretch.first.start) {
+  sorted = stretches.sorted_by(stretch => stretch.first.start)
+  for index, next in sorted {
+    invariant if joined.last() is some(last) {
+      index > 0 and last.first.start <= sorted[index - 1].first.start
+    }
+
+    invariant every done in sorted[..index] { is_within(done, joined) }
+
     if edit joined.last() is some(last) {
       if next.start().lead() == last.start().lead() and next.first.start <= last.first.end {
         last.first.end = max(last.first.end, next.first.end)

@@ -17,6 +17,9 @@ pub fn align(first: Timeline, second: Timeline, agreed: Agreed = Agreed.nothing(
   // Every tick of both parts is accounted for.
   claim result.ends() == (first.span().end, second.span().end)
 
+  // The players' word is kept.
+  claim agreed.holds_in(result)
+
   // If this finds no cut, it stands. A shorter stretch has less to go by, and might seem to have
   // one.
   unaided = concordance_of(first, second, steps_around(landmarked(first), landmarked(second), []))

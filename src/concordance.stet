@@ -51,6 +51,10 @@ pub type Concordance { pub readonly passages: List<Passage>, first_end: Tick, se
     @passages[j].first.end <= @first_end
       and every i in 0..j { @passages[i].first.end <= @passages[j].first.start }
   }
+  claim every j in 0..@passages.size {
+    @passages[j].second.end <= @second_end
+      and every i in 0..j { @passages[i].second.end <= @passages[j].second.start }
+  }
 
 pub fn Concordance.new() -> Concordance {
   Concordance { passages: [], first_end: 0, second_end: 0 }

@@ -20,6 +20,7 @@ pub fn Editions.new(
   agreed: Agreed = Agreed.nothing(),
 ) -> Editions {
   proved require first.quarter == second.quarter
+  claim agreed.holds_in(result.concordance)
 
   concordance = align.align(first, second, agreed)
   Editions { first, second, concordance }

@@ -7,8 +7,16 @@ pub type Gaps { pub readonly spans: List<Span>, removed: List<Tick> }
 
 // Spans that only touch stay apart, so that each keeps the landmarks at its start.
 pub fn Gaps.new(spans: [Span]) -> Gaps {
+  claim every span in spans { result.cover(span) }
+
   var joined = List<Span>()
-  for next in spans.sorted_by(span => span.start) {
+  sorted = spans.sorted_by(span => span.start)
+  for index, next in sorted {
+    invariant if joined.last() is some(last) { index > 0 and last.start <= sorted[index - 1].start }
+    invariant every done in sorted[..index] {
+      any gap in joined { gap.contains(done) }
+    }
+
     if edit joined.last() is some(last) and next.start < last.end {
       last.end = max(last.end, next.end)
     } else {
@@ -19,6 +27,10 @@ pub fn Gaps.new(spans: [Span]) -> Gaps {
   var removed = List<Tick>()
   for span in joined { removed.push((removed.last() else 0) + span.size()) }
   Gaps { spans: joined, removed }
+}
+
+pub spec fn Gaps.cover(self, span: Span) -> Bool {
+  any gap in @spans { gap.contains(span) }
 }
 
 // Returns the gaps that have some of the span. For an empty one, that's a gap with ticks either
@@ -35,6 +47,8 @@ pub fn Gaps.surround(self, start: Tick, end: Tick) -> Bool {
 
 // Returns what the gaps leave of the span.
 pub fn Gaps.rest_of(self, span: Span) -> List<Span> {
+  claim every piece in result { piece.start < piece.end }
+
   var rest = List<Span>(), start = span.start
   for gap in @across(span) {
     if start < gap.start { rest.push(Span { start, end: gap.start }) }

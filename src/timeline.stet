@@ -175,11 +175,15 @@ pub fn Timeline.new(part: Part, route: Route, whole: Positive) -> Timeline {
 pub fn Timeline.without(self, gaps: Gaps) -> Timeline? {
   var bars = List<PlayedBar>(), heard = Set<Size>(), waiting = List<Text>(), start: Tick = 0
   for bar in @bars {
+    invariant are_laid_out(bars, start)
+
     if not gaps.surround(bar.span.start, bar.span.start) { waiting.extend(bar.landmarks) }
     pieces = gaps.rest_of(bar.span)
     if pieces.is_empty() { continue }
     is_heard_before = not heard.add(bar.printed)
     for piece in pieces {
+      invariant are_laid_out(bars, start)
+
       bars.push(PlayedBar {
         ..bar,
         time: bars.size + 1,
@@ -201,6 +205,16 @@ pub fn Timeline.without(self, gaps: Gaps) -> Timeline? {
   })
 
   Timeline { ..self, bars, final_landmarks: waiting + @final_landmarks, repeats }
+}
+
+// Whether the pieces follow each other from the first tick up to `end`, and are counted in turn.
+spec fn are_laid_out(pieces: [PlayedBar], end: Int) -> Bool {
+  (pieces.last()?.span.end else 0) == end and every j in 0..pieces.size {
+    pieces[j].time == j + 1
+      and pieces[j].span.start == (if j == 0 { 0 } else { pieces[j - 1].span.end })
+      and pieces[j].span.start < pieces[j].span.end <= end
+      and every i in 0..j { pieces[i].span.end <= pieces[j].span.start }
+  }
 }
 
 // Says which printed bars need a time through: those that are played again, and those in an ending.
