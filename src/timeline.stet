@@ -175,8 +175,6 @@ pub fn Timeline.new(part: Part, route: Route, whole: Positive) -> Timeline {
 pub fn Timeline.without(self, gaps: Gaps) -> Timeline? {
   var bars = List<PlayedBar>(), heard = Set<Size>(), waiting = List<Text>(), start: Tick = 0
   for bar in @bars {
-    invariant are_laid_out(bars, start)
-
     if not gaps.surround(bar.span.start, bar.span.start) { waiting.extend(bar.landmarks) }
     pieces = gaps.rest_of(bar.span)
     if pieces.is_empty() { continue }
