@@ -20,11 +20,12 @@ pub fn align(first: Timeline, second: Timeline, agreed: Agreed = Agreed.nothing(
   // The players' word is kept.
   claim agreed.holds_in(result)
 
-  // If this finds no cut, it stands. A shorter stretch has less to go by, and might seem to have
-  // one.
-  unaided = concordance_of(first, second, steps_around(landmarked(first), landmarked(second), []))
-  if agreed.is_kept_by(unaided) and (agreed == Agreed.nothing() or not unaided.has_cut()) {
-    return unaided
+  // Parts that have no cut keep their table, if it's what was agreed. The stretches between agreed
+  // music have less to go by, and might seem to have one.
+  is_silent = agreed == Agreed.nothing()
+  if is_silent or edges.readings(first, second, []).any(it => it.inner.difference() == 0) {
+    unaided = concordance_of(first, second, steps_around(landmarked(first), landmarked(second), []))
+    if agreed.is_kept_by(unaided) and (is_silent or not unaided.has_cut()) { return unaided }
   }
 
   rest = steps_without_gaps(first, second, agreed)

@@ -6,7 +6,7 @@ import ./agreed_file { AgreedFile }
 import ./conversion
 import ./editions { Editions }
 import ./equivalents
-import ./fraction { Count, Uncountable }
+import ./fraction { Count, Positive, Uncountable }
 import ./mistake { Mistake }
 import ./notes
 import ./part { Part }
@@ -42,6 +42,9 @@ data Output { text: Text, exit_code: u8 = 0 }
 data Refusal { message: Text }
 
 data Loaded { part: Part, route: Route }
+
+// It takes the part, so that a long one's memory is free for the other's timeline.
+fn Loaded.into_timeline(take self, whole: Positive) -> Timeline { Timeline(@part, @route, whole) }
 
 fn refusal(file_name: Str, mistake: Mistake) -> Refusal {
   Refusal { message: "{file_name}:{mistake.line}: {mistake.message}" }
@@ -93,16 +96,16 @@ fn load_editions(
 }
 
 fn editions_of(
-  first: Loaded,
-  second: Loaded,
+  take first: Loaded,
+  take second: Loaded,
   lines: AgreedFile,
   beat_divisors: [Count],
 ) -> Editions {
   grid = fraction.common_grid(timeline.divisors(first.part) + timeline.divisors(second.part))
   beat_divisions = fraction.common_grid(beat_divisors + lines.divisors())
   whole = grid.checked_mul(beat_divisions) else fail Uncountable {}
-  ours = Timeline(first.part, first.route, whole)
-  theirs = Timeline(second.part, second.route, whole)
+  ours = first.into_timeline(whole)
+  theirs = second.into_timeline(whole)
   agreed = lines.measure(ours, theirs)
   Editions(ours, theirs, agreed)
 }

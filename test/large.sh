@@ -22,6 +22,22 @@ code=0
 grep -q '^800000  *999900  *note$' out
 grep -q '^200 notes, 1 flagged' out
 
+# Agreeing on a beat in every 200th section before the cut changes nothing.
+"$PROGRAM" compare violin cello > unaided
+awk 'BEGIN { print "\"cello\" = \"violin\""
+  for (i = 0; i < 4999; i += 200) printf "%d beat 2 = %d beat 2\n", i * 100 + 50, i * 80 + 30 }' > agreed
+"$PROGRAM" compare violin cello --agreed agreed > out
+cmp out unaided
+
+# Two lines can speak of every bar.
+echo 'time 2/4 |: bars 2 :| x500000' > violin
+echo 'time 2/4 |: bar :| x500000' > cello
+printf '"violin" = "cello"\n1 beat 1 = 1 beat 1\n2 = none\n' > agreed
+"$PROGRAM" compare violin cello --agreed agreed > out
+[ "$(grep -c 'CUT: not in cello$' out)" = 500000 ]
+echo '1 (499999th time): note' | "$PROGRAM" notes cello violin - --agreed agreed > out
+grep -q '^1 (499999th time)  1 (499999th time)  note$' out
+
 # The violin writes out each repeat, and follows it with a Trio that the cello lacks.
 awk 'BEGIN { for (i = 1; i <= 31250; i++)
   printf "\"T%d\" time 4/4 bars 16 \"Trio %d\" |: bars 8 :|\n", i, i }' > violin
