@@ -6,6 +6,9 @@
 - **Should a name just after agreed music stop repeats from matching?** Agreed music begins a stretch,
   as a shared landmark does, so README.md's limit on a missing Trio "at the stretch's start" applies.
   A true line just before such a Trio can thus place a note that was flagged. `none` on the Trio cures it.
+- **Should the assumptions that locate a cut apply to a stretch that ends at agreed music?** We apply
+  them. In `bars 8 "Episode" bars 12` against `bars 16`, `13 = 9` makes 9-12 the cut, though the Episode
+  runs on. If the cut is really earlier, notes that were flagged get wrong places. A line at 8 settles it.
 
 ## Rules that must always hold
 1. Two passages that are paired last exactly the same number of beats. Nothing is rounded.
@@ -73,8 +76,8 @@ histories can be typed alike. The players' word outranks landmarks and those ass
 - Two parts with the same name are called by their files' names.
 - An agreed file is refused at its earliest line that has any fault. A skipped line is only checked for
   its number of entries.
-- An agreed place has one time through at most, though it may give it at both ends. Its first and last
-  beats have to be in the part, but the last may be cut short by the end of its bar.
+- An agreed place has one time through at most, at its end or at both ends. Its first and last beats
+  have to be in the part, but the last may be cut short by the end of its bar.
 - A landmark on the barline at either end of agreed music belongs to the stretch beside it too.
 - Lacking music at the very edge of a stretch with an unlocated cut isn't inside it, and gets its own row.
 - Lacking passages that overlap are one passage. Where they only touch, each keeps its opening landmark.

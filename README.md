@@ -76,6 +76,62 @@ Each line is a place in the first part, a colon and the note. `-` reads them fro
     12-15 (2nd time): just the second time
     8b beat 2+1/2: half a beat after the second beat
 
+## Telling it what you've agreed on
+`compare` and `notes` take `--agreed FILE`, with places that you've settled at rehearsal. One file
+serves the whole quartet. Blank lines are skipped, and `#` starts a comment.
+
+    "Violin"       = "Viola" = "Cello"
+    8a             = none    = 9
+    1-7 (2nd time) = none    = 10-16
+    34             = 34      = 39
+    37-38          = 35-36   = ?  # The viola lacks two bars.
+
+The first line names two or more parts, just as the table's heading would, and each later line has an
+entry for each. A run reads only its own two parts' entries, and skips a line where either is `?` or
+both are `none`. Lines may come in any order, and may repeat or overlap.
+
+    $ out/concordance compare examples/violin.part examples/viola.part --agreed examples/quartet.agreed
+    Violin                         Viola     Beats  Remarks
+    0 beat 3                       0 beat 3      1  Allegretto
+    1-7 (1st time)                 1-7          21
+    8a (1st time) to 7 (2nd time)  -            24  CUT: not in Viola
+    8b (2nd time)                  8             3
+    9-20                           9-20         36
+    21-24                          21-24         8  Adagio
+    25-30                          25-30        18  Tempo I; Violin: 6-bar rest
+    31-34                          31-34        12
+    35-36                          -             6  CUT: not in Viola
+    37-40                          35-38        12
+
+    Cut: Viola lacks 24 beats (8 bars) at Violin 8a (1st time) to 7 (2nd time).
+      Viola goes on at 8.
+    Cut: Viola lacks 6 beats (2 bars) at Violin 35-36.
+      Viola goes on at 35.
+
+- **A place** is in any form that the table prints for one time through, such as `8b`,
+  `1-30 (2nd time)`, `8 beats 1-2`, `8 beat 3 to 16` or `0 to 8 before beat 2+1/2`. Without `before`,
+  its last beat runs to that beat's end. It picks bars and times through as a note does, so one with no
+  time through means every time.
+- **Two places** are the same music, and are paired beat for beat in playing order. So `1-8 = 1-16`
+  pairs a repeat with its written-out form. Nothing before them is matched with anything after them, so
+  agreeing on the bars either side of a cut locates it.
+- **`none`** means that this part lacks the other's passage. The rest is aligned as though that weren't
+  played, though a landmark at its start still counts. It's shown as a located cut, unless it's inside a
+  stretch that still has an unlocated one. Where both parts have such music at one place, the first
+  part's comes first.
+
+Your word outranks landmarks and all of the assumptions below. But those still apply to each stretch
+between agreed music, by itself. So a section is taken to end where agreed music begins, and a stretch
+that still has a cut may be read differently, or flagged further, than it was before you divided it.
+
+The file is refused, with the line at fault, if:
+- the first line is missing or malformed, or lacks either part;
+- a line has the wrong number of entries;
+- a place is malformed, runs backwards, isn't in its part or could mean several bars;
+- two places differ in length;
+- a line crosses an earlier one in playing order, gives some music a second counterpart, or has music
+  both paired and lacking.
+
 ## How cuts are found
 The parts are matched at their landmarks, and then at their changes of meter. Where the music between
 two matches differs in length, there's a cut, which repeat signs and barring may locate. Often they
@@ -135,7 +191,8 @@ These limits follow, since each is typed just like another history:
   flagged notes is right.
 
 **Checked on every run:** the alignment reaches the end of both parts. The proofs about the table and
-about converting rely on that.
+about converting rely on that. It also pairs agreed music exactly as the lines say, and pairs no music that
+they say is lacking. It's proved that this check is sound, and that joining the lines loses nothing.
 
 **Only tested,** which is where those proofs stop:
 - Reading the words of a part or a note, and refusing just the input that's wrong, with its line.
@@ -143,6 +200,9 @@ about converting rely on that.
   capo or a dal segno plays again.
 - Which short bars are pickups, which bars get a letter, and when the player passes each landmark.
 - Choosing among several bars that have a note's number, such as 8a and 8b.
+- Reading an agreed file, finding its places and pairing them beat for beat, and refusing just the lines
+  that contradict each other.
+- That the order of agreed lines and columns changes nothing, and nor do rows of a table with no cut.
 - Deciding which passages to pair. So it's only tested that missing music is never paired, and that
   editions which differ only in how they're printed have no cut.
 - Putting a place or a length into words, laying out the columns, the remarks, the list of cuts and the
@@ -153,3 +213,4 @@ draws repeats of up to four times through, shared endings, divided bars, a da ca
 at most one cut. A note may only go astray where the assumptions under "How cuts are found" explain it.
 Parts with several separate cuts are only checked by examples, and for giving a complete table.
 Another test draws dances with names on either side of their pickups, shared, retyped or left out.
+Both are also given true agreed lines, and odd parts are given arbitrary ones.

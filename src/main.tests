@@ -109,17 +109,19 @@ const readme: Str = embed "../README.md"
 const cello: Str = embed "../examples/cello.part"
 const rehearsal: Str = embed "../examples/rehearsal.notes"
 
+fn indented(text: Str) -> Text {
+  text.lines().map(line => if line.is_empty() { "\n" } else { "    {line}\n" }).join("")
+}
+
 test "the examples print what README.md shows" with scenarios {
   with_tool(() => {
     write_file("cello", cello)
     write_file("rehearsal", rehearsal)
     for (command, exit_code) in [("compare violin cello", 0), ("notes violin cello rehearsal", 1)] {
       result = run_command(command)
-      indented =
-        result.stdout.lines().map(line => if line.is_empty() { "\n" } else { "    {line}\n" })
       expect result.exit_code == exit_code
-        and indented.size > 5
-        and readme.contains(indented.join(""))
+        and result.stdout.lines().size > 5
+        and readme.contains(indented(result.stdout))
     }
   })
 }
@@ -600,5 +602,34 @@ test "an unlocated cut takes in lacking music" with scenarios {
     """
   with_tool(() => {
     expect run_agreed("compare violin cello", parts, agreed) == CommandResult { stdout: expected }
+  })
+}
+
+const viola: Str = embed "../examples/viola.part"
+const agreed_example: Str = embed "../examples/quartet.agreed"
+
+test "the example of an agreed file prints what README.md shows" with scenarios {
+  with_tool(() => {
+    write_file("viola", viola)
+    write_file("agreed", agreed_example)
+    result = run_command("compare violin viola --agreed agreed")
+    expect result.exit_code == 0 and readme.contains(indented(result.stdout))
+    expect readme.contains(indented(agreed_example))
+  })
+}
+
+test "a damaged agreed file is refused or understood, and never crashes" (
+  position: u16,
+  new_byte: u8?,
+) with scenarios {
+  var damaged = copy agreed_example.bytes
+  index = Int(position) % damaged.size
+  if new_byte is some(byte) { damaged[index] = byte } else { damaged.truncate(index) }
+  with_tool(() => {
+    write_file("viola", viola)
+    write_file("damaged", damaged)
+    result = run_command("compare violin viola --agreed damaged")
+    expect result.exit_code == if result.stdout.is_empty() { 2 } else { 0 }
+    expect result.stderr.starts_with("concordance: damaged:") == (result.exit_code == 2)
   })
 }
