@@ -25,12 +25,7 @@ pub type Agreed {
 }
 
 pub fn Agreed.new(said: Statements) -> Agreed {
-  // Nothing that was said is lost or moved when the statements are joined.
-  claim if succeeds {
-    (every stretch in said.same { is_within(stretch, result.same) })
-      and (every span in said.only_first { result.only_first.cover(span) })
-      and every span in said.only_second { result.only_second.cover(span) }
-  }
+  claim if succeeds { result.has_all_of(said) }
 
   (same, only_first, only_second) =
     (in_order(said.same), Gaps(said.only_first), Gaps(said.only_second))
@@ -45,6 +40,13 @@ pub fn Agreed.new(said: Statements) -> Agreed {
 
 pub fn Agreed.nothing() -> Agreed {
   Agreed { same: [], only_first: Gaps([]), only_second: Gaps([]) }
+}
+
+// Whether nothing that was said is lost or moved.
+spec fn Agreed.has_all_of(self, said: Statements) -> Bool {
+  (every stretch in said.same { is_within(stretch, @same) })
+    and (every span in said.only_first { @only_first.cover(span) })
+    and every span in said.only_second { @only_second.cover(span) }
 }
 
 // Whether the stretch is some of one of the others, and as far into it in both parts.
@@ -167,6 +169,10 @@ pub data Clash { later: Size, earlier: Size, contradiction: Contradiction }
 
 // Fails with the indexes of two lines, if they can't all be true.
 pub fn combine(lines: [Statements]) -> Agreed {
+  claim if succeeds {
+    every line in lines { result.has_all_of(line) }
+  }
+
   Agreed(together(lines)) catch _ { fail first_clash(lines) }
 }
 
