@@ -1,20 +1,18 @@
 # Notes
 
 ## Open questions about the spec
-- **Is `none` on a filled-up bar a cut?** The table shows those beats with a `-`, so such a line agrees
-  with it. If the parts have no cut, we keep rule 13 and change nothing. Otherwise it's shown as a cut.
-- **Should a name just after agreed music stop repeats from matching?** Agreed music begins a stretch,
-  as a shared landmark does, so README.md's limit on a missing Trio "at the stretch's start" applies.
-  A true line just before such a Trio can thus place a note that was flagged. `none` on the Trio cures it.
-- **Should the assumptions that locate a cut apply to a stretch that ends at agreed music?** We apply
-  them. In `bars 8 "Episode" bars 12` against `bars 16`, `13 = 9` makes 9-12 the cut, though the Episode
-  runs on. If the cut is really earlier, notes that were flagged get wrong places. A line at 8 settles it.
+- **Should `--once` join lines that are only some of the times through?** Against `|: bars 8 :|`, a note
+  on bar 3 of `|: bars 8 :| x3` is placed twice and flagged once. The two placed lines differ only in
+  their times through, but `(every time)` would give the lacking third time a place. The other way
+  round, it would put the note on a time through that it isn't on. Rules 1, 2, 4 and 12 forbid that, so
+  such lines stay apart. Joining them would need other words, such as `(1st and 2nd time)`.
 
 ## Rules that must always hold
 1. Two passages that are paired last exactly the same number of beats. Nothing is rounded.
 2. A note on music that the other edition lacks, or may lack, is flagged and never given a place.
 3. Every beat that either player plays is in the table once, in playing order.
 4. A place inside a repeat says which time through it is, and a note stays on its own time through.
+   A line only says `(every time)` if it's true each time that either part plays its place.
 5. Editions that differ only in numbering, rests or written-out repeats are never said to have a cut.
 6. No note is lost: each is converted or flagged, or else the list is refused with the line at fault.
 7. A note on a named section that the other edition lacks is flagged, and never placed in some other
@@ -28,6 +26,8 @@
     is never given a place, or else the file is refused.
 13. If two parts have no cut, agreed lines that agree with their table change no answer.
 14. The order of an accepted file's lines and columns changes no answer.
+15. `--once` never changes the count of notes, the count of those flagged or the exit code.
+16. Lines of different notes are never joined.
 
 Rules 2, 7, 8 and 11 hold as far as the assumptions and limits in README.md do, since different
 histories can be typed alike. The players' word outranks landmarks and those assumptions, so rules 2, 5,
@@ -83,3 +83,8 @@ histories can be typed alike. The players' word outranks landmarks and those ass
 - Lacking passages that overlap are one passage. Where they only touch, each keeps its opening landmark.
 - A name on either side of a lacking passage's pickup is at its start.
 - A repeat that `none` leaves with just one time through doesn't count as a repeat.
+- `none` on a filled-up opening or closing bar changes nothing if the parts have no cut. Otherwise it's
+  shown as a cut.
+- Agreed music begins a stretch, so a name just after it doesn't stop the repeats there from matching.
+- `--once` counts a time through that's within a longer line of the same note, as before a first ending.
+  So `6-7 (2nd time)` and `6-7 (3rd time)` are joined if `6-8 (1st time)` treats those bars alike.
