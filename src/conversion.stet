@@ -2,18 +2,20 @@
 import unicode
 import ./concordance { Passage, Piece, has_tick, is_carried_exactly }
 import ./editions { Editions }
+import ./every_time { Pages }
 import ./notes { Note }
-import ./places { is_jump }
+import ./places { Times, is_jump }
 import ./timeline { Span, Timeline }
 
 pub data Conversion { text: Text, is_flagged: Bool }
 
-pub fn convert(editions: Editions, notes: [Note]) -> Conversion {
-  claim if succeeds and table_of(editions, notes) returns listed {
+// With `joins_times`, a note has one line for a place that it has every time through.
+pub fn convert(editions: Editions, notes: [Note], joins_times: Bool = false) -> Conversion {
+  claim if succeeds and table_of(editions, notes, joins_times) returns listed {
     result.is_flagged == (listed.flagged > 0)
   }
 
-  Table { lines, flagged } = table_of(editions, notes)
+  Table { lines, flagged } = table_of(editions, notes, joins_times)
   heading: List<Text> = [editions.first.name, editions.second.name, "Note"]
   summary = "{notes.size.with_noun("note")}, {flagged} flagged."
   Conversion {
@@ -25,15 +27,15 @@ pub fn convert(editions: Editions, notes: [Note]) -> Conversion {
 // The cells of each line, and how many of the notes are flagged.
 data Table { lines: List<List<Text>>, flagged: Int }
 
-fn table_of(editions: Editions, notes: [Note]) -> Table {
+fn table_of(editions: Editions, notes: [Note], joins_times: Bool) -> Table {
   // No note is lost: each of its rows has a line, and there are no other lines.
   claim if succeeds {
-    every note in notes { is_listed(editions, note, result.lines) }
+    every note in notes { is_listed(editions, note, result.lines, joins_times) }
   }
 
   claim if succeeds {
     every line in result.lines {
-      any note in notes { is_line_of(editions, note, line) }
+      any note in notes { is_line_of(editions, note, line, joins_times) }
     }
   }
 
@@ -41,23 +43,59 @@ fn table_of(editions: Editions, notes: [Note]) -> Table {
     result.flagged == notes.count(note => is_flagged(editions, note))
   }
 
+  pages = if joins_times { Pages(editions) } else { none }
   var lines = List<List<Text>>(), flagged = 0
   for note in notes {
     rows = rows_of(editions, note)
     if rows.any(row => row.target is none) { flagged += 1 }
-    lines.append(rows.map(row => line_of(editions, note, row)))
+    lines.append(match pages {
+      none => rows.map(row => line_of(editions, note, row, :this_time))
+      some(both) => joined_lines(editions, note, rows, both.hold_every_time(editions, rows))
+    })
   }
 
   Table { lines, flagged }
 }
 
-spec fn is_listed(editions: Editions, note: Note, lines: [List<Text>]) -> Bool {
-  rows_of(editions, note) returns rows
-    and every row in rows { lines.has(line_of(editions, note, row)) }
+// Rows that differ only in their times through share a line, where the first of them stands. But
+// that says "(every time)", so they stay apart unless `holds_every_time` says that it's true.
+fn joined_lines(
+  editions: Editions,
+  note: Note,
+  rows: [Piece],
+  holds_every_time: [Bool],
+) -> List<List<Text>> {
+  require holds_every_time.size == rows.size
+
+  shared = rows.map(row => line_of(editions, note, row, :every_time))
+  var sharers = Map<List<Text>, Int>()
+  for line in shared { sharers.increment(line) }
+
+  var lines = List<List<Text>>(), printed = Set<List<Text>>()
+  for index, row in rows {
+    line = shared[index]
+    if sharers[line] == 1 or not holds_every_time[index] {
+      lines.push(line_of(editions, note, row, :this_time))
+    } else if printed.add(line) {
+      lines.push(line)
+    }
+  }
+
+  lines
 }
 
-spec fn is_line_of(editions: Editions, note: Note, line: List<Text>) -> Bool {
-  rows_of(editions, note) returns rows and any row in rows { line == line_of(editions, note, row) }
+spec fn is_listed(editions: Editions, note: Note, lines: [List<Text>], joins_times: Bool) -> Bool {
+  rows_of(editions, note) returns rows and every row in rows {
+    lines.has(line_of(editions, note, row, :this_time))
+      or (joins_times and lines.has(line_of(editions, note, row, :every_time)))
+  }
+}
+
+spec fn is_line_of(editions: Editions, note: Note, line: List<Text>, joins_times: Bool) -> Bool {
+  rows_of(editions, note) returns rows and any row in rows {
+    line == line_of(editions, note, row, :this_time)
+      or (joins_times and line == line_of(editions, note, row, :every_time))
+  }
 }
 
 spec fn is_flagged(editions: Editions, note: Note) -> Bool {
@@ -172,13 +210,13 @@ spec fn is_faithful(editions: Editions, row: Piece) -> Bool {
     and if row.target is some(target) { editions.second.is_one_time_through(target) } else { true }
 }
 
-fn line_of(editions: Editions, note: Note, row: Piece) -> List<Text> {
+fn line_of(editions: Editions, note: Note, row: Piece, times: Times) -> List<Text> {
   // The line has the note's text, and names the row's own places, or else says that it's flagged.
   claim result.size == 3 and result[2] == note.text
-  claim result[0] == place_text(editions.first, note, row.source)
+  claim result[0] == place_text(editions.first, note, row.source, times)
   claim match row.target {
     none => result[1].starts_with("FLAGGED")
-    some(target) => result[1].starts_with(place_text(editions.second, note, target))
+    some(target) => result[1].starts_with(place_text(editions.second, note, target, times))
   }
 
   Editions { first, second, .. } = editions
@@ -186,21 +224,21 @@ fn line_of(editions: Editions, note: Note, row: Piece) -> List<Text> {
     none => "FLAGGED: {reason(row.passage)} {second.name}"
     some(target) => {
       rest = if places.rest_text(second, target) is some(text) { ", {text}" } else { "" }
-      place_text(second, note, target) + rest
+      place_text(second, note, target, times) + rest
     }
   }
 
-  [place_text(first, note, row.source), outcome, note.text]
+  [place_text(first, note, row.source, times), outcome, note.text]
 }
 
 fn reason(passage: Passage) -> Str {
   if passage.kind is :unsure { "can't be placed in" } else { "not in" }
 }
 
-fn place_text(part: Timeline, note: Note, span: Span) -> Text {
+fn place_text(part: Timeline, note: Note, span: Span, times: Times) -> Text {
   if note.place.beat is none {
-    places.span_text(part, span)
+    places.span_text(part, span, times)
   } else {
-    places.point_text(part, span.start)
+    places.point_text(part, span.start, times)
   }
 }

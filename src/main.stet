@@ -29,6 +29,7 @@ data CompareOptions {
 }
 
 data NotesOptions {
+  once: Bool,         // give one line to a note that's in the same place every time through
   agreed: cli.File?,  // a file of places that the players have agreed on
 }
 
@@ -110,7 +111,12 @@ fn editions_of(
   Editions(ours, theirs, agreed)
 }
 
-fn convert_notes(from: cli.File, to: cli.File, file: cli.FileOrDash, agreed: cli.File?) -> Output {
+fn convert_notes(
+  from: cli.File,
+  to: cli.File,
+  file: cli.FileOrDash,
+  options: NotesOptions,
+) -> Output {
   bytes = io.reader_or_stdin(file.path()).read_all() catch e {
     fail Refusal { message: e.unquoted() }
   }
@@ -118,7 +124,8 @@ fn convert_notes(from: cli.File, to: cli.File, file: cli.FileOrDash, agreed: cli
   text = bytes.utf8() else fail Refusal { message: "{file.text()}: it isn't UTF-8" }
   converted = {
     list = notes.parse(with_line_feeds(text))
-    conversion.convert(load_editions(from, to, agreed, notes.divisors(list)), list)
+    editions = load_editions(from, to, options.agreed, notes.divisors(list))
+    conversion.convert(editions, list, options.once)
   } catch Mistake(mistake) {
     fail refusal(file.text(), mistake)
   }
@@ -137,7 +144,7 @@ fn run(command: Command) -> Output {
     :compare(first, second, options) => Output {
       text: equivalents.text(load_editions(first, second, options.agreed), options.every_bar),
     }
-    :notes(from, to, file, options) => convert_notes(from, to, file, options.agreed)
+    :notes(from, to, file, options) => convert_notes(from, to, file, options)
     :unfold(file) => Output { text: unfold(file) }
   }
 }

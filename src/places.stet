@@ -19,8 +19,11 @@ pub fn is_row_break(before: PlayedBar, bar: PlayedBar) -> Bool {
     or bar.span.size() != bar.full_size
 }
 
+// What a place says about its time through, if it has one.
+pub type Times = this_time | every_time
+
 // Names a span that isn't empty. Both of its ends are included.
-pub fn span_text(part: Timeline, span: Span) -> Text {
+pub fn span_text(part: Timeline, span: Span, times: Times = :this_time) -> Text {
   first = part.bar_at(span.start)
   last = part.bar_at(span.end - 1)
   from = first.position(span.start)
@@ -30,7 +33,7 @@ pub fn span_text(part: Timeline, span: Span) -> Text {
   start = first.label.text() + if starts_late { " beat {beat_text(first, from)}" } else { "" }
   end = last.label.text() + if ends_early { " {last_beat_text(last, to)}" } else { "" }
   if not part.seams(span, is_jump).is_empty() {
-    return "{start}{time_text(first)} to {end}{time_text(last)}"
+    return "{start}{time_text(first, times)} to {end}{time_text(last, times)}"
   }
 
   range = match (first.label == last.label, starts_late or ends_early) {
@@ -40,12 +43,12 @@ pub fn span_text(part: Timeline, span: Span) -> Text {
     (false, true) => "{start} to {end}"
   }
 
-  range + time_text(first)
+  range + time_text(first, times)
 }
 
-pub fn point_text(part: Timeline, tick: Tick) -> Text {
+pub fn point_text(part: Timeline, tick: Tick, times: Times = :this_time) -> Text {
   bar = part.bar_at(tick)
-  "{bar.label.text()} beat {beat_text(bar, bar.position(tick))}{time_text(bar)}"
+  "{bar.label.text()} beat {beat_text(bar, bar.position(tick))}{time_text(bar, times)}"
 }
 
 fn beat_text(bar: PlayedBar, position: Int) -> Text { mixed_text(position + bar.beat, bar.beat) }
@@ -61,8 +64,9 @@ fn beats_text(bar: PlayedBar, from: Int, to: Int) -> Text {
   if to - from <= bar.beat { "beat {first}" } else { "beats {first}-{to / bar.beat}" }
 }
 
-fn time_text(bar: PlayedBar) -> Text {
-  if bar.time is some(time) { " ({ordinal(time)} time)" } else { "" }
+fn time_text(bar: PlayedBar, times: Times) -> Text {
+  time = bar.time else return ""
+  if times is :every_time { " (every time)" } else { " ({ordinal(time)} time)" }
 }
 
 pub fn ordinal(n: Int) -> Text { "{n}{ordinal_ending(n % 100, n % 10)}" }
