@@ -13,7 +13,7 @@ import ./printer { Cut, Few, Piece, Print, print }
 import ./timeline { Span, Timeline }
 
 // Odd parts are measured in these.
-const step = quarter / 6
+pub const step = quarter / 6
 
 // Returns where the second part has a tick of the first.
 fn place_of(concordance: Concordance, tick: Int) -> Int? {
@@ -21,15 +21,15 @@ fn place_of(concordance: Concordance, tick: Int) -> Int? {
   if found.kind is :paired { tick - found.first.start + found.second.start } else { none }
 }
 
-type Entries = both | only_first | only_second
+pub type Entries = both | only_first | only_second
 
 // A line about so many steps, some way after the line before it.
-data Drawn { entries: Entries, skips: [Skip; 2], size: Length }
-type Skip = u8 where it <= 40
-type Length = u8 where 1 <= it <= 40
+pub data Drawn { entries: Entries, skips: [Skip; 2], size: Length }
+pub type Skip = u8 where it <= 40
+pub type Length = u8 where 1 <= it <= 40
 
 // They're true of nothing, but they don't contradict each other.
-fn statements(lines: [Drawn], first: Timeline, second: Timeline, unit: Int) -> Statements {
+pub fn statements(lines: [Drawn], first: Timeline, second: Timeline, unit: Int) -> Statements {
   var said = Statements {}, ours = 0, theirs = 0
   for Drawn { entries, skips, size } in lines {
     (our_start, their_start) =
