@@ -134,3 +134,13 @@ test "lines are joined though the parts number their times through differently" 
   expect joined(first, "bars 7 segno bar fine bars 7 dal-segno", "7")
     == ["7 (every time) = 8 (every time)"]
 }
+
+test "flagged lines are joined only if every time through has the same flag" {
+  expect joined("|: bars 8 :|", "bars 5", "3") == ["3 (every time) = FLAGGED: can't be placed in B"]
+  first = `bar "X" segno |: bars 4 :| "Y" bar fine "Z" bars 2 dal-segno`
+  expect joined(first, `bar "X" "Y" bar "Z" bars 3`, "3") == [
+    "3 (1st time) = FLAGGED: not in B",
+    "3 (2nd time) = FLAGGED: not in B",
+    "3 (3rd time) = FLAGGED: can't be placed in B",
+  ]
+}
