@@ -45,6 +45,11 @@ awk 'BEGIN { for (i = 1; i <= 31250; i++) printf "\"T%d\" time 4/4 |: bars 8 :|\
 "$PROGRAM" compare violin cello > out
 [ "$(grep -c 'Trio [0-9]*; CUT: not in cello$' out)" = 31250 ]
 
+# With --once, a note on every bar gets a line for each of very many repeats.
+awk 'BEGIN { print "time 2/4"; for (i = 1; i <= 500000; i++) print "|: bar :|" }' > violin
+echo '1-500000: note' | "$PROGRAM" notes violin violin - --once > out
+[ "$(grep -c '^[0-9]* (every time)  *[0-9]* (every time)  *note$' out)" = 500000 ]
+
 # A meter that changes at every bar, with no landmarks, gives the most signposts that could match.
 echo '|: time 2/4 bar time 3/4 bar :| x100000' > restless
 echo '|: time 2/4 bar time 3/4 bar :| x99998' > shorter
