@@ -67,12 +67,27 @@ fn joined_lines(
 ) -> List<List<Text>> {
   require holds_every_time.size == rows.size
 
+  // No row is lost, and only one that holds every time gives up its own time through.
+  claim every i in 0..rows.size {
+    result.has(line_of(editions, note, rows[i], :this_time))
+      or (holds_every_time[i] and result.has(line_of(editions, note, rows[i], :every_time)))
+  }
+
+  claim every line in result {
+    any i in 0..rows.size {
+      line == line_of(editions, note, rows[i], :this_time)
+        or (holds_every_time[i] and line == line_of(editions, note, rows[i], :every_time))
+    }
+  }
+
   shared = rows.map(row => line_of(editions, note, row, :every_time))
   var sharers = Map<List<Text>, Int>()
   for line in shared { sharers.increment(line) }
 
   var lines = List<List<Text>>(), printed = Set<List<Text>>()
   for index, row in rows {
+    invariant every done in printed { lines.has(done) }
+
     line = shared[index]
     if sharers[line] == 1 or not holds_every_time[index] {
       lines.push(line_of(editions, note, row, :this_time))
