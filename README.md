@@ -76,6 +76,26 @@ Each line is a place in the first part, a colon and the note. `-` reads them fro
     12-15 (2nd time): just the second time
     8b beat 2+1/2: half a beat after the second beat
 
+## One line for a note that you pencil in once
+A note inside a repeat gets a line for each time through. With `--once`, lines of one note that differ
+only in their times through become a single line, where the first of them stood.
+
+    $ out/concordance notes examples/violin.part examples/second.part examples/pencil.notes --once
+    Violin            Violin II                                Note
+    3 (every time)    4 (every time), bar 3 of the 4-bar rest  wait for the viola
+    5-6 (every time)  6-7 (every time)                         softer
+    7 (2nd time)      8 (2nd time)                             echo
+    12                14                                       broaden
+
+    4 notes, 0 flagged.
+
+Flagged lines are joined too, if their flags are the same, and it works with `--agreed`. Lines that
+differ in anything else stay apart, as where one part writes out the repeat, and so do lines of
+different notes. The counts and the exit code don't change.
+
+`(every time)` always means just that, in both parts. So if one part has a time through that the other
+lacks, or a da capo that the other writes out, the lines for that place each keep their own time through.
+
 ## Telling it what you've agreed on
 `compare` and `notes` take `--agreed FILE`, with places that you've settled at rehearsal. One file
 serves the whole quartet. Blank lines are skipped, and `#` starts a comment.
@@ -189,6 +209,8 @@ These limits follow, since each is typed just like another history:
   that the alignment paired gets the place that's as long and as far into the passage. Any other music
   gets `FLAGGED` and no place. Each line stays on one time through in both parts, and the count of
   flagged notes is right.
+- **`--once`.** Each of those lines is still printed, as it was or in its `(every time)` form, and no
+  other line is. The count of flagged notes is the same with the option as without.
 
 **Checked on every run:** the alignment reaches the end of both parts. The proofs about the table and
 about converting rely on that. It also pairs agreed music exactly as the lines say, and pairs no music that
@@ -203,6 +225,8 @@ they say is lacking. It's proved that this check is sound, and that joining the 
 - Reading an agreed file, finding its places and pairing them beat for beat, and refusing just the lines
   that contradict each other.
 - That the order of agreed lines and columns changes nothing, and nor do rows of a table with no cut.
+- Which lines `--once` joins and where they stand, and that `(every time)` is true. A slow model checks
+  those on drawn parts.
 - Deciding which passages to pair. So it's only tested that missing music is never paired, and that
   editions which differ only in how they're printed have no cut.
 - Putting a place or a length into words, laying out the columns, the remarks, the list of cuts and the

@@ -770,3 +770,13 @@ test "--once joins neither different notes nor different endings" with scenarios
     expect run_once(parts, list) == CommandResult { stdout: expected }
   })
 }
+
+const second_violin: Str = embed "../examples/second.part"
+const pencil: Str = embed "../examples/pencil.notes"
+
+test "the example of --once prints what README.md shows" with scenarios {
+  with_tool(() => {
+    result = run_once((violin, second_violin), pencil)
+    expect result.exit_code == 0 and readme.contains(indented(result.stdout))
+  })
+}
