@@ -207,8 +207,8 @@ These limits follow, since each is typed just like another history:
   other, but it keeps any bar or half of a bar that's only played once.
 - **Converting.** Every note gets at least one line, and its lines hold all of its music once. Music
   that the alignment paired gets the place that's as long and as far into the passage. Any other music
-  gets `FLAGGED` and no place. Each line stays on one time through in both parts, and the count of
-  flagged notes is right.
+  gets `FLAGGED` and no place. Without `--once`, each line stays on one time through in both parts. The
+  count of flagged notes is right.
 - **`--once`.** Each of those lines is still printed, as it was or in its `(every time)` form, and no
   other line is. The count of flagged notes is the same with the option as without.
 
