@@ -123,9 +123,12 @@ test "two editions of a piece are joined as modeled, with or without a cut" (
   expect_as_modeled(Editions(shortened, full), picks)
 }
 
+// The model scans a part for each tick of each line, so a long one would take minutes.
+type Phrases = List<Phrase> where it.size <= 24
+
 test "odd parts are joined as modeled, whatever is said about them" (
-  opening: List<Phrase>,
-  ends: [List<Phrase>; 2],
+  opening: Phrases,
+  ends: [Phrases; 2],
   lines: List<Drawn>,
   picks: [u8; 3],
 ) {
