@@ -203,38 +203,42 @@ These limits follow, since each is typed just like another history:
   places pairs just what the alignment did, and stays on one time through in both parts.
 - **A note's music.** Each line that isn't blank or a comment becomes a note. Its first and last bars
   have the numbers that it names. It covers those and the bars between, or just its beat, each time
-  that they're played, and a divided bar is found whole. If it names a time through, it covers no
-  other, but it keeps any bar or half of a bar that's only played once.
-- **Converting.** Every note gets at least one line, and its lines hold all of its music once. Music
-  that the alignment paired gets the place that's as long and as far into the passage. Any other music
-  gets `FLAGGED` and no place. Without `--once`, each line stays on one time through in both parts. The
-  count of flagged notes is right.
-- **`--once`.** Each of those lines is still printed, as it was or in its `(every time)` form, and no
-  other line is. The count of flagged notes is the same with the option as without.
+  that they're played. If it names a time through, it covers just that one, and any of its bars that
+  have no time through. An ending always has one, so `(1st time)` leaves out a second ending.
+- **Converting.** A note's music is divided into passages, with none lost or taken twice, and each is on
+  one time through in both parts. A passage that the alignment paired gets the matching place in the
+  other part, beat for beat. Any other gets `FLAGGED` and no place. The count of flagged notes is right.
+- **The list of notes.** Every note has a line for each of its passages, and there's no other line. With
+  `--once`, a line may say `(every time)` in place of its time through, and the count of flagged notes
+  is the same.
+- **Agreed places.** Once they're found in the parts, none is lost or moved when they're put together.
 
-**Checked on every run:** the alignment reaches the end of both parts. The proofs about the table and
-about converting rely on that. It also pairs agreed music exactly as the lines say, and pairs no music that
-they say is lacking. It's proved that this check is sound, and that joining the lines loses nothing.
+**Checked on every run,** by checks that are proved to miss nothing. If one fails, the program stops.
+- The alignment reaches the end of both parts. The proofs about the table and converting rely on that.
+- It pairs agreed music exactly as you said, and pairs no music that you said is lacking.
 
 **Only tested,** which is where those proofs stop:
 - Reading the words of a part or a note, and refusing just the input that's wrong, with its line.
 - Obeying each sign in turn, and finding where a repeat begins, its endings, and the bars that a da
   capo or a dal segno plays again.
 - Which short bars are pickups, which bars get a letter, and when the player passes each landmark.
-- Choosing among several bars that have a note's number, such as 8a and 8b.
+- Choosing among several bars that have a note's number, such as 8a and 8b, and covering both halves of
+  a divided bar.
+- That a bar which is played once, and isn't in an ending, has no time through.
 - Reading an agreed file, finding its places and pairing them beat for beat, and refusing just the lines
   that contradict each other.
 - That the order of agreed lines and columns changes nothing, and nor do rows of a table with no cut.
-- Which lines `--once` joins and where they stand, and that `(every time)` is true. A slow model checks
-  those on drawn parts.
+- The order of the converted lines, that none is printed twice, and that notes which are typed alike
+  each keep their own.
+- Which lines `--once` joins, and that `(every time)` is true. A slow model checks those on drawn parts.
 - Deciding which passages to pair. So it's only tested that missing music is never paired, and that
-  editions which differ only in how they're printed have no cut.
+  editions which differ only in how they're printed have no cut. Neither always holds: see REVIEWS.md.
 - Putting a place or a length into words, laying out the columns, the remarks, the list of cuts and the
   exit code. Tests read printed places back, and expect each to name just the right music.
 
 The main test prints two editions of a made-up piece, and checks where a note on every bar goes. It
 draws repeats of up to four times through, shared endings, divided bars, a da capo or a dal segno, and
-at most one cut. A note may only go astray where the assumptions under "How cuts are found" explain it.
-Parts with several separate cuts are only checked by examples, and for giving a complete table.
+at most one cut. It only lets a note go astray where the assumptions under "How cuts are found" explain
+it. Parts with several separate cuts are only checked by examples, and for giving a complete table.
 Another test draws dances with names on either side of their pickups, shared, retyped or left out.
 Both are also given true agreed lines, and odd parts are given arbitrary ones.
