@@ -71,3 +71,72 @@ README.md or NOTES.md allows each of these, but they could hurt a player. I saw 
 5. **`--once` joins less than the ticket says** (the open question in NOTES.md). Where one part writes out
    a minuet's da capo, a note still takes three lines. For `x4` against a plain repeat, the two lines that
    are flagged alike stay apart too, though the ticket joins those.
+
+## 2027-01-09, a second look (5bf374b)
+I found two more bugs. Each gives a note a wrong place, with exit code 0. Bugs 1 and 2 are still open.
+
+**Tried,** with the built program, where the first review didn't look:
+- 36,000 random parts with endings such as `[1,3`, segnos and several jumps, against a model written from
+  README.md. A note on every bar and time through got just the model's places.
+- Several hundred thousand pairs made from a known piece, with true agreed lines, with the table's own cuts
+  typed back as `none`, with titles on either side of `|:`, and with upbeats counted, filled up or merged
+  into a bar. I read only the shortest failures of each kind. Those that aren't below looked like bug 1, or
+  like the limits in README.md and NOTES.md.
+- Links, folders, pipes, one file as both parts, the program's output as its input, and odd places in notes.
+- 5,000 notes and 9,000 agreed lines on 10,000 played bars took under a second. Two inputs that no player
+  would have are slow: 5,000 notes on a million bars took 135 s, and 8,000 alternating changes of meter
+  against 4,000 took 6 s and 770 MB.
+
+### Bug 3. A missing da capo is paired with the other part's repeat, and shared music is called cut
+    A: name "A" time 3/4 "Menuetto" |: bars 8 :| bars 12 fine "Trio" bars 16 da-capo
+    B: name "B" time 3/4 "Menuetto" bars 8 :| bars 12
+
+`notes A B -`, given `3 (2nd time): echo`, `12 (1st time): first` and `12 (2nd time): da capo`.
+
+**Right:** B is the minuet alone, with no `|:` at the top, as is usual in print. So the first two notes go
+to `3 (2nd time)` and 12, and the third is flagged (SPEC.md, and rules 2 and 4). That's the answer if both
+parts type the `|:`, or neither does. README.md's "cut of just the wrong length" doesn't cover this: each
+part passes "Menuetto" twice, and Trios of 13 and 27 bars fail alike.
+
+**It did:** the opposite. The third note alone exits with 0.
+
+    3 (2nd time)   FLAGGED: not in B  echo
+    12 (1st time)  FLAGGED: not in B  first
+    12 (2nd time)  12                 da capo
+
+`compare` says that B lacks `1 (2nd time) to 36`, and pairs A's da capo with B's repeat. It's the same if B
+types `|: "Menuetto"`. Where the name returns over other music, the note lands in the wrong music. Here B
+lacks the last two sections, but `40: x` goes to 12, unflagged:
+
+    A: time 4/4 "Allegro" |: bars 8 :| bars 16 "Adagio" bars 4 "Allegro" bars 24
+    B: time 4/4 "Allegro" bars 8 :| bars 16
+
+### Bug 4. A cut that's copied from the table into an agreed file is read as other music
+    A: name "A" time 3/4 bars 4 |: bars 8 :| bars 4 fine |: bars 8 :| da-capo
+    B: name "B" time 3/4 bars 4 |: bars 8 :| bars 4 |: bars 8 :|
+
+`compare A B` rightly says that B lacks the da capo, which it calls `1 (2nd time) to 16 (2nd time)`. The
+players confirm that in a file, and run `notes A B - --agreed FILE`, given `20: y`.
+
+    "A" = "B"
+    1 (2nd time) to 16 (2nd time) = none
+
+**Right:** 20 stays at 20 both times, as it does with no file. Or else the line is refused, as
+`1 (1st time) to 3 (2nd time)` would be: README.md allows the table's forms "for one time through", and
+this place has bars 5-12 on their 3rd. NOTES.md does allow a time through at both ends, but no owner would
+want the program to accept its own name for a passage, and silently take it for another.
+
+**It did:** accept the line, cut `5-12 (2nd time)`, which B has, and pair `5-12 (3rd time)`, which B lacks.
+All the music between moves by eight bars, with exit code 0:
+
+    20 (1st time)  12 (2nd time)  y
+    20 (2nd time)  20 (1st time)  y
+
+The table's other form is misread too. In `bars 12 |: bars 8 :| bars 8`, it says `9 to 20 (2nd time)` for
+bars 9-12 and both times through 13-20. Typed back, that leaves out the first time through.
+
+### For the owner to decide
+6. **True `none` lines can leave false cuts, since a landmark at a lacking passage's start still counts.**
+   Two editions each have their own cadenza: `bars 20 "Cadenza" bars 6 bars 30` and
+   `bars 40 "Cadenza" bars 4 bars 10`. With `21-26 = none` and `none = 41-44`, the rest is the same 50
+   bars. But the two names are matched, each part is said to lack 20 more bars, and all 50 are flagged.
