@@ -1,6 +1,7 @@
 import ./helpers { quarter, timeline_of }
 import ./oddities { Phrase, odd_part }
 import ./places
+import ./printer { Piece, print }
 
 const minuet = "time 3/4 pickup 1/4 |: bars 3 [1 bar :| [2 number 4 bar ] bars 2"
 
@@ -85,4 +86,31 @@ test "whatever the table prints for one time through is read back" (
   span = Span { start, end: start + 1 + Int(size) % (limit - start) }
   excerpt = parse(places.span_text(part, span)) else panic("it's malformed")
   expect excerpt.spans(part, 1) == [span]
+}
+
+// The passage may run through any number of repeats and jumps.
+fn expect_read_back(part: Timeline, from: u16, size: u16, unit: Int) {
+  units = part.span().end / unit
+  if units == 0 { return }
+  start = Int(from) % units
+  span = Span { start: start * unit, end: (start + 1 + Int(size) % (units - start)) * unit }
+  text = places.span_text(part, span)
+  excerpt = parse(text) else panic("{text} is malformed")
+  if excerpt.spans(part, 1) != [span] { panic("{text} is read as other music") }
+}
+
+test "whatever the table prints for a passage of an odd part means just that passage" (
+  phrases: List<Phrase>,
+  from: u16,
+  size: u16,
+) {
+  expect_read_back(odd_part(phrases, "A"), from, size, each(1, quarter))
+}
+
+test "so does whatever it prints for a passage of a made-up piece" (
+  piece: Piece,
+  from: u16,
+  size: u16,
+) {
+  expect_read_back(timeline_of(print(piece, 0).text), from, size, quarter)
 }
