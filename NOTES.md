@@ -28,6 +28,7 @@
 14. The order of an accepted file's lines and columns changes no answer.
 15. `--once` never changes the count of notes, the count of those flagged or the exit code.
 16. Lines of different notes are never joined.
+17. A passage that's copied from the table into an agreed file means just that music.
 
 Rules 2, 7, 8 and 11 hold as far as the assumptions and limits in README.md do, since different
 histories can be typed alike. The players' word outranks landmarks and those assumptions, so rules 2, 5,
@@ -76,8 +77,9 @@ histories can be typed alike. The players' word outranks landmarks and those ass
 - Two parts with the same name are called by their files' names.
 - An agreed file is refused at its earliest line that has any fault. A skipped line is only checked for
   its number of entries.
-- An agreed place has one time through at most, at its end or at both ends. Its first and last beats
-  have to be in the part, but the last may be cut short by the end of its bar.
+- An agreed place is one that the table prints if just its capitals, spacing, brackets, commas or an
+  opening "bars" differ. Any other has one time through at most, at its end or at both ends. Its first
+  and last beats have to be in the part, but the last may be cut short by the end of its bar.
 - A landmark on the barline at either end of agreed music belongs to the stretch beside it too.
 - Lacking music at the very edge of a stretch with an unlocated cut isn't inside it, and gets its own row.
 - Lacking passages that overlap are one passage. Where they only touch, each keeps its opening landmark.

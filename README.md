@@ -128,10 +128,12 @@ both are `none`. Lines may come in any order, and may repeat or overlap.
     Cut: Viola lacks 6 beats (2 bars) at Violin 35-36.
       Viola goes on at 35.
 
-- **A place** is in any form that the table prints for one time through, such as `8b`,
-  `1-30 (2nd time)`, `8 beats 1-2`, `8 beat 3 to 16` or `0 to 8 before beat 2+1/2`. Without `before`,
-  its last beat runs to that beat's end. It picks bars and times through as a note does, so one with no
-  time through means every time.
+- **A place that the table can print** for a passage means all that's played from its first beat to its
+  last. So `9 to 20 (2nd time)`, where 9 is played once, takes in the first time through a repeat between
+  them, and `17 to 36` takes in a da capo. `33 (1st time) to 32 (2nd time)` is a place too.
+- **Any other place** is in a form such as `8b`, `1-30 (2nd time)`, `8 beats 1-2`, `8 beat 3 to 16` or
+  `0 to 8 before beat 2+1/2`. Without `before`, its last beat runs to that beat's end. It picks bars and
+  times through as a note does, so one with no time through means every time.
 - **Two places** are the same music, and are paired beat for beat in playing order. So `1-8 = 1-16`
   pairs a repeat with its written-out form. Nothing before them is matched with anything after them, so
   agreeing on the bars either side of a cut locates it.

@@ -89,11 +89,7 @@ fn parse_line(content: Str, number: Int, columns: Columns) -> Line? {
 
 fn parse_entry(entry: Str, line: Int) -> Excerpt? {
   if entry == "none" { return none }
-  excerpt = excerpts.parse(entry) else fail Mistake {
-    line,
-    message: "'{entry}' isn't a place like '8b', '1-30 (2nd time)', '8 beats 1-2' or '8 beat 3 to 16'",
-  }
-
+  excerpt = excerpts.parse(entry) else fail excerpts.malformed(entry, line)
   excerpt
 }
 

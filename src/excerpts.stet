@@ -1,40 +1,58 @@
-// Reads a place as the table prints it for one time through, and finds its music. It picks bars as
-// a note does, but it may begin and end within them, and its beats last for a while.
+// Reads a place in an agreed file, and finds its music. What the table prints for a passage means
+// that passage. Any other place picks bars as a note does, but it may begin and end within them,
+// and its beats last for a while.
 import unicode
 import ./fraction { Count }
 import ./mistake { Mistake }
 import ./notes { Beat, Note, Place, parse_beat, parse_label }
 import ./part { Label }
+import ./places
 import ./timeline { PlayedBar, Span, Timeline }
 
-pub data Excerpt { first: Bound, last: Bound, time: Count? }
+// `time` is the time through that it ends with.
+pub data Excerpt { text: Text, first: Bound, last: Bound, time: Count? }
 
 // One end of an excerpt. With no `beat`, it takes in all of its bar.
-pub data Bound { label: Label, beat: Beat? = none, is_before: Bool = false }
+pub data Bound {
+  label: Label,
+  beat: Beat? = none,
+  is_before: Bool = false,
+  time: Count? = none,  // if the first end gives its own
+}
 
 pub fn parse(text: Str) -> Excerpt? {
   spaced = notes.spaced_out(text)
-  var words = unicode.words(spaced)
-  if words is ["bar" | "bars", ..] { _ = words.remove(0) }
+  var words = words_of(spaced)
   time = notes.take_time(edit words)
   (first, last) = match words {
     [first, "-", last] => (try parse_bound([first]), try parse_bound([last]))
     [bar, "beats", first, "-", last] =>
       (try parse_bound([bar, "beat", first]), try parse_bound([bar, "beat", last]))
-    else => try parse_bounds(words, time)
+    else => try parse_bounds(words)
   }
 
-  if first.is_before { none } else { Excerpt { first, last, time } }
+  if first.is_before { none } else { Excerpt { text, first, last, time } }
 }
 
-fn parse_bounds(words: [Str], time: Count?) -> (Bound, Bound)? {
+fn words_of(spaced: Str) -> List<Str> {
+  var words = unicode.words(spaced)
+  if words is ["bar" | "bars", ..] { _ = words.remove(0) }
+  words
+}
+
+pub fn malformed(text: Str, line: Int) -> Mistake {
+  Mistake {
+    line,
+    message: "'{text}' isn't a place like '8b', '1-30 (2nd time)', '8 beats 1-2' or '8 beat 3 to 16'",
+  }
+}
+
+fn parse_bounds(words: [Str]) -> (Bound, Bound)? {
   to = words.find("to") else return (try parse_bound(words), try parse_bound(words))
   var start = copy words[..to], end = copy words[to + 1..]
-
-  // If the numbering jumps on the way, the table gives the time through at both ends.
-  if notes.take_time(edit start) is some(start_time) and start_time != time { return none }
+  time = notes.take_time(edit start)
   if start is [bar, "beat", _] and end is ["before", ..] { end.insert(0, bar) }
-  (try parse_bound(start), try parse_bound(end))
+  (Bound { ..try parse_bound(start), time }, try parse_bound(end))
 }
 
 fn parse_bound(words: [Str]) -> Bound? {
@@ -54,6 +72,9 @@ pub fn Excerpt.divisors(self) -> List<Count> {
 
 // Returns its music in playing order. `line` is for a mistake.
 pub fn Excerpt.spans(self, part: Timeline, line: Int) -> List<Span> {
+  if @passage(part) is some(span) { return [span] }
+  if @first.time is not none and @first.time != @time { fail malformed(@text, line) }
+
   note = Note {
     place: Place { first: @first.label, last: @last.label, time: @time },
     text: "",
@@ -96,6 +117,34 @@ pub fn Excerpt.spans(self, part: Timeline, line: Int) -> List<Span> {
   }
 
   spans
+}
+
+// Returns the passage that the table calls by these words, if it's one that may go on through a
+// jump. The table gives each end its own time through, or none if that bar is only played once.
+fn Excerpt.passage(self, part: Timeline) -> Span? {
+  spaced = notes.spaced_out(@text)
+  words = words_of(spaced)
+  if not words.has("to") { return none }
+
+  start = try part.bars.filter_map(bar => @first.start_in(bar)).first()
+  end = try part.bars.filter_map(bar => @last.end_in(bar, @time)).last()
+  if end <= start { return none }
+  span = Span { start, end }
+  printed = notes.spaced_out(places.span_text(part, span))
+  if words_of(printed) == words { span } else { none }
+}
+
+fn Bound.start_in(self, bar: PlayedBar) -> Int? {
+  if bar.label != @label or bar.time != @time { return none }
+  tick = if @beat is some(beat) { tick_of(beat, bar) } else { i128(bar.span.start) }
+  if bar.span.start <= tick < bar.span.end { Int(tick) } else { none }
+}
+
+fn Bound.end_in(self, bar: PlayedBar, time: Count?) -> Int? {
+  if bar.label != @label or bar.time != time { return none }
+  beat = @beat else return bar.span.end
+  tick = if @is_before { tick_of(beat, bar) } else { end_of(beat, bar) }
+  if bar.span.start < tick <= bar.span.end { Int(tick) } else { none }
 }
 
 // Returns the tick on which the beat would fall, even if the bar doesn't have it.

@@ -66,7 +66,27 @@ test "a place that runs backwards is refused" {
 test "other forms are refused" {
   expect found(each("", "x", "to", "1 to", "to 1", "1-", "1-2 beat 1", "1 beats 2")) == "malformed"
   expect found(each("1 before beat 2", "1 before beat 2 to 3", "1 to 2 to 3")) == "malformed"
-  expect found(each("1 (1st time) to 3 (2nd time)", "1 (1st time) to 6")) == "malformed"
+}
+
+test "what the table prints for a passage is all that's played from its first beat to its last" {
+  expect found(each("1 (1st time) to 3 (2nd time)", "Bars 1, 1st time to 3, 2nd time")) == "1..22"
+  expect found("1 (1st time) to 6") == "1..31"
+  expect found("0 beat 3 to 2 beat 1 (2nd time)") == "0..17"
+  expect found("2 to 3", "time 1/4 bar fine bar da-capo bar") == "1..4"
+}
+
+test "a place that the table wouldn't print still picks bars as a note does, or is refused" {
+  expect found("0 to 2 (2nd time)") == "0..1 13..19"
+  expect found(each("2-3", "2 beat 1 to 3"), "time 1/4 bar fine bar da-capo bar") == "1..2 3..4"
+  place = each(
+    "3 (2nd time) to 1 (1st time)",
+    "1 (1st time) to 3",
+    "1 (1st time) to 6 (2nd time)",
+    "4 (1st time) to 3 (2nd time)",
+    "1 beat 1 (1st time) to 3 (2nd time)",
+  )
+
+  expect found(place).starts_with("'{place}' isn't a place")
 }
 
 test "whatever the table prints for one time through is read back" (
