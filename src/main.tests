@@ -829,3 +829,21 @@ test "an agreed place may start on a bar that's played once, or go back in the n
       == CommandResult { exit_code: 1, stdout: expected }
   })
 }
+
+test "a note isn't moved by a beat where only one part repeats the opening upbeat" with scenarios {
+  first = `pickup 1/4 |: bars 7 [1 bar :| [2 number 8 bar ] bars 20 "Coda" bars 4`
+  second = `|: pickup 1/4 bars 7 bar 2/4 :| pickup 1/4 bars 16 "Coda" bars 4`
+  list = "3 (2nd time): echo\n30: broaden\n"
+  expected = """
+    violin        cello                              Note
+    3 (2nd time)  FLAGGED: can't be placed in cello  echo
+    30            26                                 broaden
+
+    2 notes, 1 flagged.
+
+    """
+  with_tool(() => {
+    expect run_on("notes violin cello -", first, second, list)
+      == CommandResult { exit_code: 1, stdout: expected }
+  })
+}
