@@ -594,3 +594,42 @@ test "saying that a filled-up bar is lacking makes no cut in parts that have non
   expect aligned("pickup 1/4 bars 8", "bars 9", ["none = 1 beats 1-3"])
     == "- ~ 1 beats 1-3 | 0 beat 4 to 8 = 1 beat 4 to 9"
 }
+
+// Each plays `upbeat` beats and then four bars, several times. The last bar stops short, for the
+// pickup to what follows.
+table Signs        | text: Str {
+  before_pickup    | "|: NAME PICKUP bars 3 SHORT :| xALL PICKUP"
+  with_endings     | "|: NAME PICKUP bars 3 [EARLY SHORT :| [ALL SHORT ] PICKUP"
+  after_pickup     | "NAME PICKUP |: bars 4 :| xALL"
+  dividing_the_bar | "PICKUP NAME |: bars 3 SHORT PICKUP :| xALL"
+  ends_filled_up   | "|: PICKUP NAME bars 3 [EARLY SHORT :| [ALL bar ]"
+}
+
+fn Signs.typed(self, name: Str, upbeat: Int, times: Int) -> Text {
+  @text
+    .replace("NAME", name)
+    .replace("PICKUP", "pickup {upbeat}/4")
+    .replace("SHORT", "bar {4 - upbeat}/4")
+    .replace("EARLY", if times == 2 { "1" } else { "1,2" })
+    .replace("ALL", "{times}")
+}
+
+test "whichever side of a pickup the repeat signs are, a cut beside them moves no beat" {
+  (upbeat, times, name) = (each(1, 3), each(2, 3), each("", `"A"`))
+  (ours, theirs) = (each(Signs.all), each(Signs.all))
+
+  // The repeat opens the piece, or the cut is in the bars before it, or in those after it.
+  (before, cut_before) = each((0, 0), (4, 0), (4, 2))
+  texts = [(ours, 0, 0), (theirs, cut_before, 2 - cut_before)].map(((signs, early, late)) => {
+    lead_in = if before == 0 { "" } else { "bars {before - early} bar {4 - upbeat}/4" }
+    "time 4/4 {lead_in} {signs.typed(name, upbeat, times)} bars {6 - late} \"Coda\" bar"
+  })
+
+  (full, short) = (timeline_of(texts[0]), timeline_of(texts[1]))
+  coda = full.span().end - 4 * quarter
+  for Passage { kind, first, second } in align(full, short).passages {
+    if kind is not :paired { continue }
+    cut = if first.start >= coda { 2 } else if first.start > 0 { cut_before } else { 0 }
+    expect first.start - second.start == 4 * quarter * cut
+  }
+}
