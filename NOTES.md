@@ -29,6 +29,7 @@
 15. `--once` never changes the count of notes, the count of those flagged or the exit code.
 16. Lines of different notes are never joined.
 17. A passage that's copied from the table into an agreed file means just that music.
+18. No note is moved to other music because one player typed a pickup before `|:` and the other after it.
 
 Rules 2, 7, 8 and 11 hold as far as the assumptions and limits in README.md do, since different
 histories can be typed alike. The players' word outranks landmarks and those assumptions, so rules 2, 5,
@@ -44,7 +45,9 @@ histories can be typed alike. The players' word outranks landmarks and those ass
   same meter just inside that edge, and differ just outside it.
 - A change of meter on either side of a named pickup goes with the name. Beside any other pickup, it
   has to be on the same side in both parts.
-- In a stretch with a cut, repeats aren't matched if their signs are on opposite sides of a named pickup.
+- A part whose repeat sign is on a downbeat is taken to have the other's pickup before that sign, if
+  the pickup is named, or it types one there, or its bar before the sign is filled up differently.
+  Otherwise it just lacks the pickup, and the signs aren't on opposite sides.
 - A name before a pickup that a `:|` or a jump follows counts as often as if it were typed after it.
 - After a cut, a named pickup that only one part types is paired with the end of the other's bar. But
   it stays with the music before it if their meters differ, or if it ends a section or a repeat that's

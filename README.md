@@ -186,6 +186,9 @@ or after that landmark, repeat signs match nothing in the stretch. The cut is th
 other ways, or else the stretch is flagged. A landmark at the stretch's very start, or after its last
 repeat has begun, doesn't stop the repeats from matching.
 
+In a stretch with a cut, repeats aren't matched if their signs are on opposite sides of a pickup, named
+or not. That includes the opening upbeat, as in `pickup 1/4 |:` against `|: pickup 1/4`.
+
 These limits follow, since each is typed just like another history:
 - A note on a missing Trio is still placed if its name is at the stretch's start, as in
   `"Trio" |: bars 8 :| bars 16` against `|: bars 8 :|`, or comes after the repeats, or is one that the

@@ -160,7 +160,8 @@ fn examine(first: Side, second: Side, stretch: Stretch, matched: Anchor) -> Find
 
 // Repeats have no names, and either edition may write one out. So they're only taken to be the same
 // ones if both parts have equally many, none of them may be in a section that the other part lacks,
-// and matching them needs no cut in the longer part.
+// their signs are on the same side of any pickup, and matching them needs no cut in the longer
+// part.
 fn split_at_repeats(
   first: Side,
   second: Side,
@@ -180,29 +181,12 @@ fn split_at_repeats(
     return none
   }
 
-  // Signs on opposite sides of a named pickup would put the parts out of step.
-  signs = agree(first, second, stretch, :repeat_sign).pairs.map(pair => pair.downbeats())
-  (our_pickups, their_pickups) = (pickup_ends(ours), pickup_ends(theirs))
-  for sign in signs {
-    if (our_pickups.has(sign.first) or their_pickups.has(sign.second))
-        and is_downbeat(first.part, sign.first) != is_downbeat(second.part, sign.second) {
-      return none
-    }
-  }
+  signs = agree(first, second, stretch, :repeat_sign).pairs
+  if pickups.keep_apart(first.part, ours, second.part, theirs, signs) { return none }
 
-  pieces = stretch.split_at(signs)
+  pieces = stretch.split_at(signs.map(pair => pair.downbeats()))
   is_one_way = pieces.sum(piece => piece.difference()) == stretch.difference()
   if pieces.size > 1 and is_one_way { pieces } else { none }
-}
-
-fn pickup_ends(landmarks: [Signpost]) -> Set<Int> {
-  named = landmarks.filter(landmark => landmark.upbeat > 0)
-  Set.of(named.map(landmark => landmark.start()) + named.map(landmark => landmark.at))
-}
-
-fn is_downbeat(part: Timeline, tick: Tick) -> Bool {
-  bar = part.bar_at(min(tick, part.span().end - 1))
-  bar.position(tick) % bar.full_size == 0
 }
 
 // Whether one of our repeats begins at or after a landmark of ours that isn't among theirs. One at

@@ -633,3 +633,9 @@ test "whichever side of a pickup the repeat signs are, a cut beside them moves n
     expect first.start - second.start == 4 * quarter * cut
   }
 }
+
+test "repeats are still matched if one part just lacks a pickup beside them" {
+  expect aligned("|: bar bar 3/4 :| pickup 1/4 bars 6", "|: bar bar 3/4 :| bars 4")
+    == "1 (1st time) to 2 beat 3 (2nd time) = 1 (1st time) to 2 beat 3 (2nd time)"
+      + " | 2 beat 4 to 8 ? 3-6"
+}

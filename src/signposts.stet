@@ -3,7 +3,7 @@
 import unicode
 import ./anchors { Anchor, Signpost, Stretch }
 import ./gaps { Gaps }
-import ./timeline { Span, Tick, Timeline }
+import ./timeline { Repeat, Span, Tick, Timeline }
 
 // In order of how far they're trusted.
 pub type Clue = landmark | meter_change | repeat_sign
@@ -328,15 +328,23 @@ fn has_a_name_at(part: Timeline, barline: Tick) -> Bool {
 
 const repeat_end = "end"
 
+// Each has the index of its repeat as its origin.
 fn repeat_signs(part: Timeline) -> List<Signpost> {
   var signs = List<Signpost>()
-  for repeat in part.repeats {
+  for origin, repeat in part.repeats {
     for index, body in repeat.bodies {
-      signs.push(Signpost { key: "pass {index}", at: body.start })
+      signs.push(Signpost { key: "pass {index}", at: body.start, origin })
     }
 
-    signs.push(Signpost { key: repeat_end, at: repeat.span.end })
+    signs.push(Signpost { key: repeat_end, at: repeat.span.end, origin })
   }
 
   signs
+}
+
+// Returns when the player meets the sign that a signpost stands for. They come to a '|:' both from
+// the music before it and from the end of a pass.
+pub fn meetings(part: Timeline, sign: Signpost) -> List<Tick> {
+  Repeat { span, bodies, .. } = part.repeats[sign.origin]
+  if sign.key == repeat_end { [span.end] } else { [span.start, bodies[1].start] }
 }
