@@ -847,3 +847,43 @@ test "a note isn't moved by a beat where only one part repeats the opening upbea
       == CommandResult { exit_code: 1, stdout: expected }
   })
 }
+
+test "a repeat that's played three times is written out with no cut" with scenarios {
+  first = `"rit." |: "a tempo" bars 4 "rit." bars 4 :| x3 "rit." bars 4 "rit." bars 4`
+  second = `"rit." "a tempo" bars 4 "rit." bars 4 "rit." "a tempo" bars 4 "rit." bars 4 "rit." "a tempo" bars 4 "rit." bars 4 "rit." |: bars 4 :|`
+  list = "3: lighter\n7: wait\n"
+  expected = """
+    violin        cello  Note
+    3 (1st time)  3      lighter
+    3 (2nd time)  11     lighter
+    3 (3rd time)  19     lighter
+    7 (1st time)  7      wait
+    7 (2nd time)  15     wait
+    7 (3rd time)  23     wait
+
+    2 notes, 0 flagged.
+
+    """
+  with_tool(() => {
+    expect run_on("notes violin cello -", first, second, list) == CommandResult { stdout: expected }
+  })
+}
+
+test "so is one whose name comes back in each of the next sections" with scenarios {
+  first = `"Tutti" |: "f" bars 8 :| x3 "Tutti" bars 8 "Tutti" bars 8 "Tutti" bars 8`
+  second = `"Tutti" "f" bars 8 "Tutti" "f" bars 8 "Tutti" "f" bars 8 "Tutti" |: bars 8 :| x3`
+  list = "3: full bow\n19: shorter\n"
+  expected = """
+    violin        cello          Note
+    3 (1st time)  3              full bow
+    3 (2nd time)  11             full bow
+    3 (3rd time)  19             full bow
+    19            27 (2nd time)  shorter
+
+    2 notes, 0 flagged.
+
+    """
+  with_tool(() => {
+    expect run_on("notes violin cello -", first, second, list) == CommandResult { stdout: expected }
+  })
+}
