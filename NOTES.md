@@ -30,6 +30,8 @@
 16. Lines of different notes are never joined.
 17. A passage that's copied from the table into an agreed file means just that music.
 18. No note is moved to other music because one player typed a pickup before `|:` and the other after it.
+19. Writing out a repeat, with its landmarks retyped, makes no cut, whatever they're called and however
+    often it's played.
 
 Rules 2, 7, 8 and 11 hold as far as the assumptions and limits in README.md do, since different
 histories can be typed alike. The players' word outranks landmarks and those assumptions, so rules 2, 5,

@@ -48,7 +48,7 @@ pub fn agree_on_landmarks(
     our_echoes = retyped(first, second, stretch, our_leads)
     their_echoes = retyped(second, first, stretch.swapped(), their_leads)
     if our_echoes.is_empty() and their_echoes.is_empty() { continue }
-    again = anchors.agree(merged(our_echoes, ours), merged(their_echoes, theirs), stretch)
+    again = agree_with_echoes(merged(our_echoes, ours), merged(their_echoes, theirs), stretch)
     if corrects(again, best) { best = again }
   }
 
@@ -86,6 +86,16 @@ fn may_repeat(part: Timeline, typed: Tick, again: Tick) -> Bool {
 
 fn merged(echoes: [Signpost], landmarks: [Signpost]) -> List<Signpost> {
   (echoes + landmarks).sorted_by(post => post.at)
+}
+
+// An echo may share its barline with a landmark that's passed there.
+fn agree_with_echoes(
+  take ours: List<Signpost>,
+  take theirs: List<Signpost>,
+  stretch: Stretch,
+) -> Agreement {
+  signposts.put_in_one_order(edit ours, edit theirs)
+  anchors.agree(ours, theirs, stretch)
 }
 
 // Echoes are only there to put other matches right. They never add a cut, or narrow one down alone.

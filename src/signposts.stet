@@ -48,9 +48,7 @@ pub fn landmarked_without(whole: Timeline, gaps: Gaps, rest: Timeline) -> Landma
 pub fn sides(first: Landmarked, second: Landmarked, inner: Stretch) -> (Side, Side) {
   var ours = moved_into(first.part, inner.first, first.landmarks)
   var theirs = moved_into(second.part, inner.second, second.landmarks)
-  pairs = pairs_at_a_barline(ours).intersection(pairs_at_a_barline(theirs))
-  put_in_order(edit ours, pairs)
-  put_in_order(edit theirs, pairs)
+  put_in_one_order(edit ours, edit theirs)
   (Side(first.part, inner.first, ours), Side(second.part, inner.second, theirs))
 }
 
@@ -102,6 +100,12 @@ fn pairs_at_a_barline(found: [Signpost]) -> Set<(Text, Text)> {
 
 // Signposts only match in order, so two that both parts have at one barline need the same order in
 // both. Others stay as they were typed, since their order says where a cut lies between them.
+pub fn put_in_one_order(edit ours: [Signpost], edit theirs: [Signpost]) {
+  pairs = pairs_at_a_barline(ours).intersection(pairs_at_a_barline(theirs))
+  put_in_order(edit ours, pairs)
+  put_in_order(edit theirs, pairs)
+}
+
 fn put_in_order(edit found: [Signpost], pairs: Set<(Text, Text)>) {
   var is_settled = false
   while not is_settled {
