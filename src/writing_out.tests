@@ -19,13 +19,18 @@ fn Section.signed(self, outer: Int) -> Text {
 
 fn Section.written_out(self) -> Text { (quoted(@names) + @body()).repeat(@times) }
 
-// The first edition may have a coda as well, which has to be the only cut.
+// The first edition may have an introduction or a coda as well, which have to be the only cuts.
 fn expect_no_cut(ours: Str, theirs: Str, times: Int) {
-  coda = each("", "bars 5")
-  first = timeline_of("time 1/4 {ours} \"Coda\" {coda}")
-  second = timeline_of("time 1/4 {theirs} \"Coda\"")
-  whole = quarters(0, 4 * times)
-  expect align(first, second).passages[0] == Passage { kind: :paired, first: whole, second: whole }
+  (start, coda) = (each(0, 5), each("", "bars 5"))
+  first = timeline_of("time 1/4 {"bar ".repeat(start)} \"Go\" {ours} \"Coda\" {coda}")
+  second = timeline_of("time 1/4 \"Go\" {theirs} \"Coda\"")
+  shared = Passage {
+    kind: :paired,
+    first: quarters(start, start + 4 * times),
+    second: second.span(),
+  }
+
+  expect align(first, second).passages.has(shared)
 }
 
 test "writing out a repeat makes no cut, whatever its landmarks are called" {
@@ -41,4 +46,25 @@ test "writing out a repeat makes no cut, whatever its landmarks are called" {
     first.written_out() + second.signed(each(0..=2)),
     first.times + second.times,
   )
+}
+
+test "nor does it if the written-out form keeps some repeat signs of its own" {
+  (first, second) =
+    (Section { names: ["A"], times: each(2..=4) }, Section { names: ["A"], times: each(2..=4) })
+  expect_no_cut(
+    first.signed(each(0, 1)) + second.partly_written_out(),
+    first.partly_written_out() + second.signed(each(0, 1)),
+    first.times + second.times,
+  )
+}
+
+// It has signs for its first two bars, or for all but one of its times through.
+fn Section.partly_written_out(self) -> Text {
+  (once, rest) = (Section { ..self, times: 1 }, Section { ..self, times: @times - 1 })
+  if each(false, true) or rest.times == 1 {
+    return "{quoted(@names)} |: bar :| bars 2 ".repeat(@times)
+  }
+
+  texts = (once.written_out(), rest.signed(1))
+  each(texts.0 + texts.1, texts.1 + texts.0)
 }
