@@ -63,7 +63,8 @@ histories can be typed alike. The players' word outranks landmarks and those ass
 - A repeat inside another is refused.
 - A landmark typed before `|:` is passed once, and one typed after it each time through.
 - A landmark is only taken to be retyped where that saves a cut, or corrects another match without
-  adding a cut.
+  adding a cut. After a repeat or a jump of its own part, that also has to put every shared landmark of
+  the stretch in step.
 - A landmark typed before a da capo, a dal segno or an ending's `:|` is passed just before the jump.
   One typed before any other `:|` goes with the next bar, so it's passed after the last time through.
 - A short `bar` that opens the piece, or fills up the short bar that's played before it, is a counted

@@ -97,7 +97,7 @@ pub fn agree(first: [Signpost], second: [Signpost], stretch: Stretch) -> Agreeme
   }
 }
 
-fn with_keys_of(signposts: [Signpost], others: [Signpost]) -> List<Signpost> {
+pub fn with_keys_of(signposts: [Signpost], others: [Signpost]) -> List<Signpost> {
   keys = Set.of(others.map(other => other.key))
   signposts.filter(signpost => keys.has(signpost.key))
 }

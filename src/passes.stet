@@ -52,6 +52,14 @@ pub fn agree_on_landmarks(
     if corrects(again, best) { best = again }
   }
 
+  // Those echoes had to look like a repeat that's written out in full. Any others count too, if
+  // they put every landmark in step.
+  first_match = plain.pairs.first_items(1).map(pair => pair.downbeats().lead())
+  for lead in Set.of([stretch.start().lead(), stretch.end().lead()] + first_match) {
+    again = in_step(first, ours, second, theirs, stretch, lead) else continue
+    if again.score.cuts < best.score.cuts and corrects(again, best) { best = again }
+  }
+
   // Echoes mustn't make one reading of the outer bars seem to match more landmarks than another.
   Agreement { ..best, score: Score { ..best.score, matches: plain.score.matches } }
 }
@@ -60,16 +68,59 @@ pub fn agree_on_landmarks(
 // looks at the leads of the stretch's edges, of the last one that it found, and of the landmark's
 // own match, which `leads` has by its tick.
 fn retyped(side: Side, other: Side, stretch: Stretch, leads: Map<Int, Int>) -> List<Signpost> {
-  end = stretch.first.end + signposts.upbeat_at(side, other, stretch.end())
-  var found = List<Signpost>(), seen = Set<(Text, Int)>(), last = stretch.start().lead()
-  for Echo { post, typed_at } in side.signposts.echoes_in(Span { ..stretch.first, end }) {
+  var found = List<Echo>(), last = stretch.start().lead()
+  for echo in echoes_in(side, other, stretch) {
+    Echo { post, typed_at } = echo
     likely = [stretch.start().lead(), stretch.end().lead(), last, leads.get(typed_at) else last]
     last = likely.first_where(lead => {
       [typed_at, post.at].all(at => other.signposts.has_landmark_at(post.key, at - lead))
         and may_repeat(other.part, typed_at - lead, post.at - lead)
     }) else continue
 
-    if seen.add((post.key, post.at)) { found.push(signposts.clamped(post, stretch.first)) }
+    found.push(echo)
+  }
+
+  as_signposts(found, stretch.first)
+}
+
+// Matches the landmarks with the help of echoes, if that accounts for all whose names both parts
+// use, at this one lead.
+fn in_step(
+  first: Side,
+  ours: [Signpost],
+  second: Side,
+  theirs: [Signpost],
+  stretch: Stretch,
+  lead: Int,
+) -> Agreement? {
+  our_echoes = facing_landmarks(first, second, stretch, lead)
+  their_echoes = facing_landmarks(second, first, stretch.swapped(), -lead)
+  if our_echoes.is_empty() and their_echoes.is_empty() { return none }
+
+  (our_posts, their_posts) = (merged(our_echoes, ours), merged(their_echoes, theirs))
+  our_moments = anchors.with_keys_of(our_posts, their_posts).map(post => (post.key, post.at - lead))
+  their_moments = anchors.with_keys_of(their_posts, our_posts).map(post => (post.key, post.at))
+  if Set.of(our_moments) != Set.of(their_moments) { return none }
+  agree_with_echoes(our_posts, their_posts, stretch)
+}
+
+// Returns the echoes where the other part has that landmark, at this lead.
+fn facing_landmarks(side: Side, other: Side, stretch: Stretch, lead: Int) -> List<Signpost> {
+  found = echoes_in(side, other, stretch)
+    .filter(echo => other.signposts.has_landmark_at(echo.post.key, echo.post.at - lead))
+  as_signposts(found, stretch.first)
+}
+
+fn echoes_in(side: Side, other: Side, stretch: Stretch) -> List<Echo> {
+  end = stretch.first.end + signposts.upbeat_at(side, other, stretch.end())
+  side.signposts.echoes_in(Span { ..stretch.first, end })
+}
+
+// Two landmarks with one name may have the same echo.
+fn as_signposts(echoes: [Echo], span: Span) -> List<Signpost> {
+  var found = List<Signpost>(), seen = Set<(Text, Int)>()
+  for Echo { post, .. } in echoes {
+    if seen.add((post.key, post.at)) { found.push(signposts.clamped(post, span)) }
   }
 
   found
