@@ -68,3 +68,21 @@ fn Section.partly_written_out(self) -> Text {
   texts = (once.written_out(), rest.signed(1))
   each(texts.0 + texts.1, texts.1 + texts.0)
 }
+
+test "nor does it if a landmark is typed just before the ':|', or before the endings" {
+  (our_signs, their_bars, first) = with_a_last_landmark()
+  (their_signs, our_bars, second) = with_a_last_landmark()
+  expect_no_cut(our_signs + our_bars, their_bars + their_signs, first + second)
+}
+
+// Returns a repeat with its signs and written out, and how often it's played.
+fn with_a_last_landmark() -> (Text, Text, Int) {
+  (name, times) = (each("", `"rit."`), each(2, 3))
+  (bar, close) = each(
+    ("", ":| x{times}"),
+    ("bar", "[{if times == 2 { "1" } else { "1,2" }} bar :| [{times} bar ]"),
+  )
+
+  body = "bars {if bar.is_empty() { 4 } else { 3 }} \"rit.\""
+  ("{name} |: {body} {close} ", "{name} {body} {bar} ".repeat(times), times)
+}
