@@ -172,7 +172,8 @@ times, a later pass is matched only if the first in that stretch is too. A match
 dropped, and not moved. Otherwise, one that a part passes more often than the other is matched where
 that needs the fewest cuts, which a cut of just the wrong length can make the wrong place. So where an
 edition writes out a repeat or a da capo, type its landmarks there again. It may also retype, each
-time through, a landmark that the other part has just before `|:`. That makes no cut.
+time through, a landmark that the other part has just before `|:`, before `:|` or before the first
+ending. That makes no cut.
 
 The program never sees the notes of the music, so between two matches it assumes that:
 - equal lengths are the same music, unless landmarks or changes of meter are out of step;

@@ -41,7 +41,7 @@ pub data Sign {
   kind: SignKind,
   at: Size,
   line: Int,
-  landmarks: List<Text>,  // those that the player passes just before it sends them back
+  landmarks: List<Text>,  // those that are typed just before it
 }
 
 pub type SignKind =
@@ -145,7 +145,7 @@ fn Reader.add_sign(edit self, word: Word, take kind: SignKind) {
   // The player never goes straight on through these, so a landmark can't wait for the next bar.
   always_goes_back =
     kind is :go_back(_, _) or (kind is :close_repeat(_) and @leads_to_ending is not none)
-  landmarks = if always_goes_back { replace(edit @landmarks, []) } else { [] }
+  landmarks = if always_goes_back { replace(edit @landmarks, []) } else { copy @landmarks }
 
   match kind {
     :open_repeat => @outer_landmarks = @landmarks.size

@@ -27,7 +27,12 @@ pub spec fn counts_each_time(visits: [Visit]) -> Bool {
 pub data Visit { bar: Size, time: Int }
 
 // Where a repeat lies among the visits. Each pass plays `body_size` bars, and then its ending.
-pub data Repeat { pass_starts: List<Size>, body_size: Size, end: Size }
+pub data Repeat {
+  pass_starts: List<Size>,
+  body_size: Size,
+  end: Size,
+  last_landmarks: List<Text> = [],  // those that are typed at the end of its body
+}
 
 // The printed bars from `start` up to, but not including, `end`.
 data Bars { start: Size, end: Size }
@@ -260,7 +265,12 @@ fn Player.play_repeat(edit self, sign: Sign, endings: [Bars]) {
   for bar in body.end..last_ending.start { @early_endings.add(bar) }
   @next_bar = last_ending.end
 
-  @repeats.push(Repeat { pass_starts, body_size: body.end - body.start, end: @played.visits.size })
+  @repeats.push(Repeat {
+    pass_starts,
+    body_size: body.end - body.start,
+    end: @played.visits.size,
+    last_landmarks: sign.landmarks,
+  })
 
   @opened = none
 }

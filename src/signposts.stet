@@ -127,8 +127,12 @@ pub fn Signposts.has_landmark(self, key: Str) -> Bool { @landmark_keys.has(key) 
 pub fn Signposts.has_landmark_at(self, key: Str, at: Int) -> Bool { is_among(@landmarks, key, at) }
 
 fn is_among(signposts: [Signpost], key: Str, at: Int) -> Bool {
+  at_moment(signposts, at).any(post => post.key == key)
+}
+
+fn at_moment(signposts: [Signpost], at: Int) -> [Signpost] {
   later = signposts[signposts.partition_point(post => post.at < at)..]
-  later[..later.partition_point(post => post.at == at)].any(post => post.key == key)
+  later[..later.partition_point(post => post.at == at)]
 }
 
 pub fn Signposts.echoes_in(self, span: Span) -> List<Echo> {
@@ -251,7 +255,28 @@ fn echoes(part: Timeline, passed: [Signpost]) -> List<Echo> {
     }
   }
 
+  for repeat in part.repeats {
+    for name in repeat.last_landmarks {
+      found.append(echoes_at_end(part, repeat, landmark_key(name), passed))
+    }
+  }
+
+  found.sort_by_int(echo => echo.post.at)
   found
+}
+
+// The player comes to the end of a repeat's body each time through, but only passes a landmark
+// there on the way to the bar that's printed next.
+fn echoes_at_end(part: Timeline, repeat: Repeat, key: Str, passed: [Signpost]) -> List<Echo> {
+  ends = repeat.bodies.map(body => with_pickup(part, part.index_at(body.end), key))
+  typed = ends
+      .filter_map(end => at_moment(passed, end.at).first_where(post => post.key == key))
+      .first()
+    else return []
+  ends.filter(end => not is_among(passed, key, end.at)).map(end => Echo {
+    post: Signpost { ..typed, at: end.at, upbeat: end.upbeat, is_echo: true },
+    typed_at: typed.at,
+  })
 }
 
 // Returns the printed pickup and downbeat that a landmark stands beside, given its first pass. If

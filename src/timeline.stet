@@ -50,7 +50,11 @@ pub fn PlayedBar.position(self, tick: Tick) -> Int { @offset + (tick - @span.sta
 pub fn PlayedBar.end_position(self) -> Int { @position(@span.end) }
 
 // Each pass plays the body, and then its ending if it has one.
-pub data Repeat { span: Span, bodies: List<Span> }
+pub data Repeat {
+  span: Span,
+  bodies: List<Span>,
+  last_landmarks: List<Text> = [],  // They're typed at the body's end, but go with the next bar.
+}
 
 // Returns what's left out by going straight on after an earlier pass, as if it were the last.
 pub fn Repeat.shortcuts(self) -> List<Span> {
@@ -159,6 +163,7 @@ pub fn Timeline.new(part: Part, route: Route, whole: Positive) -> Timeline {
   repeats = route.repeats.map(repeat => Repeat {
     span: span_of(bars[repeat.pass_starts[0]..repeat.end]),
     bodies: repeat.pass_starts.map(first => span_of(bars[first..first + repeat.body_size])),
+    last_landmarks: repeat.last_landmarks,
   })
 
   Timeline {
@@ -199,7 +204,7 @@ pub fn Timeline.without(self, gaps: Gaps) -> Timeline? {
   if bars.is_empty() { return none }
   repeats = @repeats.filter_map(repeat => {
     bodies = repeat.bodies.map(body => gaps.closed(body)).filter(body => body.size() > 0)
-    if bodies.size < 2 { none } else { Repeat { span: gaps.closed(repeat.span), bodies } }
+    if bodies.size < 2 { none } else { Repeat { ..repeat, span: gaps.closed(repeat.span), bodies } }
   })
 
   Timeline { ..self, bars, final_landmarks: waiting + @final_landmarks, repeats }
