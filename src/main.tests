@@ -887,3 +887,61 @@ test "so is one whose name comes back in each of the next sections" with scenari
     expect run_on("notes violin cello -", first, second, list) == CommandResult { stdout: expected }
   })
 }
+
+test "a missing da capo isn't taken for a repeat that passes its name" with scenarios {
+  first = `"Menuetto" |: bars 8 :| bars 12 fine "Trio" bars 16 da-capo`
+  second = each(`"Menuetto" bars 8 :| bars 12`, `|: "Menuetto" bars 8 :| bars 12`)
+  list = "3 (2nd time): echo\n12 (1st time): lighter\n12 (2nd time): broaden\n"
+  expected = """
+    violin         cello                  Note
+    3 (2nd time)   3 (2nd time)           echo
+    12 (1st time)  12                     lighter
+    12 (2nd time)  FLAGGED: not in cello  broaden
+
+    3 notes, 1 flagged.
+
+    """
+  with_tool(() => {
+    expect run_on("notes violin cello -", first, second, list)
+      == CommandResult { exit_code: 1, stdout: expected }
+  })
+}
+
+test "nor is a missing section that has the same name" with scenarios {
+  first = `"Allegro" |: bars 8 :| bars 16 "Adagio" bars 4 "Allegro" bars 24`
+  second = `|: "Allegro" bars 8 :| bars 16`
+  list = "12: lighter\n40: press on\n"
+  expected = """
+    violin  cello                  Note
+    12      12                     lighter
+    40      FLAGGED: not in cello  press on
+
+    2 notes, 1 flagged.
+
+    """
+  with_tool(() => {
+    expect run_on("notes violin cello -", first, second, list)
+      == CommandResult { exit_code: 1, stdout: expected }
+  })
+}
+
+test "a note on a missing variation isn't placed in one that's named after its '|:'"
+    with scenarios {
+  first = `"Theme" bars 8 "Var. 1" bars 8 "Var. 2" |: bars 8 :| "Var. 3" |: bars 8 :|`
+  second = `"Theme" bars 8 |: "Var. 2" bars 8 :|`
+  list = "19: legato\n27: spiccato\n"
+  expected = """
+    violin         cello                  Note
+    19 (1st time)  11 (1st time)          legato
+    19 (2nd time)  11 (2nd time)          legato
+    27 (1st time)  FLAGGED: not in cello  spiccato
+    27 (2nd time)  FLAGGED: not in cello  spiccato
+
+    2 notes, 1 flagged.
+
+    """
+  with_tool(() => {
+    expect run_on("notes violin cello -", first, second, list)
+      == CommandResult { exit_code: 1, stdout: expected }
+  })
+}
