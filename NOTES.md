@@ -29,7 +29,8 @@
 15. `--once` never changes the count of notes, the count of those flagged or the exit code.
 16. Lines of different notes are never joined.
 17. A passage that's copied from the table into an agreed file means just that music.
-18. No note is moved to other music because one player typed a pickup before `|:` and the other after it.
+18. No note is moved to other music because one player typed a name or a pickup before `|:` and the
+    other after it, or left `|:` out.
 19. Writing out a repeat, with its landmarks retyped, makes no cut, whatever they're called and however
     often it's played.
 
@@ -62,6 +63,9 @@ histories can be typed alike. The players' word outranks landmarks and those ass
 - If a repeat has only a first ending, a `fine` or da capo just after its `:|` leaves that ending out.
 - A repeat inside another is refused.
 - A landmark typed before `|:` is passed once, and one typed after it each time through.
+- If a name is at several places, one at the start of a repeat is matched as though it were before the
+  `|:` whenever the other part has that name before a `|:`. That's unless the names, counted so, pair it
+  with one that isn't. Agreed pairs play no part in that choice.
 - A landmark is only taken to be retyped where that saves a cut, or corrects another match without
   adding a cut. After a repeat or a jump of its own part, that also has to put every shared landmark of
   the stretch in step.

@@ -167,6 +167,9 @@ through, even if the other part doesn't divide that bar. A named section include
 whichever side the name is. Remarks show each landmark where it was typed. The opening upbeat has
 rules of its own, which are in NOTES.md.
 
+If one player types a name before `|:`, and the other types it at the start of that repeat, after `|:` or
+with no such sign, the parts are matched as though both had typed it before.
+
 In a stretch with a cut, where a repeat or a jump passes one typed landmark or change of meter several
 times, a later pass is matched only if the first in that stretch is too. A match that this forbids is
 dropped, and not moved. Otherwise, one that a part passes more often than the other is matched where

@@ -74,9 +74,11 @@ fn concordance_of(first: Timeline, second: Timeline, steps: [Step]) -> Concordan
 }
 
 // Pairs the `same` music, which is in playing order, and aligns each stretch around it.
-fn steps_around(first: Landmarked, second: Landmarked, same: [Stretch]) -> List<Step> {
+fn steps_around(take first: Landmarked, take second: Landmarked, same: [Stretch]) -> List<Step> {
   claim every step in result { step.is_even() }
 
+  likeliest = edges.readings(first.part, second.part, [])[0]
+  passes.count_names_alike(edit first, edit second, likeliest.inner)
   reading = best_edges(first, second, same)
   (ours, theirs) = signposts.sides(first, second, reading.inner)
   var steps = List<Step>(), start = reading.start()

@@ -639,3 +639,14 @@ test "repeats are still matched if one part just lacks a pickup beside them" {
     == "1 (1st time) to 2 beat 3 (2nd time) = 1 (1st time) to 2 beat 3 (2nd time)"
       + " | 2 beat 4 to 8 ? 3-6"
 }
+
+test "a name inside a repeat still counts each time, if the other part retypes it there" {
+  opening = `"Tutti" |: bars 8 :| "Solo" bars 8`
+  expect aligned("{opening} \"Tutti\" bars 8 \"Tutti\" bars 6", "{opening} |: \"Tutti\" bars 8 :|")
+    == "1 (1st time) to 24 = 1 (1st time) to 24 (1st time) | 25-30 ? 17-24 (2nd time)"
+}
+
+test "a name before a filled-up opening bar may be the one that's after the other's '|:'" {
+  expect aligned(`"A" bar |: bars 4 :| "B" bars 4 "A" bars 8`, `pickup 1/4 |: "A" bars 4 :|`)
+    == "1 beats 1-3 ~ - | 1 beat 4 to 5 (2nd time) = 0 beat 4 to 4 (2nd time) | 6-17 ! -"
+}

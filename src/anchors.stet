@@ -14,6 +14,8 @@ pub data Signpost {
   bar_size: Int = 0,      // the ticks in the bar that's played at `at`
   origin: Int = 0,        // It's the same for each pass of one typed landmark or change of meter.
   is_echo: Bool = false,  // The player comes back to its place here, without passing it.
+  // It's typed at the start of a repeat, and this is a later time through.
+  is_return: Bool = false,
 }
 
 pub fn Signpost.start(self) -> Int { @at - @upbeat }
@@ -24,6 +26,8 @@ fn Signpost.at_start(self) -> Signpost { Signpost { ..self, at: @start(), upbeat
 pub data Pair { first: Signpost, second: Signpost }
 
 pub fn Pair.downbeats(self) -> Anchor { Anchor { first: @first.at, second: @second.at } }
+
+pub fn Pair.swapped(self) -> Pair { Pair { first: @second, second: @first } }
 
 pub fn Pair.shared_upbeat(self) -> Int { min(@first.upbeat, @second.upbeat) }
 

@@ -3,7 +3,7 @@
 import unicode
 import ./anchors { Anchor, Signpost, Stretch }
 import ./gaps { Gaps }
-import ./timeline { Repeat, Span, Tick, Timeline }
+import ./timeline { PlayedBar, Repeat, Span, Tick, Timeline }
 
 // In order of how far they're trusted.
 pub type Clue = landmark | meter_change | repeat_sign
@@ -37,10 +37,36 @@ pub fn landmarked_without(whole: Timeline, gaps: Gaps, rest: Timeline) -> Landma
     start = if opening.is_pickup and post.at == opening.span.end { 0 } else { post.start() }
     if gaps.surround(start, post.at) { return none }
     index = rest.index_at(gaps.closed_tick(post.start()))
-    Signpost { ..with_pickup(rest, index, post.key), origin: post.origin }
+    Signpost {
+      ..with_pickup(rest, index, post.key),
+      origin: post.origin,
+      is_return: post.is_return,
+    }
   })
 
   Landmarked { part: rest, landmarks: kept }
+}
+
+// Returns the landmarks at the start of a repeat that its next time through doesn't pass. Those in
+// the opening upbeat, or before `inner`, count as on the first downbeat.
+pub fn Landmarked.before_repeats(self, inner: Span) -> List<Signpost> {
+  first_downbeat = max(inner.start, downbeat_from(@part, 0))
+  @part.repeats.flat_map(repeat => {
+    start = downbeat_from(@part, repeat.span.start)
+    again = downbeat_from(@part, repeat.bodies[1].start)
+    at_start = if start <= first_downbeat {
+      @landmarks[..@landmarks.partition_point(post => post.at <= start)]
+    } else {
+      at_moment(@landmarks, start)
+    }
+
+    at_start.filter(post => not is_among(@landmarks, post.key, again))
+  })
+}
+
+fn downbeat_from(part: Timeline, barline: Tick) -> Tick {
+  bar = part.bar_at(barline)
+  if bar.is_pickup { bar.span.end } else { barline }
 }
 
 // A signpost outside `inner` counts as at its edge, so that it doesn't matter whether a tempo is
@@ -225,7 +251,8 @@ fn landmarks(part: Timeline) -> List<Signpost> {
       key = landmark_key(name)
       typed_at = if is_landing { part.bars[index - 1].printed } else { bar.printed }
       origin: Int = origins.get_or_insert((typed_at, is_landing, key), found.size)
-      found.push(Signpost { ..with_pickup(part, index, key), origin })
+      is_return = not is_landing and starts_a_later_pass(part, bar)
+      found.push(Signpost { ..with_pickup(part, index, key), origin, is_return })
     }
   }
 
@@ -235,6 +262,13 @@ fn landmarks(part: Timeline) -> List<Signpost> {
   }
 
   found
+}
+
+// If a repeat begins with a pickup, so does the bar after that.
+fn starts_a_later_pass(part: Timeline, bar: PlayedBar) -> Bool {
+  repeat = part.repeats_in(bar.span).first() else return false
+  start = part.bar_at(repeat.span.start)
+  bar.is_heard_before and bar.printed <= start.printed + if start.is_pickup { 1 } else { 0 }
 }
 
 fn echoes(part: Timeline, passed: [Signpost]) -> List<Echo> {
