@@ -945,3 +945,21 @@ test "a note on a missing variation isn't placed in one that's named after its '
       == CommandResult { exit_code: 1, stdout: expected }
   })
 }
+
+test "a variation that both parts name isn't the cut, though its name can't be matched"
+    with scenarios {
+  first = `"Theme" bars 8 "Var. 1" bars 8 "Var. 2" bars 16 "Var. 3" |: bars 8 :|`
+  second = `"Theme" bars 8 |: "Var. 2" bars 8 :|`
+  expected = """
+    violin         cello                              Note
+    35 (1st time)  FLAGGED: can't be placed in cello  spiccato
+    35 (2nd time)  FLAGGED: can't be placed in cello  spiccato
+
+    1 note, 1 flagged.
+
+    """
+  with_tool(() => {
+    expect run_on("notes violin cello -", first, second, "35: spiccato\n")
+      == CommandResult { exit_code: 1, stdout: expected }
+  })
+}

@@ -1,7 +1,8 @@
 // Aligns two editions of a made-up set of variations, of which the second may lack some, and the da
 // capo. Each player types a title before its '|:' or after it, or leaves that sign out.
 import ./align { align }
-import ./helpers { timeline_of }
+import ./helpers { quarter, quarters, timeline_of }
+import ./timeline { Span }
 
 type Few = u8 where 1 <= it <= 3
 type TitlePlace = before_sign | after_sign | with_no_sign
@@ -58,4 +59,16 @@ test "a title before one part's '|:' gives the same table, wherever the other ty
   found = align(timeline_of(work.text(first)), timeline_of(work.text(second)))
   expected = align(timeline_of(alike.text(first)), timeline_of(alike.text(second)))
   expect found.passages == expected.passages
+}
+
+test "the one variation that's kept is never paired with another, however its repeat is typed" {
+  (before, after) = (each(1..=4), each(1..=4))
+  signed = [`"B" |: bars 2 :|`, `|: "B" bars 2 :|`]
+  (ours, theirs) = (each(signed[..] + [`"B" bars 4`]), each(signed))
+  full = timeline_of("time 1/4 bar \"A\" bars {before} {ours} \"C\" bars {after}")
+  passages = align(full, timeline_of("time 1/4 bar {theirs}")).passages
+  kept = Span { start: quarter * (1 + before), end: full.span().end - quarter * after }
+  expect passages.all(
+    it => it.kind is not :paired or it.first == quarters(0, 1) or kept.contains(it.first)
+  )
 }
