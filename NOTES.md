@@ -56,6 +56,8 @@ histories can be typed alike. The players' word outranks landmarks and those ass
   it stays with the music before it if their meters differ, or if it ends a section or a repeat that's
   just the missing length.
 - A section is also "just the missing length" if it's that long between its downbeat and the next one's.
+- Several sections together may be "just the missing length", but not if a later one has a name that the
+  other part has in that stretch, and that's nowhere else in it.
 - If a missing section has a pickup and the other part fills up that bar, both are flagged.
 - A landmark inside a repeat that isn't retyped where that's written out is a difference in landmarks.
   Rule 5 doesn't cover it, so it may make a cut.

@@ -38,7 +38,28 @@ fn locate_in(longer: Side, shorter: Side, stretch: Stretch) -> List<Anchor> {
     some([start, Anchor { ..start, first: cut.end }, end])
   })
 
-  if fits is [cut] { copy cut } else { by_barring(longer.part, shorter.part, stretch) }
+  if fits is [[start, end, _]] {
+    cut = Span { start: start.first, end: end.first }
+    if not has_a_shared_section(longer, shorter, stretch, cut) { return fits[0] }
+  }
+
+  by_barring(longer.part, shorter.part, stretch)
+}
+
+// Whether a section begins inside the cut, whose name the shorter part has in this stretch too,
+// and the longer has nowhere else there. Such a name isn't matched if it could be a later pass.
+fn has_a_shared_section(longer: Side, shorter: Side, stretch: Stretch, cut: Span) -> Bool {
+  (ours, theirs) = signposts.in_stretch(longer, shorter, stretch, :landmark)
+  var inside = Set<Text>(), outside = Set<Text>()
+  for post in ours {
+    if post.start() <= cut.start or post.at >= cut.end {
+      outside.add(post.key)
+    } else if not longer.part.bar_at(post.at).is_heard_before {
+      inside.add(post.key)
+    }
+  }
+
+  theirs.any(post => inside.has(post.key) and not outside.has(post.key))
 }
 
 // Some of the shorter part, and how many ticks later it's placed in the longer.
