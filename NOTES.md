@@ -1,11 +1,7 @@
 # Notes
 
 ## Open questions about the spec
-- **Should `--once` join lines that are only some of the times through?** Against `|: bars 8 :|`, a note
-  on bar 3 of `|: bars 8 :| x3` is placed twice and flagged once. The two placed lines differ only in
-  their times through, but `(every time)` would give the lacking third time a place. The other way
-  round, it would put the note on a time through that it isn't on. Rules 1, 2, 4 and 12 forbid that, so
-  such lines stay apart. Joining them would need other words, such as `(1st and 2nd time)`.
+None.
 
 ## Rules that must always hold
 1. Two passages that are paired last exactly the same number of beats. Nothing is rounded.
@@ -34,9 +30,9 @@
 19. Writing out a repeat, with its landmarks retyped, makes no cut, whatever they're called and however
     often it's played.
 
-Rules 2, 7, 8 and 11 hold as far as the assumptions and limits in README.md do, since different
+Rules 2, 7, 8, 11, 18 and 19 hold as far as the assumptions and limits in README.md do, since different
 histories can be typed alike. The players' word outranks landmarks and those assumptions, so rules 2, 5,
-7, 8, 10 and 11 hold where the agreed lines are true.
+7, 8, 10, 11, 18 and 19 hold where the agreed lines are true.
 
 ## Other rules that a user would notice
 - A beat within a bar is counted in the time signature's lower number, so 6/8 has beats 1 to 6.

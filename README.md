@@ -76,6 +76,10 @@ Each line is a place in the first part, a colon and the note. `-` reads them fro
     12-15 (2nd time): just the second time
     8b beat 2+1/2: half a beat after the second beat
 
+A time through is counted bar by bar, so a note can't say "in the da capo". In `|: bars 8 :| bars 8 fine
+"Trio" bars 8 da-capo`, `7-10 (2nd time)` is 7-8 in the repeat, with 9-10 in the da capo. And
+`7-10 (3rd time)` is just 7-8, with no word about 9-10.
+
 ## One line for a note that you pencil in once
 A note inside a repeat gets a line for each time through. With `--once`, lines of one note that differ
 only in their times through become a single line, where the first of them stood.
@@ -95,6 +99,8 @@ different notes. The counts and the exit code don't change.
 
 `(every time)` always means just that, in both parts. So if one part has a time through that the other
 lacks, or a da capo that the other writes out, the lines for that place each keep their own time through.
+Lines for only some of the times through are never joined, even if they're placed or flagged alike. Against
+`|: bars 8 :|`, a note on bar 3 of `|: bars 8 :| x4` takes four lines.
 
 ## Telling it what you've agreed on
 `compare` and `notes` take `--agreed FILE`, with places that you've settled at rehearsal. One file
@@ -141,6 +147,9 @@ both are `none`. Lines may come in any order, and may repeat or overlap.
   played, though a landmark at its start still counts. It's shown as a located cut, unless it's inside a
   stretch that still has an unlocated one. Where both parts have such music at one place, the first
   part's comes first.
+
+Since that landmark counts, true `none` lines can leave false cuts. If each edition has its own "Cadenza"
+in a different place, the two names are still matched, and the music that both have is flagged.
 
 Your word outranks landmarks and all of the assumptions below. But those still apply to each stretch
 between agreed music, by itself. So a section is taken to end where agreed music begins, and a stretch
@@ -197,7 +206,15 @@ These limits follow, since each is typed just like another history:
 - A note on a missing Trio is still placed if its name is at the stretch's start, as in
   `"Trio" |: bars 8 :| bars 16` against `|: bars 8 :|`, or comes after the repeats, or is one that the
   other part uses in that stretch too.
-- Equally long sections with different names, such as "Trio I" and "Trio II", are paired.
+- Equally long sections with different names, such as "Trio I" and "Trio II", are paired. Only `compare`
+  shows the names, so `notes` gives no warning of this or of the last.
+- Retyping a name in a written-out repeat can misplace a note, if a cut before it is as long as one time
+  through. Against `"Theme" bars 8 "Var. 2" bars 8 "Var. 2" bars 8`, a note on an eight-bar Var. 1 goes
+  into Var. 2.
+- Equally many repeats may be different ones. `"A" bars 8 "A" bars 8 |: bars 8 :| "Coda" bars 20` may
+  differ from `"A" |: bars 8 :| bars 16` in just its Coda, but its first 16 bars are called a cut.
+- If a name is at several places and there's a cut, its first passes may be matched at the wrong one.
+  Then it can still matter which side of `|:` it's on.
 - A note with a time through keeps music that's played once. In `|: pickup 1/4 bars 7 bar 2/4 :|
   pickup 1/4`, `8 beat 3 (1st time)` is the upbeat after the repeat.
 
@@ -234,6 +251,7 @@ These limits follow, since each is typed just like another history:
 - Choosing among several bars that have a note's number, such as 8a and 8b, and covering both halves of
   a divided bar.
 - That a bar which is played once, and isn't in an ending, has no time through.
+- That whatever the table prints for a passage is read back from an agreed file as just that passage.
 - Reading an agreed file, finding its places and pairing them beat for beat, and refusing just the lines
   that contradict each other.
 - That the order of agreed lines and columns changes nothing, and nor do rows of a table with no cut.
@@ -241,7 +259,8 @@ These limits follow, since each is typed just like another history:
   each keep their own.
 - Which lines `--once` joins, and that `(every time)` is true. A slow model checks those on drawn parts.
 - Deciding which passages to pair. So it's only tested that missing music is never paired, and that
-  editions which differ only in how they're printed have no cut. Neither always holds: see REVIEWS.md.
+  editions which differ only in how they're printed have no cut. That includes which side of `|:` a name or
+  a pickup is on, and written-out repeats. It only holds within the limits under "How cuts are found".
 - Putting a place or a length into words, laying out the columns, the remarks, the list of cuts and the
   exit code. Tests read printed places back, and expect each to name just the right music.
 
@@ -250,4 +269,5 @@ draws repeats of up to four times through, shared endings, divided bars, a da ca
 at most one cut. It only lets a note go astray where the assumptions under "How cuts are found" explain
 it. Parts with several separate cuts are only checked by examples, and for giving a complete table.
 Another test draws dances with names on either side of their pickups, shared, retyped or left out.
-Both are also given true agreed lines, and odd parts are given arbitrary ones.
+Both are also given true agreed lines, and odd parts are given arbitrary ones. Others draw titles on
+either side of `|:`, and try repeat signs on either side of a pickup, and ways to write a repeat out.

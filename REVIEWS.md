@@ -1,4 +1,6 @@
 # Reviews
+Bugs 1 to 4 below have been fixed. The owner settled the six other points as they stand, and README.md
+gives them as limits.
 
 ## 2027-01-09, after `--once` (ef6da30)
 I found two bugs, both in the alignment and both rare, and none in `--once`.

@@ -650,3 +650,18 @@ test "a name before a filled-up opening bar may be the one that's after the othe
   expect aligned(`"A" bar |: bars 4 :| "B" bars 4 "A" bars 8`, `pickup 1/4 |: "A" bars 4 :|`)
     == "1 beats 1-3 ~ - | 1 beat 4 to 5 (2nd time) = 0 beat 4 to 4 (2nd time) | 6-17 ! -"
 }
+
+test "the limits that README.md gives are as it says" {
+  expect aligned(
+    `"Theme" bars 8 "Var. 1" bars 8 "Var. 2" |: bars 8 :| "Var. 3" |: bars 8 :|`,
+    `"Theme" bars 8 "Var. 2" bars 8 "Var. 2" bars 8`,
+  ) == "1-16 = 1-16 | 17 (1st time) to 32 (2nd time) ? 17-24"
+  expect aligned(`"A" bars 8 "A" bars 8 |: bars 8 :| "Coda" bars 20`, `"A" |: bars 8 :| bars 16`)
+    == "1-16 ! - | 17 (1st time) to 24 (2nd time) = 1 (1st time) to 8 (2nd time) | 25-44 ? 9-24"
+  expect aligned(`"Trio I" bars 8`, `"Trio II" bars 8`) == "1-8 = 1-8"
+  expect aligned(`"Trio" |: bars 8 :| bars 16`, "|: bars 8 :|")
+    == "1 (1st time) to 8 (2nd time) = 1 (1st time) to 8 (2nd time) | 9-24 ! -"
+  expect aligned(`bars 20 "Cadenza" bars 36`, `bars 40 "Cadenza" bars 14`, [
+    "21-26 = none", "none = 41-44",
+  ]) == "1-20 ? 1-40 | 21-26 ! - | - ! 41-44 | 27-56 ? 45-54"
+}

@@ -109,6 +109,8 @@ test "a time through that one part lacks is never covered by '(every time)'" {
   placed: List<Text> = ["3 (1st time) = 3 (1st time)", "3 (2nd time) = 3 (2nd time)"]
   expect joined(thrice, twice, "3") == placed + ["3 (3rd time) = FLAGGED: not in B"]
   expect joined(twice, thrice, "3") == placed
+  expect joined("|: bars 8 :| x4", twice, "3")
+    == placed + ["3 (3rd time) = FLAGGED: not in B", "3 (4th time) = FLAGGED: not in B"]
   expect joined(thrice, "bars 8", "3")
     == ["3 (1st time) = 3", "3 (2nd time) = FLAGGED: not in B", "3 (3rd time) = FLAGGED: not in B"]
 }

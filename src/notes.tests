@@ -72,3 +72,9 @@ test "a line that isn't a note is refused" {
   place = each("", "time", "x", "é", "1é", "1-", "1 2", "1 2st time", "1 beat 1+3/2", "1-2 beat 1")
   expect found("{place}: x") == "a place is like '12', '12-15', '12 beat 2+1/2' or '12 (2nd time)'"
 }
+
+test "a time through is counted bar by bar, even across a da capo" {
+  minuet_and_trio = "time 1/4 |: bars 8 :| bars 8 fine bars 8 da-capo"
+  expect found("7-10 (2nd time): x", minuet_and_trio) == "14..16 40..42"
+  expect found("7-10 (3rd time): x", minuet_and_trio) == "38..40"
+}
