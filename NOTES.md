@@ -61,12 +61,11 @@ histories can be typed alike. The players' word outranks landmarks and those ass
 - If a repeat has only a first ending, a `fine` or da capo just after its `:|` leaves that ending out.
 - A repeat inside another is refused.
 - A landmark typed before `|:` is passed once, and one typed after it each time through.
-- If a name is at several places, one at the start of a repeat is matched as though it were before the
-  `|:` whenever the other part has that name before a `|:`. That's unless the names, counted so, pair it
-  with one that isn't. Agreed pairs play no part in that choice.
+- Where a name is used several times, and the other part has it before some `|:`, one at the start of a
+  repeat is only passed once. That's unless its first pass matches one that isn't before a `|:`.
 - A landmark is only taken to be retyped where that saves a cut, or corrects another match without
-  adding a cut. After a repeat or a jump of its own part, that also has to put every shared landmark of
-  the stretch in step.
+  adding a cut. If a repeat or a jump of its own part comes in between, that also has to put every
+  shared landmark of the stretch in step.
 - A landmark typed before a da capo, a dal segno or an ending's `:|` is passed just before the jump.
   One typed before any other `:|` goes with the next bar, so it's passed after the last time through.
 - A short `bar` that opens the piece, or fills up the short bar that's played before it, is a counted

@@ -259,8 +259,8 @@ These limits follow, since each is typed just like another history:
   each keep their own.
 - Which lines `--once` joins, and that `(every time)` is true. A slow model checks those on drawn parts.
 - Deciding which passages to pair. So it's only tested that missing music is never paired, and that
-  editions which differ only in how they're printed have no cut. That includes which side of `|:` a name or
-  a pickup is on, and written-out repeats. It only holds within the limits under "How cuts are found".
+  editions which differ only in how they're printed have no cut. That includes which side of `|:` a
+  name or a pickup is on, and written-out repeats. It holds within the limits under "How cuts are found".
 - Putting a place or a length into words, laying out the columns, the remarks, the list of cuts and the
   exit code. Tests read printed places back, and expect each to name just the right music.
 
