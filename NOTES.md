@@ -1,38 +1,29 @@
 # Notes
 
-## Open questions about the spec
-None.
-
 ## Rules that must always hold
 1. Two passages that are paired last exactly the same number of beats. Nothing is rounded.
-2. A note on music that the other edition lacks, or may lack, is flagged and never given a place.
+2. A note on music that the other edition lacks, or may lack, is flagged and never given a place. So a
+   missing named section is never taken for some other repeat, whichever side of its pickup the name is.
 3. Every beat that either player plays is in the table once, in playing order.
 4. A place inside a repeat says which time through it is, and a note stays on its own time through.
    A line only says `(every time)` if it's true each time that either part plays its place.
-5. Editions that differ only in numbering, rests or written-out repeats are never said to have a cut.
-6. No note is lost: each is converted or flagged, or else the list is refused with the line at fault.
-7. A note on a named section that the other edition lacks is flagged, and never placed in some other
-   repeat.
-8. Writing out a repeat never makes its music count as cut, where landmarks show that both editions
-   have it.
-9. No jump silently passes over one of two signs that it could obey.
-10. Editions of the same music have no cut, whichever side of a pickup each player typed a name.
-11. A note on a missing named section is flagged, whichever side of its pickup the name was typed.
-12. Music that the players agreed on is paired exactly as they said, and music that they said is lacking
-    is never given a place, or else the file is refused.
-13. If two parts have no cut, agreed lines that agree with their table change no answer.
-14. The order of an accepted file's lines and columns changes no answer.
-15. `--once` never changes the count of notes, the count of those flagged or the exit code.
-16. Lines of different notes are never joined.
-17. A passage that's copied from the table into an agreed file means just that music.
-18. No note is moved to other music because one player typed a name or a pickup before `|:` and the
-    other after it, or left `|:` out.
-19. Writing out a repeat, with its landmarks retyped, makes no cut, whatever they're called and however
-    often it's played.
+5. Editions have no cut if they differ only in numbering, rests, written-out repeats or the side of a
+   pickup that a name is on. A written-out repeat may retype its landmarks, whatever they're called and
+   however often it's played. Its music never counts as cut where landmarks show that both editions have it.
+6. No note is moved to other music because one player typed a name or a pickup before `|:` and the
+   other after it, or left `|:` out.
+7. No note is lost: each is converted or flagged, or else the list is refused with the line at fault.
+   `--once` never joins lines of different notes, and never changes the counts or the exit code.
+8. No jump silently passes over one of two signs that it could obey.
+9. Music that the players agreed on is paired exactly as they said, and music that they said is lacking
+   is never given a place, or else the file is refused. A passage that's copied from the table means
+   just that music.
+10. The order of an accepted file's lines and columns changes no answer. If two parts have no cut, nor
+    do lines that agree with their table.
 
-Rules 2, 7, 8, 11, 18 and 19 hold as far as the assumptions and limits in README.md do, since different
-histories can be typed alike. The players' word outranks landmarks and those assumptions, so rules 2, 5,
-7, 8, 10, 11, 18 and 19 hold where the agreed lines are true.
+Different histories can be typed alike. So rules 2 and 6, and what rule 5 says of landmarks in a
+written-out repeat, hold as far as the assumptions and limits in README.md do. The players' word outranks
+landmarks and those assumptions, so rules 2, 5 and 6 hold where the agreed lines are true.
 
 ## Other rules that a user would notice
 - A beat within a bar is counted in the time signature's lower number, so 6/8 has beats 1 to 6.
