@@ -7,6 +7,15 @@ fn with_tool(scene: fn()) {
   scenarios.run(main, autostart: false, files: [("violin", violin)], scene)
 }
 
+// Runs a command on two parts, which are in the files "violin" and "cello". There's a file called
+// "agreed" too, if its text is given.
+fn run_on(command: Str, parts: (Str, Str), input: Str = "", agreed: Str? = none) -> CommandResult {
+  write_file("violin", parts.0)
+  write_file("cello", parts.1)
+  if agreed is some(text) { write_file("agreed", text) }
+  run_command(command, input: input)
+}
+
 fn refused(message: Str) -> CommandResult {
   CommandResult { exit_code: 2, stderr: "concordance: {message}\n" }
 }
@@ -127,6 +136,10 @@ test "the examples print what README.md shows" with scenarios {
 }
 
 test "a Trio that the cello lacks isn't taken for the Allegro's repeat" with scenarios {
+  parts = (
+    `time 4/4 "Allegro" bars 16 "Trio" |: bars 8 :| "Coda" bars 4`,
+    `time 4/4 "Allegro" |: bars 8 :| "Coda" bars 4`,
+  )
   compared = """
     violin                          cello           Beats  Remarks
     1-8                             1-8 (1st time)     32  Allegro
@@ -157,17 +170,19 @@ test "a Trio that the cello lacks isn't taken for the Allegro's repeat" with sce
 
     """
   with_tool(() => {
-    write_file("violin", `time 4/4 "Allegro" bars 16 "Trio" |: bars 8 :| "Coda" bars 4`)
-    write_file("cello", `time 4/4 "Allegro" |: bars 8 :| "Coda" bars 4`)
-    expect run_command("compare violin cello") == CommandResult { stdout: compared }
-    expect run_command("notes violin cello -", input: "3: lighter\n18: sul tasto\n")
+    expect run_on("compare violin cello", parts) == CommandResult { stdout: compared }
+    expect run_on("notes violin cello -", parts, "3: lighter\n18: sul tasto\n")
       == CommandResult { exit_code: 1, stdout: to_cello }
-    expect run_command("notes cello violin -", input: "2: shorter\n9: together\n")
+    expect run_on("notes cello violin -", parts, "2: shorter\n9: together\n")
       == CommandResult { stdout: to_violin }
   })
 }
 
 test "a Trio of another length is the cut too, with the shorter part first" with scenarios {
+  parts = (
+    `time 4/4 "Allegro" bars 16 "Trio" |: bars 12 :| "Coda" bars 4`,
+    `time 4/4 "Allegro" |: bars 8 :| "Coda" bars 4`,
+  )
   expected = """
     cello           violin                          Beats  Remarks
     1-8 (1st time)  1-8                                32  Allegro
@@ -180,13 +195,15 @@ test "a Trio of another length is the cut too, with the shorter part first" with
 
     """
   with_tool(() => {
-    write_file("violin", `time 4/4 "Allegro" bars 16 "Trio" |: bars 12 :| "Coda" bars 4`)
-    write_file("cello", `time 4/4 "Allegro" |: bars 8 :| "Coda" bars 4`)
-    expect run_command("compare cello violin") == CommandResult { stdout: expected }
+    expect run_on("compare cello violin", parts) == CommandResult { stdout: expected }
   })
 }
 
 test "a variation that's left out isn't taken for the theme's repeats" with scenarios {
+  parts = (
+    `time 2/4 "Theme" bars 36 "Var 1" |: bars 8 :| |: bars 10 :| "Var 2" bars 4`,
+    `time 2/4 "Theme" |: bars 8 :| |: bars 10 :| "Var 2" bars 4`,
+  )
   expected = """
     violin            cello                  Note
     20                12 (1st time)          sing
@@ -199,17 +216,16 @@ test "a variation that's left out isn't taken for the theme's repeats" with scen
 
     """
   with_tool(() => {
-    write_file(
-      "violin",
-      `time 2/4 "Theme" bars 36 "Var 1" |: bars 8 :| |: bars 10 :| "Var 2" bars 4`,
-    )
-    write_file("cello", `time 2/4 "Theme" |: bars 8 :| |: bars 10 :| "Var 2" bars 4`)
-    expect run_command("notes violin cello -", input: "20: sing\n30-38: build\n55: tempo\n")
+    expect run_on("notes violin cello -", parts, "20: sing\n30-38: build\n55: tempo\n")
       == CommandResult { exit_code: 1, stdout: expected }
   })
 }
 
 test "if the Trio isn't all that's missing, its whole stretch is in doubt" with scenarios {
+  parts = (
+    `time 4/4 "Allegro" bars 16 "Trio" |: bars 8 :| bars 4 "Coda" bars 4`,
+    `time 4/4 "Allegro" |: bars 8 :| bars 2 "Coda" bars 4`,
+  )
   expected = """
     violin   cello                   Beats  Remarks
     1 to 28  1 (1st time) to 10  144 vs 72  CUT somewhere in here
@@ -220,14 +236,16 @@ test "if the Trio isn't all that's missing, its whole stretch is in doubt" with 
 
     """
   with_tool(() => {
-    write_file("violin", `time 4/4 "Allegro" bars 16 "Trio" |: bars 8 :| bars 4 "Coda" bars 4`)
-    write_file("cello", `time 4/4 "Allegro" |: bars 8 :| bars 2 "Coda" bars 4`)
-    expect run_command("compare violin cello") == CommandResult { stdout: expected }
+    expect run_on("compare violin cello", parts) == CommandResult { stdout: expected }
   })
 }
 
 test "one part's own landmark at the start, or after the repeats, leaves them matched"
     with scenarios {
+  parts = (
+    `time 4/4 "Allegro" |: bars 8 :| bars 6 "dolce" bars 6 "Coda" bars 4`,
+    `time 4/4 |: bars 8 :| bars 8 "Coda" bars 4`,
+  )
   expected = """
     violin          cello              Beats  Remarks
     1-8 (1st time)  1-8 (1st time)        32  Allegro
@@ -240,9 +258,7 @@ test "one part's own landmark at the start, or after the repeats, leaves them ma
 
     """
   with_tool(() => {
-    write_file("violin", `time 4/4 "Allegro" |: bars 8 :| bars 6 "dolce" bars 6 "Coda" bars 4`)
-    write_file("cello", `time 4/4 |: bars 8 :| bars 8 "Coda" bars 4`)
-    expect run_command("compare violin cello") == CommandResult { stdout: expected }
+    expect run_on("compare violin cello", parts) == CommandResult { stdout: expected }
   })
 }
 
@@ -258,18 +274,11 @@ test "parts and notes mean the same, with any line break that an editor shows" w
   line_break = each("\r\n", "\r", "\u{2028}", "\u{2029}")
   list = each(rehearsal, "# a mistake\n9: a\n\n99: b\n")
   with_tool(() => {
-    write_file("cello", cello)
-    expected = run_command("notes violin cello -", input: list)
-    write_file("cello", "# Typed on Tuesday\n{cello}".replace("\n", line_break))
-    expect run_command("notes violin cello -", input: list.replace("\n", line_break)) == expected
+    expected = run_on("notes violin cello -", (violin, cello), list)
+    retyped = "# Typed on Tuesday\n{cello}".replace("\n", line_break)
+    expect run_on("notes violin cello -", (violin, retyped), list.replace("\n", line_break))
+      == expected
   })
-}
-
-// Runs a command on two parts that begin in 3/4.
-fn run_on(command: Str, first: Str, second: Str, list: Str = "") -> CommandResult {
-  write_file("violin", "time 3/4 {first}")
-  write_file("cello", "time 3/4 {second}")
-  run_command(command, input: list)
 }
 
 test "a note is flagged if the parts are equally long, but change meter out of step"
@@ -284,7 +293,7 @@ test "a note is flagged if the parts are equally long, but change meter out of s
 
     """
   with_tool(() => {
-    expect run_on("notes violin cello -", first, second, "4: lighter\n")
+    expect run_on("notes violin cello -", (first, second), "4: lighter\n")
       == CommandResult { exit_code: 1, stdout: expected }
   })
 }
@@ -298,10 +307,10 @@ test "a da capo after both a 'to-coda' and a 'fine' is refused" with scenarios {
 }
 
 test "a name on the other side of a pickup moves no note" with scenarios {
-  minuet = "|: pickup 1/4 bars 7 bar 2/4 :|"
+  minuet = "time 3/4 |: pickup 1/4 bars 7 bar 2/4 :|"
   first = "{minuet} {each(`|: "Trio"`, `"Trio" |:`)} pickup 1/4 bars 7 bar 2/4 :|"
   divided = minuet + ` |: pickup 1/4 "Trio" bars 7 bar 2/4 :|`
-  undivided = `pickup 1/4 bars 16 "Trio" bars 15 bar 2/4`
+  undivided = `time 3/4 pickup 1/4 bars 16 "Trio" bars 15 bar 2/4`
   list = "8 beat 3: breathe\n10: dolce\n"
   to_divided = """
     violin               cello                Note
@@ -325,14 +334,15 @@ test "a name on the other side of a pickup moves no note" with scenarios {
     """
   with_tool(() => {
     for (second, stdout) in [(divided[..], to_divided), (undivided, to_undivided)] {
-      expect run_on("notes violin cello -", first, second, list) == CommandResult { stdout }
+      expect run_on("notes violin cello -", (first, second), list) == CommandResult { stdout }
     }
   })
 }
 
 test "a da capo may pass a tempo on either side of the opening pickup" with scenarios {
   rest = "bars 8 fine bars 7 bar 2/4 da-capo"
-  (first, second) = (`"Allegro" pickup 1/4 ` + rest, `pickup 1/4 "Allegro" ` + rest)
+  (first, second) =
+    (`time 3/4 "Allegro" pickup 1/4 ` + rest, `time 3/4 pickup 1/4 "Allegro" ` + rest)
   expected = """
     violin               cello                Beats  Remarks
     0 beat 3 (1st time)  0 beat 3 (1st time)      1  Allegro
@@ -346,13 +356,13 @@ test "a da capo may pass a tempo on either side of the opening pickup" with scen
 
     """
   with_tool(() => {
-    expect run_on("compare violin cello", first, second) == CommandResult { stdout: expected }
+    expect run_on("compare violin cello", (first, second)) == CommandResult { stdout: expected }
   })
 }
 
 test "a missing Trio that's named after its pickup is flagged, pickup and all" with scenarios {
-  first = `pickup 1/4 bars 15 bar 2/4 |: pickup 1/4 "Trio" bars 7 bar 2/4 :|`
-  second = "|: pickup 1/4 bars 7 bar 2/4 :|"
+  first = `time 3/4 pickup 1/4 bars 15 bar 2/4 |: pickup 1/4 "Trio" bars 7 bar 2/4 :|`
+  second = "time 3/4 |: pickup 1/4 bars 7 bar 2/4 :|"
   list = "3: lighter\n16 beat 3 (1st time): breathe\n18: dolce\n"
   expected = """
     violin                cello                  Note
@@ -365,13 +375,13 @@ test "a missing Trio that's named after its pickup is flagged, pickup and all" w
 
     """
   with_tool(() => {
-    expect run_on("notes violin cello -", first, second, list)
+    expect run_on("notes violin cello -", (first, second), list)
       == CommandResult { exit_code: 1, stdout: expected }
   })
 }
 
 test "a landmark isn't taken for a later pass of one in a repeat" with scenarios {
-  (first, second) = (`|: bars 4 "dolce" bars 4 :|`, `bars 12 "dolce" bars 20`)
+  (first, second) = (`time 3/4 |: bars 4 "dolce" bars 4 :|`, `time 3/4 bars 12 "dolce" bars 20`)
   expected = """
     violin        cello                              Note
     6 (1st time)  FLAGGED: can't be placed in cello  softer
@@ -381,14 +391,14 @@ test "a landmark isn't taken for a later pass of one in a repeat" with scenarios
 
     """
   with_tool(() => {
-    expect run_on("notes violin cello -", first, second, "6: softer\n")
+    expect run_on("notes violin cello -", (first, second), "6: softer\n")
       == CommandResult { exit_code: 1, stdout: expected }
   })
 }
 
 test "a landmark that's retyped in a written-out repeat moves no note" with scenarios {
-  first = `"A" |: bars 4 :| "A" bars 4 "A" bars 4`
-  second = `"A" bars 4 "A" bars 4 "A" |: bars 4 :|`
+  first = `time 3/4 "A" |: bars 4 :| "A" bars 4 "A" bars 4`
+  second = `time 3/4 "A" bars 4 "A" bars 4 "A" |: bars 4 :|`
   expected = """
     violin        cello          Note
     2 (1st time)  2              lighter
@@ -399,16 +409,9 @@ test "a landmark that's retyped in a written-out repeat moves no note" with scen
 
     """
   with_tool(() => {
-    expect run_on("notes violin cello -", first, second, "2: lighter\n6: dolce\n")
+    expect run_on("notes violin cello -", (first, second), "2: lighter\n6: dolce\n")
       == CommandResult { stdout: expected }
   })
-}
-
-fn run_agreed(command: Str, parts: (Str, Str), agreed: Str, input: Str = "") -> CommandResult {
-  write_file("violin", parts.0)
-  write_file("cello", parts.1)
-  write_file("agreed", agreed)
-  run_command("{command} --agreed agreed", input: input)
 }
 
 test "agreeing on the bars either side of a cut locates it" with scenarios {
@@ -437,7 +440,8 @@ test "agreeing on the bars either side of a cut locates it" with scenarios {
 
     """
   with_tool(() => {
-    expect run_agreed("compare violin cello", parts, agreed) == CommandResult { stdout: expected }
+    expect run_on("compare violin cello --agreed agreed", parts, agreed: agreed)
+      == CommandResult { stdout: expected }
   })
 }
 
@@ -457,7 +461,8 @@ test "agreed music outranks a landmark that's out of step" with scenarios {
 
     """
   with_tool(() => {
-    expect run_agreed("compare violin cello", parts, agreed) == CommandResult { stdout: expected }
+    expect run_on("compare violin cello --agreed agreed", parts, agreed: agreed)
+      == CommandResult { stdout: expected }
   })
 }
 
@@ -465,7 +470,7 @@ test "an agreed file is refused at the first line that contradicts another" with
   with_tool(() => {
     repeated = ("time 4/4 |: bars 8 :| bars 20", "time 4/4 bars 32")
     agreed = "\"violin\" = \"cello\"\n5 (1st time) = 5\n6 = 14\n"
-    expect run_agreed("notes violin cello -", repeated, agreed, "5: lighter\n")
+    expect run_on("notes violin cello - --agreed agreed", repeated, "5: lighter\n", agreed)
       == refused("agreed:3: the places differ in length: 8 beats in violin, and 4 beats in cello")
 
     parts = (
@@ -473,7 +478,7 @@ test "an agreed file is refused at the first line that contradicts another" with
       `name "Cello" "Allegro" time 4/4 bars 58 rest 6 bars 32`,
     )
     crossed = "\"Violin\" = \"Cello\"\n70 = 66\n10 = 10\n68 = 68\n90 = 86\n"
-    expect run_agreed("compare violin cello", parts, crossed)
+    expect run_on("compare violin cello --agreed agreed", parts, agreed: crossed)
       == refused("agreed:4: this contradicts line 2: they cross in playing order")
     expect run_command("compare violin cello --agreed x") == refused("x: no such file or folder")
   })
@@ -483,10 +488,10 @@ test "an agreed file calls parts what the heading does, and may divide beats fin
     with scenarios {
   parts = (`name "A" time 4/4 bars 3`, `name "A" time 4/4 bars 2`)
   with_tool(() => {
-    expect run_agreed("compare violin cello", parts, `"A" = "B"`)
+    expect run_on("compare violin cello --agreed agreed", parts, agreed: `"A" = "B"`)
       == refused(`agreed:1: the first line doesn't name "violin"`)
     agreed = "\"cello\" = \"violin\"\r1 beat 2+1/7 = 2 beat 2+1/7"
-    converted = run_agreed("notes violin cello -", parts, agreed, "2 beat 2+1/5: a")
+    converted = run_on("notes violin cello - --agreed agreed", parts, "2 beat 2+1/5: a", agreed)
     expect converted.exit_code == 0 and converted.stdout.contains("  1 beat 2+1/5  a\n")
   })
 }
@@ -503,6 +508,7 @@ test "one agreed file serves the whole quartet" with scenarios {
     50 = 51 = ?
     none = 101-104 = none
     """
+  list = "12: softer\n40 beat 3: together\n41: less bow\n74-77: broaden\n"
   expected = """
     Cello      Violin                              Note
     12         12                                  softer
@@ -515,12 +521,8 @@ test "one agreed file serves the whole quartet" with scenarios {
 
     """
   with_tool(() => {
-    expect run_agreed(
-      "notes cello violin -",
-      parts,
-      agreed,
-      "12: softer\n40 beat 3: together\n41: less bow\n74-77: broaden\n",
-    ) == CommandResult { exit_code: 1, stdout: expected }
+    expect run_on("notes cello violin - --agreed agreed", parts, list, agreed)
+      == CommandResult { exit_code: 1, stdout: expected }
   })
 }
 
@@ -551,7 +553,8 @@ test "a repeat that's said to be lacking is a located cut" with scenarios {
 
     """
   with_tool(() => {
-    expect run_agreed("compare violin cello", parts, agreed) == CommandResult { stdout: expected }
+    expect run_on("compare violin cello --agreed agreed", parts, agreed: agreed)
+      == CommandResult { stdout: expected }
   })
 }
 
@@ -579,7 +582,8 @@ test "each part may lack the other's section" with scenarios {
 
     """
   with_tool(() => {
-    expect run_agreed("compare violin cello", parts, agreed) == CommandResult { stdout: expected }
+    expect run_on("compare violin cello --agreed agreed", parts, agreed: agreed)
+      == CommandResult { stdout: expected }
   })
 }
 
@@ -601,7 +605,8 @@ test "an unlocated cut takes in lacking music" with scenarios {
 
     """
   with_tool(() => {
-    expect run_agreed("compare violin cello", parts, agreed) == CommandResult { stdout: expected }
+    expect run_on("compare violin cello --agreed agreed", parts, agreed: agreed)
+      == CommandResult { stdout: expected }
   })
 }
 
@@ -634,12 +639,6 @@ test "a damaged agreed file is refused or understood, and never crashes" (
   })
 }
 
-fn run_once(parts: (Str, Str), list: Str) -> CommandResult {
-  write_file("violin", parts.0)
-  write_file("cello", parts.1)
-  run_command("notes violin cello - --once", input: list)
-}
-
 test "--once gives one line to a note in a repeat, and without it each time has its own"
     with scenarios {
   parts = (
@@ -666,8 +665,8 @@ test "--once gives one line to a note in a repeat, and without it each time has 
 
     """
   with_tool(() => {
-    expect run_once(parts, list) == CommandResult { stdout: expected }
-    expect run_command("notes violin cello -", input: "3-4: softer\n")
+    expect run_on("notes violin cello - --once", parts, list) == CommandResult { stdout: expected }
+    expect run_on("notes violin cello -", parts, "3-4: softer\n")
       == CommandResult { stdout: unjoined }
   })
 }
@@ -688,7 +687,7 @@ test "--once joins a da capo too, and keeps a remark on a rest" with scenarios {
 
     """
   with_tool(() => {
-    expect run_once(parts, list) == CommandResult { stdout: expected }
+    expect run_on("notes violin cello - --once", parts, list) == CommandResult { stdout: expected }
   })
 }
 
@@ -704,7 +703,7 @@ test "--once keeps lines apart where one part writes out the repeat" with scenar
 
     """
   with_tool(() => {
-    expect run_once(parts, list) == CommandResult { stdout: expected }
+    expect run_on("notes violin cello - --once", parts, list) == CommandResult { stdout: expected }
   })
 }
 
@@ -724,7 +723,8 @@ test "--once joins flagged lines" with scenarios {
 
     """
   with_tool(() => {
-    expect run_once(parts, list) == CommandResult { exit_code: 1, stdout: expected }
+    expect run_on("notes violin cello - --once", parts, list)
+      == CommandResult { exit_code: 1, stdout: expected }
   })
 }
 
@@ -744,7 +744,7 @@ test "--once joins lines that aren't next to each other, around music that's agr
 
     """
   with_tool(() => {
-    expect run_agreed("notes violin cello - --once", parts, agreed, list)
+    expect run_on("notes violin cello - --once --agreed agreed", parts, list, agreed)
       == CommandResult { exit_code: 1, stdout: expected }
   })
 }
@@ -767,7 +767,7 @@ test "--once joins neither different notes nor different endings" with scenarios
 
     """
   with_tool(() => {
-    expect run_once(parts, list) == CommandResult { stdout: expected }
+    expect run_on("notes violin cello - --once", parts, list) == CommandResult { stdout: expected }
   })
 }
 
@@ -776,7 +776,7 @@ const pencil: Str = embed "../examples/pencil.notes"
 
 test "the example of --once prints what README.md shows" with scenarios {
   with_tool(() => {
-    result = run_once((violin, second_violin), pencil)
+    result = run_on("notes violin cello - --once", (violin, second_violin), pencil)
     expect result.exit_code == 0 and readme.contains(indented(result.stdout))
   })
 }
@@ -799,7 +799,7 @@ test "a missing da capo that's copied from the table into an agreed file moves n
 
     """
   with_tool(() => {
-    expect run_agreed("notes violin cello -", (first, second), agreed, list)
+    expect run_on("notes violin cello - --agreed agreed", (first, second), list, agreed)
       == CommandResult { exit_code: 1, stdout: expected }
   })
 }
@@ -825,14 +825,14 @@ test "an agreed place may start on a bar that's played once, or go back in the n
 
     """
   with_tool(() => {
-    expect run_agreed("notes violin cello -", (first, second), agreed, list)
+    expect run_on("notes violin cello - --agreed agreed", (first, second), list, agreed)
       == CommandResult { exit_code: 1, stdout: expected }
   })
 }
 
 test "a note isn't moved by a beat where only one part repeats the opening upbeat" with scenarios {
-  first = `pickup 1/4 |: bars 7 [1 bar :| [2 number 8 bar ] bars 20 "Coda" bars 4`
-  second = `|: pickup 1/4 bars 7 bar 2/4 :| pickup 1/4 bars 16 "Coda" bars 4`
+  first = `time 3/4 pickup 1/4 |: bars 7 [1 bar :| [2 number 8 bar ] bars 20 "Coda" bars 4`
+  second = `time 3/4 |: pickup 1/4 bars 7 bar 2/4 :| pickup 1/4 bars 16 "Coda" bars 4`
   list = "3 (2nd time): echo\n30: broaden\n"
   expected = """
     violin        cello                              Note
@@ -843,14 +843,14 @@ test "a note isn't moved by a beat where only one part repeats the opening upbea
 
     """
   with_tool(() => {
-    expect run_on("notes violin cello -", first, second, list)
+    expect run_on("notes violin cello -", (first, second), list)
       == CommandResult { exit_code: 1, stdout: expected }
   })
 }
 
 test "a repeat that's played three times is written out with no cut" with scenarios {
-  first = `"rit." |: "a tempo" bars 4 "rit." bars 4 :| x3 "rit." bars 4 "rit." bars 4`
-  second = `"rit." "a tempo" bars 4 "rit." bars 4 "rit." "a tempo" bars 4 "rit." bars 4 "rit." "a tempo" bars 4 "rit." bars 4 "rit." |: bars 4 :|`
+  first = `time 3/4 "rit." |: "a tempo" bars 4 "rit." bars 4 :| x3 "rit." bars 4 "rit." bars 4`
+  second = `time 3/4 "rit." "a tempo" bars 4 "rit." bars 4 "rit." "a tempo" bars 4 "rit." bars 4 "rit." "a tempo" bars 4 "rit." bars 4 "rit." |: bars 4 :|`
   list = "3: lighter\n7: wait\n"
   expected = """
     violin        cello  Note
@@ -865,13 +865,15 @@ test "a repeat that's played three times is written out with no cut" with scenar
 
     """
   with_tool(() => {
-    expect run_on("notes violin cello -", first, second, list) == CommandResult { stdout: expected }
+    expect run_on("notes violin cello -", (first, second), list)
+      == CommandResult { stdout: expected }
   })
 }
 
 test "so is one whose name comes back in each of the next sections" with scenarios {
-  first = `"Tutti" |: "f" bars 8 :| x3 "Tutti" bars 8 "Tutti" bars 8 "Tutti" bars 8`
-  second = `"Tutti" "f" bars 8 "Tutti" "f" bars 8 "Tutti" "f" bars 8 "Tutti" |: bars 8 :| x3`
+  first = `time 3/4 "Tutti" |: "f" bars 8 :| x3 "Tutti" bars 8 "Tutti" bars 8 "Tutti" bars 8`
+  second =
+    `time 3/4 "Tutti" "f" bars 8 "Tutti" "f" bars 8 "Tutti" "f" bars 8 "Tutti" |: bars 8 :| x3`
   list = "3: full bow\n19: shorter\n"
   expected = """
     violin        cello          Note
@@ -884,13 +886,14 @@ test "so is one whose name comes back in each of the next sections" with scenari
 
     """
   with_tool(() => {
-    expect run_on("notes violin cello -", first, second, list) == CommandResult { stdout: expected }
+    expect run_on("notes violin cello -", (first, second), list)
+      == CommandResult { stdout: expected }
   })
 }
 
 test "a missing da capo isn't taken for a repeat that passes its name" with scenarios {
-  first = `"Menuetto" |: bars 8 :| bars 12 fine "Trio" bars 16 da-capo`
-  second = each(`"Menuetto" bars 8 :| bars 12`, `|: "Menuetto" bars 8 :| bars 12`)
+  first = `time 3/4 "Menuetto" |: bars 8 :| bars 12 fine "Trio" bars 16 da-capo`
+  second = each(`time 3/4 "Menuetto" bars 8 :| bars 12`, `time 3/4 |: "Menuetto" bars 8 :| bars 12`)
   list = "3 (2nd time): echo\n12 (1st time): lighter\n12 (2nd time): broaden\n"
   expected = """
     violin         cello                  Note
@@ -902,14 +905,14 @@ test "a missing da capo isn't taken for a repeat that passes its name" with scen
 
     """
   with_tool(() => {
-    expect run_on("notes violin cello -", first, second, list)
+    expect run_on("notes violin cello -", (first, second), list)
       == CommandResult { exit_code: 1, stdout: expected }
   })
 }
 
 test "nor is a missing section that has the same name" with scenarios {
-  first = `"Allegro" |: bars 8 :| bars 16 "Adagio" bars 4 "Allegro" bars 24`
-  second = `|: "Allegro" bars 8 :| bars 16`
+  first = `time 3/4 "Allegro" |: bars 8 :| bars 16 "Adagio" bars 4 "Allegro" bars 24`
+  second = `time 3/4 |: "Allegro" bars 8 :| bars 16`
   list = "12: lighter\n40: press on\n"
   expected = """
     violin  cello                  Note
@@ -920,15 +923,15 @@ test "nor is a missing section that has the same name" with scenarios {
 
     """
   with_tool(() => {
-    expect run_on("notes violin cello -", first, second, list)
+    expect run_on("notes violin cello -", (first, second), list)
       == CommandResult { exit_code: 1, stdout: expected }
   })
 }
 
 test "a note on a missing variation isn't placed in one that's named after its '|:'"
     with scenarios {
-  first = `"Theme" bars 8 "Var. 1" bars 8 "Var. 2" |: bars 8 :| "Var. 3" |: bars 8 :|`
-  second = `"Theme" bars 8 |: "Var. 2" bars 8 :|`
+  first = `time 3/4 "Theme" bars 8 "Var. 1" bars 8 "Var. 2" |: bars 8 :| "Var. 3" |: bars 8 :|`
+  second = `time 3/4 "Theme" bars 8 |: "Var. 2" bars 8 :|`
   list = "19: legato\n27: spiccato\n"
   expected = """
     violin         cello                  Note
@@ -941,15 +944,15 @@ test "a note on a missing variation isn't placed in one that's named after its '
 
     """
   with_tool(() => {
-    expect run_on("notes violin cello -", first, second, list)
+    expect run_on("notes violin cello -", (first, second), list)
       == CommandResult { exit_code: 1, stdout: expected }
   })
 }
 
 test "a variation that both parts name isn't the cut, though its name can't be matched"
     with scenarios {
-  first = `"Theme" bars 8 "Var. 1" bars 8 "Var. 2" bars 16 "Var. 3" |: bars 8 :|`
-  second = `"Theme" bars 8 |: "Var. 2" bars 8 :|`
+  first = `time 3/4 "Theme" bars 8 "Var. 1" bars 8 "Var. 2" bars 16 "Var. 3" |: bars 8 :|`
+  second = `time 3/4 "Theme" bars 8 |: "Var. 2" bars 8 :|`
   expected = """
     violin         cello                              Note
     35 (1st time)  FLAGGED: can't be placed in cello  spiccato
@@ -959,7 +962,7 @@ test "a variation that both parts name isn't the cut, though its name can't be m
 
     """
   with_tool(() => {
-    expect run_on("notes violin cello -", first, second, "35: spiccato\n")
+    expect run_on("notes violin cello -", (first, second), "35: spiccato\n")
       == CommandResult { exit_code: 1, stdout: expected }
   })
 }
