@@ -966,3 +966,155 @@ test "a variation that both parts name isn't the cut, though its name can't be m
       == CommandResult { exit_code: 1, stdout: expected }
   })
 }
+
+test "unfold follows shared endings, a dal segno and a coda, and ends with a last landmark"
+    with scenarios {
+  typed = """
+    name "Violin"
+    "Andante" time 6/8 pickup 1/8
+    segno |: bars 3 [1,2 bar :| [3 number 4 bar ]
+    rest 4 to-coda
+    "Minore" time 2/4 bars 4 dal-segno
+    "Coda" time 6/8 bars 2 "attacca"
+
+    """
+  expected = """
+    Violin           Meter   Beats  Remarks
+    0 beat 6         6/8       1/2  Andante
+    1-4a (1st time)  6/8        12
+    1-4a (2nd time)  6/8        12
+    1-3 (3rd time)   6/8         9
+    4b (3rd time)    6/8         3
+    5-8 (1st time)   6/8        12  4-bar rest
+    9-12             2/4         8  Minore
+    1-3 (4th time)   6/8         9
+    4b (4th time)    6/8         3
+    5-8 (2nd time)   6/8        12  4-bar rest
+    13-14            6/8         6  Coda
+    In all                  86+1/2  attacca
+
+    """
+  with_tool(() => {
+    write_file("violin", typed)
+    expect run_command("unfold violin") == CommandResult { stdout: expected }
+  })
+}
+
+test "--every-bar pairs half bars with whole ones, where the parts are barred differently"
+    with scenarios {
+  parts = (`time 4/4 "Adagio" bars 2`, `time 2/4 "adagio." bars 4`)
+  expected = """
+    violin       cello  Beats  Remarks
+    1 beats 1-2  1          2  Adagio; barred differently
+    1 beats 3-4  2          2  barred differently
+    2 beats 1-2  3          2  barred differently
+    2 beats 3-4  4          2  barred differently
+
+    No cuts found.
+
+    """
+  with_tool(() => {
+    expect run_on("compare violin cello --every-bar", parts) == CommandResult { stdout: expected }
+  })
+}
+
+test "the table says which part fills up its opening and closing bars" with scenarios {
+  parts = ("time 3/4 pickup 1/4 bars 7 bar 2/4", "time 3/4 bars 9")
+  expected = """
+    violin       cello        Beats  Remarks
+    -            1 beats 1-2      2  only cello fills up this bar
+    0 beat 3     1 beat 3         1
+    1-7          2-8             21
+    8 beats 1-2  9 beats 1-2      2
+    -            9 beat 3         1  only cello fills up this bar
+
+    No cuts found.
+
+    """
+  with_tool(() => {
+    expect run_on("compare violin cello", parts) == CommandResult { stdout: expected }
+  })
+}
+
+test "a converted note says where it is in a long rest" with scenarios {
+  parts = ("time 6/8 bars 20", "time 6/8 bars 4 rest 8 bars 8")
+  list = """
+    # Tuesday
+    Bar 6 beat 5+1/2: short
+    bars 6–7: lighter
+
+    11-14: build
+    5-12: wait
+
+    """
+  expected = """
+    violin        cello                                  Note
+    6 beat 5+1/2  6 beat 5+1/2, bar 2 of the 8-bar rest  short
+    6-7           6-7, bars 2-3 of the 8-bar rest        lighter
+    11-14         11-14, from bar 7 of the 8-bar rest    build
+    5-12          5-12, 8-bar rest                       wait
+
+    4 notes, 0 flagged.
+
+    """
+  with_tool(() => {
+    write_file("list", list)
+    expect run_on("notes violin cello list", parts) == CommandResult { stdout: expected }
+  })
+}
+
+test "a cut that's as long as a repeat comes with advice on how to locate it" with scenarios {
+  parts = ("time 4/4 bars 4 |: bars 8 :| bars 4", "time 4/4 bars 16")
+  expected = """
+    violin   cello     Beats  Remarks
+    1 to 16  1-16   96 vs 64  CUT somewhere in here
+
+    Cut: cello lacks 32 beats (8 bars) somewhere in violin 1 to 16.
+      That's as long as the repeat of 5-12 (1st time).
+      If cello doesn't take it, give both parts a landmark just before it and just after.
+
+    """
+  with_tool(() => {
+    expect run_on("compare violin cello", parts) == CommandResult { stdout: expected }
+  })
+}
+
+test "bars in a meter that only one part has are the cut" with scenarios {
+  parts = ("time 4/4 bars 8 time 3/4 bars 2 time 4/4 bars 8", "time 4/4 bars 16")
+  expected = """
+    violin  cello  Beats  Remarks
+    1-8     1-8       32
+    9-10    -          6  CUT: not in cello
+    11-18   9-16      32
+
+    Cut: cello lacks 6 beats (2 bars) at violin 9-10.
+      cello goes on at 9.
+
+    """
+  with_tool(() => {
+    expect run_on("compare violin cello", parts) == CommandResult { stdout: expected }
+  })
+}
+
+test "a note on a number that both endings have is refused, unless its time through picks one"
+    with scenarios {
+  parts = ("time 3/4 |: bars 7 [1 bar :| [2 number 8 bar ] bars 4", "time 3/4 bars 20")
+  with_tool(() => {
+    expect run_on("notes violin cello -", parts, "8 (2nd time): lean\n8: broaden\n")
+      == refused("-:2: say which bar 8 of violin: 8a or 8b")
+  })
+}
+
+test "an agreed place is refused if it starts on a beat that its bar doesn't have" with scenarios {
+  parts = ("time 3/4 bars 16", "time 3/4 bars 12")
+  agreed = """
+    "violin" = "cello"
+    4 beats 2-3 = 4 beats 2-3
+    8 beat 4 to 12 = none
+
+    """
+  with_tool(() => {
+    expect run_on("compare violin cello --agreed agreed", parts, agreed: agreed)
+      == refused("agreed:3: bar 8 of violin has no such beat")
+  })
+}
