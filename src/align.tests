@@ -665,3 +665,15 @@ test "the limits that README.md gives are as it says" {
     "21-26 = none", "none = 41-44",
   ]) == "1-20 ? 1-40 | 21-26 ! - | - ! 41-44 | 27-56 ? 45-54"
 }
+
+// No publisher would print these. The repeat is shorter than the other part's pickup, so a pass of
+// its landmark and an echo both count as at the end of one stretch.
+test "an echo may take the match of a pass that counts as at the same moment" {
+  expect aligned(
+    `time 1/4 "A" |: bar :| time 4/4 "A" |: bar 1/4 :| pickup 1/4 |: bar 1/4 :| x3 "A" pickup 3/4`,
+    `bar 1/4 pickup 3/4 "A" pickup 1/4 "A" pickup 1/4 bar 1/4 :|`,
+  )
+    == "- ! 1a beat 4 (1st time) to 1c (1st time) | 1 (1st time) = 1d beat 4 (1st time)"
+      + " | 1 (2nd time) ? 2 (1st time) to 1c (2nd time) | 2 beat 1 (1st time) = 1d beat 4 (2nd time)"
+      + " | 2 (2nd time) to 3 ? 2 beat 1 (2nd time)"
+}
