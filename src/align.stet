@@ -5,6 +5,7 @@ import ./agreed { Agreed }
 import ./anchors { Agreement, Anchor, Signpost, Stretch, between }
 import ./concordance { Concordance, Kind, Step }
 import ./cuts
+import ./echoes
 import ./edges { Edges }
 import ./gaps
 import ./passes
@@ -236,7 +237,7 @@ fn agree(
   }
 
   agreement = if clue is :landmark {
-    passes.agree_on_landmarks(first, ours, second, theirs, stretch)
+    echoes.agree(first, ours, second, theirs, stretch)
   } else {
     anchors.agree(ours, theirs, stretch)
   }

@@ -2,20 +2,17 @@
 // aren't, since each instrument has its own.
 import unicode
 import ./anchors { Anchor, Signpost, Stretch }
+import ./echoes { Echo }
 import ./gaps { Gaps }
 import ./timeline { PlayedBar, Repeat, Span, Tick, Timeline }
 
 // In order of how far they're trusted.
 pub type Clue = landmark | meter_change | repeat_sign
 
-// A return to a landmark's place that doesn't pass it, as when it's typed just before a '|:'.
-// `typed_at` is where it's first passed.
-pub data Echo { post: Signpost, typed_at: Int }
-
 pub type Signposts {
   landmarks: List<Signpost>,
   landmark_keys: Set<Text>,
-  echoes: List<Echo>,
+  pub readonly echoes: List<Echo>,
   meter_changes: List<Signpost>,
   repeat_signs: List<Signpost>,
 }
@@ -81,7 +78,7 @@ pub fn sides(first: Landmarked, second: Landmarked, inner: Stretch) -> (Side, Si
 fn Side.new(part: Timeline, inner: Span, take found: List<Signpost>) -> Side {
   signposts = Signposts {
     landmark_keys: Set.of(found.map(landmark => landmark.key)),
-    echoes: echoes(part, found),
+    echoes: echoes.of(part, found),
     landmarks: found,
     meter_changes: moved_into(part, inner, meter_changes(part)),
     repeat_signs: moved_into(part, inner, repeat_signs(part)),
@@ -152,18 +149,13 @@ pub fn Signposts.has_landmark(self, key: Str) -> Bool { @landmark_keys.has(key) 
 
 pub fn Signposts.has_landmark_at(self, key: Str, at: Int) -> Bool { is_among(@landmarks, key, at) }
 
-fn is_among(signposts: [Signpost], key: Str, at: Int) -> Bool {
+pub fn is_among(signposts: [Signpost], key: Str, at: Int) -> Bool {
   at_moment(signposts, at).any(post => post.key == key)
 }
 
-fn at_moment(signposts: [Signpost], at: Int) -> [Signpost] {
+pub fn at_moment(signposts: [Signpost], at: Int) -> [Signpost] {
   later = signposts[signposts.partition_point(post => post.at < at)..]
   later[..later.partition_point(post => post.at == at)]
-}
-
-pub fn Signposts.echoes_in(self, span: Span) -> List<Echo> {
-  later = @echoes[@echoes.partition_point(echo => echo.post.at < span.start)..]
-  copy later[..later.partition_point(echo => echo.post.at <= span.end)]
 }
 
 pub fn share_a_meter(first: Side, ours: Tick, second: Side, theirs: Tick) -> Bool {
@@ -271,61 +263,6 @@ fn starts_a_later_pass(part: Timeline, bar: PlayedBar) -> Bool {
   bar.is_heard_before and bar.printed <= start.printed + if start.is_pickup { 1 } else { 0 }
 }
 
-fn echoes(part: Timeline, passed: [Signpost]) -> List<Echo> {
-  var by_bar = Map<Size, List<Signpost>>(), origins = Set<Int>()
-  for post in passed {
-    if not origins.add(post.origin) { continue }
-    for bar in bars_marked(part, post) { by_bar.get_or_insert(bar, []).push(post) }
-  }
-
-  var found = List<Echo>()
-  for index, bar in part.bars {
-    if not bar.is_heard_before and not bar.is_pickup { continue }
-    marks = by_bar.get(bar.printed) else continue
-    for typed in marks {
-      Signpost { at, upbeat, .. } = with_pickup(part, index, typed.key)
-      if index == 0 or is_among(passed, typed.key, at) { continue }
-      found.push(Echo { post: Signpost { ..typed, at, upbeat, is_echo: true }, typed_at: typed.at })
-    }
-  }
-
-  for repeat in part.repeats {
-    for name in repeat.last_landmarks {
-      found.append(echoes_at_end(part, repeat, landmark_key(name), passed))
-    }
-  }
-
-  found.sort_by_int(echo => echo.post.at)
-  found
-}
-
-// The player comes to the end of a repeat's body each time through, but only passes a landmark
-// there on the way to the bar that's printed next.
-fn echoes_at_end(part: Timeline, repeat: Repeat, key: Str, passed: [Signpost]) -> List<Echo> {
-  ends = repeat.bodies.map(body => with_pickup(part, part.index_at(body.end), key))
-  typed = ends
-      .filter_map(end => at_moment(passed, end.at).first_where(post => post.key == key))
-      .first()
-    else return []
-  ends.filter(end => not is_among(passed, key, end.at)).map(end => Echo {
-    post: Signpost { ..typed, at: end.at, upbeat: end.upbeat, is_echo: true },
-    typed_at: typed.at,
-  })
-}
-
-// Returns the printed pickup and downbeat that a landmark stands beside, given its first pass. If
-// it's typed before a jump, that leaves out the bar where the player lands.
-fn bars_marked(part: Timeline, post: Signpost) -> List<Size> {
-  index = if post.at == 0 and part.bars[0].is_pickup { 1 } else { part.index_at(post.at) }
-  var marked = List<Size>()
-  if part.bars.get(index) is some(bar) and not bar.is_heard_before { marked.push(bar.printed) }
-  if part.bars.get(index - 1) is some(pickup) and pickup.is_pickup {
-    if not pickup.is_heard_before or not marked.is_empty() { marked.push(pickup.printed) }
-  }
-
-  marked
-}
-
 // A name before a pickup marks the downbeat that it would mark if it were typed after it. Returns
 // the indexes of the named pickups from which the player goes to some other bar.
 fn pickups_that_lead_elsewhere(part: Timeline) -> Set<Int> {
@@ -351,7 +288,7 @@ fn pickups_that_lead_elsewhere(part: Timeline) -> Set<Int> {
 
 // Makes a signpost for the barline before the bar `index`, and any pickup that begins or ends
 // there. That leaves out the opening upbeat, which edges.stet deals with.
-fn with_pickup(part: Timeline, index: Int, take key: Text) -> Signpost {
+pub fn with_pickup(part: Timeline, index: Int, take key: Text) -> Signpost {
   for beside in [index, index - 1] {
     if beside > 0 and part.bars.get(beside) is some(bar) and bar.is_pickup {
       return Signpost { key, at: bar.span.end, upbeat: bar.span.size() }

@@ -1,0 +1,196 @@
+// Finds a part's echoes, and matches landmarks with their help. A part that writes out a repeat may
+// retype a landmark that the other passes only once, and that mustn't be taken for the next
+// section's.
+import ./anchors { Agreement, Score, Signpost, Stretch }
+import ./signposts { Side, at_moment, is_among, landmark_key, with_pickup }
+import ./timeline { Repeat, Span, Tick, Timeline }
+
+// A return to a landmark's place that doesn't pass it, as when it's typed just before a '|:'.
+// `typed_at` is where it's first passed.
+pub data Echo { post: Signpost, typed_at: Int }
+
+// Returns them in playing order, given the part's passes.
+pub fn of(part: Timeline, passed: [Signpost]) -> List<Echo> {
+  var by_bar = Map<Size, List<Signpost>>(), origins = Set<Int>()
+  for post in passed {
+    if not origins.add(post.origin) { continue }
+    for bar in bars_marked(part, post) { by_bar.get_or_insert(bar, []).push(post) }
+  }
+
+  var found = List<Echo>()
+  for index, bar in part.bars {
+    if not bar.is_heard_before and not bar.is_pickup { continue }
+    marks = by_bar.get(bar.printed) else continue
+    for typed in marks {
+      Signpost { at, upbeat, .. } = with_pickup(part, index, typed.key)
+      if index == 0 or is_among(passed, typed.key, at) { continue }
+      found.push(Echo { post: Signpost { ..typed, at, upbeat, is_echo: true }, typed_at: typed.at })
+    }
+  }
+
+  for repeat in part.repeats {
+    for name in repeat.last_landmarks {
+      found.append(at_end_of(part, repeat, landmark_key(name), passed))
+    }
+  }
+
+  found.sort_by_int(echo => echo.post.at)
+  found
+}
+
+// The player comes to the end of a repeat's body each time through, but only passes a landmark
+// there on the way to the bar that's printed next.
+fn at_end_of(part: Timeline, repeat: Repeat, key: Str, passed: [Signpost]) -> List<Echo> {
+  ends = repeat.bodies.map(body => with_pickup(part, part.index_at(body.end), key))
+  typed = ends
+      .filter_map(end => at_moment(passed, end.at).first_where(post => post.key == key))
+      .first()
+    else return []
+  ends.filter(end => not is_among(passed, key, end.at)).map(end => Echo {
+    post: Signpost { ..typed, at: end.at, upbeat: end.upbeat, is_echo: true },
+    typed_at: typed.at,
+  })
+}
+
+// Returns the printed pickup and downbeat that a landmark stands beside, given its first pass. If
+// it's typed before a jump, that leaves out the bar where the player lands.
+fn bars_marked(part: Timeline, post: Signpost) -> List<Size> {
+  index = if post.at == 0 and part.bars[0].is_pickup { 1 } else { part.index_at(post.at) }
+  var marked = List<Size>()
+  if part.bars.get(index) is some(bar) and not bar.is_heard_before { marked.push(bar.printed) }
+  if part.bars.get(index - 1) is some(pickup) and pickup.is_pickup {
+    if not pickup.is_heard_before or not marked.is_empty() { marked.push(pickup.printed) }
+  }
+
+  marked
+}
+
+// Matches the stretch's landmarks, which are `ours` and `theirs`.
+pub fn agree(
+  first: Side,
+  ours: [Signpost],
+  second: Side,
+  theirs: [Signpost],
+  stretch: Stretch,
+) -> Agreement {
+  plain = anchors.agree(ours, theirs, stretch)
+  if plain.score.cuts == 0 { return plain }
+
+  // Its pairs may be wrong, so first go by the stretch's edges alone.
+  var best = plain
+  for hints in [plain.pairs[..0], plain.pairs[..]] {
+    our_leads = Map.of(hints, pair => (pair.first.at, pair.downbeats().lead()))
+    their_leads = Map.of(hints, pair => (pair.second.at, -pair.downbeats().lead()))
+    our_echoes = retyped(first, second, stretch, our_leads)
+    their_echoes = retyped(second, first, stretch.swapped(), their_leads)
+    if our_echoes.is_empty() and their_echoes.is_empty() { continue }
+    again = agree_with_echoes(merged(our_echoes, ours), merged(their_echoes, theirs), stretch)
+    if corrects(again, best) { best = again }
+  }
+
+  // Those echoes had to look like a repeat that's written out in full. Any others count too, if
+  // they put every landmark in step.
+  first_match = plain.pairs.first_items(1).map(pair => pair.downbeats().lead())
+  for lead in Set.of([stretch.start().lead(), stretch.end().lead()] + first_match) {
+    again = in_step(first, ours, second, theirs, stretch, lead) else continue
+    if again.score.cuts < best.score.cuts and corrects(again, best) { best = again }
+  }
+
+  // Echoes mustn't make one reading of the outer bars seem to match more landmarks than another.
+  Agreement { ..best, score: Score { ..best.score, matches: plain.score.matches } }
+}
+
+// Returns the echoes of a landmark that the other part has both there and where it's typed. It
+// looks at the leads of the stretch's edges, of the last one that it found, and of the landmark's
+// own match, which `leads` has by its tick.
+fn retyped(side: Side, other: Side, stretch: Stretch, leads: Map<Int, Int>) -> List<Signpost> {
+  var found = List<Echo>(), last = stretch.start().lead()
+  for echo in in_stretch(side, other, stretch) {
+    Echo { post, typed_at } = echo
+    likely = [stretch.start().lead(), stretch.end().lead(), last, leads.get(typed_at) else last]
+    last = likely.first_where(lead => {
+      [typed_at, post.at].all(at => other.signposts.has_landmark_at(post.key, at - lead))
+        and may_repeat(other.part, typed_at - lead, post.at - lead)
+    }) else continue
+
+    found.push(echo)
+  }
+
+  as_signposts(found, stretch.first)
+}
+
+// Matches the landmarks with the help of echoes, if that accounts for all whose names both parts
+// use, at this one lead.
+fn in_step(
+  first: Side,
+  ours: [Signpost],
+  second: Side,
+  theirs: [Signpost],
+  stretch: Stretch,
+  lead: Int,
+) -> Agreement? {
+  our_echoes = facing_landmarks(first, second, stretch, lead)
+  their_echoes = facing_landmarks(second, first, stretch.swapped(), -lead)
+  if our_echoes.is_empty() and their_echoes.is_empty() { return none }
+
+  (our_posts, their_posts) = (merged(our_echoes, ours), merged(their_echoes, theirs))
+  our_moments = anchors.with_keys_of(our_posts, their_posts).map(post => (post.key, post.at - lead))
+  their_moments = anchors.with_keys_of(their_posts, our_posts).map(post => (post.key, post.at))
+  if Set.of(our_moments) != Set.of(their_moments) { return none }
+  agree_with_echoes(our_posts, their_posts, stretch)
+}
+
+// Returns the echoes where the other part has that landmark, at this lead.
+fn facing_landmarks(side: Side, other: Side, stretch: Stretch, lead: Int) -> List<Signpost> {
+  found = in_stretch(side, other, stretch)
+    .filter(echo => other.signposts.has_landmark_at(echo.post.key, echo.post.at - lead))
+  as_signposts(found, stretch.first)
+}
+
+// Includes those on the downbeat after a named pickup that begins where the stretch ends.
+fn in_stretch(side: Side, other: Side, stretch: Stretch) -> [Echo] {
+  all = side.signposts.echoes[..]
+  end = stretch.first.end + signposts.upbeat_at(side, other, stretch.end())
+  later = all[all.partition_point(echo => echo.post.at < stretch.first.start)..]
+  later[..later.partition_point(echo => echo.post.at <= end)]
+}
+
+// Two landmarks with one name may have the same echo.
+fn as_signposts(echoes: [Echo], span: Span) -> List<Signpost> {
+  var found = List<Signpost>(), seen = Set<(Text, Int)>()
+  for Echo { post, .. } in echoes {
+    if seen.add((post.key, post.at)) { found.push(signposts.clamped(post, span)) }
+  }
+
+  found
+}
+
+// Whether the two ticks may be on different times through one repeat. They aren't if a jump leads
+// to `again`, or if a repeat of the part's own ends between them.
+fn may_repeat(part: Timeline, typed: Tick, again: Tick) -> Bool {
+  bar = part.bars.get(part.index_at(again)) else return false
+  span = Span { start: min(typed, again), end: max(typed, again) }
+  repeat = part.repeats_in(span).first() else return not bar.is_heard_before
+  repeat.span.end > span.end
+}
+
+fn merged(echoes: [Signpost], landmarks: [Signpost]) -> List<Signpost> {
+  (echoes + landmarks).sorted_by(post => post.at)
+}
+
+// An echo may share its barline with a landmark that's passed there.
+fn agree_with_echoes(
+  take ours: List<Signpost>,
+  take theirs: List<Signpost>,
+  stretch: Stretch,
+) -> Agreement {
+  signposts.put_in_one_order(edit ours, edit theirs)
+  anchors.agree(ours, theirs, stretch)
+}
+
+// Echoes are only there to put other matches right. They never add a cut, or narrow one down alone.
+fn corrects(again: Agreement, before: Agreement) -> Bool {
+  if not again.score.beats(before.score) or again.score.cuts > before.score.cuts { return false }
+  kept = Set.of(again.pairs)
+  again.score.cuts < before.score.cuts or before.pairs.any(pair => not kept.has(pair))
+}
