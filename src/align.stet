@@ -10,6 +10,7 @@ import ./edges { Edges }
 import ./gaps
 import ./passes
 import ./pickups
+import ./returns
 import ./signposts { Clue, Landmarked, Side, landmarked, share_a_meter }
 import ./timeline { Repeat, Tick, Timeline }
 
@@ -79,7 +80,7 @@ fn steps_around(take first: Landmarked, take second: Landmarked, same: [Stretch]
   claim every step in result { step.is_even() }
 
   likeliest = edges.readings(first.part, second.part, [])[0]
-  passes.count_names_alike(edit first, edit second, likeliest.inner)
+  returns.count_names_alike(edit first, edit second, likeliest.inner)
   reading = best_edges(first, second, same)
   (ours, theirs) = signposts.sides(first, second, reading.inner)
   var steps = List<Step>(), start = reading.start()

@@ -9,14 +9,18 @@ import ./timeline { Span, Tick }
 // Two signposts can match if they have the same key.
 pub data Signpost {
   key: Text,
-  at: Int,                // If it marks a pickup, this is the downbeat after that.
-  upbeat: Int = 0,        // the ticks in that pickup
-  bar_size: Int = 0,      // the ticks in the bar that's played at `at`
-  origin: Int = 0,        // It's the same for each pass of one typed landmark or change of meter.
-  is_echo: Bool = false,  // The player comes back to its place here, without passing it.
-  // It's typed at the start of a repeat, and this is a later time through.
-  is_return: Bool = false,
+  at: Int,            // If it marks a pickup, this is the downbeat after that.
+  upbeat: Int = 0,    // the ticks in that pickup
+  bar_size: Int = 0,  // the ticks in the bar that's played at `at`
+  origin: Int = 0,    // It's the same for each pass of one typed landmark or change of meter.
+  arrival: Arrival = :passed,
 }
+
+// Whether it's a return, an echo or any other pass, as passes.stet explains them. An echo is never
+// equal to a pass, which `echoes.corrects` relies on.
+pub type Arrival = passed | returned | echoed
+
+pub fn Signpost.is_return(self) -> Bool { @arrival is :returned }
 
 pub fn Signpost.start(self) -> Int { @at - @upbeat }
 

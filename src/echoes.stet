@@ -1,12 +1,11 @@
 // Finds a part's echoes, and matches landmarks with their help. A part that writes out a repeat may
 // retype a landmark that the other passes only once, and that mustn't be taken for the next
-// section's.
-import ./anchors { Agreement, Score, Signpost, Stretch }
+// section's. passes.stet says what these words mean.
+import ./anchors { Agreement, Pair, Score, Signpost, Stretch }
 import ./signposts { Side, at_moment, is_among, landmark_key, with_pickup }
 import ./timeline { Repeat, Span, Tick, Timeline }
 
-// A return to a landmark's place that doesn't pass it, as when it's typed just before a '|:'.
-// `typed_at` is where it's first passed.
+// `typed_at` is where its landmark is first passed.
 pub data Echo { post: Signpost, typed_at: Int }
 
 // Returns them in playing order, given the part's passes.
@@ -24,7 +23,10 @@ pub fn of(part: Timeline, passed: [Signpost]) -> List<Echo> {
     for typed in marks {
       Signpost { at, upbeat, .. } = with_pickup(part, index, typed.key)
       if index == 0 or is_among(passed, typed.key, at) { continue }
-      found.push(Echo { post: Signpost { ..typed, at, upbeat, is_echo: true }, typed_at: typed.at })
+      found.push(Echo {
+        post: Signpost { ..typed, at, upbeat, arrival: :echoed },
+        typed_at: typed.at,
+      })
     }
   }
 
@@ -47,7 +49,7 @@ fn at_end_of(part: Timeline, repeat: Repeat, key: Str, passed: [Signpost]) -> Li
       .first()
     else return []
   ends.filter(end => not is_among(passed, key, end.at)).map(end => Echo {
-    post: Signpost { ..typed, at: end.at, upbeat: end.upbeat, is_echo: true },
+    post: Signpost { ..typed, at: end.at, upbeat: end.upbeat, arrival: :echoed },
     typed_at: typed.at,
   })
 }
@@ -65,7 +67,17 @@ fn bars_marked(part: Timeline, post: Signpost) -> List<Size> {
   marked
 }
 
-// Matches the stretch's landmarks, which are `ours` and `theirs`.
+// A stretch, with the landmarks that each part passes in it.
+data Search {
+  first: read Side,
+  ours: [Signpost],
+  second: read Side,
+  theirs: [Signpost],
+  stretch: Stretch,
+}
+
+// Matches the stretch's landmarks, which are `ours` and `theirs`. If their passes alone leave a
+// cut, it makes three attempts to correct that with echoes, each less cautious than the last.
 pub fn agree(
   first: Side,
   ours: [Signpost],
@@ -76,28 +88,51 @@ pub fn agree(
   plain = anchors.agree(ours, theirs, stretch)
   if plain.score.cuts == 0 { return plain }
 
-  // Its pairs may be wrong, so first go by the stretch's edges alone.
-  var best = plain
-  for hints in [plain.pairs[..0], plain.pairs[..]] {
-    our_leads = Map.of(hints, pair => (pair.first.at, pair.downbeats().lead()))
-    their_leads = Map.of(hints, pair => (pair.second.at, -pair.downbeats().lead()))
-    our_echoes = retyped(first, second, stretch, our_leads)
-    their_echoes = retyped(second, first, stretch.swapped(), their_leads)
-    if our_echoes.is_empty() and their_echoes.is_empty() { continue }
-    again = agree_with_echoes(merged(our_echoes, ours), merged(their_echoes, theirs), stretch)
-    if corrects(again, best) { best = again }
-  }
-
-  // Those echoes had to look like a repeat that's written out in full. Any others count too, if
-  // they put every landmark in step.
-  first_match = plain.pairs.first_items(1).map(pair => pair.downbeats().lead())
-  for lead in Set.of([stretch.start().lead(), stretch.end().lead()] + first_match) {
-    again = in_step(first, ours, second, theirs, stretch, lead) else continue
-    if again.score.cuts < best.score.cuts and corrects(again, best) { best = again }
-  }
+  // The plain pairs may be wrong, so the first attempt goes by the stretch's edges alone.
+  search = Search { first, ours, second, theirs, stretch }
+  var best = copy plain
+  search.try_retyped(edit best, hints: [])
+  search.try_retyped(edit best, hints: plain.pairs)
+  search.try_any_in_step(edit best, hints: plain.pairs.first_items(1))
 
   // Echoes mustn't make one reading of the outer bars seem to match more landmarks than another.
   Agreement { ..best, score: Score { ..best.score, matches: plain.score.matches } }
+}
+
+// Tries the echoes that face a repeat which is written out in full. The `hints` are matches that
+// say where else to look for it.
+fn Search.try_retyped(self, edit best: Agreement, hints: [Pair]) {
+  our_leads = Map.of(hints, pair => (pair.first.at, pair.downbeats().lead()))
+  their_leads = Map.of(hints, pair => (pair.second.at, -pair.downbeats().lead()))
+  our_echoes = retyped(@first, @second, @stretch, our_leads)
+  their_echoes = retyped(@second, @first, @stretch.swapped(), their_leads)
+  if our_echoes.is_empty() and their_echoes.is_empty() { return }
+  again = agree_with_echoes(merged(our_echoes, @ours), merged(their_echoes, @theirs), @stretch)
+  if corrects(again, best) { best = again }
+}
+
+// Tries any echoes at all, so long as they save a cut and put every landmark in step with an edge
+// of the stretch, or with one of the `hints`.
+fn Search.try_any_in_step(self, edit best: Agreement, hints: [Pair]) {
+  edge_leads = [@stretch.start().lead(), @stretch.end().lead()]
+  for lead in Set.of(edge_leads + hints.map(pair => pair.downbeats().lead())) {
+    again = @in_step(lead) else continue
+    if again.score.cuts < best.score.cuts and corrects(again, best) { best = again }
+  }
+}
+
+// Matches the landmarks with the help of echoes, if that accounts for all whose names both parts
+// use, at this one lead.
+fn Search.in_step(self, lead: Int) -> Agreement? {
+  our_echoes = facing_landmarks(@first, @second, @stretch, lead)
+  their_echoes = facing_landmarks(@second, @first, @stretch.swapped(), -lead)
+  if our_echoes.is_empty() and their_echoes.is_empty() { return none }
+
+  (our_posts, their_posts) = (merged(our_echoes, @ours), merged(their_echoes, @theirs))
+  our_moments = anchors.with_keys_of(our_posts, their_posts).map(post => (post.key, post.at - lead))
+  their_moments = anchors.with_keys_of(their_posts, our_posts).map(post => (post.key, post.at))
+  if Set.of(our_moments) != Set.of(their_moments) { return none }
+  agree_with_echoes(our_posts, their_posts, @stretch)
 }
 
 // Returns the echoes of a landmark that the other part has both there and where it's typed. It
@@ -117,27 +152,6 @@ fn retyped(side: Side, other: Side, stretch: Stretch, leads: Map<Int, Int>) -> L
   }
 
   as_signposts(found, stretch.first)
-}
-
-// Matches the landmarks with the help of echoes, if that accounts for all whose names both parts
-// use, at this one lead.
-fn in_step(
-  first: Side,
-  ours: [Signpost],
-  second: Side,
-  theirs: [Signpost],
-  stretch: Stretch,
-  lead: Int,
-) -> Agreement? {
-  our_echoes = facing_landmarks(first, second, stretch, lead)
-  their_echoes = facing_landmarks(second, first, stretch.swapped(), -lead)
-  if our_echoes.is_empty() and their_echoes.is_empty() { return none }
-
-  (our_posts, their_posts) = (merged(our_echoes, ours), merged(their_echoes, theirs))
-  our_moments = anchors.with_keys_of(our_posts, their_posts).map(post => (post.key, post.at - lead))
-  their_moments = anchors.with_keys_of(their_posts, our_posts).map(post => (post.key, post.at))
-  if Set.of(our_moments) != Set.of(their_moments) { return none }
-  agree_with_echoes(our_posts, their_posts, stretch)
 }
 
 // Returns the echoes where the other part has that landmark, at this lead.
@@ -189,6 +203,7 @@ fn agree_with_echoes(
 }
 
 // Echoes are only there to put other matches right. They never add a cut, or narrow one down alone.
+// A match that goes from a pass to an echo has changed, even if both count as at the stretch's end.
 fn corrects(again: Agreement, before: Agreement) -> Bool {
   if not again.score.beats(before.score) or again.score.cuts > before.score.cuts { return false }
   kept = Set.of(again.pairs)

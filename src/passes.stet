@@ -1,47 +1,67 @@
-// The rules for a signpost that's typed once, but that a repeat or a jump comes to several times.
-import ./anchors { Pair, Signpost, Stretch }
-import ./echoes
-import ./signposts { Landmarked }
+// When the player comes to each landmark. A repeat or a jump may lead to one several times, and
+// these words tell the ways apart:
+//
+// - A *pass* is any time that the player goes through a landmark where it's typed. `|: "A" bar :|`
+//   has two passes of "A", and `"A" |: bar :|` has one. A change of meter has passes too.
+// - A *landing* is a pass of a landmark that's typed just before the player is sent back, as in
+//   `"A" da-capo`. It's marked at the bar where they land, though it isn't printed there.
+// - A *return* is a pass at the start of a repeat, on a later time through, like the second in
+//   `|: "A" bar :|`. The other player may have typed that name before '|:', so returns.stet may
+//   drop it.
+// - An *echo* isn't a pass. The player is back at a landmark's place without going through it, as
+//   on the second time through `"A" |: bar :|`. A part that writes that out may retype the name
+//   there, so echoes.stet may add it to the passes.
+import ./anchors { Arrival, Pair, Signpost }
+import ./returns
+import ./signposts { landmark_key, with_pickup }
+import ./timeline { Tick, Timeline }
 
-// One player may type a name before a '|:', and the other at the start of that repeat, where it's
-// passed each time through. Those returns would be matched with other music, so this drops them, as
-// though both had typed it before the sign.
-pub fn count_names_alike(edit first: Landmarked, edit second: Landmarked, inner: Stretch) {
-  our_outer = first.before_repeats(inner.first)
-  their_outer = second.before_repeats(inner.second)
-  keys = typed_both_ways(first, their_outer).union(typed_both_ways(second, our_outer))
-  if keys.is_empty() { return }
+// Returns each pass of each landmark, in playing order.
+pub fn of(part: Timeline) -> List<Signpost> {
+  strays = pickups_that_lead_elsewhere(part)
+  var found = List<Signpost>(), origins = Map<(Size, Bool, Text), Int>()
+  for index, bar in part.bars {
+    for nth, name in bar.landmarks {
+      is_landing = nth < bar.landings
+      if strays.has(index) and not is_landing { continue }
+      key = landmark_key(name)
+      typed_at = if is_landing { part.bars[index - 1].printed } else { bar.printed }
+      origin: Int = origins.get_or_insert((typed_at, is_landing, key), found.size)
+      is_return = not is_landing and returns.is_made_at(part, bar)
+      arrival: Arrival = if is_return { :returned } else { :passed }
+      found.push(Signpost { ..with_pickup(part, index, key), origin, arrival })
+    }
+  }
 
-  // A name may be at several places, so see which are the same, without going by how they're typed.
-  (our_rest, their_rest) = (without_returns(first, keys), without_returns(second, keys))
-  (ours, theirs) = signposts.sides(our_rest, their_rest, inner)
-  (our_posts, their_posts) = signposts.in_stretch(ours, theirs, inner, :landmark)
-  agreement = echoes.agree(ours, our_posts, theirs, their_posts, inner)
-  pairs = after_first_passes(agreement.pairs, our_posts, their_posts)
-  drop_returns(edit first, their_outer, pairs)
-  drop_returns(edit second, our_outer, pairs.map(pair => pair.swapped()))
+  for name in part.final_landmarks {
+    post = with_pickup(part, part.bars.size, landmark_key(name))
+    found.push(Signpost { ..post, origin: found.size })
+  }
+
+  found
 }
 
-// Returns the keys of our returns that the other part has before a '|:'.
-fn typed_both_ways(ours: Landmarked, their_outer: [Signpost]) -> Set<Text> {
-  returns = ours.landmarks.filter(post => post.is_return)
-  Set.of(anchors.with_keys_of(returns, their_outer).map(post => post.key))
-}
+// A name before a pickup marks the downbeat that it would mark if it were typed after it. Returns
+// the indexes of the named pickups from which the player goes to some other bar.
+fn pickups_that_lead_elsewhere(part: Timeline) -> Set<Int> {
+  var turns = Set<Tick>()
+  for repeat in part.repeats {
+    for pass in 1..repeat.bodies.size {
+      turn = repeat.bodies[pass].start
+      if repeat.bodies[pass - 1].end == turn { turns.add(turn) }
+    }
+  }
 
-fn without_returns(side: Landmarked, keys: Set<Text>) -> Landmarked {
-  kept = side.landmarks.filter(post => not (post.is_return and keys.has(post.key)))
-  Landmarked { part: side.part, landmarks: kept }
-}
+  var found = Set<Int>(), leads_to = Map<Size, Size?>()
+  for index, bar in part.bars {
+    if index == 0 or not bar.is_pickup or bar.landmarks.is_empty() { continue }
+    next = part.bars.get(index + 1)?.printed
+    if turns.has(bar.span.end) or leads_to.get_or_insert(bar.printed, next) != next {
+      found.add(index)
+    }
+  }
 
-// A landmark keeps its returns if it's paired with one that isn't before a '|:'.
-fn drop_returns(edit ours: Landmarked, their_outer: [Signpost], pairs: [Pair]) {
-  keys = typed_both_ways(ours, their_outer)
-  outer = Set.of(their_outer.map(post => post.origin))
-  kept =
-    Set.of(pairs.filter(pair => not outer.has(pair.second.origin)).map(pair => pair.first.origin))
-  ours.landmarks.retain(
-    post => not (post.is_return and keys.has(post.key)) or kept.has(post.origin)
-  )
+  found
 }
 
 // A cut as long as one time through makes a later pass look like the right match. So this drops

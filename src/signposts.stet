@@ -4,7 +4,8 @@ import unicode
 import ./anchors { Anchor, Signpost, Stretch }
 import ./echoes { Echo }
 import ./gaps { Gaps }
-import ./timeline { PlayedBar, Repeat, Span, Tick, Timeline }
+import ./passes
+import ./timeline { Repeat, Span, Tick, Timeline }
 
 // In order of how far they're trusted.
 pub type Clue = landmark | meter_change | repeat_sign
@@ -23,47 +24,21 @@ pub data Side { part: read Timeline, signposts: Signposts }
 // A part, with its landmarks in playing order.
 pub data Landmarked { part: read Timeline, landmarks: List<Signpost> }
 
-pub fn landmarked(part: Timeline) -> Landmarked { Landmarked { part, landmarks: landmarks(part) } }
+pub fn landmarked(part: Timeline) -> Landmarked { Landmarked { part, landmarks: passes.of(part) } }
 
 // `rest` is the `whole` part without its gaps. A landmark at either edge of a gap still counts, and
 // so does one on the other side of a pickup there. They're found in the whole part, since it takes
 // its jumps to say when each is passed.
 pub fn landmarked_without(whole: Timeline, gaps: Gaps, rest: Timeline) -> Landmarked {
   opening = whole.bars[0]
-  kept = landmarks(whole).filter_map(post => {
+  kept = passes.of(whole).filter_map(post => {
     start = if opening.is_pickup and post.at == opening.span.end { 0 } else { post.start() }
     if gaps.surround(start, post.at) { return none }
     index = rest.index_at(gaps.closed_tick(post.start()))
-    Signpost {
-      ..with_pickup(rest, index, post.key),
-      origin: post.origin,
-      is_return: post.is_return,
-    }
+    Signpost { ..with_pickup(rest, index, post.key), origin: post.origin, arrival: post.arrival }
   })
 
   Landmarked { part: rest, landmarks: kept }
-}
-
-// Returns the landmarks at the start of a repeat that its next time through doesn't pass. Those in
-// the opening upbeat, or before `inner`, count as on the first downbeat.
-pub fn Landmarked.before_repeats(self, inner: Span) -> List<Signpost> {
-  first_downbeat = max(inner.start, downbeat_from(@part, 0))
-  @part.repeats.flat_map(repeat => {
-    start = downbeat_from(@part, repeat.span.start)
-    again = downbeat_from(@part, repeat.bodies[1].start)
-    at_start = if start <= first_downbeat {
-      @landmarks[..@landmarks.partition_point(post => post.at <= start)]
-    } else {
-      at_moment(@landmarks, start)
-    }
-
-    at_start.filter(post => not is_among(@landmarks, post.key, again))
-  })
-}
-
-fn downbeat_from(part: Timeline, barline: Tick) -> Tick {
-  bar = part.bar_at(barline)
-  if bar.is_pickup { bar.span.end } else { barline }
 }
 
 // A signpost outside `inner` counts as at its edge, so that it doesn't matter whether a tempo is
@@ -231,59 +206,6 @@ fn Signposts.within(self, clue: Clue, span: Span) -> [Signpost] {
       post => post.at <= span.end
     )
   ]
-}
-
-fn landmarks(part: Timeline) -> List<Signpost> {
-  strays = pickups_that_lead_elsewhere(part)
-  var found = List<Signpost>(), origins = Map<(Size, Bool, Text), Int>()
-  for index, bar in part.bars {
-    for nth, name in bar.landmarks {
-      is_landing = nth < bar.landings
-      if strays.has(index) and not is_landing { continue }
-      key = landmark_key(name)
-      typed_at = if is_landing { part.bars[index - 1].printed } else { bar.printed }
-      origin: Int = origins.get_or_insert((typed_at, is_landing, key), found.size)
-      is_return = not is_landing and starts_a_later_pass(part, bar)
-      found.push(Signpost { ..with_pickup(part, index, key), origin, is_return })
-    }
-  }
-
-  for name in part.final_landmarks {
-    post = with_pickup(part, part.bars.size, landmark_key(name))
-    found.push(Signpost { ..post, origin: found.size })
-  }
-
-  found
-}
-
-// If a repeat begins with a pickup, so does the bar after that.
-fn starts_a_later_pass(part: Timeline, bar: PlayedBar) -> Bool {
-  repeat = part.repeats_in(bar.span).first() else return false
-  start = part.bar_at(repeat.span.start)
-  bar.is_heard_before and bar.printed <= start.printed + if start.is_pickup { 1 } else { 0 }
-}
-
-// A name before a pickup marks the downbeat that it would mark if it were typed after it. Returns
-// the indexes of the named pickups from which the player goes to some other bar.
-fn pickups_that_lead_elsewhere(part: Timeline) -> Set<Int> {
-  var turns = Set<Tick>()
-  for repeat in part.repeats {
-    for pass in 1..repeat.bodies.size {
-      turn = repeat.bodies[pass].start
-      if repeat.bodies[pass - 1].end == turn { turns.add(turn) }
-    }
-  }
-
-  var found = Set<Int>(), leads_to = Map<Size, Size?>()
-  for index, bar in part.bars {
-    if index == 0 or not bar.is_pickup or bar.landmarks.is_empty() { continue }
-    next = part.bars.get(index + 1)?.printed
-    if turns.has(bar.span.end) or leads_to.get_or_insert(bar.printed, next) != next {
-      found.add(index)
-    }
-  }
-
-  found
 }
 
 // Makes a signpost for the barline before the bar `index`, and any pickup that begins or ends
