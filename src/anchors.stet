@@ -12,8 +12,11 @@ pub data Signpost {
   at: Int,            // If it marks a pickup, this is the downbeat after that.
   upbeat: Int = 0,    // the ticks in that pickup
   bar_size: Int = 0,  // the ticks in the bar that's played at `at`
-  origin: Int = 0,    // It's the same for each pass of one typed landmark or change of meter.
   arrival: Arrival = :passed,
+
+  // Which of the part's typed landmarks, changes of meter or repeats it comes from. Each kind is
+  // counted from 0, in the order that they're first played.
+  origin: Int = 0,
 }
 
 // Whether it's a return, an echo or any other pass, as passes.stet explains them. An echo is never

@@ -26,16 +26,16 @@ pub fn of(part: Timeline) -> List<Signpost> {
       if strays.has(index) and not is_landing { continue }
       key = landmark_key(name)
       typed_at = if is_landing { part.bars[index - 1].printed } else { bar.printed }
-      origin: Int = origins.get_or_insert((typed_at, is_landing, key), found.size)
+      origin: Int = origins.get_or_insert((typed_at, is_landing, key), origins.size)
       is_return = not is_landing and returns.is_made_at(part, bar)
       arrival: Arrival = if is_return { :returned } else { :passed }
       found.push(Signpost { ..with_pickup(part, index, key), origin, arrival })
     }
   }
 
-  for name in part.final_landmarks {
+  for nth, name in part.final_landmarks {
     post = with_pickup(part, part.bars.size, landmark_key(name))
-    found.push(Signpost { ..post, origin: found.size })
+    found.push(Signpost { ..post, origin: origins.size + nth })
   }
 
   found

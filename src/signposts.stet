@@ -228,7 +228,7 @@ pub fn landmark_key(name: Str) -> Text {
 // The key has the old meter too, so that an edition that bars a passage differently matches
 // nothing.
 fn meter_changes(part: Timeline) -> List<Signpost> {
-  var changes = List<Signpost>()
+  var changes = List<Signpost>(), origins = Map<Size, Int>()
   for index in 1..part.bars.size {
     (before, bar) = (part.bars[index - 1].full_size, part.bars[index].full_size)
     if before == bar { continue }
@@ -238,7 +238,8 @@ fn meter_changes(part: Timeline) -> List<Signpost> {
     wide = with_pickup(part, index, plain.key)
     is_named = wide.upbeat > 0 and [wide.start(), wide.at].any(tick => has_a_name_at(part, tick))
     change = if is_named { wide } else { plain }
-    changes.push(Signpost { ..change, origin: part.bars[index].printed })
+    origin: Int = origins.get_or_insert(part.bars[index].printed, origins.size)
+    changes.push(Signpost { ..change, origin })
   }
 
   changes
@@ -250,7 +251,6 @@ fn has_a_name_at(part: Timeline, barline: Tick) -> Bool {
 
 const repeat_end = "end"
 
-// Each has the index of its repeat as its origin.
 fn repeat_signs(part: Timeline) -> List<Signpost> {
   var signs = List<Signpost>()
   for origin, repeat in part.repeats {
