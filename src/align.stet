@@ -8,10 +8,11 @@ import ./cuts
 import ./echoes
 import ./edges { Edges }
 import ./gaps
+import ./meter_changes
 import ./passes
 import ./pickups
 import ./returns
-import ./signposts { Clue, Landmarked, Side, landmarked, share_a_meter }
+import ./signposts { Landmarked, Side, landmarked }
 import ./timeline { Repeat, Tick, Timeline }
 
 // Both parts have to be measured in the same ticks.
@@ -104,7 +105,7 @@ fn best_edges(first: Landmarked, second: Landmarked, same: [Stretch]) -> Edges {
     (ours, theirs) = signposts.sides(first, second, reading.inner)
     var pieces = List<Stretch>(), matches = 0, cut_count = 0, parts_a_pickup = false
     for index, stretch in reading.outer_stretches(same) {
-      Agreement { pairs, score } = agree(ours, theirs, stretch, :landmark)
+      Agreement { pairs, score } = agree_on_landmarks(ours, theirs, stretch)
       pieces.append(pickups.split(ours, theirs, stretch, pairs))
       matches += score.matches
       cut_count += score.cuts
@@ -141,16 +142,18 @@ fn examine(first: Side, second: Side, stretch: Stretch, matched: Anchor) -> Find
 
   if stretch.is_one_sided() { return :whole(:missing) }
 
-  // Equal lengths aren't enough, since signposts may show that cuts cancel each other out.
-  var has_cut = false
-  for clue in [Clue.landmark, Clue.meter_change] {
-    agreement = agree(first, second, stretch, clue, has_cut)
-    pieces = pickups.split(first, second, stretch, agreement.pairs)
-    if pieces.size > 1 { return :at_signposts(pieces) }
-    if agreement.score.cuts > 0 { has_cut = true }
-  }
+  // The clues are tried in order of how far they're trusted.
+  names = agree_on_landmarks(first, second, stretch)
+  by_names = pickups.split(first, second, stretch, names.pairs)
+  if by_names.size > 1 { return :at_signposts(by_names) }
 
+  meters = meter_changes.agree(first, second, stretch, has_cut: names.score.cuts > 0)
+  by_meters = pickups.split(first, second, stretch, meters.pairs)
+  if by_meters.size > 1 { return :at_signposts(by_meters) }
+
+  // Equal lengths aren't enough, since signposts may show that cuts cancel each other out.
   if stretch.difference() == 0 {
+    has_cut = names.score.cuts > 0 or meters.score.cuts > 0
     return :whole(if has_cut { :unsure } else { :paired })
   }
 
@@ -185,7 +188,8 @@ fn split_at_repeats(
     return none
   }
 
-  signs = agree(first, second, stretch, :repeat_sign).pairs
+  (our_signs, their_signs) = signposts.in_stretch(first, second, stretch, :repeat_sign)
+  signs = anchors.agree(our_signs, their_signs, stretch).pairs
   if pickups.keep_apart(first.part, ours, second.part, theirs, signs) { return none }
 
   pieces = stretch.split_at(signs.map(pair => pair.downbeats()))
@@ -208,45 +212,9 @@ fn repeats_after_own_landmark(
   })
 }
 
-// `has_cut` says that another clue has shown a cut in the stretch.
-fn agree(
-  first: Side,
-  second: Side,
-  stretch: Stretch,
-  clue: Clue,
-  has_cut: Bool = false,
-) -> Agreement {
-  found = signposts.in_stretch(first, second, stretch, clue)
-  var ours = found.0[..], theirs = found.1[..]
-
-  // If both parts are in one meter just inside an edge, a change there that they don't share comes
-  // from a difference beyond it, such as a cut. It mustn't be matched with one further in.
-  if clue is :meter_change {
-    (start, end) = (stretch.start(), stretch.end())
-    (our_first, their_first) =
-      (key_at(ours.first(), start.first), key_at(theirs.first(), start.second))
-    if our_first != their_first and share_a_meter(first, start.first, second, start.second) {
-      if our_first is not none { ours = ours[1..] }
-      if their_first is not none { theirs = theirs[1..] }
-    }
-
-    (our_last, their_last) = (key_at(ours.last(), end.first), key_at(theirs.last(), end.second))
-    if our_last != their_last and share_a_meter(first, end.first - 1, second, end.second - 1) {
-      if our_last is not none { ours = ours[..ours.size - 1] }
-      if their_last is not none { theirs = theirs[..theirs.size - 1] }
-    }
-  }
-
-  agreement = if clue is :landmark {
-    echoes.agree(first, ours, second, theirs, stretch)
-  } else {
-    anchors.agree(ours, theirs, stretch)
-  }
-
-  if clue is :repeat_sign or (agreement.score.cuts == 0 and not has_cut) { return agreement }
+fn agree_on_landmarks(first: Side, second: Side, stretch: Stretch) -> Agreement {
+  (ours, theirs) = signposts.in_stretch(first, second, stretch, :landmark)
+  agreement = echoes.agree(first, ours, second, theirs, stretch)
+  if agreement.score.cuts == 0 { return agreement }
   Agreement { ..agreement, pairs: passes.after_first_passes(agreement.pairs, ours, theirs) }
-}
-
-fn key_at(signpost: read Signpost?, tick: Tick) -> Str? {
-  if signpost is some(found) and found.start() <= tick <= found.at { found.key[..] } else { none }
 }

@@ -4,6 +4,7 @@ import unicode
 import ./anchors { Anchor, Signpost, Stretch }
 import ./echoes { Echo }
 import ./gaps { Gaps }
+import ./meter_changes
 import ./passes
 import ./timeline { Repeat, Span, Tick, Timeline }
 
@@ -55,7 +56,7 @@ fn Side.new(part: Timeline, inner: Span, take found: List<Signpost>) -> Side {
     landmark_keys: Set.of(found.map(landmark => landmark.key)),
     echoes: echoes.of(part, found),
     landmarks: found,
-    meter_changes: moved_into(part, inner, meter_changes(part)),
+    meter_changes: moved_into(part, inner, meter_changes.of(part)),
     repeat_signs: moved_into(part, inner, repeat_signs(part)),
   }
 
@@ -223,30 +224,6 @@ pub fn with_pickup(part: Timeline, index: Int, take key: Text) -> Signpost {
 // Editions differ in capitals, spacing and full stops, as in "G. P." and "gp".
 pub fn landmark_key(name: Str) -> Text {
   unicode.name_key(unicode.words(name.replace(".", " ")).join(""))
-}
-
-// The key has the old meter too, so that an edition that bars a passage differently matches
-// nothing.
-fn meter_changes(part: Timeline) -> List<Signpost> {
-  var changes = List<Signpost>(), origins = Map<Size, Int>()
-  for index in 1..part.bars.size {
-    (before, bar) = (part.bars[index - 1].full_size, part.bars[index].full_size)
-    if before == bar { continue }
-
-    // A change beside a named pickup belongs to that section, just as its name does.
-    plain = Signpost { key: "{before} {bar}", at: part.bars[index].span.start }
-    wide = with_pickup(part, index, plain.key)
-    is_named = wide.upbeat > 0 and [wide.start(), wide.at].any(tick => has_a_name_at(part, tick))
-    change = if is_named { wide } else { plain }
-    origin: Int = origins.get_or_insert(part.bars[index].printed, origins.size)
-    changes.push(Signpost { ..change, origin })
-  }
-
-  changes
-}
-
-fn has_a_name_at(part: Timeline, barline: Tick) -> Bool {
-  part.bars.get(part.index_at(barline))?.landmarks.is_empty() == false
 }
 
 const repeat_end = "end"
