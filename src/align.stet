@@ -2,7 +2,7 @@
 // stretch is divided again until it has no more to go by. Then its two lengths say whether it has a
 // cut.
 import ./agreed { Agreed }
-import ./anchors { Agreement, Anchor, Signpost, Stretch, between }
+import ./anchors { Agreement, Anchor, Stretch, between }
 import ./concordance { Concordance, Kind, Step }
 import ./cuts
 import ./echoes
@@ -11,9 +11,10 @@ import ./gaps
 import ./meter_changes
 import ./passes
 import ./pickups
+import ./repeat_signs
 import ./returns
 import ./signposts { Landmarked, Side, landmarked }
-import ./timeline { Repeat, Tick, Timeline }
+import ./timeline { Timeline }
 
 // Both parts have to be measured in the same ticks.
 pub fn align(first: Timeline, second: Timeline, agreed: Agreed = Agreed.nothing()) -> Concordance {
@@ -157,59 +158,12 @@ fn examine(first: Side, second: Side, stretch: Stretch, matched: Anchor) -> Find
     return :whole(if has_cut { :unsure } else { :paired })
   }
 
-  if split_at_repeats(first, second, stretch, matched) is some(pieces) {
+  if repeat_signs.split(first, second, stretch, matched) is some(pieces) {
     return :at_signposts(pieces)
   }
 
   by_cuts = stretch.split_at(cuts.locate(first, second, stretch))
   if by_cuts.size > 1 { :at_cuts(by_cuts) } else { :whole(:unsure) }
-}
-
-// Repeats have no names, and either edition may write one out. So they're only taken to be the same
-// ones if both parts have equally many, none of them may be in a section that the other part lacks,
-// their signs are on the same side of any pickup, and matching them needs no cut in the longer
-// part.
-fn split_at_repeats(
-  first: Side,
-  second: Side,
-  stretch: Stretch,
-  matched: Anchor,
-) -> List<Stretch>? {
-  // A part that doesn't divide the bar may have the stretch's pickup at the end of an earlier
-  // repeat.
-  body = signposts.from_downbeat(first, second, stretch)
-  our_repeats = first.part.repeats_in(body.first)
-  their_repeats = second.part.repeats_in(body.second)
-  if our_repeats.size != their_repeats.size { return none }
-
-  (ours, theirs) = signposts.in_stretch(first, second, stretch, :landmark)
-  if repeats_after_own_landmark(our_repeats, ours, theirs, matched.first)
-      or repeats_after_own_landmark(their_repeats, theirs, ours, matched.second) {
-    return none
-  }
-
-  (our_signs, their_signs) = signposts.in_stretch(first, second, stretch, :repeat_sign)
-  signs = anchors.agree(our_signs, their_signs, stretch).pairs
-  if pickups.keep_apart(first.part, ours, second.part, theirs, signs) { return none }
-
-  pieces = stretch.split_at(signs.map(pair => pair.downbeats()))
-  is_one_way = pieces.sum(piece => piece.difference()) == stretch.difference()
-  if pieces.size > 1 and is_one_way { pieces } else { none }
-}
-
-// Whether one of our repeats begins at or after a landmark of ours that isn't among theirs. One at
-// `matched` doesn't count, since the parts are known to be together there.
-fn repeats_after_own_landmark(
-  repeats: [Repeat],
-  ours: [Signpost],
-  theirs: [Signpost],
-  matched: Tick,
-) -> Bool {
-  last_repeat = repeats.last() else return false
-  their_keys = Set.of(theirs.map(landmark => landmark.key))
-  ours.any(landmark => {
-    matched < landmark.start() <= last_repeat.span.start and not their_keys.has(landmark.key)
-  })
 }
 
 fn agree_on_landmarks(first: Side, second: Side, stretch: Stretch) -> Agreement {

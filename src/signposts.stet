@@ -6,17 +6,18 @@ import ./echoes { Echo }
 import ./gaps { Gaps }
 import ./meter_changes
 import ./passes
-import ./timeline { Repeat, Span, Tick, Timeline }
+import ./repeat_signs
+import ./timeline { Span, Tick, Timeline }
 
-// In order of how far they're trusted.
-pub type Clue = landmark | meter_change | repeat_sign
+// The signposts that go with a named pickup.
+pub type Clue = landmark | meter_change
 
 pub type Signposts {
   landmarks: List<Signpost>,
   landmark_keys: Set<Text>,
   pub readonly echoes: List<Echo>,
   meter_changes: List<Signpost>,
-  repeat_signs: List<Signpost>,
+  pub readonly repeat_signs: List<Signpost>,
 }
 
 // One of the two parts that are being aligned.
@@ -57,7 +58,7 @@ fn Side.new(part: Timeline, inner: Span, take found: List<Signpost>) -> Side {
     echoes: echoes.of(part, found),
     landmarks: found,
     meter_changes: moved_into(part, inner, meter_changes.of(part)),
-    repeat_signs: moved_into(part, inner, repeat_signs(part)),
+    repeat_signs: moved_into(part, inner, repeat_signs.of(part)),
   }
 
   Side { part, signposts }
@@ -181,32 +182,21 @@ fn Signposts.between_pickups(
   opening: Tick,
   closing: Tick,
 ) -> List<Signpost> {
-  downbeat = span.start + opening
-
-  // A repeat sign says just where the player turns back, so it doesn't move with a name.
-  if clue is :repeat_sign {
-    return @within(clue, span).filter(sign => sign.key != repeat_end or sign.at >= downbeat)
+  all = match clue {
+    :landmark => @landmarks[..]
+    :meter_change => @meter_changes[..]
   }
 
-  @within(clue, Span { ..span, end: span.end + closing }).map(post => {
-    upbeat = if post.at == downbeat { opening } else { post.upbeat }
+  within(all, Span { ..span, end: span.end + closing }).map(post => {
+    upbeat = if post.at == span.start + opening { opening } else { post.upbeat }
     clamped(Signpost { ..post, upbeat }, span)
   })
 }
 
 // Includes those at either end of the span.
-fn Signposts.within(self, clue: Clue, span: Span) -> [Signpost] {
-  all = match clue {
-    :landmark => @landmarks[..]
-    :meter_change => @meter_changes[..]
-    :repeat_sign => @repeat_signs[..]
-  }
-
-  all[
-    all.partition_point(post => post.at < span.start)..all.partition_point(
-      post => post.at <= span.end
-    )
-  ]
+pub fn within(signposts: [Signpost], span: Span) -> [Signpost] {
+  later = signposts[signposts.partition_point(post => post.at < span.start)..]
+  later[..later.partition_point(post => post.at <= span.end)]
 }
 
 // Makes a signpost for the barline before the bar `index`, and any pickup that begins or ends
@@ -224,26 +214,4 @@ pub fn with_pickup(part: Timeline, index: Int, take key: Text) -> Signpost {
 // Editions differ in capitals, spacing and full stops, as in "G. P." and "gp".
 pub fn landmark_key(name: Str) -> Text {
   unicode.name_key(unicode.words(name.replace(".", " ")).join(""))
-}
-
-const repeat_end = "end"
-
-fn repeat_signs(part: Timeline) -> List<Signpost> {
-  var signs = List<Signpost>()
-  for origin, repeat in part.repeats {
-    for index, body in repeat.bodies {
-      signs.push(Signpost { key: "pass {index}", at: body.start, origin })
-    }
-
-    signs.push(Signpost { key: repeat_end, at: repeat.span.end, origin })
-  }
-
-  signs
-}
-
-// Returns when the player meets the sign that a signpost stands for. They come to a '|:' both from
-// the music before it and from the end of a pass.
-pub fn meetings(part: Timeline, sign: Signpost) -> List<Tick> {
-  Repeat { span, bodies, .. } = part.repeats[sign.origin]
-  if sign.key == repeat_end { [span.end] } else { [span.start, bodies[1].start] }
 }
