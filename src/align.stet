@@ -5,15 +5,14 @@ import ./agreed { Agreed }
 import ./anchors { Agreement, Anchor, Stretch, between }
 import ./concordance { Concordance, Kind, Step }
 import ./cuts
-import ./echoes
 import ./edges { Edges }
 import ./gaps
+import ./landmarks { Landmarked, landmarked }
 import ./meter_changes
-import ./passes
 import ./pickups
 import ./repeat_signs
 import ./returns
-import ./signposts { Landmarked, Side, landmarked }
+import ./signposts { Side }
 import ./timeline { Timeline }
 
 // Both parts have to be measured in the same ticks.
@@ -46,8 +45,8 @@ fn steps_without_gaps(first: Timeline, second: Timeline, agreed: Agreed) -> List
   Agreed { same, only_first, only_second } = agreed
   if first.without(only_first) is some(ours) and second.without(only_second) is some(theirs) {
     return steps_around(
-      signposts.landmarked_without(first, only_first, ours),
-      signposts.landmarked_without(second, only_second, theirs),
+      landmarks.landmarked_without(first, only_first, ours),
+      landmarks.landmarked_without(second, only_second, theirs),
       same.map(it => Stretch {
         first: only_first.closed(it.first),
         second: only_second.closed(it.second),
@@ -106,7 +105,7 @@ fn best_edges(first: Landmarked, second: Landmarked, same: [Stretch]) -> Edges {
     (ours, theirs) = signposts.sides(first, second, reading.inner)
     var pieces = List<Stretch>(), matches = 0, cut_count = 0, parts_a_pickup = false
     for index, stretch in reading.outer_stretches(same) {
-      Agreement { pairs, score } = agree_on_landmarks(ours, theirs, stretch)
+      Agreement { pairs, score } = landmarks.agree(ours, theirs, stretch)
       pieces.append(pickups.split(ours, theirs, stretch, pairs))
       matches += score.matches
       cut_count += score.cuts
@@ -144,7 +143,7 @@ fn examine(first: Side, second: Side, stretch: Stretch, matched: Anchor) -> Find
   if stretch.is_one_sided() { return :whole(:missing) }
 
   // The clues are tried in order of how far they're trusted.
-  names = agree_on_landmarks(first, second, stretch)
+  names = landmarks.agree(first, second, stretch)
   by_names = pickups.split(first, second, stretch, names.pairs)
   if by_names.size > 1 { return :at_signposts(by_names) }
 
@@ -164,11 +163,4 @@ fn examine(first: Side, second: Side, stretch: Stretch, matched: Anchor) -> Find
 
   by_cuts = stretch.split_at(cuts.locate(first, second, stretch))
   if by_cuts.size > 1 { :at_cuts(by_cuts) } else { :whole(:unsure) }
-}
-
-fn agree_on_landmarks(first: Side, second: Side, stretch: Stretch) -> Agreement {
-  (ours, theirs) = signposts.in_stretch(first, second, stretch, :landmark)
-  agreement = echoes.agree(first, ours, second, theirs, stretch)
-  if agreement.score.cuts == 0 { return agreement }
-  Agreement { ..agreement, pairs: passes.after_first_passes(agreement.pairs, ours, theirs) }
 }

@@ -2,7 +2,8 @@
 // retype a landmark that the other passes only once, and that mustn't be taken for the next
 // section's. passes.stet says what these words mean.
 import ./anchors { Agreement, Pair, Score, Signpost, Stretch }
-import ./signposts { Side, at_moment, is_among, landmark_key, with_pickup }
+import ./landmarks { landmark_key, put_in_one_order }
+import ./signposts { Side, at_moment, is_among, with_pickup }
 import ./timeline { Repeat, Span, Tick, Timeline }
 
 // `typed_at` is where its landmark is first passed.
@@ -188,8 +189,8 @@ fn may_repeat(part: Timeline, typed: Tick, again: Tick) -> Bool {
   repeat.span.end > span.end
 }
 
-fn merged(echoes: [Signpost], landmarks: [Signpost]) -> List<Signpost> {
-  (echoes + landmarks).sorted_by(post => post.at)
+fn merged(echoes: [Signpost], passed: [Signpost]) -> List<Signpost> {
+  (echoes + passed).sorted_by(post => post.at)
 }
 
 // An echo may share its barline with a landmark that's passed there.
@@ -198,7 +199,7 @@ fn agree_with_echoes(
   take theirs: List<Signpost>,
   stretch: Stretch,
 ) -> Agreement {
-  signposts.put_in_one_order(edit ours, edit theirs)
+  put_in_one_order(edit ours, edit theirs)
   anchors.agree(ours, theirs, stretch)
 }
 

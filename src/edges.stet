@@ -2,7 +2,7 @@
 // cut. One prints an upbeat alone, say, where the other fills up its bar with rests.
 import ./anchors { Anchor, Stretch, between }
 import ./concordance { Step }
-import ./signposts { landmark_key }
+import ./landmarks { landmark_key }
 import ./timeline { PlayedBar, Tick, Timeline }
 
 // Each part plays `opening`, an upbeat that both have, the `inner` stretch, and then `closing`.

@@ -3,8 +3,8 @@ import printf
 import unicode
 import ./concordance { Passage, follow_on }
 import ./editions { Editions }
+import ./landmarks { landmark_key }
 import ./places { length_text, span_text }
-import ./signposts { landmark_key }
 import ./timeline { PlayedBar, Span, Timeline }
 
 // Returns what each row of the table is about.

@@ -12,8 +12,9 @@
 //   on the second time through `"A" |: bar :|`. A part that writes that out may retype the name
 //   there, so echoes.stet may add it to the passes.
 import ./anchors { Arrival, Pair, Signpost }
+import ./landmarks { landmark_key }
 import ./returns
-import ./signposts { landmark_key, with_pickup }
+import ./signposts { with_pickup }
 import ./timeline { Tick, Timeline }
 
 // Returns each pass of each landmark, in playing order.

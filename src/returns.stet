@@ -2,8 +2,9 @@
 // passes.stet says what these words mean.
 import ./anchors { Pair, Signpost, Stretch }
 import ./echoes
+import ./landmarks { Landmarked }
 import ./passes
-import ./signposts { Landmarked, at_moment, is_among }
+import ./signposts { at_moment, is_among }
 import ./timeline { PlayedBar, Span, Tick, Timeline }
 
 // Whether the bar starts a later time through a repeat. If that begins with a pickup, the bar after

@@ -1,11 +1,9 @@
 // What's printed alike in every part of a piece, and so can be matched between two of them. Rests
 // aren't, since each instrument has its own.
-import unicode
 import ./anchors { Anchor, Signpost, Stretch }
 import ./echoes { Echo }
-import ./gaps { Gaps }
+import ./landmarks { Landmarked, put_in_one_order }
 import ./meter_changes
-import ./passes
 import ./repeat_signs
 import ./timeline { Span, Tick, Timeline }
 
@@ -22,26 +20,6 @@ pub type Signposts {
 
 // One of the two parts that are being aligned.
 pub data Side { part: read Timeline, signposts: Signposts }
-
-// A part, with its landmarks in playing order.
-pub data Landmarked { part: read Timeline, landmarks: List<Signpost> }
-
-pub fn landmarked(part: Timeline) -> Landmarked { Landmarked { part, landmarks: passes.of(part) } }
-
-// `rest` is the `whole` part without its gaps. A landmark at either edge of a gap still counts, and
-// so does one on the other side of a pickup there. They're found in the whole part, since it takes
-// its jumps to say when each is passed.
-pub fn landmarked_without(whole: Timeline, gaps: Gaps, rest: Timeline) -> Landmarked {
-  opening = whole.bars[0]
-  kept = passes.of(whole).filter_map(post => {
-    start = if opening.is_pickup and post.at == opening.span.end { 0 } else { post.start() }
-    if gaps.surround(start, post.at) { return none }
-    index = rest.index_at(gaps.closed_tick(post.start()))
-    Signpost { ..with_pickup(rest, index, post.key), origin: post.origin, arrival: post.arrival }
-  })
-
-  Landmarked { part: rest, landmarks: kept }
-}
 
 // A signpost outside `inner` counts as at its edge, so that it doesn't matter whether a tempo is
 // typed before an opening pickup or after it.
@@ -82,44 +60,6 @@ fn moved_into(part: Timeline, span: Span, take signposts: List<Signpost>) -> Lis
 pub fn clamped(take post: Signpost, span: Span) -> Signpost {
   at = post.at.clamp(span.start, span.end)
   Signpost { ..post, at, upbeat: at - post.start().clamp(span.start, span.end) }
-}
-
-// Returns each two keys that share a barline, the lesser first.
-fn pairs_at_a_barline(found: [Signpost]) -> Set<(Text, Text)> {
-  var pairs = Set<(Text, Text)>()
-  for barline in found.chunks_by(post => post.at) {
-    for lesser in barline {
-      for greater in barline {
-        if lesser.key < greater.key { pairs.add((lesser.key, greater.key)) }
-      }
-    }
-  }
-
-  pairs
-}
-
-// Signposts only match in order, so two that both parts have at one barline need the same order in
-// both. Others stay as they were typed, since their order says where a cut lies between them.
-pub fn put_in_one_order(edit ours: [Signpost], edit theirs: [Signpost]) {
-  pairs = pairs_at_a_barline(ours).intersection(pairs_at_a_barline(theirs))
-  put_in_order(edit ours, pairs)
-  put_in_order(edit theirs, pairs)
-}
-
-fn put_in_order(edit found: [Signpost], pairs: Set<(Text, Text)>) {
-  var is_settled = false
-  while not is_settled {
-    is_settled = true
-    for early in 0..found.size {
-      for late in early + 1..found.size {
-        if found[late].at != found[early].at { break }
-        if pairs.has((found[late].key, found[early].key)) {
-          found.swap(early, late)
-          is_settled = false
-        }
-      }
-    }
-  }
 }
 
 pub fn Signposts.has_landmark(self, key: Str) -> Bool { @landmark_keys.has(key) }
@@ -209,9 +149,4 @@ pub fn with_pickup(part: Timeline, index: Int, take key: Text) -> Signpost {
   }
 
   Signpost { key, at: part.bars.get(index)?.span.start else part.span().end }
-}
-
-// Editions differ in capitals, spacing and full stops, as in "G. P." and "gp".
-pub fn landmark_key(name: Str) -> Text {
-  unicode.name_key(unicode.words(name.replace(".", " ")).join(""))
 }
