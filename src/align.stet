@@ -12,7 +12,7 @@ import ./meter_changes
 import ./pickups
 import ./repeat_signs
 import ./returns
-import ./signposts { Side }
+import ./sides { Side }
 import ./timeline { Timeline }
 
 // Both parts have to be measured in the same ticks.
@@ -83,7 +83,7 @@ fn steps_around(take first: Landmarked, take second: Landmarked, same: [Stretch]
   likeliest = edges.readings(first.part, second.part, [])[0]
   returns.count_names_alike(edit first, edit second, likeliest.inner)
   reading = best_edges(first, second, same)
-  (ours, theirs) = signposts.sides(first, second, reading.inner)
+  (ours, theirs) = sides.of(first, second, reading.inner)
   var steps = List<Step>(), start = reading.start()
   for stretch in same {
     divide(ours, theirs, between(start, stretch.start()), start, edit steps)
@@ -102,7 +102,7 @@ fn best_edges(first: Landmarked, second: Landmarked, same: [Stretch]) -> Edges {
   readings = edges.readings(first.part, second.part, same)
   if readings.size == 1 { return readings[0] }
   readings.min_by(reading => {
-    (ours, theirs) = signposts.sides(first, second, reading.inner)
+    (ours, theirs) = sides.of(first, second, reading.inner)
     var pieces = List<Stretch>(), matches = 0, cut_count = 0, parts_a_pickup = false
     for index, stretch in reading.outer_stretches(same) {
       Agreement { pairs, score } = landmarks.agree(ours, theirs, stretch)

@@ -4,30 +4,8 @@
 // signposts, and among those need the fewest cuts. A landmark may come round several times, so
 // there can be several best readings. Only what they all agree on is trusted.
 import ./concordance { Kind, Step }
+import ./signposts { Signpost, with_keys_of }
 import ./timeline { Span, Tick }
-
-// Two signposts can match if they have the same key.
-pub data Signpost {
-  key: Text,
-  at: Int,            // If it marks a pickup, this is the downbeat after that.
-  upbeat: Int = 0,    // the ticks in that pickup
-  bar_size: Int = 0,  // the ticks in the bar that's played at `at`
-  arrival: Arrival = :passed,
-
-  // Which of the part's typed landmarks, changes of meter or repeats it comes from. Each kind is
-  // counted from 0, in the order that they're first played.
-  origin: Int = 0,
-}
-
-// Whether it's a return, an echo or any other pass, as passes.stet explains them. An echo is never
-// equal to a pass, which `echoes.corrects` relies on.
-pub type Arrival = passed | returned | echoed
-
-pub fn Signpost.is_return(self) -> Bool { @arrival is :returned }
-
-pub fn Signpost.start(self) -> Int { @at - @upbeat }
-
-fn Signpost.at_start(self) -> Signpost { Signpost { ..self, at: @start(), upbeat: 0 } }
 
 // A signpost of each part, which mark the same place.
 pub data Pair { first: Signpost, second: Signpost }
@@ -106,11 +84,6 @@ pub fn agree(first: [Signpost], second: [Signpost], stretch: Stretch) -> Agreeme
     if most - agreement.score.matches <= slack { return agreement }
     slack = 2 * slack + 1
   }
-}
-
-pub fn with_keys_of(signposts: [Signpost], others: [Signpost]) -> List<Signpost> {
-  keys = Set.of(others.map(other => other.key))
-  signposts.filter(signpost => keys.has(signpost.key))
 }
 
 fn agree_within(first: [Signpost], second: [Signpost], stretch: Stretch, slack: Int) -> Agreement {

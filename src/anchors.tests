@@ -1,5 +1,5 @@
 // Each character is a tick, and a letter is a signpost at the start of its tick.
-fn signposts(picture: Str) -> List<Signpost> {
+fn signposts_in(picture: Str) -> List<Signpost> {
   var found = List<Signpost>()
   for at, byte in picture.bytes {
     if byte != '.' { found.push(Signpost { key: "{Char(byte)}", at }) }
@@ -14,7 +14,7 @@ fn agree_on(first: Str, second: Str) -> Agreement {
     second: Span { start: 0, end: second.size },
   }
 
-  agree(signposts(first), signposts(second), stretch)
+  agree(signposts_in(first), signposts_in(second), stretch)
 }
 
 fn anchors_of(first: Str, second: Str) -> List<(Int, Int)> {

@@ -1,7 +1,7 @@
 // Locates cuts in a stretch that has no more matching signposts to go by. In this module's private
 // functions, a stretch's first part is the longer one.
 import ./anchors { Anchor, Stretch, between }
-import ./signposts { Side }
+import ./sides { Side }
 import ./timeline { Span, Tick, Timeline }
 
 // Returns the moments that are known to correspond, in order.
@@ -22,7 +22,7 @@ pub fn may_end(first: Side, second: Side, stretch: Stretch) -> Bool {
 }
 
 fn likely_cuts(longer: Side, shorter: Side, stretch: Stretch) -> List<Span> {
-  long = signposts.from_downbeat(longer, shorter, stretch).first
+  long = sides.from_downbeat(longer, shorter, stretch).first
   untaken_repeats(longer.part, long, stretch.difference())
     + unshared_sections(longer, shorter, stretch)
 }
@@ -49,7 +49,7 @@ fn locate_in(longer: Side, shorter: Side, stretch: Stretch) -> List<Anchor> {
 // Whether a section begins inside the cut, whose name the shorter part has in this stretch too,
 // and the longer has nowhere else there. Such a name isn't matched if it could be a later pass.
 fn has_a_shared_section(longer: Side, shorter: Side, stretch: Stretch, cut: Span) -> Bool {
-  (ours, theirs) = signposts.in_stretch(longer, shorter, stretch, :landmark)
+  (ours, theirs) = sides.in_stretch(longer, shorter, stretch, :landmark)
   var inside = Set<Text>(), outside = Set<Text>()
   for post in ours {
     if post.start() <= cut.start or post.at >= cut.end {
@@ -160,12 +160,12 @@ fn untaken_repeats(longer: Timeline, long: Span, size: Tick) -> List<Span> {
 // landmark takes its pickup with it.
 fn unshared_sections(longer: Side, shorter: Side, stretch: Stretch) -> List<Span> {
   (long, size) = (stretch.first, stretch.difference())
-  (landmarks, _) = signposts.in_stretch(longer, shorter, stretch, :landmark)
+  (landmarks, _) = sides.in_stretch(longer, shorter, stretch, :landmark)
   ends = Set.of(landmarks.map(landmark => landmark.start()) + [long.end])
-  next_downbeat = long.end + signposts.upbeat_at(longer, shorter, stretch.end())
+  next_downbeat = long.end + sides.upbeat_at(longer, shorter, stretch.end())
   var sections = List<Span>()
   for landmark in landmarks {
-    if shorter.signposts.has_landmark(landmark.key) { continue }
+    if shorter.has_landmark(landmark.key) { continue }
 
     // If a pickup is typed at only one of its ends, it's measured between its downbeats.
     start = landmark.start()
@@ -174,7 +174,7 @@ fn unshared_sections(longer: Side, shorter: Side, stretch: Stretch) -> List<Span
     } else if ends.has(landmark.at + size) {
       // The shorter part may type the next section's pickup, though its name wasn't matched.
       seam = Anchor { first: start + size, second: start - stretch.start().lead() }
-      is_typed = signposts.upbeat_at(longer, shorter, seam) == landmark.upbeat
+      is_typed = sides.upbeat_at(longer, shorter, seam) == landmark.upbeat
       sections.push(Span { start, end: size + if is_typed { start } else { landmark.at } })
     } else if landmark.at + size == next_downbeat {
       sections.push(Span { start: min(start, long.end - size), end: long.end })

@@ -1,9 +1,10 @@
 // Finds a part's echoes, and matches landmarks with their help. A part that writes out a repeat may
 // retype a landmark that the other passes only once, and that mustn't be taken for the next
 // section's. passes.stet says what these words mean.
-import ./anchors { Agreement, Pair, Score, Signpost, Stretch }
+import ./anchors { Agreement, Pair, Score, Stretch }
 import ./landmarks { landmark_key, put_in_one_order }
-import ./signposts { Side, at_moment, is_among, with_pickup }
+import ./sides { Side }
+import ./signposts { Signpost, at_moment, is_among, with_pickup }
 import ./timeline { Repeat, Span, Tick, Timeline }
 
 // `typed_at` is where its landmark is first passed.
@@ -130,8 +131,9 @@ fn Search.in_step(self, lead: Int) -> Agreement? {
   if our_echoes.is_empty() and their_echoes.is_empty() { return none }
 
   (our_posts, their_posts) = (merged(our_echoes, @ours), merged(their_echoes, @theirs))
-  our_moments = anchors.with_keys_of(our_posts, their_posts).map(post => (post.key, post.at - lead))
-  their_moments = anchors.with_keys_of(their_posts, our_posts).map(post => (post.key, post.at))
+  our_moments =
+    signposts.with_keys_of(our_posts, their_posts).map(post => (post.key, post.at - lead))
+  their_moments = signposts.with_keys_of(their_posts, our_posts).map(post => (post.key, post.at))
   if Set.of(our_moments) != Set.of(their_moments) { return none }
   agree_with_echoes(our_posts, their_posts, @stretch)
 }
@@ -145,7 +147,7 @@ fn retyped(side: Side, other: Side, stretch: Stretch, leads: Map<Int, Int>) -> L
     Echo { post, typed_at } = echo
     likely = [stretch.start().lead(), stretch.end().lead(), last, leads.get(typed_at) else last]
     last = likely.first_where(lead => {
-      [typed_at, post.at].all(at => other.signposts.has_landmark_at(post.key, at - lead))
+      [typed_at, post.at].all(at => other.has_landmark_at(post.key, at - lead))
         and may_repeat(other.part, typed_at - lead, post.at - lead)
     }) else continue
 
@@ -158,14 +160,14 @@ fn retyped(side: Side, other: Side, stretch: Stretch, leads: Map<Int, Int>) -> L
 // Returns the echoes where the other part has that landmark, at this lead.
 fn facing_landmarks(side: Side, other: Side, stretch: Stretch, lead: Int) -> List<Signpost> {
   found = in_stretch(side, other, stretch)
-    .filter(echo => other.signposts.has_landmark_at(echo.post.key, echo.post.at - lead))
+    .filter(echo => other.has_landmark_at(echo.post.key, echo.post.at - lead))
   as_signposts(found, stretch.first)
 }
 
 // Includes those on the downbeat after a named pickup that begins where the stretch ends.
 fn in_stretch(side: Side, other: Side, stretch: Stretch) -> [Echo] {
-  all = side.signposts.echoes[..]
-  end = stretch.first.end + signposts.upbeat_at(side, other, stretch.end())
+  all = side.echoes[..]
+  end = stretch.first.end + sides.upbeat_at(side, other, stretch.end())
   later = all[all.partition_point(echo => echo.post.at < stretch.first.start)..]
   later[..later.partition_point(echo => echo.post.at <= end)]
 }

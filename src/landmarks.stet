@@ -1,11 +1,12 @@
 // The names that players type at barlines, such as a tempo: when two are the same, which of them
 // count, and how those in a stretch are matched.
 import unicode
-import ./anchors { Agreement, Signpost, Stretch }
+import ./anchors { Agreement, Stretch }
 import ./echoes
 import ./gaps { Gaps }
 import ./passes
-import ./signposts { Side, with_pickup }
+import ./sides { Side }
+import ./signposts { Signpost, with_pickup }
 import ./timeline { Timeline }
 
 // Editions differ in capitals, spacing and full stops, as in "G. P." and "gp".
@@ -34,7 +35,7 @@ pub fn landmarked_without(whole: Timeline, gaps: Gaps, rest: Timeline) -> Landma
 }
 
 pub fn agree(first: Side, second: Side, stretch: Stretch) -> Agreement {
-  (ours, theirs) = signposts.in_stretch(first, second, stretch, :landmark)
+  (ours, theirs) = sides.in_stretch(first, second, stretch, :landmark)
   agreement = echoes.agree(first, ours, second, theirs, stretch)
   if agreement.score.cuts == 0 { return agreement }
   Agreement { ..agreement, pairs: passes.after_first_passes(agreement.pairs, ours, theirs) }

@@ -1,7 +1,8 @@
 // Finds a part's changes of meter, and matches them in a stretch where landmarks don't divide it.
-import ./anchors { Agreement, Signpost, Stretch }
+import ./anchors { Agreement, Stretch }
 import ./passes
-import ./signposts { Side, share_a_meter, with_pickup }
+import ./sides { Side, share_a_meter }
+import ./signposts { Signpost, with_pickup }
 import ./timeline { Span, Tick, Timeline }
 
 // The key has the old meter too, so that an edition that bars a passage differently matches
@@ -30,7 +31,7 @@ fn has_a_name_at(part: Timeline, barline: Tick) -> Bool {
 
 // `has_cut` says that the landmarks have shown a cut in the stretch.
 pub fn agree(first: Side, second: Side, stretch: Stretch, has_cut: Bool) -> Agreement {
-  found = signposts.in_stretch(first, second, stretch, :meter_change)
+  found = sides.in_stretch(first, second, stretch, :meter_change)
   var ours = found.0[..], theirs = found.1[..]
 
   // If both parts are in one meter just inside an edge, a change there that they don't share comes

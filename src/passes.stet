@@ -11,10 +11,10 @@
 // - An *echo* isn't a pass. The player is back at a landmark's place without going through it, as
 //   on the second time through `"A" |: bar :|`. A part that writes that out may retype the name
 //   there, so echoes.stet may add it to the passes.
-import ./anchors { Arrival, Pair, Signpost }
+import ./anchors { Pair }
 import ./landmarks { landmark_key }
 import ./returns
-import ./signposts { with_pickup }
+import ./signposts { Arrival, Signpost, with_pickup }
 import ./timeline { Tick, Timeline }
 
 // Returns each pass of each landmark, in playing order.

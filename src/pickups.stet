@@ -1,7 +1,7 @@
 // Divides a stretch at its matched signposts, so that a named section begins with its pickup.
 import ./anchors { Anchor, Pair, Stretch, between }
 import ./cuts
-import ./signposts { Side }
+import ./sides { Side }
 import ./timeline { PlayedBar }
 
 // The pairs have to be within the stretch, and in order.
@@ -21,7 +21,7 @@ pub fn split(first: Side, second: Side, stretch: Stretch, pairs: [Pair]) -> List
     if pair.first.upbeat == 0 and pair.second.upbeat == 0 { continue }
     downbeats = pair.downbeats()
     is_apart = between(downbeats, stretch.end()).is_one_sided()
-      or not signposts.share_a_meter(first, stretch.first.start, second, stretch.second.start)
+      or not sides.share_a_meter(first, stretch.first.start, second, stretch.second.start)
     shared = if is_apart { 0 } else { pair.shared_upbeat() }
     at_pickup = stretch.split_at([earlier_by(shared, downbeats)])
     if at_pickup.size > 1 { return at_pickup }

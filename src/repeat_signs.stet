@@ -1,6 +1,7 @@
 // Finds a part's repeat signs, and has every rule about when two parts' signs match.
-import ./anchors { Anchor, Pair, Signpost, Stretch }
-import ./signposts { Side }
+import ./anchors { Anchor, Pair, Stretch }
+import ./sides { Side }
+import ./signposts { Signpost }
 import ./timeline { PlayedBar, Repeat, Span, Tick, Timeline }
 
 const repeat_end = "end"
@@ -29,18 +30,18 @@ pub fn of(part: Timeline) -> List<Signpost> {
 pub fn split(first: Side, second: Side, stretch: Stretch, matched: Anchor) -> List<Stretch>? {
   // A part that doesn't divide the bar may have the stretch's pickup at the end of an earlier
   // repeat.
-  body = signposts.from_downbeat(first, second, stretch)
+  body = sides.from_downbeat(first, second, stretch)
   our_repeats = first.part.repeats_in(body.first)
   their_repeats = second.part.repeats_in(body.second)
   if our_repeats.size != their_repeats.size { return none }
 
-  (ours, theirs) = signposts.in_stretch(first, second, stretch, :landmark)
+  (ours, theirs) = sides.in_stretch(first, second, stretch, :landmark)
   if repeats_after_own_landmark(our_repeats, ours, theirs, matched.first)
       or repeats_after_own_landmark(their_repeats, theirs, ours, matched.second) {
     return none
   }
 
-  upbeat = signposts.upbeat_at(first, second, stretch.start())
+  upbeat = sides.upbeat_at(first, second, stretch.start())
   our_signs = signs_in(first, stretch.first, upbeat)
   their_signs = signs_in(second, stretch.second, upbeat)
   signs = anchors.agree(our_signs, their_signs, stretch).pairs
@@ -69,7 +70,7 @@ fn repeats_after_own_landmark(
 // A repeat sign says just where the player turns back, so it doesn't move with a named pickup as
 // other signposts do. This leaves out the end of an earlier repeat, in the span's opening `upbeat`.
 fn signs_in(side: Side, span: Span, upbeat: Tick) -> List<Signpost> {
-  signposts.within(side.signposts.repeat_signs, span)
+  signposts.within(side.repeat_signs, span)
     .filter(sign => sign.key != repeat_end or sign.at >= span.start + upbeat)
 }
 

@@ -1,10 +1,11 @@
 // Tells which passes are returns, and drops those that the other part's typing rules out.
 // passes.stet says what these words mean.
-import ./anchors { Pair, Signpost, Stretch }
+import ./anchors { Pair, Stretch }
 import ./echoes
 import ./landmarks { Landmarked }
 import ./passes
-import ./signposts { at_moment, is_among }
+import ./sides
+import ./signposts { Signpost, at_moment, is_among }
 import ./timeline { PlayedBar, Span, Tick, Timeline }
 
 // Whether the bar starts a later time through a repeat. If that begins with a pickup, the bar after
@@ -26,8 +27,8 @@ pub fn count_names_alike(edit first: Landmarked, edit second: Landmarked, inner:
 
   // A name may be at several places, so see which are the same, without going by how they're typed.
   (our_rest, their_rest) = (without_returns(first, keys), without_returns(second, keys))
-  (ours, theirs) = signposts.sides(our_rest, their_rest, inner)
-  (our_posts, their_posts) = signposts.in_stretch(ours, theirs, inner, :landmark)
+  (ours, theirs) = sides.of(our_rest, their_rest, inner)
+  (our_posts, their_posts) = sides.in_stretch(ours, theirs, inner, :landmark)
   agreement = echoes.agree(ours, our_posts, theirs, their_posts, inner)
   pairs = passes.after_first_passes(agreement.pairs, our_posts, their_posts)
   drop_returns(edit first, their_outer, pairs)
@@ -37,7 +38,7 @@ pub fn count_names_alike(edit first: Landmarked, edit second: Landmarked, inner:
 // Returns the keys of our returns that the other part has before a '|:'.
 fn typed_both_ways(ours: Landmarked, their_outer: [Signpost]) -> Set<Text> {
   returns = ours.landmarks.filter(post => post.is_return())
-  Set.of(anchors.with_keys_of(returns, their_outer).map(post => post.key))
+  Set.of(signposts.with_keys_of(returns, their_outer).map(post => post.key))
 }
 
 fn without_returns(side: Landmarked, keys: Set<Text>) -> Landmarked {

@@ -1,143 +1,30 @@
-// What's printed alike in every part of a piece, and so can be matched between two of them. Rests
-// aren't, since each instrument has its own.
-import ./anchors { Anchor, Signpost, Stretch }
-import ./echoes { Echo }
-import ./landmarks { Landmarked, put_in_one_order }
-import ./meter_changes
-import ./repeat_signs
-import ./timeline { Span, Tick, Timeline }
+// What's printed alike in every part of a piece, and so can be matched between two of them: a
+// landmark, a change of meter or a repeat sign. Rests aren't, since each instrument has its own.
+// Lists of signposts are in playing order.
+import ./timeline { Span, Timeline }
 
-// The signposts that go with a named pickup.
-pub type Clue = landmark | meter_change
+// Two signposts can match if they have the same key.
+pub data Signpost {
+  key: Text,
+  at: Int,            // If it marks a pickup, this is the downbeat after that.
+  upbeat: Int = 0,    // the ticks in that pickup
+  bar_size: Int = 0,  // the ticks in the bar that's played at `at`
+  arrival: Arrival = :passed,
 
-pub type Signposts {
-  landmarks: List<Signpost>,
-  landmark_keys: Set<Text>,
-  pub readonly echoes: List<Echo>,
-  meter_changes: List<Signpost>,
-  pub readonly repeat_signs: List<Signpost>,
+  // Which of the part's typed landmarks, changes of meter or repeats it comes from. Each kind is
+  // counted from 0, in the order that they're first played.
+  origin: Int = 0,
 }
 
-// One of the two parts that are being aligned.
-pub data Side { part: read Timeline, signposts: Signposts }
+// Whether it's a return, an echo or any other pass, as passes.stet explains them. An echo is never
+// equal to a pass, which `echoes.corrects` relies on.
+pub type Arrival = passed | returned | echoed
 
-// A signpost outside `inner` counts as at its edge, so that it doesn't matter whether a tempo is
-// typed before an opening pickup or after it.
-pub fn sides(first: Landmarked, second: Landmarked, inner: Stretch) -> (Side, Side) {
-  var ours = moved_into(first.part, inner.first, first.landmarks)
-  var theirs = moved_into(second.part, inner.second, second.landmarks)
-  put_in_one_order(edit ours, edit theirs)
-  (Side(first.part, inner.first, ours), Side(second.part, inner.second, theirs))
-}
+pub fn Signpost.is_return(self) -> Bool { @arrival is :returned }
 
-fn Side.new(part: Timeline, inner: Span, take found: List<Signpost>) -> Side {
-  signposts = Signposts {
-    landmark_keys: Set.of(found.map(landmark => landmark.key)),
-    echoes: echoes.of(part, found),
-    landmarks: found,
-    meter_changes: moved_into(part, inner, meter_changes.of(part)),
-    repeat_signs: moved_into(part, inner, repeat_signs.of(part)),
-  }
+pub fn Signpost.start(self) -> Int { @at - @upbeat }
 
-  Side { part, signposts }
-}
-
-// Also drops a signpost that's given twice at one moment.
-fn moved_into(part: Timeline, span: Span, take signposts: List<Signpost>) -> List<Signpost> {
-  var moved = List<Signpost>(), index = 0, first_here = 0
-  for post in take signposts {
-    var inside = clamped(post, span)
-    if moved.last()?.at != inside.at { first_here = moved.size }
-    if moved[first_here..].any(other => other.key == inside.key) { continue }
-    while index < part.bars.size and part.bars[index].span.end <= inside.at { index += 1 }
-    inside.bar_size = part.bars.get(index)?.span.size() else 0
-    moved.push(inside)
-  }
-
-  moved
-}
-
-pub fn clamped(take post: Signpost, span: Span) -> Signpost {
-  at = post.at.clamp(span.start, span.end)
-  Signpost { ..post, at, upbeat: at - post.start().clamp(span.start, span.end) }
-}
-
-pub fn Signposts.has_landmark(self, key: Str) -> Bool { @landmark_keys.has(key) }
-
-pub fn Signposts.has_landmark_at(self, key: Str, at: Int) -> Bool { is_among(@landmarks, key, at) }
-
-pub fn is_among(signposts: [Signpost], key: Str, at: Int) -> Bool {
-  at_moment(signposts, at).any(post => post.key == key)
-}
-
-pub fn at_moment(signposts: [Signpost], at: Int) -> [Signpost] {
-  later = signposts[signposts.partition_point(post => post.at < at)..]
-  later[..later.partition_point(post => post.at == at)]
-}
-
-pub fn share_a_meter(first: Side, ours: Tick, second: Side, theirs: Tick) -> Bool {
-  first.part.bar_at(ours).full_size == second.part.bar_at(theirs).full_size
-}
-
-// If either part is in a pickup with a landmark at this moment, returns the ticks to its downbeat.
-pub fn upbeat_at(first: Side, second: Side, moment: Anchor) -> Tick {
-  max(first.signposts.upbeat_at(moment.first), second.signposts.upbeat_at(moment.second))
-}
-
-fn Signposts.upbeat_at(self, tick: Tick) -> Tick {
-  next = @landmarks.get(@landmarks.partition_point(post => post.at <= tick)) else return 0
-  if next.start() <= tick { next.at - tick } else { 0 }
-}
-
-// Leaves out a named pickup that the stretch begins with.
-pub fn from_downbeat(first: Side, second: Side, stretch: Stretch) -> Stretch {
-  upbeat = upbeat_at(first, second, stretch.start())
-  Stretch { first: skipping(upbeat, stretch.first), second: skipping(upbeat, stretch.second) }
-}
-
-fn skipping(ticks: Tick, span: Span) -> Span {
-  Span { ..span, start: min(span.start + ticks, span.end) }
-}
-
-// Returns each part's signposts in the stretch. If a named pickup begins at one of its edges, those
-// on the next downbeat are at that edge too, even in a part that doesn't divide the bar.
-pub fn in_stretch(
-  first: Side,
-  second: Side,
-  stretch: Stretch,
-  clue: Clue,
-) -> (List<Signpost>, List<Signpost>) {
-  opening = upbeat_at(first, second, stretch.start())
-  closing = upbeat_at(first, second, stretch.end())
-  (
-    first.signposts.between_pickups(clue, stretch.first, opening, closing),
-    second.signposts.between_pickups(clue, stretch.second, opening, closing),
-  )
-}
-
-fn Signposts.between_pickups(
-  self,
-  clue: Clue,
-  span: Span,
-  opening: Tick,
-  closing: Tick,
-) -> List<Signpost> {
-  all = match clue {
-    :landmark => @landmarks[..]
-    :meter_change => @meter_changes[..]
-  }
-
-  within(all, Span { ..span, end: span.end + closing }).map(post => {
-    upbeat = if post.at == span.start + opening { opening } else { post.upbeat }
-    clamped(Signpost { ..post, upbeat }, span)
-  })
-}
-
-// Includes those at either end of the span.
-pub fn within(signposts: [Signpost], span: Span) -> [Signpost] {
-  later = signposts[signposts.partition_point(post => post.at < span.start)..]
-  later[..later.partition_point(post => post.at <= span.end)]
-}
+pub fn Signpost.at_start(self) -> Signpost { Signpost { ..self, at: @start(), upbeat: 0 } }
 
 // Makes a signpost for the barline before the bar `index`, and any pickup that begins or ends
 // there. That leaves out the opening upbeat, which edges.stet deals with.
@@ -149,4 +36,29 @@ pub fn with_pickup(part: Timeline, index: Int, take key: Text) -> Signpost {
   }
 
   Signpost { key, at: part.bars.get(index)?.span.start else part.span().end }
+}
+
+pub fn clamped(take post: Signpost, span: Span) -> Signpost {
+  at = post.at.clamp(span.start, span.end)
+  Signpost { ..post, at, upbeat: at - post.start().clamp(span.start, span.end) }
+}
+
+// Includes those at either end of the span.
+pub fn within(signposts: [Signpost], span: Span) -> [Signpost] {
+  later = signposts[signposts.partition_point(post => post.at < span.start)..]
+  later[..later.partition_point(post => post.at <= span.end)]
+}
+
+pub fn at_moment(signposts: [Signpost], at: Int) -> [Signpost] {
+  later = signposts[signposts.partition_point(post => post.at < at)..]
+  later[..later.partition_point(post => post.at == at)]
+}
+
+pub fn is_among(signposts: [Signpost], key: Str, at: Int) -> Bool {
+  at_moment(signposts, at).any(post => post.key == key)
+}
+
+pub fn with_keys_of(signposts: [Signpost], others: [Signpost]) -> List<Signpost> {
+  keys = Set.of(others.map(other => other.key))
+  signposts.filter(signpost => keys.has(signpost.key))
 }
