@@ -95,29 +95,60 @@ fn steps_around(take first: Landmarked, take second: Landmarked, same: [Stretch]
   reading.around(steps)
 }
 
-// Chooses the reading of the outer bars that suits the landmarks, with the fewest cuts.
+// Chooses the reading of the outer bars that has the fewest drawbacks, or the likeliest of those.
 fn best_edges(first: Landmarked, second: Landmarked, same: [Stretch]) -> Edges {
   claim result.are_unpaired()
 
   readings = edges.readings(first.part, second.part, same)
   if readings.size == 1 { return readings[0] }
-  readings.min_by(reading => {
-    (ours, theirs) = sides.of(first, second, reading.inner)
-    var pieces = List<Stretch>(), matches = 0, cut_count = 0, parts_a_pickup = false
-    for index, stretch in reading.outer_stretches(same) {
-      Agreement { pairs, score } = landmarks.agree(ours, theirs, stretch)
-      pieces.append(pickups.split(ours, theirs, stretch, pairs))
-      matches += score.matches
-      cut_count += score.cuts
+  readings.min_by(reading => drawbacks(first, second, same, reading, likeliest: readings[0]))
+    else panic("there's always the plain reading")
+}
 
-      // If one part opens with a named pickup that the other has further in, they're the same one.
-      if index == 0 {
-        parts_a_pickup = pairs.first()?.has_unequal_upbeats() == true
-      }
+// What tells against a reading of the outer bars. Each field only counts if those above it are
+// equal.
+data Drawbacks {
+  // Bars may be paired with their barlines out of step. That would move notes to the wrong beat
+  // with no flag, so no number of landmarks makes up for it.
+  is_out_of_step: Bool,
+
+  // Matches come before cuts, as they do in a Score. A landmark is something that both players saw,
+  // so a reading mustn't save a cut by ignoring one.
+  minus_matches: Int,
+  cuts: Int,
+
+  // One part opens with a named pickup that the other has further in, and it isn't taken for the
+  // same one. That's only a hint, so it just breaks a tie.
+  parts_a_pickup: Bool,
+}
+
+Drawbacks is Ordered
+
+fn drawbacks(
+  first: Landmarked,
+  second: Landmarked,
+  same: [Stretch],
+  reading: Edges,
+  likeliest: Edges,
+) -> Drawbacks {
+  (ours, theirs) = sides.of(first, second, reading.inner)
+  var pieces = List<Stretch>(), matches = 0, cut_count = 0, parts_a_pickup = false
+  for index, stretch in reading.outer_stretches(same) {
+    Agreement { pairs, score } = landmarks.agree(ours, theirs, stretch)
+    pieces.append(pickups.split(ours, theirs, stretch, pairs))
+    matches += score.matches
+    cut_count += score.cuts
+    if index == 0 {
+      parts_a_pickup = pairs.first()?.has_unequal_upbeats() == true
     }
+  }
 
-    (not reading.is_in_step(readings[0], pieces), -matches, cut_count, parts_a_pickup)
-  }) else panic("there's always the plain reading")
+  Drawbacks {
+    is_out_of_step: not reading.is_in_step(likeliest, pieces),
+    minus_matches: -matches,
+    cuts: cut_count,
+    parts_a_pickup,
+  }
 }
 
 // `matched` is the last place, up to the stretch's start, where the parts are known to be together
