@@ -95,7 +95,9 @@ fn parse_entry(entry: Str, line: Int) -> Excerpt? {
 
 // Returns the numbers that have to divide the ticks in a beat, for its places to be measured.
 pub fn AgreedFile.divisors(self) -> List<Count> {
-  @lines.flat_map(line => (line.first?.divisors() else []) + (line.second?.divisors() else []))
+  @lines.flat_map(
+    line => (line.first?.place.divisors() else []) + (line.second?.place.divisors() else [])
+  )
 }
 
 // Finds its places in the two parts, or else fails at the first line that's at fault.

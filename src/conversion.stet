@@ -251,7 +251,7 @@ fn reason(passage: Passage) -> Str {
 }
 
 fn place_text(part: Timeline, note: Note, span: Span, times: Times) -> Text {
-  if note.place.beat is none {
+  if note.beat() is none {
     places.span_text(part, span, times)
   } else {
     places.point_text(part, span.start, times)

@@ -2,6 +2,7 @@ import ./helpers { quarter, timeline_of }
 import ./oddities { Phrase, odd_part }
 import ./places
 import ./printer { Piece, print }
+import ./fraction
 
 const minuet = "time 3/4 pickup 1/4 |: bars 3 [1 bar :| [2 number 4 bar ] bars 2"
 

@@ -1,18 +1,16 @@
 // Reads a list of rehearsal notes, and finds the music that each is about.
 import unicode
-import ./fraction { Count, Fraction }
+import ./fraction { Count }
 import ./mistake { Mistake }
 import ./part { Label }
 import ./places { ordinal }
 import ./timeline { PlayedBar, Span, Timeline }
+import ./typed_places { Beat, Place }
 
 pub data Note { place: Place, text: Text, line: Int }
 
-// With no `time`, it means every time through. Only a single bar can have a `beat`.
-pub data Place { first: Label, last: Label, beat: Beat? = none, time: Count? = none }
-
-// A beat of a bar, and how far into that beat.
-pub data Beat { number: Count, part: Fraction? }
+// Only a note on a single bar can have one. It means just the moment when that beat falls.
+pub fn Note.beat(self) -> Beat? { @place.first.beat }
 
 // Each line is like "12-15 (2nd time): softer".
 pub fn parse(text: Str) -> List<Note> {
@@ -29,7 +27,7 @@ pub fn parse(text: Str) -> List<Note> {
     if content.is_empty() or content.starts_with("#") { continue }
     (place_text, some(note_text)) = content.cut(':')
       else fail Mistake { line, message: "a note is a place, a colon and its text" }
-    place = parse_place(place_text) else fail Mistake {
+    place = typed_places.parse(typed_places.words_of(place_text)) else fail Mistake {
       line,
       message: "a place is like '12', '12-15', '12 beat 2+1/2' or '12 (2nd time)'",
     }
@@ -47,64 +45,13 @@ spec fn note_lines(lines: [Str]) -> [Int] {
   note_lines(lines[..lines.size - 1]) + if is_note { [lines.size - 1] } else { [] }
 }
 
-fn parse_place(text: Str) -> Place? {
-  spaced = spaced_out(text)
-  var words = unicode.words(spaced)
-  if words is ["bar" | "bars", ..] { _ = words.remove(0) }
-  time = take_time(edit words)
-  first = try parse_label(try words.first())
-  match words {
-    [_] => Place { first, last: first, time }
-    [_, "-", last] => Place { first, last: try parse_label(last), time }
-    [_, "beat", beat] => Place { first, last: first, beat: try parse_beat(beat), time }
-    else => none
-  }
-}
-
-// Puts a place in lower case, with only spaces between its words, and with each dash as a word.
-pub fn spaced_out(text: Str) -> Text {
-  var spaced = text.lower_ascii().replace("–", "-").replace("-", " - ")
-  for mark in ["(", ")", ","] { spaced = spaced.replace(mark, " ") }
-  spaced
-}
-
-// Removes a time through from the end of the words, if they end with one.
-pub fn take_time(edit words: List<Str>) -> Count? {
-  if words.last() != "time" or words.size < 2 { return none }
-  time = try parse_ordinal(words[words.size - 2])
-  words.truncate(words.size - 2)
-  time
-}
-
-const digits = ascii_set("0123456789")
-
-pub fn parse_label(word: Str) -> Label? {
-  end = word.skip(0, digits)
-  if not word[end..].bytes.all(byte => byte.is_letter()) { return none }
-  Label { number: try word[..end].parse_digits(10), letter: word[end..] }
-}
-
-fn parse_ordinal(word: Str) -> Count? {
-  count = try fraction.parse_count(word[..word.skip(0, digits)])
-  if word == ordinal(count) { count } else { none }
-}
-
-pub fn parse_beat(word: Str) -> Beat? {
-  (whole, rest) = word.cut('+')
-  number = try fraction.parse_count(whole)
-  part = try fraction.parse(rest else return Beat { number, part: none })
-  if part.top < part.bottom { Beat { number, part } } else { none }
-}
-
 // Returns the numbers that have to divide the ticks in a beat, for these notes to be measured.
-pub fn divisors(notes: [Note]) -> List<Count> {
-  notes.filter_map(note => note.place.beat?.part?.bottom)
-}
+pub fn divisors(notes: [Note]) -> List<Count> { notes.flat_map(note => note.place.divisors()) }
 
 // Whether the span has nothing from a time through other than the one that the note names.
 pub spec fn Note.keeps_its_time(self, part: Timeline, span: Span) -> Bool {
   every bar in part.bars {
-    if bar.span.overlaps(span) and bar.time is some(played) and @place.time is some(named) {
+    if bar.span.overlaps(span) and bar.time is some(played) and @place.time() is some(named) {
       played == named
     }
   }
@@ -113,13 +60,13 @@ pub spec fn Note.keeps_its_time(self, part: Timeline, span: Span) -> Bool {
 // Whether the note is about this playing of a bar, if its place is in these printed bars.
 spec fn Note.is_about(self, bar: PlayedBar, printed: (Size, Size)) -> Bool {
   printed.0 <= bar.printed <= printed.1
-    and (@place.time is none or bar.time is none or bar.time == @place.time)
+    and (@place.time() is none or bar.time is none or bar.time == @place.time())
 }
 
 // Whether the spans have just those ticks of the bar that the note means.
 spec fn Note.is_found_in(self, spans: [Span], bar: PlayedBar) -> Bool {
   every tick in bar.span.start..bar.span.end {
-    is_meant = if @place.beat is some(beat) { beat.falls_on(bar, tick) } else { true }
+    is_meant = if @beat() is some(beat) { beat.falls_on(bar, tick) } else { true }
     is_meant == any span in spans { span.has(tick) }
   }
 }
@@ -150,7 +97,7 @@ pub fn Note.spans(self, part: Timeline) -> List<Span> {
 
   printed = @printed_range(part)
   (start, last) = printed
-  if @place.time is some(time) {
+  if @place.time() is some(time) {
     if not part.bars.any(bar => start <= bar.printed <= last and (bar.time else 1) == time) {
       fail @mistake("{part.name} doesn't play that a {ordinal(time)} time")
     }
@@ -175,8 +122,8 @@ pub fn Note.spans(self, part: Timeline) -> List<Span> {
     if not (start <= bar.printed <= last) { continue }
 
     // A range may run on into bars that are only played once.
-    if @place.time is some(time) and (bar.time else time) != time { continue }
-    span = if @place.beat is some(beat) { beat.within(bar) else continue } else { bar.span }
+    if @place.time() is some(time) and (bar.time else time) != time { continue }
+    span = if @beat() is some(beat) { beat.within(bar) else continue } else { bar.span }
     if edit spans.last() is some(before) and before.end == span.start {
       before.end = span.end
     } else {
@@ -185,7 +132,7 @@ pub fn Note.spans(self, part: Timeline) -> List<Span> {
   }
 
   if spans.is_empty() {
-    fail @mistake("bar {@place.first.text()} of {part.name} has no such beat")
+    fail @mistake("bar {@place.first.label.text()} of {part.name} has no such beat")
   }
 
   spans
@@ -203,11 +150,11 @@ spec fn is_called(part: Timeline, printed: Int, label: Label) -> Bool {
 // Returns the printed indexes of the first and the last bar of the note's place.
 fn Note.printed_range(self, part: Timeline) -> (Size, Size) {
   claim if succeeds {
-    is_called(part, result.0, @place.first) and is_called(part, result.1, @place.last)
+    is_called(part, result.0, @place.first.label) and is_called(part, result.1, @place.last.label)
   }
 
-  (start, _) = @printed_bars(part, @place.first)
-  (last_start, last) = @printed_bars(part, @place.last)
+  (start, _) = @printed_bars(part, @place.first.label)
+  (last_start, last) = @printed_bars(part, @place.last.label)
   if last_start < start { fail @mistake("the range ends before it starts") }
   (start, last)
 }
@@ -255,36 +202,12 @@ fn Note.pick_label(self, part: Timeline, label: Label, named: [PlayedBar]) -> La
 
   names = Set.of(named.map(bar => bar.label.text())).keys()
   if names.size == 1 { return named[0].label }
-  on_time = named.filter(bar => bar.time is not none and bar.time == @place.time)
+  on_time = named.filter(bar => bar.time is not none and bar.time == @place.time())
   if on_time.is_empty() or on_time.any(bar => bar.label != on_time[0].label) {
     fail @mistake("say which bar {label.text()} of {part.name}: {names.join(" or ")}")
   }
 
   on_time[0].label
-}
-
-// Whether this beat, counted from the downbeat, falls exactly on that tick of the bar.
-spec fn Beat.falls_on(self, bar: PlayedBar, tick: Int) -> Bool {
-  into_beat = bar.offset + tick - bar.span.start - (@number - 1) * bar.beat
-  bar.span.has(tick) and match @part {
-    none => into_beat == 0
-    some(part) => into_beat * part.bottom == bar.beat * part.top
-  }
-}
-
-fn Beat.within(self, bar: PlayedBar) -> Span? {
-  claim if succeeds {
-    match result {
-      some(span) => span.size() == 1 and @falls_on(bar, span.start)
-      none => every tick in bar.span.start..bar.span.end { not @falls_on(bar, tick) }
-    }
-  }
-
-  into_beat = if @part is some(part) { part.of(bar.beat) } else { 0 }
-  position = i128(@number - 1) * bar.beat + into_beat - bar.offset
-  if not (0 <= position < bar.span.size()) { return none }
-  start = bar.span.start + Int(position)
-  Span { start, end: start + 1 }
 }
 
 fn Note.mistake(self, message: Str) -> Mistake { Mistake { line: @line, message } }
