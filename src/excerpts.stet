@@ -2,10 +2,9 @@
 // that passage. Any other place picks bars as a note does, but it may begin and end within them,
 // and its beats last for a while.
 import ./mistake { Mistake }
-import ./notes { Note }
 import ./places
 import ./timeline { PlayedBar, Span, Timeline }
-import ./typed_places { Beat, Bound, Place, parse_bound, words_of }
+import ./typed_places { Beat, Bound, Place, add_span, parse_bound, words_of }
 
 // A place in an agreed file, with how it was typed.
 pub data Excerpt { place: Place, text: Text, words: List<Text> }
@@ -47,48 +46,33 @@ pub fn Excerpt.spans(self, part: Timeline, line: Int) -> List<Span> {
   Place { first, last } = @place
   if first.time is not none and first.time != last.time { fail malformed(@text, line) }
 
-  bars = Place {
-    first: Bound { label: first.label },
-    last: Bound { label: last.label, time: last.time },
-  }
-
-  note = Note { place: bars, text: "", line }
-
-  whole_bars = note.spans(part)
-  if first.beat is none and last.beat is none { return whole_bars }
-
-  // A bar that a repeat sign divides is two printed ones.
-  (_, end_of_first) = note.printed_bars(part, first.label)
-  (start_of_last, _) = note.printed_bars(part, last.label)
+  printed = @place.find(part, line)
   var spans = List<Span>(), has_first = first.beat is none, has_last = last.beat is none
-  for whole in whole_bars {
-    for bar in part.bars[part.index_at(whole.start)..part.index_at(whole.end)] {
-      var start: i128 = bar.span.start, end: i128 = bar.span.end
-      if bar.printed <= end_of_first and first.beat is some(beat) {
-        start = max(start, tick_of(beat, bar))
-        if bar.span.start <= tick_of(beat, bar) < bar.span.end { has_first = true }
-      }
+  for bar in part.bars {
+    if not @place.picks(bar, printed) { continue }
+    var start: i128 = bar.span.start, end: i128 = bar.span.end
+    if bar.printed <= printed.end_of_first and first.beat is some(beat) {
+      named = beat.tick_in(bar)
+      start = max(start, named)
+      if bar.span.start <= named < bar.span.end { has_first = true }
+    }
 
-      if bar.printed >= start_of_last and last.beat is some(beat) {
-        named = tick_of(beat, bar)
-        stop = if last.is_before { named } else { end_of(beat, bar) }
-        end = min(end, stop)
-        if last.is_before and bar.span.start <= stop <= bar.span.end { has_last = true }
-        if named < bar.span.end and bar.span.start < stop { has_last = true }
-      }
+    if bar.printed >= printed.start_of_last and last.beat is some(beat) {
+      named = beat.tick_in(bar)
+      stop = if last.is_before { named } else { end_of(beat, bar) }
+      end = min(end, stop)
+      if last.is_before and bar.span.start <= stop <= bar.span.end { has_last = true }
+      if named < bar.span.end and bar.span.start < stop { has_last = true }
+    }
 
-      if start < end {
-        add_span(edit spans, Span { start: Int(start), end: Int(end) })
-      }
+    if start < end {
+      add_span(edit spans, Span { start: Int(start), end: Int(end) })
     }
   }
 
-  if not has_first { fail no_such_beat(part, first, line) }
-  if not has_last { fail no_such_beat(part, last, line) }
-  if spans.is_empty() {
-    fail Mistake { line, message: "the range ends before it starts" }
-  }
-
+  if not has_first { fail first.no_such_beat(part, line) }
+  if not has_last { fail last.no_such_beat(part, line) }
+  if spans.is_empty() { fail typed_places.runs_backwards(line) }
   spans
 }
 
@@ -106,35 +90,17 @@ fn Excerpt.passage(self, part: Timeline) -> Span? {
 
 fn start_in(bound: Bound, bar: PlayedBar) -> Int? {
   if bar.label != bound.label or bar.time != bound.time { return none }
-  tick = if bound.beat is some(beat) { tick_of(beat, bar) } else { i128(bar.span.start) }
+  tick = if bound.beat is some(beat) { beat.tick_in(bar) } else { i128(bar.span.start) }
   if bar.span.start <= tick < bar.span.end { Int(tick) } else { none }
 }
 
 fn end_in(bound: Bound, bar: PlayedBar) -> Int? {
   if bar.label != bound.label or bar.time != bound.time { return none }
   beat = bound.beat else return bar.span.end
-  tick = if bound.is_before { tick_of(beat, bar) } else { end_of(beat, bar) }
+  tick = if bound.is_before { beat.tick_in(bar) } else { end_of(beat, bar) }
   if bar.span.start < tick <= bar.span.end { Int(tick) } else { none }
 }
 
-// Returns the tick on which the beat would fall, even if the bar doesn't have it.
-fn tick_of(beat: Beat, bar: PlayedBar) -> i128 {
-  into_beat = if beat.part is some(part) { part.of(bar.beat) } else { 0 }
-  i128(beat.number - 1) * bar.beat + into_beat - bar.offset + bar.span.start
-}
-
 fn end_of(beat: Beat, bar: PlayedBar) -> i128 {
-  tick_of(Beat { ..beat, part: none }, bar) + bar.beat
-}
-
-fn add_span(edit spans: List<Span>, span: Span) {
-  if edit spans.last() is some(before) and before.end == span.start {
-    before.end = span.end
-  } else {
-    spans.push(span)
-  }
-}
-
-fn no_such_beat(part: Timeline, bound: Bound, line: Int) -> Mistake {
-  Mistake { line, message: "bar {bound.label.text()} of {part.name} has no such beat" }
+  Beat { ..beat, part: none }.tick_in(bar) + bar.beat
 }

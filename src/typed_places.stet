@@ -1,10 +1,11 @@
 // A place as a player types it, in a note or in an agreed file. This reads the forms that both
-// accept.
+// accept, and finds the bars that a place picks.
 import unicode
 import ./fraction { Count, Fraction }
+import ./mistake { Mistake }
 import ./part { Label }
 import ./places { ordinal }
-import ./timeline { PlayedBar, Span }
+import ./timeline { PlayedBar, Span, Timeline }
 
 pub data Place { first: Bound, last: Bound }
 
@@ -15,7 +16,7 @@ pub data Bound { label: Label, beat: Beat? = none, is_before: Bool = false, time
 pub data Beat { number: Count, part: Fraction? }
 
 // A time through that's typed at the end goes for the whole place. With none, it means every time.
-pub fn Place.time(self) -> Count? { @last.time }
+fn Place.time(self) -> Count? { @last.time }
 
 // Returns the numbers that have to divide the ticks in a beat, for it to be measured.
 pub fn Place.divisors(self) -> List<Count> {
@@ -91,6 +92,106 @@ fn parse_beat(word: Str) -> Beat? {
   if part.top < part.bottom { Beat { number, part } } else { none }
 }
 
+// The printed indexes of a place's first and last bars. A bar that a repeat sign divides is two
+// printed ones, so each has a start and an end, which are both included.
+pub data Printed { start: Size, end_of_first: Size, start_of_last: Size, end: Size }
+
+// Finds the place's bars in the part, or else refuses the `line` that it's on.
+pub fn Place.find(self, part: Timeline, line: Int) -> Printed {
+  claim if succeeds {
+    is_called(part, result.start, @first.label) and is_called(part, result.end, @last.label)
+  }
+
+  (start, end_of_first) = @printed_bars(part, @first.label, line)
+  (start_of_last, end) = @printed_bars(part, @last.label, line)
+  if start_of_last < start { fail runs_backwards(line) }
+  if @time() is some(time) {
+    if not part.bars.any(bar => start <= bar.printed <= end and (bar.time else 1) == time) {
+      fail Mistake { line, message: "{part.name} doesn't play that a {ordinal(time)} time" }
+    }
+  }
+
+  Printed { start, end_of_first, start_of_last, end }
+}
+
+// Whether the place takes in this playing of a bar. One with a time through may run on into bars
+// that are only played once.
+pub fn Place.picks(self, bar: PlayedBar, printed: Printed) -> Bool {
+  if not (printed.start <= bar.printed <= printed.end) { return false }
+  time = @time() else return true
+  (bar.time else time) == time
+}
+
+// Whether the printed bar at this index has the label's number, and its letter if it gives one.
+spec fn is_called(part: Timeline, printed: Int, label: Label) -> Bool {
+  any bar in part.bars {
+    bar.printed == printed
+      and bar.label.number == label.number
+      and (label.letter.size == 0 or bar.label.letter == label.letter)
+  }
+}
+
+// Returns the first and last printed index of the bar, which differ if a repeat sign divides it.
+fn Place.printed_bars(self, part: Timeline, label: Label, line: Int) -> (Size, Size) {
+  claim if succeeds {
+    is_called(part, result.0, label) and is_called(part, result.1, label)
+  }
+
+  // However the bar was picked, all that goes by its name is in the range.
+  claim if succeeds {
+    any picked in part.bars {
+      picked.printed == result.0 and every bar in part.bars {
+        if bar.label == picked.label { result.0 <= bar.printed <= result.1 }
+      }
+    }
+  }
+
+  named = part.bars.filter(bar => {
+    bar.label.number == label.number
+      and (label.letter.is_empty() or bar.label.letter == label.letter)
+  })
+
+  if named.is_empty() {
+    fail Mistake { line, message: "{part.name} has no bar {label.text()}" }
+  }
+
+  full_label = @pick_label(part, label, named, line)
+  bars = named.filter(bar => bar.label == full_label)
+  prove every bar in bars { is_called(part, bar.printed, label) }
+  prove every bar in part.bars {
+    if bar.label == full_label { bars.has(bar) }
+  }
+
+  indexes = bars.map(bar => bar.printed).sorted()
+  prove every bar in bars { indexes[0] <= bar.printed <= indexes[indexes.size - 1] }
+  prove any bar in bars { bar.printed == indexes[0] }
+  prove any bar in part.bars { bar.label == full_label and bar.printed == indexes[0] }
+  prove every bar in part.bars {
+    if bar.label == full_label { indexes[0] <= bar.printed <= indexes[indexes.size - 1] }
+  }
+
+  (indexes[0], indexes[indexes.size - 1])
+}
+
+// Chooses among the bars that `label` may mean. The time through may be enough to tell two endings
+// apart.
+fn Place.pick_label(self, part: Timeline, label: Label, named: [PlayedBar], line: Int) -> Label {
+  require not named.is_empty()
+  claim if succeeds { named.any(bar => bar.label == result) }
+
+  names = Set.of(named.map(bar => bar.label.text())).keys()
+  if names.size == 1 { return named[0].label }
+  on_time = named.filter(bar => bar.time is not none and bar.time == @time())
+  if on_time.is_empty() or on_time.any(bar => bar.label != on_time[0].label) {
+    fail Mistake {
+      line,
+      message: "say which bar {label.text()} of {part.name}: {names.join(" or ")}",
+    }
+  }
+
+  on_time[0].label
+}
+
 // Whether this beat, counted from the downbeat, falls exactly on that tick of the bar.
 pub spec fn Beat.falls_on(self, bar: PlayedBar, tick: Int) -> Bool {
   into_beat = bar.offset + tick - bar.span.start - (@number - 1) * bar.beat
@@ -100,17 +201,29 @@ pub spec fn Beat.falls_on(self, bar: PlayedBar, tick: Int) -> Bool {
   }
 }
 
-pub fn Beat.within(self, bar: PlayedBar) -> Span? {
+// Returns the tick on which the beat would fall, even if the bar doesn't have it.
+pub fn Beat.tick_in(self, bar: PlayedBar) -> i128 {
   claim if succeeds {
-    match result {
-      some(span) => span.size() == 1 and @falls_on(bar, span.start)
-      none => every tick in bar.span.start..bar.span.end { not @falls_on(bar, tick) }
-    }
+    every tick in bar.span.start..bar.span.end { @falls_on(bar, tick) == (tick == result) }
   }
 
   into_beat = if @part is some(part) { part.of(bar.beat) } else { 0 }
-  position = i128(@number - 1) * bar.beat + into_beat - bar.offset
-  if not (0 <= position < bar.span.size()) { return none }
-  start = bar.span.start + Int(position)
-  Span { start, end: start + 1 }
+  i128(@number - 1) * bar.beat + into_beat - bar.offset + bar.span.start
+}
+
+// Joins the span to the last one, if it runs on from that.
+pub inline fn add_span(edit spans: List<Span>, span: Span) {
+  if edit spans.last() is some(before) and before.end == span.start {
+    before.end = span.end
+  } else {
+    spans.push(span)
+  }
+}
+
+pub fn runs_backwards(line: Int) -> Mistake {
+  Mistake { line, message: "the range ends before it starts" }
+}
+
+pub fn Bound.no_such_beat(self, part: Timeline, line: Int) -> Mistake {
+  Mistake { line, message: "bar {@label.text()} of {part.name} has no such beat" }
 }
