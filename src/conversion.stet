@@ -3,19 +3,20 @@ import unicode
 import ./concordance { Passage, Piece, has_tick, is_carried_exactly }
 import ./editions { Editions }
 import ./every_time { Pages }
+import ./note_lines { line_of }
 import ./notes { Note }
 import ./places { Times, is_jump }
-import ./timeline { Span, Timeline }
+import ./timeline { Span }
 
 pub data Conversion { text: Text, is_flagged: Bool }
 
-// With `joins_times`, a note has one line for a place that it has every time through.
-pub fn convert(editions: Editions, notes: [Note], joins_times: Bool = false) -> Conversion {
-  claim if succeeds and table_of(editions, notes, joins_times) returns listed {
+// If `times` is `:every_time`, a note has one line for a place that it has every time through.
+pub fn convert(editions: Editions, notes: [Note], times: Times = :this_time) -> Conversion {
+  claim if succeeds and table_of(editions, notes, times) returns listed {
     result.is_flagged == (listed.flagged > 0)
   }
 
-  Table { lines, flagged } = table_of(editions, notes, joins_times)
+  Table { lines, flagged } = table_of(editions, notes, times)
   heading: List<Text> = [editions.first.name, editions.second.name, "Note"]
   summary = "{notes.size.with_noun("note")}, {flagged} flagged."
   Conversion {
@@ -27,15 +28,15 @@ pub fn convert(editions: Editions, notes: [Note], joins_times: Bool = false) -> 
 // The cells of each line, and how many of the notes are flagged.
 data Table { lines: List<List<Text>>, flagged: Int }
 
-fn table_of(editions: Editions, notes: [Note], joins_times: Bool) -> Table {
+fn table_of(editions: Editions, notes: [Note], times: Times) -> Table {
   // No note is lost: each of its rows has a line, and there are no other lines.
   claim if succeeds {
-    every note in notes { is_listed(editions, note, result.lines, joins_times) }
+    every note in notes { is_listed(editions, note, result.lines, times) }
   }
 
   claim if succeeds {
     every line in result.lines {
-      any note in notes { is_line_of(editions, note, line, joins_times) }
+      any note in notes { is_line_of(editions, note, line, times) }
     }
   }
 
@@ -43,73 +44,36 @@ fn table_of(editions: Editions, notes: [Note], joins_times: Bool) -> Table {
     result.flagged == notes.count(note => is_flagged(editions, note))
   }
 
-  pages = if joins_times { Pages(editions) } else { none }
+  pages = if times is :every_time { Pages(editions) } else { none }
   var lines = List<List<Text>>(), flagged = 0
-  for note in notes {
+  for index, note in notes {
+    invariant every done in notes[..index] { is_listed(editions, done, lines, times) }
+
     rows = rows_of(editions, note)
     if rows.any(row => row.target is none) { flagged += 1 }
-    lines.append(match pages {
+    added = match pages {
       none => rows.map(row => line_of(editions, note, row, :this_time))
-      some(both) => joined_lines(editions, note, rows, both.hold_every_time(editions, rows))
-    })
+      some(both) => both.lines_of(editions, note, rows)
+    }
+
+    prove is_listed(editions, note, added, times)
+    prove every line in added { is_line_of(editions, note, line, times) }
+    lines.append(added)
   }
 
   Table { lines, flagged }
 }
 
-// Rows that differ only in their times through share a line, where the first of them stands. But
-// that says "(every time)", so they stay apart unless `holds_every_time` says that it's true.
-fn joined_lines(
-  editions: Editions,
-  note: Note,
-  rows: [Piece],
-  holds_every_time: [Bool],
-) -> List<List<Text>> {
-  require holds_every_time.size == rows.size
-
-  // No row is lost, and only one that holds every time gives up its own time through.
-  claim every i in 0..rows.size {
-    result.has(line_of(editions, note, rows[i], :this_time))
-      or (holds_every_time[i] and result.has(line_of(editions, note, rows[i], :every_time)))
-  }
-
-  claim every line in result {
-    any i in 0..rows.size {
-      line == line_of(editions, note, rows[i], :this_time)
-        or (holds_every_time[i] and line == line_of(editions, note, rows[i], :every_time))
-    }
-  }
-
-  shared = rows.map(row => line_of(editions, note, row, :every_time))
-  var sharers = Map<List<Text>, Int>()
-  for line in shared { sharers.increment(line) }
-
-  var lines = List<List<Text>>(), printed = Set<List<Text>>()
-  for index, row in rows {
-    invariant every done in printed { lines.has(done) }
-
-    line = shared[index]
-    if sharers[line] == 1 or not holds_every_time[index] {
-      lines.push(line_of(editions, note, row, :this_time))
-    } else if printed.add(line) {
-      lines.push(line)
-    }
-  }
-
-  lines
-}
-
-spec fn is_listed(editions: Editions, note: Note, lines: [List<Text>], joins_times: Bool) -> Bool {
+spec fn is_listed(editions: Editions, note: Note, lines: [List<Text>], times: Times) -> Bool {
   rows_of(editions, note) returns rows and every row in rows {
     lines.has(line_of(editions, note, row, :this_time))
-      or (joins_times and lines.has(line_of(editions, note, row, :every_time)))
+      or lines.has(line_of(editions, note, row, times))
   }
 }
 
-spec fn is_line_of(editions: Editions, note: Note, line: List<Text>, joins_times: Bool) -> Bool {
+spec fn is_line_of(editions: Editions, note: Note, line: List<Text>, times: Times) -> Bool {
   rows_of(editions, note) returns rows and any row in rows {
-    line == line_of(editions, note, row, :this_time)
-      or (joins_times and line == line_of(editions, note, row, :every_time))
+    line == line_of(editions, note, row, :this_time) or line == line_of(editions, note, row, times)
   }
 }
 
@@ -223,37 +187,4 @@ spec fn is_faithful(editions: Editions, row: Piece) -> Bool {
     and is_carried_exactly(row)
     and editions.first.is_one_time_through(row.source)
     and if row.target is some(target) { editions.second.is_one_time_through(target) } else { true }
-}
-
-fn line_of(editions: Editions, note: Note, row: Piece, times: Times) -> List<Text> {
-  // The line has the note's text, and names the row's own places, or else says that it's flagged.
-  claim result.size == 3 and result[2] == note.text
-  claim result[0] == place_text(editions.first, note, row.source, times)
-  claim match row.target {
-    none => result[1].starts_with("FLAGGED")
-    some(target) => result[1].starts_with(place_text(editions.second, note, target, times))
-  }
-
-  Editions { first, second, .. } = editions
-  outcome = match row.target {
-    none => "FLAGGED: {reason(row.passage)} {second.name}"
-    some(target) => {
-      rest = if places.rest_text(second, target) is some(text) { ", {text}" } else { "" }
-      place_text(second, note, target, times) + rest
-    }
-  }
-
-  [place_text(first, note, row.source, times), outcome, note.text]
-}
-
-fn reason(passage: Passage) -> Str {
-  if passage.kind is :unsure { "can't be placed in" } else { "not in" }
-}
-
-fn place_text(part: Timeline, note: Note, span: Span, times: Times) -> Text {
-  if note.beat() is none {
-    places.span_text(part, span, times)
-  } else {
-    places.point_text(part, span.start, times)
-  }
 }

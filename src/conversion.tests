@@ -101,7 +101,8 @@ test "an upbeat in a new meter isn't confused with a beat of the short bar befor
 // Returns the places in each line that's printed with times through joined.
 fn joined(first: Str, second: Str, place: Str) -> List<Text> {
   editions = Editions(timeline_of("time 3/4 {first}", "A"), timeline_of("time 3/4 {second}", "B"))
-  table_of(editions, notes.parse("{place}: a"), true).lines.map(line => "{line[0]} = {line[1]}")
+  table_of(editions, notes.parse("{place}: a"), :every_time).lines
+    .map(line => "{line[0]} = {line[1]}")
 }
 
 test "a time through that one part lacks is never covered by '(every time)'" {

@@ -1,4 +1,5 @@
-// Spans that may lie over each other, as the times through a repeat do on the page.
+// Spans that may lie over each other, as the times through a repeat do on the page. This only
+// serves `--once`, through every_time.stet and page.stet.
 import ./timeline { Span, Tick }
 
 // From `at` to the next edge, the spans lie `depth` deep. They have `ticks_before` it in all.

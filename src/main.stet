@@ -125,7 +125,7 @@ fn convert_notes(
   converted = {
     list = notes.parse(with_line_feeds(text))
     editions = load_editions(from, to, options.agreed, notes.divisors(list))
-    conversion.convert(editions, list, options.once)
+    conversion.convert(editions, list, if options.once { :every_time } else { :this_time })
   } catch Mistake(mistake) {
     fail refusal(file.text(), mistake)
   }

@@ -99,7 +99,7 @@ fn expect_as_modeled(editions: Editions, picks: [u8; 3]) {
   }
 
   plain = conversion.convert(editions, notes.parse(list))
-  once = conversion.convert(editions, notes.parse(list), joins_times: true)
+  once = conversion.convert(editions, notes.parse(list), :every_time)
   expect lines_in(once.text) == expected
   expect once.text.lines().last() == plain.text.lines().last()
   expect once.is_flagged == plain.is_flagged

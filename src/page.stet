@@ -1,4 +1,5 @@
-// A part as it's printed. On the page, ticks count each bar once, however often it's played.
+// A part as it's printed. On the page, ticks count each bar once, however often it's played. This
+// only serves `--once`, through every_time.stet.
 import ./layers { Layers }
 import ./places { is_jump }
 import ./timeline { Span, Tick, Timeline }

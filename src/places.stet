@@ -19,7 +19,7 @@ pub fn is_row_break(before: PlayedBar, bar: PlayedBar) -> Bool {
     or bar.span.size() != bar.full_size
 }
 
-// What a place says about its time through, if it has one.
+// What a place says about its time through, if it has one. Only `--once` asks for `every_time`.
 pub type Times = this_time | every_time
 
 // Names a span that isn't empty. Both of its ends are included.
