@@ -4,20 +4,27 @@
 import ./mistake { Mistake }
 import ./places
 import ./timeline { PlayedBar, Span, Timeline }
-import ./typed_places { Beat, Bound, Place, add_span, parse_bound, words_of }
+import ./typed_places { Beat, Bound, Place, add_span, parse_bound, spaced_out, words_of }
 
 // A place in an agreed file, with how it was typed.
-pub data Excerpt { place: Place, text: Text, words: List<Text> }
+pub data Excerpt {
+  place: Place,
+  text: Text,
+
+  // It has these if one of them is "to", as in the table's name for a passage that has a jump.
+  passage_words: Text?,
+}
 
 pub fn parse(text: Str) -> Excerpt? {
-  words = words_of(text)
+  spaced = spaced_out(text)
+  words = words_of(spaced)
   place = try (typed_places.parse(words) else parse_from_to(words))
-  Excerpt { place, text, words }
+  Excerpt { place, text, passage_words: if words.has("to") { words.join(" ") } else { none } }
 }
 
 // Reads the forms that a note can't have, such as "8 beats 1-2", "8 beat 3 to 16" and
 // "8 beat 1 to before beat 2+1/2".
-fn parse_from_to(words: [Text]) -> Place? {
+fn parse_from_to(words: [Str]) -> Place? {
   if words is [bar, "beats", first, "-", ..] {
     return Place {
       first: try parse_bound([bar, "beat", first]),
@@ -79,13 +86,13 @@ pub fn Excerpt.spans(self, part: Timeline, line: Int) -> List<Span> {
 // Returns the passage that the table calls by these words, if it's one that may go on through a
 // jump. The table gives each end its own time through, or none if that bar is only played once.
 fn Excerpt.passage(self, part: Timeline) -> Span? {
-  if not @words.has("to") { return none }
-
+  typed = try @passage_words
   start = try part.bars.filter_map(bar => start_in(@place.first, bar)).first()
   end = try part.bars.filter_map(bar => end_in(@place.last, bar)).last()
   if end <= start { return none }
   span = Span { start, end }
-  if words_of(places.span_text(part, span)) == @words { span } else { none }
+  printed = spaced_out(places.span_text(part, span))
+  if words_of(printed).join(" ") == typed { span } else { none }
 }
 
 fn start_in(bound: Bound, bar: PlayedBar) -> Int? {

@@ -3,7 +3,7 @@ import unicode
 import ./fraction { Count }
 import ./mistake { Mistake }
 import ./timeline { PlayedBar, Span, Timeline }
-import ./typed_places { Beat, Place, Printed, add_span }
+import ./typed_places { Beat, Place, Printed, add_span, spaced_out, words_of }
 
 pub data Note { place: Place, text: Text, line: Int }
 
@@ -25,7 +25,8 @@ pub fn parse(text: Str) -> List<Note> {
     if content.is_empty() or content.starts_with("#") { continue }
     (place_text, some(note_text)) = content.cut(':')
       else fail Mistake { line, message: "a note is a place, a colon and its text" }
-    place = typed_places.parse(typed_places.words_of(place_text)) else fail Mistake {
+    spaced = spaced_out(place_text)
+    place = typed_places.parse(words_of(spaced)) else fail Mistake {
       line,
       message: "a place is like '12', '12-15', '12 beat 2+1/2' or '12 (2nd time)'",
     }

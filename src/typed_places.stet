@@ -23,18 +23,23 @@ pub fn Place.divisors(self) -> List<Count> {
   [@first.beat, @last.beat].filter_map(beat => beat?.part?.bottom)
 }
 
-// Returns them in lower case, with each dash as a word, and without an opening "bar" or "bars".
-pub fn words_of(text: Str) -> List<Text> {
+// Puts a place in lower case, with only spaces between its words, and with each dash as a word.
+pub fn spaced_out(text: Str) -> Text {
   var spaced = text.lower_ascii().replace("–", "-").replace("-", " - ")
   for mark in ["(", ")", ","] { spaced = spaced.replace(mark, " ") }
+  spaced
+}
+
+// Splits a place that's been spaced out, and leaves out an opening "bar" or "bars".
+pub fn words_of(spaced: Str) -> List<Str> {
   var words = unicode.words(spaced)
   if words is ["bar" | "bars", ..] { _ = words.remove(0) }
-  words.map(word => Text(word))
+  words
 }
 
 // Reads a bar, a range of whole bars or a beat, as in "12", "12-15" or "12 beat 2". Each may have a
 // time through.
-pub fn parse(words: [Text]) -> Place? {
+pub fn parse(words: [Str]) -> Place? {
   if split_time(words) is ([first, "-", last], time) {
     return Place {
       first: Bound { label: try parse_label(first) },
@@ -47,7 +52,7 @@ pub fn parse(words: [Text]) -> Place? {
 }
 
 // Reads "8", "8 beat 2" or "8 before beat 2", and any time through after it.
-pub fn parse_bound(words: [Text]) -> Bound? {
+pub fn parse_bound(words: [Str]) -> Bound? {
   (rest, time) = split_time(words)
   label = try parse_label(try rest.first())
   match rest {
@@ -64,7 +69,7 @@ pub fn parse_bound(words: [Text]) -> Bound? {
 }
 
 // Takes a time through off the end of the words, if they end with one.
-fn split_time(words: [Text]) -> ([Text], Count?) {
+fn split_time(words: [Str]) -> ([Str], Count?) {
   if words.last_items(2) is [nth, "time"] and parse_ordinal(nth) is some(time) {
     return (words[..words.size - 2], time)
   }
@@ -179,10 +184,10 @@ fn Place.pick_label(self, part: Timeline, label: Label, named: [PlayedBar], line
   require not named.is_empty()
   claim if succeeds { named.any(bar => bar.label == result) }
 
-  names = Set.of(named.map(bar => bar.label.text())).keys()
-  if names.size == 1 { return named[0].label }
+  if named.all(bar => bar.label == named[0].label) { return named[0].label }
   on_time = named.filter(bar => bar.time is not none and bar.time == @time())
   if on_time.is_empty() or on_time.any(bar => bar.label != on_time[0].label) {
+    names = Set.of(named.map(bar => bar.label.text())).keys()
     fail Mistake {
       line,
       message: "say which bar {label.text()} of {part.name}: {names.join(" or ")}",
