@@ -1,6 +1,5 @@
 import random
-
-fn span(start: Int, end: Int) -> Span { Span { start, end } }
+import ./helpers { span }
 
 fn same(ours: Int, theirs: Int, size: Int) -> Stretch {
   Stretch { first: span(ours, ours + size), second: span(theirs, theirs + size) }
@@ -57,7 +56,7 @@ fn ticks_of(stretches: [Stretch]) -> List<(Int, Int)> {
   })
 }
 
-// The ticket's rule, a tick at a time.
+// README.md's rule, a tick at a time.
 fn contradict(a: Statements, b: Statements) -> Bool {
   ticks_of(a.same).any(x => ticks_of(b.same).any(y => (x.0 - y.0).sign() != (x.1 - y.1).sign()))
     or pairs_what_is_lacking(a, b)

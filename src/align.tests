@@ -1,7 +1,6 @@
 import random
-import ./agreed { Statements }
+import ./agreed_file
 import ./concordance { Passage }
-import ./excerpts
 import ./helpers { quarter, quarters, timeline_of }
 import ./places
 import ./timeline { Span }
@@ -10,21 +9,12 @@ fn side_text(part: Timeline, span: Span) -> Text {
   if span.size() == 0 { "-" } else { places.span_text(part, span) }
 }
 
-fn spans_of(part: Timeline, place: Str) -> List<Span> {
-  (excerpts.parse(place) else panic("{place} is malformed")).spans(part, 1)
-}
-
-fn said(first: Timeline, second: Timeline, line: Str) -> Statements {
-  (ours, some(theirs)) = line.cut('=') else panic("{line} has one entry")
-  if theirs.trim() == "none" { return Statements { only_first: spans_of(first, ours) } }
-  if ours.trim() == "none" { return Statements { only_second: spans_of(second, theirs) } }
-  Statements { same: agreed.beat_for_beat(spans_of(first, ours), spans_of(second, theirs)) }
-}
-
-// Gives each passage, with = for paired, ! for missing, ? for unsure and ~ for padding.
+// Gives each passage, with = for paired, ! for missing, ? for unsure and ~ for padding. The `lines`
+// are those of an agreed file.
 fn aligned(first_text: Str, second_text: Str, lines: [Str] = []) -> Text {
   (first, second) = (timeline_of("time 4/4 {first_text}"), timeline_of("time 4/4 {second_text}"))
-  align(first, second, agreed.combine(lines.map(line => said(first, second, line)))).passages
+  said = agreed_file.parse("\"A\" = \"B\"\n{lines.join("\n")}", "A", "B").measure(first, second)
+  align(first, second, said).passages
     .map(passage => {
       sign = match passage.kind {
         :paired => "="

@@ -1,10 +1,10 @@
+import ./helpers { span }
+
 fn of_steps(steps: [(Kind, Tick, Tick)]) -> Concordance {
   var concordance = Concordance()
   for (kind, first, second) in steps { concordance.add(Step { kind, first, second }) }
   concordance
 }
-
-fn span(start: Tick, end: Tick) -> Span { Span { start, end } }
 
 test "steps that continue each other make one passage" {
   concordance = of_steps([

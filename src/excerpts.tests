@@ -2,83 +2,73 @@ import ./helpers { quarter, timeline_of }
 import ./oddities { Phrase, odd_part }
 import ./places
 import ./printer { Piece, print }
-import ./fraction
+import ./typed_places { found_in, minuet }
 
-const minuet = "time 3/4 pickup 1/4 |: bars 3 [1 bar :| [2 number 4 bar ] bars 2"
-
-// Gives the excerpt's spans in quarter notes, or why it's refused.
-fn found(text: Str, part_text: Str = minuet) -> Text {
+fn music_of(text: Str, part_text: Str = minuet) -> Text {
   excerpt = parse(text) else return "malformed"
-  spans = excerpt.spans(timeline_of(part_text), 1) catch e {
-    return match e {
-      Mistake(mistake) => mistake.message
-      else => "uncountable"
-    }
-  }
-
-  spans
-    .map(span => [span.start, span.end].map(tick => fraction.mixed_text(tick, quarter)).join(".."))
-    .join(" ")
+  found_in(part_text, part => excerpt.spans(part, 1))
 }
 
 test "picks bars and times through as a note does" {
-  expect found("2") == "4..7 16..19"
-  expect found(each("3-5 (2nd time)", "3 to 5 (2nd time)", "Bars 3 – 5, 2nd time")) == "19..28"
-  expect found(each("4b", "4 (2nd time)")) == "22..25"
-  expect found("4") == "say which bar 4 of A: 4a or 4b"
-  expect found("7") == "A has no bar 7"
-  expect found("5 (2nd time)") == "A doesn't play that a 2nd time"
+  expect music_of("2") == "4..7 16..19"
+  expect music_of(each("3-5 (2nd time)", "3 to 5 (2nd time)", "Bars 3 – 5, 2nd time")) == "19..28"
+  expect music_of(each("4b", "4 (2nd time)")) == "22..25"
+  expect music_of("4") == "say which bar 4 of A: 4a or 4b"
+  expect music_of("7") == "A has no bar 7"
+  expect music_of("5 (2nd time)") == "A doesn't play that a 2nd time"
 }
 
 test "its last beat runs to that beat's end, unless it says 'before'" {
-  expect found("5 beat 2") == "26..27"
-  expect found("5 beat 2+1/3") == "26+1/3..27"
-  expect found("5 beats 1+1/2-2") == "25+1/2..27"
-  expect found("5 beat 3 to 6") == "27..31"
-  expect found(each("5 to 6 beat 2", "5 to 6 beat 2+1/2", "5 to 6 before beat 3")) == "25..30"
-  expect found("5 beat 1 to before beat 2+1/2") == "25..26+1/2"
-  expect found("1 beat 3 to 2 beat 1") == "3..5 15..17"
-  expect found("2 beat 3", "time 3/4 bar bar 5/8") == "5..5+1/2"
+  expect music_of("5 beat 2") == "26..27"
+  expect music_of("5 beat 2+1/3") == "26+1/3..27"
+  expect music_of("5 beats 1+1/2-2") == "25+1/2..27"
+  expect music_of("5 beat 3 to 6") == "27..31"
+  expect music_of(each("5 to 6 beat 2", "5 to 6 beat 2+1/2", "5 to 6 before beat 3")) == "25..30"
+  expect music_of("5 beat 1 to before beat 2+1/2") == "25..26+1/2"
+  expect music_of("1 beat 3 to 2 beat 1") == "3..5 15..17"
+  expect music_of("2 beat 3", "time 3/4 bar bar 5/8") == "5..5+1/2"
 }
 
 test "beats pick a half of a divided bar" {
   divided = "time 3/4 |: pickup 1/4 bar bar 2/4 :|: pickup 1/4 bar :|"
-  expect found("0 to 2 beat 2", divided) == "0..12"
-  expect found("2 beat 3 to 3 (2nd time)", divided) == "16..20"
-  expect found("2 beats 2-3 (1st time)", divided) == "5..6 12..13"
+  expect music_of("0 to 2 beat 2", divided) == "0..12"
+  expect music_of("2 beat 3 to 3 (2nd time)", divided) == "16..20"
+  expect music_of("2 beats 2-3 (1st time)", divided) == "5..6 12..13"
 }
 
 test "a time through may be given at both ends" {
   renumbered = "time 1/4 |: bar number 5 bar :|"
-  expect found("1 (2nd time) to 5 (2nd time)", renumbered) == "2..4"
+  expect music_of("1 (2nd time) to 5 (2nd time)", renumbered) == "2..4"
 }
 
 test "a beat that isn't there is refused" {
-  expect found(each("0 beat 2", "0 beats 1-3", "0 beat 2 to 1")) == "bar 0 of A has no such beat"
-  expect found(each("5 beat 4", "5 beats 3-4", "1 to 5 before beat 4+1/2", "5 beat 1000000"))
+  expect music_of(each("0 beat 2", "0 beats 1-3", "0 beat 2 to 1")) == "bar 0 of A has no such beat"
+  expect music_of(each("5 beat 4", "5 beats 3-4", "1 to 5 before beat 4+1/2", "5 beat 1000000"))
     == "bar 5 of A has no such beat"
 }
 
 test "a place that runs backwards is refused" {
   place = each("5-3", "6 beat 1 to 5 beat 2", "5 beats 3-2", "5 beat 2 to before beat 2")
-  expect found(place) == "the range ends before it starts"
+  expect music_of(place) == "the range ends before it starts"
 }
 
 test "other forms are refused" {
-  expect found(each("", "x", "to", "1 to", "to 1", "1-", "1-2 beat 1", "1 beats 2")) == "malformed"
-  expect found(each("1 before beat 2", "1 before beat 2 to 3", "1 to 2 to 3")) == "malformed"
+  expect music_of(each("", "x", "to", "1 to", "to 1", "1-", "1-2 beat 1", "1 beats 2"))
+    == "malformed"
+  expect music_of(each("1 before beat 2", "1 before beat 2 to 3", "1 to 2 to 3")) == "malformed"
 }
 
 test "what the table prints for a passage is all that's played from its first beat to its last" {
-  expect found(each("1 (1st time) to 3 (2nd time)", "Bars 1, 1st time to 3, 2nd time")) == "1..22"
-  expect found("1 (1st time) to 6") == "1..31"
-  expect found("0 beat 3 to 2 beat 1 (2nd time)") == "0..17"
-  expect found("2 to 3", "time 1/4 bar fine bar da-capo bar") == "1..4"
+  expect music_of(each("1 (1st time) to 3 (2nd time)", "Bars 1, 1st time to 3, 2nd time"))
+    == "1..22"
+  expect music_of("1 (1st time) to 6") == "1..31"
+  expect music_of("0 beat 3 to 2 beat 1 (2nd time)") == "0..17"
+  expect music_of("2 to 3", "time 1/4 bar fine bar da-capo bar") == "1..4"
 }
 
 test "a place that the table wouldn't print still picks bars as a note does, or is refused" {
-  expect found("0 to 2 (2nd time)") == "0..1 13..19"
-  expect found(each("2-3", "2 beat 1 to 3"), "time 1/4 bar fine bar da-capo bar") == "1..2 3..4"
+  expect music_of("0 to 2 (2nd time)") == "0..1 13..19"
+  expect music_of(each("2-3", "2 beat 1 to 3"), "time 1/4 bar fine bar da-capo bar") == "1..2 3..4"
   place = each(
     "3 (2nd time) to 1 (1st time)",
     "1 (1st time) to 3",
@@ -87,7 +77,7 @@ test "a place that the table wouldn't print still picks bars as a note does, or 
     "1 beat 1 (1st time) to 3 (2nd time)",
   )
 
-  expect found(place).starts_with("'{place}' isn't a place")
+  expect music_of(place).starts_with("'{place}' isn't a place")
 }
 
 test "whatever the table prints for one time through is read back" (
@@ -128,7 +118,7 @@ test "whatever the table prints for a passage of an odd part means just that pas
   expect_read_back(odd_part(phrases, "A"), from, size, each(1, quarter))
 }
 
-test "so does whatever it prints for a passage of a made-up piece" (
+test "whatever the table prints for a passage of a made-up piece means just that passage" (
   piece: Piece,
   from: u16,
   size: u16,

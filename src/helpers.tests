@@ -10,6 +10,6 @@ pub fn timeline_of(text: Str, name: Str = "A") -> Timeline {
   Timeline(typed, route.unfold(typed), 4 * quarter)
 }
 
-pub fn quarters(start: Int, end: Int) -> Span {
-  Span { start: start * quarter, end: end * quarter }
-}
+pub fn span(start: Int, end: Int) -> Span { Span { start, end } }
+
+pub fn quarters(start: Int, end: Int) -> Span { span(start * quarter, end * quarter) }
