@@ -1,4 +1,4 @@
-import random
+// The tests of each rule for aligning are beside its module, where they import `aligned`.
 import ./agreed_file
 import ./concordance { Passage }
 import ./helpers { quarter, quarters, timeline_of }
@@ -11,7 +11,7 @@ fn side_text(part: Timeline, span: Span) -> Text {
 
 // Gives each passage, with = for paired, ! for missing, ? for unsure and ~ for padding. The `lines`
 // are those of an agreed file.
-fn aligned(first_text: Str, second_text: Str, lines: [Str] = []) -> Text {
+pub fn aligned(first_text: Str, second_text: Str, lines: [Str] = []) -> Text {
   (first, second) = (timeline_of("time 4/4 {first_text}"), timeline_of("time 4/4 {second_text}"))
   said = agreed_file.parse("\"A\" = \"B\"\n{lines.join("\n")}", "A", "B").measure(first, second)
   align(first, second, said).passages
@@ -43,46 +43,6 @@ test "a passage that's barred differently isn't a cut" {
     `time 3/4 bar "A" time 2/4 bars 8 "B" time 4/4 bar`,
     `time 3/4 bar "A" time 4/4 bars 4 "B" bar`,
   ) == "1-10 = 1-6"
-}
-
-test "landmarks confine a cut, and nothing near it is guessed" {
-  expect aligned(`bars 8 "A" bars 12 "B" bars 8`, `bars 8 "A" bars 8 "B" bars 8`)
-    == "1-8 = 1-8 | 9-20 ? 9-16 | 21-28 = 17-24"
-}
-
-test "two landmarks at one barline pin a cut down" {
-  expect aligned(`bars 8 "A" "B" bars 8`, `bars 8 "A" bars 4 "B" bars 8`)
-    == "1-8 = 1-8 | - ! 9-12 | 9-16 = 13-20"
-}
-
-test "landmarks match whatever their capitals, spacing and full stops" {
-  expect aligned(`bars 2 "Più  Rit." "più rit" bar`, `"PIÙ rit" bar`) == "1-2 ! - | 3 = 1"
-}
-
-test "cuts that cancel each other out are still found" {
-  expect aligned(`bars 8 "A" bars 4`, `bars 4 "A" bars 8`) == "1-8 ? 1-4 | 9-12 ? 5-12"
-  expect aligned(`bar "A" bar "B" bar`, `bar "B" bar "A" bar`) == "1-3 ? 1-3"
-}
-
-test "a change of meter serves as a landmark" {
-  expect aligned("bars 8 time 3/4 bars 8", "bars 6 time 3/4 bars 8") == "1-8 ? 1-6 | 9-16 = 7-14"
-}
-
-test "a change of meter that a cut leaves at a landmark isn't matched with another" {
-  with_episode = `"Waltz" time 3/4 bars 4 "Episode" time 2/4 bars 2 time 3/4 bars 4 "Coda" bar`
-  with_intro = `time 2/4 bars 2 "Waltz" time 3/4 bars 4 "Coda" bar`
-  expect aligned(with_episode, with_intro) == "- ! 1-2 | 1-4 = 3-6 | 5-10 ! - | 11 = 7"
-  expect aligned(with_intro, with_episode) == "1-2 ! - | 3-6 = 1-4 | - ! 5-10 | 7 = 11"
-
-  expect aligned(`bar time 2/4 bar time 4/4 bar "End"`, `bar "End" time 2/4 bar`)
-    == "1-3 ? 1 | - ! 2"
-}
-
-test "a cut that a dal segno passes again is a cut both times" {
-  full = `time 2/4 bars 2 segno "A" bars 2 "B" time 3/4 bars 3 "C" bars 3 dal-segno`
-  expect aligned(full, `time 2/4 bars 2 segno "C" time 3/4 bars 3 dal-segno`)
-    == "1-2 = 1-2 | 3-7 (1st time) ! - | 8-10 (1st time) = 3-5 (1st time) | 3-7 (2nd time) ! -"
-      + " | 8-10 (2nd time) = 3-5 (2nd time)"
 }
 
 test "a rest doesn't locate a cut, since the other instrument may be playing" {
@@ -237,48 +197,6 @@ test "a filled-up bar doesn't make up for a cut of the same length" {
     == "- ~ 1 beats 1-3 | 0 beat 4 to 1 = 1 beat 4 to 2 | 2 ! -"
 }
 
-test "a landmark isn't matched twice, whichever part comes first" {
-  (short, long) = (`bar "X" "Y"`, `bars 2 "Y" "X" bar "Y"`)
-  expect aligned(short, long) == "1 ? 1-2 | - ! 3" and aligned(long, short) == "1-2 ? 1 | 3 ! -"
-}
-
-test "a tempo and a key at one barline may be typed in either order" {
-  expect aligned(
-    `"Allegro" "D major" bars 8 "Adagio" "D minor" bars 4 "Allegro" "D minor" bars 8`,
-    `"D major" "Allegro" bars 8 "D minor" "Adagio" bars 4 "D minor" "Allegro" bars 8`,
-  ) == "1-20 = 1-20"
-}
-
-type Marking = tempo | key | dolce | solo
-
-// A bar with landmarks. The second part may leave one of them out.
-data Marked { markings: List<Marking>, is_repeated: Bool, is_one_left_out: Bool }
-
-fn Marked.text(self, markings: [Marking]) -> Text {
-  bar = markings.map(marking => "\"{marking.name}\" ").join("") + "bar"
-  if @is_repeated { "|: {bar} :|" } else { bar }
-}
-
-test "the order of a barline's landmarks never makes a cut" (bars: List<Marked>, seed: u8) {
-  var rng = random.new(seed), ours = "bar", theirs = "bar"
-  for bar in bars {
-    var markings = Set.of(bar.markings).keys()
-    ours.add(" {bar.text(markings)}")
-    rng.shuffle(edit markings)
-    if bar.is_one_left_out { _ = markings.pop() }
-    theirs.add(" {bar.text(markings)}")
-  }
-
-  concordance = align(timeline_of("time 4/4 {ours}"), timeline_of("time 4/4 {theirs}"))
-  expect concordance.passages.map(passage => passage.kind) == [:paired]
-}
-
-test "two landmarks still pin a cut down if each shares its barline with another" {
-  full = `bar "Episode" "Meno" bars 2 "Coda" "Allegro" bar`
-  cut = each(`"Episode" "Meno" "Coda" "Allegro"`, `"Meno" "Episode" "Allegro" "Coda"`)
-  expect aligned(full, "bar {cut} bar") == "1 = 1 | 2-3 ! - | 4 = 2"
-}
-
 test "the upbeat to an introduction that's cut isn't taken for the Allegro's" {
   expect aligned(`pickup 1/4 bars 4 "Allegro" bars 8`, `pickup 1/4 "Allegro" bars 8`)
     == "0 beat 4 to 4 ? 0 beat 4 | 5-12 = 1-8"
@@ -326,10 +244,6 @@ test "a short closing bar in a new meter isn't the rest of the whole bar before 
     == "1 to 5 beat 2 = 1 to 5 beat 2 | - ~ 5 beats 3-4"
 }
 
-test "a landmark with full stops matches one without them" {
-  expect aligned(`bars 8 "G.P." bars 4`, `bars 4 "GP" bars 8`) == "1-8 ? 1-4 | 9-12 ? 5-12"
-}
-
 test "a named section takes its pickup with it, though only one part divides that bar" {
   trio = each(`"Trio" pickup 1/4`, `pickup 1/4 "Trio"`)
   expect aligned("bars 7 bar 3/4 {trio} bars 8", `bars 6 "Trio" bars 8`)
@@ -351,12 +265,6 @@ test "a named pickup may be a short bar, or the start of a bar, in the other par
   expect aligned("bar {trio} bars 2", "bar {each(`"Trio" bar 2/4`, `bar 2/4 "Trio"`)} bars 2")
     == "1a to 3 = 1-4"
   expect aligned("bar bar 2/4 {trio} bar", `time 2/4 bars 3 "Trio" bars 3`) == "1-3 = 1-6"
-}
-
-test "a change of meter beside a named pickup goes with the name" {
-  trio =
-    each(`time 5/4 "Trio" pickup 1/4`, `time 5/4 pickup 1/4 "Trio"`, `"Trio" pickup 1/4 time 5/4`)
-  expect aligned("bar bar 3/4 {trio} bars 4", `bars 2 "Trio" time 5/4 bars 4`) == "1-6 = 1-6"
 }
 
 test "a missing section's pickup is missing too, though the other part fills up that bar" {

@@ -1,22 +1,28 @@
-// These tests run the real main on a simulated machine.
+// These tests run the real main on a simulated machine. They cover the command line, and the tests
+// of each rule are beside its module, where they import these helpers.
 import server/scenarios { CommandResult, run_command, start_command, write_file }
 
 const violin: Str = embed "../examples/violin.part"
 
-fn with_tool(scene: fn()) {
+pub fn with_tool(scene: fn()) {
   scenarios.run(main, autostart: false, files: [("violin", violin)], scene)
 }
 
 // Runs a command on two parts, which are in the files "violin" and "cello". There's a file called
 // "agreed" too, if its text is given.
-fn run_on(command: Str, parts: (Str, Str), input: Str = "", agreed: Str? = none) -> CommandResult {
+pub fn run_on(
+  command: Str,
+  parts: (Str, Str),
+  input: Str = "",
+  agreed: Str? = none,
+) -> CommandResult {
   write_file("violin", parts.0)
   write_file("cello", parts.1)
   if agreed is some(text) { write_file("agreed", text) }
   run_command(command, input: input)
 }
 
-fn refused(message: Str) -> CommandResult {
+pub fn refused(message: Str) -> CommandResult {
   CommandResult { exit_code: 2, stderr: "concordance: {message}\n" }
 }
 
@@ -278,23 +284,6 @@ test "parts and notes mean the same, with any line break that an editor shows" w
     retyped = "# Typed on Tuesday\n{cello}".replace("\n", line_break)
     expect run_on("notes violin cello -", (violin, retyped), list.replace("\n", line_break))
       == expected
-  })
-}
-
-test "a note is flagged if the parts are equally long, but change meter out of step"
-    with scenarios {
-  first = "time 2/4 bars 3 time 3/4 bars 2 time 2/4 bars 3 time 3/4 bars 2"
-  second = "time 2/4 bars 6 time 3/4 bars 4"
-  expected = """
-    violin  cello                              Note
-    4       FLAGGED: can't be placed in cello  lighter
-
-    1 note, 1 flagged.
-
-    """
-  with_tool(() => {
-    expect run_on("notes violin cello -", (first, second), "4: lighter\n")
-      == CommandResult { exit_code: 1, stdout: expected }
   })
 }
 
