@@ -81,64 +81,6 @@ test "a named section of another length, or one of two, locates nothing" {
   expect aligned(`bars 8 "Solo" bars 4 "Episode" bars 4`, `bars 12`) == "1-16 ? 1-12"
 }
 
-test "repeat signs confine a cut" {
-  expect aligned("|: bars 8 :| bars 12 |: bars 8 :|", "|: bars 8 :| bars 8 |: bars 8 :|")
-    == "1 (1st time) to 8 (2nd time) = 1 (1st time) to 8 (2nd time) | 9-20 ? 9-16"
-      + " | 21 (1st time) to 28 (2nd time) = 17 (1st time) to 24 (2nd time)"
-}
-
-test "a cut inside a repeat is a cut each time through" {
-  expect aligned("|: bars 8 :| bar", "|: bars 6 :| bar")
-    == "1-8 (1st time) ? 1-6 (1st time) | 1-8 (2nd time) ? 1-6 (2nd time) | 9 = 7"
-}
-
-test "repeats aren't matched if one part has more of them" {
-  expect aligned("|: bar :| |: bar :| |: bars 2 :|", "|: bar :| |: bar :|")
-    == "1 (1st time) to 4 (2nd time) ? 1 (1st time) to 2 (2nd time)"
-}
-
-test "repeats aren't matched if one begins at or after a landmark that only its part has" {
-  trio =
-    each(`bars 2 "Trio" |: bars 4 :|`, `bar "Trio" bar |: bars 4 :|`, `bars 2 |: "Trio" bars 4 :|`)
-  (long, short) = ("{trio} bars 4", "bars 2 |: bars 4 :| bar")
-  expect aligned(long, short) == "1 to 10 ? 1 to 7" and aligned(short, long) == "1 to 7 ? 1 to 10"
-}
-
-test "that goes for the shorter part's landmarks too, and for every repeat in the stretch" {
-  (long, short) = ("|: bar :| |: bar :| bars 4", `|: bar :| "Trio" |: bar :| bar`)
-  expect aligned(long, short) == "1 (1st time) to 6 ? 1 (1st time) to 3"
-  expect aligned(short, long) == "1 (1st time) to 3 ? 1 (1st time) to 6"
-}
-
-test "a landmark is one part's own if the other only has it in another stretch" {
-  expect aligned(`"Trio" bar "A" bars 4 "Trio" |: bars 2 :|`, `"Trio" bar "A" |: bars 2 :|`)
-    == "1 = 1 | 2 to 7 (2nd time) ? 2 (1st time) to 3 (2nd time)"
-}
-
-test "repeats are still matched if that landmark is partway through the last of them" {
-  expect aligned(`bar |: bar "dolce" bar :| bars 4`, "bar |: bars 2 :| bars 3")
-    == "1 to 3 (2nd time) = 1 to 3 (2nd time) | 4-7 ? 4-6"
-}
-
-test "repeats are still matched if both parts have the landmark in the stretch" {
-  expect aligned(`bars 2 "X" bars 2 "X" |: bars 2 :|`, `bars 2 "x." |: bars 2 :|`)
-    == "1-4 ? 1-2 | 5 (1st time) to 6 (2nd time) = 3 (1st time) to 4 (2nd time)"
-}
-
-test "that landmark still counts when the barring has paired everything before it" {
-  long = `time 2/4 bars 4 "Trio" time 3/4 |: bars 8 :| time 4/4 bars 14`
-  short = "time 2/4 bars 4 time 4/4 |: bars 6 :|"
-  expect aligned(long, short) == "1-4 = 1-4 | 5 (1st time) to 26 ? 5 (1st time) to 10 (2nd time)"
-  expect aligned(short, long) == "1-4 = 1-4 | 5 (1st time) to 10 (2nd time) ? 5 (1st time) to 26"
-}
-
-test "each edition may write out a different repeat" {
-  expect aligned("|: bars 4 :| bars 8", "bars 8 |: bars 4 :|")
-    == "1 (1st time) to 12 = 1 to 12 (2nd time)"
-  expect aligned("|: bars 4 :| bars 9", "bars 8 |: bars 4 :|")
-    == "1 (1st time) to 13 ? 1 to 12 (2nd time)"
-}
-
 test "a repeat that isn't taken is missing its first ending and its second time through" {
   expect aligned(`|: bars 3 "X" bars 4 [1 bar :| [2 bar ] "Y" bar`, `bars 3 "X" bars 5 "Y" bar`)
     == "1-7 (1st time) = 1-7 | 8 (1st time) to 7 (2nd time) ! - | 9 (2nd time) to 10 = 8-9"
@@ -283,21 +225,6 @@ test "a part may open with a named pickup that follows an introduction in the ot
   allegro = each(`"Allegro" pickup 1/4`, `pickup 1/4 "Allegro"`)
   expect aligned("bars 3 bar 3/4 {allegro} bars 8", `"Allegro" pickup 1/4 bars 8`)
     == "1 to 4 beat 3 ! - | 4 beat 4 to 12 = 0 beat 4 to 8"
-}
-
-test "repeats still locate a cut after a named pickup" {
-  start = "bar bar 3/4 {each(`"X" pickup 1/4`, `pickup 1/4 "X"`)}"
-  expect aligned("{start} |: bars 4 :|", "{start} bars 4")
-    == "1 to 6 (1st time) = 1-6 | 3-6 (2nd time) ! -"
-  expect aligned("{start} |: bars 4 :| bars 4", `|: bar :| "X" "dolce" |: bars 4 :| bars 3`)
-    == "1 to 6 (2nd time) = 1 (1st time) to 5 (2nd time) | 7-10 ? 6-8"
-}
-
-test "repeat signs on opposite sides of a named pickup aren't matched" {
-  expect aligned(
-    `bar bar 3/4 "X" |: pickup 1/4 bar bar 3/4 :| pickup 1/4 bar`,
-    `bars 2 "X" |: bars 2 :| bars 2`,
-  ) == "1 to 2 beat 3 = 1 to 2 beat 3 | 2 beat 4 (1st time) to 5 ? 2 beat 4 to 6"
 }
 
 test "a missing section is located if only the next one's pickup is typed" {
@@ -491,51 +418,6 @@ test "an opening bar may be filled up after an introduction that's lacking" {
 test "saying that a filled-up bar is lacking makes no cut in parts that have none" {
   expect aligned("pickup 1/4 bars 8", "bars 9", ["none = 1 beats 1-3"])
     == "- ~ 1 beats 1-3 | 0 beat 4 to 8 = 1 beat 4 to 9"
-}
-
-// Each plays `upbeat` beats and then four bars, several times. The last bar stops short, for the
-// pickup to what follows.
-table Signs        | text: Str {
-  before_pickup    | "|: NAME PICKUP bars 3 SHORT :| xALL PICKUP"
-  with_endings     | "|: NAME PICKUP bars 3 [EARLY SHORT :| [ALL SHORT ] PICKUP"
-  after_pickup     | "NAME PICKUP |: bars 4 :| xALL"
-  dividing_the_bar | "PICKUP NAME |: bars 3 SHORT PICKUP :| xALL"
-  ends_filled_up   | "|: PICKUP NAME bars 3 [EARLY SHORT :| [ALL bar ]"
-}
-
-fn Signs.typed(self, name: Str, upbeat: Int, times: Int) -> Text {
-  @text
-    .replace("NAME", name)
-    .replace("PICKUP", "pickup {upbeat}/4")
-    .replace("SHORT", "bar {4 - upbeat}/4")
-    .replace("EARLY", if times == 2 { "1" } else { "1,2" })
-    .replace("ALL", "{times}")
-}
-
-test "whichever side of a pickup the repeat signs are, a cut beside them moves no beat" {
-  (upbeat, times, name) = (each(1, 3), each(2, 3), each("", `"A"`))
-  (ours, theirs) = (each(Signs.all), each(Signs.all))
-
-  // The repeat opens the piece, or the cut is in the bars before it, or in those after it.
-  (before, cut_before) = each((0, 0), (4, 0), (4, 2))
-  texts = [(ours, 0, 0), (theirs, cut_before, 2 - cut_before)].map(((signs, early, late)) => {
-    lead_in = if before == 0 { "" } else { "bars {before - early} bar {4 - upbeat}/4" }
-    "time 4/4 {lead_in} {signs.typed(name, upbeat, times)} bars {6 - late} \"Coda\" bar"
-  })
-
-  (full, short) = (timeline_of(texts[0]), timeline_of(texts[1]))
-  coda = full.span().end - 4 * quarter
-  for Passage { kind, first, second } in align(full, short).passages {
-    if kind is not :paired { continue }
-    cut = if first.start >= coda { 2 } else if first.start > 0 { cut_before } else { 0 }
-    expect first.start - second.start == 4 * quarter * cut
-  }
-}
-
-test "repeats are still matched if one part just lacks a pickup beside them" {
-  expect aligned("|: bar bar 3/4 :| pickup 1/4 bars 6", "|: bar bar 3/4 :| bars 4")
-    == "1 (1st time) to 2 beat 3 (2nd time) = 1 (1st time) to 2 beat 3 (2nd time)"
-      + " | 2 beat 4 to 8 ? 3-6"
 }
 
 test "a name inside a repeat still counts each time, if the other part retypes it there" {

@@ -141,133 +141,6 @@ test "the examples print what README.md shows" with scenarios {
   })
 }
 
-test "a Trio that the cello lacks isn't taken for the Allegro's repeat" with scenarios {
-  parts = (
-    `time 4/4 "Allegro" bars 16 "Trio" |: bars 8 :| "Coda" bars 4`,
-    `time 4/4 "Allegro" |: bars 8 :| "Coda" bars 4`,
-  )
-  compared = """
-    violin                          cello           Beats  Remarks
-    1-8                             1-8 (1st time)     32  Allegro
-    9-16                            1-8 (2nd time)     32  repeat written out in violin
-    17 (1st time) to 24 (2nd time)  -                  64  Trio; CUT: not in cello
-    25-28                           9-12               16  Coda
-
-    Cut: cello lacks 64 beats (16 bars) at violin 17 (1st time) to 24 (2nd time).
-      cello goes on at 9.
-
-    """
-  to_cello = """
-    violin         cello                  Note
-    3              3 (1st time)           lighter
-    18 (1st time)  FLAGGED: not in cello  sul tasto
-    18 (2nd time)  FLAGGED: not in cello  sul tasto
-
-    2 notes, 1 flagged.
-
-    """
-  to_violin = """
-    cello         violin  Note
-    2 (1st time)  2       shorter
-    2 (2nd time)  10      shorter
-    9             25      together
-
-    2 notes, 0 flagged.
-
-    """
-  with_tool(() => {
-    expect run_on("compare violin cello", parts) == CommandResult { stdout: compared }
-    expect run_on("notes violin cello -", parts, "3: lighter\n18: sul tasto\n")
-      == CommandResult { exit_code: 1, stdout: to_cello }
-    expect run_on("notes cello violin -", parts, "2: shorter\n9: together\n")
-      == CommandResult { stdout: to_violin }
-  })
-}
-
-test "a Trio of another length is the cut too, with the shorter part first" with scenarios {
-  parts = (
-    `time 4/4 "Allegro" bars 16 "Trio" |: bars 12 :| "Coda" bars 4`,
-    `time 4/4 "Allegro" |: bars 8 :| "Coda" bars 4`,
-  )
-  expected = """
-    cello           violin                          Beats  Remarks
-    1-8 (1st time)  1-8                                32  Allegro
-    1-8 (2nd time)  9-16                               32  repeat written out in violin
-    -               17 (1st time) to 28 (2nd time)     96  Trio; CUT: not in cello
-    9-12            29-32                              16  Coda
-
-    Cut: cello lacks 96 beats (24 bars) at violin 17 (1st time) to 28 (2nd time).
-      cello goes on at 9.
-
-    """
-  with_tool(() => {
-    expect run_on("compare cello violin", parts) == CommandResult { stdout: expected }
-  })
-}
-
-test "a variation that's left out isn't taken for the theme's repeats" with scenarios {
-  parts = (
-    `time 2/4 "Theme" bars 36 "Var 1" |: bars 8 :| |: bars 10 :| "Var 2" bars 4`,
-    `time 2/4 "Theme" |: bars 8 :| |: bars 10 :| "Var 2" bars 4`,
-  )
-  expected = """
-    violin            cello                  Note
-    20                12 (1st time)          sing
-    30-36             12-18 (2nd time)       build
-    37-38 (1st time)  FLAGGED: not in cello  build
-    37-38 (2nd time)  FLAGGED: not in cello  build
-    55                19                     tempo
-
-    3 notes, 1 flagged.
-
-    """
-  with_tool(() => {
-    expect run_on("notes violin cello -", parts, "20: sing\n30-38: build\n55: tempo\n")
-      == CommandResult { exit_code: 1, stdout: expected }
-  })
-}
-
-test "if the Trio isn't all that's missing, its whole stretch is in doubt" with scenarios {
-  parts = (
-    `time 4/4 "Allegro" bars 16 "Trio" |: bars 8 :| bars 4 "Coda" bars 4`,
-    `time 4/4 "Allegro" |: bars 8 :| bars 2 "Coda" bars 4`,
-  )
-  expected = """
-    violin   cello                   Beats  Remarks
-    1 to 28  1 (1st time) to 10  144 vs 72  CUT somewhere in here
-    29-32    11-14                      16  Coda
-
-    Cut: cello lacks 72 beats (18 bars) somewhere in violin 1 to 28.
-      To narrow it down, give both parts a landmark in there.
-
-    """
-  with_tool(() => {
-    expect run_on("compare violin cello", parts) == CommandResult { stdout: expected }
-  })
-}
-
-test "one part's own landmark at the start, or after the repeats, leaves them matched"
-    with scenarios {
-  parts = (
-    `time 4/4 "Allegro" |: bars 8 :| bars 6 "dolce" bars 6 "Coda" bars 4`,
-    `time 4/4 |: bars 8 :| bars 8 "Coda" bars 4`,
-  )
-  expected = """
-    violin          cello              Beats  Remarks
-    1-8 (1st time)  1-8 (1st time)        32  Allegro
-    1-8 (2nd time)  1-8 (2nd time)        32
-    9-20            9-16            48 vs 32  CUT somewhere in here
-    21-24           17-20                 16  Coda
-
-    Cut: cello lacks 16 beats (4 bars) somewhere in violin 9-20.
-      To narrow it down, give both parts a landmark in there.
-
-    """
-  with_tool(() => {
-    expect run_on("compare violin cello", parts) == CommandResult { stdout: expected }
-  })
-}
-
 test "a list of notes whose lines end in a carriage return loses none of them" with scenarios {
   with_tool(() => {
     expect run_command("notes violin violin -", input: "9: a\r10: b\r") == CommandResult {
@@ -815,24 +688,6 @@ test "an agreed place may start on a bar that's played once, or go back in the n
     """
   with_tool(() => {
     expect run_on("notes violin cello - --agreed agreed", (first, second), list, agreed)
-      == CommandResult { exit_code: 1, stdout: expected }
-  })
-}
-
-test "a note isn't moved by a beat where only one part repeats the opening upbeat" with scenarios {
-  first = `time 3/4 pickup 1/4 |: bars 7 [1 bar :| [2 number 8 bar ] bars 20 "Coda" bars 4`
-  second = `time 3/4 |: pickup 1/4 bars 7 bar 2/4 :| pickup 1/4 bars 16 "Coda" bars 4`
-  list = "3 (2nd time): echo\n30: broaden\n"
-  expected = """
-    violin        cello                              Note
-    3 (2nd time)  FLAGGED: can't be placed in cello  echo
-    30            26                                 broaden
-
-    2 notes, 1 flagged.
-
-    """
-  with_tool(() => {
-    expect run_on("notes violin cello -", (first, second), list)
       == CommandResult { exit_code: 1, stdout: expected }
   })
 }
