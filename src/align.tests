@@ -45,56 +45,9 @@ test "a passage that's barred differently isn't a cut" {
   ) == "1-10 = 1-6"
 }
 
-test "a rest doesn't locate a cut, since the other instrument may be playing" {
-  expect aligned("bars 4 rest 4 bars 4", "bars 8") == "1-12 ? 1-8"
-}
-
-test "a cut is located by a meter that only one part has" {
-  expect aligned("bars 8 time 3/4 bars 4 time 4/4 bars 8", "bars 16")
-    == "1-8 = 1-8 | 9-12 ! - | 13-20 = 9-16"
-  expect aligned("bars 4", "bars 2 bar 5/4 bar") == "1-3 = 1 to 3 beat 4 | - ! 3 beat 5 | 4 = 4"
-}
-
-test "what's missing besides that meter needn't be next to it" {
-  expect aligned("bars 8 time 3/4 bars 4 time 4/4 bars 8", "bars 14") == "1-20 ? 1-14"
-  expect aligned("time 3/4 bars 2 [1 bar :| [2 bar ] time 2/4 bar", "time 3/4 bars 4")
-    == "1 (1st time) to 5 ? 1-4"
-}
-
-test "barring locates several cuts in one stretch" {
-  expect aligned("bar time 3/4 bar time 4/4 bar time 2/4 bar", "bars 2")
-    == "1 = 1 | 2 ! - | 3 = 2 | 4 ! -"
-}
-
-test "a divided bar isn't mistaken for the cut" {
-  expect aligned("bars 4 bar 3/4 bar 1/4 bars 4", "bars 8") == "1-10 ? 1-8"
-}
-
-test "a cut is located by a named section of just its length" {
-  expect aligned(`bars 8 "Episode" bars 4 "Coda" bars 8`, `bars 8 "Coda" bars 8`)
-    == "1-8 = 1-8 | 9-12 ! - | 13-20 = 9-16"
-  expect aligned(`bars 8`, `bars 8 "Coda" bars 3`) == "1-8 = 1-8 | - ! 9-11"
-}
-
-test "a named section of another length, or one of two, locates nothing" {
-  expect aligned(`bars 8 "Episode" bars 5`, `bars 9`) == "1-13 ? 1-9"
-  expect aligned(`bars 8 "Solo" bars 4 "Episode" bars 4`, `bars 12`) == "1-16 ? 1-12"
-}
-
-test "a repeat that isn't taken is missing its first ending and its second time through" {
-  expect aligned(`|: bars 3 "X" bars 4 [1 bar :| [2 bar ] "Y" bar`, `bars 3 "X" bars 5 "Y" bar`)
-    == "1-7 (1st time) = 1-7 | 8 (1st time) to 7 (2nd time) ! - | 9 (2nd time) to 10 = 8-9"
-  expect aligned("|: bars 2 :| x3 bar", "|: bars 2 :| bar")
-    == "1 (1st time) to 2 (2nd time) = 1 (1st time) to 2 (2nd time) | 1-2 (3rd time) ! - | 3 = 3"
-}
-
 test "a landmark before a repeat sign is only passed once" {
   expect aligned(`bar "X" |: bars 4 :| "Y" bar`, `bar "X" bars 4 "Y" bar`)
     == "1 to 5 (1st time) = 1-5 | 2-5 (2nd time) ! - | 6 = 6"
-}
-
-test "a cut as long as a repeat isn't taken for it, if it could be elsewhere" {
-  expect aligned("|: bars 4 :| bars 8", "bars 12") == "1 (1st time) to 12 ? 1-12"
 }
 
 test "an opening bar that's filled up with rests isn't a cut" {

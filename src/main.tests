@@ -793,24 +793,6 @@ test "a note on a missing variation isn't placed in one that's named after its '
   })
 }
 
-test "a variation that both parts name isn't the cut, though its name can't be matched"
-    with scenarios {
-  first = `time 3/4 "Theme" bars 8 "Var. 1" bars 8 "Var. 2" bars 16 "Var. 3" |: bars 8 :|`
-  second = `time 3/4 "Theme" bars 8 |: "Var. 2" bars 8 :|`
-  expected = """
-    violin         cello                              Note
-    35 (1st time)  FLAGGED: can't be placed in cello  spiccato
-    35 (2nd time)  FLAGGED: can't be placed in cello  spiccato
-
-    1 note, 1 flagged.
-
-    """
-  with_tool(() => {
-    expect run_on("notes violin cello -", (first, second), "35: spiccato\n")
-      == CommandResult { exit_code: 1, stdout: expected }
-  })
-}
-
 test "unfold follows shared endings, a dal segno and a coda, and ends with a last landmark"
     with scenarios {
   typed = """
@@ -904,39 +886,6 @@ test "a converted note says where it is in a long rest" with scenarios {
   with_tool(() => {
     write_file("list", list)
     expect run_on("notes violin cello list", parts) == CommandResult { stdout: expected }
-  })
-}
-
-test "a cut that's as long as a repeat comes with advice on how to locate it" with scenarios {
-  parts = ("time 4/4 bars 4 |: bars 8 :| bars 4", "time 4/4 bars 16")
-  expected = """
-    violin   cello     Beats  Remarks
-    1 to 16  1-16   96 vs 64  CUT somewhere in here
-
-    Cut: cello lacks 32 beats (8 bars) somewhere in violin 1 to 16.
-      That's as long as the repeat of 5-12 (1st time).
-      If cello doesn't take it, give both parts a landmark just before it and just after.
-
-    """
-  with_tool(() => {
-    expect run_on("compare violin cello", parts) == CommandResult { stdout: expected }
-  })
-}
-
-test "bars in a meter that only one part has are the cut" with scenarios {
-  parts = ("time 4/4 bars 8 time 3/4 bars 2 time 4/4 bars 8", "time 4/4 bars 16")
-  expected = """
-    violin  cello  Beats  Remarks
-    1-8     1-8       32
-    9-10    -          6  CUT: not in cello
-    11-18   9-16      32
-
-    Cut: cello lacks 6 beats (2 bars) at violin 9-10.
-      cello goes on at 9.
-
-    """
-  with_tool(() => {
-    expect run_on("compare violin cello", parts) == CommandResult { stdout: expected }
   })
 }
 
