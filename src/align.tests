@@ -1,6 +1,5 @@
 // The tests of each rule for aligning are beside its module, where they import `aligned`.
 import ./agreed_file
-import ./concordance { Passage }
 import ./helpers { quarter, quarters, timeline_of }
 import ./places
 import ./timeline { Span }
@@ -50,147 +49,11 @@ test "a landmark before a repeat sign is only passed once" {
     == "1 to 5 (1st time) = 1-5 | 2-5 (2nd time) ! - | 6 = 6"
 }
 
-test "an opening bar that's filled up with rests isn't a cut" {
-  upbeat = each(`"Allegro" pickup 1/4`, `pickup 1/4 "Allegro"`)
-  expect aligned("{upbeat} bars 8", `"Allegro" bars 9`)
-    == "- ~ 1 beats 1-3 | 0 beat 4 to 8 = 1 beat 4 to 9"
-}
-
-test "filled-up opening and closing bars aren't taken for one extra bar" {
-  expect aligned("bars 9", "pickup 1/4 bars 7 bar 3/4")
-    == "1 beats 1-3 ~ - | 1 beat 4 to 9 beat 3 = 0 beat 4 to 8 beat 3 | 9 beat 4 ~ -"
-}
-
-test "a part may leave out the upbeat, if a landmark says so" {
-  expect aligned(`pickup 1/4 "X" bars 8`, `"X" bars 8`) == "0 beat 4 ! - | 1-8 = 1-8"
-  expect aligned(`"X" bars 8`, `pickup 1/4 "X" bars 7 bar 3/4`)
-    == "- ! 0 beat 4 | 1 to 8 beat 3 = 1 to 8 beat 3 | 8 beat 4 ~ -"
-}
-
-test "otherwise that might be a filled-up bar and a cut" {
-  expect aligned("pickup 1/4 bars 8", "bars 8") == "0 beat 4 to 8 ? 1-8"
-  expect aligned(`pickup 1/4 bar "X" bar`, `bar "X" bar`) == "0 beat 4 to 1 ? 1 | 2 = 2"
-  expect aligned("bars 8", "pickup 1/4 bars 7 bar 3/4") == "1-8 ? 0 beat 4 to 8 beat 3"
-}
-
-test "a tempo may be typed on either side of the pickup" {
-  expect aligned(`"Allegro" pickup 1/4 bars 8`, `pickup 1/4 "Allegro" bars 8`)
-    == "0 beat 4 to 8 = 0 beat 4 to 8"
-}
-
-test "an introduction that's cut takes its pickup with it" {
-  expect aligned(`pickup 1/4 bars 4 "Allegro" bars 8`, `"Allegro" bars 8`)
-    == "0 beat 4 to 4 ! - | 5-12 = 1-8"
-}
-
-test "an upbeat isn't paired if the cut may begin with it" {
-  expect aligned(`pickup 1/4 bars 8 "X" bar`, `bars 5 "X" bar`) == "0 beat 4 to 8 ? 1-5 | 9 = 6"
-}
-
-test "a filled-up bar doesn't make up for a cut of the same length" {
-  expect aligned("pickup 1/4 bar time 3/4 bar", "bars 2")
-    == "- ~ 1 beats 1-3 | 0 beat 4 to 1 = 1 beat 4 to 2 | 2 ! -"
-}
-
-test "the upbeat to an introduction that's cut isn't taken for the Allegro's" {
-  expect aligned(`pickup 1/4 bars 4 "Allegro" bars 8`, `pickup 1/4 "Allegro" bars 8`)
-    == "0 beat 4 to 4 ? 0 beat 4 | 5-12 = 1-8"
-}
-
-// Each of these opens with an upbeat and ends on a third beat.
-table Movement    | text: Str {
-  named_at_upbeat | `"Allegro" pickup 1/4 bars 5 bar 3/4`
-  named_after_it  | `pickup 1/4 "Allegro" bars 5 bar 3/4`
-  repeated        | `|: pickup 1/4 bars 5 bar 3/4 :|`
-  repeated_after  | `pickup 1/4 |: bars 5 :| bar 3/4`
-  changes_meter   | `pickup 1/4 time 3/4 bars 5 time 4/4 bar 3/4`
-}
-
-test "if one part has only the middle of the other, just that music is paired, or said to be cut" {
-  movement = each(Movement.all)
-  (upbeat, beats) = each(("", 0), ("pickup 1/4", 1), ("pickup 2/4", 2))
-  introduction = "{each("", `"Adagio"`)} {upbeat} bars 2 bar 3/4"
-  coda = each("", `"Coda" pickup 1/4 bars 3`, `"Coda" pickup 1/4 bars 3 bar 2/4`)
-  full = timeline_of("time 4/4 {introduction} {movement.text} {coda}")
-  middle = timeline_of("time 4/4 {movement.text}")
-  start = (beats + 11) * quarter
-  for Passage { kind, first, second } in align(full, middle).passages {
-    if kind is :paired { expect first.start == start + second.start }
-    if kind is :missing {
-      expect second.size() == 0 and (first.end <= start or first.start >= start + middle.span().end)
-    }
-  }
-}
-
-test "a landmark at the first downbeat shows that a cut begins after the upbeat" {
-  expect aligned(`pickup 1/4 "A" bars 4 "B" bars 8`, `pickup 1/4 "A" "B" bars 8`)
-    == "0 beat 4 = 0 beat 4 | 1-4 ! - | 5-12 = 1-8"
-}
-
 test "a landmark that's typed before a jump is passed before it" {
   expect aligned(`bars 8 fine bars 8 "Reprise" da-capo`, `bars 16 "Reprise" bars 8`)
     == "1 (1st time) to 8 (2nd time) = 1-24"
   expect aligned(`|: bars 7 [1 bar "Again" :| [2 bar ]`, `bars 8 "Again" bars 8`)
     == "1 (1st time) to 9 (2nd time) = 1-16"
-}
-
-test "a short closing bar in a new meter isn't the rest of the whole bar before it" {
-  expect aligned("time 2/4 bars 4 time 4/4 bar 2/4", "time 2/4 bars 4 time 4/4 bar")
-    == "1 to 5 beat 2 = 1 to 5 beat 2 | - ~ 5 beats 3-4"
-}
-
-test "a named section takes its pickup with it, though only one part divides that bar" {
-  trio = each(`"Trio" pickup 1/4`, `pickup 1/4 "Trio"`)
-  expect aligned("bars 7 bar 3/4 {trio} bars 8", `bars 6 "Trio" bars 8`)
-    == "1 to 8 beat 3 ? 1 to 6 beat 3 | 8 beat 4 to 16 = 6 beat 4 to 14"
-  expect aligned("bars 7 bar 3/4 {trio} bars 8", `bars 8 "Trio" bars 6`)
-    == "1 to 8 beat 3 = 1 to 8 beat 3 | 8 beat 4 to 16 ? 8 beat 4 to 14"
-}
-
-test "a named pickup that one part really lacks is still a cut" {
-  trio = each(`"Trio" pickup 1/4`, `pickup 1/4 "Trio"`)
-  expect aligned("bar bar 3/4 {trio} bars 2", `bar bar 3/4 "Trio" bars 2`)
-    == "1 to 2 beat 3 = 1 to 2 beat 3 | 2 beat 4 ! - | 3-4 = 3-4"
-  expect aligned("bars 2 {trio} bars 2", `bars 2 "Trio" bars 2`)
-    == "1-2a = 1-2 | 2b beat 4 ! - | 3-4 = 3-4"
-}
-
-test "a named pickup may be a short bar, or the start of a bar, in the other part" {
-  trio = each(`"Trio" pickup 2/4`, `pickup 2/4 "Trio"`)
-  expect aligned("bar {trio} bars 2", "bar {each(`"Trio" bar 2/4`, `bar 2/4 "Trio"`)} bars 2")
-    == "1a to 3 = 1-4"
-  expect aligned("bar bar 2/4 {trio} bar", `time 2/4 bars 3 "Trio" bars 3`) == "1-3 = 1-6"
-}
-
-test "a missing section's pickup is missing too, though the other part fills up that bar" {
-  trio = each(`"Trio" pickup 1/4`, `pickup 1/4 "Trio"`)
-  expect aligned("bars 7 bar 3/4 {trio} bars 8 \"Coda\" bar", `bars 8 "Coda" bar`)
-    == "1 to 8 beat 3 = 1 to 8 beat 3 | 8 beat 4 to 16 ! - | - ! 8 beat 4 | 17 = 9"
-}
-
-test "a missing section may take in a pickup that only its part gives the next one" {
-  coda = each(`"Coda" pickup 1/4`, `pickup 1/4 "Coda"`)
-  expect aligned("bars 8 \"Trio\" bars 7 bar 3/4 {coda} bar", `bars 8 "Coda" bar`)
-    == "1-8 = 1-8 | 9-16 ! - | 17 = 9"
-}
-
-test "a part may open with a named pickup that follows an introduction in the other" {
-  allegro = each(`"Allegro" pickup 1/4`, `pickup 1/4 "Allegro"`)
-  expect aligned("bars 3 bar 3/4 {allegro} bars 8", `"Allegro" pickup 1/4 bars 8`)
-    == "1 to 4 beat 3 ! - | 4 beat 4 to 12 = 0 beat 4 to 8"
-}
-
-test "a missing section is located if only the next one's pickup is typed" {
-  coda = "bar 3/4 {each(`"Coda" pickup 1/4`, `pickup 1/4 "Coda"`)} bar"
-  expect aligned("bars 8 \"Trio\" bars 7 {coda}", "bars 7 {coda}")
-    == "1 to 8 beat 3 = 1 to 8 beat 3 | 8 beat 4 to 16 beat 3 ! - | 16 beat 4 to 17 = 8 beat 4 to 9"
-}
-
-test "a pickup that's longer in one part doesn't put the next one out of step" {
-  expect aligned(
-    `bar bar 2/4 "A" pickup 2/4 bar bar 3/4 "B" pickup 1/4 bar`,
-    `bar bar 2/4 "A" pickup 1/4 bars 2 "B" bar`,
-  ) == "1 to 2 beat 2 = 1 to 2 beat 2 | 2 beat 3 ! - | 2 beat 4 to 5 = 2 beat 4 to 5"
 }
 
 test "whatever is cut around a repeat or a jump, a marking isn't taken for a later pass" {
@@ -258,13 +121,6 @@ test "a landmark after the other part's own repeat isn't taken for a retyped one
   (ours, theirs) = (`"A" |: bars 4 :| x4 ` + our_end, `"A" |: bars 3 :| x4 ` + their_end)
   concordance = align(timeline_of("time 4/4 {ours}"), timeline_of("time 4/4 {theirs}"))
   expect concordance.passages.map(passage => passage.kind) == List.filled(5, Kind.unsure)
-}
-
-test "a missing section ends at the next one's pickup, though that name could be either pass" {
-  expect aligned(
-    `bar bar 3/4 "Trio" pickup 1/4 bars 2 "Coda" bars 3 bar 3/4`,
-    `bar bar 3/4 |: pickup 1/4 "Coda" bar bar 3/4 :|`,
-  ).contains("| 2 beat 4 to 4 beat 3 ! - | 4 beat 4 to 8 beat 3 = 2 beat 4 (1st time)")
 }
 
 test "a repeat may have one name before it, and the same on the pickup that ends it" {

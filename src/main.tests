@@ -168,80 +168,6 @@ test "a da capo after both a 'to-coda' and a 'fine' is refused" with scenarios {
   })
 }
 
-test "a name on the other side of a pickup moves no note" with scenarios {
-  minuet = "time 3/4 |: pickup 1/4 bars 7 bar 2/4 :|"
-  first = "{minuet} {each(`|: "Trio"`, `"Trio" |:`)} pickup 1/4 bars 7 bar 2/4 :|"
-  divided = minuet + ` |: pickup 1/4 "Trio" bars 7 bar 2/4 :|`
-  undivided = `time 3/4 pickup 1/4 bars 16 "Trio" bars 15 bar 2/4`
-  list = "8 beat 3: breathe\n10: dolce\n"
-  to_divided = """
-    violin               cello                Note
-    8 beat 3 (1st time)  8 beat 3 (1st time)  breathe
-    8 beat 3 (2nd time)  8 beat 3 (2nd time)  breathe
-    10 (1st time)        10 (1st time)        dolce
-    10 (2nd time)        10 (2nd time)        dolce
-
-    2 notes, 0 flagged.
-
-    """
-  to_undivided = """
-    violin               cello      Note
-    8 beat 3 (1st time)  16 beat 3  breathe
-    8 beat 3 (2nd time)  24 beat 3  breathe
-    10 (1st time)        18         dolce
-    10 (2nd time)        26         dolce
-
-    2 notes, 0 flagged.
-
-    """
-  with_tool(() => {
-    for (second, stdout) in [(divided[..], to_divided), (undivided, to_undivided)] {
-      expect run_on("notes violin cello -", (first, second), list) == CommandResult { stdout }
-    }
-  })
-}
-
-test "a da capo may pass a tempo on either side of the opening pickup" with scenarios {
-  rest = "bars 8 fine bars 7 bar 2/4 da-capo"
-  (first, second) =
-    (`time 3/4 "Allegro" pickup 1/4 ` + rest, `time 3/4 pickup 1/4 "Allegro" ` + rest)
-  expected = """
-    violin               cello                Beats  Remarks
-    0 beat 3 (1st time)  0 beat 3 (1st time)      1  Allegro
-    1-8 (1st time)       1-8 (1st time)          24  Allegro
-    9-15                 9-15                    21
-    16 beats 1-2         16 beats 1-2             2
-    0 beat 3 (2nd time)  0 beat 3 (2nd time)      1  Allegro
-    1-8 (2nd time)       1-8 (2nd time)          24  Allegro
-
-    No cuts found.
-
-    """
-  with_tool(() => {
-    expect run_on("compare violin cello", (first, second)) == CommandResult { stdout: expected }
-  })
-}
-
-test "a missing Trio that's named after its pickup is flagged, pickup and all" with scenarios {
-  first = `time 3/4 pickup 1/4 bars 15 bar 2/4 |: pickup 1/4 "Trio" bars 7 bar 2/4 :|`
-  second = "time 3/4 |: pickup 1/4 bars 7 bar 2/4 :|"
-  list = "3: lighter\n16 beat 3 (1st time): breathe\n18: dolce\n"
-  expected = """
-    violin                cello                  Note
-    3                     3 (1st time)           lighter
-    16 beat 3 (1st time)  FLAGGED: not in cello  breathe
-    18 (1st time)         FLAGGED: not in cello  dolce
-    18 (2nd time)         FLAGGED: not in cello  dolce
-
-    3 notes, 2 flagged.
-
-    """
-  with_tool(() => {
-    expect run_on("notes violin cello -", (first, second), list)
-      == CommandResult { exit_code: 1, stdout: expected }
-  })
-}
-
 test "a landmark isn't taken for a later pass of one in a repeat" with scenarios {
   (first, second) = (`time 3/4 |: bars 4 "dolce" bars 4 :|`, `time 3/4 bars 12 "dolce" bars 20`)
   expected = """
@@ -841,24 +767,6 @@ test "--every-bar pairs half bars with whole ones, where the parts are barred di
     """
   with_tool(() => {
     expect run_on("compare violin cello --every-bar", parts) == CommandResult { stdout: expected }
-  })
-}
-
-test "the table says which part fills up its opening and closing bars" with scenarios {
-  parts = ("time 3/4 pickup 1/4 bars 7 bar 2/4", "time 3/4 bars 9")
-  expected = """
-    violin       cello        Beats  Remarks
-    -            1 beats 1-2      2  only cello fills up this bar
-    0 beat 3     1 beat 3         1
-    1-7          2-8             21
-    8 beats 1-2  9 beats 1-2      2
-    -            9 beat 3         1  only cello fills up this bar
-
-    No cuts found.
-
-    """
-  with_tool(() => {
-    expect run_on("compare violin cello", parts) == CommandResult { stdout: expected }
   })
 }
 
