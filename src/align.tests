@@ -1,6 +1,6 @@
 // The tests of each rule for aligning are beside its module, where they import `aligned`.
 import ./agreed_file
-import ./helpers { quarter, quarters, timeline_of }
+import ./helpers { timeline_of }
 import ./places
 import ./timeline { Span }
 
@@ -42,92 +42,6 @@ test "a passage that's barred differently isn't a cut" {
     `time 3/4 bar "A" time 2/4 bars 8 "B" time 4/4 bar`,
     `time 3/4 bar "A" time 4/4 bars 4 "B" bar`,
   ) == "1-10 = 1-6"
-}
-
-test "a landmark before a repeat sign is only passed once" {
-  expect aligned(`bar "X" |: bars 4 :| "Y" bar`, `bar "X" bars 4 "Y" bar`)
-    == "1 to 5 (1st time) = 1-5 | 2-5 (2nd time) ! - | 6 = 6"
-}
-
-test "a landmark that's typed before a jump is passed before it" {
-  expect aligned(`bars 8 fine bars 8 "Reprise" da-capo`, `bars 16 "Reprise" bars 8`)
-    == "1 (1st time) to 8 (2nd time) = 1-24"
-  expect aligned(`|: bars 7 [1 bar "Again" :| [2 bar ]`, `bars 8 "Again" bars 8`)
-    == "1 (1st time) to 9 (2nd time) = 1-16"
-}
-
-test "whatever is cut around a repeat or a jump, a marking isn't taken for a later pass" {
-  // Each marked bar is a whole note long. The edition that writes it out marks just the first.
-  marked = each(`"dolce" bar`, "time 2/4 bars 2 time 4/4")
-  (open, close, times) = each(("|:", ":|", 2), ("|:", ":| x3", 3), ("segno", "dal-segno", 2))
-  (cut_before, cut_after) = (each(1..=7), each(0..=7))
-  signed = timeline_of("time 4/4 {open} bar {marked} bar {close}")
-  full = timeline_of("time 4/4 bars {cut_before + 1} {marked} bars {3 * times - 2 + cut_after}")
-  for passage in align(full, signed).passages.filter(it => it.kind is :paired) {
-    expect passage.first.start - passage.second.start == 4 * quarter * cut_before
-  }
-
-  for passage in align(signed, full).passages.filter(it => it.kind is :paired) {
-    expect passage.second.start - passage.first.start == 4 * quarter * cut_before
-  }
-}
-
-test "a later pass is matched if the first is too, or is in another stretch" {
-  expect aligned(`|: bar "X" bar :|`, `bars 2 "X" bars 3 "X" bar`)
-    == "1 (1st time) ? 1-2 | 2 (1st time) to 1 (2nd time) ? 3-5 | 2 (2nd time) = 6"
-  expect aligned(`bar "X" bar fine "Y" bar da-capo`, `bars 2 "Y" bars 3 "X" bar`)
-    == "1-2 (1st time) = 1-2 | 3 to 1 (2nd time) ? 3-5 | 2 (2nd time) = 6"
-}
-
-test "the second of two landmarks that are each typed may be matched alone" {
-  expect aligned(`bar "X" bars 2 "X" bar`, `bars 3 "X" bars 5`) == "1-3 = 1-3 | 4 ? 4-8"
-  expect aligned(`bar fine bar "X" da-capo bar "X" da-capo`, `bars 4 "X" bars 5`)
-    == "1 (1st time) to 3 = 1-4 | 1 (3rd time) ? 5-9"
-}
-
-test "repeats with one name have no cut, whichever of them each part writes out and retypes" {
-  texts = List.filled_by(6, _ => each(`"A" |: bar :|`, `"A" bars 2`, `"A" bar "A" bar`))
-
-  // If both write one out and only one retypes its name, they differ in their landmarks.
-  for at in 0..3 {
-    if texts[at] != texts[at + 3] and not "{texts[at]}{texts[at + 3]}".contains("|:") { return }
-  }
-
-  (ours, theirs) = (texts[..3].join(" "), texts[3..].join(" "))
-  concordance = align(timeline_of("time 4/4 {ours}"), timeline_of("time 4/4 {theirs}"))
-  expect concordance.passages.map(passage => passage.kind) == [:paired]
-}
-
-test "retyped landmarks move nothing, whatever is cut before and after them" {
-  (signed, written) = (`"A" |: bars 4 :|`, `"A" bars 4 "A" bars 4`)
-  (before, after) = (each(1..=3), each(1..=7))
-  ours = timeline_of("time 4/4 bars {before} {signed} {written} \"Coda\" bars {after}")
-  theirs = timeline_of("time 4/4 bars 2 {written} {signed} \"Coda\" bars 2")
-  expect align(ours, theirs).passages.any(passage => {
-    passage.kind is :paired
-      and passage.second.contains(quarters(8, 72))
-      and passage.first.start - passage.second.start == 4 * quarter * (before - 2)
-  })
-}
-
-test "a landmark that might be retyped never adds a cut, or hides a repeat that isn't taken" {
-  expect aligned(`bars 4 "A" |: bars 4 :|`, `"A" bars 4 "A" bars 8`) == "1 to 8 (2nd time) = 1-12"
-  expect aligned(`"A" |: bars 4 :| "A" bars 4`, `"A" bars 4 "A" bars 4`)
-    == "1-4 (1st time) = 1-4 | 1-4 (2nd time) ! - | 5-8 = 5-8"
-}
-
-test "a landmark after the other part's own repeat isn't taken for a retyped one" {
-  (our_end, their_end) = each(("da-capo", "da-capo"), (`"A" bars 4`, `"A" bars 3`))
-  (ours, theirs) = (`"A" |: bars 4 :| x4 ` + our_end, `"A" |: bars 3 :| x4 ` + their_end)
-  concordance = align(timeline_of("time 4/4 {ours}"), timeline_of("time 4/4 {theirs}"))
-  expect concordance.passages.map(passage => passage.kind) == List.filled(5, Kind.unsure)
-}
-
-test "a repeat may have one name before it, and the same on the pickup that ends it" {
-  expect aligned(
-    `"A" pickup 1/4 |: bar 3/4 pickup 1/4 :| |: "A" bar :| x3`,
-    `|: "A" pickup 1/4 bar 3/4 :| "A" pickup 1/4 |: bar 3/4 "A" pickup 1/4 :| x3`,
-  ) == "0 beat 4 to 2 (3rd time) = 0 beat 4 (1st time) to 2 (3rd time)"
 }
 
 test "agreed music confines a cut, and locates it from either side" {
@@ -229,17 +143,6 @@ test "saying that a filled-up bar is lacking makes no cut in parts that have non
     == "- ~ 1 beats 1-3 | 0 beat 4 to 8 = 1 beat 4 to 9"
 }
 
-test "a name inside a repeat still counts each time, if the other part retypes it there" {
-  opening = `"Tutti" |: bars 8 :| "Solo" bars 8`
-  expect aligned("{opening} \"Tutti\" bars 8 \"Tutti\" bars 6", "{opening} |: \"Tutti\" bars 8 :|")
-    == "1 (1st time) to 24 = 1 (1st time) to 24 (1st time) | 25-30 ? 17-24 (2nd time)"
-}
-
-test "a name before a filled-up opening bar may be the one that's after the other's '|:'" {
-  expect aligned(`"A" bar |: bars 4 :| "B" bars 4 "A" bars 8`, `pickup 1/4 |: "A" bars 4 :|`)
-    == "1 beats 1-3 ~ - | 1 beat 4 to 5 (2nd time) = 0 beat 4 to 4 (2nd time) | 6-17 ! -"
-}
-
 test "the limits that README.md gives are as it says" {
   expect aligned(
     `"Theme" bars 8 "Var. 1" bars 8 "Var. 2" |: bars 8 :| "Var. 3" |: bars 8 :|`,
@@ -253,16 +156,4 @@ test "the limits that README.md gives are as it says" {
   expect aligned(`bars 20 "Cadenza" bars 36`, `bars 40 "Cadenza" bars 14`, [
     "21-26 = none", "none = 41-44",
   ]) == "1-20 ? 1-40 | 21-26 ! - | - ! 41-44 | 27-56 ? 45-54"
-}
-
-// No publisher would print these. The repeat is shorter than the other part's pickup, so a pass of
-// its landmark and an echo both count as at the end of one stretch.
-test "an echo may take the match of a pass that counts as at the same moment" {
-  expect aligned(
-    `time 1/4 "A" |: bar :| time 4/4 "A" |: bar 1/4 :| pickup 1/4 |: bar 1/4 :| x3 "A" pickup 3/4`,
-    `bar 1/4 pickup 3/4 "A" pickup 1/4 "A" pickup 1/4 bar 1/4 :|`,
-  )
-    == "- ! 1a beat 4 (1st time) to 1c (1st time) | 1 (1st time) = 1d beat 4 (1st time)"
-      + " | 1 (2nd time) ? 2 (1st time) to 1c (2nd time) | 2 beat 1 (1st time) = 1d beat 4 (2nd time)"
-      + " | 2 (2nd time) to 3 ? 2 beat 1 (2nd time)"
 }

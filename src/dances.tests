@@ -113,7 +113,7 @@ test "a dance that's left out is never paired, and nor is a pickup that's typed 
   }
 }
 
-test "if its pickup and the next one are typed, just that dance is missing" (
+test "if a missing dance's pickup and the next one are typed, just that dance is missing" (
   drawn: Suite,
   place: u8,
   divides_next: Bool,

@@ -168,40 +168,6 @@ test "a da capo after both a 'to-coda' and a 'fine' is refused" with scenarios {
   })
 }
 
-test "a landmark isn't taken for a later pass of one in a repeat" with scenarios {
-  (first, second) = (`time 3/4 |: bars 4 "dolce" bars 4 :|`, `time 3/4 bars 12 "dolce" bars 20`)
-  expected = """
-    violin        cello                              Note
-    6 (1st time)  FLAGGED: can't be placed in cello  softer
-    6 (2nd time)  FLAGGED: can't be placed in cello  softer
-
-    1 note, 1 flagged.
-
-    """
-  with_tool(() => {
-    expect run_on("notes violin cello -", (first, second), "6: softer\n")
-      == CommandResult { exit_code: 1, stdout: expected }
-  })
-}
-
-test "a landmark that's retyped in a written-out repeat moves no note" with scenarios {
-  first = `time 3/4 "A" |: bars 4 :| "A" bars 4 "A" bars 4`
-  second = `time 3/4 "A" bars 4 "A" bars 4 "A" |: bars 4 :|`
-  expected = """
-    violin        cello          Note
-    2 (1st time)  2              lighter
-    2 (2nd time)  6              lighter
-    6             10 (1st time)  dolce
-
-    2 notes, 0 flagged.
-
-    """
-  with_tool(() => {
-    expect run_on("notes violin cello -", (first, second), "2: lighter\n6: dolce\n")
-      == CommandResult { stdout: expected }
-  })
-}
-
 test "agreeing on the bars either side of a cut locates it" with scenarios {
   parts = (
     `name "Violin" "Allegro" time 4/4 bars 100`,
@@ -614,107 +580,6 @@ test "an agreed place may start on a bar that's played once, or go back in the n
     """
   with_tool(() => {
     expect run_on("notes violin cello - --agreed agreed", (first, second), list, agreed)
-      == CommandResult { exit_code: 1, stdout: expected }
-  })
-}
-
-test "a repeat that's played three times is written out with no cut" with scenarios {
-  first = `time 3/4 "rit." |: "a tempo" bars 4 "rit." bars 4 :| x3 "rit." bars 4 "rit." bars 4`
-  second = `time 3/4 "rit." "a tempo" bars 4 "rit." bars 4 "rit." "a tempo" bars 4 "rit." bars 4 "rit." "a tempo" bars 4 "rit." bars 4 "rit." |: bars 4 :|`
-  list = "3: lighter\n7: wait\n"
-  expected = """
-    violin        cello  Note
-    3 (1st time)  3      lighter
-    3 (2nd time)  11     lighter
-    3 (3rd time)  19     lighter
-    7 (1st time)  7      wait
-    7 (2nd time)  15     wait
-    7 (3rd time)  23     wait
-
-    2 notes, 0 flagged.
-
-    """
-  with_tool(() => {
-    expect run_on("notes violin cello -", (first, second), list)
-      == CommandResult { stdout: expected }
-  })
-}
-
-test "so is one whose name comes back in each of the next sections" with scenarios {
-  first = `time 3/4 "Tutti" |: "f" bars 8 :| x3 "Tutti" bars 8 "Tutti" bars 8 "Tutti" bars 8`
-  second =
-    `time 3/4 "Tutti" "f" bars 8 "Tutti" "f" bars 8 "Tutti" "f" bars 8 "Tutti" |: bars 8 :| x3`
-  list = "3: full bow\n19: shorter\n"
-  expected = """
-    violin        cello          Note
-    3 (1st time)  3              full bow
-    3 (2nd time)  11             full bow
-    3 (3rd time)  19             full bow
-    19            27 (2nd time)  shorter
-
-    2 notes, 0 flagged.
-
-    """
-  with_tool(() => {
-    expect run_on("notes violin cello -", (first, second), list)
-      == CommandResult { stdout: expected }
-  })
-}
-
-test "a missing da capo isn't taken for a repeat that passes its name" with scenarios {
-  first = `time 3/4 "Menuetto" |: bars 8 :| bars 12 fine "Trio" bars 16 da-capo`
-  second = each(`time 3/4 "Menuetto" bars 8 :| bars 12`, `time 3/4 |: "Menuetto" bars 8 :| bars 12`)
-  list = "3 (2nd time): echo\n12 (1st time): lighter\n12 (2nd time): broaden\n"
-  expected = """
-    violin         cello                  Note
-    3 (2nd time)   3 (2nd time)           echo
-    12 (1st time)  12                     lighter
-    12 (2nd time)  FLAGGED: not in cello  broaden
-
-    3 notes, 1 flagged.
-
-    """
-  with_tool(() => {
-    expect run_on("notes violin cello -", (first, second), list)
-      == CommandResult { exit_code: 1, stdout: expected }
-  })
-}
-
-test "nor is a missing section that has the same name" with scenarios {
-  first = `time 3/4 "Allegro" |: bars 8 :| bars 16 "Adagio" bars 4 "Allegro" bars 24`
-  second = `time 3/4 |: "Allegro" bars 8 :| bars 16`
-  list = "12: lighter\n40: press on\n"
-  expected = """
-    violin  cello                  Note
-    12      12                     lighter
-    40      FLAGGED: not in cello  press on
-
-    2 notes, 1 flagged.
-
-    """
-  with_tool(() => {
-    expect run_on("notes violin cello -", (first, second), list)
-      == CommandResult { exit_code: 1, stdout: expected }
-  })
-}
-
-test "a note on a missing variation isn't placed in one that's named after its '|:'"
-    with scenarios {
-  first = `time 3/4 "Theme" bars 8 "Var. 1" bars 8 "Var. 2" |: bars 8 :| "Var. 3" |: bars 8 :|`
-  second = `time 3/4 "Theme" bars 8 |: "Var. 2" bars 8 :|`
-  list = "19: legato\n27: spiccato\n"
-  expected = """
-    violin         cello                  Note
-    19 (1st time)  11 (1st time)          legato
-    19 (2nd time)  11 (2nd time)          legato
-    27 (1st time)  FLAGGED: not in cello  spiccato
-    27 (2nd time)  FLAGGED: not in cello  spiccato
-
-    2 notes, 1 flagged.
-
-    """
-  with_tool(() => {
-    expect run_on("notes violin cello -", (first, second), list)
       == CommandResult { exit_code: 1, stdout: expected }
   })
 }

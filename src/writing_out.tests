@@ -48,7 +48,7 @@ test "writing out a repeat makes no cut, whatever its landmarks are called" {
   )
 }
 
-test "nor does it if the written-out form keeps some repeat signs of its own" {
+test "writing out a repeat makes no cut, if that form keeps some repeat signs of its own" {
   (first, second) =
     (Section { names: ["A"], times: each(2..=4) }, Section { names: ["A"], times: each(2..=4) })
   expect_no_cut(
@@ -69,7 +69,7 @@ fn Section.partly_written_out(self) -> Text {
   each(texts.0 + texts.1, texts.1 + texts.0)
 }
 
-test "nor does it if a landmark is typed just before the ':|', or before the endings" {
+test "writing out a repeat makes no cut, if a landmark is just before its ':|' or its endings" {
   (our_signs, their_bars, first) = with_a_last_landmark()
   (their_signs, our_bars, second) = with_a_last_landmark()
   expect_no_cut(our_signs + our_bars, their_bars + their_signs, first + second)
