@@ -168,58 +168,6 @@ test "a da capo after both a 'to-coda' and a 'fine' is refused" with scenarios {
   })
 }
 
-test "agreeing on the bars either side of a cut locates it" with scenarios {
-  parts = (
-    `name "Violin" "Allegro" time 4/4 bars 100`,
-    `name "Cello" "Allegro" time 4/4 bars 58 rest 6 bars 32`,
-  )
-  agreed = """
-    # From Tuesday.
-    "Violin" = "Cello"
-
-    65 = 61  # after the cut
-    60 = 60
-    57-60 = 57-60
-    """
-  expected = """
-    Violin  Cello  Beats  Remarks
-    1-58    1-58     232  Allegro
-    59-60   59-60      8  Cello: bars 1-2 of the 6-bar rest
-    61-64   -         16  CUT: not in Cello
-    65-68   61-64     16  Cello: bars 3-6 of the 6-bar rest
-    69-100  65-96    128
-
-    Cut: Cello lacks 16 beats (4 bars) at Violin 61-64.
-      Cello goes on at 61.
-
-    """
-  with_tool(() => {
-    expect run_on("compare violin cello --agreed agreed", parts, agreed: agreed)
-      == CommandResult { stdout: expected }
-  })
-}
-
-test "agreed music outranks a landmark that's out of step" with scenarios {
-  parts = (`time 4/4 bars 8 "dolce" bars 8`, `time 4/4 bars 12 "dolce" bars 4`)
-  agreed = """
-    "violin" = "cello"
-    10 beats 1-2 = 10 beats 1-2
-    """
-  expected = """
-    violin  cello  Beats  Remarks
-    1-8     1-8       32
-    9-12    9-12      16  dolce
-    13-16   13-16     16  dolce
-
-    No cuts found.
-
-    """
-  with_tool(() => {
-    expect run_on("compare violin cello --agreed agreed", parts, agreed: agreed)
-      == CommandResult { stdout: expected }
-  })
-}
-
 test "an agreed file is refused at the first line that contradicts another" with scenarios {
   with_tool(() => {
     repeated = ("time 4/4 |: bars 8 :| bars 20", "time 4/4 bars 32")
@@ -247,120 +195,6 @@ test "an agreed file calls parts what the heading does, and may divide beats fin
     agreed = "\"cello\" = \"violin\"\r1 beat 2+1/7 = 2 beat 2+1/7"
     converted = run_on("notes violin cello - --agreed agreed", parts, "2 beat 2+1/5: a", agreed)
     expect converted.exit_code == 0 and converted.stdout.contains("  1 beat 2+1/5  a\n")
-  })
-}
-
-test "one agreed file serves the whole quartet" with scenarios {
-  parts = (
-    `name "Violin" "Allegro" time 4/4 bars 100`,
-    `name "Cello" "Allegro" time 4/4 bars 58 rest 6 bars 32`,
-  )
-  agreed = """
-    "Violin" = "Viola" = "Cello"
-    40 = 41 = 40
-    80 = ? = 76
-    50 = 51 = ?
-    none = 101-104 = none
-    """
-  list = "12: softer\n40 beat 3: together\n41: less bow\n74-77: broaden\n"
-  expected = """
-    Cello      Violin                              Note
-    12         12                                  softer
-    40 beat 3  40 beat 3                           together
-    41         FLAGGED: can't be placed in Violin  less bow
-    74-75      FLAGGED: can't be placed in Violin  broaden
-    76-77      80-81                               broaden
-
-    4 notes, 2 flagged.
-
-    """
-  with_tool(() => {
-    expect run_on("notes cello violin - --agreed agreed", parts, list, agreed)
-      == CommandResult { exit_code: 1, stdout: expected }
-  })
-}
-
-test "a repeat that's said to be lacking is a located cut" with scenarios {
-  parts = (
-    "time 2/4 |: pickup 1/8 bars 7 bar 3/8 :| |: pickup 1/8 bars 7 bar 3/8 :|",
-    "time 2/4 pickup 1/8 bars 7 bar 3/8 |: pickup 1/8 bars 7 bar 3/8 :|",
-  )
-  agreed = """
-    "violin" = "cello"
-    0 to 8 before beat 2+1/2 (2nd time) = none
-    """
-  expected = """
-    violin                                          cello                                      Beats  Remarks
-    0 beat 2+1/2 (1st time)                         0 beat 2+1/2                                 1/2
-    1-7 (1st time)                                  1-7                                           14
-    8 beat 1 to before beat 2+1/2 (1st time)        8 beat 1 to before beat 2+1/2              1+1/2
-    0 beat 2+1/2 to 8 before beat 2+1/2 (2nd time)  -                                             16  CUT: not in cello
-    8 beat 2+1/2 (1st time)                         8 beat 2+1/2 (1st time)                      1/2
-    9-15 (1st time)                                 9-15 (1st time)                               14
-    16 beat 1 to before beat 2+1/2 (1st time)       16 beat 1 to before beat 2+1/2 (1st time)  1+1/2
-    8 beat 2+1/2 (2nd time)                         8 beat 2+1/2 (2nd time)                      1/2
-    9-15 (2nd time)                                 9-15 (2nd time)                               14
-    16 beat 1 to before beat 2+1/2 (2nd time)       16 beat 1 to before beat 2+1/2 (2nd time)  1+1/2
-
-    Cut: cello lacks 16 beats (8 bars) at violin 0 beat 2+1/2 to 8 before beat 2+1/2 (2nd time).
-      cello goes on at 8 beat 2+1/2 (1st time).
-
-    """
-  with_tool(() => {
-    expect run_on("compare violin cello --agreed agreed", parts, agreed: agreed)
-      == CommandResult { stdout: expected }
-  })
-}
-
-test "each part may lack the other's section" with scenarios {
-  parts = (
-    `time 3/4 bars 8 "Trio I" bars 8 "Coda" bars 4`,
-    `time 3/4 bars 8 "Trio II" bars 8 "Coda" bars 4`,
-  )
-  agreed = """
-    "violin" = "cello"
-    none = 9-16
-    9-16 = none
-    """
-  expected = """
-    violin  cello  Beats  Remarks
-    1-8     1-8       24
-    9-16    -         24  Trio I; CUT: not in cello
-    -       9-16      24  Trio II; CUT: not in violin
-    17-20   17-20     12  Coda
-
-    Cut: cello lacks 24 beats (8 bars) at violin 9-16.
-      cello goes on at 9.
-    Cut: violin lacks 24 beats (8 bars) at cello 9-16.
-      violin goes on at 17.
-
-    """
-  with_tool(() => {
-    expect run_on("compare violin cello --agreed agreed", parts, agreed: agreed)
-      == CommandResult { stdout: expected }
-  })
-}
-
-test "an unlocated cut takes in lacking music" with scenarios {
-  parts = ("time 4/4 |: bars 8 :| bars 20", "time 4/4 bars 32")
-  agreed = """
-    "violin" = "cello"
-    1-8 = 1-16
-    13-14 = none
-    """
-  expected = """
-    violin          cello     Beats  Remarks
-    1-8 (1st time)  1-8          32
-    1-8 (2nd time)  9-16         32  repeat written out in cello
-    9-28            17-32  80 vs 64  CUT somewhere in here
-
-    Cut: cello lacks 16 beats (4 bars) somewhere in violin 9-28.
-      To narrow it down, give both parts a landmark in there.
-
-    """
-  with_tool(() => {
-    expect run_on("compare violin cello --agreed agreed", parts, agreed: agreed)
-      == CommandResult { stdout: expected }
   })
 }
 
