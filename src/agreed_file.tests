@@ -1,4 +1,6 @@
+import server/scenarios { run_command }
 import ./helpers { quarter, timeline_of }
+import ./main { refused, run_on, with_tool }
 import ./timeline { Span }
 
 fn bars_of(span: Span) -> Text { "{span.start / quarter + 1}-{span.end / quarter}" }
@@ -67,4 +69,34 @@ test "the earliest line is refused, whatever is wrong with it" {
   (early, late) = (faults[each(0..5)], faults[each(0..5)])
   expect found_below("2 = 2\n{early}\n{late}") == found_below("2 = 2\n{early}")
   expect found_below("2 = 2\n{early}").starts_with("3: ")
+}
+
+test "an agreed file calls parts what the heading does, and may divide beats finely"
+    with scenarios {
+  parts = (`name "A" time 4/4 bars 3`, `name "A" time 4/4 bars 2`)
+  with_tool(() => {
+    expect run_on("compare violin cello --agreed agreed", parts, agreed: `"A" = "B"`)
+      == refused(`agreed:1: the first line doesn't name "violin"`)
+    agreed = "\"cello\" = \"violin\"\r1 beat 2+1/7 = 2 beat 2+1/7"
+    converted = run_on("notes violin cello - --agreed agreed", parts, "2 beat 2+1/5: a", agreed)
+    expect converted.exit_code == 0 and converted.stdout.contains("  1 beat 2+1/5  a\n")
+  })
+}
+
+test "an agreed file is refused at the first line that contradicts another" with scenarios {
+  with_tool(() => {
+    repeated = ("time 4/4 |: bars 8 :| bars 20", "time 4/4 bars 32")
+    agreed = "\"violin\" = \"cello\"\n5 (1st time) = 5\n6 = 14\n"
+    expect run_on("notes violin cello - --agreed agreed", repeated, "5: lighter\n", agreed)
+      == refused("agreed:3: the places differ in length: 8 beats in violin, and 4 beats in cello")
+
+    parts = (
+      `name "Violin" "Allegro" time 4/4 bars 100`,
+      `name "Cello" "Allegro" time 4/4 bars 58 rest 6 bars 32`,
+    )
+    crossed = "\"Violin\" = \"Cello\"\n70 = 66\n10 = 10\n68 = 68\n90 = 86\n"
+    expect run_on("compare violin cello --agreed agreed", parts, agreed: crossed)
+      == refused("agreed:4: this contradicts line 2: they cross in playing order")
+    expect run_command("compare violin cello --agreed x") == refused("x: no such file or folder")
+  })
 }

@@ -1,4 +1,6 @@
+import server/scenarios { CommandResult }
 import ./helpers { quarter, timeline_of }
+import ./main { refused, run_on, with_tool }
 import ./oddities { Phrase, odd_part }
 import ./places
 import ./printer { Piece, print }
@@ -124,4 +126,67 @@ test "whatever the table prints for a passage of a made-up piece means just that
   size: u16,
 ) {
   expect_read_back(timeline_of(print(piece, 0).text), from, size, quarter)
+}
+
+test "a missing da capo that's copied from the table into an agreed file moves no note"
+    with scenarios {
+  first = `time 3/4 bars 4 |: bars 8 :| bars 4 fine |: bars 8 :| da-capo`
+  second = `time 3/4 bars 4 |: bars 8 :| bars 4 |: bars 8 :|`
+  list = "20: softer\n7: lean\n"
+  agreed = "\"violin\" = \"cello\"\n1 (2nd time) to 16 (2nd time) = none\n"
+  expected = """
+    violin         cello                  Note
+    20 (1st time)  20 (1st time)          softer
+    20 (2nd time)  20 (2nd time)          softer
+    7 (1st time)   7 (1st time)           lean
+    7 (2nd time)   7 (2nd time)           lean
+    7 (3rd time)   FLAGGED: not in cello  lean
+
+    2 notes, 1 flagged.
+
+    """
+  with_tool(() => {
+    expect run_on("notes violin cello - --agreed agreed", (first, second), list, agreed)
+      == CommandResult { exit_code: 1, stdout: expected }
+  })
+}
+
+test "an agreed place may start on a bar that's played once, or go back in the numbering"
+    with scenarios {
+  first = `time 3/4 bars 12 |: bars 8 :| bars 8 |: bars 8 :| bars 4`
+  second = `time 3/4 bars 28`
+  list = "14: lean\n24: softer\n30: echo\n34: broaden\n"
+  agreed =
+    "\"violin\" = \"cello\"\n9 to 20 (2nd time) = none\n33 (1st time) to 32 (2nd time) = none\n"
+  expected = """
+    violin         cello                  Note
+    14 (1st time)  FLAGGED: not in cello  lean
+    14 (2nd time)  FLAGGED: not in cello  lean
+    24             12                     softer
+    30 (1st time)  18                     echo
+    30 (2nd time)  FLAGGED: not in cello  echo
+    34 (1st time)  FLAGGED: not in cello  broaden
+    34 (2nd time)  22                     broaden
+
+    4 notes, 3 flagged.
+
+    """
+  with_tool(() => {
+    expect run_on("notes violin cello - --agreed agreed", (first, second), list, agreed)
+      == CommandResult { exit_code: 1, stdout: expected }
+  })
+}
+
+test "an agreed place is refused if it starts on a beat that its bar doesn't have" with scenarios {
+  parts = ("time 3/4 bars 16", "time 3/4 bars 12")
+  agreed = """
+    "violin" = "cello"
+    4 beats 2-3 = 4 beats 2-3
+    8 beat 4 to 12 = none
+
+    """
+  with_tool(() => {
+    expect run_on("compare violin cello --agreed agreed", parts, agreed: agreed)
+      == refused("agreed:3: bar 8 of violin has no such beat")
+  })
 }

@@ -168,36 +168,6 @@ test "a da capo after both a 'to-coda' and a 'fine' is refused" with scenarios {
   })
 }
 
-test "an agreed file is refused at the first line that contradicts another" with scenarios {
-  with_tool(() => {
-    repeated = ("time 4/4 |: bars 8 :| bars 20", "time 4/4 bars 32")
-    agreed = "\"violin\" = \"cello\"\n5 (1st time) = 5\n6 = 14\n"
-    expect run_on("notes violin cello - --agreed agreed", repeated, "5: lighter\n", agreed)
-      == refused("agreed:3: the places differ in length: 8 beats in violin, and 4 beats in cello")
-
-    parts = (
-      `name "Violin" "Allegro" time 4/4 bars 100`,
-      `name "Cello" "Allegro" time 4/4 bars 58 rest 6 bars 32`,
-    )
-    crossed = "\"Violin\" = \"Cello\"\n70 = 66\n10 = 10\n68 = 68\n90 = 86\n"
-    expect run_on("compare violin cello --agreed agreed", parts, agreed: crossed)
-      == refused("agreed:4: this contradicts line 2: they cross in playing order")
-    expect run_command("compare violin cello --agreed x") == refused("x: no such file or folder")
-  })
-}
-
-test "an agreed file calls parts what the heading does, and may divide beats finely"
-    with scenarios {
-  parts = (`name "A" time 4/4 bars 3`, `name "A" time 4/4 bars 2`)
-  with_tool(() => {
-    expect run_on("compare violin cello --agreed agreed", parts, agreed: `"A" = "B"`)
-      == refused(`agreed:1: the first line doesn't name "violin"`)
-    agreed = "\"cello\" = \"violin\"\r1 beat 2+1/7 = 2 beat 2+1/7"
-    converted = run_on("notes violin cello - --agreed agreed", parts, "2 beat 2+1/5: a", agreed)
-    expect converted.exit_code == 0 and converted.stdout.contains("  1 beat 2+1/5  a\n")
-  })
-}
-
 const viola: Str = embed "../examples/viola.part"
 const agreed_example: Str = embed "../examples/quartet.agreed"
 
@@ -369,55 +339,6 @@ test "the example of --once prints what README.md shows" with scenarios {
   })
 }
 
-test "a missing da capo that's copied from the table into an agreed file moves no note"
-    with scenarios {
-  first = `time 3/4 bars 4 |: bars 8 :| bars 4 fine |: bars 8 :| da-capo`
-  second = `time 3/4 bars 4 |: bars 8 :| bars 4 |: bars 8 :|`
-  list = "20: softer\n7: lean\n"
-  agreed = "\"violin\" = \"cello\"\n1 (2nd time) to 16 (2nd time) = none\n"
-  expected = """
-    violin         cello                  Note
-    20 (1st time)  20 (1st time)          softer
-    20 (2nd time)  20 (2nd time)          softer
-    7 (1st time)   7 (1st time)           lean
-    7 (2nd time)   7 (2nd time)           lean
-    7 (3rd time)   FLAGGED: not in cello  lean
-
-    2 notes, 1 flagged.
-
-    """
-  with_tool(() => {
-    expect run_on("notes violin cello - --agreed agreed", (first, second), list, agreed)
-      == CommandResult { exit_code: 1, stdout: expected }
-  })
-}
-
-test "an agreed place may start on a bar that's played once, or go back in the numbering"
-    with scenarios {
-  first = `time 3/4 bars 12 |: bars 8 :| bars 8 |: bars 8 :| bars 4`
-  second = `time 3/4 bars 28`
-  list = "14: lean\n24: softer\n30: echo\n34: broaden\n"
-  agreed =
-    "\"violin\" = \"cello\"\n9 to 20 (2nd time) = none\n33 (1st time) to 32 (2nd time) = none\n"
-  expected = """
-    violin         cello                  Note
-    14 (1st time)  FLAGGED: not in cello  lean
-    14 (2nd time)  FLAGGED: not in cello  lean
-    24             12                     softer
-    30 (1st time)  18                     echo
-    30 (2nd time)  FLAGGED: not in cello  echo
-    34 (1st time)  FLAGGED: not in cello  broaden
-    34 (2nd time)  22                     broaden
-
-    4 notes, 3 flagged.
-
-    """
-  with_tool(() => {
-    expect run_on("notes violin cello - --agreed agreed", (first, second), list, agreed)
-      == CommandResult { exit_code: 1, stdout: expected }
-  })
-}
-
 test "unfold follows shared endings, a dal segno and a coda, and ends with a last landmark"
     with scenarios {
   typed = """
@@ -502,19 +423,5 @@ test "a note on a number that both endings have is refused, unless its time thro
   with_tool(() => {
     expect run_on("notes violin cello -", parts, "8 (2nd time): lean\n8: broaden\n")
       == refused("-:2: say which bar 8 of violin: 8a or 8b")
-  })
-}
-
-test "an agreed place is refused if it starts on a beat that its bar doesn't have" with scenarios {
-  parts = ("time 3/4 bars 16", "time 3/4 bars 12")
-  agreed = """
-    "violin" = "cello"
-    4 beats 2-3 = 4 beats 2-3
-    8 beat 4 to 12 = none
-
-    """
-  with_tool(() => {
-    expect run_on("compare violin cello --agreed agreed", parts, agreed: agreed)
-      == refused("agreed:3: bar 8 of violin has no such beat")
   })
 }
