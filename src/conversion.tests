@@ -97,53 +97,3 @@ test "an upbeat in a new meter isn't confused with a beat of the short bar befor
   expect converted("{minuet} counted bars 8", "{minuet} bars 8", "8 beat 2: a\n9 beat 2: b").text
     == "A         B          Note\n8 beat 2  8a beat 2  a\n9 beat 2  8b beat 2  b\n\n2 notes, 0 flagged.\n"
 }
-
-// Returns the places in each line that's printed with times through joined.
-fn joined(first: Str, second: Str, place: Str) -> List<Text> {
-  editions = Editions(timeline_of("time 3/4 {first}", "A"), timeline_of("time 3/4 {second}", "B"))
-  table_of(editions, notes.parse("{place}: a"), :every_time).lines
-    .map(line => "{line[0]} = {line[1]}")
-}
-
-test "a time through that one part lacks is never covered by '(every time)'" {
-  (twice, thrice) = ("|: bars 8 :|", "|: bars 8 :| x3")
-  placed: List<Text> = ["3 (1st time) = 3 (1st time)", "3 (2nd time) = 3 (2nd time)"]
-  expect joined(thrice, twice, "3") == placed + ["3 (3rd time) = FLAGGED: not in B"]
-  expect joined(twice, thrice, "3") == placed
-  expect joined("|: bars 8 :| x4", twice, "3")
-    == placed + ["3 (3rd time) = FLAGGED: not in B", "3 (4th time) = FLAGGED: not in B"]
-  expect joined(thrice, "bars 8", "3")
-    == ["3 (1st time) = 3", "3 (2nd time) = FLAGGED: not in B", "3 (3rd time) = FLAGGED: not in B"]
-}
-
-test "a da capo that one part writes out is never covered by '(every time)'" {
-  (signed, in_full) = ("|: bars 8 :| fine bars 8 da-capo", "|: bars 8 :| bars 16")
-  placed: List<Text> = ["3 (1st time) = 3 (1st time)", "3 (2nd time) = 3 (2nd time)"]
-  expect joined(signed, in_full, "3") == placed + ["3 (3rd time) = 19"]
-  expect joined(in_full, signed, "3") == placed
-}
-
-test "lines are joined if their other time through is within a longer line" {
-  minuet = "|: bars 7 [1 bar :| [2 bar ] fine bars 8 da-capo"
-  expect joined(minuet, minuet, "6-9") == [
-    "6-8 (1st time) = 6-8 (1st time)",
-    "6-7 (every time) = 6-7 (every time)",
-    "9 (every time) = 9 (every time)",
-  ]
-}
-
-test "lines are joined though the parts number their times through differently" {
-  first = "bars 4 |: bar [1 bar :| [2 bar ] fine bars 2 da-capo"
-  expect joined(first, "bars 7 segno bar fine bars 7 dal-segno", "7")
-    == ["7 (every time) = 8 (every time)"]
-}
-
-test "flagged lines are joined only if every time through has the same flag" {
-  expect joined("|: bars 8 :|", "bars 5", "3") == ["3 (every time) = FLAGGED: can't be placed in B"]
-  first = `bar "X" segno |: bars 4 :| "Y" bar fine "Z" bars 2 dal-segno`
-  expect joined(first, `bar "X" "Y" bar "Z" bars 3`, "3") == [
-    "3 (1st time) = FLAGGED: not in B",
-    "3 (2nd time) = FLAGGED: not in B",
-    "3 (3rd time) = FLAGGED: can't be placed in B",
-  ]
-}

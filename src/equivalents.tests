@@ -1,4 +1,4 @@
-import ./helpers { quarter, timeline_of }
+import ./helpers { cells_of, quarter, timeline_of }
 import ./oddities { Phrase, odd_part, texts_of }
 import ./reading
 
@@ -60,7 +60,7 @@ test "points out a repeat that's as long as the cut" {
 fn twelfths_in(table_text: Str, side: Int) -> Int {
   var total = 0
   for line in table_text.cut_text("\n\n").0.lines()[1..] {
-    cells = line.split_text("  ").map(cell => cell.trim()).filter(cell => not cell.is_empty())
+    cells = cells_of(line)
     if cells[side] == "-" { continue }
     lengths = cells[2].split_text(" vs ").list()
     for term in lengths[min(side, lengths.size - 1)].split('+') {
@@ -89,7 +89,7 @@ test "the table has every beat of any two parts" (
 fn expect_whole_part(table_text: Str, side: Int, part: Timeline) {
   var reached = 0
   for line in table_text.cut_text("\n\n").0.lines()[1..] {
-    cells = line.split_text("  ").map(cell => cell.trim()).filter(cell => not cell.is_empty())
+    cells = cells_of(line)
     if cells[side] == "-" { continue }
     lengths = cells[2].split_text(" vs ").list()
     end = reached + reading.amount(lengths[min(side, lengths.size - 1)], quarter)

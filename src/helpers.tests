@@ -13,3 +13,8 @@ pub fn timeline_of(text: Str, name: Str = "A") -> Timeline {
 pub fn span(start: Int, end: Int) -> Span { Span { start, end } }
 
 pub fn quarters(start: Int, end: Int) -> Span { span(start * quarter, end * quarter) }
+
+// Splits a line of a printed table.
+pub fn cells_of(line: Str) -> List<Str> {
+  line.split_text("  ").map(cell => cell.trim()).filter(cell => not cell.is_empty())
+}

@@ -2,7 +2,7 @@
 import ./agreed { Agreed }
 import ./conversion
 import ./editions { Editions }
-import ./helpers { quarter, timeline_of }
+import ./helpers { cells_of, quarter, timeline_of }
 import ./notes
 import ./oddities { Phrase, odd_part }
 import ./places
@@ -70,7 +70,7 @@ fn model(editions: Editions, lines: [Line], is_beat: Bool) -> List<Line> {
 fn lines_in(output: Str) -> List<Line> {
   printed = output.lines()
   printed[1..printed.size - 2].map(line => {
-    cells = line.split_text("  ").map(cell => cell.trim()).filter(cell => not cell.is_empty())
+    cells = cells_of(line)
     Line { source: cells[0], target: cells[1] }
   })
 }

@@ -6,7 +6,7 @@ import ./anchors { Stretch }
 import ./concordance { Concordance, Passage }
 import ./editions { Editions }
 import ./equivalents
-import ./helpers { quarter, timeline_of }
+import ./helpers { cells_of, quarter, timeline_of }
 import ./notes
 import ./oddities { Phrase, odd_part }
 import ./printer { Cut, Few, Piece, Print, print }
@@ -96,10 +96,8 @@ test "with no cut, any rows of the table may be typed as lines, and change nothi
   rows = plain.cut_text("\n\n").0.lines()[1..]
   var file = `"B" = "A"`
   for pick in picks {
-    cells = rows[Int(pick) % rows.size].split_text("  ")
-      .map(cell => cell.trim())
-      .filter(cell => not cell.is_empty())
-      .map(cell => if cell == "-" { "none" } else { cell })
+    cells =
+      cells_of(rows[Int(pick) % rows.size]).map(cell => if cell == "-" { "none" } else { cell })
     file.add("\n{cells[1]} = {cells[0]}")
   }
 
