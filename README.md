@@ -106,6 +106,7 @@ Lines for only some of the times through are never joined, even if they're place
 `compare` and `notes` take `--agreed FILE`, with places that you've settled at rehearsal. One file
 serves the whole quartet. Blank lines are skipped, and `#` starts a comment.
 
+    $ cat examples/quartet.agreed
     "Violin"       = "Viola" = "Cello"
     8a             = none    = 9
     1-7 (2nd time) = none    = 10-16

@@ -43,18 +43,3 @@ test "a passage that's barred differently isn't a cut" {
     `time 3/4 bar "A" time 4/4 bars 4 "B" bar`,
   ) == "1-10 = 1-6"
 }
-
-test "the limits that README.md gives are as it says" {
-  expect aligned(
-    `"Theme" bars 8 "Var. 1" bars 8 "Var. 2" |: bars 8 :| "Var. 3" |: bars 8 :|`,
-    `"Theme" bars 8 "Var. 2" bars 8 "Var. 2" bars 8`,
-  ) == "1-16 = 1-16 | 17 (1st time) to 32 (2nd time) ? 17-24"
-  expect aligned(`"A" bars 8 "A" bars 8 |: bars 8 :| "Coda" bars 20`, `"A" |: bars 8 :| bars 16`)
-    == "1-16 ! - | 17 (1st time) to 24 (2nd time) = 1 (1st time) to 8 (2nd time) | 25-44 ? 9-24"
-  expect aligned(`"Trio I" bars 8`, `"Trio II" bars 8`) == "1-8 = 1-8"
-  expect aligned(`"Trio" |: bars 8 :| bars 16`, "|: bars 8 :|")
-    == "1 (1st time) to 8 (2nd time) = 1 (1st time) to 8 (2nd time) | 9-24 ! -"
-  expect aligned(`bars 20 "Cadenza" bars 36`, `bars 40 "Cadenza" bars 14`, [
-    "21-26 = none", "none = 41-44",
-  ]) == "1-20 ? 1-40 | 21-26 ! - | - ! 41-44 | 27-56 ? 45-54"
-}

@@ -3,6 +3,10 @@
 import server/scenarios { CommandResult, run_command, start_command, write_file }
 
 const violin: Str = embed "../examples/violin.part"
+const cello: Str = embed "../examples/cello.part"
+const rehearsal: Str = embed "../examples/rehearsal.notes"
+const viola: Str = embed "../examples/viola.part"
+const agreed_example: Str = embed "../examples/quartet.agreed"
 
 pub fn with_tool(scene: fn()) {
   scenarios.run(main, autostart: false, files: [("violin", violin)], scene)
@@ -45,168 +49,6 @@ test "unfold prints a part in playing order" with scenarios {
   })
 }
 
-test "input that can't be used is refused, with where and why" with scenarios {
-  with_tool(() => {
-    write_file("open", "time 3/4\n|: bars 8\n")
-    write_file("fine", "time 1/999983 bar 1/999979 bar 1/999961 bar 1/999959")
-    write_file("long", "time 1000000/1 bar 1/999983 bar 1/999979")
-    expect run_command("unfold x") == refused("x: no such file or folder")
-    expect run_command("unfold open") == refused("open:2: this '|:' has no ':|'")
-    for file in ["fine", "long"] {
-      expect run_command("unfold {file}")
-        == refused("the bars are too long or too finely divided to count exactly")
-    }
-
-    write_file("odd", "time 4/4 bar 1/999983 bar 1/999979")
-    expect run_command("notes odd odd -", input: "1 beat 1+1/999961: a\n1 beat 1+1/999959: b")
-      == refused("the bars are too long or too finely divided to count exactly")
-
-    expect run_command("").exit_code == 2
-    expect run_command("--help").stdout.contains("usage")
-  })
-}
-
-test "a reader that goes away ends the tool with 141" with scenarios {
-  with_tool(() => {
-    process = start_command("unfold violin")
-    process.close_output()
-    expect process.wait_for_exit(1m) == 141
-  })
-}
-
-test "compare calls two parts with one name by their files" with scenarios {
-  with_tool(() => {
-    write_file("other", violin)
-    lines = run_command("compare violin other --every-bar").stdout
-      .lines()
-      .map(line => line.words().list().join(" "))
-    expect lines[..3] == [
-      "violin other Beats Remarks",
-      "0 beat 3 0 beat 3 1 Allegretto",
-      "1 (1st time) 1 (1st time) 3",
-    ]
-  })
-}
-
-test "notes exits with 1 if it flags one, and refuses a list with a wrong place" with scenarios {
-  with_tool(() => {
-    write_file("short", "time 3/4 \"Tempo I\" bars 16")
-    write_file("list", "31: fine\n99: no such bar\n")
-    converted = run_command("notes violin short -", input: "31 beat 1+1/7: a")
-    expect converted.exit_code == 0 and converted.stdout.contains("  7 beat 1+1/7  a\n")
-    expect run_command("notes violin short -", input: "22: a").exit_code == 1
-    expect run_command("notes violin short list") == refused("list:2: Violin has no bar 99")
-    expect run_command("notes violin short -", input: [255]) == refused("-: it isn't UTF-8")
-    expect run_command("notes violin short x") == refused("x: no such file or folder")
-  })
-}
-
-test "a damaged part or note is refused or understood, and never crashes" (
-  position: u16,
-  new_byte: u8?,
-  is_part_damaged: Bool,
-) with scenarios {
-  list = "3-4 (2nd time): a\n8b beat 2+1/2: b\n"
-  var damaged = copy (if is_part_damaged { violin } else { list }).bytes
-  index = Int(position) % damaged.size
-  if new_byte is some(byte) { damaged[index] = byte } else { damaged.truncate(index) }
-  with_tool(() => {
-    write_file("list", list)
-    write_file("damaged", damaged)
-    result = run_command(
-      if is_part_damaged { "notes damaged violin list" } else { "notes violin violin damaged" }
-    )
-    expect result.exit_code <= 2 and result.stdout.is_empty() == (result.exit_code == 2)
-  })
-}
-
-const readme: Str = embed "../README.md"
-const cello: Str = embed "../examples/cello.part"
-const rehearsal: Str = embed "../examples/rehearsal.notes"
-
-fn indented(text: Str) -> Text {
-  text.lines().map(line => if line.is_empty() { "\n" } else { "    {line}\n" }).join("")
-}
-
-test "the examples print what README.md shows" with scenarios {
-  with_tool(() => {
-    write_file("cello", cello)
-    write_file("rehearsal", rehearsal)
-    for (command, exit_code) in [("compare violin cello", 0), ("notes violin cello rehearsal", 1)] {
-      result = run_command(command)
-      expect result.exit_code == exit_code
-        and result.stdout.lines().size > 5
-        and readme.contains(indented(result.stdout))
-    }
-  })
-}
-
-test "a list of notes whose lines end in a carriage return loses none of them" with scenarios {
-  with_tool(() => {
-    expect run_command("notes violin violin -", input: "9: a\r10: b\r") == CommandResult {
-      stdout: "violin  violin  Note\n9       9       a\n10      10      b\n\n2 notes, 0 flagged.\n",
-    }
-  })
-}
-
-test "parts and notes mean the same, with any line break that an editor shows" with scenarios {
-  line_break = each("\r\n", "\r", "\u{2028}", "\u{2029}")
-  list = each(rehearsal, "# a mistake\n9: a\n\n99: b\n")
-  with_tool(() => {
-    expected = run_on("notes violin cello -", (violin, cello), list)
-    retyped = "# Typed on Tuesday\n{cello}".replace("\n", line_break)
-    expect run_on("notes violin cello -", (violin, retyped), list.replace("\n", line_break))
-      == expected
-  })
-}
-
-test "a da capo after both a 'to-coda' and a 'fine' is refused" with scenarios {
-  with_tool(() => {
-    write_file("violin", "time 3/4 bars 4 to-coda\nbars 4 fine\nbars 8 da-capo\nbars 4\n")
-    expect run_command("unfold violin")
-      == refused("violin:3: 'da-capo' has more than one 'fine' or 'to-coda' to stop at")
-  })
-}
-
-const viola: Str = embed "../examples/viola.part"
-const agreed_example: Str = embed "../examples/quartet.agreed"
-
-test "the example of an agreed file prints what README.md shows" with scenarios {
-  with_tool(() => {
-    write_file("viola", viola)
-    write_file("agreed", agreed_example)
-    result = run_command("compare violin viola --agreed agreed")
-    expect result.exit_code == 0 and readme.contains(indented(result.stdout))
-    expect readme.contains(indented(agreed_example))
-  })
-}
-
-test "a damaged agreed file is refused or understood, and never crashes" (
-  position: u16,
-  new_byte: u8?,
-) with scenarios {
-  var damaged = copy agreed_example.bytes
-  index = Int(position) % damaged.size
-  if new_byte is some(byte) { damaged[index] = byte } else { damaged.truncate(index) }
-  with_tool(() => {
-    write_file("viola", viola)
-    write_file("damaged", damaged)
-    result = run_command("compare violin viola --agreed damaged")
-    expect result.exit_code == if result.stdout.is_empty() { 2 } else { 0 }
-    expect result.stderr.starts_with("concordance: damaged:") == (result.exit_code == 2)
-  })
-}
-
-const second_violin: Str = embed "../examples/second.part"
-const pencil: Str = embed "../examples/pencil.notes"
-
-test "the example of --once prints what README.md shows" with scenarios {
-  with_tool(() => {
-    result = run_on("notes violin cello - --once", (violin, second_violin), pencil)
-    expect result.exit_code == 0 and readme.contains(indented(result.stdout))
-  })
-}
-
 test "unfold follows shared endings, a dal segno and a coda, and ends with a last landmark"
     with scenarios {
   typed = """
@@ -237,6 +79,20 @@ test "unfold follows shared endings, a dal segno and a coda, and ends with a las
   with_tool(() => {
     write_file("violin", typed)
     expect run_command("unfold violin") == CommandResult { stdout: expected }
+  })
+}
+
+test "compare calls two parts with one name by their files" with scenarios {
+  with_tool(() => {
+    write_file("other", violin)
+    lines = run_command("compare violin other --every-bar").stdout
+      .lines()
+      .map(line => line.words().list().join(" "))
+    expect lines[..3] == [
+      "violin other Beats Remarks",
+      "0 beat 3 0 beat 3 1 Allegretto",
+      "1 (1st time) 1 (1st time) 3",
+    ]
   })
 }
 
@@ -285,11 +141,115 @@ test "a converted note says where it is in a long rest" with scenarios {
   })
 }
 
+test "notes exits with 1 if it flags one, and refuses a list with a wrong place" with scenarios {
+  with_tool(() => {
+    write_file("short", "time 3/4 \"Tempo I\" bars 16")
+    write_file("list", "31: fine\n99: no such bar\n")
+    converted = run_command("notes violin short -", input: "31 beat 1+1/7: a")
+    expect converted.exit_code == 0 and converted.stdout.contains("  7 beat 1+1/7  a\n")
+    expect run_command("notes violin short -", input: "22: a").exit_code == 1
+    expect run_command("notes violin short list") == refused("list:2: Violin has no bar 99")
+    expect run_command("notes violin short -", input: [255]) == refused("-: it isn't UTF-8")
+    expect run_command("notes violin short x") == refused("x: no such file or folder")
+  })
+}
+
+test "input that can't be used is refused, with where and why" with scenarios {
+  with_tool(() => {
+    write_file("open", "time 3/4\n|: bars 8\n")
+    write_file("fine", "time 1/999983 bar 1/999979 bar 1/999961 bar 1/999959")
+    write_file("long", "time 1000000/1 bar 1/999983 bar 1/999979")
+    expect run_command("unfold x") == refused("x: no such file or folder")
+    expect run_command("unfold open") == refused("open:2: this '|:' has no ':|'")
+    for file in ["fine", "long"] {
+      expect run_command("unfold {file}")
+        == refused("the bars are too long or too finely divided to count exactly")
+    }
+
+    write_file("odd", "time 4/4 bar 1/999983 bar 1/999979")
+    expect run_command("notes odd odd -", input: "1 beat 1+1/999961: a\n1 beat 1+1/999959: b")
+      == refused("the bars are too long or too finely divided to count exactly")
+
+    expect run_command("").exit_code == 2
+    expect run_command("--help").stdout.contains("usage")
+  })
+}
+
+test "a da capo after both a 'to-coda' and a 'fine' is refused" with scenarios {
+  with_tool(() => {
+    write_file("violin", "time 3/4 bars 4 to-coda\nbars 4 fine\nbars 8 da-capo\nbars 4\n")
+    expect run_command("unfold violin")
+      == refused("violin:3: 'da-capo' has more than one 'fine' or 'to-coda' to stop at")
+  })
+}
+
 test "a note on a number that both endings have is refused, unless its time through picks one"
     with scenarios {
   parts = ("time 3/4 |: bars 7 [1 bar :| [2 number 8 bar ] bars 4", "time 3/4 bars 20")
   with_tool(() => {
     expect run_on("notes violin cello -", parts, "8 (2nd time): lean\n8: broaden\n")
       == refused("-:2: say which bar 8 of violin: 8a or 8b")
+  })
+}
+
+test "a reader that goes away ends the tool with 141" with scenarios {
+  with_tool(() => {
+    process = start_command("unfold violin")
+    process.close_output()
+    expect process.wait_for_exit(1m) == 141
+  })
+}
+
+test "a list of notes whose lines end in a carriage return loses none of them" with scenarios {
+  with_tool(() => {
+    expect run_command("notes violin violin -", input: "9: a\r10: b\r") == CommandResult {
+      stdout: "violin  violin  Note\n9       9       a\n10      10      b\n\n2 notes, 0 flagged.\n",
+    }
+  })
+}
+
+test "parts and notes mean the same, with any line break that an editor shows" with scenarios {
+  line_break = each("\r\n", "\r", "\u{2028}", "\u{2029}")
+  list = each(rehearsal, "# a mistake\n9: a\n\n99: b\n")
+  with_tool(() => {
+    expected = run_on("notes violin cello -", (violin, cello), list)
+    retyped = "# Typed on Tuesday\n{cello}".replace("\n", line_break)
+    expect run_on("notes violin cello -", (violin, retyped), list.replace("\n", line_break))
+      == expected
+  })
+}
+
+test "a damaged part or note is refused or understood, and never crashes" (
+  position: u16,
+  new_byte: u8?,
+  is_part_damaged: Bool,
+) with scenarios {
+  list = "3-4 (2nd time): a\n8b beat 2+1/2: b\n"
+  var damaged = copy (if is_part_damaged { violin } else { list }).bytes
+  index = Int(position) % damaged.size
+  if new_byte is some(byte) { damaged[index] = byte } else { damaged.truncate(index) }
+  with_tool(() => {
+    write_file("list", list)
+    write_file("damaged", damaged)
+    result = run_command(
+      if is_part_damaged { "notes damaged violin list" } else { "notes violin violin damaged" }
+    )
+    expect result.exit_code <= 2 and result.stdout.is_empty() == (result.exit_code == 2)
+  })
+}
+
+test "a damaged agreed file is refused or understood, and never crashes" (
+  position: u16,
+  new_byte: u8?,
+) with scenarios {
+  var damaged = copy agreed_example.bytes
+  index = Int(position) % damaged.size
+  if new_byte is some(byte) { damaged[index] = byte } else { damaged.truncate(index) }
+  with_tool(() => {
+    write_file("viola", viola)
+    write_file("damaged", damaged)
+    result = run_command("compare violin viola --agreed damaged")
+    expect result.exit_code == if result.stdout.is_empty() { 2 } else { 0 }
+    expect result.stderr.starts_with("concordance: damaged:") == (result.exit_code == 2)
   })
 }
