@@ -1,5 +1,6 @@
 #!/bin/sh
-# Runs a long da capo that one part lacks, with and without an agreed file.
+# Runs a long da capo that one part lacks, with and without an agreed file. It takes as long as
+# all of large.sh, so it has a script of its own: the gate runs scripts side by side.
 set -eu
 
 # The cello types each title inside its repeat, and they agree on all before the da capo.
