@@ -53,3 +53,14 @@ test "the limits that README.md gives are as it says" {
     "21-26 = none", "none = 41-44",
   ]) == "1-20 ? 1-40 | 21-26 ! - | - ! 41-44 | 27-56 ? 45-54"
 }
+
+test "a pickup that the other part just lacks keeps the repeats apart if it's named" {
+  expect aligned(`|: bar bar 3/4 :| "X" pickup 1/4 bars 6`, "|: bar bar 3/4 :| bars 4")
+    == "1 (1st time) to 8 ? 1 (1st time) to 6"
+}
+
+test "repeats are matched if one part just lacks an unnamed pickup beside them" {
+  expect aligned("|: bar bar 3/4 :| pickup 1/4 bars 6", "|: bar bar 3/4 :| bars 4")
+    == "1 (1st time) to 2 beat 3 (2nd time) = 1 (1st time) to 2 beat 3 (2nd time)"
+      + " | 2 beat 4 to 8 ? 3-6"
+}

@@ -223,12 +223,6 @@ test "a note isn't moved by a beat where only one part repeats the opening upbea
   })
 }
 
-test "repeats are matched if one part just lacks an unnamed pickup beside them" {
-  expect aligned("|: bar bar 3/4 :| pickup 1/4 bars 6", "|: bar bar 3/4 :| bars 4")
-    == "1 (1st time) to 2 beat 3 (2nd time) = 1 (1st time) to 2 beat 3 (2nd time)"
-      + " | 2 beat 4 to 8 ? 3-6"
-}
-
 // Each plays `upbeat` beats and then four bars, several times. The last bar stops short, for the
 // pickup to what follows.
 table Signs        | text: Str {
