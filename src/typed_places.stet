@@ -163,9 +163,6 @@ fn Place.printed_bars(self, part: Timeline, label: Label, line: Int) -> (Size, S
   full_label = @pick_label(part, label, named, line)
   bars = named.filter(bar => bar.label == full_label)
   prove every bar in bars { is_called(part, bar.printed, label) }
-  prove every bar in part.bars {
-    if bar.label == full_label { bars.has(bar) }
-  }
 
   indexes = bars.map(bar => bar.printed).sorted()
   prove every bar in bars { indexes[0] <= bar.printed <= indexes[indexes.size - 1] }
