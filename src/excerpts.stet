@@ -95,15 +95,19 @@ fn Excerpt.passage(self, part: Timeline) -> Span? {
   if words_of(printed).join(" ") == typed { span } else { none }
 }
 
+// The table only leaves out the beat at a barline. So a bound with none isn't where a sign divides
+// its bar, though the half there may have the same time through.
 fn start_in(bound: Bound, bar: PlayedBar) -> Int? {
   if bar.label != bound.label or bar.time != bound.time { return none }
-  tick = if bound.beat is some(beat) { beat.tick_in(bar) } else { i128(bar.span.start) }
+  beat = bound.beat else return if bar.offset == 0 { bar.span.start } else { none }
+  tick = beat.tick_in(bar)
   if bar.span.start <= tick < bar.span.end { Int(tick) } else { none }
 }
 
 fn end_in(bound: Bound, bar: PlayedBar) -> Int? {
   if bar.label != bound.label or bar.time != bound.time { return none }
-  beat = bound.beat else return bar.span.end
+  beat = bound.beat
+    else return if bar.end_position() >= bar.full_size { bar.span.end } else { none }
   tick = if bound.is_before { beat.tick_in(bar) } else { end_of(beat, bar) }
   if bar.span.start < tick <= bar.span.end { Int(tick) } else { none }
 }

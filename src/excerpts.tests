@@ -128,6 +128,20 @@ test "whatever the table prints for a passage of a made-up piece means just that
   expect_read_back(timeline_of(print(piece, 0).text), from, size, quarter)
 }
 
+// The repeat plays the second half of bar 2 a 2nd time, and only then does the jump play its first.
+test "the table's places are read back, where the halves of a bar have one time through far apart" {
+  typed =
+    "time 2/4 pickup 1/4 segno bar bar 1/4 |: pickup 1/4 bars 2 bar 1/4 :| x3 pickup 1/4 dal-segno"
+  expect music_of("3 (1st time) to 2 (2nd time)", typed) == "5..11"
+  expect music_of("0 beat 2 to 2 (2nd time)", typed) == "0..11"
+  expect music_of("2 (2nd time) to 3 (4th time)", typed) == "25..29"
+
+  part = timeline_of(typed)
+  for from in 0..33 {
+    for size in 0..33 - from { expect_read_back(part, u16(from), u16(size), quarter) }
+  }
+}
+
 test "a missing da capo that's copied from the table into an agreed file moves no note"
     with scenarios {
   first = `time 3/4 bars 4 |: bars 8 :| bars 4 fine |: bars 8 :| da-capo`
